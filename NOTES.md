@@ -1,0 +1,24 @@
+# Notes
+
+## Open questions about the spec
+- **What is a gap?** Only the science party knows how often its logger writes, so `--max-gap` has
+  no default. A longer step in time is a gap, and so is a blank row or a row with no position.
+- **Is there track between two survey lines?** We say no, since turns are often cut out of a log.
+  A crossing inside the one step from a line's last row to the next line's first isn't reported.
+- **What if the ship runs along its earlier track?** The shared stretch is one crossing, at the
+  point where the later pass joins it. Turning straight back is no crossing. Touching a track
+  without going over it is one, since the two readings still ought to agree.
+- **What is a typical bias?** The median of a line's depth minus the other line's, at its crossings
+  with other lines. It's relative to the lines crossed, and not an adjustment of the whole network.
+- **Should a moored ship's jitter count?** The spec asks for every crossing, so it does, and n
+  positions that wander around one spot can cross about n² / 8 times.
+
+## Rules that must always hold
+1. I get every crossing, however long the segments or crowded the port, and none that isn't one.
+2. I get each crossing once, even on a cell border or exactly at a recorded position.
+3. Consecutive segments don't cross at their shared end, even if the ship stood still there.
+4. A gap in the recording is never bridged, and a missing depth is never made up.
+5. A pass's depth at a crossing lies between the readings on either side, in proportion to the
+   distance, and is the reading itself at a recorded position.
+6. A line's bias is typical of it: a few wild readings can't drag it away.
+7. A damaged log is refused with its row number. I never get a partial answer that looks whole.
