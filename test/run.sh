@@ -1,0 +1,6 @@
+#!/bin/sh
+# Tests the output and exit codes of the built program, $PROGRAM. It runs in an empty folder.
+set -eu
+
+echo 'A,0,0,0,10' | "$PROGRAM" 2> summary
+echo '1 position' | diff - summary
