@@ -1,13 +1,32 @@
-// crossings [LOG]
+// crossings --max-gap TIME [LOG]
 import cli
 import io
 import system
-import ./rows
+import ./log
+import ./track { TooManyPositions, Track }
 
 // Reads a survey log, which is CSV with the columns line,time,x,y,depth.
-data Options { log: cli.FileOrDash? }
+data Options {
+  log: cli.FileOrDash?,
+  max_gap: MaxGap,  // positions further apart in time than this, such as 5s or 2m, aren't joined
+}
 
-Options is cli.Cli { log as "LOG" }
+type MaxGap = Duration where it >= 0s, "can't be negative"
+
+Options is cli.Cli { log as "LOG", max_gap as "-g --max-gap TIME" }
+
+fn run(options: Options) {
+  survey = log.read(io.reader_or_stdin(options.log?.path()), options.max_gap)
+  io.print_error(summary(survey.track))
+}
+
+fn summary(track: Track) -> Text {
+  [
+    track.position_count.with_noun("position"),
+    track.segment_count.with_noun("segment"),
+    track.gap_count.with_noun("gap"),
+  ].join(", ")
+}
 
 fn report_error(exit_code: u8, message: Str) -> u8 {
   io.report(exit_code, "crossings: {system.unquoted_line(message)}")
@@ -15,20 +34,13 @@ fn report_error(exit_code: u8, message: Str) -> u8 {
 
 fn main() -> u8 {
   options = cli.read<Options>("crossings") catch e { return cli.report(e) }
-  var row_number = 0, positions = 0
-  io.reader_or_stdin(options.log?.path()).each_line(row => {
-    row_number += 1
-    if rows.parse(row) is :fix(fix) {
-      _ = rows.parse_name(fix.line)
-      positions += 1
-    }
-  }) catch e {
+  run(options) catch e {
     return match e {
-      rows.Problem(problem) => report_error(1, "row {row_number}: {problem.message}")
+      log.BadRow(bad) => report_error(1, "row {bad.row_number}: {bad.problem.message}")
+      TooManyPositions(_) => report_error(1, "the log has more than two billion positions")
       io.Error(reason) => report_error(2, "{reason}")
     }
   }
 
-  io.print_error(positions.with_noun("position"))
   0
 }

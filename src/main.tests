@@ -9,21 +9,37 @@ fn with_tool(scene: fn()) {
 
 test "the log is a file or standard input" with scenarios {
   with_tool(() => {
-    expected = CommandResult { stderr: "4 positions\n" }
-    expect run_command("log") == expected
-    expect run_command("", input: survey) == expected
-    expect run_command("-", input: survey) == expected
+    expected = CommandResult { stderr: "4 positions, 2 segments, 0 gaps\n" }
+    expect run_command("-g 10s log") == expected
+    expect run_command("-g 10s", input: survey) == expected
+    expect run_command("-g 10s -", input: survey) == expected
   })
 }
 
 test "a damaged or missing log is refused" with scenarios {
   with_tool(() => {
-    expect run_command("", input: survey + "B,120\n") == CommandResult {
+    expect run_command("-g 10s", input: survey + "B,120\n") == CommandResult {
       exit_code: 1,
       stderr: "crossings: row 6: expected five fields: line,time,x,y,depth\n",
     }
 
-    expect run_command("x")
+    expect run_command("-g 10s x")
       == CommandResult { exit_code: 2, stderr: "crossings: \"x\": no such file or folder\n" }
+  })
+}
+
+test "rows that are out of order are refused" with scenarios {
+  with_tool(() => {
+    expect run_command("-g 10s", input: survey + "B,105,5,5,1\n") == CommandResult {
+      exit_code: 1,
+      stderr: "crossings: row 6: time runs backward within a line\n",
+    }
+  })
+}
+
+test "the user has to say what a gap is" with scenarios {
+  with_tool(() => {
+    expect run_command(each("log", "--max-gap=-1s log", "--max-gap soon log")).exit_code == 2
+    expect run_command("--max-gap 9.999s log").stderr == "4 positions, 0 segments, 2 gaps\n"
   })
 }

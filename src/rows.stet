@@ -7,16 +7,17 @@ const header = "line,time,x,y,depth"
 // What was recorded at a position. There's no depth if the sounder had lost the bottom.
 pub data Reading { time: Milli, depth: Milli? }
 
-pub data Fix { line: [u8], point: Point, reading: Reading }
+pub data NamedFix { line: [u8], point: Point, reading: Reading }
 
-pub type Row = heading | gap | fix(Fix)
+pub type Row = heading | gap | fix(NamedFix)
 
-pub table Problem | message: Str {
-  field_count     | "expected five fields: line,time,x,y,depth"
-  bad_name        | "a line's name must be UTF-8 text with no quotes or control characters"
-  bad_time        | "time must be a number of seconds, with at most 12 digits before the point"
-  bad_position    | "x and y must be whole numbers from -2147483648 to 2147483647"
-  bad_depth       | "depth must be empty, or a number with at most 12 digits before the point"
+pub table Problem    | message: Str {
+  field_count        | "expected five fields: line,time,x,y,depth"
+  bad_name           | "a line's name must be UTF-8 text with no quotes or control characters"
+  bad_time           | "time must be a number of seconds, with at most 12 digits before the point"
+  bad_position       | "x and y must be whole numbers from -2147483648 to 2147483647"
+  bad_depth          | "depth must be empty, or a number with at most 12 digits before the point"
+  time_runs_backward | "time runs backward within a line"
 }
 
 // Reads a row that has no line ending. Its name is left for `parse_name`, as most rows repeat it.
@@ -35,7 +36,7 @@ pub fn parse(row: [u8]) -> Row {
   point = Point { x: parse_coordinate(x), y: parse_coordinate(y) }
   depth = milli.parse(depth_field)
   if depth is none and not is_missing(depth_field) { fail Problem.bad_depth }
-  :fix(Fix { line, point, reading: Reading { time, depth } })
+  :fix(NamedFix { line, point, reading: Reading { time, depth } })
 }
 
 // A name that passes can be written to a CSV file or a terminal as it is.

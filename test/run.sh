@@ -2,5 +2,5 @@
 # Tests the output and exit codes of the built program, $PROGRAM. It runs in an empty folder.
 set -eu
 
-echo 'A,0,0,0,10' | "$PROGRAM" 2> summary
-echo '1 position' | diff - summary
+echo 'A,0,0,0,10' | "$PROGRAM" --max-gap 1s 2> summary
+echo '1 position, 0 segments, 0 gaps' | diff - summary
