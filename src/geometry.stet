@@ -5,3 +5,107 @@ pub data Point { x: i32, y: i32 }
 // A straight piece of track. It owns its end but not its start, which belongs to the segment
 // before, so that each point of a pass has one owner. One that opens a track owns its start too.
 pub data Segment { from: Point, to: Point, opens: Bool }
+
+// How far along a segment a point is: 0 at its start, and 1 at its end.
+pub data Fraction { part: i128, whole: i128 }
+
+// Where a crossing lies on each of its two segments.
+pub data Meeting { on_earlier: Fraction, on_later: Fraction }
+
+// The difference of two points. It takes 33 bits, so a product of two doesn't fit in an Int.
+data Vector { x: Span, y: Span }
+type Span = Int where -(1 << 32) < it < 1 << 32
+
+inline fn vector(from: Point, to: Point) -> Vector {
+  Vector { x: Int(to.x) - from.x, y: Int(to.y) - from.y }
+}
+
+inline fn cross(a: Vector, b: Vector) -> i128 { i128(a.x) * b.y - i128(a.y) * b.x }
+inline fn dot(a: Vector, b: Vector) -> i128 { i128(a.x) * b.x + i128(a.y) * b.y }
+inline fn Segment.heading(self) -> Vector { vector(@from, @to) }
+
+inline fn Segment.owns(self, at: Fraction) -> Bool {
+  0 < at.part <= at.whole or (at.part == 0 and @opens)
+}
+
+// Returns where the later segment crosses, touches or joins the earlier one. `onward` is where the
+// ship went after the earlier one. A stretch that two passes share counts once, where it begins.
+pub fn crossing(earlier: Segment, onward: Point?, later: Segment) -> Meeting? {
+  // Consecutive segments never cross, even if the ship turns straight back.
+  claim if earlier.to == later.from and not later.opens { result is none }
+
+  // A crossing is one and the same point on both segments, and beyond the ends of neither.
+  claim if result is some(at) {
+    is_within(at.on_earlier) and is_within(at.on_later) and is_same_point(earlier, later, at)
+  }
+
+  at = try first_contact(earlier, later)
+  if not (earlier.owns(at.on_earlier) and later.owns(at.on_later)) { return none }
+
+  // The later pass may have come here along the earlier one's next segment, and joined it before.
+  if at.on_earlier.part == at.on_earlier.whole and at.on_later.part > 0 and onward is some(next) {
+    leaving = vector(earlier.to, next)
+    if cross(leaving, later.heading()) == 0 and dot(leaving, later.heading()) < 0 { return none }
+  }
+
+  at
+}
+
+spec fn is_within(at: Fraction) -> Bool { 0 <= at.part <= at.whole }
+
+spec fn is_same_point(a: Segment, b: Segment, at: Meeting) -> Bool {
+  scaled(a.from.x, a.to.x, at.on_earlier) * at.on_later.whole
+      == scaled(b.from.x, b.to.x, at.on_later) * at.on_earlier.whole
+    and scaled(a.from.y, a.to.y, at.on_earlier) * at.on_later.whole
+      == scaled(b.from.y, b.to.y, at.on_later) * at.on_earlier.whole
+}
+
+// The coordinate of the point at a fraction, times the fraction's denominator.
+spec fn scaled(from: Int, to: Int, at: Fraction) -> Int { from * at.whole + (to - from) * at.part }
+
+// Returns the only point at which the later segment could first meet the earlier one. It's on the
+// lines through both, but may be beyond their ends.
+inline fn first_contact(earlier: Segment, later: Segment) -> Meeting? {
+  claim if result is some(at) { is_same_point(earlier, later, at) }
+
+  between = vector(earlier.from, later.from)
+  turn = cross(earlier.heading(), later.heading())
+  (first, second) = (cross(between, later.heading()), cross(between, earlier.heading()))
+  if turn > 0 { return meeting(first, second, turn) }
+  if turn < 0 { return meeting(-first, -second, -turn) }
+  if second != 0 { return none }
+
+  // Both are on one line. The later one starts on the earlier, or else comes to its nearer end.
+  start = earlier.project(later.from)
+  point = if start.part < 0 {
+    earlier.from
+  } else if start.part > start.whole {
+    earlier.to
+  } else {
+    later.from
+  }
+
+  prove is_on_line(earlier, point)
+  prove is_on_line(later, point)
+  Meeting { on_earlier: earlier.project(point), on_later: later.project(point) }
+}
+
+spec fn is_on_line(segment: Segment, point: Point) -> Bool {
+  cross(vector(segment.from, point), segment.heading()) == 0
+}
+
+inline fn meeting(on_earlier: i128, on_later: i128, whole: i128) -> Meeting {
+  Meeting {
+    on_earlier: Fraction { part: on_earlier, whole },
+    on_later: Fraction { part: on_later, whole },
+  }
+}
+
+inline fn Segment.project(self, point: Point) -> Fraction {
+  claim if is_on_line(self, point) {
+    scaled(@from.x, @to.x, result) == point.x * result.whole
+      and scaled(@from.y, @to.y, result) == point.y * result.whole
+  }
+
+  Fraction { part: dot(vector(@from, point), @heading()), whole: dot(@heading(), @heading()) }
+}

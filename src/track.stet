@@ -1,5 +1,5 @@
 // The ship's track: which of the recorded positions are joined by segments.
-import ./geometry { Point, Segment }
+import ./geometry { Meeting, Point, Segment }
 import ./rows { Reading }
 
 // A line's place in the order in which the log first names them.
@@ -100,4 +100,9 @@ pub fn Track.segment(self, id: SegmentId) -> Segment {
 pub fn Track.onward(self, id: SegmentId) -> Point? {
   next = if @starts_segment(id + 1) { id + 1 } else { id + 2 }
   if @departures.get(next) == :continues { @fixes[next + 1].point } else { none }
+}
+
+// Returns where two segments cross, if they do. The earlier one is the first in the log.
+pub fn Track.crossing(self, earlier: SegmentId, later: SegmentId) -> Meeting? {
+  geometry.crossing(@segment(earlier), @onward(earlier), @segment(later))
 }

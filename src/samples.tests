@@ -1,0 +1,35 @@
+// Tracks for other tests to use, and the plain search that tries every pair of segments.
+import ./geometry { Point }
+import ./rows { Reading }
+import ./track { Fix, SegmentId, Track }
+
+// Each run is a list of positions, and there's a gap between one run and the next.
+pub fn track_of(runs: [List<(Int, Int)>]) -> Track {
+  var track = Track.new(1s)
+  for run in runs {
+    track.add_gap()
+    for (x, y) in run {
+      point = Point { x: i32(x), y: i32(y) }
+      track.add(Fix { line: 0, point, reading: Reading { time: 0, depth: none } })
+    }
+  }
+
+  track
+}
+
+pub fn segment_ids(track: Track) -> List<SegmentId> {
+  List.filled_by(track.fixes.size, id => SegmentId(id)).filter(id => track.starts_segment(id))
+}
+
+// Returns the earlier and the later segment of each crossing, in order of the later one.
+pub fn plain_search(track: Track) -> List<(SegmentId, SegmentId)> {
+  ids = segment_ids(track)
+  var pairs = List<(SegmentId, SegmentId)>()
+  for place, later in ids {
+    for earlier in ids[..place] {
+      if track.crossing(earlier, later) is not none { pairs.push((earlier, later)) }
+    }
+  }
+
+  pairs
+}
