@@ -6,8 +6,17 @@ pub data Point { x: i32, y: i32 }
 // before, so that each point of a pass has one owner. One that opens a track owns its start too.
 pub data Segment { from: Point, to: Point, opens: Bool }
 
+// The larger of a segment's width and height.
+pub fn Segment.extent(self) -> Int { max(@heading().x.abs(), @heading().y.abs()) }
+
 // How far along a segment a point is: 0 at its start, and 1 at its end.
 pub data Fraction { part: i128, whole: i128 }
+
+// Returns the number that's this far from `from` to `to`, times `whole`, so that nothing is
+// rounded.
+pub inline fn Fraction.scaled_between(self, from: Int, to: Int) -> i128 {
+  @whole * from + @part * (to - from)
+}
 
 // Where a crossing lies on each of its two segments.
 pub data Meeting { on_earlier: Fraction, on_later: Fraction }

@@ -1,4 +1,5 @@
 // Tracks for other tests to use, and the plain search that tries every pair of segments.
+import random
 import ./geometry { Point }
 import ./rows { Reading }
 import ./track { Fix, SegmentId, Track }
@@ -15,6 +16,26 @@ pub fn track_of(runs: [List<(Int, Int)>]) -> Track {
   }
 
   track
+}
+
+// A ship that mostly takes steps of up to `step`, sometimes stops, and sometimes jumps anywhere
+// within `reach` of the origin. Small steps often land on a cell's border or on the ship's own
+// track.
+pub fn random_track(seed: u64, size: Int, step: Int, reach: Int) -> Track {
+  var rng = random.new(seed), runs: List<List<(Int, Int)>> = [[]], x = 0, y = 0
+  for _ in 0..size {
+    if rng.below(12) == 0 { runs.push([]) }
+    if rng.below(10) == 0 {
+      (x, y) = (rng.below(2 * reach) - reach, rng.below(2 * reach) - reach)
+    } else {
+      x = (x + rng.below(2 * step + 1) - step).clamp(-reach, reach - 1)
+      y = (y + rng.below(2 * step + 1) - step).clamp(-reach, reach - 1)
+    }
+
+    runs[runs.size - 1].push((x, y))
+  }
+
+  track_of(runs)
 }
 
 pub fn segment_ids(track: Track) -> List<SegmentId> {
