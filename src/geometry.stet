@@ -9,6 +9,23 @@ pub data Segment { from: Point, to: Point, opens: Bool }
 // The larger of a segment's width and height.
 pub fn Segment.extent(self) -> Int { max(@heading().x.abs(), @heading().y.abs()) }
 
+// The smallest upright rectangle around a segment, with its borders.
+pub data Bounds { left: i32, right: i32, bottom: i32, top: i32 }
+
+pub fn Segment.bounds(self) -> Bounds {
+  Bounds {
+    left: min(@from.x, @to.x),
+    right: max(@from.x, @to.x),
+    bottom: min(@from.y, @to.y),
+    top: max(@from.y, @to.y),
+  }
+}
+
+// This has no branches, since each of its four tests alone is hard to predict.
+pub inline fn Bounds.overlaps(self, other: Bounds) -> Bool {
+  (@left <= other.right) & (other.left <= @right) & (@bottom <= other.top) & (other.bottom <= @top)
+}
+
 // How far along a segment a point is: 0 at its start, and 1 at its end.
 pub data Fraction { part: i128, whole: i128 }
 

@@ -3,6 +3,7 @@ import cli
 import io
 import system
 import ./log
+import ./search
 import ./track { TooManyPositions, Track }
 
 // Reads a survey log, which is CSV with the columns line,time,x,y,depth.
@@ -17,14 +18,16 @@ Options is cli.Cli { log as "LOG", max_gap as "-g --max-gap TIME" }
 
 fn run(options: Options) {
   survey = log.read(io.reader_or_stdin(options.log?.path()), options.max_gap)
-  io.print_error(summary(survey.track))
+  pairs = search.find_crossings(survey.track)
+  io.print_error(summary(survey.track, pairs.size))
 }
 
-fn summary(track: Track) -> Text {
+fn summary(track: Track, crossing_count: Int) -> Text {
   [
     track.position_count.with_noun("position"),
     track.segment_count.with_noun("segment"),
     track.gap_count.with_noun("gap"),
+    crossing_count.with_noun("crossing"),
   ].join(", ")
 }
 

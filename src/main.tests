@@ -9,7 +9,7 @@ fn with_tool(scene: fn()) {
 
 test "the log is a file or standard input" with scenarios {
   with_tool(() => {
-    expected = CommandResult { stderr: "4 positions, 2 segments, 0 gaps\n" }
+    expected = CommandResult { stderr: "4 positions, 2 segments, 0 gaps, 1 crossing\n" }
     expect run_command("-g 10s log") == expected
     expect run_command("-g 10s", input: survey) == expected
     expect run_command("-g 10s -", input: survey) == expected
@@ -40,6 +40,7 @@ test "rows that are out of order are refused" with scenarios {
 test "the user has to say what a gap is" with scenarios {
   with_tool(() => {
     expect run_command(each("log", "--max-gap=-1s log", "--max-gap soon log")).exit_code == 2
-    expect run_command("--max-gap 9.999s log").stderr == "4 positions, 0 segments, 2 gaps\n"
+    expect run_command("--max-gap 9.999s log").stderr
+      == "4 positions, 0 segments, 2 gaps, 0 crossings\n"
   })
 }

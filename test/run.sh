@@ -3,4 +3,4 @@
 set -eu
 
 echo 'A,0,0,0,10' | "$PROGRAM" --max-gap 1s 2> summary
-echo '1 position, 0 segments, 0 gaps' | diff - summary
+echo '1 position, 0 segments, 0 gaps, 0 crossings' | diff - summary

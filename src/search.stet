@@ -1,0 +1,55 @@
+// Finds every crossing, by testing only the segments that share a cell.
+//
+// Two segments may share many cells, but their crossing lies in exactly one, and only that cell
+// reports it. So there are no duplicates to remove, and cells can be searched side by side.
+import parallel
+import ./cell { Cell, Level }
+import ./geometry { Bounds }
+import ./grid { Grid }
+import ./track { SegmentId, Track }
+
+const cells_per_task = 256
+
+// Two segments that cross. That's all that is kept, since a port can have very many crossings.
+pub data Pair { earlier: SegmentId, later: SegmentId }
+
+// Returns the crossings in order of their later segment, and then of their earlier one.
+pub fn find_crossings(track: Track) -> List<Pair> { search(track, grid.fitting_level(track)) }
+
+fn search(track: Track, level: Level) -> List<Pair> {
+  filed = Grid.new(track, level)
+  batches = parallel.filled_by(filed.cell_count().ceil_div(cells_per_task), task => {
+    var finder = Finder {}
+    first = task * cells_per_task
+    for number in first..min(first + cells_per_task, filed.cell_count()) {
+      finder.test_pairs(track, filed.cell(number), filed.segments(number))
+    }
+
+    take finder.found
+  })
+
+  var pairs = batches.flatten()
+  parallel.sort_by_int(edit pairs, pair => Int(pair.later) * (1 << 31) + pair.earlier)
+  pairs
+}
+
+// One task's results, and scratch space that it reuses from cell to cell.
+type Finder { found: List<Pair> = [], bounds: List<Bounds> = [] }
+
+fn Finder.test_pairs(edit self, track: Track, cell: Cell, ids: [SegmentId]) {
+  @bounds.clear()
+  for later in ids {
+    bounds = track.segment(later).bounds()
+    for i, other in @bounds {
+      if bounds.overlaps(other) and cross_in(track, cell, ids[i], later) {
+        @found.push(Pair { earlier: ids[i], later })
+      }
+    }
+
+    @bounds.push(bounds)
+  }
+}
+
+fn cross_in(track: Track, cell: Cell, earlier: SegmentId, later: SegmentId) -> Bool {
+  track.crossing(earlier, later) is some(at) and cell.holds(track.segment(later), at.on_later)
+}

@@ -1,0 +1,32 @@
+import ./samples { plain_search, random_track, track_of }
+
+fn plain_pairs(track: Track) -> List<Pair> {
+  plain_search(track).map(((earlier, later)) => Pair { earlier, later })
+}
+
+test "a crossing on a cell's border or corner is found once" {
+  (x, y) = (each(-4, 0, 3, 4), each(-4, 0, 3, 4))
+  track = track_of([[(x - 9, y - 9), (x + 9, y + 9)], [(x - 9, y + 9), (x, y), (x + 9, y)]])
+  expect search(track, each(0, 1, 2, 3, 31)) == [Pair { earlier: 0, later: 2 }]
+}
+
+test "an empty track has no crossings" { expect find_crossings(track_of([])).is_empty() }
+
+type SmallLevel = Level where it <= 5
+
+test "cells of any size find what the plain search does" (seed: u64, level: SmallLevel) {
+  track = random_track(seed, 60, 2, 10)
+  expect search(track, level) == plain_pairs(track)
+}
+
+test "the search agrees with the plain one at any scale" (seed: u64, step: Level, reach: Level) {
+  track = random_track(seed, 80, 1 << step, 1 << reach)
+  expect find_crossings(track) == plain_pairs(track)
+}
+
+test "a survey that takes several tasks loses nothing between them" {
+  // Two lines of 20,000 segments each wind around one another.
+  track = track_of([0, 1].map(line => List.filled_by(20_001, x => (x, (x + line) % 2))))
+  expect find_crossings(track)
+    == List.filled_by(20_000, x => Pair { earlier: SegmentId(x), later: SegmentId(20_001 + x) })
+}
