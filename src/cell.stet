@@ -10,10 +10,63 @@ pub data Cell { column: i32, row: i32, level: Level }
 
 // Says whether the point at a fraction of the way along a segment is in this cell. It's exact.
 pub fn Cell.holds(self, segment: Segment, at: Fraction) -> Bool {
+  claim result == has(
+    self,
+    at.scaled_between(segment.from.x, segment.to.x),
+    at.scaled_between(segment.from.y, segment.to.y),
+    at.whole,
+  )
+
   x = at.scaled_between(segment.from.x, segment.to.x)
   y = at.scaled_between(segment.from.y, segment.to.y)
   at.whole * @left() <= x < at.whole * (@left() + @side())
     and at.whole * @bottom() <= y < at.whole * (@bottom() + @side())
+}
+
+// Returns the four cells of the next level down. Quarter n is to the right if n is odd, and above
+// if n is 2 or 3.
+pub fn Cell.quarters(self) -> [Cell; 4] {
+  require @level > 0
+
+  // Each point of a cell is in exactly one quarter, and no other point is in any.
+  claim every x: Int, y: Int, whole: Int {
+    if whole > 0 {
+      Int(has(result[0], x, y, whole))
+          + Int(has(result[1], x, y, whole))
+          + Int(has(result[2], x, y, whole))
+          + Int(has(result[3], x, y, whole))
+        == Int(has(self, x, y, whole))
+    }
+  }
+
+  (column, row, level) = (2 * @column, 2 * @row, @level - 1)
+  [
+    Cell { column, row, level },
+    Cell { column: column + 1, row, level },
+    Cell { column, row: row + 1, level },
+    Cell { column: column + 1, row: row + 1, level },
+  ]
+}
+
+// The point is (x / whole, y / whole).
+spec fn has(cell: Cell, x: Int, y: Int, whole: Int) -> Bool {
+  side = 1 << cell.level
+  whole * cell.column * side <= x < whole * (cell.column + 1) * side
+    and whole * cell.row * side <= y < whole * (cell.row + 1) * side
+}
+
+// Returns true if the cell holds a point of the segment, and perhaps if that only touches a corner.
+pub inline fn Cell.is_passed_by(self, segment: Segment) -> Bool {
+  bounds = segment.bounds()
+  (right, top) = (@left() + @side(), @bottom() + @side())
+  if bounds.right < @left() or bounds.left >= right { return false }
+  if bounds.top < @bottom() or bounds.bottom >= top { return false }
+
+  // The segment's line misses the cell if the center is further from it than the corners reach.
+  (dx, dy) = (Int(segment.to.x) - segment.from.x, Int(segment.to.y) - segment.from.y)
+  offset = i128(dx) * (@bottom() + top - 2 * Int(segment.from.y))
+    - i128(dy) * (@left() + right - 2 * Int(segment.from.x))
+  offset.abs() <= i128(dx.abs() + dy.abs()) * @side()
 }
 
 pub fn Cell.side(self) -> Int { 1 << @level }

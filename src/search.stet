@@ -10,19 +10,27 @@ import ./track { SegmentId, Track }
 
 const cells_per_task = 256
 
+// A cell with more segments than this is crowded.
+const crowd_size = 48
+
+// The quarters of a cell with more segments than this are searched side by side.
+const large_crowd_size = 2048
+
 // Two segments that cross. That's all that is kept, since a port can have very many crossings.
 pub data Pair { earlier: SegmentId, later: SegmentId }
 
 // Returns the crossings in order of their later segment, and then of their earlier one.
-pub fn find_crossings(track: Track) -> List<Pair> { search(track, grid.fitting_level(track)) }
+pub fn find_crossings(track: Track) -> List<Pair> {
+  search(track, grid.fitting_level(track), crowd_size)
+}
 
-fn search(track: Track, level: Level) -> List<Pair> {
+fn search(track: Track, level: Level, crowd: Int) -> List<Pair> {
   filed = Grid.new(track, level)
   batches = parallel.filled_by(filed.cell_count().ceil_div(cells_per_task), task => {
-    var finder = Finder {}
+    var finder = Finder { crowd }
     first = task * cells_per_task
     for number in first..min(first + cells_per_task, filed.cell_count()) {
-      finder.test_pairs(track, filed.cell(number), filed.segments(number))
+      finder.search(track, filed.cell(number), filed.segments(number))
     }
 
     take finder.found
@@ -34,7 +42,35 @@ fn search(track: Track, level: Level) -> List<Pair> {
 }
 
 // One task's results, and scratch space that it reuses from cell to cell.
-type Finder { found: List<Pair> = [], bounds: List<Bounds> = [] }
+type Finder { crowd: Int, found: List<Pair> = [], bounds: List<Bounds> = [] }
+
+// The recursion goes down a level each time, so it's at most 32 deep.
+fn Finder.search(edit self, track: Track, cell: Cell, ids: [SegmentId]) {
+  if ids.size <= @crowd or not gains_by_dividing(track, cell, ids) {
+    @test_pairs(track, cell, ids)
+  } else if ids.size <= large_crowd_size {
+    for quarter in cell.quarters() { @search(track, quarter, passing(track, quarter, ids)) }
+  } else {
+    crowd = @crowd
+    results = parallel.map(cell.quarters(), quarter => {
+      var finder = Finder { crowd }
+      finder.search(track, quarter, passing(track, quarter, ids))
+      take finder.found
+    })
+
+    for found in take results { @found.append(found) }
+  }
+}
+
+// A segment that spans a cell lands in two or three of its quarters, which leaves as many pairs to
+// test as before. So dividing only pays while a fair share of the segments are shorter than that.
+fn gains_by_dividing(track: Track, cell: Cell, ids: [SegmentId]) -> Bool {
+  cell.level > 0 and 2 * ids.count(id => track.segment(id).extent() < cell.side()) >= ids.size
+}
+
+fn passing(track: Track, cell: Cell, ids: [SegmentId]) -> List<SegmentId> {
+  ids.filter(id => cell.is_passed_by(track.segment(id)))
+}
 
 fn Finder.test_pairs(edit self, track: Track, cell: Cell, ids: [SegmentId]) {
   @bounds.clear()

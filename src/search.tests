@@ -7,7 +7,7 @@ fn plain_pairs(track: Track) -> List<Pair> {
 test "a crossing on a cell's border or corner is found once" {
   (x, y) = (each(-4, 0, 3, 4), each(-4, 0, 3, 4))
   track = track_of([[(x - 9, y - 9), (x + 9, y + 9)], [(x - 9, y + 9), (x, y), (x + 9, y)]])
-  expect search(track, each(0, 1, 2, 3, 31)) == [Pair { earlier: 0, later: 2 }]
+  expect search(track, each(0, 1, 2, 3, 31), each(0, crowd_size)) == [Pair { earlier: 0, later: 2 }]
 }
 
 test "an empty track has no crossings" { expect find_crossings(track_of([])).is_empty() }
@@ -16,7 +16,7 @@ type SmallLevel = Level where it <= 5
 
 test "cells of any size find what the plain search does" (seed: u64, level: SmallLevel) {
   track = random_track(seed, 60, 2, 10)
-  expect search(track, level) == plain_pairs(track)
+  expect search(track, level, crowd_size) == plain_pairs(track)
 }
 
 test "the search agrees with the plain one at any scale" (seed: u64, step: Level, reach: Level) {
@@ -29,4 +29,21 @@ test "a survey that takes several tasks loses nothing between them" {
   track = track_of([0, 1].map(line => List.filled_by(20_001, x => (x, (x + line) % 2))))
   expect find_crossings(track)
     == List.filled_by(20_000, x => Pair { earlier: SegmentId(x), later: SegmentId(20_001 + x) })
+}
+
+test "dividing cells changes no crossing" (seed: u64, crowd: SmallLevel, reach: Level) {
+  track = random_track(seed, 60, 2, 1 << reach)
+  expect search(track, 31, crowd) == plain_pairs(track)
+}
+
+test "long segments that are divided with a crowd keep their crossings" (seed: u64, step: Level) {
+  track = random_track(seed, 60, 1 << step, 1 << 31)
+  expect search(track, 31, 2) == plain_pairs(track)
+}
+
+test "a crowded port in one huge cell is divided, and loses nothing" {
+  // Testing each pair of these 100,000 segments would run past the test's time limit.
+  track = track_of([0, 1].map(line => List.filled_by(50_001, x => (x, (x + line) % 2))))
+  expect search(track, 31, crowd_size)
+    == List.filled_by(50_000, x => Pair { earlier: SegmentId(x), later: SegmentId(50_001 + x) })
 }
