@@ -3,6 +3,7 @@ import cli
 import io
 import system
 import ./log
+import ./report
 import ./search
 import ./track { TooManyPositions, Track }
 
@@ -19,6 +20,7 @@ Options is cli.Cli { log as "LOG", max_gap as "-g --max-gap TIME" }
 fn run(options: Options) {
   survey = log.read(io.reader_or_stdin(options.log?.path()), options.max_gap)
   pairs = search.find_crossings(survey.track)
+  io.with_stdout(add => report.write_crossings(survey, pairs, add))
   io.print_error(summary(survey.track, pairs.size))
 }
 

@@ -21,3 +21,13 @@ fn parse_fraction(digits: [u8]) -> Int? {
 
   (ten_thousandths + 5) / 10
 }
+
+// Appends a number of thousandths as a decimal with three places.
+pub fn write(edit out: List<u8>, thousandths: Int) {
+  if thousandths < 0 { out.push('-') }
+  size = thousandths.abs()
+  out.extend_number(size / 1000, 10)
+  out.extend(['.', digit(size / 100), digit(size / 10), digit(size)])
+}
+
+inline fn digit(number: Int) -> u8 { '0' + u8(number % 10) }

@@ -17,3 +17,15 @@ test "anything else is refused" {
     is none
   expect parse(each("1000000000000", "-1000000000000", "999999999999.9995")) is none
 }
+
+fn text_of(thousandths: Int) -> List<u8> {
+  var out = List<u8>()
+  write(edit out, thousandths)
+  out
+}
+
+test "numbers are written with three places" {
+  expect [0, -7, 12_340].map(n => text_of(n).utf8_lossy()) == ["0.000", "-0.007", "12.340"]
+}
+
+test "what's written reads back" (number: Milli) { expect parse(text_of(number)) == number }

@@ -1,0 +1,63 @@
+// What each of the two passes measured at a crossing.
+import ./geometry { Fraction }
+import ./milli { Milli }
+import ./rows { Reading }
+import ./search { Pair }
+import ./track { LineId, SegmentId, Track }
+
+pub data Pass { line: LineId, reading: Reading }
+
+// The position is in thousandths of the grid's unit. The first pass is the first in the log.
+pub data Crossing { x: Milli, y: Milli, first: Pass, second: Pass }
+
+pub fn Crossing.new(track: Track, pair: Pair) -> Crossing {
+  at = track.crossing(pair.earlier, pair.later) else panic("a pair's segments cross")
+  segment = track.segment(pair.later)
+  Crossing {
+    x: interpolate(Int(segment.from.x) * 1000, Int(segment.to.x) * 1000, at.on_later),
+    y: interpolate(Int(segment.from.y) * 1000, Int(segment.to.y) * 1000, at.on_later),
+    first: pass_at(track, pair.earlier, at.on_earlier),
+    second: pass_at(track, pair.later, at.on_later),
+  }
+}
+
+// Returns how much deeper the second pass read than the first, if both have a depth.
+pub fn Crossing.difference(self) -> Int? {
+  (try @second.reading.depth) - (try @first.reading.depth)
+}
+
+fn pass_at(track: Track, id: SegmentId, at: Fraction) -> Pass {
+  (from, to) = (track.fixes[id], track.fixes[id + 1])
+  time = interpolate(from.reading.time, to.reading.time, at)
+  depth = depth_between(from.reading.depth, to.reading.depth, at)
+  Pass { line: from.line, reading: Reading { time, depth } }
+}
+
+fn depth_between(from: Milli?, to: Milli?, at: Fraction) -> Milli? {
+  require 0 <= at.part <= at.whole, at.whole > 0
+
+  // At a recorded position, the depth is the recorded one.
+  claim if at.part == 0 { result == from }
+  claim if at.part == at.whole { result == to }
+
+  // Between two positions there's a depth just if both have one, and it's between theirs.
+  claim if 0 < at.part < at.whole { (result is none) == (from is none or to is none) }
+  claim if (from, to, result) is (some(a), some(b), some(depth)) { min(a, b) <= depth <= max(a, b) }
+
+  if at.part == 0 { return from }
+  if at.part == at.whole { return to }
+  interpolate(try from, try to, at)
+}
+
+// A tie rounds to the even thousandth, so the answer is the same whichever way the ship sailed.
+fn interpolate(from: Milli, to: Milli, at: Fraction) -> Milli {
+  require 0 <= at.part <= at.whole, at.whole > 0
+  claim min(from, to) <= result <= max(from, to)
+
+  // It's within half a thousandth of the exact mean of the two, weighted by distance.
+  claim -at.whole
+    <= 2 * (result * at.whole - from * (at.whole - at.part) - to * at.part)
+    <= at.whole
+
+  Milli(at.scaled_between(from, to).div_round(at.whole, :half_even) else never)
+}
