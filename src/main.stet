@@ -2,6 +2,7 @@
 import cli
 import io
 import system
+import ./bias
 import ./log
 import ./report
 import ./search
@@ -20,7 +21,13 @@ Options is cli.Cli { log as "LOG", max_gap as "-g --max-gap TIME" }
 fn run(options: Options) {
   survey = log.read(io.reader_or_stdin(options.log?.path()), options.max_gap)
   pairs = search.find_crossings(survey.track)
-  io.with_stdout(add => report.write_crossings(survey, pairs, add))
+  biases = bias.of_lines(survey, pairs)
+  io.with_stdout(add => {
+    report.write_crossings(survey, pairs, add)
+    add("\n")
+    report.write_biases(survey.names, biases, add)
+  })
+
   io.print_error(summary(survey.track, pairs.size))
 }
 

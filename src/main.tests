@@ -5,6 +5,13 @@ const survey = "line,time,x,y,depth\nA,0,0,0,10\nA,10,10,10,20\nB,100,0,10,14\nB
 
 const crossings_header = "x,y,line_1,time_1,depth_1,line_2,time_2,depth_2,difference\n"
 const crossings = crossings_header + "5.000,5.000,A,5.000,15.000,B,105.000,15.500,0.500\n"
+const biases_header = "line,comparisons,bias\n"
+const biases = biases_header + "A,1,-0.500\nB,1,0.500\n"
+
+// The whole output, given the rows of each table.
+fn tables(crossing_rows: Str, bias_rows: Str) -> Text {
+  "{crossings_header}{crossing_rows}\n{biases_header}{bias_rows}"
+}
 
 fn with_tool(scene: fn()) {
   scenarios.run(main, autostart: false, files: [("log", survey)], scene)
@@ -13,7 +20,7 @@ fn with_tool(scene: fn()) {
 test "the log is a file or standard input" with scenarios {
   with_tool(() => {
     expected = CommandResult {
-      stdout: crossings,
+      stdout: "{crossings}\n{biases}",
       stderr: "4 positions, 2 segments, 0 gaps, 1 crossing\n",
     }
 
@@ -55,7 +62,7 @@ test "the user has to say what a gap is" with scenarios {
 test "a crossing with a missing depth is reported, with no difference" with scenarios {
   with_tool(() => {
     expect run_command("-g 10s", input: "A,0,0,0,\nA,3,3,0,9\nB,9,1,-1,4\nB,12,1,2,7\n").stdout
-      == crossings_header + "1.000,0.000,A,1.000,,B,10.000,5.000,\n"
+      == tables("1.000,0.000,A,1.000,,B,10.000,5.000,\n", "A,0,\nB,0,\n")
   })
 }
 
@@ -64,7 +71,7 @@ test "a ship that stands on a crossing makes one pass, with the reading that it 
   with_tool(() => {
     input = "A,0,0,0,1\nA,1,2,0,2\nA,2,2,0,3\nA,3,4,0,4\nB,7,2,2,5\nB,8,2,0,6\nB,9,2,-2,7\n"
     expect run_command("-g 1s", input: input).stdout
-      == crossings_header + "2.000,0.000,A,1.000,2.000,B,8.000,6.000,4.000\n"
+      == tables("2.000,0.000,A,1.000,2.000,B,8.000,6.000,4.000\n", "A,1,-4.000\nB,1,4.000\n")
   })
 }
 
@@ -73,8 +80,30 @@ test "nothing crosses a gap" with scenarios {
     gap = each("\nA,1", "A,1,,,\nA,1", "A,10.001")
     input = "A,0,0,0,1\n{gap},4,4,1\nB,20,0,4,1\nB,21,4,0,1\n"
     expect run_command("-g 10s", input: input) == CommandResult {
-      stdout: crossings_header,
+      stdout: tables("", "A,0,\nB,0,\n"),
       stderr: "4 positions, 1 segment, 1 gap, 0 crossings\n",
     }
+  })
+}
+
+test "a bias is the median against other lines, and a line may be resumed" with scenarios {
+  with_tool(() => {
+    // Tie reads 0.5, 0.7 and 90 deeper than A, B and C. It comes back to cross only itself.
+    input = """
+      A,0,1,-1,10
+      A,1,1,1,10
+      Tie,2,0,0,10.5
+      Tie,3,9,0,10.5
+      B,4,2,-1,9.8
+      B,5,2,1,9.8
+      C,6,3,-1,-79.5
+      C,7,3,1,-79.5
+      Tie,8,4,-1,0
+      Tie,9,4,1,0
+      Lone,10,5,0,1
+      """
+    result = run_command("-g 1s", input: input)
+    expect result.stderr == "11 positions, 5 segments, 0 gaps, 4 crossings\n"
+    expect result.stdout.ends_with("A,1,-0.500\nTie,3,0.700\nB,1,-0.700\nC,1,-90.000\nLone,0,\n")
   })
 }

@@ -1,6 +1,7 @@
 // Writes the results as CSV.
 import io
 import parallel
+import ./bias { Bias }
 import ./compare { Crossing, Pass }
 import ./log { Survey }
 import ./milli
@@ -24,6 +25,16 @@ pub fn write_crossings(survey: Survey, pairs: [Pair], add: fn([u8]) fails io.Err
 
     for text in texts { add(text) }
   }
+}
+
+pub fn write_biases(names: [Text], biases: [Bias], add: fn([u8]) fails io.Error) {
+  var out = copy "line,comparisons,bias\n".bytes
+  for line, found in biases {
+    out.extend("{names[line]},{found.comparisons},")
+    write_field(edit out, found.typical, '\n')
+  }
+
+  add(out)
 }
 
 fn write_crossing(edit out: List<u8>, names: [Text], crossing: Crossing) {
