@@ -1,4 +1,4 @@
-// crossings --max-gap TIME [LOG]
+// crossings --max-gap TIME [--biases FILE] [LOG]
 import cli
 import io
 import system
@@ -8,27 +8,45 @@ import ./report
 import ./search
 import ./track { TooManyPositions, Track }
 
-// Reads a survey log, which is CSV with the columns line,time,x,y,depth.
+// Finds where a ship's tracks cross, and prints how the depths disagree there, and then each line's
+// typical bias. LOG is CSV with the columns line,time,x,y,depth. Without it, reads standard input.
 data Options {
   log: cli.FileOrDash?,
-  max_gap: MaxGap,  // positions further apart in time than this, such as 5s or 2m, aren't joined
+  max_gap: MaxGap,    // positions further apart in time than this, such as 5s or 2m, aren't joined
+  biases: cli.File?,  // save the biases in FILE, and print only the crossings
 }
 
 type MaxGap = Duration where it >= 0s, "can't be negative"
 
-Options is cli.Cli { log as "LOG", max_gap as "-g --max-gap TIME" }
+Options is cli.Cli {
+  log as "LOG", max_gap as "-g --max-gap TIME", biases as "-b --biases FILE"
+}
+
+type Failure = would_replace_log | output_lost(Text)
 
 fn run(options: Options) {
-  survey = log.read(io.reader_or_stdin(options.log?.path()), options.max_gap)
+  // Nothing is written unless the whole log has been read and accepted.
+  claim before write_tables(_, _, _) { log.read returned _ }
+
+  (log_path, biases_path) = (options.log?.path(), options.biases?.path())
+  if log_path is some(input) and biases_path is some(output) and io.is_same_file(input, output) {
+    fail Failure.would_replace_log
+  }
+
+  survey = log.read(io.reader_or_stdin(log_path), options.max_gap)
   pairs = search.find_crossings(survey.track)
-  biases = bias.of_lines(survey, pairs)
+  write_tables(survey, pairs, biases_path) catch e { fail Failure.output_lost("{e}") }
+  io.print_error(summary(survey.track, pairs.size))
+}
+
+fn write_tables(survey: log.Survey, pairs: [search.Pair], biases_path: Path?) {
   io.with_stdout(add => {
     report.write_crossings(survey, pairs, add)
-    add("\n")
-    report.write_biases(survey.names, biases, add)
+    if biases_path is none { add("\n") }
   })
 
-  io.print_error(summary(survey.track, pairs.size))
+  biases = bias.of_lines(survey, pairs)
+  io.save_or_print(biases_path, add => report.write_biases(survey.names, biases, add))
 }
 
 fn summary(track: Track, crossing_count: Int) -> Text {
@@ -51,6 +69,8 @@ fn main() -> u8 {
       log.BadRow(bad) => report_error(1, "row {bad.row_number}: {bad.problem.message}")
       TooManyPositions(_) => report_error(1, "the log has more than two billion positions")
       io.Error(reason) => report_error(2, "{reason}")
+      Failure(:would_replace_log) => report_error(2, "--biases names the log itself")
+      Failure(:output_lost(reason)) => report_error(3, "the output is incomplete: {reason}")
     }
   }
 

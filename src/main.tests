@@ -1,5 +1,5 @@
 // These tests run the real main on a simulated machine.
-import server/scenarios { CommandResult, run_command }
+import server/scenarios { CommandResult, check_all_or_nothing, read_file, run_command }
 
 const survey = "line,time,x,y,depth\nA,0,0,0,10\nA,10,10,10,20\nB,100,0,10,14\nB,110,10,0,17\n"
 
@@ -106,4 +106,19 @@ test "a bias is the median against other lines, and a line may be resumed" with 
     expect result.stderr == "11 positions, 5 segments, 0 gaps, 4 crossings\n"
     expect result.stdout.ends_with("A,1,-0.500\nTie,3,0.700\nB,1,-0.700\nC,1,-90.000\nLone,0,\n")
   })
+}
+
+test "the biases can go to a file, but not over the log" with scenarios {
+  with_tool(() => {
+    expect run_command("-g 10s --biases out log").stdout == crossings
+    expect read_file("out") == biases
+    expect run_command("-g 10s --biases ./log log")
+      == CommandResult { exit_code: 2, stderr: "crossings: --biases names the log itself\n" }
+    expect read_file("log") == survey
+    expect run_command("-g 10s --biases no/out log").exit_code == 3
+  })
+}
+
+test "whatever fails, the file of biases is whole or absent" with scenarios {
+  with_tool(() => check_all_or_nothing("-g 10s --biases out log"))
 }
