@@ -47,7 +47,12 @@ type Finder { crowd: Int, found: List<Pair> = [], bounds: List<Bounds> = [] }
 // The recursion goes down a level each time, so it's at most 32 deep.
 fn Finder.search(edit self, track: Track, cell: Cell, ids: [SegmentId]) {
   if ids.size <= @crowd or not gains_by_dividing(track, cell, ids) {
-    @test_pairs(track, cell, ids)
+    // Looking for twins costs about as much as testing a segment against a few small crowds.
+    if ids.size <= 4 * @crowd {
+      @test_pairs(track, cell, ids)
+    } else {
+      @test_twins(track, cell, ids)
+    }
   } else if ids.size <= large_crowd_size {
     for quarter in cell.quarters() { @search(track, quarter, passing(track, quarter, ids)) }
   } else {
@@ -83,6 +88,39 @@ fn Finder.test_pairs(edit self, track: Track, cell: Cell, ids: [SegmentId]) {
     }
 
     @bounds.push(bounds)
+  }
+}
+
+// Searches a crowd that can't be divided, such as a moored ship's position flickering between two
+// points for days. Twins have the same ends and lead the same way, so one can be tested for all.
+fn Finder.test_twins(edit self, track: Track, cell: Cell, ids: [SegmentId]) {
+  groups = ids.group_by(id => (track.segment(id), track.onward(id))).values()
+  bounds = groups.map(twins => track.segment(twins[0]).bounds())
+  results = parallel.filled_by(groups.size, own => {
+    var found = List<Pair>()
+    laters = groups[own]
+
+    // The groups are in order of their first members.
+    last = laters[laters.size - 1]
+    for other in 0..groups.partition_point(twins => twins[0] < last) {
+      if bounds[own].overlaps(bounds[other]) and cross_in(track, cell, groups[other][0], last) {
+        add_pairs(edit found, groups[other], laters)
+      }
+    }
+
+    found
+  })
+
+  for found in take results { @found.append(found) }
+}
+
+// Pairs each of `laters` with each of `earliers` that comes before it.
+fn add_pairs(edit found: List<Pair>, earliers: [SegmentId], laters: [SegmentId]) {
+  for later in laters {
+    for earlier in earliers {
+      if earlier >= later { break }
+      found.push(Pair { earlier, later })
+    }
   }
 }
 

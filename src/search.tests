@@ -47,3 +47,14 @@ test "a crowded port in one huge cell is divided, and loses nothing" {
   expect search(track, 31, crowd_size)
     == List.filled_by(50_000, x => Pair { earlier: SegmentId(x), later: SegmentId(50_001 + x) })
 }
+
+test "twins cross what they would have crossed one by one" (seed: u64, level: SmallLevel) {
+  track = random_track(seed, 80, 1, 1 + Int(seed % 2))
+  expect search(track, level, 0) == plain_pairs(track)
+}
+
+test "a position that flickers for a day takes no time, and crosses only a passing track" {
+  track = track_of([List.filled_by(86_401, n => (2 * (n % 2), 0)), [(1, -1), (1, 1)]])
+  expect find_crossings(track)
+    == List.filled_by(86_400, n => Pair { earlier: SegmentId(n), later: 86_401 })
+}
