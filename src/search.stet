@@ -124,6 +124,8 @@ fn add_pairs(edit found: List<Pair>, earliers: [SegmentId], laters: [SegmentId])
   }
 }
 
-fn cross_in(track: Track, cell: Cell, earlier: SegmentId, later: SegmentId) -> Bool {
+inline fn cross_in(track: Track, cell: Cell, earlier: SegmentId, later: SegmentId) -> Bool {
+  // Most segments whose bounds overlap are consecutive, and those never cross.
+  if later == earlier + 1 { return false }
   track.crossing(earlier, later) is some(at) and cell.holds(track.segment(later), at.on_later)
 }
