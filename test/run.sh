@@ -2,5 +2,43 @@
 # Tests the output and exit codes of the built program, $PROGRAM. It runs in an empty folder.
 set -eu
 
-echo 'A,0,0,0,10' | "$PROGRAM" --max-gap 1s 2> summary
-echo '1 position, 0 segments, 0 gaps, 0 crossings' | diff - summary
+# Runs the program, saves what it prints in the files out and err, and checks its exit code.
+expect_exit() {
+  expected=$1
+  shift
+  code=0
+  "$PROGRAM" "$@" > out 2> err || code=$?
+  [ "$code" = "$expected" ] || { echo "$*: exit code $code, not $expected: $(cat err)"; exit 1; }
+}
+
+# This is README.md's example.
+cp "$(dirname "$0")/../examples/survey.csv" log
+cat > crossings <<'END'
+x,y,line_1,time_1,depth_1,line_2,time_2,depth_2,difference
+100.000,100.000,East1,10.000,51.000,North1,306.667,51.400,0.400
+250.000,100.000,East1,25.000,52.500,North2,406.667,52.700,0.200
+250.000,200.000,East2,105.000,54.500,North2,403.333,54.700,0.200
+END
+cat > biases <<'END'
+line,comparisons,bias
+East1,2,-0.300
+East2,1,-0.200
+North1,1,0.400
+North2,2,0.200
+END
+
+expect_exit 0 --max-gap 15s log
+{ cat crossings; echo; cat biases; } | diff - out
+echo '13 positions, 8 segments, 1 gap, 3 crossings' | diff - err
+
+cat log | expect_exit 0 --max-gap 15s --biases saved
+diff crossings out
+diff biases saved
+
+echo 'North2,420,250' >> log
+expect_exit 1 --max-gap 15s log
+grep -q 'row 15' err
+[ ! -s out ]
+
+expect_exit 2 --max-gap 15s missing
+expect_exit 2 log
