@@ -42,7 +42,6 @@ test "long segments that are divided with a crowd keep their crossings" (seed: u
 }
 
 test "a crowded port in one huge cell is divided, and loses nothing" {
-  // Testing each pair of these 100,000 segments would run past the test's time limit.
   track = track_of([0, 1].map(line => List.filled_by(50_001, x => (x, (x + line) % 2))))
   expect search(track, 31, crowd_size)
     == List.filled_by(50_000, x => Pair { earlier: SegmentId(x), later: SegmentId(50_001 + x) })
