@@ -22,3 +22,20 @@
    distance, and is the reading itself at a recorded position.
 6. A line's bias is typical of it: a few wild readings can't drag it away.
 7. A damaged log is refused with its row number. I never get a partial answer that looks whole.
+
+## Other rules that a user would notice
+- A ship that stands still makes one pass. Its reading is from the row on which it arrived, or from
+  the row on which it left if the track starts there.
+- A position with no segment on either side isn't track, and crosses nothing.
+- A line that starts where the one before it ended, within `--max-gap`, carries on the same pass.
+- Three passes through one point are three crossings, one for each pair.
+- Crossings are listed in the log's order of their second pass's segment, and then of their first's.
+- Biases are listed in the order that the log first gives a line a position. A line's crossings with
+  itself are listed, but don't count toward its bias.
+- Two rows of a line may have the same time. Time that runs backward is refused, except at a change
+  of line or after a marked gap.
+- The header may be repeated, so logs can be joined with `cat`. CR LF and a byte order mark at the
+  start are accepted. Spaces around a number aren't.
+- The summary counts the gaps inside lines, and not the breaks between them.
+- Results round a tie to the even thousandth. The log's numbers round one away from zero.
+- A log may have up to about 2.1 billion positions.
