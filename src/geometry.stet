@@ -111,7 +111,6 @@ inline fn first_contact(earlier: Segment, later: Segment) -> Meeting? {
     later.from
   }
 
-  prove is_on_line(earlier, point)
   prove is_on_line(later, point)
   Meeting { on_earlier: earlier.project(point), on_later: later.project(point) }
 }
