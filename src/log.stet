@@ -1,49 +1,56 @@
 // Reads a whole survey log into a track. Pieces of it are parsed on all cores, and added in order.
 import cores
 import io
-import streams
-import system
+import ./pieces { Stream, piece_bytes }
 import ./rows { Problem }
 import ./track { Fix, LineId, Track }
 
-const piece_bytes = 1 << 18
-const byte_order_mark: [u8] = [0xef, 0xbb, 0xbf]
+const span_bytes = 1 << 21
 
 // A line's id is the place of its name in `names`.
 pub data Survey { track: Track, names: List<Text> }
 
 pub data BadRow { row_number: Int, problem: Problem }
 
-pub fn read(take input: io.Reader, max_gap: Duration) -> Survey {
-  read_in_pieces(input, max_gap, piece_bytes)
+// Reads standard input if there's no path.
+pub fn read(path: Path?, max_gap: Duration) -> Survey {
+  opened: io.File? = if path is some(name) { io.open(name) } else { io.open_stdin() }
+  file = take opened else return read_stream(io.stdin(), max_gap, piece_bytes)
+  stat = file.stat()
+  if stat.kind == :file and stat.size > span_bytes {
+    read_file(file, pieces.spans(stat.size, span_bytes), max_gap)
+  } else {
+    read_stream(file.into_reader(), max_gap, piece_bytes)
+  }
 }
 
-fn read_in_pieces(take input: io.Reader, max_gap: Duration, size: Size) -> Survey {
+fn read_file(file: io.File, spans: [pieces.Span], max_gap: Duration) -> Survey {
+  builder = cores.fold(
+    spans,
+    :in_order,
+    Builder { track: Track.new(max_gap) },
+    span => {
+      var batch = Batch {}
+      span.each_piece(file, piece_bytes, piece => batch.add_piece(piece))
+      batch
+    },
+    (edit builder, take batch) => builder.add(batch),
+  )
+
+  builder.finish()
+}
+
+fn read_stream(take input: io.Reader, max_gap: Duration, size: Size) -> Survey {
   (builder, _) = cores.fold_stream(
-    Source { input, lines: streams.LineReader.new_batching(system.no_limit, size) },
-    Source.next,
+    Stream.new(input, size),
+    Stream.next,
     :in_order,
     Builder { track: Track.new(max_gap) },
     piece => Batch.parse(piece),
     (edit builder, take batch) => builder.add(batch),
   )
 
-  Survey { track: take builder.track, names: builder.ids.keys() }
-}
-
-type Source { input: io.Reader, lines: streams.LineReader, is_first: Bool = true }
-
-// Returns some whole rows, or none at the end of the input.
-fn Source.next(edit self) -> List<u8>? {
-  has_more = @lines.next(() => @input.next()) catch streams.LineTooLong(_) {
-    panic("rows have no limit")
-  }
-
-  if not has_more { return none }
-  var piece = @lines.take_line_with_ending()
-  if @is_first and piece.starts_with(byte_order_mark) { piece.remove_range(0, 3) }
-  @is_first = false
-  piece
+  builder.finish()
 }
 
 // A piece of the log, with an entry for each row until one has a problem. Its lines have ids of its
@@ -54,8 +61,14 @@ type Entry = heading | gap | fix(Fix)
 
 fn Batch.parse(piece: [u8]) -> Batch {
   var batch = Batch {}
-  batch.add_rows(piece) catch problem { batch.problem = problem }
+  batch.add_piece(piece)
   batch
+}
+
+fn Batch.add_piece(edit self, piece: [u8]) {
+  if @problem is none {
+    @add_rows(piece) catch problem { @problem = problem }
+  }
 }
 
 fn Batch.add_rows(edit self, piece: [u8]) {
@@ -104,3 +117,5 @@ fn Builder.add(edit self, batch: Batch) {
 
   if batch.problem is some(problem) { fail BadRow { row_number: @row_count + 1, problem } }
 }
+
+fn Builder.finish(take self) -> Survey { Survey { names: @ids.keys(), track: take @track } }

@@ -1,7 +1,7 @@
 import system { FakeStdin }
 
 fn read_text(text: [u8], size: Size) -> Survey {
-  with Stdin = FakeStdin.new(text) { read_in_pieces(io.stdin(), 1s, size) }
+  with Stdin = FakeStdin.new(text) { read_stream(io.stdin(), 1s, size) }
 }
 
 // One builder takes the rows in pieces of `size`, as if they'd come from different cores.

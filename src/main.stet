@@ -33,7 +33,7 @@ fn run(options: Options) {
     fail Failure.would_replace_log
   }
 
-  survey = log.read(io.reader_or_stdin(log_path), options.max_gap)
+  survey = log.read(log_path, options.max_gap)
   pairs = search.find_crossings(survey.track)
   write_tables(survey, pairs, biases_path) catch e { fail Failure.output_lost("{e}") }
   io.print_error(summary(survey.track, pairs.size))

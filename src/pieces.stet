@@ -1,0 +1,79 @@
+// Cuts a log into pieces that hold whole rows.
+import io
+import streams
+import system
+
+// A piece is small enough to stay in a core's cache while it's parsed.
+pub const piece_bytes = 1 << 17
+const probe_bytes = 512
+const byte_order_mark: [u8] = [0xef, 0xbb, 0xbf]
+
+// Input that can only be read in order, such as a pipe.
+pub type Stream { input: io.Reader, lines: streams.LineReader, is_first: Bool = true }
+
+pub fn Stream.new(take input: io.Reader, size: Size) -> Stream {
+  Stream { input, lines: streams.LineReader.new_batching(system.no_limit, size) }
+}
+
+// Returns some whole rows, or none at the end of the input.
+pub fn Stream.next(edit self) -> List<u8>? {
+  has_more = @lines.next(() => @input.next()) catch streams.LineTooLong(_) {
+    panic("rows have no limit")
+  }
+
+  if not has_more { return none }
+  var piece = @lines.take_line_with_ending()
+  if @is_first and piece.starts_with(byte_order_mark) { piece.remove_range(0, 3) }
+  @is_first = false
+  piece
+}
+
+// The rows that start from one offset of a file up to another. Spans can be read side by side. If
+// the file grows meanwhile, it's read only up to `file_size`.
+pub data Span { start: Int, end: Int, file_size: Int }
+
+pub fn spans(file_size: Int, size: Int) -> List<Span> {
+  List.filled_by(file_size.ceil_div(size), n => {
+    Span { start: n * size, end: min((n + 1) * size, file_size), file_size }
+  })
+}
+
+// Passes on the span's rows in pieces of up to `size` bytes, or more if one row needs it.
+pub inline fn Span.each_piece(self, file: io.File, size: Int, handle: fn([u8])) {
+  var at = row_start(file, @start, @end)
+  if at == @end { return }
+  end = row_start(file, @end, @file_size)
+
+  var buffer = List.filled(size, u8(0))
+  while at < end {
+    count = min(buffer.size, end - at)
+    read_fully(file, at, edit buffer[..count])
+    text = buffer[..count]
+    if (if at + count == end { count - 1 } else { text.find_last('\n') }) is some(last) {
+      piece = text[..last + 1]
+      handle(if at == 0 { piece.strip_prefix(byte_order_mark) else piece } else { piece })
+      at += last + 1
+    } else {
+      buffer.grow_by(buffer.size, 0)
+    }
+  }
+}
+
+// Returns the first offset from `from` on at which a row starts, or `limit` if that comes first.
+fn row_start(file: io.File, from: Int, limit: Int) -> Int {
+  if from == 0 { return 0 }
+  var probe = [u8(0); probe_bytes], at = from
+  while at < limit {
+    count = min(probe_bytes, limit - at)
+    read_fully(file, at - 1, edit probe[..count])
+    if probe[..count].find('\n') is some(offset) { return at + offset }
+    at += count
+  }
+
+  limit
+}
+
+// A file that ends early has been cut short since it was opened.
+fn read_fully(file: io.File, at: Int, edit into: [u8]) {
+  if file.read_at(at, edit into) < into.size { fail file.error(:busy) }
+}
