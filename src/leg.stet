@@ -1,0 +1,238 @@
+// A leg is a run of up to 64 fixes of one line, packed without loss into about three bytes each.
+//
+// Each column of a ship's log changes at a nearly steady rate. So a leg has a straight line for
+// each column, and a fix keeps only how far above those lines it is, in as few bits as the leg
+// needs. Any fix can be read without the others.
+import cpu/simd512
+import ./bits { Width }
+import ./geometry { Bounds, Point }
+import ./milli { Milli }
+import ./rows { Reading }
+
+pub const most_fixes = 64
+
+// A fix's place in its leg.
+pub type Place = Int where 0 <= it < most_fixes
+
+// The columns of a fix.
+pub const x = 0
+pub const y = 1
+pub const time = 2
+pub const depth = 3
+
+// A leg before it's packed. Fix n has its columns from `values[4 * n]` on, each as a multiple of
+// that column's unit. If bit n of `missing` is set, it has no depth, and that column is a filler.
+pub data Draft {
+  values: [Int; 4 * most_fixes] = [0; 4 * most_fixes],
+  size: FixCount = 0,
+  missing: u64 = 0,
+  units: [u16; 4] = [1, 1, 1000, 1000],
+}
+
+type FixCount = Int where 0 <= it <= most_fixes
+
+pub fn Draft.point(self, place: Place) -> Point {
+  Point { x: i32(@values[4 * place + x]), y: i32(@values[4 * place + y]) }
+}
+
+pub fn Draft.reading(self, place: Place) -> Reading {
+  Reading {
+    time: @values[4 * place + time] * @units[time],
+    depth: if has_bit(@missing, place) { none } else { @values[4 * place + depth] * @units[depth] },
+  }
+}
+
+pub fn Draft.push(edit self, point: Point, reading: Reading) {
+  require @size < most_fixes
+
+  at = 4 * @size
+  @values[at + x] = point.x
+  @values[at + y] = point.y
+  @values[at + time] = @in_units(time, reading.time)
+  @values[at + depth] = if reading.depth is some(measured) {
+    @in_units(depth, measured)
+  } else {
+    @missing |= u64(1) << @size
+    @filler()
+  }
+
+  @size += 1
+}
+
+// Repeating the last depth costs no bits.
+fn Draft.filler(self) -> Int {
+  if @size > 0 { @values[4 * (@size - 1) + depth] } else { 0 }
+}
+
+// Makes the column's unit small enough to divide the number, and returns the quotient.
+pub inline fn Draft.in_units(edit self, column: Int, number: Int) -> Int {
+  while number % @units[column] != 0 {
+    @units[column] /= 10
+    for place in 0..@size { @values[4 * place + column] *= 10 }
+  }
+
+  number / @units[column]
+}
+
+pub fn Draft.drop_first(edit self, count: FixCount) {
+  require count <= @size
+
+  @size -= count
+  @values.copy_items(4 * count, 0, 4 * @size)
+  @missing = if @size == 0 { 0 } else { @missing >> count }
+}
+
+inline fn has_bit(mask: u64, place: Place) -> Bool { (mask >> place) & 1 != 0 }
+
+// Fix n's column c is `(bases[c] + n * slopes[c] + its offset) * units[c]`. The offsets are in a
+// page of bytes from `at` on, fix by fix. If any depth is missing, the draft's mask comes just
+// before them. `courses` has a bit for each of east, north, west and south that every step gains.
+pub type Leg {
+  bases: [Int; 4],
+  slopes: [i16; 4],
+  widths: [u8; 4],
+  units: [u16; 4],
+  at: u32,
+  has_missing: Bool,
+  pub readonly size: u8,
+  pub readonly courses: u8,
+  pub page: u32 = 0,
+  pub line: u32 = 0,
+  pub opens: Bool = false,
+}
+
+// Adds the draft's offsets to the page.
+pub simd fn pack(draft: Draft, edit page: List<u8>) -> (Leg, Bounds) {
+  require draft.size >= 2
+
+  simd512.enable()
+
+  size = draft.size
+  var slopes = [i16(0); 4]
+  for c in 0..4 {
+    rise = draft.values[4 * (size - 1) + c] - draft.values[c]
+    slopes[c] = i16.of((2 * rise + rise.sign() * (size - 1)) / (2 * (size - 1))) else 0
+  }
+
+  // A row has two fixes. The last two start the ranges off, in case the size is odd.
+  var line = [0; 8], climb = [0; 8]
+  var low = [0; 8], high = [0; 8], below = [0; 8], above = [0; 8], least = [0; 8], most = [0; 8]
+  for k in 0..8 {
+    (line[k], climb[k]) = (Int(slopes[k % 4]) * (k / 4), 2 * Int(slopes[k % 4]))
+    last = draft.values[4 * (size - 2) + k]
+    offset = last -% line[k] -% Int(slopes[k % 4]) * (size - 2)
+    step = draft.values[4 * (size - 1) + k % 4] -% draft.values[4 * (size - 2) + k % 4]
+    (low[k], high[k], below[k], above[k], least[k], most[k]) =
+      (last, last, offset, offset, step, step)
+  }
+
+  var trend = copy line
+  for pair in 0..(size - 1) / 2 {
+    for k in 0..8 {
+      value = draft.values[8 * pair + k]
+      (offset, step) = (value -% trend[k], draft.values[8 * pair + 4 + k] -% value)
+      (low[k], high[k]) = (min(low[k], value), max(high[k], value))
+      (below[k], above[k]) = (min(below[k], offset), max(above[k], offset))
+      (least[k], most[k]) = (min(least[k], step), max(most[k], step))
+      trend[k] = trend[k] +% climb[k]
+    }
+  }
+
+  var bases = [0; 4], widths = [u8(0); 4], courses: u8 = 0
+  for c in 0..4 {
+    bases[c] = min(below[c], below[c + 4])
+    widths[c] = u8((max(above[c], above[c + 4]) - bases[c]).bit_width())
+  }
+
+  for c in x..=y {
+    courses |= u8(Int(min(least[c], least[c + 4]) > 0)) << c
+    courses |= u8(Int(max(most[c], most[c + 4]) < 0)) << (c + 2)
+  }
+
+  has_missing = draft.missing != 0
+  if has_missing { page.put_le64(draft.missing) }
+  at = u32(page.size)
+  leg = Leg { bases, slopes, widths, units: draft.units, at, has_missing, size: u8(size), courses }
+  end = page.size + (size * leg.fix_width()).ceil_div(8)
+  page.grow_to(end + 2 * bits.slack, 0)
+  leg.write_offsets(draft, edit page)
+  page.truncate(end)
+
+  bounds = Bounds {
+    left: i32(min(low[x], low[x + 4])),
+    right: i32(max(high[x], high[x + 4])),
+    bottom: i32(min(low[y], low[y + 4])),
+    top: i32(max(high[y], high[y + 4])),
+  }
+
+  (leg, bounds)
+}
+
+inline fn Leg.write_offsets(self, draft: Draft, edit page: [u8]) {
+  var writer = bits.Writer.new(@at)
+  width = @fix_width()
+  if width > bits.widest {
+    for place in 0..draft.size {
+      for c in 0..4 {
+        offset = draft.values[4 * place + c] - @bases[c] - place * @slopes[c]
+        writer.put(edit page, u64(offset), @widths[c])
+      }
+    }
+
+    return
+  }
+
+  // Each fix fits in a word. Those past the draft's size get one too, which isn't used.
+  var trend = [0; 8], climb = [0; 8], shifts = [0; 8], words = [u64(0); most_fixes]
+  starts = @column_starts()
+  for k in 0..8 {
+    trend[k] = @bases[k % 4] +% Int(@slopes[k % 4]) * (k / 4)
+    (climb[k], shifts[k]) = (2 * Int(@slopes[k % 4]), starts[k % 4])
+  }
+
+  for group in 0..8 {
+    var fields = [u64(0); 32], halves = [u64(0); 16]
+    for pair in 0..4 {
+      for k in 0..8 {
+        offset = draft.values[32 * group + 8 * pair + k] -% trend[k]
+        fields[8 * pair + k] = u64.wrap(offset) <<% (shifts[k] & 63)
+        trend[k] = trend[k] +% climb[k]
+      }
+    }
+
+    for k in 0..16 { halves[k] = fields[2 * k] | fields[2 * k + 1] }
+    for k in 0..8 { words[8 * group + k] = halves[2 * k] | halves[2 * k + 1] }
+  }
+
+  if 2 * width <= bits.widest and draft.size == most_fixes {
+    for pair in 0..most_fixes / 2 {
+      writer.put(edit page, words[2 * pair] | (words[2 * pair + 1] <<% width), 2 * width)
+    }
+  } else {
+    for place in 0..draft.size { writer.put(edit page, words[place], width) }
+  }
+}
+
+inline fn Leg.column_starts(self) -> [Int; 4] {
+  (first, second, third) = (Int(@widths[0]), Int(@widths[1]), Int(@widths[2]))
+  [0, first, first + second, first + second + third]
+}
+
+inline fn Leg.fix_width(self) -> Int { @column_starts()[3] + @widths[3] }
+
+inline fn Leg.value(self, page: [u8], place: Place, column: Int) -> Int {
+  position = 8 * Int(@at) + place * @fix_width() + @column_starts()[column]
+  @bases[column] + place * @slopes[column] + bits.get(page, position, @widths[column])
+}
+
+pub inline fn Leg.point(self, page: [u8], place: Place) -> Point {
+  Point { x: i32(@value(page, place, x)), y: i32(@value(page, place, y)) }
+}
+
+pub inline fn Leg.reading(self, page: [u8], place: Place) -> Reading {
+  is_missing = @has_missing and has_bit(page.load_le64(Int(@at) - 8), place)
+  Reading {
+    time: @value(page, place, time) * @units[time],
+    depth: if is_missing { none } else { @value(page, place, depth) * @units[depth] },
+  }
+}
