@@ -30,7 +30,7 @@ pub fn of_lines(survey: Survey, pairs: [Pair]) -> List<Bias> {
 
 // Where a line crosses itself, its bias is in both readings, so that says nothing about it.
 fn compare_lines(track: Track, pair: Pair) -> Comparison? {
-  (first, second) = (track.fixes[pair.earlier].line, track.fixes[pair.later].line)
+  (first, second) = (track.fix(pair.earlier).line, track.fix(pair.later).line)
   if first == second { return none }
   Comparison { first, second, difference: try Crossing(track, pair).difference() }
 }

@@ -27,7 +27,7 @@ pub fn Crossing.difference(self) -> Int? {
 }
 
 fn pass_at(track: Track, id: SegmentId, at: Fraction) -> Pass {
-  (from, to) = (track.fixes[id], track.fixes[id + 1])
+  (from, to) = (track.fix(id), track.fix(id + 1))
   time = interpolate(from.reading.time, to.reading.time, at)
   depth = depth_between(from.reading.depth, to.reading.depth, at)
   Pass { line: from.line, reading: Reading { time, depth } }

@@ -1,4 +1,5 @@
 import ./geometry { Point }
+import ./recorder { Recorder }
 import ./track { Fix }
 
 const third = Fraction { part: 1, whole: 3 }
@@ -17,15 +18,15 @@ test "a missing depth isn't made up, and doesn't spoil the next one" {
 
 test "the largest positions and readings don't overflow" {
   (low, high, most) = (i32(-2147483648), i32(2147483647), 999_999_999_999_999)
-  var track = Track.new(Duration.from_ms(1 << 60))
+  var ship = Recorder.new(Duration.from_ms(1 << 60))
   for line, (from_y, to_y) in [(low, high), (high, low)] {
     for (x, y, time) in [(low, from_y, 0), (high, to_y, most - 1)] {
       depth = if line == 0 { most } else { -most }
-      track.add(Fix { line: LineId(line), point: Point { x, y }, reading: Reading { time, depth } })
+      ship.add(Fix { line: LineId(line), point: Point { x, y }, reading: Reading { time, depth } })
     }
   }
 
-  crossing = Crossing.new(track, Pair { earlier: 0, later: 2 })
+  crossing = Crossing.new(ship.finish(), Pair { earlier: 0, later: track.segment_id(1, 0) })
   expect (crossing.x, crossing.y, crossing.difference()) == (-500, -500, -2 * most)
   expect crossing.first.reading.time == most / 2
 }

@@ -31,7 +31,7 @@ pub fn Grid.segments(self, number: Int) -> [SegmentId] {
 // array has only a few entries for each segment, even if some span the whole grid.
 pub fn fitting_level(track: Track) -> Level {
   total = parallel.fold(
-    track.fixes.size,
+    track.id_count(),
     64,
     0,
     (edit sum, id) => {
@@ -44,9 +44,9 @@ pub fn fitting_level(track: Track) -> Level {
 }
 
 pub fn Grid.new(track: Track, level: Level) -> Grid {
-  stints = parallel.filled_by(track.fixes.size.ceil_div(fixes_per_task), task => {
+  stints = parallel.filled_by(track.id_count().ceil_div(fixes_per_task), task => {
     first = task * fixes_per_task
-    list_stints(track, first, min(first + fixes_per_task, track.fixes.size), level)
+    list_stints(track, first, min(first + fixes_per_task, track.id_count()), level)
   })
 
   // Number the cells, and count the segments in each.

@@ -14,8 +14,8 @@ test "a slanting segment is filed along its way, and not under its whole box" {
 test "a point on a border belongs to the cell above or to the right" {
   grid = Grid.new(track_of([[(1, 1), (4, 1)], [(4, 4), (4, 7)], [(1, 7), (7, 1)]]), 2)
   expect grid.places_of(0) == [(0, 0), (1, 0)]
-  expect grid.places_of(2) == [(1, 1)]
-  expect grid.places_of(4) == [(0, 1), (1, 0), (1, 1)]
+  expect grid.places_of(64) == [(1, 1)]
+  expect grid.places_of(128) == [(0, 1), (1, 0), (1, 1)]
 }
 
 type SmallLevel = Level where it <= 3

@@ -74,6 +74,18 @@ pub inline fn Draft.in_units(edit self, column: Int, number: Int) -> Int {
   number / @units[column]
 }
 
+// Says whether the next fix is at the same point.
+pub inline fn Draft.stands_still(self, place: Place) -> Bool {
+  (@values[4 * place + x] == @values[4 * place + 4 + x])
+    & (@values[4 * place + y] == @values[4 * place + 4 + y])
+}
+
+pub fn Draft.move_count(self) -> Int {
+  var count = 0
+  for place in 0..@size - 1 { count += Int(not @stands_still(place)) }
+  count
+}
+
 pub fn Draft.drop_first(edit self, count: FixCount) {
   require count <= @size
 
@@ -96,9 +108,14 @@ pub type Leg {
   has_missing: Bool,
   pub readonly size: u8,
   pub readonly courses: u8,
-  pub page: u32 = 0,
-  pub line: u32 = 0,
-  pub opens: Bool = false,
+  pub readonly page: u32 = 0,
+  pub readonly line: u32 = 0,
+  pub readonly opens: Bool = false,
+}
+
+// Says which of a track's pages and lines are the leg's, and whether it opens a pass.
+pub inline fn Leg.placed(self, page: u32, line: u32, opens: Bool) -> Leg {
+  Leg { ..self, page, line, opens }
 }
 
 // Adds the draft's offsets to the page.

@@ -1,14 +1,56 @@
+import random
 import system { FakeStdin }
+import ./plain_track { PlainTrack }
+import ./samples { is_same_track, steps }
 
 fn read_text(text: [u8], size: Size) -> Survey {
   with Stdin = FakeStdin.new(text) { read_stream(io.stdin(), 1s, size) }
 }
 
 // One builder takes the rows in pieces of `size`, as if they'd come from different cores.
-fn build(text_rows: [Text], size: Int) -> Builder {
-  var builder = Builder { track: Track.new(1s) }
-  for piece in text_rows.chunks(size) { builder.add(Batch.parse(piece.join("\n") + "\n")) }
-  builder
+fn build(text_rows: [Text], size: Int) -> Survey {
+  var builder = Builder { recorder: Recorder.new(1s) }
+  for piece in text_rows.chunks(size) { builder.add(parser.parse(piece.join("\n") + "\n", 1s)) }
+  builder.finish()
+}
+
+// The plain version, which takes one row at a time.
+fn plain_read(text_rows: [Text]) -> (PlainTrack, List<Text>) {
+  var plain = PlainTrack.new(1s), names = List<Text>()
+  for n, row in text_rows {
+    {
+      match rows.parse(row.trim_suffix("\r")) {
+        :heading => {}
+        :gap => plain.add_gap()
+        :fix(parsed) => {
+          name: Text = rows.parse_name(parsed.line)
+          names.push_unique(name)
+          line = LineId(names.find(name) else panic("it was added"))
+          fix = Fix { line, point: parsed.point, reading: parsed.reading }
+          if not plain.can_add(fix) { fail Problem.time_runs_backward }
+          plain.add(fix)
+        }
+      }
+    } catch problem {
+      fail BadRow { row_number: n + 1, problem }
+    }
+  }
+
+  (plain, names)
+}
+
+fn expect_plain_result(text_rows: [Text], size: Int) {
+  (plain, names) = plain_read(text_rows) catch expected {
+    _ = build(text_rows, size) catch BadRow(bad) {
+      expect bad == expected
+      return
+    }
+
+    panic("a damaged log was accepted")
+  }
+
+  survey = build(text_rows, size)
+  expect is_same_track(survey.track, plain) and survey.names == names
 }
 
 type Name = a | b | c
@@ -26,8 +68,25 @@ test "where the pieces end makes no difference" (samples: List<Sample>, size: Pi
     }
   })
 
-  (pieces, whole) = (build(text_rows, size), build(text_rows, samples.size + 1))
-  expect pieces.track == whole.track and pieces.ids.keys() == whole.ids.keys()
+  expect_plain_result(text_rows, size)
+}
+
+// Long runs of steady rows. About once in `calm` rows, each thing that can happen in a log does.
+fn random_rows(seed: u64, calm: Int) -> List<Text> {
+  var rng = random.new(seed), name = 0, is_moored = false
+  var time = rng.below(1 << rng.below(40)) - 100, x = rng.below(1 << rng.below(31)) - 100, y = 0
+  List.filled_by(rng.below(400), _ => {
+    if rng.below(calm) == 0 { name = rng.below(3) }
+    if rng.below(calm) == 0 { is_moored = not is_moored }
+    if not is_moored and rng.below(calm) > 0 { (x, y) = (x + rng.below(5) - 1, rng.below(3)) }
+    time += if rng.below(calm) == 0 { rng.below(3) } else { 1 }
+    depth = if rng.below(calm) == 0 { ["", "-1.5", "7.125"][rng.below(3)] } else { "40" }
+    if rng.below(calm) == 0 { "" } else { "L{name},{time},{x},{y},{depth}" }
+  })
+}
+
+test "long runs of rows make the plain version's track" (seed: u64, calm: u8, size: u8) {
+  expect_plain_result(random_rows(seed, Int(calm) + 2), Int(size) + 1)
 }
 
 test "the first bad row is the one that's named, whichever piece it's in" {
@@ -53,7 +112,8 @@ test "a long log that's parsed on several cores keeps its order" {
   text = List.filled_by(20_000, n => "L{n / 5000},{n},{n},0,1\n").join("")
   survey = read_text(text, 100)
   expect survey.names == ["L0", "L1", "L2", "L3"]
-  expect survey.track.fixes.map(fix => Int(fix.point.x)) == List.filled_by(20_000, n => n)
+  expect steps(survey.track).map(step => Int(step.from.point.x))
+    == List.filled_by(20_000, n => n).filter(n => n % 5000 != 4999)
   expect read_text(text + "?", 100) fails BadRow { row_number: 20_001, .. }
 }
 

@@ -4,9 +4,10 @@ import io
 import system
 import ./bias
 import ./log
+import ./recorder { TooManyPositions }
 import ./report
 import ./search
-import ./track { TooManyPositions, Track }
+import ./track { Track }
 
 // Finds where a ship's tracks cross, and prints how the depths disagree there, and then each line's
 // typical bias. LOG is CSV with the columns line,time,x,y,depth. Without it, reads standard input.

@@ -1,21 +1,23 @@
 // Tracks for other tests to use, and the plain search that tries every pair of segments.
 import random
 import ./geometry { Point }
+import ./plain_track { PlainTrack }
+import ./recorder { Recorder }
 import ./rows { Reading }
 import ./track { Fix, SegmentId, Track }
 
 // Each run is a list of positions, and there's a gap between one run and the next.
 pub fn track_of(runs: [List<(Int, Int)>]) -> Track {
-  var track = Track.new(1s)
+  var ship = Recorder.new(1s)
   for run in runs {
-    track.add_gap()
+    ship.add_gap()
     for (x, y) in run {
       point = Point { x: i32(x), y: i32(y) }
-      track.add(Fix { line: 0, point, reading: Reading { time: 0, depth: none } })
+      ship.add(Fix { line: 0, point, reading: Reading { time: 0, depth: none } })
     }
   }
 
-  track
+  ship.finish()
 }
 
 // A ship that mostly takes steps of up to `step`, sometimes stops, and sometimes jumps anywhere
@@ -39,18 +41,44 @@ pub fn random_track(seed: u64, size: Int, step: Int, reach: Int) -> Track {
 }
 
 pub fn segment_ids(track: Track) -> List<SegmentId> {
-  List.filled_by(track.fixes.size, id => SegmentId(id)).filter(id => track.starts_segment(id))
+  List.filled_by(track.id_count(), id => SegmentId(id)).filter(id => track.starts_segment(id))
 }
 
 // Returns the earlier and the later segment of each crossing, in order of the later one.
 pub fn plain_search(track: Track) -> List<(SegmentId, SegmentId)> {
   ids = segment_ids(track)
+  (segments, onwards) = (ids.map(id => track.segment(id)), ids.map(id => track.onward(id)))
   var pairs = List<(SegmentId, SegmentId)>()
-  for place, later in ids {
-    for earlier in ids[..place] {
-      if track.crossing(earlier, later) is not none { pairs.push((earlier, later)) }
+  for later in 0..ids.size {
+    for earlier in 0..later {
+      if geometry.crossing(segments[earlier], onwards[earlier], segments[later]) is not none {
+        pairs.push((ids[earlier], ids[later]))
+      }
     }
   }
 
   pairs
+}
+
+// A segment's ends, whether it opens a pass, and where the ship went next.
+pub data Step { from: Fix, to: Fix, opens: Bool, onward: Point? }
+
+pub fn steps(track: Track) -> List<Step> {
+  segment_ids(track).map(id => {
+    (from, to) = (track.fix(id), track.fix(id + 1))
+    Step { from, to, opens: track.segment(id).opens, onward: track.onward(id) }
+  })
+}
+
+// Says whether a track has the plain one's segments and counts.
+pub fn is_same_track(track: Track, plain: PlainTrack) -> Bool {
+  ids = List.filled_by(plain.fixes.size, id => id).filter(id => plain.starts_segment(id))
+  plain_steps = ids.map(id => {
+    (from, to) = (plain.fixes[id], plain.fixes[id + 1])
+    Step { from, to, opens: plain.segment(id).opens, onward: plain.onward(id) }
+  })
+
+  steps(track) == plain_steps
+    and (track.position_count, track.segment_count, track.gap_count)
+      == (plain.position_count, plain.segment_count, plain.gap_count)
 }

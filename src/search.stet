@@ -37,7 +37,7 @@ fn search(track: Track, level: Level, crowd: Int) -> List<Pair> {
   })
 
   var pairs = batches.flatten()
-  parallel.sort_by_int(edit pairs, pair => Int(pair.later) * (1 << 31) + pair.earlier)
+  parallel.sort_by(edit pairs, pair => (pair.later, pair.earlier))
   pairs
 }
 

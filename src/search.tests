@@ -1,4 +1,4 @@
-import ./samples { plain_search, random_track, track_of }
+import ./samples { plain_search, random_track, segment_ids, track_of }
 
 fn plain_pairs(track: Track) -> List<Pair> {
   plain_search(track).map(((earlier, later)) => Pair { earlier, later })
@@ -7,7 +7,8 @@ fn plain_pairs(track: Track) -> List<Pair> {
 test "a crossing on a cell's border or corner is found once" {
   (x, y) = (each(-4, 0, 3, 4), each(-4, 0, 3, 4))
   track = track_of([[(x - 9, y - 9), (x + 9, y + 9)], [(x - 9, y + 9), (x, y), (x + 9, y)]])
-  expect search(track, each(0, 1, 2, 3, 31), each(0, crowd_size)) == [Pair { earlier: 0, later: 2 }]
+  expect search(track, each(0, 1, 2, 3, 31), each(0, crowd_size))
+    == [Pair { earlier: 0, later: 64 }]
 }
 
 test "an empty track has no crossings" { expect find_crossings(track_of([])).is_empty() }
@@ -27,8 +28,9 @@ test "the search agrees with the plain one at any scale" (seed: u64, step: Level
 test "a survey that takes several tasks loses nothing between them" {
   // Two lines of 20,000 segments each wind around one another.
   track = track_of([0, 1].map(line => List.filled_by(20_001, x => (x, (x + line) % 2))))
+  ids = segment_ids(track)
   expect find_crossings(track)
-    == List.filled_by(20_000, x => Pair { earlier: SegmentId(x), later: SegmentId(20_001 + x) })
+    == List.filled_by(20_000, x => Pair { earlier: ids[x], later: ids[20_000 + x] })
 }
 
 test "dividing cells changes no crossing" (seed: u64, crowd: SmallLevel, reach: Level) {
@@ -43,8 +45,9 @@ test "long segments that are divided with a crowd keep their crossings" (seed: u
 
 test "a crowded port in one huge cell is divided, and loses nothing" {
   track = track_of([0, 1].map(line => List.filled_by(50_001, x => (x, (x + line) % 2))))
+  ids = segment_ids(track)
   expect search(track, 31, crowd_size)
-    == List.filled_by(50_000, x => Pair { earlier: SegmentId(x), later: SegmentId(50_001 + x) })
+    == List.filled_by(50_000, x => Pair { earlier: ids[x], later: ids[50_000 + x] })
 }
 
 test "twins cross what they would have crossed one by one" (seed: u64, level: SmallLevel) {
@@ -54,6 +57,7 @@ test "twins cross what they would have crossed one by one" (seed: u64, level: Sm
 
 test "a position that flickers for a day takes no time, and crosses only a passing track" {
   track = track_of([List.filled_by(86_401, n => (2 * (n % 2), 0)), [(1, -1), (1, 1)]])
+  ids = segment_ids(track)
   expect find_crossings(track)
-    == List.filled_by(86_400, n => Pair { earlier: SegmentId(n), later: 86_401 })
+    == List.filled_by(86_400, n => Pair { earlier: ids[n], later: ids[86_400] })
 }
