@@ -60,7 +60,7 @@ pub fn Draft.push(edit self, point: Point, reading: Reading) {
 }
 
 // Repeating the last depth costs no bits.
-fn Draft.filler(self) -> Int {
+pub fn Draft.filler(self) -> Int {
   if @size > 0 { @values[4 * (@size - 1) + depth] } else { 0 }
 }
 

@@ -89,6 +89,47 @@ test "long runs of rows make the plain version's track" (seed: u64, calm: u8, si
   expect_plain_result(random_rows(seed, Int(calm) + 2), Int(size) + 1)
 }
 
+// Rows that keep one layout, with numbers that are often near a limit or gain a digit.
+fn steady_rows(seed: u64) -> List<Text> {
+  var rng = random.new(seed)
+  starts = List.filled_by(4, column => {
+    edges = if column < 2 {
+      [0, 100_000_000, 2_099_999_999, 2_147_483_647]
+    } else {
+      [0, 100_000, 1_700_000_000_000, 999_999_999_999_999]
+    }
+
+    edges[rng.below(4)] * (1 - 2 * rng.below(2)) + rng.below(160) - 110
+  })
+
+  (time_places, depth_places) = (rng.below(5), rng.below(6))
+  (name, ending) = ("N".repeat(1 + rng.below(4).pow(3)), ["", "\r"][rng.below(2)])
+  List.filled_by(rng.below(150), n => {
+    (x, y) = (starts[0] + n, (starts[1] + rng.below(3)).clamp(-2147483648, 2147483647))
+    time = with_point(starts[2] + n, time_places)
+    depth = if depth_places == 5 { "NaN" } else { with_point(starts[3] + n, depth_places) }
+    "{name},{time},{x},{y},{depth}{ending}"
+  })
+}
+
+fn with_point(number: Int, places: Int) -> Text {
+  if places == 0 { return "{number}" }
+  (sign, size, whole) = (if number < 0 { "-" } else { "" }, number.abs(), 10.pow(places))
+  "{sign}{size / whole}.{(size % whole).zero_pad(places)}"
+}
+
+test "rows of one shape are read as the plain version reads them" (seed: u64) {
+  expect_plain_result(steady_rows(seed), 100)
+}
+
+test "a changed byte among rows of one shape is never overlooked" (seed: u64, at: u16, pick: u8) {
+  text = steady_rows(seed).join("\n")
+  if text.is_empty() { return }
+  (index, byte) = (Int(at) % text.size, "0189/:,.-+ \n\rN"[pick % 14])
+  changed = "{text[..index]}{Char(byte)}{text[index + 1..]}"
+  expect_plain_result(changed.split('\n').map(row => "{row}"), 100)
+}
+
 test "the first bad row is the one that's named, whichever piece it's in" {
   size = each(1, 2, 3, 9)
   expect build(["A,1,0,0,", "", "A,2,0,0,", "A,1,0,0,", "?"], size) fails BadRow {

@@ -1,7 +1,12 @@
 // Parses one part of a log, without knowing what came before it.
 import ./recorder { Part, Recorder }
 import ./rows { Problem }
+import ./shape { Shape }
 import ./track { Fix, LineId }
+
+const least_patience = 2
+const most_patience = 64
+const worthwhile_rows = 4
 
 // `row_count` rows were read, and then one may have had a problem. A line's id is the place of its
 // name in `names`.
@@ -27,6 +32,9 @@ pub type Parser {
   ids: Map<Text, LineId> = Map(),
   name: List<u8> = [],
   line: LineId = 0,
+  shape: Shape? = none,
+  misfits: Int = 0,  // Fixes in a row that the shape didn't read.
+  patience: Int = least_patience,
   first: FirstFix? = none,
   row_count: Int = 0,
   problem: Problem? = none,
@@ -48,22 +56,45 @@ pub fn Parser.finish(take self) -> Batch {
 
 fn Parser.add_rows(edit self, piece: [u8]) {
   var rest = piece
-  while not rest.is_empty() {
-    (row, after) = rest.cut('\n')
-    rest = after else []
+  loop {
+    if @shape is some(shape) {
+      count = @recorder.add_alike(shape, rest)
+      rest = rest[count * shape.row_size..]
+      @row_count += count
+      if count > 0 { @misfits = 0 }
+      if count >= worthwhile_rows { @patience = least_patience }
+    }
+
+    if rest.is_empty() { return }
+    end = rest.find_or_end('\n')
+    (row, whole_row) = (rest[..end], rest.first_items(end + 1))
     match rows.parse(row.strip_suffix("\r") else row) {
       :heading => {}
       :gap => @recorder.add_gap()
-      :fix(parsed) => @add_fix(parsed)
+      :fix(parsed) => {
+        @add_fix(parsed)
+        @note_misfit(whole_row)
+      }
     }
 
+    rest = rest[whole_row.size..]
     @row_count += 1
   }
+}
+
+// One odd row, such as one with no depth, doesn't replace the shape. If rows are so varied that
+// shapes don't last, it learns them less and less often.
+fn Parser.note_misfit(edit self, row: [u8]) {
+  @misfits += 1
+  if @misfits < @patience { return }
+  @shape = @recorder.learn_shape(row)
+  (@misfits, @patience) = (0, min(2 * @patience, most_patience))
 }
 
 fn Parser.add_fix(edit self, parsed: rows.NamedFix) {
   if @name.is_empty() or parsed.line != @name {
     @line = id_of(edit @ids, rows.parse_name(parsed.line))
+    @shape = none
     @name.clear()
     @name.extend(parsed.line)
   }

@@ -2,6 +2,7 @@
 // appended in order.
 import ./bits
 import ./leg { Draft, most_fixes }
+import ./shape { Shape }
 import ./track { Fix, LineId, Track }
 
 const most_page_bytes = 1 << 20
@@ -59,6 +60,25 @@ pub fn Recorder.add(edit self, fix: Fix) {
 
   @line = fix.line
   @draft.push(fix.point, fix.reading)
+}
+
+// Returns the shape of the row that was just added, if it has one.
+pub fn Recorder.learn_shape(edit self, row: [u8]) -> Shape? { Shape.learn(row, edit @draft) }
+
+// Adds rows from the start of the text for as long as they fit the shape and are joined to the fix
+// before, and returns how many. The shape has to be from the latest fix's line.
+pub inline fn Recorder.add_alike(edit self, shape: Shape, text: [u8]) -> Int {
+  if @is_after_gap or shape.units != @draft.units { return 0 }
+  longest_step = @max_gap.ms() / shape.units[leg.time]
+  var count = 0
+  loop {
+    count += shape.read_rows(text[count * shape.row_size..], longest_step, edit @draft)
+    if @draft.size < most_fixes { break }
+    @end_leg(1)
+  }
+
+  @track.position_count += count
+  count
 }
 
 // A new line that starts where the last one just ended is the same pass, and doesn't cross it.
