@@ -32,3 +32,8 @@ pub inline fn lowest(word: u64, width: Width) -> Int { Int(word & ((u64(1) << wi
 pub inline fn get(bytes: [u8], position: Int, width: Width) -> Int {
   lowest(starting_at(bytes, position), width)
 }
+
+// Returns a mask of the lowest `count` bits, or of all 64.
+pub inline fn first_bits(count: Size) -> u64 {
+  if count < 64 { (u64(1) << count) - 1 } else { u64.max_value() }
+}

@@ -1,5 +1,5 @@
 // Square cells, and the segments that pass through them.
-import ./geometry { Fraction, Segment }
+import ./geometry { Bounds, Fraction, Segment }
 
 // A cell's side is 2 to this power.
 pub type Level = Int where 0 <= it <= 31
@@ -57,16 +57,27 @@ spec fn has(cell: Cell, x: Int, y: Int, whole: Int) -> Bool {
 
 // Returns true if the cell holds a point of the segment, and perhaps if that only touches a corner.
 pub inline fn Cell.is_passed_by(self, segment: Segment) -> Bool {
-  bounds = segment.bounds()
+  if not @overlaps(segment.bounds()) { return false }
   (right, top) = (@left() + @side(), @bottom() + @side())
-  if bounds.right < @left() or bounds.left >= right { return false }
-  if bounds.top < @bottom() or bounds.bottom >= top { return false }
 
   // The segment's line misses the cell if the center is further from it than the corners reach.
   (dx, dy) = (Int(segment.to.x) - segment.from.x, Int(segment.to.y) - segment.from.y)
   offset = i128(dx) * (@bottom() + top - 2 * Int(segment.from.y))
     - i128(dy) * (@left() + right - 2 * Int(segment.from.x))
   offset.abs() <= i128(dx.abs() + dy.abs()) * @side()
+}
+
+pub inline fn Cell.overlaps(self, bounds: Bounds) -> Bool {
+  bounds.right >= @left()
+    and bounds.left < @left() + @side()
+    and bounds.top >= @bottom()
+    and bounds.bottom < @bottom() + @side()
+}
+
+// What spans a cell lands in two or three of its quarters, which leaves as many pairs to test as
+// before. So dividing only pays while a fair share of what's in it is smaller than that.
+pub fn Cell.gains_by_dividing(self, small_count: Int, count: Int) -> Bool {
+  @level > 0 and 2 * small_count >= count
 }
 
 pub fn Cell.side(self) -> Int { 1 << @level }

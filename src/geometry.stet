@@ -21,6 +21,8 @@ pub fn Segment.bounds(self) -> Bounds {
   }
 }
 
+pub fn Bounds.extent(self) -> Int { max(Int(@right) - @left, Int(@top) - @bottom) }
+
 // This has no branches, since each of its four tests alone is hard to predict.
 pub inline fn Bounds.overlaps(self, other: Bounds) -> Bool {
   (@left <= other.right) & (other.left <= @right) & (@bottom <= other.top) & (other.bottom <= @top)

@@ -3,11 +3,13 @@
 // Each column of a ship's log changes at a nearly steady rate. So a leg has a straight line for
 // each column, and a fix keeps only how far above those lines it is, in as few bits as the leg
 // needs. Any fix can be read without the others.
+import masks
 import cpu/simd512
-import ./bits { Width }
-import ./geometry { Bounds, Point }
+import ./bits { Width, first_bits }
+import ./geometry { Bounds, Point, Segment }
 import ./milli { Milli }
 import ./rows { Reading }
+import ./sieve
 
 pub const most_fixes = 64
 
@@ -98,7 +100,7 @@ inline fn has_bit(mask: u64, place: Place) -> Bool { (mask >> place) & 1 != 0 }
 
 // Fix n's column c is `(bases[c] + n * slopes[c] + its offset) * units[c]`. The offsets are in a
 // page of bytes from `at` on, fix by fix. If any depth is missing, the draft's mask comes just
-// before them. `courses` has a bit for each of east, north, west and south that every step gains.
+// before them.
 pub type Leg {
   bases: [Int; 4],
   slopes: [i16; 4],
@@ -107,7 +109,6 @@ pub type Leg {
   at: u32,
   has_missing: Bool,
   pub readonly size: u8,
-  pub readonly courses: u8,
   pub readonly page: u32 = 0,
   pub readonly line: u32 = 0,
   pub readonly opens: Bool = false,
@@ -118,8 +119,13 @@ pub inline fn Leg.placed(self, page: u32, line: u32, opens: Bool) -> Leg {
   Leg { ..self, page, line, opens }
 }
 
+// What the search needs to know of a leg without unpacking it. `courses` has a bit for each of
+// east, north, west and south that every step gains, and a leg with any can't cross itself. If it
+// holds a course from the leg that it carries on from, it can't cross that either.
+pub data Outline { bounds: Bounds, courses: u8, is_short: Bool, holds_course: Bool = false }
+
 // Adds the draft's offsets to the page.
-pub simd fn pack(draft: Draft, edit page: List<u8>) -> (Leg, Bounds) {
+pub simd fn pack(draft: Draft, edit page: List<u8>) -> (Leg, Outline) {
   require draft.size >= 2
 
   simd512.enable()
@@ -155,21 +161,22 @@ pub simd fn pack(draft: Draft, edit page: List<u8>) -> (Leg, Bounds) {
     }
   }
 
-  var bases = [0; 4], widths = [u8(0); 4], courses: u8 = 0
+  var bases = [0; 4], widths = [u8(0); 4], courses: u8 = 0, longest = 0
   for c in 0..4 {
     bases[c] = min(below[c], below[c + 4])
     widths[c] = u8((max(above[c], above[c + 4]) - bases[c]).bit_width())
   }
 
   for c in x..=y {
-    courses |= u8(Int(min(least[c], least[c + 4]) > 0)) << c
-    courses |= u8(Int(max(most[c], most[c + 4]) < 0)) << (c + 2)
+    (least_step, most_step) = (min(least[c], least[c + 4]), max(most[c], most[c + 4]))
+    courses |= (u8(Int(least_step > 0)) << c) | (u8(Int(most_step < 0)) << (c + 2))
+    longest = max(longest, max(-least_step, most_step))
   }
 
   has_missing = draft.missing != 0
   if has_missing { page.put_le64(draft.missing) }
   at = u32(page.size)
-  leg = Leg { bases, slopes, widths, units: draft.units, at, has_missing, size: u8(size), courses }
+  leg = Leg { bases, slopes, widths, units: draft.units, at, has_missing, size: u8(size) }
   end = page.size + (size * leg.fix_width()).ceil_div(8)
   page.grow_to(end + 2 * bits.slack, 0)
   leg.write_offsets(draft, edit page)
@@ -182,7 +189,7 @@ pub simd fn pack(draft: Draft, edit page: List<u8>) -> (Leg, Bounds) {
     top: i32(max(high[y], high[y + 4])),
   }
 
-  (leg, bounds)
+  (leg, Outline { bounds, courses, is_short: longest < sieve.short_extent })
 }
 
 inline fn Leg.write_offsets(self, draft: Draft, edit page: [u8]) {
@@ -252,4 +259,33 @@ pub inline fn Leg.reading(self, page: [u8], place: Place) -> Reading {
     time: @value(page, place, time) * @units[time],
     depth: if is_missing { none } else { @value(page, place, depth) * @units[depth] },
   }
+}
+
+// A leg's points, unpacked. `numbers` has an x and a y for each, and then some that mean nothing.
+pub data Path {
+  numbers: [i32; 2 * most_fixes + 2] = [0; 2 * most_fixes + 2],
+  step_count: Place = 0,
+  opens: Bool = false,
+}
+
+pub fn Leg.unpack(self, page: [u8], edit path: Path) {
+  (path.step_count, path.opens) = (@size - 1, @opens)
+  for place in 0..=path.step_count {
+    point = @point(page, place)
+    (path.numbers[2 * place], path.numbers[2 * place + 1]) = (point.x, point.y)
+  }
+}
+
+// Its ends are the same if the ship stood still.
+pub inline fn Path.segment(self, place: Place) -> Segment {
+  Segment {
+    from: Point { x: @numbers[2 * place], y: @numbers[2 * place + 1] },
+    to: Point { x: @numbers[2 * place + 2], y: @numbers[2 * place + 3] },
+    opens: @opens and place == 0,
+  }
+}
+
+// Returns a mask of the steps whose bounds overlap these.
+pub inline fn Path.steps_near(self, bounds: Bounds) -> u64 {
+  masks.bitmask_x64(place => @segment(place).bounds().overlaps(bounds)) & first_bits(@step_count)
 }

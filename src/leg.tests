@@ -21,7 +21,7 @@ fn random_fixes(seed: u64, size: Count, climb: Bits, noise: Bits) -> List<(Point
   })
 }
 
-fn packed(fixes: [(Point, Reading)], edit page: List<u8>) -> (Leg, Bounds) {
+fn packed(fixes: [(Point, Reading)], edit page: List<u8>) -> (Leg, Outline) {
   var draft = Draft {}
   for (point, reading) in fixes { draft.push(point, reading) }
   pack(draft, edit page)
@@ -30,7 +30,7 @@ fn packed(fixes: [(Point, Reading)], edit page: List<u8>) -> (Leg, Bounds) {
 test "packing loses nothing" (seed: u64, size: Count, is_full: Bool, climb: Bits, noise: Bits) {
   fixes = random_fixes(seed, if is_full { most_fixes } else { size }, climb, noise)
   var page: List<u8> = [0xff]
-  (leg, bounds) = packed(fixes, edit page)
+  (leg, Outline { bounds, courses, .. }) = packed(fixes, edit page)
   page.grow_by(bits.slack, 0xff)
   expect List.filled_by(leg.size, n => (leg.point(page, n), leg.reading(page, n))) == fixes
 
@@ -39,7 +39,7 @@ test "packing loses nothing" (seed: u64, size: Count, is_full: Bool, climb: Bits
     == [bounds.left, bounds.right, bounds.bottom, bounds.top]
   for bit, values in [xs, ys, xs.reversed(), ys.reversed()] {
     is_rising = values.is_sorted() and Set.of(values).size == values.size
-    expect has_bit(leg.courses, bit) == is_rising
+    expect has_bit(courses, bit) == is_rising
   }
 }
 

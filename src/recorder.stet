@@ -1,7 +1,7 @@
 // Joins fixes into legs, never across a gap. Parts of a log can be recorded side by side, and then
 // appended in order.
 import ./bits
-import ./leg { Draft, most_fixes }
+import ./leg { Draft, Outline, most_fixes }
 import ./shape { Shape }
 import ./track { Fix, LineId, Track }
 
@@ -105,10 +105,11 @@ fn Recorder.end_leg(edit self, kept: Int) {
 
 fn Recorder.push_leg(edit self) {
   if @track.pages[@page].size >= most_page_bytes { @turn_page() }
-  (packed, bounds) = leg.pack(@draft, edit @track.pages[@page])
+  (packed, outline) = leg.pack(@draft, edit @track.pages[@page])
   @track.legs.push(packed.placed(u32(@page), @line, @is_broken))
-  @track.bounds.push(bounds)
-  @track.segment_count += if packed.courses != 0 { @draft.size - 1 } else { @draft.move_count() }
+  holds_course = not @is_broken and (@track.outlines.last()?.courses else 0) & outline.courses != 0
+  @track.outlines.push(Outline { ..outline, holds_course })
+  @track.segment_count += if outline.courses != 0 { @draft.size - 1 } else { @draft.move_count() }
   @is_broken = false
 }
 
@@ -149,7 +150,7 @@ pub fn Recorder.append(edit self, take part: Part, lines: [LineId]) {
     @is_broken = false
   }
 
-  @track.bounds.extend(part.track.bounds)
+  @track.outlines.extend(part.track.outlines)
   @track.position_count += part.track.position_count - 1
   @track.segment_count += part.track.segment_count
   @track.gap_count += part.track.gap_count

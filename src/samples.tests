@@ -4,7 +4,7 @@ import ./geometry { Point }
 import ./plain_track { PlainTrack }
 import ./recorder { Recorder }
 import ./rows { Reading }
-import ./track { Fix, SegmentId, Track }
+import ./track { Fix, LegId, SegmentId, Track, segment_id }
 
 // Each run is a list of positions, and there's a gap between one run and the next.
 pub fn track_of(runs: [List<(Int, Int)>]) -> Track {
@@ -41,7 +41,15 @@ pub fn random_track(seed: u64, size: Int, step: Int, reach: Int) -> Track {
 }
 
 pub fn segment_ids(track: Track) -> List<SegmentId> {
-  List.filled_by(track.id_count(), id => SegmentId(id)).filter(id => track.starts_segment(id))
+  var ids = List<SegmentId>()
+  for number, own in track.legs {
+    for place in 0..Int(own.size) - 1 {
+      id = segment_id(LegId(number), place)
+      if track.point(id) != track.point(id + 1) { ids.push(id) }
+    }
+  }
+
+  ids
 }
 
 // Returns the earlier and the later segment of each crossing, in order of the later one.

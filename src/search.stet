@@ -1,131 +1,186 @@
-// Finds every crossing, by testing only the segments that share a cell.
+// Finds the pairs of segments that may cross, in the order in which crossings are listed.
 //
-// Two segments may share many cells, but their crossing lies in exactly one, and only that cell
-// reports it. So there are no duplicates to remove, and cells can be searched side by side.
+// The work is cut into tasks by the later segment, so their results need no merging. A pair may be
+// found in several cells, but always in the same task, which passes it on once.
+import masks
 import parallel
-import ./cell { Cell, Level }
-import ./geometry { Bounds }
-import ./grid { Grid }
-import ./track { SegmentId, Track }
+import cpu/simd512
+import sorted/numbers
+import ./bits { first_bits }
+import ./cell { Level }
+import ./crowd { Leaf }
+import ./geometry
+import ./grid
+import ./leg { Path, most_fixes }
+import ./plan { Job, Limits, Plan, Visit }
+import ./sieve { Block }
+import ./track { LegId, SegmentId, Track, place_of, segment_id }
 
-const cells_per_task = 256
+// Costs are in pairs for the sieve.
+const task_cost = 100_000
+const partner_cost = 200
 
-// A cell with more segments than this is crowded.
-const crowd_size = 48
-
-// The quarters of a cell with more segments than this are searched side by side.
-const large_crowd_size = 2048
-
-// Two segments that cross. That's all that is kept, since a port can have very many crossings.
 pub data Pair { earlier: SegmentId, later: SegmentId }
 
-// Returns the crossings in order of their later segment, and then of their earlier one.
-pub fn find_crossings(track: Track) -> List<Pair> {
-  search(track, grid.fitting_level(track), crowd_size)
+pub type Search { plan: Plan, pub readonly tasks: List<Task> }
+
+// The jobs from `start` up to `end`, for the later segments at some of the places in their legs.
+pub data Task { start: Int, end: Int, first_place: Int = 0, end_place: Int = most_fixes }
+
+pub fn Search.new(track: Track) -> Search {
+  Search.with_limits(track, grid.fitting_level(track), Limits {}, task_cost)
 }
 
-fn search(track: Track, level: Level, crowd: Int) -> List<Pair> {
-  filed = Grid.new(track, level)
-  batches = parallel.filled_by(filed.cell_count().ceil_div(cells_per_task), task => {
-    var finder = Finder { crowd }
-    first = task * cells_per_task
-    for number in first..min(first + cells_per_task, filed.cell_count()) {
-      finder.search(track, filed.cell(number), filed.segments(number))
+fn Search.with_limits(track: Track, level: Level, limits: Limits, most_cost: Int) -> Search {
+  plan = Plan.new(track, level, limits)
+  Search { tasks: tasks_of(plan, most_cost), plan }
+}
+
+// A leg that costs more than a task should is shared among several.
+fn tasks_of(plan: Plan, most_cost: Int) -> List<Task> {
+  var tasks = List<Task>(), start = 0, total = 0, at = 0
+  while at < plan.jobs.size {
+    end = at + jobs_of_first_leg(plan.jobs[at..]).size
+    cost = plan.jobs[at..end].sum(job => match job.work {
+      :partner(_) => partner_cost
+      :visit(visit) => plan.leaves[visit.leaf].cost(visit.start, visit.end)
+    })
+
+    if total + cost > most_cost and start < at {
+      tasks.push(Task { start, end: at })
+      (start, total) = (at, 0)
     }
 
-    take finder.found
-  })
+    total += cost
+    if cost > most_cost {
+      shares = min(cost.ceil_div(most_cost), most_fixes)
+      for n in 0..shares {
+        (first_place, end_place) = (n * most_fixes / shares, (n + 1) * most_fixes / shares)
+        tasks.push(Task { start, end, first_place, end_place })
+      }
 
-  var pairs = batches.flatten()
-  parallel.sort_by(edit pairs, pair => (pair.later, pair.earlier))
+      (start, total) = (end, 0)
+    }
+
+    at = end
+  }
+
+  if start < at { tasks.push(Task { start, end: at }) }
+  tasks
+}
+
+fn jobs_of_first_leg(jobs: [Job]) -> [Job] {
+  jobs[..(jobs.find_where(job => job.later != jobs[0].later) else jobs.size)]
+}
+
+// Returns each of the task's crossings once, in order of the later segment and then of the earlier
+// one. Among them are a few pairs that don't cross.
+pub fn Search.candidates(self, track: Track, task: Task) -> List<Pair> {
+  var pairs = List<Pair>(), finder = Finder { task }, rest = @plan.jobs[task.start..task.end]
+  while not rest.is_empty() {
+    jobs = jobs_of_first_leg(rest)
+    rest = rest[jobs.size..]
+    finder.run(track, @plan, jobs)
+    while finder.places != 0 {
+      place = masks.first_set_bit(finder.places)
+      finder.places = masks.clear_first_set_bit(finder.places)
+      edit found = finder.found[place]
+      if not found.is_sorted() { numbers.sort_u64s(edit found) }
+      found.dedup()
+      later = segment_id(jobs[0].later, place)
+      for earlier in found { pairs.push(Pair { earlier: SegmentId(earlier), later }) }
+      found.clear()
+    }
+  }
+
   pairs
 }
 
-// One task's results, and scratch space that it reuses from cell to cell.
-type Finder { crowd: Int, found: List<Pair> = [], bounds: List<Bounds> = [] }
+// `found` has the candidates for each place in the later leg, and `places` says which have any.
+type Finder {
+  task: Task,
+  found: List<List<u64>> = List.filled(most_fixes, []),
+  places: u64 = 0,
+  later: Path = Path {},
+  earlier: Path = Path {},
+}
 
-// The recursion goes down a level each time, so it's at most 32 deep.
-fn Finder.search(edit self, track: Track, cell: Cell, ids: [SegmentId]) {
-  if ids.size <= @crowd or not gains_by_dividing(track, cell, ids) {
-    // Looking for twins costs about as much as testing a segment against a few small crowds.
-    if ids.size <= 4 * @crowd {
-      @test_pairs(track, cell, ids)
+// Does the jobs of one later leg.
+fn Finder.run(edit self, track: Track, plan: Plan, jobs: [Job]) {
+  id = jobs[0].later
+  if jobs.any(job => job.work is :partner(_)) { track.unpack(id, edit @later) }
+  for job in jobs {
+    match job.work {
+      :visit(visit) => @visit(plan.leaves[visit.leaf], visit, track.legs[id].opens)
+      :partner(other) => {
+        track.unpack(other, edit @earlier)
+        @test_partner(track, other, id)
+      }
+    }
+  }
+}
+
+simd fn Finder.visit(edit self, leaf: Leaf, visit: Visit, opens: Bool) {
+  simd512.enable()
+  for n in Int(visit.start)..visit.end {
+    place = place_of(leaf.ids[n])
+    if not (@task.first_place <= place < @task.end_place) { continue }
+    leaf.add_candidates(n, opens and place == 0, edit @found[place])
+    @places |= u64(Int(not @found[place].is_empty())) << place
+  }
+}
+
+simd fn Finder.test_partner(edit self, track: Track, earlier: LegId, later: LegId) {
+  simd512.enable()
+  var places = @later.steps_near(track.outlines[earlier].bounds)
+  places &= first_bits(@task.end_place) & ~first_bits(@task.first_place)
+  if places == 0 { return }
+
+  is_short = track.outlines[earlier].is_short and track.outlines[later].is_short
+  var own = Block.new(), others = Block.new()
+  own.set_path(@later.numbers)
+  others.set_path(@earlier.numbers)
+  while places != 0 {
+    place = masks.first_set_bit(places)
+    places = masks.clear_first_set_bit(places)
+
+    // Consecutive segments never cross.
+    count = if earlier == later { max(place - 1, 0) } else { @earlier.step_count }
+    var lanes = if is_short {
+      others.candidates(count, own.probe(place, place == 0 and @later.opens))
     } else {
-      @test_twins(track, cell, ids)
+      @crossed_steps(place, count)
     }
-  } else if ids.size <= large_crowd_size {
-    for quarter in cell.quarters() { @search(track, quarter, passing(track, quarter, ids)) }
-  } else {
-    crowd = @crowd
-    results = parallel.map(cell.quarters(), quarter => {
-      var finder = Finder { crowd }
-      finder.search(track, quarter, passing(track, quarter, ids))
-      take finder.found
+
+    @places |= u64(Int(lanes != 0)) << place
+    while lanes != 0 {
+      @found[place].push(u64(segment_id(earlier, masks.first_set_bit(lanes))))
+      lanes = masks.clear_first_set_bit(lanes)
+    }
+  }
+}
+
+// Returns which of the earlier leg's first `count` steps a later one crosses, at any length.
+fn Finder.crossed_steps(self, place: Int, count: Int) -> u64 {
+  segment = @later.segment(place)
+  var lanes = @earlier.steps_near(segment.bounds()) & first_bits(count), crossed: u64 = 0
+  while lanes != 0 {
+    lane = masks.first_set_bit(lanes)
+    lanes = masks.clear_first_set_bit(lanes)
+    if geometry.crossing(@earlier.segment(lane), none, segment) is not none {
+      crossed |= u64(1) << lane
+    }
+  }
+
+  crossed
+}
+
+pub fn find_crossings(track: Track) -> List<Pair> { Search.new(track).crossings(track) }
+
+fn Search.crossings(self, track: Track) -> List<Pair> {
+  parallel
+    .map(@tasks, task => {
+      @candidates(track, task).filter(pair => track.crossing(pair.earlier, pair.later) is not none)
     })
-
-    for found in take results { @found.append(found) }
-  }
-}
-
-// A segment that spans a cell lands in two or three of its quarters, which leaves as many pairs to
-// test as before. So dividing only pays while a fair share of the segments are shorter than that.
-fn gains_by_dividing(track: Track, cell: Cell, ids: [SegmentId]) -> Bool {
-  cell.level > 0 and 2 * ids.count(id => track.segment(id).extent() < cell.side()) >= ids.size
-}
-
-fn passing(track: Track, cell: Cell, ids: [SegmentId]) -> List<SegmentId> {
-  ids.filter(id => cell.is_passed_by(track.segment(id)))
-}
-
-fn Finder.test_pairs(edit self, track: Track, cell: Cell, ids: [SegmentId]) {
-  @bounds.clear()
-  for later in ids {
-    bounds = track.segment(later).bounds()
-    for i, other in @bounds {
-      if bounds.overlaps(other) and cross_in(track, cell, ids[i], later) {
-        @found.push(Pair { earlier: ids[i], later })
-      }
-    }
-
-    @bounds.push(bounds)
-  }
-}
-
-// Searches a crowd that can't be divided, such as a moored ship's position flickering between two
-// points for days. Twins have the same ends and lead the same way, so one can be tested for all.
-fn Finder.test_twins(edit self, track: Track, cell: Cell, ids: [SegmentId]) {
-  groups = ids.group_by(id => (track.segment(id), track.onward(id))).values()
-  bounds = groups.map(twins => track.segment(twins[0]).bounds())
-  results = parallel.filled_by(groups.size, own => {
-    var found = List<Pair>()
-    laters = groups[own]
-
-    // The groups are in order of their first members.
-    last = laters[laters.size - 1]
-    for other in 0..groups.partition_point(twins => twins[0] < last) {
-      if bounds[own].overlaps(bounds[other]) and cross_in(track, cell, groups[other][0], last) {
-        add_pairs(edit found, groups[other], laters)
-      }
-    }
-
-    found
-  })
-
-  for found in take results { @found.append(found) }
-}
-
-// Pairs each of `laters` with each of `earliers` that comes before it.
-fn add_pairs(edit found: List<Pair>, earliers: [SegmentId], laters: [SegmentId]) {
-  for later in laters {
-    for earlier in earliers {
-      if earlier >= later { break }
-      found.push(Pair { earlier, later })
-    }
-  }
-}
-
-inline fn cross_in(track: Track, cell: Cell, earlier: SegmentId, later: SegmentId) -> Bool {
-  // Most segments whose bounds overlap are consecutive, and those never cross.
-  if later == earlier + 1 { return false }
-  track.crossing(earlier, later) is some(at) and cell.holds(track.segment(later), at.on_later)
+    .flatten()
 }

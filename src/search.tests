@@ -4,6 +4,19 @@ fn plain_pairs(track: Track) -> List<Pair> {
   plain_search(track).map(((earlier, later)) => Pair { earlier, later })
 }
 
+const crowd_size = 256
+
+// Searches with cells of this level, that are divided into cells of up to `crowd` segments. It
+// tries each way of testing legs: all in pairs, all by their segments, and as the program chooses.
+fn search(track: Track, level: Level, crowd: Int) -> List<Pair> {
+  limits = Limits { segments: crowd }
+  by_legs = Search.with_limits(track, level, Limits { ..limits, partners: 1000 }, task_cost)
+  by_segments = Search.with_limits(track, level, Limits { ..limits, legs: 0 }, 500)
+  found = Search.with_limits(track, level, limits, task_cost).crossings(track)
+  expect by_legs.crossings(track) == found and by_segments.crossings(track) == found
+  found
+}
+
 test "a crossing on a cell's border or corner is found once" {
   (x, y) = (each(-4, 0, 3, 4), each(-4, 0, 3, 4))
   track = track_of([[(x - 9, y - 9), (x + 9, y + 9)], [(x - 9, y + 9), (x, y), (x + 9, y)]])

@@ -4,6 +4,7 @@
 // If that's all that differs from a row that `rows.parse` accepted, this one is valid too.
 import masks
 import cpu/simd512
+import ./bits { first_bits }
 import ./leg { Draft, most_fixes }
 
 const longest_row = 64
@@ -116,7 +117,7 @@ pub simd fn Shape.read_rows(self, text: [u8], longest_step: Size, edit draft: Dr
   }
 
   count = place - first
-  if not has_depth and count > 0 { draft.missing |= (u64.max_value() >> (64 - count)) << first }
+  if not has_depth { draft.missing |= first_bits(place) & ~first_bits(first) }
   draft.size = place
   count
 }

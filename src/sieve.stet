@@ -5,6 +5,7 @@
 // they touch. So middles are meant to wrap: that can let a distant pair through, but can't stop one
 // that crosses.
 import masks
+import ./bits { first_bits }
 import ./geometry { Segment }
 
 pub const block_size = 64
@@ -80,7 +81,7 @@ pub inline fn Block.candidates(self, count: Size, probe: Probe) -> u64 {
     parallel |= u64(masks.bitmask_x16(k => turn[k] == 0)) << (16 * part)
   }
 
-  if count < block_size { touching &= (u64(1) << count) - 1 }
+  touching &= first_bits(count)
   if touching & parallel != 0 { touching &= ~parallel | @joined(probe) }
   touching
 }

@@ -1,6 +1,6 @@
 // The ship's track: which of the recorded positions are joined by segments.
-import ./geometry { Bounds, Meeting, Point, Segment }
-import ./leg { Leg, Place, most_fixes }
+import ./geometry { Meeting, Point, Segment }
+import ./leg { Leg, Outline, Path, Place, most_fixes }
 import ./rows { Reading }
 
 // A line's place in the order in which the log first names them.
@@ -22,14 +22,16 @@ pub data Fix { line: LineId, point: Point, reading: Reading }
 // that doesn't open a pass starts at the point where the one before it ended.
 pub data Track {
   legs: List<Leg> = [],
-  bounds: List<Bounds> = [],
+  outlines: List<Outline> = [],
   pages: List<List<u8>> = [],
   position_count: Size = 0,
   segment_count: Size = 0,
   gap_count: Size = 0,
 }
 
-pub fn Track.id_count(self) -> Int { @legs.size * most_fixes }
+pub fn Track.unpack(self, id: LegId, edit path: Path) {
+  @legs[id].unpack(@pages[@legs[id].page], edit path)
+}
 
 pub inline fn Track.point(self, id: SegmentId) -> Point {
   own = @legs[leg_of(id)]
@@ -40,10 +42,6 @@ pub inline fn Track.point(self, id: SegmentId) -> Point {
 pub fn Track.fix(self, id: SegmentId) -> Fix {
   own = @legs[leg_of(id)]
   Fix { line: own.line, point: @point(id), reading: own.reading(@pages[own.page], place_of(id)) }
-}
-
-pub fn Track.starts_segment(self, id: SegmentId) -> Bool {
-  place_of(id) + 1 < @legs[leg_of(id)].size and @point(id) != @point(id + 1)
 }
 
 pub fn Track.segment(self, id: SegmentId) -> Segment {

@@ -1,0 +1,168 @@
+// Divides a crowded cell until its segments are few enough to test in pairs.
+import masks
+import parallel
+import ./cell { Cell }
+import ./geometry { Point, Segment }
+import ./sieve { Block, block_size, short_extent }
+import ./track { SegmentId, Track }
+
+// The quarters of a cell with more segments than this are divided side by side.
+const large_crowd_size = 4096
+
+// About how many pairs the sieve tests in the time that one takes without it.
+const sieve_gain = 8
+
+pub data Member { id: SegmentId, segment: Segment }
+
+// A cell that isn't divided further, with its segments in the order of the log.
+pub type Leaf { pub readonly ids: List<SegmentId>, contents: Contents }
+
+type Contents = short(List<Block>) | long(Cell, List<Segment>) | twins(Twins)
+
+// A crowd that can't be divided, such as a moored ship's position flickering between two points for
+// days. Twins have the same ends and lead the same way, so one is tested for all. `group_of` has
+// each segment's group, and `crossed` the groups that each group crosses if it comes later.
+data Twins { group_of: List<u32>, groups: List<List<SegmentId>>, crossed: List<List<u32>> }
+
+// Adds the cell's leaves. It's divided if it has more than `limit` short segments, or fewer long
+// ones. The recursion goes down a level each time, so it's at most 32 deep.
+pub fn divide(track: Track, cell: Cell, members: [Member], limit: Int, edit leaves: List<Leaf>) {
+  if members.size < 2 { return }
+  var longest = 0, small_count = 0
+  for member in members {
+    longest = max(longest, member.segment.extent())
+    small_count += Int(member.segment.extent() < cell.side())
+  }
+
+  is_short = longest < short_extent
+  most = if is_short { limit } else { limit / sieve_gain }
+  if members.size <= most or not cell.gains_by_dividing(small_count, members.size) {
+    contents: Contents = if members.size > most and has_many_twins(members) {
+      :twins(Twins.new(track, cell, members))
+    } else if is_short {
+      :short(blocks_of(members))
+    } else {
+      :long(cell, members.map(member => member.segment))
+    }
+
+    leaves.push(Leaf { ids: members.map(member => member.id), contents })
+  } else if members.size <= large_crowd_size {
+    for quarter in cell.quarters() {
+      divide(track, quarter, passing(quarter, members), limit, edit leaves)
+    }
+  } else {
+    results = parallel.map(cell.quarters(), quarter => {
+      var found = List<Leaf>()
+      divide(track, quarter, passing(quarter, members), limit, edit found)
+      found
+    })
+
+    for found in take results { leaves.append(found) }
+  }
+}
+
+fn passing(cell: Cell, members: [Member]) -> List<Member> {
+  members.filter(member => cell.is_passed_by(member.segment))
+}
+
+fn blocks_of(members: [Member]) -> List<Block> {
+  var blocks = List.filled(members.size.ceil_div(block_size), Block.new())
+  for n, member in members { blocks[n / block_size].set(n % block_size, member.segment) }
+  blocks
+}
+
+// Guesses whether most segments have several twins, by counting their hashes.
+fn has_many_twins(members: [Member]) -> Bool {
+  width = members.size.bit_width()
+  var is_seen = List.filled(1 << width, false)
+  for member in members {
+    Segment { from, to, .. } = member.segment
+    var hash: u64 = 0
+    for number in [from.x, from.y, to.x, to.y] {
+      hash = (hash.rotate_left(32) ^ u64.wrap(number)) *% 0xbf58_476d_1ce4_e5b9
+    }
+
+    is_seen[Int(hash >> (64 - width))] = true
+  }
+
+  4 * is_seen.count(seen => seen) < members.size
+}
+
+fn Twins.new(track: Track, cell: Cell, members: [Member]) -> Twins {
+  var numbers = Map<(Segment, Point?), u32>(), groups = List<List<SegmentId>>()
+  group_of = members.map(member => {
+    number = numbers.get_or_insert((member.segment, track.onward(member.id)), u32(numbers.size))
+    if number == groups.size { groups.push([]) }
+    groups[number].push(member.id)
+    number
+  })
+
+  kinds = numbers.keys()
+  crossed = parallel.filled_by(groups.size, own => {
+    // The groups are in order of their first members.
+    (later, last) = (kinds[own].0, groups[own][groups[own].size - 1])
+    var found = List<u32>()
+    for other, (earlier, onward) in kinds[..groups.partition_point(twins => twins[0] < last)] {
+      if cross_in(cell, earlier, onward, later) { found.push(u32(other)) }
+    }
+
+    found
+  })
+
+  Twins { group_of, groups, crossed }
+}
+
+inline fn cross_in(cell: Cell, earlier: Segment, onward: Point?, later: Segment) -> Bool {
+  earlier.bounds().overlaps(later.bounds())
+    and geometry.crossing(earlier, onward, later) is some(at)
+    and cell.holds(later, at.on_later)
+}
+
+// Estimates the work of searching for the segments from `start` up to `end`, in pairs for the
+// sieve. They have no more candidates than that.
+pub fn Leaf.cost(self, start: Int, end: Int) -> Int {
+  match @contents {
+    :short(_) => (end - start) * end
+    :long(_, _) => (end - start) * end * sieve_gain
+    :twins(twins) => twins.group_of[start..end].sum(own => {
+      sieve_gain * twins.crossed[own].sum(other => twins.groups[other].size)
+    })
+  }
+}
+
+// Adds each earlier segment that the leaf's nth crosses in this cell, and perhaps some others.
+pub inline fn Leaf.add_candidates(self, n: Size, opens: Bool, edit found: List<u64>) {
+  match @contents {
+    :short(blocks) => {
+      // Consecutive segments never cross.
+      count = if n > 0 and @ids[n - 1] + 1 == @ids[n] { n - 1 } else { n }
+      probe = blocks[n / block_size].probe(n % block_size, opens)
+      for number in 0..count.ceil_div(block_size) {
+        first = number * block_size
+        var lanes = blocks[number].candidates(count - first, probe)
+        while lanes != 0 {
+          found.push(u64(@ids[first + masks.first_set_bit(lanes)]))
+          lanes = masks.clear_first_set_bit(lanes)
+        }
+      }
+    }
+    :long(cell, segments) => add_long(cell, segments[..n + 1], @ids, edit found)
+    :twins(twins) => twins.add_crossed(twins.group_of[n], @ids[n], edit found)
+  }
+}
+
+fn add_long(cell: Cell, segments: [Segment], ids: [SegmentId], edit found: List<u64>) {
+  later = segments[segments.size - 1]
+  for n, earlier in segments[..segments.size - 1] {
+    if cross_in(cell, earlier, none, later) { found.push(u64(ids[n])) }
+  }
+}
+
+fn Twins.add_crossed(self, group: u32, later: SegmentId, edit found: List<u64>) {
+  for other in @crossed[group] {
+    for earlier in @groups[other] {
+      if earlier >= later { break }
+      found.push(u64(earlier))
+    }
+  }
+}
