@@ -1,3 +1,5 @@
+import ./tally { Gatherer }
+
 test "the median ignores a wild reading" {
   expect median([]) is none
   expect median([7]) == 7
@@ -8,4 +10,28 @@ test "the median ignores a wild reading" {
 test "two lines' biases against each other are opposite" (differences: List<i32>) {
   own = differences.map(difference => Int(difference)).sorted()
   expect median(own.map(difference => -difference).sorted()) == median(own).map(bias => -bias)
+}
+
+type Line = u32 where it < 3
+
+test "a bias is the median of the line's sorted differences" (
+  parts: List<List<(Line, Line, i16)>>,
+  shrink: u8,
+) {
+  var differences = List.filled(3, List<Int>())
+  tallies = parts.map(part => {
+    var gatherer = Gatherer.new()
+    for (first, second, number) in part {
+      difference = Int(number) >> (shrink % 16)
+      gatherer.add(first, second, difference)
+      if first == second { continue }
+      differences[first].push(-difference)
+      differences[second].push(difference)
+    }
+
+    gatherer.finish()
+  })
+
+  expect of_lines(3, tallies)
+    == differences.map(own => Bias { comparisons: own.size, typical: median(own.sorted()) })
 }

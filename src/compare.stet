@@ -10,8 +10,9 @@ pub data Pass { line: LineId, reading: Reading }
 // The position is in thousandths of the grid's unit. The first pass is the first in the log.
 pub data Crossing { x: Milli, y: Milli, first: Pass, second: Pass }
 
-pub fn Crossing.new(track: Track, pair: Pair) -> Crossing {
-  at = track.crossing(pair.earlier, pair.later) else panic("a pair's segments cross")
+// Returns none if the pair's segments don't cross.
+pub fn Crossing.of(track: Track, pair: Pair) -> Crossing? {
+  at = try track.crossing(pair.earlier, pair.later)
   segment = track.segment(pair.later)
   Crossing {
     x: interpolate(Int(segment.from.x) * 1000, Int(segment.to.x) * 1000, at.on_later),

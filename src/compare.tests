@@ -26,7 +26,8 @@ test "the largest positions and readings don't overflow" {
     }
   }
 
-  crossing = Crossing.new(ship.finish(), Pair { earlier: 0, later: track.segment_id(1, 0) })
+  crossing = Crossing.of(ship.finish(), Pair { earlier: 0, later: track.segment_id(1, 0) })
+    else panic("they cross")
   expect (crossing.x, crossing.y, crossing.difference()) == (-500, -500, -2 * most)
   expect crossing.first.reading.time == most / 2
 }

@@ -6,7 +6,6 @@ import ./bias
 import ./log
 import ./recorder { TooManyPositions }
 import ./report
-import ./search
 import ./track { Track }
 
 // Finds where a ship's tracks cross, and prints how the depths disagree there, and then each line's
@@ -27,7 +26,7 @@ type Failure = would_replace_log | output_lost(Text)
 
 fn run(options: Options) {
   // Nothing is written unless the whole log has been read and accepted.
-  claim before write_tables(_, _, _) { log.read returned _ }
+  claim before write_tables(_, _) { log.read returned _ }
 
   (log_path, biases_path) = (options.log?.path(), options.biases?.path())
   if log_path is some(input) and biases_path is some(output) and io.is_same_file(input, output) {
@@ -35,19 +34,17 @@ fn run(options: Options) {
   }
 
   survey = log.read(log_path, options.max_gap)
-  pairs = search.find_crossings(survey.track)
-  write_tables(survey, pairs, biases_path) catch e { fail Failure.output_lost("{e}") }
-  io.print_error(summary(survey.track, pairs.size))
+  crossing_count = write_tables(survey, biases_path) catch e { fail Failure.output_lost("{e}") }
+  io.print_error(summary(survey.track, crossing_count))
 }
 
-fn write_tables(survey: log.Survey, pairs: [search.Pair], biases_path: Path?) {
-  io.with_stdout(add => {
-    report.write_crossings(survey, pairs, add)
-    if biases_path is none { add("\n") }
-  })
-
-  biases = bias.of_lines(survey, pairs)
+// Returns the number of crossings.
+fn write_tables(survey: log.Survey, biases_path: Path?) -> Int {
+  totals = report.print_crossings(survey)
+  if biases_path is none { report.print("\n") }
+  biases = bias.of_lines(survey.names.size, totals.tallies)
   io.save_or_print(biases_path, add => report.write_biases(survey.names, biases, add))
+  totals.crossing_count
 }
 
 fn summary(track: Track, crossing_count: Int) -> Text {

@@ -1,30 +1,50 @@
 // Writes the results as CSV.
+import cores
 import io
-import parallel
 import ./bias { Bias }
 import ./compare { Crossing, Pass }
 import ./log { Survey }
 import ./milli
-import ./search { Pair }
+import ./search { Pair, Search }
+import ./tally { Gatherer, Tally }
 
-const rows_per_task = 2048
-const rows_per_round = 32 * rows_per_task
+// All that's kept of the crossings once they've been printed.
+pub data Totals { crossing_count: Int = 0, tallies: List<Tally> = [] }
 
-// The table can be far larger than the log, so it's made and written a round at a time.
-pub fn write_crossings(survey: Survey, pairs: [Pair], add: fn([u8]) fails io.Error) {
-  add("x,y,line_1,time_1,depth_1,line_2,time_2,depth_2,difference\n")
-  for round in pairs.chunks(rows_per_round) {
-    texts = parallel.map(round.chunks(rows_per_task).list(), batch => {
-      var out = List<u8>()
-      for pair in batch {
-        write_crossing(edit out, survey.names, Crossing(survey.track, pair))
-      }
+// Some rows of the table of crossings.
+data Section { text: List<u8>, row_count: Int, tally: Tally }
 
-      out
-    })
+// The table can be far larger than the log, so each part is printed while the next are found.
+pub fn print_crossings(survey: Survey) -> Totals {
+  found = Search.new(survey.track)
+  print("x,y,line_1,time_1,depth_1,line_2,time_2,depth_2,difference\n")
+  cores.fold(
+    found.tasks,
+    :in_order,
+    Totals {},
+    task => section_of(survey, found.candidates(survey.track, task)),
+    (edit totals, take section) => {
+      if not section.text.is_empty() { print(section.text) }
+      totals.crossing_count += section.row_count
+      if not section.tally.runs.is_empty() { totals.tallies.push(take section.tally) }
+    },
+  )
+}
 
-    for text in texts { add(text) }
+pub fn print(text: [u8]) { io.with_stdout(add => add(text)) }
+
+fn section_of(survey: Survey, candidates: [Pair]) -> Section {
+  var text = List<u8>(), row_count = 0, gatherer = Gatherer.new()
+  for pair in candidates {
+    crossing = Crossing.of(survey.track, pair) else continue
+    write_crossing(edit text, survey.names, crossing)
+    row_count += 1
+    if crossing.difference() is some(difference) {
+      gatherer.add(crossing.first.line, crossing.second.line, difference)
+    }
   }
+
+  Section { text, row_count, tally: gatherer.finish() }
 }
 
 pub fn write_biases(names: [Text], biases: [Bias], add: fn([u8]) fails io.Error) {

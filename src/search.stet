@@ -3,7 +3,6 @@
 // The work is cut into tasks by the later segment, so their results need no merging. A pair may be
 // found in several cells, but always in the same task, which passes it on once.
 import masks
-import parallel
 import cpu/simd512
 import sorted/numbers
 import ./bits { first_bits }
@@ -173,14 +172,4 @@ fn Finder.crossed_steps(self, place: Int, count: Int) -> u64 {
   }
 
   crossed
-}
-
-pub fn find_crossings(track: Track) -> List<Pair> { Search.new(track).crossings(track) }
-
-fn Search.crossings(self, track: Track) -> List<Pair> {
-  parallel
-    .map(@tasks, task => {
-      @candidates(track, task).filter(pair => track.crossing(pair.earlier, pair.later) is not none)
-    })
-    .flatten()
 }

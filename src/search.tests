@@ -1,7 +1,18 @@
+import parallel
 import ./samples { plain_search, random_track, segment_ids, track_of }
 
 fn plain_pairs(track: Track) -> List<Pair> {
   plain_search(track).map(((earlier, later)) => Pair { earlier, later })
+}
+
+fn find_crossings(track: Track) -> List<Pair> { Search.new(track).crossings(track) }
+
+fn Search.crossings(self, track: Track) -> List<Pair> {
+  parallel
+    .map(@tasks, task => {
+      @candidates(track, task).filter(pair => track.crossing(pair.earlier, pair.later) is not none)
+    })
+    .flatten()
 }
 
 const crowd_size = 256
