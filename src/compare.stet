@@ -1,6 +1,6 @@
 // What each of the two passes measured at a crossing.
 import ./geometry { Fraction }
-import ./milli { Milli }
+import ./milli { Milli, write_field }
 import ./rows { Reading }
 import ./search { Pair }
 import ./track { LineId, SegmentId, Track }
@@ -25,6 +25,22 @@ pub fn Crossing.of(track: Track, pair: Pair) -> Crossing? {
 // Returns how much deeper the second pass read than the first, if both have a depth.
 pub fn Crossing.difference(self) -> Int? {
   (try @second.reading.depth) - (try @first.reading.depth)
+}
+
+// Appends its row of the table.
+pub fn Crossing.write(self, names: [Text], edit out: List<u8>) {
+  write_field(edit out, @x, ',')
+  write_field(edit out, @y, ',')
+  write_pass(edit out, names, @first)
+  write_pass(edit out, names, @second)
+  write_field(edit out, @difference(), '\n')
+}
+
+fn write_pass(edit out: List<u8>, names: [Text], pass: Pass) {
+  out.extend(names[pass.line])
+  out.push(',')
+  write_field(edit out, pass.reading.time, ',')
+  write_field(edit out, pass.reading.depth, ',')
 }
 
 fn pass_at(track: Track, id: SegmentId, at: Fraction) -> Pass {

@@ -261,6 +261,39 @@ pub inline fn Leg.reading(self, page: [u8], place: Place) -> Reading {
   }
 }
 
+// A fix's columns, and how much each rises to the next fix. Times and depths are in thousandths.
+// Bit 0 of `missing` is set if this fix has no depth, and bit 1 if the next has none.
+pub data Step { starts: [Int; 4], rises: [Int; 4], missing: u8, line: u32 }
+
+pub inline fn Leg.step(self, page: [u8], place: Place) -> Step {
+  var starts = [0; 4], rises = [0; 4]
+  width = @fix_width()
+  if width <= bits.widest {
+    position = 8 * Int(@at) + place * width
+    var own = bits.starting_at(page, position), next = bits.starting_at(page, position + width)
+    for c in 0..4 {
+      size = Int(@widths[c] & 63)
+      mask = (u64(1) << size) -% 1
+      offset = Int.wrap(own & mask)
+      starts[c] = @bases[c] + place * @slopes[c] + offset
+      rises[c] = Int.wrap(next & mask) - offset + @slopes[c]
+      (own, next) = (own >> size, next >> size)
+    }
+  } else {
+    for c in 0..4 {
+      starts[c] = @value(page, place, c)
+      rises[c] = @value(page, place + 1, c) - starts[c]
+    }
+  }
+
+  for c in time..=depth {
+    (starts[c], rises[c]) = (starts[c] * @units[c], rises[c] * @units[c])
+  }
+
+  missing = if @has_missing { u8((page.load_le64(Int(@at) - 8) >> place) & 3) } else { 0 }
+  Step { starts, rises, missing, line: @line }
+}
+
 // A leg's points, unpacked. `numbers` has an x and a y for each, and then some that mean nothing.
 pub data Path {
   numbers: [i32; 2 * most_fixes + 2] = [0; 2 * most_fixes + 2],

@@ -31,3 +31,9 @@ pub fn write(edit out: List<u8>, thousandths: Int) {
 }
 
 inline fn digit(number: Int) -> u8 { '0' + u8(number % 10) }
+
+// A missing number leaves its field empty.
+pub inline fn write_field(edit out: List<u8>, thousandths: Int?, end: u8) {
+  if thousandths is some(number) { write(edit out, number) }
+  out.push(end)
+}

@@ -72,10 +72,10 @@ fn jobs_of_first_leg(jobs: [Job]) -> [Job] {
   jobs[..(jobs.find_where(job => job.later != jobs[0].later) else jobs.size)]
 }
 
-// Returns each of the task's crossings once, in order of the later segment and then of the earlier
-// one. Among them are a few pairs that don't cross.
-pub fn Search.candidates(self, track: Track, task: Task) -> List<Pair> {
-  var pairs = List<Pair>(), finder = Finder { task }, rest = @plan.jobs[task.start..task.end]
+// Visits the task's later segments in order, each with the ids of the earlier ones that it crosses.
+// Those are in order too, and among them are a few that it doesn't cross.
+pub inline fn Search.run(self, track: Track, task: Task, visit: fn(SegmentId, [u64])) {
+  var finder = Finder { task }, rest = @plan.jobs[task.start..task.end]
   while not rest.is_empty() {
     jobs = jobs_of_first_leg(rest)
     rest = rest[jobs.size..]
@@ -86,13 +86,10 @@ pub fn Search.candidates(self, track: Track, task: Task) -> List<Pair> {
       edit found = finder.found[place]
       if not found.is_sorted() { numbers.sort_u64s(edit found) }
       found.dedup()
-      later = segment_id(jobs[0].later, place)
-      for earlier in found { pairs.push(Pair { earlier: SegmentId(earlier), later }) }
+      visit(segment_id(jobs[0].later, place), found)
       found.clear()
     }
   }
-
-  pairs
 }
 
 // `found` has the candidates for each place in the later leg, and `places` says which have any.

@@ -1,4 +1,3 @@
-import parallel
 import ./samples { plain_search, random_track, segment_ids, track_of }
 
 fn plain_pairs(track: Track) -> List<Pair> {
@@ -8,11 +7,14 @@ fn plain_pairs(track: Track) -> List<Pair> {
 fn find_crossings(track: Track) -> List<Pair> { Search.new(track).crossings(track) }
 
 fn Search.crossings(self, track: Track) -> List<Pair> {
-  parallel
-    .map(@tasks, task => {
-      @candidates(track, task).filter(pair => track.crossing(pair.earlier, pair.later) is not none)
+  var pairs = List<Pair>()
+  for task in @tasks {
+    @run(track, task, (later, earliers) => {
+      for earlier in earliers { pairs.push(Pair { earlier: SegmentId(earlier), later }) }
     })
-    .flatten()
+  }
+
+  pairs.filter(pair => track.crossing(pair.earlier, pair.later) is not none)
 }
 
 const crowd_size = 256

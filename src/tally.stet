@@ -63,12 +63,12 @@ fn Gatherer.empty(edit self) {
   @used.clear()
 }
 
-pub fn Gatherer.finish(take self) -> Tally {
+pub fn Gatherer.finish(edit self) -> Tally {
   @empty()
   @tally.bytes.grow_by(bits.slack, 0)
   @tally.bytes.shrink_to_fit()
   @tally.runs.shrink_to_fit()
-  take @tally
+  replace(edit @tally, Tally {})
 }
 
 simd fn Tally.add_run(edit self, first: LineId, second: LineId, differences: [Int]) {

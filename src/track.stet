@@ -1,6 +1,6 @@
 // The ship's track: which of the recorded positions are joined by segments.
 import ./geometry { Meeting, Point, Segment }
-import ./leg { Leg, Outline, Path, Place, most_fixes }
+import ./leg { Leg, Outline, Path, Place, Step, most_fixes }
 import ./rows { Reading }
 
 // A line's place in the order in which the log first names them.
@@ -45,8 +45,14 @@ pub fn Track.fix(self, id: SegmentId) -> Fix {
 }
 
 pub fn Track.segment(self, id: SegmentId) -> Segment {
-  opens = place_of(id) == 0 and @legs[leg_of(id)].opens
-  Segment { from: @point(id), to: @point(id + 1), opens }
+  Segment { from: @point(id), to: @point(id + 1), opens: @opens(id) }
+}
+
+pub fn Track.opens(self, id: SegmentId) -> Bool { place_of(id) == 0 and @legs[leg_of(id)].opens }
+
+pub inline fn Track.step(self, id: SegmentId) -> Step {
+  own = @legs[leg_of(id)]
+  own.step(@pages[own.page], place_of(id))
 }
 
 // Returns where the ship went after this segment, or none if the track breaks off there.

@@ -1,0 +1,57 @@
+import random
+import ./recorder { Recorder }
+import ./rows { Reading }
+import ./samples { segment_ids }
+import ./track { Fix }
+
+const line_names: List<Text> = ["A", "Rån 2", "N".repeat(31), "N".repeat(32)]
+
+type Reach = Int where 1 <= it <= 31
+type Bits = Int where 0 <= it <= 49
+
+// A small reach makes touches and ties, and a large one makes numbers that floats can't hold.
+fn random_survey(seed: u64, reach: Reach, size: Bits) -> Track {
+  var rng = random.new(seed), ship = Recorder.new(Duration.from_ms(1 << 60))
+  var line = 0, time = rng.below(1 << size) - (1 << size), unit = 1 << rng.below(reach)
+  for _ in 0..30 {
+    if rng.below(8) == 0 { line = rng.below(3 + Int(seed % 2)) }
+    if rng.below(20) == 0 { ship.add_gap() }
+    time += rng.below(1 << rng.below(min(size, 44) + 1))
+    (x, y) = (rng.below(2 << reach) - (1 << reach), rng.below(2 << reach) - (1 << reach))
+    depth: Int? = if rng.below(9) == 0 { none } else { rng.below(2 << size) - (1 << size) }
+    point = Point { x: i32(x / unit * unit), y: i32(y / unit * unit) }
+    ship.add(Fix { line: LineId(line), point, reading: Reading { time, depth } })
+  }
+
+  ship.finish()
+}
+
+fn differences_in(tally: Tally) -> List<(LineId, LineId, Int)> {
+  var found = List<(LineId, LineId, Int)>()
+  for run in tally.runs {
+    run.each_difference(tally.bytes, number => found.push((run.first, run.second, number)))
+  }
+
+  found.sorted()
+}
+
+test "a sheet gives what the plain version does" (seed: u64, reach: Reach, size: Bits) {
+  (track, names) = (random_survey(seed, reach, size), Names.new(line_names))
+  ids = segment_ids(track)
+  var sheet = Sheet.new(), text = List<u8>(), count = 0, gatherer = Gatherer.new()
+  for n, later in ids {
+    sheet.add(track, names, later, ids[..n].map(id => u64(id)))
+    for earlier in ids[..n] {
+      crossing = Crossing.of(track, Pair { earlier, later }) else continue
+      crossing.write(line_names, edit text)
+      count += 1
+      if crossing.difference() is some(number) {
+        gatherer.add(crossing.first.line, crossing.second.line, number)
+      }
+    }
+  }
+
+  section = sheet.finish(track, names)
+  expect section.text.utf8_lossy() == text.utf8_lossy() and section.row_count == count
+  expect differences_in(section.tally) == differences_in(gatherer.finish())
+}
