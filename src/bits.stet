@@ -1,4 +1,5 @@
-// Numbers of any width up to 56 bits, packed one after another into bytes.
+// Numbers of any width up to 56 bits, packed one after another into bytes, and masks.
+import masks
 
 pub const widest = 56
 pub type Width = Int where 0 <= it <= widest
@@ -36,4 +37,13 @@ pub inline fn get(bytes: [u8], position: Int, width: Width) -> Int {
 // Returns a mask of the lowest `count` bits, or of all 64.
 pub inline fn first_bits(count: Size) -> u64 {
   if count < 64 { (u64(1) << count) - 1 } else { u64.max_value() }
+}
+
+// Visits the position of each bit that's set, from the lowest up.
+pub inline fn each_set(mask: u64, visit: fn(masks.Lane64)) {
+  var rest = mask
+  while rest != 0 {
+    visit(masks.first_set_bit(rest))
+    rest = masks.clear_first_set_bit(rest)
+  }
 }

@@ -3,7 +3,11 @@
 // Each column of a ship's log changes at a nearly steady rate. So a leg has a straight line for
 // each column, and a fix keeps only how far above those lines it is, in as few bits as the leg
 // needs. Any fix can be read without the others.
+import hint
 import masks
+
+part steps
+
 import cpu/simd512
 import ./bits { Width, first_bits }
 import ./geometry { Bounds, Point, Segment }
@@ -98,20 +102,43 @@ pub fn Draft.drop_first(edit self, count: FixCount) {
 
 inline fn has_bit(mask: u64, place: Place) -> Bool { (mask >> place) & 1 != 0 }
 
-// Fix n's column c is `(bases[c] + n * slopes[c] + its offset) * units[c]`. The offsets are in a
-// page of bytes from `at` on, fix by fix. If any depth is missing, the draft's mask comes just
-// before them.
+// Fix n's column is `(base + n * slope + offset) * unit`. The offsets are in a page of bytes from
+// `at` on, fix by fix. If any depth is missing, the draft's mask comes just before them.
+//
+// `slopes` and `formats` have 16 bits for each column, and a format is a unit and an offset's
+// width. The base of x or y may lie outside the grid, so those sums are meant to wrap.
 pub type Leg {
-  bases: [Int; 4],
-  slopes: [i16; 4],
-  widths: [u8; 4],
-  units: [u16; 4],
+  x_base: i32,
+  y_base: i32,
+  time_base: Int,
+  depth_base: Int,
+  slopes: u64,
+  formats: u64,
   at: u32,
+  fix_width: u8,
   has_missing: Bool,
   pub readonly size: u8,
+  pub readonly opens: Bool = false,
   pub readonly page: u32 = 0,
   pub readonly line: u32 = 0,
-  pub readonly opens: Bool = false,
+}
+
+type Column = Int where 0 <= it < 4
+
+inline fn slope_in(slopes: u64, column: Column) -> Int {
+  Int.wrap(slopes <<% (48 - 16 * column)) >> 48
+}
+
+inline fn width_in(formats: u64, column: Column) -> Int { Int((formats >> (16 * column)) & 63) }
+
+inline fn unit_in(formats: u64, column: Column) -> Int {
+  Int((formats >> (16 * column + 6)) & 1023)
+}
+
+// Returns where a column's offset starts among a fix's bits.
+inline fn start_in(formats: u64, column: Column) -> Int {
+  sums = (formats & 0x003f_003f_003f_003f) *% 0x0001_0001_0001_0000
+  Int((sums >> (16 * column)) & 255)
 }
 
 // Says which of a track's pages and lines are the leg's, and whether it opens a pass.
@@ -130,23 +157,25 @@ pub simd fn pack(draft: Draft, edit page: List<u8>) -> (Leg, Outline) {
 
   simd512.enable()
 
+  // A row has two fixes. The last two start the ranges off, in case the size is odd.
   size = draft.size
-  var slopes = [i16(0); 4]
-  for c in 0..4 {
-    rise = draft.values[4 * (size - 1) + c] - draft.values[c]
-    slopes[c] = i16.of((2 * rise + rise.sign() * (size - 1)) / (2 * (size - 1))) else 0
+  var slopes = [0; 8], line = [0; 8], climb = [0; 8]
+  var low = [0; 8], high = [0; 8], below = [0; 8], above = [0; 8], least = [0; 8], most = [0; 8]
+  (first_two, last_two) = (draft.values[..8], draft.values[4 * size - 8..4 * size])
+  for k in 0..8 {
+    slope = (F64(last_two[4 + k % 4] -% first_two[k % 4]) / F64(size - 1)).round_half_even()
+    slopes[k] = (if slope.abs() < 32_768.0 { slope } else { 0.0 }).to_int_clamped(-32_767, 32_767)
   }
 
-  // A row has two fixes. The last two start the ranges off, in case the size is odd.
-  var line = [0; 8], climb = [0; 8]
-  var low = [0; 8], high = [0; 8], below = [0; 8], above = [0; 8], least = [0; 8], most = [0; 8]
   for k in 0..8 {
-    (line[k], climb[k]) = (Int(slopes[k % 4]) * (k / 4), 2 * Int(slopes[k % 4]))
-    last = draft.values[4 * (size - 2) + k]
-    offset = last -% line[k] -% Int(slopes[k % 4]) * (size - 2)
-    step = draft.values[4 * (size - 1) + k % 4] -% draft.values[4 * (size - 2) + k % 4]
+    (line[k], climb[k]) = (if k < 4 { 0 } else { slopes[k] }, 2 *% slopes[k])
+  }
+
+  for k in 0..8 {
+    offset = last_two[k] -% line[k] -% slopes[k] *% (size - 2)
+    step = last_two[4 + k % 4] -% last_two[k % 4]
     (low[k], high[k], below[k], above[k], least[k], most[k]) =
-      (last, last, offset, offset, step, step)
+      (last_two[k], last_two[k], offset, offset, step, step)
   }
 
   var trend = copy line
@@ -161,45 +190,74 @@ pub simd fn pack(draft: Draft, edit page: List<u8>) -> (Leg, Outline) {
     }
   }
 
-  var bases = [0; 4], widths = [u8(0); 4], courses: u8 = 0, longest = 0
-  for c in 0..4 {
-    bases[c] = min(below[c], below[c + 4])
-    widths[c] = u8((max(above[c], above[c + 4]) - bases[c]).bit_width())
-  }
-
-  for c in x..=y {
-    (least_step, most_step) = (min(least[c], least[c + 4]), max(most[c], most[c + 4]))
-    courses |= (u8(Int(least_step > 0)) << c) | (u8(Int(most_step < 0)) << (c + 2))
-    longest = max(longest, max(-least_step, most_step))
+  var bases = [0; 8], spreads = [0; 8]
+  for k in 0..8 { bases[k] = min(below[k], below[k ^ 4]) }
+  for k in 0..8 { spreads[k] = max(above[k], above[k ^ 4]) -% bases[k] }
+  var ranges = [[0; 8]; 4]
+  for k in 0..8 {
+    (ranges[0][k], ranges[1][k]) = (min(low[k], low[k ^ 4]), max(high[k], high[k ^ 4]))
+    (ranges[2][k], ranges[3][k]) = (min(least[k], least[k ^ 4]), max(most[k], most[k ^ 4]))
   }
 
   has_missing = draft.missing != 0
   if has_missing { page.put_le64(draft.missing) }
-  at = u32(page.size)
-  leg = Leg { bases, slopes, widths, units: draft.units, at, has_missing, size: u8(size) }
-  end = page.size + (size * leg.fix_width()).ceil_div(8)
-  page.grow_to(end + 2 * bits.slack, 0)
-  leg.write_offsets(draft, edit page)
+  leg = Leg.new(draft, bases, slopes, spreads, u32(page.size))
+  end = page.size + (size * leg.fix_width).ceil_div(8)
+  page.grow_to(end + bits.slack, 0)
+  for k in 0..8 { line[k] = line[k] +% bases[k] }
+  leg.write_offsets(draft, line, climb, edit page)
   page.truncate(end)
-
-  bounds = Bounds {
-    left: i32(min(low[x], low[x + 4])),
-    right: i32(max(high[x], high[x + 4])),
-    bottom: i32(min(low[y], low[y + 4])),
-    top: i32(max(high[y], high[y + 4])),
-  }
-
-  (leg, Outline { bounds, courses, is_short: longest < sieve.short_extent })
+  (leg, Outline.new(ranges))
 }
 
-inline fn Leg.write_offsets(self, draft: Draft, edit page: [u8]) {
+// `spreads` has each column's largest offset.
+fn Leg.new(draft: Draft, bases: [Int; 8], slopes: [Int; 8], spreads: [Int; 8], at: u32) -> Leg {
+  hint.no_inline()
+  var all_slopes: u64 = 0, formats: u64 = 0, fix_width = 0
+  for c in 0..4 {
+    width = u64.wrap(spreads[c]).bit_width()
+    all_slopes |= u64(u16.wrap(slopes[c])) << (16 * c)
+    formats |= ((u64(draft.units[c]) << 6) | u64(width)) <<% (16 * c)
+    fix_width += width
+  }
+
+  Leg {
+    x_base: i32.wrap(bases[x]),
+    y_base: i32.wrap(bases[y]),
+    time_base: bases[time],
+    depth_base: bases[depth],
+    slopes: all_slopes,
+    formats,
+    at,
+    fix_width: u8(fix_width),
+    has_missing: draft.missing != 0,
+    size: u8(draft.size),
+  }
+}
+
+// Takes the least and most of each column, and then of its steps.
+fn Outline.new(ranges: [[Int; 8]; 4]) -> Outline {
+  hint.no_inline()
+  (low, high, least, most) = (ranges[0], ranges[1], ranges[2], ranges[3])
+  var courses: u8 = 0, longest = 0
+  for c in x..=y {
+    courses |= (u8(Int(least[c] > 0)) << c) | (u8(Int(most[c] < 0)) << (c + 2))
+    longest = max(longest, max(-least[c], most[c]))
+  }
+
+  bounds = Bounds { left: i32(low[x]), right: i32(high[x]), bottom: i32(low[y]), top: i32(high[y]) }
+  Outline { bounds, courses, is_short: longest < sieve.short_extent }
+}
+
+// `line` has the first two fixes without their offsets, and `climb` leads on to the next two.
+inline fn Leg.write_offsets(self, draft: Draft, line: [Int; 8], climb: [Int; 8], edit page: [u8]) {
   var writer = bits.Writer.new(@at)
-  width = @fix_width()
+  width = Int(@fix_width)
   if width > bits.widest {
     for place in 0..draft.size {
       for c in 0..4 {
-        offset = draft.values[4 * place + c] - @bases[c] - place * @slopes[c]
-        writer.put(edit page, u64(offset), @widths[c])
+        offset = draft.values[4 * place + c] - line[c] - place * slope_in(@slopes, c)
+        writer.put(edit page, u64(offset), width_in(@formats, c))
       }
     }
 
@@ -207,13 +265,8 @@ inline fn Leg.write_offsets(self, draft: Draft, edit page: [u8]) {
   }
 
   // Each fix fits in a word. Those past the draft's size get one too, which isn't used.
-  var trend = [0; 8], climb = [0; 8], shifts = [0; 8], words = [u64(0); most_fixes]
-  starts = @column_starts()
-  for k in 0..8 {
-    trend[k] = @bases[k % 4] +% Int(@slopes[k % 4]) * (k / 4)
-    (climb[k], shifts[k]) = (2 * Int(@slopes[k % 4]), starts[k % 4])
-  }
-
+  var trend = copy line, shifts = [0; 8], words = [u64(0); most_fixes]
+  for k in 0..8 { shifts[k] = start_in(@formats, k % 4) }
   for group in 0..8 {
     var fields = [u64(0); 32], halves = [u64(0); 16]
     for pair in 0..4 {
@@ -237,61 +290,41 @@ inline fn Leg.write_offsets(self, draft: Draft, edit page: [u8]) {
   }
 }
 
-inline fn Leg.column_starts(self) -> [Int; 4] {
-  (first, second, third) = (Int(@widths[0]), Int(@widths[1]), Int(@widths[2]))
-  [0, first, first + second, first + second + third]
-}
-
-inline fn Leg.fix_width(self) -> Int { @column_starts()[3] + @widths[3] }
-
-inline fn Leg.value(self, page: [u8], place: Place, column: Int) -> Int {
-  position = 8 * Int(@at) + place * @fix_width() + @column_starts()[column]
-  @bases[column] + place * @slopes[column] + bits.get(page, position, @widths[column])
+// Returns a fix's column, without the base.
+inline fn Leg.above_base(self, page: [u8], place: Place, column: Column) -> Int {
+  position = 8 * Int(@at) + place * @fix_width + start_in(@formats, column)
+  place * slope_in(@slopes, column) + bits.get(page, position, width_in(@formats, column))
 }
 
 pub inline fn Leg.point(self, page: [u8], place: Place) -> Point {
-  Point { x: i32(@value(page, place, x)), y: i32(@value(page, place, y)) }
+  Point {
+    x: @x_base +% i32.wrap(@above_base(page, place, x)),
+    y: @y_base +% i32.wrap(@above_base(page, place, y)),
+  }
 }
 
-pub inline fn Leg.reading(self, page: [u8], place: Place) -> Reading {
-  is_missing = @has_missing and has_bit(page.load_le64(Int(@at) - 8), place)
+// Returns a fix's x or y, or its time or depth in thousandths.
+fn Leg.value(self, page: [u8], place: Place, column: Column) -> Int {
+  if column == x { return @point(page, place).x }
+  if column == y { return @point(page, place).y }
+  base = if column == time { @time_base } else { @depth_base }
+  (base + @above_base(page, place, column)) * unit_in(@formats, column)
+}
+
+// Returns a mask of the fixes that have no depth.
+inline fn Leg.missing(self, page: [u8]) -> u64 {
+  if @has_missing { page.load_le64(Int(@at) - 8) } else { 0 }
+}
+
+pub fn Leg.reading(self, page: [u8], place: Place) -> Reading {
   Reading {
-    time: @value(page, place, time) * @units[time],
-    depth: if is_missing { none } else { @value(page, place, depth) * @units[depth] },
+    time: @value(page, place, time),
+    depth: if has_bit(@missing(page), place) { none } else { @value(page, place, depth) },
   }
 }
 
-// A fix's columns, and how much each rises to the next fix. Times and depths are in thousandths.
-// Bit 0 of `missing` is set if this fix has no depth, and bit 1 if the next has none.
-pub data Step { starts: [Int; 4], rises: [Int; 4], missing: u8, line: u32 }
-
-pub inline fn Leg.step(self, page: [u8], place: Place) -> Step {
-  var starts = [0; 4], rises = [0; 4]
-  width = @fix_width()
-  if width <= bits.widest {
-    position = 8 * Int(@at) + place * width
-    var own = bits.starting_at(page, position), next = bits.starting_at(page, position + width)
-    for c in 0..4 {
-      size = Int(@widths[c] & 63)
-      mask = (u64(1) << size) -% 1
-      offset = Int.wrap(own & mask)
-      starts[c] = @bases[c] + place * @slopes[c] + offset
-      rises[c] = Int.wrap(next & mask) - offset + @slopes[c]
-      (own, next) = (own >> size, next >> size)
-    }
-  } else {
-    for c in 0..4 {
-      starts[c] = @value(page, place, c)
-      rises[c] = @value(page, place + 1, c) - starts[c]
-    }
-  }
-
-  for c in time..=depth {
-    (starts[c], rises[c]) = (starts[c] * @units[c], rises[c] * @units[c])
-  }
-
-  missing = if @has_missing { u8((page.load_le64(Int(@at) - 8) >> place) & 3) } else { 0 }
-  Step { starts, rises, missing, line: @line }
+pub inline fn Leg.prefetch_step(self, page: [u8], place: Place) {
+  page.prefetch(Int(@at) + ((place * @fix_width) >> 3) + 4)
 }
 
 // A leg's points, unpacked. `numbers` has an x and a y for each, and then some that mean nothing.

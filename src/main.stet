@@ -1,5 +1,6 @@
 // crossings --max-gap TIME [--biases FILE] [LOG]
 import cli
+import cores
 import io
 import system
 import ./bias
@@ -61,6 +62,7 @@ fn report_error(exit_code: u8, message: Str) -> u8 {
 }
 
 fn main() -> u8 {
+  cores.use_huge_pages()
   options = cli.read<Options>("crossings") catch e { return cli.report(e) }
   run(options) catch e {
     return match e {

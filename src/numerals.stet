@@ -1,73 +1,90 @@
 // Turns a column of numbers into CSV fields with vector instructions.
+import hint
+import masks
 import cpu/simd512
+import ./bits
 
 pub const row_count = 64
 pub type Row = Int where 0 <= it < row_count
 
-// Numbers of thousandths have to be smaller than this, so that a field fits in 16 bytes.
+// Each field has a slot of 11 digits, the point, three decimals and the separator.
+pub const slot_bytes = 16
+
+// Numbers of thousandths have to be smaller than this, which leaves room for a sign.
 pub const limit = 1e13
 
-// Row n's field, with the separator after it, is the last `sizes[n]` bytes of its head and tail.
+// A field is the end of its slot, from the lowest bit that's set in its mark.
 pub type Numerals {
-  heads: [u64; row_count] = [0; row_count],
-  tails: [u64; row_count] = [0; row_count],
-  sizes: [u8; row_count] = [0; row_count],
+  slots: [u8; slot_bytes * row_count] = [0; slot_bytes * row_count],
+  marks: [u8; 2 * row_count] = [0; 2 * row_count],
 }
 
 pub fn Numerals.new() -> Numerals { Numerals {} }
 
-const each_byte: u64 = 0x0101_0101_0101_0101
-
 // Takes whole numbers of thousandths. One that's past the limit gets a field that means nothing.
 pub simd fn Numerals.set(edit self, numbers: [F64; row_count], separator: u8) {
   simd512.enable()
+  hint.no_inline()
 
-  // A tail is three digits, the point, three decimals and the separator.
-  tail_zeros = 0x0030_3030_2e30_3030 | (u64(separator) << 56)
+  // A slot is split into two numbers of eight digits, with zeros for the point and the separator.
+  var groups = [u8(0); 8 * row_count]
   for n in 0..row_count {
-    (thousands, rest) = divide(numbers[n].abs(), 1e6)
-    (first, second) = divide(thousands, 1e4)
-    (units, decimals) = divide(rest, 1e3)
-    head = digits_of(second.mul_add(4_294_967_296.0, first))
-    tail = digits_of(10.0 * decimals.mul_add(4_294_967_296.0, units))
-
-    // Leading zeros turn into minus signs, and a negative number keeps the last of them.
-    head_blanks = leading_zeros(head)
-    tail_blanks = if head == 0 { leading_zeros(tail) & 0x0101 } else { 0 }
-    @heads[n] = head +% '0' *% each_byte -% ('0' - '-') *% head_blanks
-    @tails[n] = tail +% tail_zeros -% ('0' - '-') *% tail_blanks
-    blank_count = ((head_blanks +% tail_blanks) *% each_byte) >> 56
-    @sizes[n] = u8.wrap((if numbers[n] < 0.0 { 17 } else { 16 }) -% blank_count)
+    size = numbers[n].abs()
+    (thousands, units) = (quotient(size, 1e6), quotient(size, 1e3))
+    tail = thousands.mul_add(-1e3, units).mul_add(1e5, 10.0 * units.mul_add(-1e3, size))
+    groups.store_le64(8 * n, eight_digits(thousands) | (eight_digits(tail) << 32))
   }
+
+  for n in 0..2 * row_count {
+    eight = groups.load_le32(4 * n)
+    groups.store_le32(4 * n, side_by_side(eight, eight / 10_000, 10_000, 16))
+  }
+
+  // The multiplications divide by 100, and then both halves of the word by 10.
+  zeros: [u32; 4] = [0x3030_3030, 0x3030_3030, 0x2e30_3030, 0x0030_3030 | (u32(separator) << 24)]
+  for part in 0..row_count / 4 {
+    for k in 0..16 {
+      four = u32(groups.load_le16(32 * part + 2 * k))
+      twos = side_by_side(four, (four * 5243) >> 19, 100, 16)
+      ones = side_by_side(twos, ((twos *% 103) >> 10) & 0x000f_000f, 10, 8)
+      @slots.store_le32(64 * part + 4 * k, ones | zeros[k % 4])
+    }
+
+    // A field starts at its first digit that isn't 0, or else at the one before the point.
+    marks = masks.bitmask_x64(k => @slots[64 * part + k] != '0') | 0x0400_0400_0400_0400
+    @marks.store_le64(8 * part, marks)
+  }
+
+  bits.each_set(masks.bitmask_x64(n => numbers[n] < 0.0), row => {
+    start = max(@start(row) - 1, 0)
+    @slots[slot_bytes * row + start] = '-'
+    @marks.store_le16(2 * row, u16(1) << start)
+  })
 }
 
-// Returns the quotient and remainder of a whole number below 2^48. Adding a half keeps the rounding
-// of the reciprocal from changing the quotient.
-inline fn divide(number: F64, divisor: F64) -> (F64, F64) {
-  quotient = number.mul_add(1.0 / divisor, 0.5 / divisor).floor()
-  (quotient, quotient.mul_add(-divisor, number))
+// Returns a word with a quotient in its lowest bits, and the remainder `shift` bits above.
+inline fn side_by_side(number: u32, high: u32, divisor: u32, shift: Int) -> u32 {
+  (number <<% shift) -% high *% ((divisor << shift) - 1)
 }
 
-// Takes a number below 10,000 in each half of a word, and returns their digits, one in each byte.
-// It divides all the parts of the word at once, first by 100 and then by 10.
-inline fn digits_of(halves: F64) -> u64 {
-  fours = (halves + 4_503_599_627_370_496.0).bits() & 0xffff_0000_ffff
-  hundreds = ((fours *% 10_486) >> 20) & 0x7f_0000_007f
-  twos = (fours << 16) -% hundreds *% ((100 << 16) - 1)
-  tens = ((twos *% 103) >> 10) & 0x000f_000f_000f_000f
-  (twos <<% 8) -% tens *% ((10 << 8) - 1)
+// Divides a whole number below 2^48. Adding a half keeps the rounding of the reciprocal from
+// changing the quotient.
+inline fn quotient(number: F64, divisor: F64) -> F64 {
+  number.mul_add(1.0 / divisor, 0.5 / divisor).floor()
 }
 
-// Returns a 1 in each byte before the first that isn't 0.
-inline fn leading_zeros(digits: u64) -> u64 { (((digits -% 1) & ~digits) >> 7) & each_byte }
+inline fn eight_digits(number: F64) -> u64 { u64(number.to_int_clamped(0, 99_999_999)) }
+
+inline fn Numerals.start(self, row: Row) -> Int {
+  masks.first_set_bit(u64(@marks.load_le16(2 * row)))
+}
 
 // Leaves only the separator.
-pub fn Numerals.blank(edit self, row: Row) { @sizes[row] = 1 }
+pub fn Numerals.blank(edit self, row: Row) { @marks.store_le16(2 * row, 1 << 15) }
 
 // Writes the field so that it ends at `end`, and returns where it starts. It may change all of the
 // 16 bytes before `end`.
 pub inline fn Numerals.write_before(self, row: Row, edit out: [u8], end: Int) -> Int {
-  out.store_le64(end - 16, @heads[row])
-  out.store_le64(end - 8, @tails[row])
-  end - @sizes[row]
+  out[end - slot_bytes..end].copy_from(@slots.chunk(row, slot_bytes))
+  end - slot_bytes + @start(row)
 }

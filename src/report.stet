@@ -26,7 +26,7 @@ pub fn print_crossings(survey: Survey) -> Totals {
       sheet.finish(track, names)
     },
     (edit totals, take section) => {
-      if not section.text.is_empty() { print(section.text) }
+      for text in section.texts { print(text) }
       totals.crossing_count += section.row_count
       if not section.tally.runs.is_empty() { totals.tallies.push(take section.tally) }
     },

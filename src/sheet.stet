@@ -2,17 +2,19 @@
 //
 // It computes in floats, which are exact for whole numbers below 2^53. A row whose numbers could
 // pass that, or that has a long name, is left to `Crossing`, which is the plain version.
+import hint
 import masks
 import cpu/simd512
-import ./bits { first_bits }
+import ./bits { each_set, first_bits }
 import ./compare { Crossing }
 import ./geometry { Point, Segment }
-import ./leg { Step }
+import ./leg { Steps }
 import ./numerals { Numerals, Row, row_count }
 import ./search { Pair }
 import ./tally { Gatherer, Tally }
-import ./track { LineId, SegmentId, Track }
+import ./track { SegmentId, Track, leg_of }
 
+const text_bytes = 1 << 18
 const label_bytes = 32
 const most_row_bytes = 7 * 16 + 2 * label_bytes
 
@@ -41,46 +43,37 @@ pub fn Names.new(texts: [Text]) -> Names {
 
 type Column = [F64; row_count]
 
-// One segment for each row. `missing` has the bits of `Step.missing`.
-type Passes {
-  ids: [SegmentId; row_count] = [0; row_count],
-  lines: [LineId; row_count] = [0; row_count],
-  missing: [u8; row_count] = [0; row_count],
-  starts: [[Int; row_count]; 4] = [[0; row_count]; 4],
-  rises: [[Int; row_count]; 4] = [[0; row_count]; 4],
-}
-
-inline fn Passes.set(edit self, row: Row, id: SegmentId, step: Step) {
-  (@ids[row], @lines[row], @missing[row]) = (id, step.line, step.missing)
-  for c in 0..4 {
-    (@starts[c][row], @rises[c][row]) = (step.starts[c], step.rises[c])
-  }
-}
-
-inline fn Passes.segment(self, track: Track, row: Row) -> Segment {
-  (x, y) = (@starts[leg.x][row], @starts[leg.y][row])
+inline fn segment_in(steps: Steps, row: Row, opens: Bool) -> Segment {
+  (x, y) = (steps.starts[leg.x][row], steps.starts[leg.y][row])
   Segment {
-    from: Point { x: i32(x), y: i32(y) },
-    to: Point { x: i32(x + @rises[leg.x][row]), y: i32(y + @rises[leg.y][row]) },
-    opens: track.opens(@ids[row]),
+    from: Point { x: coordinate(x), y: coordinate(y) },
+    to: Point {
+      x: coordinate(x + steps.rises[leg.x][row]),
+      y: coordinate(y + steps.rises[leg.y][row]),
+    },
+    opens,
   }
 }
+
+inline fn coordinate(number: F64) -> i32 { i32(number.to_int() else panic("it's on the grid")) }
 
 // Some rows of the table.
-pub data Section { text: List<u8>, row_count: Int, tally: Tally }
+pub data Section { texts: List<List<u8>>, row_count: Int, tally: Tally }
 
 // A crossing is `on_earlier / wholes` of the way along the earlier segment.
 pub type Sheet {
   size: RowCount = 0,
-  earlier: Passes = Passes {},
-  later: Passes = Passes {},
+  earlier_ids: [SegmentId; row_count] = [0; row_count],
+  later_ids: [SegmentId; row_count] = [0; row_count],
+  earlier: Steps = Steps.new(),
+  later: Steps = Steps.new(),
   wholes: Column = [0.0; row_count],
   on_earlier: Column = [0.0; row_count],
   on_later: Column = [0.0; row_count],
   values: [Column; 7] = [[0.0; row_count]; 7],
   fields: [Numerals; 7] = [Numerals.new(); 7],
   scratch: [u8; row_count * most_row_bytes] = [0; row_count * most_row_bytes],
-  text: List<u8> = [],
+  texts: List<List<u8>> = [],
   written: Int = 0,
   gatherer: Gatherer = Gatherer.new(),
 }
@@ -99,30 +92,32 @@ const difference = 6
 pub fn Sheet.new() -> Sheet { Sheet {} }
 
 // Adds a row for each of the earlier segments that the later one crosses.
-pub simd fn Sheet.add(edit self, track: Track, names: Names, later: SegmentId, earliers: [u64]) {
-  simd512.enable()
-  step = track.step(later)
-  var rest = earliers
-  while not rest.is_empty() {
-    (first, count) = (@size, min(rest.size, row_count - @size))
-    for row in first..first + count { @later.set(row, later, step) }
-    for n, earlier in rest[..count] {
-      @earlier.set(first + n, SegmentId(earlier), track.step(SegmentId(earlier)))
-    }
-
-    (@size, rest) = (first + count, rest[count..])
+pub inline fn Sheet.add(edit self, track: Track, names: Names, later: SegmentId, earliers: [u64]) {
+  for earlier in earliers {
+    (@earlier_ids[@size], @later_ids[@size]) = (SegmentId(earlier), later)
+    track.legs.prefetch(leg_of(SegmentId(earlier)))
+    @size += 1
     if @size == row_count { @flush(track, names) }
   }
 }
 
+// Earlier segments are all over the track, so they're all asked for before any is read.
+fn Sheet.look_up(edit self, track: Track) {
+  hint.no_inline()
+  for id in @earlier_ids[..@size] { track.prefetch_step(id) }
+  track.look_up(@later_ids[..@size], true, edit @later)
+  track.look_up(@earlier_ids[..@size], false, edit @earlier)
+}
+
 pub fn Sheet.finish(edit self, track: Track, names: Names) -> Section {
   @flush(track, names)
-  Section { text: @text.take(), row_count: @written, tally: @gatherer.finish() }
+  Section { texts: @texts.take(), row_count: @written, tally: @gatherer.finish() }
 }
 
 // Each mask here has a bit for each row.
 simd fn Sheet.flush(edit self, track: Track, names: Names) {
   simd512.enable()
+  @look_up(track)
   var crossing = @find_crossings(track)
   var plain = crossing & @interpolate()
   if names.has_long {
@@ -137,13 +132,13 @@ simd fn Sheet.flush(edit self, track: Track, names: Names) {
   }
 
   unmeasured = @blank_missing_depths(crossing)
-  each_row(crossing & ~plain & ~unmeasured, row => {
+  each_set(crossing & ~plain & ~unmeasured, row => {
     number = @values[difference][row].to_int() else panic("it's within the limit")
     @gatherer.add(@earlier.lines[row], @later.lines[row], number)
   })
 
   @written += crossing.count_ones()
-  each_row(plain, row => {
+  each_set(plain, row => {
     @write_rows(names, crossing & first_bits(row))
     @write_plain_row(track, names, row)
     crossing &= ~first_bits(row + 1)
@@ -153,23 +148,15 @@ simd fn Sheet.flush(edit self, track: Track, names: Names) {
   @size = 0
 }
 
-inline fn each_row(mask: u64, visit: fn(Row)) {
-  var rest = mask
-  while rest != 0 {
-    visit(masks.first_set_bit(rest))
-    rest = masks.clear_first_set_bit(rest)
-  }
-}
-
 // Sets the fractions, and returns the rows that cross. Any that only touch, or miss, or are long,
 // are left to the exact test.
 inline fn Sheet.find_crossings(edit self, track: Track) -> u64 {
   var is_clear = [0; row_count]
   for n in 0..row_count {
-    (ax, ay) = (F64(@earlier.rises[leg.x][n]), F64(@earlier.rises[leg.y][n]))
-    (bx, by) = (F64(@later.rises[leg.x][n]), F64(@later.rises[leg.y][n]))
-    between_x = F64(@later.starts[leg.x][n]) - F64(@earlier.starts[leg.x][n])
-    between_y = F64(@later.starts[leg.y][n]) - F64(@earlier.starts[leg.y][n])
+    (ax, ay) = (@earlier.rises[leg.x][n], @earlier.rises[leg.y][n])
+    (bx, by) = (@later.rises[leg.x][n], @later.rises[leg.y][n])
+    between_x = @later.starts[leg.x][n] - @earlier.starts[leg.x][n]
+    between_y = @later.starts[leg.y][n] - @earlier.starts[leg.y][n]
     turn = ax * by - ay * bx
     sign = if turn < 0.0 { -1.0 } else { 1.0 }
     whole = turn.abs()
@@ -183,7 +170,7 @@ inline fn Sheet.find_crossings(edit self, track: Track) -> u64 {
   }
 
   var crossing = masks.bitmask_x64(n => is_clear[n] != 0) & first_bits(@size)
-  each_row(first_bits(@size) & ~crossing, row => {
+  each_set(first_bits(@size) & ~crossing, row => {
     if @crosses_exactly(track, row) { crossing |= u64(1) << row }
   })
 
@@ -191,12 +178,13 @@ inline fn Sheet.find_crossings(edit self, track: Track) -> u64 {
 }
 
 fn Sheet.crosses_exactly(edit self, track: Track, row: Row) -> Bool {
-  (earlier, later) = (@earlier.segment(track, row), @later.segment(track, row))
+  earlier = segment_in(@earlier, row, track.opens(@earlier_ids[row]))
+  later = segment_in(@later, row, track.opens(@later_ids[row]))
   at = geometry.crossing(earlier, none, later) else return false
 
   // Where the earlier pass went next only matters at its end.
   if at.on_earlier.part == at.on_earlier.whole
-      and geometry.crossing(earlier, track.onward(@earlier.ids[row]), later) is none {
+      and geometry.crossing(earlier, track.onward(@earlier_ids[row]), later) is none {
     return false
   }
 
@@ -235,7 +223,7 @@ inline fn Sheet.interpolate(edit self) -> u64 {
 // A quotient of numbers below 2^51 is a tie only if the exact one is. A tie goes to the even value,
 // so the quotient is measured from an even number.
 inline fn between(
-  passes: Passes,
+  steps: Steps,
   column: Int,
   scale: F64,
   parts: Column,
@@ -244,7 +232,7 @@ inline fn between(
   edit is_large: [Int; row_count],
 ) {
   for n in 0..row_count {
-    (start, rise) = (F64(passes.starts[column][n]) * scale, F64(passes.rises[column][n]) * scale)
+    (start, rise) = (steps.starts[column][n] * scale, steps.rises[column][n] * scale)
     even = 2.0 * (0.5 * start).floor()
     value =
       even + (rise.mul_add(parts[n], (start - even) * wholes[n]) / wholes[n]).round_half_even()
@@ -258,7 +246,7 @@ inline fn between(
 // Empties the fields that have no reading, and returns the rows that have no difference.
 inline fn Sheet.blank_missing_depths(edit self, crossing: u64) -> u64 {
   var unmeasured: u64 = 0
-  each_row(crossing & masks.bitmask_x64(n => @earlier.missing[n] | @later.missing[n] != 0), row => {
+  each_set(crossing & masks.bitmask_x64(n => @earlier.missing[n] | @later.missing[n] != 0), row => {
     lacks_first = lacks_depth(@earlier.missing[row], @on_earlier[row], @wholes[row])
     lacks_second = lacks_depth(@later.missing[row], @on_later[row], @wholes[row])
     if lacks_first { @fields[depth_1].blank(row) }
@@ -278,7 +266,8 @@ fn lacks_depth(missing: u8, part: F64, whole: F64) -> Bool {
 }
 
 // Rows are written from the last byte back, since fields and labels are aligned at their ends.
-inline fn Sheet.write_rows(edit self, names: Names, rows: u64) {
+fn Sheet.write_rows(edit self, names: Names, rows: u64) {
+  hint.no_inline()
   var at = @scratch.size, rest = rows
   while rest != 0 {
     row = rest.bit_width() - 1
@@ -293,7 +282,19 @@ inline fn Sheet.write_rows(edit self, names: Names, rows: u64) {
     for field in [north, east] { at = @fields[field].write_before(row, edit @scratch, at) }
   }
 
-  @text.extend(@scratch[at..])
+  add_text(edit @texts, @scratch[at..])
+}
+
+// The lists are all of one size and never grow, so that the allocator can use them again at once.
+fn add_text(edit texts: List<List<u8>>, text: [u8]) {
+  if text.is_empty() { return }
+  if (texts.last()?.size else text_bytes) + text.size > text_bytes {
+    var next = List<u8>()
+    next.reserve_exact(text_bytes)
+    texts.push(next)
+  }
+
+  texts[texts.size - 1].extend(text)
 }
 
 inline fn Label.write_before(self, edit out: [u8], end: Int) -> Int {
@@ -302,9 +303,11 @@ inline fn Label.write_before(self, edit out: [u8], end: Int) -> Int {
 }
 
 fn Sheet.write_plain_row(edit self, track: Track, names: Names, row: Row) {
-  pair = Pair { earlier: @earlier.ids[row], later: @later.ids[row] }
+  pair = Pair { earlier: @earlier_ids[row], later: @later_ids[row] }
   crossing = Crossing.of(track, pair) else panic("the row's segments cross")
-  crossing.write(names.texts, edit @text)
+  var text = List<u8>()
+  crossing.write(names.texts, edit text)
+  add_text(edit @texts, text)
   if crossing.difference() is some(number) {
     @gatherer.add(crossing.first.line, crossing.second.line, number)
   }

@@ -2,7 +2,7 @@ import random
 import ./recorder { Recorder }
 import ./rows { Reading }
 import ./samples { segment_ids }
-import ./track { Fix }
+import ./track { Fix, LineId }
 
 const line_names: List<Text> = ["A", "Rån 2", "N".repeat(31), "N".repeat(32)]
 
@@ -52,6 +52,6 @@ test "a sheet gives what the plain version does" (seed: u64, reach: Reach, size:
   }
 
   section = sheet.finish(track, names)
-  expect section.text.utf8_lossy() == text.utf8_lossy() and section.row_count == count
+  expect section.texts.flatten().utf8_lossy() == text.utf8_lossy() and section.row_count == count
   expect differences_in(section.tally) == differences_in(gatherer.finish())
 }

@@ -1,6 +1,7 @@
 // The ship's track: which of the recorded positions are joined by segments.
+import ./bits
 import ./geometry { Meeting, Point, Segment }
-import ./leg { Leg, Outline, Path, Place, Step, most_fixes }
+import ./leg { Leg, Outline, Path, Place, Steps, most_fixes }
 import ./rows { Reading }
 
 // A line's place in the order in which the log first names them.
@@ -50,9 +51,31 @@ pub fn Track.segment(self, id: SegmentId) -> Segment {
 
 pub fn Track.opens(self, id: SegmentId) -> Bool { place_of(id) == 0 and @legs[leg_of(id)].opens }
 
-pub inline fn Track.step(self, id: SegmentId) -> Step {
+// Unpacks a segment into each row of the steps. `has_repeats` only affects the speed.
+pub inline fn Track.look_up(self, ids: [SegmentId], has_repeats: Bool, edit steps: Steps) {
+  var row = 0, wide: u64 = 0
+  while row < ids.size {
+    id = ids[row]
+    var end = row + 1
+    while has_repeats and end < ids.size and ids[end] == id { end += 1 }
+    own = @legs[leg_of(id)]
+    if not steps.set(row, end, own, @pages[own.page], place_of(id)) {
+      wide |= bits.first_bits(end) & ~bits.first_bits(row)
+    }
+
+    row = end
+  }
+
+  steps.unpack()
+  bits.each_set(wide, n => {
+    own = @legs[leg_of(ids[n])]
+    steps.set_wide(n, own, @pages[own.page], place_of(ids[n]))
+  })
+}
+
+pub inline fn Track.prefetch_step(self, id: SegmentId) {
   own = @legs[leg_of(id)]
-  own.step(@pages[own.page], place_of(id))
+  own.prefetch_step(@pages[own.page], place_of(id))
 }
 
 // Returns where the ship went after this segment, or none if the track breaks off there.
