@@ -1,6 +1,6 @@
 // Divides a crowded cell until its segments are few enough to test in pairs.
-import masks
 import parallel
+import ./bits
 import ./cell { Cell }
 import ./geometry { Point, Segment }
 import ./sieve { Block, block_size, short_extent }
@@ -15,9 +15,23 @@ const sieve_gain = 8
 pub data Member { id: SegmentId, segment: Segment }
 
 // A cell that isn't divided further, with its segments in the order of the log.
-pub type Leaf { pub readonly ids: List<SegmentId>, contents: Contents }
+pub type Leaf { pub readonly size: Size, contents: Contents }
 
-type Contents = short(List<Block>) | long(Cell, List<Segment>) | twins(Twins)
+type Contents =
+  | short(first: SegmentId, List<Shelf>)
+  | long(Cell, List<Member>)
+  | twins(List<SegmentId>, Twins)
+
+// Some short segments, and how far each one's id is past the leaf's first.
+data Shelf { block: Block = Block.new(), offsets: [u32; block_size] = [0; block_size] }
+
+pub inline fn Leaf.id(self, n: Size) -> SegmentId {
+  match @contents {
+    :short(first, shelves) => first + shelves[n / block_size].offsets[n % block_size]
+    :long(_, members) => members[n].id
+    :twins(ids, _) => ids[n]
+  }
+}
 
 // A crowd that can't be divided, such as a moored ship's position flickering between two points for
 // days. Twins have the same ends and lead the same way, so one is tested for all. `group_of` has
@@ -38,14 +52,14 @@ pub fn divide(track: Track, cell: Cell, members: [Member], limit: Int, edit leav
   most = if is_short { limit } else { limit / sieve_gain }
   if members.size <= most or not cell.gains_by_dividing(small_count, members.size) {
     contents: Contents = if members.size > most and has_many_twins(members) {
-      :twins(Twins.new(track, cell, members))
-    } else if is_short {
-      :short(blocks_of(members))
+      :twins(members.map(member => member.id), Twins.new(track, cell, members))
+    } else if is_short and u32.of(members[members.size - 1].id - members[0].id) is not none {
+      :short(members[0].id, shelves_of(members))
     } else {
-      :long(cell, members.map(member => member.segment))
+      :long(cell, members)
     }
 
-    leaves.push(Leaf { ids: members.map(member => member.id), contents })
+    leaves.push(Leaf { size: members.size, contents })
   } else if members.size <= large_crowd_size {
     for quarter in cell.quarters() {
       divide(track, quarter, passing(quarter, members), limit, edit leaves)
@@ -65,10 +79,15 @@ fn passing(cell: Cell, members: [Member]) -> List<Member> {
   members.filter(member => cell.is_passed_by(member.segment))
 }
 
-fn blocks_of(members: [Member]) -> List<Block> {
-  var blocks = List.filled(members.size.ceil_div(block_size), Block.new())
-  for n, member in members { blocks[n / block_size].set(n % block_size, member.segment) }
-  blocks
+fn shelves_of(members: [Member]) -> List<Shelf> {
+  var shelves = List.filled(members.size.ceil_div(block_size), Shelf {})
+  for n, member in members {
+    edit shelf = shelves[n / block_size]
+    shelf.block.set(n % block_size, member.segment)
+    shelf.offsets[n % block_size] = u32(member.id - members[0].id)
+  }
+
+  shelves
 }
 
 // Guesses whether most segments have several twins, by counting their hashes.
@@ -122,9 +141,9 @@ inline fn cross_in(cell: Cell, earlier: Segment, onward: Point?, later: Segment)
 // sieve. They have no more candidates than that.
 pub fn Leaf.cost(self, start: Int, end: Int) -> Int {
   match @contents {
-    :short(_) => (end - start) * end
+    :short(_, _) => (end - start) * end
     :long(_, _) => (end - start) * end * sieve_gain
-    :twins(twins) => twins.group_of[start..end].sum(own => {
+    :twins(_, twins) => twins.group_of[start..end].sum(own => {
       sieve_gain * twins.crossed[own].sum(other => twins.groups[other].size)
     })
   }
@@ -133,28 +152,32 @@ pub fn Leaf.cost(self, start: Int, end: Int) -> Int {
 // Adds each earlier segment that the leaf's nth crosses in this cell, and perhaps some others.
 pub inline fn Leaf.add_candidates(self, n: Size, opens: Bool, edit found: List<u64>) {
   match @contents {
-    :short(blocks) => {
+    :short(first, shelves) => {
       // Consecutive segments never cross.
-      count = if n > 0 and @ids[n - 1] + 1 == @ids[n] { n - 1 } else { n }
-      probe = blocks[n / block_size].probe(n % block_size, opens)
-      for number in 0..count.ceil_div(block_size) {
-        first = number * block_size
-        var lanes = blocks[number].candidates(count - first, probe)
-        while lanes != 0 {
-          found.push(u64(@ids[first + masks.first_set_bit(lanes)]))
-          lanes = masks.clear_first_set_bit(lanes)
-        }
+      count = n - Int(n > 0 and @id(n - 1) + 1 == @id(n))
+      probe = shelves[n / block_size].block.probe(n % block_size, opens)
+      for number, shelf in shelves[..count.ceil_div(block_size)] {
+        lanes = shelf.block.candidates(count - number * block_size, probe)
+        bits.each_set(lanes, lane => found.push(u64(first + shelf.offsets[lane])))
       }
     }
-    :long(cell, segments) => add_long(cell, segments[..n + 1], @ids, edit found)
-    :twins(twins) => twins.add_crossed(twins.group_of[n], @ids[n], edit found)
+    :long(cell, members) => add_long(cell, members[..n], members[n].segment, edit found)
+    :twins(ids, twins) => twins.add_crossed(twins.group_of[n], ids[n], edit found)
   }
 }
 
-fn add_long(cell: Cell, segments: [Segment], ids: [SegmentId], edit found: List<u64>) {
-  later = segments[segments.size - 1]
-  for n, earlier in segments[..segments.size - 1] {
-    if cross_in(cell, earlier, none, later) { found.push(u64(ids[n])) }
+// Asks for what a search for the nth segment will read first.
+pub inline fn Leaf.prefetch(self, n: Size) {
+  :short(_, shelves) = @contents else return
+  for number in [n / block_size, 0] {
+    shelves[number].block.prefetch()
+    for line in 0..4 { shelves[number].offsets.prefetch(16 * line) }
+  }
+}
+
+fn add_long(cell: Cell, earliers: [Member], later: Segment, edit found: List<u64>) {
+  for earlier in earliers {
+    if cross_in(cell, earlier.segment, none, later) { found.push(u64(earlier.id)) }
   }
 }
 

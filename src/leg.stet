@@ -6,7 +6,7 @@
 import hint
 import masks
 
-part steps
+part path, steps
 
 import cpu/simd512
 import ./bits { Width, first_bits }
@@ -16,6 +16,9 @@ import ./rows { Reading }
 import ./sieve
 
 pub const most_fixes = 64
+
+// This many bytes have to follow the last leg in a page, since it's read a vector at a time.
+pub const page_slack = 64
 
 // A fix's place in its leg.
 pub type Place = Int where 0 <= it < most_fixes
@@ -325,33 +328,4 @@ pub fn Leg.reading(self, page: [u8], place: Place) -> Reading {
 
 pub inline fn Leg.prefetch_step(self, page: [u8], place: Place) {
   page.prefetch(Int(@at) + ((place * @fix_width) >> 3) + 4)
-}
-
-// A leg's points, unpacked. `numbers` has an x and a y for each, and then some that mean nothing.
-pub data Path {
-  numbers: [i32; 2 * most_fixes + 2] = [0; 2 * most_fixes + 2],
-  step_count: Place = 0,
-  opens: Bool = false,
-}
-
-pub fn Leg.unpack(self, page: [u8], edit path: Path) {
-  (path.step_count, path.opens) = (@size - 1, @opens)
-  for place in 0..=path.step_count {
-    point = @point(page, place)
-    (path.numbers[2 * place], path.numbers[2 * place + 1]) = (point.x, point.y)
-  }
-}
-
-// Its ends are the same if the ship stood still.
-pub inline fn Path.segment(self, place: Place) -> Segment {
-  Segment {
-    from: Point { x: @numbers[2 * place], y: @numbers[2 * place + 1] },
-    to: Point { x: @numbers[2 * place + 2], y: @numbers[2 * place + 3] },
-    opens: @opens and place == 0,
-  }
-}
-
-// Returns a mask of the steps whose bounds overlap these.
-pub inline fn Path.steps_near(self, bounds: Bounds) -> u64 {
-  masks.bitmask_x64(place => @segment(place).bounds().overlaps(bounds)) & first_bits(@step_count)
 }

@@ -31,10 +31,13 @@ test "packing loses nothing" (seed: u64, size: Count, is_full: Bool, climb: Bits
   fixes = random_fixes(seed, if is_full { most_fixes } else { size }, climb, noise)
   var page: List<u8> = [0xff]
   (leg, Outline { bounds, courses, .. }) = packed(fixes, edit page)
-  page.grow_by(bits.slack, 0xff)
+  page.grow_by(page_slack, 0xff)
   expect List.filled_by(leg.size, n => (leg.point(page, n), leg.reading(page, n))) == fixes
 
   (xs, ys) = (fixes.map(fix => fix.0.x), fixes.map(fix => fix.0.y))
+  var path = Path {}
+  leg.unpack(page, edit path)
+  expect path.xs[..path.step_count + 1] == xs and path.ys[..path.step_count + 1] == ys
   expect [xs.min(), xs.max(), ys.min(), ys.max()]
     == [bounds.left, bounds.right, bounds.bottom, bounds.top]
   for bit, values in [xs, ys, xs.reversed(), ys.reversed()] {

@@ -55,9 +55,9 @@ fn jobs_of(take partners: List<Job>, leaves: [Leaf]) -> List<Job> {
   var jobs = partners
   for number, leaf in leaves {
     var start = 0
-    for end in 1..=leaf.ids.size {
-      later = leg_of(leaf.ids[start])
-      if end < leaf.ids.size and leg_of(leaf.ids[end]) == later { continue }
+    for end in 1..=leaf.size {
+      later = leg_of(leaf.id(start))
+      if end < leaf.size and leg_of(leaf.id(end)) == later { continue }
       jobs.push(Job {
         later,
         work: :visit(Visit { leaf: u32(number), start: u32(start), end: u32(end) }),

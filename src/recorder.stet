@@ -1,6 +1,5 @@
 // Joins fixes into legs, never across a gap. Parts of a log can be recorded side by side, and then
 // appended in order.
-import ./bits
 import ./leg { Draft, Outline, most_fixes }
 import ./shape { Shape }
 import ./track { Fix, LineId, Track }
@@ -121,7 +120,7 @@ fn Recorder.turn_page(edit self) {
 
 fn Recorder.close_page(edit self) {
   edit page = @track.pages[@page]
-  page.grow_by(bits.slack, 0)
+  page.grow_by(leg.page_slack, 0)
   page.shrink_to_fit()
 }
 

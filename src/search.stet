@@ -2,10 +2,9 @@
 //
 // The work is cut into tasks by the later segment, so their results need no merging. A pair may be
 // found in several cells, but always in the same task, which passes it on once.
-import masks
 import cpu/simd512
 import sorted/numbers
-import ./bits { first_bits }
+import ./bits { each_set, first_bits }
 import ./cell { Level }
 import ./crowd { Leaf }
 import ./geometry
@@ -77,19 +76,30 @@ fn jobs_of_first_leg(jobs: [Job]) -> [Job] {
 pub inline fn Search.run(self, track: Track, task: Task, visit: fn(SegmentId, [u64])) {
   var finder = Finder { task }, rest = @plan.jobs[task.start..task.end]
   while not rest.is_empty() {
-    jobs = jobs_of_first_leg(rest)
-    rest = rest[jobs.size..]
-    finder.run(track, @plan, jobs)
-    while finder.places != 0 {
-      place = masks.first_set_bit(finder.places)
-      finder.places = masks.clear_first_set_bit(finder.places)
+    (later, count) = (rest[0].later, jobs_of_first_leg(rest).size)
+    finder.run(track, @plan, rest, count)
+    rest = rest[count..]
+    each_set(replace(edit finder.places, 0), place => {
       edit found = finder.found[place]
-      if not found.is_sorted() { numbers.sort_u64s(edit found) }
-      found.dedup()
-      visit(segment_id(jobs[0].later, place), found)
+      visit(segment_id(later, place), found[..sort_distinct(edit found)])
       found.clear()
-    }
+    })
   }
+}
+
+// Moves one of each id to the start, in order, and returns how many those are.
+inline fn sort_distinct(edit ids: [u64]) -> Int {
+  if ids.size < 2 { return ids.size }
+  numbers.sort_u64s(edit ids)
+  var count = 1, before = ids[0]
+  for n in 1..ids.size {
+    id = ids[n]
+    ids[count] = id
+    count += Int(id != before)
+    before = id
+  }
+
+  count
 }
 
 // `found` has the candidates for each place in the later leg, and `places` says which have any.
@@ -101,25 +111,43 @@ type Finder {
   earlier: Path = Path {},
 }
 
-// Does the jobs of one later leg.
-fn Finder.run(edit self, track: Track, plan: Plan, jobs: [Job]) {
+// Does the first `count` jobs, which are one later leg's.
+fn Finder.run(edit self, track: Track, plan: Plan, jobs: [Job], count: Int) {
   id = jobs[0].later
-  if jobs.any(job => job.work is :partner(_)) { track.unpack(id, edit @later) }
-  for job in jobs {
-    match job.work {
+  var is_unpacked = false
+  for n in 0..count {
+    prefetch(track, plan, jobs[n..])
+    match jobs[n].work {
       :visit(visit) => @visit(plan.leaves[visit.leaf], visit, track.legs[id].opens)
       :partner(other) => {
-        track.unpack(other, edit @earlier)
+        if not replace(edit is_unpacked, true) { track.unpack(id, edit @later) }
         @test_partner(track, other, id)
       }
     }
   }
 }
 
+// Asks for what the jobs further on will read: a leg's header, and then the page that it points to.
+inline fn prefetch(track: Track, plan: Plan, jobs: [Job]) {
+  if jobs.get(12) is some(far) and far.work is :partner(other) {
+    for id in [far.later, other] {
+      track.legs.prefetch(id)
+      track.legs.prefetch(id + 1)
+      track.outlines.prefetch(id)
+    }
+  }
+
+  some(job) = jobs.get(3) else return
+  match job.work {
+    :visit(visit) => plan.leaves[visit.leaf].prefetch(visit.start)
+    :partner(other) => for id in [job.later, other] { track.prefetch_leg(id) }
+  }
+}
+
 simd fn Finder.visit(edit self, leaf: Leaf, visit: Visit, opens: Bool) {
   simd512.enable()
   for n in Int(visit.start)..visit.end {
-    place = place_of(leaf.ids[n])
+    place = place_of(leaf.id(n))
     if not (@task.first_place <= place < @task.end_place) { continue }
     leaf.add_candidates(n, opens and place == 0, edit @found[place])
     @places |= u64(Int(not @found[place].is_empty())) << place
@@ -128,45 +156,37 @@ simd fn Finder.visit(edit self, leaf: Leaf, visit: Visit, opens: Bool) {
 
 simd fn Finder.test_partner(edit self, track: Track, earlier: LegId, later: LegId) {
   simd512.enable()
-  var places = @later.steps_near(track.outlines[earlier].bounds)
-  places &= first_bits(@task.end_place) & ~first_bits(@task.first_place)
+  wanted = first_bits(@task.end_place) & ~first_bits(@task.first_place)
+  places = @later.steps_near(track.outlines[earlier].bounds) & wanted
   if places == 0 { return }
 
+  track.unpack(earlier, edit @earlier)
   is_short = track.outlines[earlier].is_short and track.outlines[later].is_short
   var own = Block.new(), others = Block.new()
-  own.set_path(@later.numbers)
-  others.set_path(@earlier.numbers)
-  while places != 0 {
-    place = masks.first_set_bit(places)
-    places = masks.clear_first_set_bit(places)
-
+  own.set_path(@later.xs, @later.ys)
+  others.set_path(@earlier.xs, @earlier.ys)
+  each_set(places, place => {
     // Consecutive segments never cross.
     count = if earlier == later { max(place - 1, 0) } else { @earlier.step_count }
-    var lanes = if is_short {
+    lanes = if is_short {
       others.candidates(count, own.probe(place, place == 0 and @later.opens))
     } else {
       @crossed_steps(place, count)
     }
 
     @places |= u64(Int(lanes != 0)) << place
-    while lanes != 0 {
-      @found[place].push(u64(segment_id(earlier, masks.first_set_bit(lanes))))
-      lanes = masks.clear_first_set_bit(lanes)
-    }
-  }
+    each_set(lanes, lane => @found[place].push(u64(segment_id(earlier, lane))))
+  })
 }
 
 // Returns which of the earlier leg's first `count` steps a later one crosses, at any length.
 fn Finder.crossed_steps(self, place: Int, count: Int) -> u64 {
   segment = @later.segment(place)
-  var lanes = @earlier.steps_near(segment.bounds()) & first_bits(count), crossed: u64 = 0
-  while lanes != 0 {
-    lane = masks.first_set_bit(lanes)
-    lanes = masks.clear_first_set_bit(lanes)
-    if geometry.crossing(@earlier.segment(lane), none, segment) is not none {
-      crossed |= u64(1) << lane
-    }
-  }
+  var crossed: u64 = 0
+  each_set(@earlier.steps_near(segment.bounds()) & first_bits(count), lane => {
+    is_crossed = geometry.crossing(@earlier.segment(lane), none, segment) is not none
+    crossed |= u64(Int(is_crossed)) << lane
+  })
 
   crossed
 }

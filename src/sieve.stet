@@ -14,10 +14,11 @@ pub type Lane = Int where 0 <= it < block_size
 // A segment is short if its extent is less than this.
 pub const short_extent = 1 << 14
 
-// Each lane has a segment as two pairs: the sum of its ends, and its heading turned clockwise.
+// Each lane has a segment as two pairs of 16-bit numbers: the sum of its ends, and its heading
+// turned clockwise.
 pub type Block {
-  middles: [i16; 2 * block_size] = [0; 2 * block_size],
-  normals: [i16; 2 * block_size] = [0; 2 * block_size],
+  middles: [u8; 4 * block_size] = [0; 4 * block_size],
+  normals: [u8; 4 * block_size] = [0; 4 * block_size],
 }
 
 pub fn Block.new() -> Block { Block {} }
@@ -25,22 +26,24 @@ pub fn Block.new() -> Block { Block {} }
 // The segment has to be short.
 pub inline fn Block.set(edit self, lane: Lane, segment: Segment) {
   Segment { from, to, .. } = segment
-  @middles[2 * lane] = i16.wrap(from.x +% to.x)
-  @middles[2 * lane + 1] = i16.wrap(from.y +% to.y)
-  @normals[2 * lane] = i16.wrap(to.y -% from.y)
-  @normals[2 * lane + 1] = i16.wrap(from.x -% to.x)
+  @middles.store_le32(4 * lane, pair(from.x +% to.x, from.y +% to.y))
+  @normals.store_le32(4 * lane, pair(to.y -% from.y, from.x -% to.x))
 }
 
-// Sets each lane to a step of a path, which has an x and a y for each point.
-pub inline fn Block.set_path(edit self, path: [i32; 2 * block_size + 2]) {
-  var headings = [i16(0); 2 * block_size]
-  for k in 0..2 * block_size {
-    @middles[k] = i16.wrap(path[k] +% path[k + 2])
-    headings[k] = i16.wrap(path[k + 2] -% path[k])
+// Sets each lane to a step of a path through these points.
+pub inline fn Block.set_path(edit self, xs: [i32; block_size + 1], ys: [i32; block_size + 1]) {
+  for lane in 0..block_size {
+    @middles.store_le32(4 * lane, pair(xs[lane] +% xs[lane + 1], ys[lane] +% ys[lane + 1]))
+    @normals.store_le32(4 * lane, pair(ys[lane + 1] -% ys[lane], xs[lane] -% xs[lane + 1]))
   }
+}
 
-  for k in 0..2 * block_size {
-    @normals[k] = headings[k ^ 1] *% if k % 2 == 0 { 1 } else { -1 }
+inline fn pair(x: i32, y: i32) -> u32 { (u32.wrap(x) & 0xffff) | (u32.wrap(y) <<% 16) }
+
+pub inline fn Block.prefetch(self) {
+  for line in 0..4 {
+    @middles.prefetch(64 * line)
+    @normals.prefetch(64 * line)
   }
 }
 
@@ -48,9 +51,10 @@ pub inline fn Block.set_path(edit self, path: [i32; 2 * block_size + 2]) {
 pub type Probe { middle: [i16; 32], normal: [i16; 32], heading: [i16; 32], opens: Bool }
 
 pub inline fn Block.probe(self, lane: Lane, opens: Bool) -> Probe {
-  (x, y) = (@normals[2 * lane], @normals[2 * lane + 1])
+  (middle, normal) = (@middles.load_le32(4 * lane), @normals.load_le32(4 * lane))
+  (x, y) = (i16.wrap(normal), i16.wrap(normal >> 16))
   Probe {
-    middle: repeated(@middles[2 * lane], @middles[2 * lane + 1]),
+    middle: repeated(i16.wrap(middle), i16.wrap(middle >> 16)),
     normal: repeated(x, y),
     heading: repeated(0 -% y, x),
     opens,
@@ -109,8 +113,8 @@ inline fn Block.joined(self, probe: Probe) -> u64 {
 inline fn Block.part(self, part: Int, probe: Probe) -> ([i16; 32], [i16; 32]) {
   var between = [i16(0); 32], normals = [i16(0); 32]
   for k in 0..32 {
-    between[k] = @middles[32 * part + k] -% probe.middle[k]
-    normals[k] = @normals[32 * part + k]
+    between[k] = i16.wrap(@middles.load_le16(64 * part + 2 * k)) -% probe.middle[k]
+    normals[k] = i16.wrap(@normals.load_le16(64 * part + 2 * k))
   }
 
   (between, normals)

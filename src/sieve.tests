@@ -54,8 +54,8 @@ test "misses are ruled out, and so is running along a segment" {
 
 test "a path sets the lanes that its steps would" (seed: u64, scale: Scale) {
   path = random_path(seed, scale)
-  var numbers = [i32(0); 2 * block_size + 2], block = Block.new()
-  for n, point in path { (numbers[2 * n], numbers[2 * n + 1]) = (point.x, point.y) }
-  block.set_path(numbers)
+  var xs = [i32(0); block_size + 1], ys = [i32(0); block_size + 1], block = Block.new()
+  for n, point in path { (xs[n], ys[n]) = (point.x, point.y) }
+  block.set_path(xs, ys)
   expect block == block_of(path)
 }

@@ -34,6 +34,8 @@ pub fn Track.unpack(self, id: LegId, edit path: Path) {
   @legs[id].unpack(@pages[@legs[id].page], edit path)
 }
 
+pub inline fn Track.prefetch_leg(self, id: LegId) { @legs[id].prefetch(@pages[@legs[id].page]) }
+
 pub inline fn Track.point(self, id: SegmentId) -> Point {
   own = @legs[leg_of(id)]
   own.point(@pages[own.page], place_of(id))
