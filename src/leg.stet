@@ -31,8 +31,9 @@ pub const depth = 3
 
 // A leg before it's packed. Fix n has its columns from `values[4 * n]` on, each as a multiple of
 // that column's unit. If bit n of `missing` is set, it has no depth, and that column is a filler.
+// There is room for one spare fix, since they are written two at a time.
 pub data Draft {
-  values: [Int; 4 * most_fixes] = [0; 4 * most_fixes],
+  values: [Int; 4 * (most_fixes + 1)] = [0; 4 * (most_fixes + 1)],
   size: FixCount = 0,
   missing: u64 = 0,
   units: [u16; 4] = [1, 1, 1000, 1000],

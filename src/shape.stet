@@ -81,43 +81,73 @@ pub simd fn Shape.read_rows(self, text: [u8], longest_step: Size, edit draft: Dr
 
   simd512.enable()
 
-  (lowest, leeway, picks, scales, row_size, first) =
-    (@lowest, @leeway, @picks, @scales, @row_size, draft.size)
-  has_depth = scales[leg.depth] != 0
-  var bases = copy @bases, before = [0; 4], longest = [u64.max_value(); 4]
-  for c in 0..4 { before[c] = draft.values[4 * (first - 1) + c] }
-  if not has_depth { bases[leg.depth] = draft.filler() }
-  longest[leg.time] = u64(longest_step)
+  first = draft.size
+  var digits = [u8(0); 32 * most_fixes]
+  var end = first + @pick_digits(text, most_fixes - first, edit digits)
+  has_depth = @scales[leg.depth] != 0
+  filler = if has_depth { 0 } else { draft.filler() }
 
-  var at: Size = 0, place = first
-  while place < most_fixes and at + longest_row <= text.size {
-    var row = [u8(0); longest_row]
-    for k in 0..longest_row { row[k] = text[at + k] -% lowest[k] }
-    if masks.bitmask_x64(k => row[k] > leeway[k]) != 0 { break }
-
-    var ones = [u8(0); 32], twos = [i16(0); 16], fours = [i32(0); 8], values = [0; 4]
-    for k in 0..32 { ones[k] = row[Int(picks[k] & 63)] }
-    for k in 0..16 { twos[k] = i16(ones[2 * k]) * 10 + i16(ones[2 * k + 1]) }
-    for k in 0..8 { fours[k] = i32(twos[2 * k]) * 100 + i32(twos[2 * k + 1]) }
-    for c in 0..4 {
-      digits = Int(fours[2 * c]) * 10_000 + Int(fours[2 * c + 1])
-      values[c] = bases[c] +% scales[c] *% digits
-    }
-
-    var is_far: u8 = 0
-    for c in 0..4 {
-      is_far |= if u64.wrap(values[c] -% before[c]) > longest[c] { u8(1) << c } else { 0 }
-    }
-
-    if is_far != 0 { break }
-
-    for c in 0..4 { draft.values[4 * place + c] = values[c] }
-    for c in 0..4 { before[c] = values[c] }
-    (at, place) = (at + row_size, place + 1)
+  // A row of numbers has two fixes. If the last has only one, the other lands in the draft's spare.
+  var bases = [0; 8], scales = [0; 8]
+  for k in 0..8 {
+    (bases[k], scales[k]) =
+      (@bases[k % 4] +% if k % 4 == leg.depth { filler } else { 0 }, @scales[k % 4])
   }
 
-  count = place - first
-  if not has_depth { draft.missing |= first_bits(place) & ~first_bits(first) }
-  draft.size = place
-  count
+  for pair in 0..(end - first + 1) / 2 {
+    (ones, values) = (digits[64 * pair..64 * pair + 64], 4 * first + 8 * pair)
+    var twos = [i16(0); 32], fours = [i32(0); 16]
+    for k in 0..32 {
+      twos[k] = i16((ones.load_le16(2 * k) *% ((10 << 8) + 1)) >> 8)
+    }
+
+    for k in 0..16 { fours[k] = i32(twos[2 * k]) * 100 + i32(twos[2 * k + 1]) }
+    var narrow = [i16(0); 16], eights = [i32(0); 8]
+    for k in 0..16 { narrow[k] = i16.wrap(fours[k]) }
+    for k in 0..8 {
+      eights[k] = i32(narrow[2 * k]) * 10_000 + i32(narrow[2 * k + 1])
+    }
+
+    for k in 0..8 {
+      draft.values[values + k] = bases[k] +% scales[k] *% eights[k]
+    }
+  }
+
+  end = first_break(draft, end, longest_step)
+  if not has_depth { draft.missing |= first_bits(end) & ~first_bits(first) }
+  draft.size = end
+  end - first
+}
+
+// Copies the free digits of each row that fits, up to `most` rows, and returns how many fit.
+inline fn Shape.pick_digits(
+  self,
+  text: [u8],
+  most: Int,
+  edit digits: [u8; 32 * most_fixes],
+) -> Int {
+  (lowest, leeway, picks, row_size) = (@lowest, @leeway, @picks, @row_size)
+  var at: Size = 0
+  for count in 0..most {
+    if at + longest_row > text.size { return count }
+    var row = [u8(0); longest_row]
+    for k in 0..longest_row { row[k] = text[at + k] -% lowest[k] }
+    if masks.bitmask_x64(k => row[k] > leeway[k]) != 0 { return count }
+    for k in 0..32 { digits[32 * count + k] = row[Int(picks[k] & 63)] }
+    at += row_size
+  }
+
+  most
+}
+
+// Returns the place of the first new fix that isn't joined to the one before, or else `end`.
+inline fn first_break(draft: Draft, end: Int, longest_step: Size) -> Int {
+  var before = draft.values[4 * draft.size - 4 + leg.time]
+  for place in draft.size..end {
+    time = draft.values[4 * place + leg.time]
+    if u64.wrap(time -% before) > u64(longest_step) { return place }
+    before = time
+  }
+
+  end
 }
