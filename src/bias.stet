@@ -27,7 +27,7 @@ fn of_line(line: Int, sources: [Source], tallies: [Tally]) -> Bias {
   for source in sources {
     run = tallies[source.tally].runs[source.run]
     count += run.count
-    reach = max(reach, max(-run.least, run.ceiling()))
+    reach = max(reach, max(-run.least, run.most))
   }
 
   // Many differences in a narrow range are quicker to count than to sort.
@@ -50,7 +50,7 @@ inline fn each_difference(line: Int, sources: [Source], tallies: [Tally], visit:
     own = tallies[source.tally]
     run = own.runs[source.run]
     sign = if run.second == line { 1 } else { -1 }
-    run.each_difference(own.bytes, difference => visit(sign * difference))
+    own.each_difference(run, difference => visit(sign * difference))
   }
 }
 

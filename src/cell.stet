@@ -57,7 +57,7 @@ spec fn has(cell: Cell, x: Int, y: Int, whole: Int) -> Bool {
 
 // Returns true if the cell holds a point of the segment, and perhaps if that only touches a corner.
 pub inline fn Cell.is_passed_by(self, segment: Segment) -> Bool {
-  if not @overlaps(segment.bounds()) { return false }
+  if not @bounds().overlaps(segment.bounds()) { return false }
   (right, top) = (@left() + @side(), @bottom() + @side())
 
   // The segment's line misses the cell if the center is further from it than the corners reach.
@@ -67,11 +67,10 @@ pub inline fn Cell.is_passed_by(self, segment: Segment) -> Bool {
   offset.abs() <= i128(dx.abs() + dy.abs()) * @side()
 }
 
-pub inline fn Cell.overlaps(self, bounds: Bounds) -> Bool {
-  bounds.right >= @left()
-    and bounds.left < @left() + @side()
-    and bounds.top >= @bottom()
-    and bounds.bottom < @bottom() + @side()
+// Returns the bounds of the whole points in the cell. They overlap a segment's if the cell does.
+pub inline fn Cell.bounds(self) -> Bounds {
+  (left, bottom, last) = (@left(), @bottom(), @side() - 1)
+  Bounds { left: i32(left), right: i32(left + last), bottom: i32(bottom), top: i32(bottom + last) }
 }
 
 // What spans a cell lands in two or three of its quarters, which leaves as many pairs to test as

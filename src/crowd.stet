@@ -1,4 +1,5 @@
 // Divides a crowded cell until its segments are few enough to test in pairs.
+import masks
 import parallel
 import ./bits
 import ./cell { Cell }
@@ -10,7 +11,7 @@ import ./track { SegmentId, Track }
 const large_crowd_size = 4096
 
 // About how many pairs the sieve tests in the time that one takes without it.
-const sieve_gain = 8
+const sieve_gain = 16
 
 pub data Member { id: SegmentId, segment: Segment }
 
@@ -51,7 +52,7 @@ pub fn divide(track: Track, cell: Cell, members: [Member], limit: Int, edit leav
   is_short = longest < short_extent
   most = if is_short { limit } else { limit / sieve_gain }
   if members.size <= most or not cell.gains_by_dividing(small_count, members.size) {
-    contents: Contents = if members.size > most and has_many_twins(members) {
+    contents: Contents = if members.size > limit / 8 and has_many_twins(members) {
       :twins(members.map(member => member.id), Twins.new(track, cell, members))
     } else if is_short and u32.of(members[members.size - 1].id - members[0].id) is not none {
       :short(members[0].id, shelves_of(members))
@@ -61,13 +62,11 @@ pub fn divide(track: Track, cell: Cell, members: [Member], limit: Int, edit leav
 
     leaves.push(Leaf { size: members.size, contents })
   } else if members.size <= large_crowd_size {
-    for quarter in cell.quarters() {
-      divide(track, quarter, passing(quarter, members), limit, edit leaves)
-    }
+    for (quarter, own) in split(cell, members) { divide(track, quarter, own, limit, edit leaves) }
   } else {
-    results = parallel.map(cell.quarters(), quarter => {
+    results = parallel.map(split(cell, members), ((quarter, own)) => {
       var found = List<Leaf>()
-      divide(track, quarter, passing(quarter, members), limit, edit found)
+      divide(track, quarter, own, limit, edit found)
       found
     })
 
@@ -75,8 +74,38 @@ pub fn divide(track: Track, cell: Cell, members: [Member], limit: Int, edit leav
   }
 }
 
-fn passing(cell: Cell, members: [Member]) -> List<Member> {
-  members.filter(member => cell.is_passed_by(member.segment))
+// Returns each quarter with its members. A segment that's smaller than the cell goes by its bounds.
+simd fn split(cell: Cell, members: [Member]) -> List<(Cell, List<Member>)> {
+  quarters = cell.quarters()
+  (middle, side) = (quarters[3].bounds(), quarters[3].side())
+  var counts = [0; 16]
+  var choices = members.map(member => {
+    own = member.segment.bounds()
+    columns = Int(own.left < middle.left) * 0b0101 + Int(own.right >= middle.left) * 0b1010
+    rows = Int(own.bottom < middle.bottom) * 0b0011 + Int(own.top >= middle.bottom) * 0b1100
+    var choice = columns & rows
+    if own.extent() >= 2 * side {
+      for n, quarter in quarters {
+        if not quarter.is_passed_by(member.segment) { choice &= ~(1 << n) }
+      }
+    }
+
+    counts[choice] += 1
+    u8(choice)
+  })
+
+  choices.grow_by(64, 0)
+  List.filled_by(4, n => {
+    var own = List<Member>(), size = 0
+    for choice, count in counts { size += ((choice >> n) & 1) * count }
+    own.reserve_exact(size)
+    for first in 0..members.size by 64 {
+      chosen = masks.bitmask_x64(k => (choices[first + k] >> n) & 1 != 0)
+      bits.each_set(chosen, k => own.push(members[first + k]))
+    }
+
+    (quarters[n], own)
+  })
 }
 
 fn shelves_of(members: [Member]) -> List<Shelf> {

@@ -5,7 +5,7 @@
 import masks
 import parallel
 import cpu/simd512
-import ./bits { first_bits }
+import ./bits { each_set, first_bits }
 import ./cell { Cell, Level }
 import ./crowd { Leaf, Member }
 import ./geometry { Bounds }
@@ -14,10 +14,11 @@ import ./leg { Path }
 import ./track { LegId, Track, leg_of, segment_id }
 
 const cells_per_task = 64
+const partner_cost = 200
 
 // A cell is crowded if it has more than `legs` legs, or if they have more than `partners` partners
 // each. It's then divided into cells of up to `segments` segments.
-pub data Limits { legs: LegCount = most_legs, partners: Int = 6, segments: Int = 256 }
+pub data Limits { legs: LegCount = most_legs, partners: Int = 6, segments: Int = 1024 }
 
 const most_legs = 256
 type LegCount = Int where 0 <= it <= most_legs
@@ -25,13 +26,14 @@ type LegCount = Int where 0 <= it <= most_legs
 // The jobs are in order of their later leg.
 pub data Plan { jobs: List<Job> = [], leaves: List<Leaf> = [] }
 
-pub data Job { later: LegId, work: Work }
+// `cost` estimates the work, in pairs for the sieve.
+pub data Job { later: LegId, cost: u32, work: Work }
 
-// A partner is an earlier leg, or the later one itself.
+// A partner is an earlier leg, or the later one itself. The same one may come up in several cells.
 pub type Work = partner(LegId) | visit(Visit)
 
-// The later leg's segments are in a leaf, from `start` up to `end`.
-pub data Visit { leaf: u32, start: u32, end: u32 }
+// The later leg has `count` segments in a leaf, from `start` on.
+pub data Visit { leaf: u32, start: u32, count: u8 }
 
 pub fn Plan.new(track: Track, level: Level, limits: Limits) -> Plan {
   filed = Grid.new(track, level)
@@ -45,62 +47,84 @@ pub fn Plan.new(track: Track, level: Level, limits: Limits) -> Plan {
     take finder.found
   })
 
-  var found = Found {}
-  for batch in take batches { found.append(batch) }
-  Found { partners, leaves } = take found
-  Plan { jobs: jobs_of(partners, leaves), leaves }
+  var leaves = List<Leaf>()
+  jobs = in_order(batches, track.legs.size)
+  for batch in take batches { leaves.append(take batch.leaves) }
+  Plan { jobs, leaves }
 }
 
-fn jobs_of(take partners: List<Job>, leaves: [Leaf]) -> List<Job> {
-  var jobs = partners
-  for number, leaf in leaves {
-    var start = 0
-    for end in 1..=leaf.size {
-      later = leg_of(leaf.id(start))
-      if end < leaf.size and leg_of(leaf.id(end)) == later { continue }
-      jobs.push(Job {
-        later,
-        work: :visit(Visit { leaf: u32(number), start: u32(start), end: u32(end) }),
-      })
+// Some cells' share of a plan. Its jobs are in no order, and its leaves are numbered from 0.
+data Found { jobs: List<Job> = [], leaves: List<Leaf> = [] }
 
-      start = end
-    }
+fn Found.append(edit self, take other: Found) {
+  for job in other.jobs { @jobs.push(job.after_leaves(@leaves.size)) }
+  @leaves.append(take other.leaves)
+}
+
+inline fn Job.after_leaves(self, count: Size) -> Job {
+  :visit(visit) = @work else return self
+  Job { ..self, work: :visit(Visit { ..visit, leaf: u32(visit.leaf + count) }) }
+}
+
+// This is a counting sort by the later leg.
+fn in_order(batches: [Found], leg_count: Size) -> List<Job> {
+  var starts = List.filled(leg_count, 0), total = 0
+  for batch in batches {
+    for job in batch.jobs { starts[job.later] += 1 }
   }
 
-  // Two legs may be partners in several cells.
-  parallel.sort_by_int(edit jobs, job => {
-    Int(job.later) * (1 << 32) + if job.work is :partner(earlier) { Int(earlier) + 1 } else { 0 }
-  })
+  for edit start in starts { (start, total) = (total, total + start) }
+  var jobs = List.filled(total, Job { later: 0, cost: 0, work: :partner(0) }), leaf_count = 0
+  for batch in batches {
+    for job in batch.jobs {
+      jobs[starts[job.later]] = job.after_leaves(leaf_count)
+      starts[job.later] += 1
+    }
 
-  jobs.dedup()
+    leaf_count += batch.leaves.size
+  }
+
   jobs
 }
 
-data Found { partners: List<Job> = [], leaves: List<Leaf> = [] }
+// Adds a leaf, and a visit to it for each of its legs.
+fn Found.add_leaf(edit self, take leaf: Leaf) {
+  var start = 0
+  while start < leaf.size {
+    later = leg_of(leaf.id(start))
+    var end = start + 1
+    while end < leaf.size and leg_of(leaf.id(end)) == later { end += 1 }
+    visit = Visit { leaf: u32(@leaves.size), start: u32(start), count: u8(end - start) }
+    cost = u32.of(leaf.cost(start, end)) else u32.max_value()
+    @jobs.push(Job { later, cost, work: :visit(visit) })
+    start = end
+  }
 
-fn Found.append(edit self, take other: Found) {
-  @partners.append(take other.partners)
-  @leaves.append(take other.leaves)
+  @leaves.push(leaf)
 }
 
 type Finder { limits: Limits, found: Found = Found {} }
 
 // The recursion goes down a level each time, so it's at most 32 deep.
 fn Finder.search(edit self, track: Track, cell: Cell, ids: [LegId]) {
-  if ids.size <= @limits.legs and pair_up(track, ids, @limits.partners, edit @found.partners) {
-    return
-  }
+  if ids.size <= @limits.legs and pair_up(track, ids, @limits.partners, edit @found.jobs) { return }
 
   small_count = ids.count(id => 2 * track.outlines[id].bounds.extent() < cell.side())
   if not cell.gains_by_dividing(small_count, ids.size) {
-    crowd.divide(track, cell, members_of(track, cell, ids), @limits.segments, edit @found.leaves)
+    var leaves = List<Leaf>()
+    crowd.divide(track, cell, members_of(track, cell, ids), @limits.segments, edit leaves)
+    for leaf in take leaves { @found.add_leaf(leaf) }
     return
   }
 
   limits = @limits
   results = parallel.map(cell.quarters(), quarter => {
     var finder = Finder { limits }
-    finder.search(track, quarter, ids.filter(id => quarter.overlaps(track.outlines[id].bounds)))
+    finder.search(
+      track,
+      quarter,
+      ids.filter(id => quarter.bounds().overlaps(track.outlines[id].bounds)),
+    )
     take finder.found
   })
 
@@ -129,22 +153,16 @@ simd fn pair_up(track: Track, ids: [LegId], most: Int, edit partners: List<Job>)
       n - Int(outline.holds_course and n > 0 and ids[n - 1] + 1 == later)
     }
 
-    for first in 0..count by 64 {
-      var lanes = masks.bitmask_x64(k => {
+    for first in 0..count by 16 {
+      lanes = masks.bitmask_x16(k => {
         at = first + k
-        outline.bounds.overlaps(Bounds {
-          left: lefts[at],
-          right: rights[at],
-          bottom: bottoms[at],
-          top: tops[at],
-        })
+        other = Bounds { left: lefts[at], right: rights[at], bottom: bottoms[at], top: tops[at] }
+        outline.bounds.overlaps(other)
       })
 
-      lanes &= first_bits(count - first)
-      while lanes != 0 {
-        partners.push(Job { later, work: :partner(ids[first + masks.first_set_bit(lanes)]) })
-        lanes = masks.clear_first_set_bit(lanes)
-      }
+      each_set(lanes & first_bits(count - first), k => {
+        partners.push(Job { later, cost: partner_cost, work: :partner(ids[first + k]) })
+      })
     }
 
     if partners.size - size_before > most * ids.size {
@@ -156,16 +174,20 @@ simd fn pair_up(track: Track, ids: [LegId], most: Int, edit partners: List<Job>)
   true
 }
 
-fn members_of(track: Track, cell: Cell, ids: [LegId]) -> List<Member> {
+// A segment that is smaller than the cell is taken if its bounds overlap it.
+simd fn members_of(track: Track, cell: Cell, ids: [LegId]) -> List<Member> {
+  simd512.enable()
   var members = List<Member>(), path = Path {}
+  members.reserve_exact(ids.size * leg.most_fixes)
   for id in ids {
     track.unpack(id, edit path)
-    for place in 0..path.step_count {
+    each_set(path.steps_near(cell.bounds()), place => {
       segment = path.segment(place)
-      if segment.from != segment.to and cell.is_passed_by(segment) {
+      if segment.from != segment.to
+          and (segment.extent() < cell.side() or cell.is_passed_by(segment)) {
         members.push(Member { id: segment_id(id, place), segment })
       }
-    }
+    })
   }
 
   members

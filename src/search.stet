@@ -16,7 +16,6 @@ import ./track { LegId, SegmentId, Track, place_of, segment_id }
 
 // Costs are in pairs for the sieve.
 const task_cost = 100_000
-const partner_cost = 200
 
 pub data Pair { earlier: SegmentId, later: SegmentId }
 
@@ -39,11 +38,7 @@ fn tasks_of(plan: Plan, most_cost: Int) -> List<Task> {
   var tasks = List<Task>(), start = 0, total = 0, at = 0
   while at < plan.jobs.size {
     end = at + jobs_of_first_leg(plan.jobs[at..]).size
-    cost = plan.jobs[at..end].sum(job => match job.work {
-      :partner(_) => partner_cost
-      :visit(visit) => plan.leaves[visit.leaf].cost(visit.start, visit.end)
-    })
-
+    cost = plan.jobs[at..end].sum(job => Int(job.cost))
     if total + cost > most_cost and start < at {
       tasks.push(Task { start, end: at })
       (start, total) = (at, 0)
@@ -107,6 +102,7 @@ type Finder {
   task: Task,
   found: List<List<u64>> = List.filled(most_fixes, []),
   places: u64 = 0,
+  tested: [u64; 64] = [u64.max_value(); 64],
   later: Path = Path {},
   earlier: Path = Path {},
 }
@@ -120,6 +116,9 @@ fn Finder.run(edit self, track: Track, plan: Plan, jobs: [Job], count: Int) {
     match jobs[n].work {
       :visit(visit) => @visit(plan.leaves[visit.leaf], visit, track.legs[id].opens)
       :partner(other) => {
+        // Testing a partner again does no harm, so this only has to catch most repeats.
+        pair = (u64(id) << 32) | other
+        if replace(edit @tested[other % 64], pair) == pair { continue }
         if not replace(edit is_unpacked, true) { track.unpack(id, edit @later) }
         @test_partner(track, other, id)
       }
@@ -146,7 +145,7 @@ inline fn prefetch(track: Track, plan: Plan, jobs: [Job]) {
 
 simd fn Finder.visit(edit self, leaf: Leaf, visit: Visit, opens: Bool) {
   simd512.enable()
-  for n in Int(visit.start)..visit.end {
+  for n in Int(visit.start)..Int(visit.start) + visit.count {
     place = place_of(leaf.id(n))
     if not (@task.first_place <= place < @task.end_place) { continue }
     leaf.add_candidates(n, opens and place == 0, edit @found[place])

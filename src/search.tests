@@ -17,7 +17,7 @@ fn Search.crossings(self, track: Track) -> List<Pair> {
   pairs.filter(pair => track.crossing(pair.earlier, pair.later) is not none)
 }
 
-const crowd_size = 256
+const crowd_size = 1024
 
 // Searches with cells of this level, that are divided into cells of up to `crowd` segments. It
 // tries each way of testing legs: all in pairs, all by their segments, and as the program chooses.

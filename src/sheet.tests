@@ -29,7 +29,7 @@ fn random_survey(seed: u64, reach: Reach, size: Bits) -> Track {
 fn differences_in(tally: Tally) -> List<(LineId, LineId, Int)> {
   var found = List<(LineId, LineId, Int)>()
   for run in tally.runs {
-    run.each_difference(tally.bytes, number => found.push((run.first, run.second, number)))
+    tally.each_difference(run, number => found.push((run.first, run.second, number)))
   }
 
   found.sorted()

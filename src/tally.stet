@@ -1,24 +1,26 @@
-// Gathers differences in depth by the pair of lines that crossed, and packs them into a few bits
-// each, since a port can have very many.
-import ./bits { Width }
+// Gathers differences in depth by the pair of lines that crossed. Most take two bytes each, since a
+// port can have very many.
 import ./track { LineId }
 
 const slot_bits = 8
 const slot_count = 1 << slot_bits
 
-// How much deeper the second line read than the first, at some of their crossings. Each difference
-// is `least` plus a number of `width` bits, and those are in the tally's bytes from `at` on.
-pub data Run { first: LineId, second: LineId, least: Int, at: Size, count: u32, width: u8 }
+// How much deeper the second line read than the first, at `count` of their crossings. They're in a
+// tally from `at` on: as offsets from `least` if they're close together, and otherwise whole.
+pub data Run { first: LineId, second: LineId, least: Int, most: Int, at: u32, count: u32 }
 
-pub data Tally { runs: List<Run> = [], bytes: List<u8> = [] }
+pub data Tally { runs: List<Run> = [], offsets: List<u16> = [], differences: List<Int> = [] }
 
-pub inline fn Run.each_difference(self, bytes: [u8], visit: fn(Int)) {
-  (least, width, own) = (@least, Width(@width), bytes[@at..])
-  for n in 0..Int(@count) { visit(least + bits.get(own, n * width, width)) }
+fn Run.is_narrow(self) -> Bool { @most - @least < 1 << 16 }
+
+pub inline fn Tally.each_difference(self, run: Run, visit: fn(Int)) {
+  (start, end) = (Int(run.at), Int(run.at) + run.count)
+  if run.is_narrow() {
+    for offset in @offsets[start..end] { visit(run.least + offset) }
+  } else {
+    for difference in @differences[start..end] { visit(difference) }
+  }
 }
-
-// No difference in the run is more than this.
-pub fn Run.ceiling(self) -> Int { @least + (1 << @width) - 1 }
 
 // A hash table of the pairs of lines that are being gathered, whose slots are probed in a line.
 // It's emptied into the tally when it's half full. A line isn't compared with itself, so no key
@@ -65,8 +67,8 @@ fn Gatherer.empty(edit self) {
 
 pub fn Gatherer.finish(edit self) -> Tally {
   @empty()
-  @tally.bytes.grow_by(bits.slack, 0)
-  @tally.bytes.shrink_to_fit()
+  @tally.offsets.shrink_to_fit()
+  @tally.differences.shrink_to_fit()
   @tally.runs.shrink_to_fit()
   replace(edit @tally, Tally {})
 }
@@ -77,11 +79,12 @@ simd fn Tally.add_run(edit self, first: LineId, second: LineId, differences: [In
     (least, most) = (min(least, difference), max(most, difference))
   }
 
-  (at, width) = (@bytes.size, Width((most - least).bit_width()))
-  end = at + (differences.size * width).ceil_div(8)
-  @bytes.grow_to(end + bits.slack, 0)
-  var writer = bits.Writer.new(at)
-  for difference in differences { writer.put(edit @bytes, u64(difference - least), width) }
-  @bytes.truncate(end)
-  @runs.push(Run { first, second, least, at, count: u32(differences.size), width: u8(width) })
+  run = Run { first, second, least, most, at: 0, count: u32(differences.size) }
+  if run.is_narrow() {
+    @runs.push(Run { ..run, at: u32(@offsets.size) })
+    for difference in differences { @offsets.push(u16.wrap(difference -% least)) }
+  } else {
+    @runs.push(Run { ..run, at: u32(@differences.size) })
+    @differences.extend(differences)
+  }
 }

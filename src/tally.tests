@@ -14,8 +14,8 @@ test "a tally has each difference between two lines, once" (seed: u64, lines: u8
   tally = gatherer.finish()
   var found = List<(LineId, LineId, Int)>()
   for run in tally.runs {
-    run.each_difference(tally.bytes, difference => {
-      expect run.least <= difference <= run.ceiling()
+    tally.each_difference(run, difference => {
+      expect run.least <= difference <= run.most
       found.push((run.first, run.second, difference))
     })
   }
