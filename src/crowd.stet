@@ -179,7 +179,7 @@ pub fn Leaf.cost(self, start: Int, end: Int) -> Int {
 }
 
 // Adds each earlier segment that the leaf's nth crosses in this cell, and perhaps some others.
-pub inline fn Leaf.add_candidates(self, n: Size, opens: Bool, edit found: List<u64>) {
+pub inline fn Leaf.add_candidates(self, n: Size, opens: Bool, edit found: List<Int>) {
   match @contents {
     :short(first, shelves) => {
       // Consecutive segments never cross.
@@ -187,7 +187,7 @@ pub inline fn Leaf.add_candidates(self, n: Size, opens: Bool, edit found: List<u
       probe = shelves[n / block_size].block.probe(n % block_size, opens)
       for number, shelf in shelves[..count.ceil_div(block_size)] {
         lanes = shelf.block.candidates(count - number * block_size, probe)
-        bits.each_set(lanes, lane => found.push(u64(first + shelf.offsets[lane])))
+        bits.each_set(lanes, lane => found.push(first + shelf.offsets[lane]))
       }
     }
     :long(cell, members) => add_long(cell, members[..n], members[n].segment, edit found)
@@ -204,17 +204,17 @@ pub inline fn Leaf.prefetch(self, n: Size) {
   }
 }
 
-fn add_long(cell: Cell, earliers: [Member], later: Segment, edit found: List<u64>) {
+fn add_long(cell: Cell, earliers: [Member], later: Segment, edit found: List<Int>) {
   for earlier in earliers {
-    if cross_in(cell, earlier.segment, none, later) { found.push(u64(earlier.id)) }
+    if cross_in(cell, earlier.segment, none, later) { found.push(earlier.id) }
   }
 }
 
-fn Twins.add_crossed(self, group: u32, later: SegmentId, edit found: List<u64>) {
+fn Twins.add_crossed(self, group: u32, later: SegmentId, edit found: List<Int>) {
   for other in @crossed[group] {
     for earlier in @groups[other] {
       if earlier >= later { break }
-      found.push(u64(earlier))
+      found.push(earlier)
     }
   }
 }

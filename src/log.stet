@@ -20,19 +20,21 @@ pub fn read(path: Path?, max_gap: Duration) -> Survey {
   file = take opened else return read_stream(io.stdin(), max_gap, piece_bytes)
   stat = file.stat()
   if stat.kind == :file and stat.size > span_bytes {
-    read_file(file, pieces.spans(stat.size, span_bytes), max_gap)
+    read_file(file, stat.size, max_gap)
   } else {
     read_stream(file.into_reader(), max_gap, piece_bytes)
   }
 }
 
-fn read_file(file: io.File, spans: [pieces.Span], max_gap: Duration) -> Survey {
+fn read_file(file: io.File, size: Int, max_gap: Duration) -> Survey {
+  var whole = Recorder.new(max_gap)
+  whole.reserve(size)
   builder = cores.fold(
-    spans,
+    pieces.spans(size, span_bytes),
     :in_order,
-    Builder { recorder: Recorder.new(max_gap) },
+    Builder { recorder: whole },
     span => {
-      var reader = Parser.new(max_gap)
+      var reader = Parser.new(max_gap, span_bytes)
       span.each_piece(file, piece_bytes, piece => reader.add_piece(piece))
       reader.finish()
     },

@@ -22,7 +22,7 @@ pub data Batch {
 pub data FirstFix { fix: Fix, row_number: Int, is_after_gap: Bool }
 
 pub fn parse(piece: [u8], max_gap: Duration) -> Batch {
-  var parser = Parser.new(max_gap)
+  var parser = Parser.new(max_gap, piece.size)
   parser.add_piece(piece)
   parser.finish()
 }
@@ -40,7 +40,12 @@ pub type Parser {
   problem: Problem? = none,
 }
 
-pub fn Parser.new(max_gap: Duration) -> Parser { Parser { recorder: Recorder.new_part(max_gap) } }
+// `size` is about how many bytes it will be given.
+pub fn Parser.new(max_gap: Duration, size: Int) -> Parser {
+  var parser = Parser { recorder: Recorder.new_part(max_gap) }
+  parser.recorder.reserve(size)
+  parser
+}
 
 // A piece is some whole rows.
 pub fn Parser.add_piece(edit self, piece: [u8]) {
@@ -57,8 +62,8 @@ pub fn Parser.finish(take self) -> Batch {
 fn Parser.add_rows(edit self, piece: [u8]) {
   var rest = piece
   loop {
-    if @shape is some(shape) {
-      count = @recorder.add_alike(shape, rest)
+    if edit @shape is some(shape) {
+      count = @recorder.add_alike(edit shape, rest)
       rest = rest[count * shape.row_size..]
       @row_count += count
       if count > 0 { @misfits = 0 }

@@ -26,6 +26,14 @@ pub fn Recorder.new_part(max_gap: Duration) -> Recorder {
   Recorder { max_gap, is_after_gap: false }
 }
 
+// Makes room for this much of a typical log. That saves the copies that growing would leave behind.
+pub fn Recorder.reserve(edit self, log_bytes: Int) {
+  leg_count = log_bytes / (most_fixes * 32)
+  @track.legs.reserve_exact(leg_count)
+  @track.outlines.reserve_exact(leg_count)
+  @track.pages[@page].reserve_exact(min(log_bytes / 8, most_page_bytes))
+}
+
 // Records that the log itself marks a gap here.
 pub fn Recorder.add_gap(edit self) { @is_after_gap = true }
 
@@ -66,7 +74,7 @@ pub fn Recorder.learn_shape(edit self, row: [u8]) -> Shape? { Shape.learn(row, e
 
 // Adds rows from the start of the text for as long as they fit the shape and are joined to the fix
 // before, and returns how many. The shape has to be from the latest fix's line.
-pub inline fn Recorder.add_alike(edit self, shape: Shape, text: [u8]) -> Int {
+pub inline fn Recorder.add_alike(edit self, edit shape: Shape, text: [u8]) -> Int {
   if @is_after_gap or shape.units != @draft.units { return 0 }
   longest_step = @max_gap.ms() / shape.units[leg.time]
   var count = 0

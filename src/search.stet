@@ -68,7 +68,7 @@ fn jobs_of_first_leg(jobs: [Job]) -> [Job] {
 
 // Visits the task's later segments in order, each with the ids of the earlier ones that it crosses.
 // Those are in order too, and among them are a few that it doesn't cross.
-pub inline fn Search.run(self, track: Track, task: Task, visit: fn(SegmentId, [u64])) {
+pub inline fn Search.run(self, track: Track, task: Task, visit: fn(SegmentId, [Int])) {
   var finder = Finder { task }, rest = @plan.jobs[task.start..task.end]
   while not rest.is_empty() {
     (later, count) = (rest[0].later, jobs_of_first_leg(rest).size)
@@ -83,9 +83,9 @@ pub inline fn Search.run(self, track: Track, task: Task, visit: fn(SegmentId, [u
 }
 
 // Moves one of each id to the start, in order, and returns how many those are.
-inline fn sort_distinct(edit ids: [u64]) -> Int {
+inline fn sort_distinct(edit ids: [Int]) -> Int {
   if ids.size < 2 { return ids.size }
-  numbers.sort_u64s(edit ids)
+  numbers.sort_ints(edit ids)
   var count = 1, before = ids[0]
   for n in 1..ids.size {
     id = ids[n]
@@ -100,7 +100,7 @@ inline fn sort_distinct(edit ids: [u64]) -> Int {
 // `found` has the candidates for each place in the later leg, and `places` says which have any.
 type Finder {
   task: Task,
-  found: List<List<u64>> = List.filled(most_fixes, []),
+  found: List<List<Int>> = List.filled(most_fixes, []),
   places: u64 = 0,
   tested: [u64; 64] = [u64.max_value(); 64],
   later: Path = Path {},
@@ -174,7 +174,7 @@ simd fn Finder.test_partner(edit self, track: Track, earlier: LegId, later: LegI
     }
 
     @places |= u64(Int(lanes != 0)) << place
-    each_set(lanes, lane => @found[place].push(u64(segment_id(earlier, lane))))
+    each_set(lanes, lane => @found[place].push(segment_id(earlier, lane)))
   })
 }
 

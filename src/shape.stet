@@ -27,6 +27,7 @@ pub type Shape {
   picks: [u8; 4 * free_digits] = [0; 4 * free_digits],
   bases: [Int; 4] = [0; 4],
   scales: [Int; 4] = [0; 4],
+  digits: [u8; 32 * most_fixes] = [0; 32 * most_fixes],  // Scratch space for `read_rows`.
 }
 
 type RowSize = Int where 0 < it <= longest_row
@@ -76,14 +77,13 @@ fn Shape.free_column(edit self, column: Int, field: [u8], start: Int, edit draft
 
 // Adds rows from the start of the text to the draft, and returns how many. It stops when the draft
 // is full, or at a row that doesn't fit or isn't 0 to `longest_step` time units after the last.
-pub simd fn Shape.read_rows(self, text: [u8], longest_step: Size, edit draft: Draft) -> Int {
+pub simd fn Shape.read_rows(edit self, text: [u8], longest_step: Size, edit draft: Draft) -> Int {
   require draft.size > 0, draft.units == @units
 
   simd512.enable()
 
   first = draft.size
-  var digits = [u8(0); 32 * most_fixes]
-  var end = first + @pick_digits(text, most_fixes - first, edit digits)
+  var end = first + @pick_digits(text, most_fixes - first)
   has_depth = @scales[leg.depth] != 0
   filler = if has_depth { 0 } else { draft.filler() }
 
@@ -95,7 +95,7 @@ pub simd fn Shape.read_rows(self, text: [u8], longest_step: Size, edit draft: Dr
   }
 
   for pair in 0..(end - first + 1) / 2 {
-    (ones, values) = (digits[64 * pair..64 * pair + 64], 4 * first + 8 * pair)
+    (ones, values) = (@digits[64 * pair..64 * pair + 64], 4 * first + 8 * pair)
     var twos = [i16(0); 32], fours = [i32(0); 16]
     for k in 0..32 {
       twos[k] = i16((ones.load_le16(2 * k) *% ((10 << 8) + 1)) >> 8)
@@ -120,12 +120,7 @@ pub simd fn Shape.read_rows(self, text: [u8], longest_step: Size, edit draft: Dr
 }
 
 // Copies the free digits of each row that fits, up to `most` rows, and returns how many fit.
-inline fn Shape.pick_digits(
-  self,
-  text: [u8],
-  most: Int,
-  edit digits: [u8; 32 * most_fixes],
-) -> Int {
+inline fn Shape.pick_digits(edit self, text: [u8], most: Int) -> Int {
   (lowest, leeway, picks, row_size) = (@lowest, @leeway, @picks, @row_size)
   var at: Size = 0
   for count in 0..most {
@@ -133,7 +128,7 @@ inline fn Shape.pick_digits(
     var row = [u8(0); longest_row]
     for k in 0..longest_row { row[k] = text[at + k] -% lowest[k] }
     if masks.bitmask_x64(k => row[k] > leeway[k]) != 0 { return count }
-    for k in 0..32 { digits[32 * count + k] = row[Int(picks[k] & 63)] }
+    for k in 0..32 { @digits[32 * count + k] = row[Int(picks[k] & 63)] }
     at += row_size
   }
 

@@ -6,7 +6,7 @@ fn read_after(first: Str, others: Str) -> List<(Point, Reading)>? {
   :fix(fix) = rows.parse(first) else panic("not a fix")
   var draft = Draft {}
   draft.push(fix.point, fix.reading)
-  shape = try Shape.learn("{first}\n", edit draft)
+  var shape = try Shape.learn("{first}\n", edit draft)
   count = shape.read_rows(others + " ".repeat(longest_row), 5, edit draft)
   List.filled_by(count, n => (draft.point(n + 1), draft.reading(n + 1)))
 }

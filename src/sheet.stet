@@ -12,7 +12,7 @@ import ./leg { Steps }
 import ./numerals { Numerals, Row, row_count }
 import ./search { Pair }
 import ./tally { Gatherer, Tally }
-import ./track { SegmentId, Track, leg_of }
+import ./track { SegmentId, Track }
 
 const text_bytes = 1 << 18
 const label_bytes = 32
@@ -92,11 +92,15 @@ const difference = 6
 pub fn Sheet.new() -> Sheet { Sheet {} }
 
 // Adds a row for each of the earlier segments that the later one crosses.
-pub inline fn Sheet.add(edit self, track: Track, names: Names, later: SegmentId, earliers: [u64]) {
-  for earlier in earliers {
-    (@earlier_ids[@size], @later_ids[@size]) = (SegmentId(earlier), later)
-    track.legs.prefetch(leg_of(SegmentId(earlier)))
-    @size += 1
+pub inline fn Sheet.add(edit self, track: Track, names: Names, later: SegmentId, earliers: [Int]) {
+  var rest = earliers
+  while not rest.is_empty() {
+    (first, count) = (@size, min(rest.size, row_count - @size))
+    for n in 0..count {
+      (@earlier_ids[first + n], @later_ids[first + n]) = (rest[n], later)
+    }
+
+    (@size, rest) = (first + count, rest[count..])
     if @size == row_count { @flush(track, names) }
   }
 }

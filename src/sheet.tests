@@ -40,7 +40,7 @@ test "a sheet gives what the plain version does" (seed: u64, reach: Reach, size:
   ids = segment_ids(track)
   var sheet = Sheet.new(), text = List<u8>(), count = 0, gatherer = Gatherer.new()
   for n, later in ids {
-    sheet.add(track, names, later, ids[..n].map(id => u64(id)))
+    sheet.add(track, names, later, ids[..n])
     for earlier in ids[..n] {
       crossing = Crossing.of(track, Pair { earlier, later }) else continue
       crossing.write(line_names, edit text)
