@@ -41,8 +41,15 @@ data Twins { group_of: List<u32>, groups: List<List<SegmentId>>, crossed: List<L
 
 // Adds the cell's leaves. It's divided if it has more than `limit` short segments, or fewer long
 // ones. The recursion goes down a level each time, so it's at most 32 deep.
-pub fn divide(track: Track, cell: Cell, members: [Member], limit: Int, edit leaves: List<Leaf>) {
-  if members.size < 2 { return }
+pub fn divide(
+  track: Track,
+  cell: Cell,
+  take members: List<Member>,
+  limit: Int,
+  edit leaves: List<Leaf>,
+) {
+  size = members.size
+  if size < 2 { return }
   var longest = 0, small_count = 0
   for member in members {
     longest = max(longest, member.segment.extent())
@@ -60,22 +67,28 @@ pub fn divide(track: Track, cell: Cell, members: [Member], limit: Int, edit leav
       :long(cell, members)
     }
 
-    leaves.push(Leaf { size: members.size, contents })
-  } else if members.size <= large_crowd_size {
-    for (quarter, own) in split(cell, members) { divide(track, quarter, own, limit, edit leaves) }
-  } else {
-    results = parallel.map(split(cell, members), ((quarter, own)) => {
-      var found = List<Leaf>()
-      divide(track, quarter, own, limit, edit found)
-      found
-    })
-
-    for found in take results { leaves.append(found) }
+    leaves.push(Leaf { size, contents })
+    return
   }
+
+  is_large = members.size > large_crowd_size
+  var quarters = split(cell, members)
+  if not is_large {
+    for (quarter, own) in take quarters { divide(track, quarter, own, limit, edit leaves) }
+    return
+  }
+
+  results = parallel.map_parts(edit quarters, [0, 1, 2, 3, 4], (_, edit one) => {
+    var found = List<Leaf>()
+    divide(track, one[0].0, one[0].1.take(), limit, edit found)
+    found
+  })
+
+  for found in take results { leaves.append(found) }
 }
 
 // Returns each quarter with its members. A segment that's smaller than the cell goes by its bounds.
-simd fn split(cell: Cell, members: [Member]) -> List<(Cell, List<Member>)> {
+simd fn split(cell: Cell, take members: List<Member>) -> List<(Cell, List<Member>)> {
   quarters = cell.quarters()
   (middle, side) = (quarters[3].bounds(), quarters[3].side())
   var counts = [0; 16]

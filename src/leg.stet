@@ -17,8 +17,8 @@ import ./sieve
 
 pub const most_fixes = 64
 
-// This many bytes have to follow the last leg in a page, since it's read a vector at a time.
-pub const page_slack = 64
+// This many bytes have to follow the last leg, since it's read a vector at a time.
+pub const slack = 64
 
 // A fix's place in its leg.
 pub type Place = Int where 0 <= it < most_fixes
@@ -106,7 +106,7 @@ pub fn Draft.drop_first(edit self, count: FixCount) {
 
 inline fn has_bit(mask: u64, place: Place) -> Bool { (mask >> place) & 1 != 0 }
 
-// Fix n's column is `(base + n * slope + offset) * unit`. The offsets are in a page of bytes from
+// Fix n's column is `(base + n * slope + offset) * unit`. The offsets are in the track's bytes from
 // `at` on, fix by fix. If any depth is missing, the draft's mask comes just before them.
 //
 // `slopes` and `formats` have 16 bits for each column, and a format is a unit and an offset's
@@ -118,12 +118,11 @@ pub type Leg {
   depth_base: Int,
   slopes: u64,
   formats: u64,
-  at: u32,
+  at: Size,
   fix_width: u8,
   has_missing: Bool,
   pub readonly size: u8,
   pub readonly opens: Bool = false,
-  pub readonly page: u32 = 0,
   pub readonly line: u32 = 0,
 }
 
@@ -145,9 +144,10 @@ inline fn start_in(formats: u64, column: Column) -> Int {
   Int((sums >> (16 * column)) & 255)
 }
 
-// Says which of a track's pages and lines are the leg's, and whether it opens a pass.
-pub inline fn Leg.placed(self, page: u32, line: u32, opens: Bool) -> Leg {
-  Leg { ..self, page, line, opens }
+// Says how many bytes have been put before the leg's, which line it's on and whether it opens a
+// pass.
+pub inline fn Leg.placed(self, shift: Size, line: u32, opens: Bool) -> Leg {
+  Leg { ..self, at: @at + shift, line, opens }
 }
 
 // What the search needs to know of a leg without unpacking it. `courses` has a bit for each of
@@ -155,8 +155,8 @@ pub inline fn Leg.placed(self, page: u32, line: u32, opens: Bool) -> Leg {
 // holds a course from the leg that it carries on from, it can't cross that either.
 pub data Outline { bounds: Bounds, courses: u8, is_short: Bool, holds_course: Bool = false }
 
-// Adds the draft's offsets to the page.
-pub simd fn pack(draft: Draft, edit page: List<u8>) -> (Leg, Outline) {
+// Adds the draft's offsets to the bytes.
+pub simd fn pack(draft: Draft, edit bytes: List<u8>) -> (Leg, Outline) {
   require draft.size >= 2
 
   simd512.enable()
@@ -204,18 +204,18 @@ pub simd fn pack(draft: Draft, edit page: List<u8>) -> (Leg, Outline) {
   }
 
   has_missing = draft.missing != 0
-  if has_missing { page.put_le64(draft.missing) }
-  leg = Leg.new(draft, bases, slopes, spreads, u32(page.size))
-  end = page.size + (size * leg.fix_width).ceil_div(8)
-  page.grow_to(end + bits.slack, 0)
+  if has_missing { bytes.put_le64(draft.missing) }
+  leg = Leg.new(draft, bases, slopes, spreads, bytes.size)
+  end = bytes.size + (size * leg.fix_width).ceil_div(8)
+  bytes.grow_to(end + bits.slack, 0)
   for k in 0..8 { line[k] = line[k] +% bases[k] }
-  leg.write_offsets(draft, line, climb, edit page)
-  page.truncate(end)
+  leg.write_offsets(draft, line, climb, edit bytes)
+  bytes.truncate(end)
   (leg, Outline.new(ranges))
 }
 
 // `spreads` has each column's largest offset.
-fn Leg.new(draft: Draft, bases: [Int; 8], slopes: [Int; 8], spreads: [Int; 8], at: u32) -> Leg {
+fn Leg.new(draft: Draft, bases: [Int; 8], slopes: [Int; 8], spreads: [Int; 8], at: Size) -> Leg {
   hint.no_inline()
   var all_slopes: u64 = 0, formats: u64 = 0, fix_width = 0
   for c in 0..4 {
@@ -254,14 +254,14 @@ fn Outline.new(ranges: [[Int; 8]; 4]) -> Outline {
 }
 
 // `line` has the first two fixes without their offsets, and `climb` leads on to the next two.
-inline fn Leg.write_offsets(self, draft: Draft, line: [Int; 8], climb: [Int; 8], edit page: [u8]) {
+inline fn Leg.write_offsets(self, draft: Draft, line: [Int; 8], climb: [Int; 8], edit bytes: [u8]) {
   var writer = bits.Writer.new(@at)
   width = Int(@fix_width)
   if width > bits.widest {
     for place in 0..draft.size {
       for c in 0..4 {
         offset = draft.values[4 * place + c] - line[c] - place * slope_in(@slopes, c)
-        writer.put(edit page, u64(offset), width_in(@formats, c))
+        writer.put(edit bytes, u64(offset), width_in(@formats, c))
       }
     }
 
@@ -287,46 +287,46 @@ inline fn Leg.write_offsets(self, draft: Draft, line: [Int; 8], climb: [Int; 8],
 
   if 2 * width <= bits.widest and draft.size == most_fixes {
     for pair in 0..most_fixes / 2 {
-      writer.put(edit page, words[2 * pair] | (words[2 * pair + 1] <<% width), 2 * width)
+      writer.put(edit bytes, words[2 * pair] | (words[2 * pair + 1] <<% width), 2 * width)
     }
   } else {
-    for place in 0..draft.size { writer.put(edit page, words[place], width) }
+    for place in 0..draft.size { writer.put(edit bytes, words[place], width) }
   }
 }
 
 // Returns a fix's column, without the base.
-inline fn Leg.above_base(self, page: [u8], place: Place, column: Column) -> Int {
-  position = 8 * Int(@at) + place * @fix_width + start_in(@formats, column)
-  place * slope_in(@slopes, column) + bits.get(page, position, width_in(@formats, column))
+inline fn Leg.above_base(self, bytes: [u8], place: Place, column: Column) -> Int {
+  position = 8 * @at + place * @fix_width + start_in(@formats, column)
+  place * slope_in(@slopes, column) + bits.get(bytes, position, width_in(@formats, column))
 }
 
-pub inline fn Leg.point(self, page: [u8], place: Place) -> Point {
+pub inline fn Leg.point(self, bytes: [u8], place: Place) -> Point {
   Point {
-    x: @x_base +% i32.wrap(@above_base(page, place, x)),
-    y: @y_base +% i32.wrap(@above_base(page, place, y)),
+    x: @x_base +% i32.wrap(@above_base(bytes, place, x)),
+    y: @y_base +% i32.wrap(@above_base(bytes, place, y)),
   }
 }
 
 // Returns a fix's x or y, or its time or depth in thousandths.
-fn Leg.value(self, page: [u8], place: Place, column: Column) -> Int {
-  if column == x { return @point(page, place).x }
-  if column == y { return @point(page, place).y }
+fn Leg.value(self, bytes: [u8], place: Place, column: Column) -> Int {
+  if column == x { return @point(bytes, place).x }
+  if column == y { return @point(bytes, place).y }
   base = if column == time { @time_base } else { @depth_base }
-  (base + @above_base(page, place, column)) * unit_in(@formats, column)
+  (base + @above_base(bytes, place, column)) * unit_in(@formats, column)
 }
 
 // Returns a mask of the fixes that have no depth.
-inline fn Leg.missing(self, page: [u8]) -> u64 {
-  if @has_missing { page.load_le64(Int(@at) - 8) } else { 0 }
+inline fn Leg.missing(self, bytes: [u8]) -> u64 {
+  if @has_missing { bytes.load_le64(@at - 8) } else { 0 }
 }
 
-pub fn Leg.reading(self, page: [u8], place: Place) -> Reading {
+pub fn Leg.reading(self, bytes: [u8], place: Place) -> Reading {
   Reading {
-    time: @value(page, place, time),
-    depth: if has_bit(@missing(page), place) { none } else { @value(page, place, depth) },
+    time: @value(bytes, place, time),
+    depth: if has_bit(@missing(bytes), place) { none } else { @value(bytes, place, depth) },
   }
 }
 
-pub inline fn Leg.prefetch_step(self, page: [u8], place: Place) {
-  page.prefetch(Int(@at) + ((place * @fix_width) >> 3) + 4)
+pub inline fn Leg.prefetch_step(self, bytes: [u8], place: Place) {
+  bytes.prefetch(@at + ((place * @fix_width) >> 3) + 4)
 }

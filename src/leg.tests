@@ -21,22 +21,22 @@ fn random_fixes(seed: u64, size: Count, climb: Bits, noise: Bits) -> List<(Point
   })
 }
 
-fn packed(fixes: [(Point, Reading)], edit page: List<u8>) -> (Leg, Outline) {
+fn packed(fixes: [(Point, Reading)], edit bytes: List<u8>) -> (Leg, Outline) {
   var draft = Draft {}
   for (point, reading) in fixes { draft.push(point, reading) }
-  pack(draft, edit page)
+  pack(draft, edit bytes)
 }
 
 test "packing loses nothing" (seed: u64, size: Count, is_full: Bool, climb: Bits, noise: Bits) {
   fixes = random_fixes(seed, if is_full { most_fixes } else { size }, climb, noise)
-  var page: List<u8> = [0xff]
-  (leg, Outline { bounds, courses, .. }) = packed(fixes, edit page)
-  page.grow_by(page_slack, 0xff)
-  expect List.filled_by(leg.size, n => (leg.point(page, n), leg.reading(page, n))) == fixes
+  var bytes: List<u8> = [0xff]
+  (leg, Outline { bounds, courses, .. }) = packed(fixes, edit bytes)
+  bytes.grow_by(slack, 0xff)
+  expect List.filled_by(leg.size, n => (leg.point(bytes, n), leg.reading(bytes, n))) == fixes
 
   (xs, ys) = (fixes.map(fix => fix.0.x), fixes.map(fix => fix.0.y))
   var path = Path {}
-  leg.unpack(page, edit path)
+  leg.unpack(bytes, edit path)
   expect path.xs[..path.step_count + 1] == xs and path.ys[..path.step_count + 1] == ys
   expect [xs.min(), xs.max(), ys.min(), ys.max()]
     == [bounds.left, bounds.right, bounds.bottom, bounds.top]
@@ -52,7 +52,7 @@ test "a steady ship takes a few bits for each fix" {
     (point, Reading { time: (1_700_000_000 + n) * 1000, depth: 4_000_000 + n % 3 * 10 })
   })
 
-  var page = List<u8>()
-  _ = packed(fixes, edit page)
-  expect page.size == most_fixes * 5 / 8
+  var bytes = List<u8>()
+  _ = packed(fixes, edit bytes)
+  expect bytes.size == most_fixes * 5 / 8
 }

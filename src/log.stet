@@ -59,7 +59,7 @@ fn read_stream(take input: io.Reader, max_gap: Duration, size: Size) -> Survey {
 
 type Builder { recorder: Recorder, ids: Map<Text, LineId> = Map(), row_count: Int = 0 }
 
-fn Builder.add(edit self, take batch: Batch) {
+fn Builder.add(edit self, batch: Batch) {
   lines = batch.names.map(name => id_of(edit @ids, name))
   if batch.first is some(first) {
     if first.is_after_gap { @recorder.add_gap() }
@@ -73,7 +73,7 @@ fn Builder.add(edit self, take batch: Batch) {
 
   @row_count += batch.row_count
   if batch.problem is some(problem) { fail BadRow { row_number: @row_count + 1, problem } }
-  @recorder.append(take batch.part, lines)
+  @recorder.append(batch.part, lines)
 }
 
 fn Builder.finish(take self) -> Survey {

@@ -9,13 +9,13 @@ pub data Path {
   opens: Bool = false,
 }
 
-pub simd fn Leg.unpack(self, page: [u8], edit path: Path) {
+pub simd fn Leg.unpack(self, bytes: [u8], edit path: Path) {
   simd512.enable()
 
   (path.step_count, path.opens) = (@size - 1, @opens)
   if @fix_width >= 32 {
     for place in 0..=path.step_count {
-      Point { x: east, y: north } = @point(page, place)
+      Point { x: east, y: north } = @point(bytes, place)
       (path.xs[place], path.ys[place]) = (east, north)
     }
 
@@ -28,8 +28,8 @@ pub simd fn Leg.unpack(self, page: [u8], edit path: Path) {
   (x_slope, y_slope) = (i32(slope_in(@slopes, x)), i32(slope_in(@slopes, y)))
   (x_mask, y_mask) = ((u32(1) << x_width) - 1, (u32(1) << y_width) - 1)
   for group in 0..=path.step_count / 16 {
-    start = Int(@at) + 2 * group * width
-    packed = page[start..start + 64]
+    start = @at + 2 * group * width
+    packed = bytes[start..start + 64]
     var words = [u32(0); 16]
     for k in 0..16 { words[k] = packed.load_le32(4 * k) }
     for k in 0..16 {
@@ -44,8 +44,8 @@ pub simd fn Leg.unpack(self, page: [u8], edit path: Path) {
   }
 }
 
-pub inline fn Leg.prefetch(self, page: [u8]) {
-  for line in 0..4 { page.prefetch(Int(@at) + 64 * line) }
+pub inline fn Leg.prefetch(self, bytes: [u8]) {
+  for line in 0..4 { bytes.prefetch(@at + 64 * line) }
 }
 
 // Its ends are the same if the ship stood still.

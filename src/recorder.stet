@@ -4,15 +4,12 @@ import ./leg { Draft, Outline, most_fixes }
 import ./shape { Shape }
 import ./track { Fix, LineId, Track }
 
-const most_page_bytes = 1 << 20
-
 pub type TooManyPositions {}
 
-// Once there has been a fix, the draft ends with the latest one. `page` is the one that it fills.
+// Once there has been a fix, the draft ends with the latest one.
 pub type Recorder {
   max_gap: Duration,
-  track: Track = Track { pages: [[]] },
-  page: Size = 0,
+  track: Track = Track {},
   draft: Draft = Draft {},
   line: LineId = 0,
   pub readonly is_after_gap: Bool,
@@ -31,7 +28,7 @@ pub fn Recorder.reserve(edit self, log_bytes: Int) {
   leg_count = log_bytes / (most_fixes * 32)
   @track.legs.reserve_exact(leg_count)
   @track.outlines.reserve_exact(leg_count)
-  @track.pages[@page].reserve_exact(min(log_bytes / 8, most_page_bytes))
+  @track.bytes.reserve_exact(log_bytes / 8)
 }
 
 // Records that the log itself marks a gap here.
@@ -111,25 +108,12 @@ fn Recorder.end_leg(edit self, kept: Int) {
 }
 
 fn Recorder.push_leg(edit self) {
-  if @track.pages[@page].size >= most_page_bytes { @turn_page() }
-  (packed, outline) = leg.pack(@draft, edit @track.pages[@page])
-  @track.legs.push(packed.placed(u32(@page), @line, @is_broken))
+  (packed, outline) = leg.pack(@draft, edit @track.bytes)
+  @track.legs.push(packed.placed(0, @line, @is_broken))
   holds_course = not @is_broken and (@track.outlines.last()?.courses else 0) & outline.courses != 0
   @track.outlines.push(Outline { ..outline, holds_course })
   @track.segment_count += if outline.courses != 0 { @draft.size - 1 } else { @draft.move_count() }
   @is_broken = false
-}
-
-fn Recorder.turn_page(edit self) {
-  @close_page()
-  @page = @track.pages.size
-  @track.pages.push([])
-}
-
-fn Recorder.close_page(edit self) {
-  edit page = @track.pages[@page]
-  page.grow_by(leg.page_slack, 0)
-  page.shrink_to_fit()
 }
 
 // What a recorder has made of a part of the log, and the state that it leaves for the next part.
@@ -138,22 +122,20 @@ pub type Part { track: Track, latest: Fix?, is_after_gap: Bool, is_broken: Bool 
 pub fn Recorder.into_part(take self) -> Part {
   latest = @latest()
   @end_leg(0)
-  @close_page()
   Part { track: take @track, latest, is_after_gap: @is_after_gap, is_broken: @is_broken }
 }
 
 // The part's first fix has to have been added here too, which joins it to what came before. `lines`
 // has the id here of each of the part's lines.
-pub fn Recorder.append(edit self, take part: Part, lines: [LineId]) {
+pub fn Recorder.append(edit self, part: Part, lines: [LineId]) {
   latest = part.latest else {
     if part.is_after_gap { @add_gap() }
     return
   }
 
   @end_leg(0)
-  first_page = u32(@track.pages.size)
   for own in part.track.legs {
-    @track.legs.push(own.placed(first_page + own.page, lines[own.line], own.opens or @is_broken))
+    @track.legs.push(own.placed(@track.bytes.size, lines[own.line], own.opens or @is_broken))
     @is_broken = false
   }
 
@@ -161,7 +143,7 @@ pub fn Recorder.append(edit self, take part: Part, lines: [LineId]) {
   @track.position_count += part.track.position_count - 1
   @track.segment_count += part.track.segment_count
   @track.gap_count += part.track.gap_count
-  @track.pages.append(take part.track.pages)
+  @track.bytes.extend(part.track.bytes)
   if @track.segment_count >= 1 << 31 { fail TooManyPositions {} }
 
   (@line, @is_after_gap) = (lines[latest.line], part.is_after_gap)
@@ -169,4 +151,8 @@ pub fn Recorder.append(edit self, take part: Part, lines: [LineId]) {
   @draft.push(latest.point, latest.reading)
 }
 
-pub fn Recorder.finish(take self) -> Track { take @into_part().track }
+pub fn Recorder.finish(take self) -> Track {
+  @end_leg(0)
+  @track.bytes.grow_by(leg.slack, 0)
+  take @track
+}

@@ -126,7 +126,8 @@ fn Finder.run(edit self, track: Track, plan: Plan, jobs: [Job], count: Int) {
   }
 }
 
-// Asks for what the jobs further on will read: a leg's header, and then the page that it points to.
+// Asks for what the jobs further on will read: a leg's header, and then the bytes that it points
+// to.
 inline fn prefetch(track: Track, plan: Plan, jobs: [Job]) {
   if jobs.get(12) is some(far) and far.work is :partner(other) {
     for id in [far.later, other] {

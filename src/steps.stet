@@ -31,14 +31,15 @@ pub inline fn Steps.set(
   first: Row,
   end: Int,
   leg: Leg,
-  page: [u8],
+  bytes: [u8],
   place: Place,
 ) -> Bool {
   require end <= step_count
 
-  position = 8 * Int(leg.at) + place * leg.fix_width
-  (own, next) = (bits.starting_at(page, position), bits.starting_at(page, position + leg.fix_width))
-  missing = u8((leg.missing(page) >> place) & 3)
+  position = 8 * leg.at + place * leg.fix_width
+  (own, next) =
+    (bits.starting_at(bytes, position), bits.starting_at(bytes, position + leg.fix_width))
+  missing = u8((leg.missing(bytes) >> place) & 3)
   for row in first..end {
     (@x_bases[row], @y_bases[row]) = (leg.x_base, leg.y_base)
     (@time_bases[row], @depth_bases[row]) = (leg.time_base, leg.depth_base)
@@ -49,10 +50,10 @@ pub inline fn Steps.set(
   leg.fix_width <= bits.widest
 }
 
-pub fn Steps.set_wide(edit self, row: Row, leg: Leg, page: [u8], place: Place) {
+pub fn Steps.set_wide(edit self, row: Row, leg: Leg, bytes: [u8], place: Place) {
   for c in 0..4 {
-    start = leg.value(page, place, c)
-    (@starts[c][row], @rises[c][row]) = (F64(start), F64(leg.value(page, place + 1, c) - start))
+    start = leg.value(bytes, place, c)
+    (@starts[c][row], @rises[c][row]) = (F64(start), F64(leg.value(bytes, place + 1, c) - start))
   }
 }
 

@@ -24,27 +24,25 @@ pub data Fix { line: LineId, point: Point, reading: Reading }
 pub data Track {
   legs: List<Leg> = [],
   outlines: List<Outline> = [],
-  pages: List<List<u8>> = [],
+  bytes: List<u8> = [],
   position_count: Size = 0,
   segment_count: Size = 0,
   gap_count: Size = 0,
 }
 
-pub fn Track.unpack(self, id: LegId, edit path: Path) {
-  @legs[id].unpack(@pages[@legs[id].page], edit path)
-}
+pub fn Track.unpack(self, id: LegId, edit path: Path) { @legs[id].unpack(@bytes, edit path) }
 
-pub inline fn Track.prefetch_leg(self, id: LegId) { @legs[id].prefetch(@pages[@legs[id].page]) }
+pub inline fn Track.prefetch_leg(self, id: LegId) { @legs[id].prefetch(@bytes) }
 
 pub inline fn Track.point(self, id: SegmentId) -> Point {
   own = @legs[leg_of(id)]
-  own.point(@pages[own.page], place_of(id))
+  own.point(@bytes, place_of(id))
 }
 
 // Returns the fix at which a segment starts.
 pub fn Track.fix(self, id: SegmentId) -> Fix {
   own = @legs[leg_of(id)]
-  Fix { line: own.line, point: @point(id), reading: own.reading(@pages[own.page], place_of(id)) }
+  Fix { line: own.line, point: @point(id), reading: own.reading(@bytes, place_of(id)) }
 }
 
 pub fn Track.segment(self, id: SegmentId) -> Segment {
@@ -61,7 +59,7 @@ pub inline fn Track.look_up(self, ids: [SegmentId], has_repeats: Bool, edit step
     var end = row + 1
     while has_repeats and end < ids.size and ids[end] == id { end += 1 }
     own = @legs[leg_of(id)]
-    if not steps.set(row, end, own, @pages[own.page], place_of(id)) {
+    if not steps.set(row, end, own, @bytes, place_of(id)) {
       wide |= bits.first_bits(end) & ~bits.first_bits(row)
     }
 
@@ -71,13 +69,13 @@ pub inline fn Track.look_up(self, ids: [SegmentId], has_repeats: Bool, edit step
   steps.unpack()
   bits.each_set(wide, n => {
     own = @legs[leg_of(ids[n])]
-    steps.set_wide(n, own, @pages[own.page], place_of(ids[n]))
+    steps.set_wide(n, own, @bytes, place_of(ids[n]))
   })
 }
 
 pub inline fn Track.prefetch_step(self, id: SegmentId) {
   own = @legs[leg_of(id)]
-  own.prefetch_step(@pages[own.page], place_of(id))
+  own.prefetch_step(@bytes, place_of(id))
 }
 
 // Returns where the ship went after this segment, or none if the track breaks off there.
