@@ -3,7 +3,7 @@ import ./geometry { Fraction }
 import ./milli { Milli, write_field }
 import ./rows { Reading }
 import ./search { Pair }
-import ./track { LineId, SegmentId, Track }
+import ./track { Fix, LineId, Track }
 
 pub data Pass { line: LineId, reading: Reading }
 
@@ -13,12 +13,12 @@ pub data Crossing { x: Milli, y: Milli, first: Pass, second: Pass }
 // Returns none if the pair's segments don't cross.
 pub fn Crossing.of(track: Track, pair: Pair) -> Crossing? {
   at = try track.crossing(pair.earlier, pair.later)
-  segment = track.segment(pair.later)
+  (from, to) = (track.fix(pair.later), track.fix(pair.later + 1))
   Crossing {
-    x: interpolate(Int(segment.from.x) * 1000, Int(segment.to.x) * 1000, at.on_later),
-    y: interpolate(Int(segment.from.y) * 1000, Int(segment.to.y) * 1000, at.on_later),
-    first: pass_at(track, pair.earlier, at.on_earlier),
-    second: pass_at(track, pair.later, at.on_later),
+    x: interpolate(Int(from.point.x) * 1000, Int(to.point.x) * 1000, at.on_later),
+    y: interpolate(Int(from.point.y) * 1000, Int(to.point.y) * 1000, at.on_later),
+    first: pass_at(track.fix(pair.earlier), track.fix(pair.earlier + 1), at.on_earlier),
+    second: pass_at(from, to, at.on_later),
   }
 }
 
@@ -43,8 +43,7 @@ fn write_pass(edit out: List<u8>, names: [Text], pass: Pass) {
   write_field(edit out, pass.reading.depth, ',')
 }
 
-fn pass_at(track: Track, id: SegmentId, at: Fraction) -> Pass {
-  (from, to) = (track.fix(id), track.fix(id + 1))
+fn pass_at(from: Fix, to: Fix, at: Fraction) -> Pass {
   time = interpolate(from.reading.time, to.reading.time, at)
   depth = depth_between(from.reading.depth, to.reading.depth, at)
   Pass { line: from.line, reading: Reading { time, depth } }

@@ -1,6 +1,5 @@
 import ./geometry { Point }
 import ./recorder { Recorder }
-import ./track { Fix }
 
 const third = Fraction { part: 1, whole: 3 }
 

@@ -2,6 +2,7 @@
 import masks
 import parallel
 import ./bits
+import ./boxes { Boxes, boxes_of, each_overlapping }
 import ./cell { Cell }
 import ./geometry { Point, Segment }
 import ./sieve { Block, block_size, short_extent }
@@ -20,7 +21,7 @@ pub type Leaf { pub readonly size: Size, contents: Contents }
 
 type Contents =
   | short(first: SegmentId, List<Shelf>)
-  | long(Cell, List<Member>)
+  | long(Cell, List<Member>, List<Boxes>)
   | twins(List<SegmentId>, Twins)
 
 // Some short segments, and how far each one's id is past the leaf's first.
@@ -29,7 +30,7 @@ data Shelf { block: Block = Block.new(), offsets: [u32; block_size] = [0; block_
 pub inline fn Leaf.id(self, n: Size) -> SegmentId {
   match @contents {
     :short(first, shelves) => first + shelves[n / block_size].offsets[n % block_size]
-    :long(_, members) => members[n].id
+    :long(_, members, _) => members[n].id
     :twins(ids, _) => ids[n]
   }
 }
@@ -64,7 +65,7 @@ pub fn divide(
     } else if is_short and u32.of(members[members.size - 1].id - members[0].id) is not none {
       :short(members[0].id, shelves_of(members))
     } else {
-      :long(cell, members)
+      :long(cell, members, boxes_of(members, member => member.segment.bounds()))
     }
 
     leaves.push(Leaf { size, contents })
@@ -159,13 +160,19 @@ fn Twins.new(track: Track, cell: Cell, members: [Member]) -> Twins {
   })
 
   kinds = numbers.keys()
+  all = boxes_of(kinds, kind => kind.0.bounds())
   crossed = parallel.filled_by(groups.size, own => {
     // The groups are in order of their first members.
     (later, last) = (kinds[own].0, groups[own][groups[own].size - 1])
     var found = List<u32>()
-    for other, (earlier, onward) in kinds[..groups.partition_point(twins => twins[0] < last)] {
-      if cross_in(cell, earlier, onward, later) { found.push(u32(other)) }
-    }
+    each_overlapping(
+      all,
+      groups.partition_point(twins => twins[0] < last),
+      later.bounds(),
+      other => {
+        if cross_in(cell, kinds[other].0, kinds[other].1, later) { found.push(u32(other)) }
+      },
+    )
 
     found
   })
@@ -174,9 +181,7 @@ fn Twins.new(track: Track, cell: Cell, members: [Member]) -> Twins {
 }
 
 inline fn cross_in(cell: Cell, earlier: Segment, onward: Point?, later: Segment) -> Bool {
-  earlier.bounds().overlaps(later.bounds())
-    and geometry.crossing(earlier, onward, later) is some(at)
-    and cell.holds(later, at.on_later)
+  geometry.crossing(earlier, onward, later) is some(at) and cell.holds(later, at.on_later)
 }
 
 // Estimates the work of searching for the segments from `start` up to `end`, in pairs for the
@@ -184,7 +189,7 @@ inline fn cross_in(cell: Cell, earlier: Segment, onward: Point?, later: Segment)
 pub fn Leaf.cost(self, start: Int, end: Int) -> Int {
   match @contents {
     :short(_, _) => (end - start) * end
-    :long(_, _) => (end - start) * end * sieve_gain
+    :long(_, _, _) => (end - start) * end * sieve_gain
     :twins(_, twins) => twins.group_of[start..end].sum(own => {
       sieve_gain * twins.crossed[own].sum(other => twins.groups[other].size)
     })
@@ -203,7 +208,7 @@ pub inline fn Leaf.add_candidates(self, n: Size, opens: Bool, edit found: List<I
         bits.each_set(lanes, lane => found.push(first + shelf.offsets[lane]))
       }
     }
-    :long(cell, members) => add_long(cell, members[..n], members[n].segment, edit found)
+    :long(cell, members, all) => add_long(cell, members[..n], all, members[n].segment, edit found)
     :twins(ids, twins) => twins.add_crossed(twins.group_of[n], ids[n], edit found)
   }
 }
@@ -217,10 +222,16 @@ pub inline fn Leaf.prefetch(self, n: Size) {
   }
 }
 
-fn add_long(cell: Cell, earliers: [Member], later: Segment, edit found: List<Int>) {
-  for earlier in earliers {
-    if cross_in(cell, earlier.segment, none, later) { found.push(earlier.id) }
-  }
+simd fn add_long(
+  cell: Cell,
+  earliers: [Member],
+  all: [Boxes],
+  later: Segment,
+  edit found: List<Int>,
+) {
+  each_overlapping(all, earliers.size, later.bounds(), n => {
+    if cross_in(cell, earliers[n].segment, none, later) { found.push(earliers[n].id) }
+  })
 }
 
 fn Twins.add_crossed(self, group: u32, later: SegmentId, edit found: List<Int>) {

@@ -308,7 +308,7 @@ pub inline fn Leg.point(self, bytes: [u8], place: Place) -> Point {
 }
 
 // Returns a fix's x or y, or its time or depth in thousandths.
-fn Leg.value(self, bytes: [u8], place: Place, column: Column) -> Int {
+inline fn Leg.value(self, bytes: [u8], place: Place, column: Column) -> Int {
   if column == x { return @point(bytes, place).x }
   if column == y { return @point(bytes, place).y }
   base = if column == time { @time_base } else { @depth_base }

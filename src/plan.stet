@@ -2,13 +2,12 @@
 //
 // In open water, that's the few legs in its cells whose bounds overlap its own. A crowded cell is
 // divided into quarters, first by legs and then by segments.
-import masks
 import parallel
 import cpu/simd512
-import ./bits { each_set, first_bits }
+import ./bits { each_set }
+import ./boxes { boxes_of, each_overlapping }
 import ./cell { Cell, Level }
 import ./crowd { Leaf, Member }
-import ./geometry { Bounds }
 import ./grid { Grid }
 import ./leg { Path }
 import ./track { LegId, Track, leg_of, segment_id }
@@ -18,10 +17,7 @@ const partner_cost = 200
 
 // A cell is crowded if it has more than `legs` legs, or if they have more than `partners` partners
 // each. It's then divided into cells of up to `segments` segments.
-pub data Limits { legs: LegCount = most_legs, partners: Int = 6, segments: Int = 1024 }
-
-const most_legs = 256
-type LegCount = Int where 0 <= it <= most_legs
+pub data Limits { legs: Int = 256, partners: Int = 6, segments: Int = 1024 }
 
 // The jobs are in order of their later leg.
 pub data Plan { jobs: List<Job> = [], leaves: List<Leaf> = [] }
@@ -133,17 +129,8 @@ fn Finder.search(edit self, track: Track, cell: Cell, ids: [LegId]) {
 
 // Adds the legs whose bounds overlap as partners, unless there are more than `most` for each leg.
 simd fn pair_up(track: Track, ids: [LegId], most: Int, edit partners: List<Job>) -> Bool {
-  require ids.size <= most_legs
-
   simd512.enable()
-
-  var lefts = [i32(0); most_legs], rights = [i32(0); most_legs]
-  var bottoms = [i32(0); most_legs], tops = [i32(0); most_legs]
-  for n, id in ids {
-    Bounds { left, right, bottom, top } = track.outlines[id].bounds
-    (lefts[n], rights[n], bottoms[n], tops[n]) = (left, right, bottom, top)
-  }
-
+  all = boxes_of(ids, id => track.outlines[id].bounds)
   size_before = partners.size
   for n, later in ids {
     outline = track.outlines[later]
@@ -153,17 +140,9 @@ simd fn pair_up(track: Track, ids: [LegId], most: Int, edit partners: List<Job>)
       n - Int(outline.holds_course and n > 0 and ids[n - 1] + 1 == later)
     }
 
-    for first in 0..count by 16 {
-      lanes = masks.bitmask_x16(k => {
-        at = first + k
-        other = Bounds { left: lefts[at], right: rights[at], bottom: bottoms[at], top: tops[at] }
-        outline.bounds.overlaps(other)
-      })
-
-      each_set(lanes & first_bits(count - first), k => {
-        partners.push(Job { later, cost: partner_cost, work: :partner(ids[first + k]) })
-      })
-    }
+    each_overlapping(all, count, outline.bounds, other => {
+      partners.push(Job { later, cost: partner_cost, work: :partner(ids[other]) })
+    })
 
     if partners.size - size_before > most * ids.size {
       partners.truncate(size_before)

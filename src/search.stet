@@ -30,11 +30,11 @@ pub fn Search.new(track: Track) -> Search {
 
 fn Search.with_limits(track: Track, level: Level, limits: Limits, most_cost: Int) -> Search {
   plan = Plan.new(track, level, limits)
-  Search { tasks: tasks_of(plan, most_cost), plan }
+  Search { tasks: tasks_of(track, plan, most_cost), plan }
 }
 
 // A leg that costs more than a task should is shared among several.
-fn tasks_of(plan: Plan, most_cost: Int) -> List<Task> {
+fn tasks_of(track: Track, plan: Plan, most_cost: Int) -> List<Task> {
   var tasks = List<Task>(), start = 0, total = 0, at = 0
   while at < plan.jobs.size {
     end = at + jobs_of_first_leg(plan.jobs[at..]).size
@@ -46,9 +46,10 @@ fn tasks_of(plan: Plan, most_cost: Int) -> List<Task> {
 
     total += cost
     if cost > most_cost {
-      shares = min(cost.ceil_div(most_cost), most_fixes)
+      step_count = Int(track.legs[plan.jobs[at].later].size) - 1
+      shares = min(cost.ceil_div(most_cost), step_count)
       for n in 0..shares {
-        (first_place, end_place) = (n * most_fixes / shares, (n + 1) * most_fixes / shares)
+        (first_place, end_place) = (n * step_count / shares, (n + 1) * step_count / shares)
         tasks.push(Task { start, end, first_place, end_place })
       }
 

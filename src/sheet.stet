@@ -73,6 +73,7 @@ pub type Sheet {
   values: [Column; 7] = [[0.0; row_count]; 7],
   fields: [Numerals; 7] = [Numerals.new(); 7],
   scratch: [u8; row_count * most_row_bytes] = [0; row_count * most_row_bytes],
+  plain_row: List<u8> = [],
   texts: List<List<u8>> = [],
   written: Int = 0,
   gatherer: Gatherer = Gatherer.new(),
@@ -114,7 +115,7 @@ fn Sheet.look_up(edit self, track: Track) {
 }
 
 pub fn Sheet.finish(edit self, track: Track, names: Names) -> Section {
-  @flush(track, names)
+  if @size > 0 { @flush(track, names) }
   Section { texts: @texts.take(), row_count: @written, tally: @gatherer.finish() }
 }
 
@@ -309,9 +310,9 @@ inline fn Label.write_before(self, edit out: [u8], end: Int) -> Int {
 fn Sheet.write_plain_row(edit self, track: Track, names: Names, row: Row) {
   pair = Pair { earlier: @earlier_ids[row], later: @later_ids[row] }
   crossing = Crossing.of(track, pair) else panic("the row's segments cross")
-  var text = List<u8>()
-  crossing.write(names.texts, edit text)
-  add_text(edit @texts, text)
+  @plain_row.clear()
+  crossing.write(names.texts, edit @plain_row)
+  add_text(edit @texts, @plain_row)
   if crossing.difference() is some(number) {
     @gatherer.add(crossing.first.line, crossing.second.line, number)
   }
