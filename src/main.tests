@@ -1,5 +1,12 @@
 // These tests run the real main on a simulated machine.
 import server/scenarios { CommandResult, check_all_or_nothing, read_file, run_command }
+import ./compare { Crossing }
+import ./geometry { Point }
+import ./recorder { Recorder }
+import ./rows { Reading }
+import ./samples { plain_search, random_voyage }
+import ./search { Pair }
+import ./track { Fix, LineId }
 
 const survey = "line,time,x,y,depth\nA,0,0,0,10\nA,10,10,10,20\nB,100,0,10,14\nB,110,10,0,17\n"
 
@@ -121,4 +128,41 @@ test "the biases can go to a file, but not over the log" with scenarios {
 
 test "whatever fails, the file of biases is whole or absent" with scenarios {
   with_tool(() => check_all_or_nothing("-g 10s --biases out log"))
+}
+
+// Returns a log in the layout of a real one, and its table of crossings by the plain versions.
+fn voyage_log(seed: u64) -> (Text, Text) {
+  var input = "", ship = Recorder.new(1s), names = List<Text>(), time = 1_700_000_000
+  for line, points in random_voyage(seed, 260, 37).filter(points => not points.is_empty()) {
+    names.push("C07L{line}")
+    time += 60
+    for (x, y) in points {
+      time += 1
+      point = Point { x: i32(52_000_000 + x), y: i32(610_000_000 + y) }
+      depth: Int? = if time % 50 == 0 { none } else { 999_900 + time % 23 * 10 }
+      field = if depth is some(known) {
+        "{known / 1000}.{(known % 1000 / 10).zero_pad(2)}"
+      } else {
+        ""
+      }
+
+      input.add("{names[line]},{time},{point.x},{point.y},{field}\n")
+      ship.add(Fix { line: LineId(line), point, reading: Reading { time: time * 1000, depth } })
+    }
+  }
+
+  sailed = ship.finish()
+  var rows = copy crossings_header.bytes
+  for (earlier, later) in plain_search(sailed) {
+    (Crossing.of(sailed, Pair { earlier, later }) else panic("they cross")).write(names, edit rows)
+  }
+
+  (input, rows.utf8_lossy())
+}
+
+test "a voyage's crossings are printed as the plain versions would" (seed: u64) with scenarios {
+  (input, expected) = voyage_log(seed)
+  with_tool(() => {
+    expect run_command("-g 1s -b out", input: input).stdout == expected
+  })
 }

@@ -13,7 +13,10 @@ import ./leg { Path }
 import ./track { LegId, Track, leg_of, segment_id }
 
 const cells_per_task = 64
-const partner_cost = 200
+
+// A leg that keeps no course may wander over its partner, and cross it thousands of times.
+const steady_cost = 200
+const wandering_cost = 2000
 
 // A cell is crowded if it has more than `legs` legs, or if they have more than `partners` partners
 // each. It's then divided into cells of up to `segments` segments.
@@ -140,8 +143,9 @@ simd fn pair_up(track: Track, ids: [LegId], most: Int, edit partners: List<Job>)
       n - Int(outline.holds_course and n > 0 and ids[n - 1] + 1 == later)
     }
 
+    cost: u32 = if outline.courses == 0 { wandering_cost } else { steady_cost }
     each_overlapping(all, count, outline.bounds, other => {
-      partners.push(Job { later, cost: partner_cost, work: :partner(ids[other]) })
+      partners.push(Job { later, cost, work: :partner(ids[other]) })
     })
 
     if partners.size - size_before > most * ids.size {

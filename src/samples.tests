@@ -40,6 +40,29 @@ pub fn random_track(seed: u64, size: Int, step: Int, reach: Int) -> Track {
   track_of(runs)
 }
 
+// Runs of several legs each, in which a ship holds a course, weaves, stops, turns straight back or
+// wanders at a mooring. Each step is a few times `scale`.
+pub fn random_voyage(seed: u64, size: Int, scale: Int) -> List<List<(Int, Int)>> {
+  var rng = random.new(seed), runs: List<List<(Int, Int)>> = [[]]
+  var x = 0, y = 0, east = 2, north = 0, weave = 0
+  for _ in 0..size {
+    match rng.below(300) {
+      0 => runs.push([])
+      1 | 2 => (east, north) = (-east, -north)
+      3 | 4 => (east, north, weave) = (rng.below(5) - 2, rng.below(5) - 2, rng.below(2))
+      5 => (east, north, weave) = (0, 0, rng.below(3))
+      6 => (x, y) = (0, 0)
+      else => {}
+    }
+
+    x += east + rng.below(2 * weave + 1) - weave
+    y += north + rng.below(2 * weave + 1) - weave
+    runs[runs.size - 1].push((x * scale, y * scale))
+  }
+
+  runs
+}
+
 pub fn segment_ids(track: Track) -> List<SegmentId> {
   var ids = List<SegmentId>()
   for number, own in track.legs {

@@ -1,4 +1,4 @@
-import ./samples { plain_search, random_track, segment_ids, track_of }
+import ./samples { plain_search, random_track, random_voyage, segment_ids, track_of }
 
 fn plain_pairs(track: Track) -> List<Pair> {
   plain_search(track).map(((earlier, later)) => Pair { earlier, later })
@@ -49,6 +49,17 @@ test "cells of any size find what the plain search does" (seed: u64, level: Smal
 test "the search agrees with the plain one at any scale" (seed: u64, step: Level, reach: Level) {
   track = random_track(seed, 80, 1 << step, 1 << reach)
   expect find_crossings(track) == plain_pairs(track)
+}
+
+test "a voyage of many legs has the plain search's crossings" (
+  seed: u64,
+  level: SmallLevel,
+  pick: u8,
+) {
+  // The larger scales are on either side of the longest step that the sieve takes.
+  scale = [1, 1, 5461, 8191, 8192][pick % 5]
+  track = track_of(random_voyage(seed, 260, scale))
+  expect search(track, scale.bit_width() + 2 * level, 32) == plain_pairs(track)
 }
 
 test "a survey that takes several tasks loses nothing between them" {

@@ -1,0 +1,18 @@
+#!/bin/sh
+# A file is read in spans and a pipe in pieces, on any number of cores. All give the same tables.
+set -eu
+
+python3 "$(dirname "$0")/../bench/cruises.py" 6 2 > log
+"$PROGRAM" --max-gap 5s log > from_file 2>&1
+[ "$(wc -l < from_file)" -gt 10000 ]
+
+cat log | "$PROGRAM" --max-gap 5s 2>&1 | cmp - from_file
+STET_CORES=1 "$PROGRAM" --max-gap 5s < log 2>&1 | cmp - from_file
+
+# A bad row deep in the file is named, and nothing is printed.
+sed '300000s/,/;/' log > damaged
+code=0
+"$PROGRAM" --max-gap 5s damaged > out 2> err || code=$?
+[ "$code" = 1 ]
+[ ! -s out ]
+grep -q 'row 300000:' err
