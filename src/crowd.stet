@@ -14,6 +14,9 @@ const large_crowd_size = 4096
 // About how many pairs the sieve tests in the time that one takes without it.
 const sieve_gain = 16
 
+// A leaf is checked for twins if it has more segments than the limit divided by this.
+const twin_share = 8
+
 pub data Member { id: SegmentId, segment: Segment }
 
 // A cell that isn't divided further, with its segments in the order of the log.
@@ -59,10 +62,10 @@ pub fn divide(
 
   is_short = longest < short_extent
   most = if is_short { limit } else { limit / sieve_gain }
-  if members.size <= most or not cell.gains_by_dividing(small_count, members.size) {
-    contents: Contents = if members.size > limit / 8 and has_many_twins(members) {
+  if size <= most or not cell.gains_by_dividing(small_count, size) {
+    contents: Contents = if size > limit / twin_share and has_many_twins(members) {
       :twins(members.map(member => member.id), Twins.new(track, cell, members))
-    } else if is_short and u32.of(members[members.size - 1].id - members[0].id) is not none {
+    } else if is_short and u32.of(members[size - 1].id - members[0].id) is not none {
       :short(members[0].id, shelves_of(members))
     } else {
       :long(cell, members, boxes_of(members, member => member.segment.bounds()))
@@ -72,9 +75,8 @@ pub fn divide(
     return
   }
 
-  is_large = members.size > large_crowd_size
   var quarters = split(cell, members)
-  if not is_large {
+  if size <= large_crowd_size {
     for (quarter, own) in take quarters { divide(track, quarter, own, limit, edit leaves) }
     return
   }
@@ -92,6 +94,8 @@ pub fn divide(
 simd fn split(cell: Cell, take members: List<Member>) -> List<(Cell, List<Member>)> {
   quarters = cell.quarters()
   (middle, side) = (quarters[3].bounds(), quarters[3].side())
+
+  // Bit n of a choice is set if the member goes in quarter n.
   var counts = [0; 16]
   var choices = members.map(member => {
     own = member.segment.bounds()
@@ -108,7 +112,7 @@ simd fn split(cell: Cell, take members: List<Member>) -> List<(Cell, List<Member
     u8(choice)
   })
 
-  choices.grow_by(64, 0)
+  choices.grow_by(64, 0)  // They are read 64 at a time.
   List.filled_by(4, n => {
     var own = List<Member>(), size = 0
     for choice, count in counts { size += ((choice >> n) & 1) * count }

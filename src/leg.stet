@@ -3,11 +3,9 @@
 // Each column of a ship's log changes at a nearly steady rate. So a leg has a straight line for
 // each column, and a fix keeps only how far above those lines it is, in as few bits as the leg
 // needs. Any fix can be read without the others.
-import hint
-import masks
-
 part path, steps
 
+import masks
 import cpu/simd512
 import ./bits { Width, first_bits }
 import ./geometry { Bounds, Point, Segment }
@@ -144,8 +142,7 @@ inline fn start_in(formats: u64, column: Column) -> Int {
   Int((sums >> (16 * column)) & 255)
 }
 
-// Says how many bytes have been put before the leg's, which line it's on and whether it opens a
-// pass.
+// Gives the leg its place in a track, where `shift` more bytes come before its own.
 pub inline fn Leg.placed(self, shift: Size, line: u32, opens: Bool) -> Leg {
   Leg { ..self, at: @at + shift, line, opens }
 }
@@ -155,7 +152,7 @@ pub inline fn Leg.placed(self, shift: Size, line: u32, opens: Bool) -> Leg {
 // holds a course from the leg that it carries on from, it can't cross that either.
 pub data Outline { bounds: Bounds, courses: u8, is_short: Bool, holds_course: Bool = false }
 
-// Adds the draft's offsets to the bytes.
+// Adds the draft's offsets to the bytes. Values are below 2^50, so no sum of them really wraps.
 pub simd fn pack(draft: Draft, edit bytes: List<u8>) -> (Leg, Outline) {
   require draft.size >= 2
 
@@ -216,7 +213,6 @@ pub simd fn pack(draft: Draft, edit bytes: List<u8>) -> (Leg, Outline) {
 
 // `spreads` has each column's largest offset.
 fn Leg.new(draft: Draft, bases: [Int; 8], slopes: [Int; 8], spreads: [Int; 8], at: Size) -> Leg {
-  hint.no_inline()
   var all_slopes: u64 = 0, formats: u64 = 0, fix_width = 0
   for c in 0..4 {
     width = u64.wrap(spreads[c]).bit_width()
@@ -241,7 +237,6 @@ fn Leg.new(draft: Draft, bases: [Int; 8], slopes: [Int; 8], spreads: [Int; 8], a
 
 // Takes the least and most of each column, and then of its steps.
 fn Outline.new(ranges: [[Int; 8]; 4]) -> Outline {
-  hint.no_inline()
   (low, high, least, most) = (ranges[0], ranges[1], ranges[2], ranges[3])
   var courses: u8 = 0, longest = 0
   for c in x..=y {

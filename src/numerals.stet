@@ -1,5 +1,4 @@
 // Turns a column of numbers into CSV fields with vector instructions.
-import hint
 import masks
 import cpu/simd512
 import ./bits
@@ -24,7 +23,6 @@ pub fn Numerals.new() -> Numerals { Numerals {} }
 // Takes whole numbers of thousandths. One that's past the limit gets a field that means nothing.
 pub simd fn Numerals.set(edit self, numbers: [F64; row_count], separator: u8) {
   simd512.enable()
-  hint.no_inline()
 
   // A slot is split into two numbers of eight digits, with zeros for the point and the separator.
   var groups = [u8(0); 8 * row_count]

@@ -127,8 +127,7 @@ fn Finder.run(edit self, track: Track, plan: Plan, jobs: [Job], count: Int) {
   }
 }
 
-// Asks for what the jobs further on will read: a leg's header, and then the bytes that it points
-// to.
+// Asks for what the jobs further on will read: first a leg's header, and then its bytes.
 inline fn prefetch(track: Track, plan: Plan, jobs: [Job]) {
   if jobs.get(12) is some(far) and far.work is :partner(other) {
     for id in [far.later, other] {

@@ -88,6 +88,7 @@ pub simd fn Shape.read_rows(edit self, text: [u8], longest_step: Size, edit draf
   filler = if has_depth { 0 } else { draft.filler() }
 
   // A row of numbers has two fixes. If the last has only one, the other lands in the draft's spare.
+  // The shape keeps each value within its column's limit, so none really wraps.
   var bases = [0; 8], scales = [0; 8]
   for k in 0..8 {
     (bases[k], scales[k]) =

@@ -2,7 +2,6 @@
 //
 // It computes in floats, which are exact for whole numbers below 2^53. A row whose numbers could
 // pass that, or that has a long name, is left to `Crossing`, which is the plain version.
-import hint
 import masks
 import cpu/simd512
 import ./bits { each_set, first_bits }
@@ -108,7 +107,6 @@ pub inline fn Sheet.add(edit self, track: Track, names: Names, later: SegmentId,
 
 // Earlier segments are all over the track, so they're all asked for before any is read.
 fn Sheet.look_up(edit self, track: Track) {
-  hint.no_inline()
   for id in @earlier_ids[..@size] { track.prefetch_step(id) }
   track.look_up(@later_ids[..@size], true, edit @later)
   track.look_up(@earlier_ids[..@size], false, edit @earlier)
@@ -119,9 +117,9 @@ pub fn Sheet.finish(edit self, track: Track, names: Names) -> Section {
   Section { texts: @texts.take(), row_count: @written, tally: @gatherer.finish() }
 }
 
-// Each mask here has a bit for each row.
-simd fn Sheet.flush(edit self, track: Track, names: Names) {
-  simd512.enable()
+// Each mask here has a bit for each row. This mustn't be a simd function: the compiler then gives
+// up on its vector code, because of the copies in `write_rows`.
+fn Sheet.flush(edit self, track: Track, names: Names) {
   @look_up(track)
   var crossing = @find_crossings(track)
   var plain = crossing & @interpolate()
@@ -155,7 +153,8 @@ simd fn Sheet.flush(edit self, track: Track, names: Names) {
 
 // Sets the fractions, and returns the rows that cross. Any that only touch, or miss, or are long,
 // are left to the exact test.
-inline fn Sheet.find_crossings(edit self, track: Track) -> u64 {
+simd fn Sheet.find_crossings(edit self, track: Track) -> u64 {
+  simd512.enable()
   var is_clear = [0; row_count]
   for n in 0..row_count {
     (ax, ay) = (@earlier.rises[leg.x][n], @earlier.rises[leg.y][n])
@@ -203,7 +202,8 @@ fn Sheet.crosses_exactly(edit self, track: Track, row: Row) -> Bool {
 }
 
 // Sets the values, and returns the rows whose numbers are too large for that to be exact.
-inline fn Sheet.interpolate(edit self) -> u64 {
+simd fn Sheet.interpolate(edit self) -> u64 {
+  simd512.enable()
   var is_large = [0; row_count]
   for (field, column, scale) in [
     (east, leg.x, 1000.0),
@@ -249,7 +249,8 @@ inline fn between(
 }
 
 // Empties the fields that have no reading, and returns the rows that have no difference.
-inline fn Sheet.blank_missing_depths(edit self, crossing: u64) -> u64 {
+simd fn Sheet.blank_missing_depths(edit self, crossing: u64) -> u64 {
+  simd512.enable()
   var unmeasured: u64 = 0
   each_set(crossing & masks.bitmask_x64(n => @earlier.missing[n] | @later.missing[n] != 0), row => {
     lacks_first = lacks_depth(@earlier.missing[row], @on_earlier[row], @wholes[row])
@@ -272,7 +273,6 @@ fn lacks_depth(missing: u8, part: F64, whole: F64) -> Bool {
 
 // Rows are written from the last byte back, since fields and labels are aligned at their ends.
 fn Sheet.write_rows(edit self, names: Names, rows: u64) {
-  hint.no_inline()
   var at = @scratch.size, rest = rows
   while rest != 0 {
     row = rest.bit_width() - 1

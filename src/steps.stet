@@ -60,7 +60,6 @@ pub fn Steps.set_wide(edit self, row: Row, leg: Leg, bytes: [u8], place: Place) 
 // Each number here is whole and below 2^53, so it's exact as a float.
 pub simd fn Steps.unpack(edit self) {
   simd512.enable()
-  hint.no_inline()
 
   for first in 0..step_count by 8 {
     var own = [u64(0); 8], next = [u64(0); 8]
