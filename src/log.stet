@@ -9,6 +9,9 @@ import ./track { Fix, LineId, Track }
 
 const span_bytes = 1 << 21
 
+// A larger file's track grows as it's read, so that a size alone can't use up the memory.
+const most_reserved_for = 1 << 32
+
 // A line's id is the place of its name in `names`.
 pub data Survey { track: Track, names: List<Text> }
 
@@ -28,7 +31,7 @@ pub fn read(path: Path?, max_gap: Duration) -> Survey {
 
 fn read_file(file: io.File, size: Int, max_gap: Duration) -> Survey {
   var whole = Recorder.new(max_gap)
-  whole.reserve(size)
+  whole.reserve(min(size, most_reserved_for))
   builder = cores.fold(
     pieces.spans(size, span_bytes),
     :in_order,
