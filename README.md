@@ -46,30 +46,51 @@ time. A blank row, or one whose x and y are both empty or `NaN`, also marks a ga
   crossed, and `comparisons` says how many crossings that rests on.
 
 ## How it works
-src/grid.stet files each segment under the cells that it passes through, using a hashed directory
-and one packed array. src/search.stet tests the segments that share a cell, and divides crowded
-cells into quarters. All geometry is in exact integers, and only the one cell that holds a crossing
-reports it.
+1. **Reading.** Each core parses its own part of the log. Rows that are laid out like an earlier one
+   are checked and converted with vector instructions (src/shape.stet), and any other goes to the
+   plain parser (src/rows.stet).
+2. **Packing.** Up to 63 consecutive segments make a leg, which is packed without loss into about
+   three bytes for each position (src/leg.stet).
+3. **Filing.** src/grid.stet files each segment under the cells that it passes through, a leg at a
+   time, using a hashed directory and one packed array.
+4. **Searching.** Only segments that share a cell are tested. In open water that means legs whose
+   bounds overlap (src/plan.stet), and crowded cells are divided into quarters (src/crowd.stet).
+   src/sieve.stet rules out most pairs, 64 at a time.
+5. **Printing.** src/search.stet works in the order of the table, so rows are printed as they're
+   found. src/sheet.stet works them out in floats where those are exact. It leaves touches to
+   src/geometry.stet, and very large numbers to src/compare.stet, which use exact integers.
 
-On four cores, ten million positions (430 MB, with 770,000 crossings) take 0.8 s and 490 MB of
-memory. Each crossing takes about 16 bytes more, and a ship that wanders at its mooring makes many:
-10,000 such positions make 11 million. Cells can't separate segments that are far longer than the
-space between them, so 100,000 segments across the whole grid, one unit apart, take about a minute.
+On four cores, 20 million positions (890 MB, with 2.6 million crossings) take 0.12 s and 120 MB of
+memory, or 0.15 s without AVX-512. `python3 bench/cruises.py > tmp/log` makes that log. Rows of
+over 64 bytes, or with more than three decimals, are read several times more slowly.
+
+Each crossing between two lines keeps 2 to 50 bytes for the biases: 2 in port, where the same lines
+cross again and again. A ship that wanders at its mooring makes many crossings, and 10,000 such
+positions make 11 million. Cells can't separate segments that are far longer than the space between
+them, so 100,000 segments a billion units long and one apart take about half a minute.
 
 ## What's proved
-- No segment spans more time than `--max-gap`, runs backward in time, or joins two lines.
-- When two segments are found to cross, it's at one point that lies on both.
-- A segment never crosses the one that it carries on from.
-- Dividing a cell puts each of its points in exactly one quarter.
+No table is written until the whole log has been read and accepted.
+
+The rest is proved of the plain functions. Most rows and crossings go through faster code instead,
+and that it gives the same answers is only tested.
+- The rule for joining two rows never accepts a move that takes more time than `--max-gap`, runs
+  backward in time, or goes from one line to another.
+- When the exact test finds that two segments cross, it's at one point that lies on both. It never
+  finds that a segment crosses the one that it carries on from.
+- Each point of a cell is in exactly one of its quarters.
 - An interpolated value lies between the two readings, within half a thousandth of the exact value.
   At a recorded position the depth is the recorded one, and a missing depth is never made up.
-- Of the differences that were gathered for a line, at least half are on each side of its bias or
-  equal to it.
-- No table is written until the whole log has been read and accepted.
+- Of the sorted differences that the median is given, at least half are on each side of it or equal
+  to it. Where a line has many close together, it's given just the middle two.
 
 ## What's only tested
-That every crossing is found, and found only once, is tested and not proved: the grid against a
-search of every pair, and the whole output against a model in exact fractions. So are reading the
-log, joining the rows that should be joined, honoring marked gaps, marking which segments carry on
-from another, choosing the readings to interpolate, gathering each line's differences and writing
-the tables. Overflow and indexes are checked at run time where they aren't proved.
+Each fast part is compared with a plain version on generated input: reading and packing with a
+track that takes one row at a time, the search with one that tries every pair, the table's rows
+with exact integers, and the biases with sorting. The whole output is compared with a model in
+exact fractions.
+
+So it's tested, and not proved, that no gap is bridged in the track that's built, that every
+crossing is found and found only once, and that the printed numbers are right. Overflow and indexes
+are checked at run time where they aren't proved, apart from vector code that uses wrapping
+arithmetic.
