@@ -8,15 +8,18 @@ fn read_text(text: [u8], size: Size) -> Survey {
 }
 
 // One builder takes the rows in pieces of `size`, as if they'd come from different cores.
-fn build(text_rows: [Text], size: Int) -> Survey {
-  var builder = Builder { recorder: Recorder.new(1s) }
-  for piece in text_rows.chunks(size) { builder.add(parser.parse(piece.join("\n") + "\n", 1s)) }
+fn build(text_rows: [Text], size: Int, max_gap: Duration = 1s) -> Survey {
+  var builder = Builder { recorder: Recorder.new(max_gap) }
+  for piece in text_rows.chunks(size) {
+    builder.add(parser.parse(piece.join("\n") + "\n", max_gap))
+  }
+
   builder.finish()
 }
 
 // The plain version, which takes one row at a time.
-fn plain_read(text_rows: [Text]) -> (PlainTrack, List<Text>) {
-  var plain = PlainTrack.new(1s), names = List<Text>()
+fn plain_read(text_rows: [Text], max_gap: Duration) -> (PlainTrack, List<Text>) {
+  var plain = PlainTrack.new(max_gap), names = List<Text>()
   for n, row in text_rows {
     {
       match rows.parse(row.trim_suffix("\r")) {
@@ -39,9 +42,9 @@ fn plain_read(text_rows: [Text]) -> (PlainTrack, List<Text>) {
   (plain, names)
 }
 
-fn expect_plain_result(text_rows: [Text], size: Int) {
-  (plain, names) = plain_read(text_rows) catch expected {
-    _ = build(text_rows, size) catch BadRow(bad) {
+fn expect_plain_result(text_rows: [Text], size: Int, max_gap: Duration = 1s) {
+  (plain, names) = plain_read(text_rows, max_gap) catch expected {
+    _ = build(text_rows, size, max_gap) catch BadRow(bad) {
       expect bad == expected
       return
     }
@@ -49,7 +52,7 @@ fn expect_plain_result(text_rows: [Text], size: Int) {
     panic("a damaged log was accepted")
   }
 
-  survey = build(text_rows, size)
+  survey = build(text_rows, size, max_gap)
   expect is_same_track(survey.track, plain) and survey.names == names
 }
 
@@ -120,6 +123,24 @@ fn with_point(number: Int, places: Int) -> Text {
 
 test "rows of one shape are read as the plain version reads them" (seed: u64) {
   expect_plain_result(steady_rows(seed), 100)
+}
+
+test "among rows of one shape, the limit holds even if it falls between two of the log's times" {
+  // The times have this many decimals, and one step is two ticks of the last.
+  places = each(0..4)
+  text_rows = List.filled_by(40, n => {
+    "A,{with_point(5000 + n + Int(n >= 20), places)},{100 + n},0,7"
+  })
+
+  tick = 10.pow(6 - places)
+  micros = each(tick, tick + 1, 3 * tick / 2, 2 * tick - 1, 2 * tick)
+  max_gap = 1us * micros
+  expect build(text_rows, 40, max_gap).track.gap_count == Int(micros < 2 * tick)
+  expect_plain_result(text_rows, each(20, 21, 40), max_gap)
+}
+
+test "long runs of rows make the plain version's track at any limit" (seed: u64, limit: u16) {
+  expect_plain_result(random_rows(seed, 40), 200, Duration.from_ms(limit % 2500))
 }
 
 test "a changed byte among rows of one shape is never overlooked" (seed: u64, at: u16, pick: u8) {

@@ -93,6 +93,25 @@ test "nothing crosses a gap" with scenarios {
   })
 }
 
+test "nothing crosses a gap among rows of one width" with scenarios {
+  with_tool(() => {
+    line = List.filled_by(40, n => "A,{100 + n + Int(n >= 20)},{100 + 10 * n},0,1\n").join("")
+    input = "{line}B,200,295,-5,1\nB,201,295,5,1\n"
+    expect run_command("-g 1500ms", input: input).stderr
+      == "42 positions, 39 segments, 1 gap, 0 crossings\n"
+    expect run_command("-g 2s", input: input).stderr
+      == "42 positions, 40 segments, 0 gaps, 1 crossing\n"
+  })
+}
+
+test "a tie between large numbers is rounded to the even thousandth" with scenarios {
+  with_tool(() => {
+    input = "A,0,-21774,-9199,0\nA,1,21774,9199,39526.153\nB,2,21496,-23574,0\nB,3,-21496,23574,61029.021\n"
+    expect run_command("-g 1s -b out", input: input).stdout
+      == "{crossings_header}0.000,0.000,A,0.500,19763.076,B,2.500,30514.510,10751.434\n"
+  })
+}
+
 test "a bias is the median against other lines, and a line may be resumed" with scenarios {
   with_tool(() => {
     // Tie reads 0.5, 0.7 and 90 deeper than A, B and C. It comes back to cross only itself.

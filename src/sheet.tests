@@ -35,9 +35,8 @@ fn differences_in(tally: Tally) -> List<(LineId, LineId, Int)> {
   found.sorted()
 }
 
-test "a sheet gives what the plain version does" (seed: u64, reach: Reach, size: Bits) {
-  (track, names) = (random_survey(seed, reach, size), Names.new(line_names))
-  ids = segment_ids(track)
+fn expect_plain_rows(track: Track) {
+  (ids, names) = (segment_ids(track), Names.new(line_names))
   var sheet = Sheet.new(), text = List<u8>(), count = 0, gatherer = Gatherer.new()
   for n, later in ids {
     sheet.add(track, names, later, ids[..n])
@@ -54,4 +53,30 @@ test "a sheet gives what the plain version does" (seed: u64, reach: Reach, size:
   section = sheet.finish(track, names)
   expect section.texts.flatten().utf8_lossy() == text.utf8_lossy() and section.row_count == count
   expect differences_in(section.tally) == differences_in(gatherer.finish())
+}
+
+test "a sheet gives what the plain version does" (seed: u64, reach: Reach, size: Bits) {
+  expect_plain_rows(random_survey(seed, reach, size))
+}
+
+// All of these segments have their middles at the origin, so every other reading there is a tie.
+// Random crossings almost never are, and only a tie shows a small error in the arithmetic.
+fn star(seed: u64, reach: Reach, size: Bits) -> Track {
+  var rng = random.new(seed), ship = Recorder.new(Duration.from_ms(1 << 60))
+  for line in 0..12 {
+    (x, y) = (rng.below(1 << reach), rng.below(1 << reach) * (1 - 2 * rng.below(2)))
+    ship.add_gap()
+    for sign in [-1, 1] {
+      reading = Reading { time: sign * rng.below(1 << size), depth: rng.below(1 << size) }
+      point = Point { x: i32(sign * x), y: i32(sign * y) }
+      ship.add(Fix { line: LineId(line % 3), point, reading })
+    }
+  }
+
+  ship.finish()
+}
+
+test "ties are rounded as the plain version rounds them, at every size" {
+  reach = each(1..=31)
+  for size in 1..=49 by 4 { expect_plain_rows(star(u64(reach + size), reach, size)) }
 }
