@@ -1,4 +1,5 @@
 // Exact geometry on the integer grid.
+part proofs/geometry
 
 pub data Point { x: i32, y: i32 }
 
@@ -77,6 +78,64 @@ pub fn crossing(earlier: Segment, onward: Point?, later: Segment) -> Meeting? {
   }
 
   at
+}
+
+// Two passes cross wherever they share a point, unless the later one came there along the earlier.
+pub spec fn is_crossing(earlier: Segment, onward: Point?, later: Segment, at: Meeting) -> Bool {
+  earlier.from != earlier.to
+    and later.from != later.to
+    and is_owned(earlier, at.on_earlier)
+    and is_owned(later, at.on_later)
+    and is_same_point(earlier, later, at)
+    and not came_along(earlier, onward, later, at)
+}
+
+spec fn is_owned(segment: Segment, at: Fraction) -> Bool {
+  at.whole > 0 and is_within(at) and (at.part > 0 or segment.opens)
+}
+
+// The later pass came to the point from where the earlier one had just been, or where it went next.
+spec fn came_along(earlier: Segment, onward: Point?, later: Segment, at: Meeting) -> Bool {
+  from_behind =
+    at.on_earlier.part > 0 and is_same_way(earlier.from, earlier.to, later.from, later.to)
+  from_ahead = if at.on_earlier.part < at.on_earlier.whole {
+    is_same_way(earlier.from, earlier.to, later.to, later.from)
+  } else {
+    onward is some(next) and is_same_way(earlier.to, next, later.to, later.from)
+  }
+
+  at.on_later.part > 0 and (from_behind or from_ahead)
+}
+
+// The way from a to b is the way from c to d.
+spec fn is_same_way(a: Point, b: Point, c: Point, d: Point) -> Bool {
+  (b.x - a.x) * (d.y - c.y) == (b.y - a.y) * (d.x - c.x)
+    and (b.x - a.x) * (d.x - c.x) + (b.y - a.y) * (d.y - c.y) > 0
+}
+
+spec fn is_same_fraction(a: Fraction, b: Fraction) -> Bool { a.part * b.whole == b.part * a.whole }
+
+// Wherever two segments cross, that's found. So they can't cross at two points.
+pub proof fn every_crossing_is_found(
+  earlier: Segment,
+  onward: Point?,
+  later: Segment,
+  at: Meeting,
+) {
+  require is_crossing(earlier, onward, later, at)
+  claim crossing(earlier, onward, later) is some(found)
+    and is_same_fraction(found.on_earlier, at.on_earlier)
+    and is_same_fraction(found.on_later, at.on_later)
+
+  first_contact_is_the_crossing(earlier, onward, later, at)
+}
+
+// Nothing else is found. A segment on which the ship stood still never opens a pass.
+pub proof fn only_crossings_are_found(earlier: Segment, onward: Point?, later: Segment) {
+  require earlier.from != earlier.to or not earlier.opens, later.from != later.to or not later.opens
+  claim if crossing(earlier, onward, later) is some(at) { is_crossing(earlier, onward, later, at) }
+
+  first_contact_is_an_arrival(earlier, later)
 }
 
 spec fn is_within(at: Fraction) -> Bool { 0 <= at.part <= at.whole }
