@@ -85,10 +85,26 @@ pub inline fn Search.run(self, track: Track, task: Task, visit: fn(SegmentId, [I
 
 // Moves one of each id to the start, in order, and returns how many those are.
 inline fn sort_distinct(edit ids: [Int]) -> Int {
+  // No earlier segment is passed on twice, none is lost, and none is made up.
+  claim 0 <= result <= ids.size and every j in 0..result {
+    every i in 0..j { ids[i] < ids[j] }
+  }
+
+  claim every id: Int { ids[..result].has(id) == (old ids).has(id) }
+
   if ids.size < 2 { return ids.size }
   numbers.sort_ints(edit ids)
+  spec sorted = ids
   var count = 1, before = ids[0]
   for n in 1..ids.size {
+    invariant 1 <= count <= n and ids.size == sorted.size and before == sorted[n - 1]
+    invariant ids[count - 1] == before and every i in n..ids.size { ids[i] == sorted[i] }
+    invariant every j in 0..count {
+      every i in 0..j { ids[i] < ids[j] }
+    }
+
+    invariant every id: Int { ids[..count].has(id) == sorted[..n].has(id) }
+
     id = ids[n]
     ids[count] = id
     count += Int(id != before)
