@@ -1,5 +1,7 @@
 // Square cells, and the segments that pass through them.
-import ./geometry { Bounds, Fraction, Segment }
+part proofs/cell
+
+import ./geometry { Bounds, Fraction, Point, Segment }
 
 // A cell's side is 2 to this power.
 pub type Level = Int where 0 <= it <= 31
@@ -48,6 +50,19 @@ pub fn Cell.quarters(self) -> [Cell; 4] {
   ]
 }
 
+// Some point of the segment is in the cell.
+pub spec fn passes(segment: Segment, cell: Cell) -> Bool {
+  opaque
+  any at: Fraction { has_point(cell, segment, at) }
+}
+
+// The point at a fraction of the way along the segment is in the cell.
+pub spec fn has_point(cell: Cell, segment: Segment, at: Fraction) -> Bool {
+  x = segment.from.x * at.whole + (segment.to.x - segment.from.x) * at.part
+  y = segment.from.y * at.whole + (segment.to.y - segment.from.y) * at.part
+  0 <= at.part <= at.whole and at.whole > 0 and has(cell, x, y, at.whole)
+}
+
 // The point is (x / whole, y / whole).
 spec fn has(cell: Cell, x: Int, y: Int, whole: Int) -> Bool {
   side = 1 << cell.level
@@ -57,6 +72,9 @@ spec fn has(cell: Cell, x: Int, y: Int, whole: Int) -> Bool {
 
 // Returns true if the cell holds a point of the segment, and perhaps if that only touches a corner.
 pub inline fn Cell.is_passed_by(self, segment: Segment) -> Bool {
+  claim if passes(segment, self) { result }
+
+  proof passing_is_near(segment, self)
   if not @bounds().overlaps(segment.bounds()) { return false }
   (right, top) = (@left() + @side(), @bottom() + @side())
 
@@ -69,8 +87,19 @@ pub inline fn Cell.is_passed_by(self, segment: Segment) -> Bool {
 
 // Returns the bounds of the whole points in the cell. They overlap a segment's if the cell does.
 pub inline fn Cell.bounds(self) -> Bounds {
+  claim every other: Bounds { result.overlaps(other) == is_near(self, other) }
+
   (left, bottom, last) = (@left(), @bottom(), @side() - 1)
   Bounds { left: i32(left), right: i32(left + last), bottom: i32(bottom), top: i32(bottom + last) }
+}
+
+// The cell has a point within the bounds.
+pub spec fn is_near(cell: Cell, bounds: Bounds) -> Bool {
+  side = 1 << cell.level
+  cell.column * side <= bounds.right
+    and bounds.left < (cell.column + 1) * side
+    and cell.row * side <= bounds.top
+    and bounds.bottom < (cell.row + 1) * side
 }
 
 // What spans a cell lands in two or three of its quarters, which leaves as many pairs to test as
@@ -83,9 +112,20 @@ pub fn Cell.side(self) -> Int { 1 << @level }
 fn Cell.left(self) -> Int { @column * @side() }
 fn Cell.bottom(self) -> Int { @row * @side() }
 
-// Calls `visit` once with the column and row of each cell that holds a point of the segment. It may
-// also name a cell that the segment only touches at a corner.
-pub inline fn each_passed(segment: Segment, level: Level, visit: fn(i32, i32)) {
+// A cell whose level is known.
+pub data Place { column: i32, row: i32 }
+
+pub spec fn Cell.place(self) -> Place { Place { column: @column, row: @row } }
+
+// Adds each cell that holds a point of the segment, unless it's the list's last already. It may
+// also add a cell that the segment only touches at a corner.
+pub inline fn add_passed(segment: Segment, level: Level, edit places: List<Place>) {
+  claim every cell: Cell {
+    if cell.level == level and passes(segment, cell) { places.has(cell.place()) }
+  }
+
+  claim every kept in old places { places.has(kept) }
+
   (left, right) = if segment.from.x <= segment.to.x {
     (segment.from, segment.to)
   } else {
@@ -94,8 +134,27 @@ pub inline fn each_passed(segment: Segment, level: Level, visit: fn(i32, i32)) {
 
   // In each column, the segment covers the rows from the height where it enters to where it leaves.
   var entry = left.y
-  last_column = right.x >> level
-  for column in Int(left.x >> level)..=last_column {
+  (first_column, last_column) = (Int(left.x >> level), Int(right.x >> level))
+  prove every cell: Cell {
+    if cell.level == level and passes(segment, cell) { first_column <= cell.column <= last_column }
+  } by {
+    passing_is_near(segment, cell)
+  }
+
+  for column in first_column..last_column + 1 {
+    invariant every kept in old places { places.has(kept) }
+    invariant if column == first_column {
+      entry == left.y
+    } else {
+      column > last_column or is_height(left, right, column * (1 << level), entry)
+    }
+
+    invariant every cell: Cell {
+      if cell.level == level and passes(segment, cell) and cell.column < column {
+        places.has(cell.place())
+      }
+    }
+
     exit = if column == last_column {
       right.y
     } else {
@@ -104,10 +163,36 @@ pub inline fn each_passed(segment: Segment, level: Level, visit: fn(i32, i32)) {
       i32(left.y + (rise else panic("the rise is at most the segment's")))
     }
 
-    for row in Int(min(entry, exit) >> level)..=(max(entry, exit) >> level) {
-      visit(i32(column), i32(row))
+    (first_row, last_row) = (Int(min(entry, exit) >> level), Int(max(entry, exit) >> level))
+    prove column == last_column or is_height(left, right, (column + 1) * (1 << level), exit)
+    prove every cell: Cell {
+      if cell.level == level and passes(segment, cell) and cell.column == column {
+        first_row <= cell.row <= last_row
+      }
+    } by {
+      passing_is_in_rows(segment, left, right, cell, entry, exit)
     }
 
+    add_rows(i32(column), first_row, last_row, edit places)
     entry = exit
+  }
+}
+
+inline fn add_rows(column: i32, first: Int, last: Int, edit places: List<Place>) {
+  claim every own: Place {
+    if own.column == column and first <= own.row <= last { places.has(own) }
+  }
+
+  claim every kept in old places { places.has(kept) }
+
+  for row in first..last + 1 {
+    invariant every own: Place {
+      if own.column == column and first <= own.row < row { places.has(own) }
+    }
+
+    invariant every kept in old places { places.has(kept) }
+
+    place = Place { column, row: i32(row) }
+    if places.last() != place { places.push(place) }
   }
 }

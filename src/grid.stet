@@ -1,6 +1,6 @@
 // Files each segment of a track under the cells that it passes through, a leg at a time.
 import parallel
-import ./cell { Cell, Level }
+import ./cell { Cell, Level, Place }
 import ./directory { Directory }
 import ./leg { Path }
 import ./track { LegId, Track }
@@ -12,8 +12,6 @@ const prefetch_distance = 16
 // numbered as the ship first reaches them, so those that are near in `packed` are near in the
 // track.
 pub type Grid { level: Level, places: List<Place>, starts: List<Int>, packed: List<LegId> }
-
-data Place { column: i32, row: i32 }
 
 // Consecutive legs in one cell. Filing these saves most trips to the directory.
 data Stint { place: Place, first: LegId, count: u32 }
@@ -104,12 +102,7 @@ fn list_stints(track: Track, first: Int, end: Int, level: Level) -> List<Stint> 
 fn places_passed(track: Track, id: LegId, level: Level) -> List<Place> {
   var path = Path {}, places = List<Place>()
   track.unpack(id, edit path)
-  for step in 0..path.step_count {
-    cell.each_passed(path.segment(step), level, (column, row) => {
-      if places.last() != Place { column, row } { places.push(Place { column, row }) }
-    })
-  }
-
+  for step in 0..path.step_count { cell.add_passed(path.segment(step), level, edit places) }
   places.sort_by(place => (place.column, place.row))
   places.dedup()
   places

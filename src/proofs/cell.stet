@@ -1,0 +1,182 @@
+// Why no cell that holds a point of a segment is passed over.
+part of cell
+
+pub proof fn passing_is_near(segment: Segment, cell: Cell) {
+  claim if passes(segment, cell) {
+    is_near(cell, segment.bounds()) and is_in_reach(cell, segment)
+  }
+
+  unfold passes(segment, cell)
+  prove every at: Fraction {
+    if has_point(cell, segment, at) {
+      is_near(cell, segment.bounds()) and is_in_reach(cell, segment)
+    }
+  } by {
+    point_is_in_bounds(cell, segment, at)
+    point_is_in_reach(cell, segment, at)
+  }
+}
+
+proof fn point_is_in_bounds(cell: Cell, segment: Segment, at: Fraction) {
+  require has_point(cell, segment, at)
+  claim is_near(cell, segment.bounds())
+
+  side = 1 << cell.level
+  is_between(segment.from.x, segment.to.x, at, cell.column * side, (cell.column + 1) * side)
+  is_between(segment.from.y, segment.to.y, at, cell.row * side, (cell.row + 1) * side)
+}
+
+proof fn is_between(from: Int, to: Int, at: Fraction, low: Int, high: Int) {
+  require 0 <= at.part <= at.whole, at.whole > 0
+  require at.whole * low <= from * at.whole + (to - from) * at.part < at.whole * high
+  claim low <= max(from, to), min(from, to) < high
+}
+
+spec fn is_in_reach(cell: Cell, segment: Segment) -> Bool {
+  (side, dx, dy) = (1 << cell.level, segment.to.x - segment.from.x, segment.to.y - segment.from.y)
+  offset = dx * ((2 * cell.row + 1) * side - 2 * segment.from.y)
+    - dy * ((2 * cell.column + 1) * side - 2 * segment.from.x)
+  max(offset, -offset) <= (max(dx, -dx) + max(dy, -dy)) * side
+}
+
+proof fn point_is_in_reach(cell: Cell, segment: Segment, at: Fraction) {
+  require has_point(cell, segment, at)
+  claim is_in_reach(cell, segment)
+
+  side = 1 << cell.level
+  line_is_in_reach(
+    segment.to.x - segment.from.x,
+    segment.to.y - segment.from.y,
+    (2 * cell.column + 1) * side - 2 * segment.from.x,
+    (2 * cell.row + 1) * side - 2 * segment.from.y,
+    side,
+    at,
+  )
+}
+
+// The cell's center is half of (x, y) from the segment's start.
+proof fn line_is_in_reach(dx: Int, dy: Int, x: Int, y: Int, side: Int, at: Fraction) {
+  require at.whole > 0
+  require -side * at.whole <= x * at.whole - 2 * dx * at.part <= side * at.whole
+  require -side * at.whole <= y * at.whole - 2 * dy * at.part <= side * at.whole
+  claim max(dx * y - dy * x, dy * x - dx * y) <= (max(dx, -dx) + max(dy, -dy)) * side
+
+  product_is_bounded(dx, y * at.whole - 2 * dy * at.part, side * at.whole)
+  product_is_bounded(dy, x * at.whole - 2 * dx * at.part, side * at.whole)
+  prove (dx * y - dy * x) * at.whole <= (max(dx, -dx) + max(dy, -dy)) * side * at.whole
+  prove (dy * x - dx * y) * at.whole <= (max(dx, -dx) + max(dy, -dy)) * side * at.whole
+}
+
+proof fn product_is_bounded(a: Int, b: Int, most: Int) {
+  require -most <= b <= most
+  claim -max(a, -a) * most <= a * b <= max(a, -a) * most
+}
+
+// At x, the line through the two points is at this height, rounded down.
+spec fn is_height(left: Point, right: Point, x: Int, height: Int) -> Bool {
+  (run, rise) = (right.x - left.x, (right.y - left.y) * (x - left.x))
+  (height - left.y) * run <= rise < (height + 1 - left.y) * run
+}
+
+// The segment enters the cell's column at one height, and leaves it at the other.
+spec fn spans_column(left: Point, right: Point, cell: Cell, entry: Int, exit: Int) -> Bool {
+  (start, end) = (cell.column * (1 << cell.level), (cell.column + 1) * (1 << cell.level))
+  (if start <= left.x { entry == left.y } else { is_height(left, right, start, entry) })
+    and (if right.x < end { exit == right.y } else { is_height(left, right, end, exit) })
+}
+
+spec fn is_in_rows(cell: Cell, entry: Int, exit: Int) -> Bool {
+  cell.row * (1 << cell.level) <= max(entry, exit)
+    and min(entry, exit) < (cell.row + 1) * (1 << cell.level)
+}
+
+proof fn passing_is_in_rows(
+  segment: Segment,
+  left: Point,
+  right: Point,
+  cell: Cell,
+  entry: Int,
+  exit: Int,
+) {
+  require passes(segment, cell), left.x <= right.x, spans_column(left, right, cell, entry, exit)
+  require (left == segment.from and right == segment.to)
+    or (left == segment.to and right == segment.from)
+  claim is_in_rows(cell, entry, exit)
+
+  unfold passes(segment, cell)
+  prove every at: Fraction {
+    if has_point(cell, segment, at) { is_in_rows(cell, entry, exit) }
+  } by {
+    if left == segment.from and right == segment.to {
+      point_is_in_rows(left, right, cell, entry, exit, at.part, at.whole)
+    } else {
+      point_is_in_rows(left, right, cell, entry, exit, at.whole - at.part, at.whole)
+    }
+  }
+}
+
+proof fn point_is_in_rows(
+  left: Point,
+  right: Point,
+  cell: Cell,
+  entry: Int,
+  exit: Int,
+  part: Int,
+  whole: Int,
+) {
+  spec (run, rise) = (right.x - left.x, right.y - left.y)
+
+  require 0 <= part <= whole,
+    whole > 0,
+    left.x <= right.x,
+    spans_column(left, right, cell, entry, exit)
+  require has(cell, left.x * whole + run * part, left.y * whole + rise * part, whole)
+
+  claim is_in_rows(cell, entry, exit)
+
+  side = 1 << cell.level
+  (start, end) = (cell.column * side - left.x, (cell.column + 1) * side - left.x)
+  (bottom, top) = (cell.row * side - left.y, (cell.row + 1) * side - left.y)
+  prove bottom * whole <= rise * part < top * whole
+  if start > 0 {
+    compare_heights(rise, start, run, part, whole, entry - left.y, bottom, top)
+  } else {
+    compare_heights(rise, 0, 1, part, whole, 0, bottom, top)
+  }
+
+  if end <= run {
+    compare_heights(rise, end, run, part, whole, exit - left.y, bottom, top)
+  } else {
+    compare_heights(rise, 1, 1, part, whole, rise, bottom, top)
+  }
+}
+
+// A line is at `height` when it's `x / run` of the way along, and from `bottom` up to `top` at
+// `part / whole`.
+proof fn compare_heights(
+  rise: Int,
+  x: Int,
+  run: Int,
+  part: Int,
+  whole: Int,
+  height: Int,
+  bottom: Int,
+  top: Int,
+) {
+  require run > 0, whole > 0
+  require height * run <= rise * x < (height + 1) * run, bottom * whole <= rise * part < top * whole
+
+  spec (is_before, is_after) = (x * whole <= run * part, x * whole >= run * part)
+  claim if (rise >= 0 and is_before) or (rise <= 0 and is_after) { height < top }
+  claim if (rise >= 0 and is_after) or (rise <= 0 and is_before) { bottom <= height }
+
+  if (rise >= 0 and is_before) or (rise <= 0 and is_after) {
+    prove rise * x * whole <= rise * part * run
+    prove height * run * whole < top * run * whole
+  }
+
+  if (rise >= 0 and is_after) or (rise <= 0 and is_before) {
+    prove rise * x * whole >= rise * part * run
+    prove bottom * run * whole < (height + 1) * run * whole
+  }
+}
