@@ -1,48 +1,120 @@
 // A hash table that numbers the cells in use, in the order in which they're first named. The grid
 // may have 2^64 cells, and a survey visits few of them.
+import ./cell { Place }
 
 // Slots are probed in a line. A slot with the number 0 is empty, so it stores a cell's number + 1.
 data Slot { key: u64, number: Int }
 
-// The number of slots is a power of two, and at least half of them are empty.
-pub type Directory { slots: List<Slot>, pub readonly size: Size } where slots.size > 0
+// At least half of the slots are empty. `places` has the cells in the order of their numbers.
+pub type Directory {
+  slots: List<Slot>,
+  pub readonly size: Size,
+  pub readonly places: ProofOnly<List<Place>>,
+} where slots.size > 0
+  claim @places.size == @size and is_probed(@slots)
+  claim every n, place in @places { @slots.has(Slot { key: key_of(place), number: n + 1 }) }
+  claim every slot in @slots {
+    slot.number == 0 or (0 < slot.number <= @size and slot.key == key_of(@places[slot.number - 1]))
+  }
 
-pub fn Directory.new() -> Directory { Directory { slots: empty_slots(16), size: 0 } }
+pub fn Directory.new() -> Directory {
+  claim result.places.is_empty()
+
+  Directory { slots: empty_slots(16), size: 0, places: proof_only([]) }
+}
 
 // Returns the cell's number. A new cell gets the next one, which is the old `size`.
-pub fn Directory.number(edit self, column: i32, row: i32) -> Int {
-  key = key_of(column, row)
-  place = find(@slots, key)
-  if @slots[place].number != 0 { return @slots[place].number - 1 }
+pub fn Directory.number(edit self, place: Place) -> Int {
+  // A cell keeps its number, and no other cell has it.
+  claim @places == if (old @places).has(place) { old @places } else { old @places + [place] }
+  claim 0 <= result < @places.size and @places[result] == place
+
+  key = key_of(place)
+  at = find(@slots, key)
+  prove every other: Place {
+    if key_of(other) == key { other == place }
+  } by {
+    keys_differ(other, place)
+  }
+
+  if @slots[at].number != 0 { return @slots[at].number - 1 }
 
   @size += 1
-  @slots[place] = Slot { key, number: @size }
-  if @size > @slots.size / 2 { @grow() }
+  @slots[at] = Slot { key, number: @size }
+  @places = proof_only(@places + [place])
+  if @size > @slots.size / 2 { @slots = doubled(@slots) }
   @size - 1
 }
 
 // Starts to load a cell's slot, for a call of `number` that will come soon.
-pub fn Directory.prefetch(self, column: i32, row: i32) {
-  @slots.prefetch(home(@slots, key_of(column, row)))
-}
+pub fn Directory.prefetch(self, place: Place) { @slots.prefetch(home(@slots.size, key_of(place))) }
 
-fn Directory.grow(edit self) {
-  var larger = empty_slots(2 * @slots.size)
-  for slot in @slots {
-    if slot.number != 0 { larger[find(larger, slot.key)] = slot }
+fn doubled(slots: [Slot]) -> List<Slot> {
+  proved require is_probed(slots)
+  claim is_probed(result)
+  claim every slot in slots { slot.number == 0 or result.has(slot) }
+  claim every slot in result { slot.number == 0 or slots.has(slot) }
+
+  var larger = empty_slots(2 * slots.size)
+  for n, slot in slots {
+    invariant is_probed(larger)
+    invariant every i in 0..n { slots[i].number == 0 or larger.has(slots[i]) }
+    invariant every own in larger { own.number == 0 or slots[..n].has(own) }
+
+    if slot.number != 0 {
+      at = find(larger, slot.key)
+      prove every i in 0..n { slots[i].number == 0 or slots[i].key != slot.key }
+      prove larger[at].number == 0
+      larger[at] = slot
+    }
   }
 
-  @slots = larger
+  larger
 }
 
 fn empty_slots(count: Int) -> List<Slot> { List.filled(count, Slot { key: 0, number: 0 }) }
 
-fn key_of(column: i32, row: i32) -> u64 { (u64(u32.wrap(column)) << 32) | u64(u32.wrap(row)) }
+fn key_of(place: Place) -> u64 {
+  (u64(u32.wrap(place.column)) << 32) | u64(u32.wrap(place.row))
+}
+
+proof fn keys_differ(a: Place, b: Place) {
+  claim if key_of(a) == key_of(b) { a == b }
+}
+
+// A search for each key finds its slot.
+spec fn is_probed(slots: [Slot]) -> Bool {
+  slots.size > 0
+    and slots.size <= 1 << 48
+    and slots.size.is_power_of_two()
+    and every at in 0..slots.size { slots[at].number == 0 or leads_to(slots, slots[at].key, at) }
+}
+
+// Each slot from the key's home up to this one, going round the end, has some other key.
+spec fn leads_to(slots: [Slot], key: u64, end: Int) -> Bool {
+  require 0 < slots.size <= 1 << 48
+
+  start = home(slots.size, key)
+  every at in 0..slots.size {
+    if (if start <= end { start <= at < end } else { start <= at or at < end }) {
+      slots[at].number != 0 and slots[at].key != key
+    }
+  }
+}
 
 // Returns the slot that has the key, or else the empty one where it belongs.
 inline fn find(slots: [Slot], key: u64) -> Int {
-  var place = home(slots, key)
+  proved require is_probed(slots)
+  claim 0 <= result < slots.size and leads_to(slots, key, result)
+  claim slots[result].number == 0 or slots[result].key == key
+  claim every at in 0..slots.size {
+    if slots[at].number != 0 and slots[at].key == key { at == result }
+  }
+
+  var place = home(slots.size, key)
   while slots[place].number != 0 and slots[place].key != key {
+    invariant 0 <= place < slots.size and leads_to(slots, key, place)
+
     place = (place + 1) & (slots.size - 1)
   }
 
@@ -50,8 +122,10 @@ inline fn find(slots: [Slot], key: u64) -> Int {
 }
 
 // Survey lines make keys in even steps, so they're mixed twice to keep them from bunching up.
-inline fn home(slots: [Slot], key: u64) -> Int {
+inline fn home(count: Size, key: u64) -> Int {
+  require count > 0
+
   once = key *% 0xbf58_476d_1ce4_e5b9
   twice = (once ^ (once >> 32)) *% 0x94d0_49bb_1331_11eb
-  Int((twice ^ (twice >> 32)) & u64(slots.size - 1))
+  Int((twice ^ (twice >> 32)) & u64(count - 1))
 }

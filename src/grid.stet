@@ -43,11 +43,9 @@ pub fn Grid.new(track: Track, level: Level) -> Grid {
   var numbers = List<Int>()
   for batch in stints {
     for i, stint in batch {
-      if batch.get(i + prefetch_distance) is some(later) {
-        directory.prefetch(later.place.column, later.place.row)
-      }
+      if batch.get(i + prefetch_distance) is some(later) { directory.prefetch(later.place) }
 
-      number = directory.number(stint.place.column, stint.place.row)
+      number = directory.number(stint.place)
       if number == places.size {
         places.push(stint.place)
         starts.push(0)
