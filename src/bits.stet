@@ -36,6 +36,8 @@ pub inline fn get(bytes: [u8], position: Int, width: Width) -> Int {
 
 // Returns a mask of the lowest `count` bits, or of all 64.
 pub inline fn first_bits(count: Size) -> u64 {
+  claim every k in 0..64 { has_bit(result, k) == (k < count) }
+
   if count < 64 { (u64(1) << count) - 1 } else { u64.max_value() }
 }
 
