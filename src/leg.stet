@@ -39,6 +39,53 @@ pub data Draft {
 
 type FixCount = Int where 0 <= it <= most_fixes
 
+// A fix without its line, as claims see it. Its time and depth are in thousandths.
+pub spec data Sample { x: Int, y: Int, time: Int, depth: Int? }
+
+pub spec fn sample_of(point: Point, reading: Reading) -> Sample {
+  Sample { x: point.x, y: point.y, time: reading.time, depth: reading.depth }
+}
+
+// A number of a column is in the range that a log allows.
+pub spec fn fits(column: Int, number: Int) -> Bool {
+  if column < time {
+    -(1 << 31) <= number < 1 << 31
+  } else {
+    -1_000_000_000_000_000 < number < 1_000_000_000_000_000
+  }
+}
+
+pub spec fn is_unit(column: Int, unit: Int) -> Bool {
+  unit == 1 or (column >= time and (unit == 10 or unit == 100 or unit == 1000))
+}
+
+pub spec fn Draft.is_valid(self) -> Bool {
+  (every c in 0..4 { is_unit(c, @units[c]) })
+    and (every place in 0..@size {
+      every c in 0..4 { fits(c, @number(place, c)) }
+    })
+    and (every place in @size..most_fixes { not has_bit(@missing, place) })
+}
+
+pub spec fn Draft.number(self, place: Place, column: Column) -> Int {
+  @values[4 * place + column] * @units[column]
+}
+
+pub spec fn Draft.sample(self, place: Place) -> Sample {
+  Sample {
+    x: @number(place, x),
+    y: @number(place, y),
+    time: @number(place, time),
+    depth: if has_bit(@missing, place) { none } else { @number(place, depth) },
+  }
+}
+
+// It has the other's fixes from `first` on, at its start.
+pub spec fn Draft.starts_with(self, other: Draft, first: Size) -> Bool {
+  other.size - first <= @size
+    and every place in 0..other.size - first { @sample(place) == other.sample(first + place) }
+}
+
 pub fn Draft.point(self, place: Place) -> Point {
   Point { x: i32(@values[4 * place + x]), y: i32(@values[4 * place + y]) }
 }
@@ -46,12 +93,15 @@ pub fn Draft.point(self, place: Place) -> Point {
 pub fn Draft.reading(self, place: Place) -> Reading {
   Reading {
     time: @values[4 * place + time] * @units[time],
-    depth: if has_bit(@missing, place) { none } else { @values[4 * place + depth] * @units[depth] },
+    depth: if is_set(@missing, place) { none } else { @values[4 * place + depth] * @units[depth] },
   }
 }
 
 pub fn Draft.push(edit self, point: Point, reading: Reading) {
   require @size < most_fixes
+  proved require @is_valid()
+  claim @is_valid() and @size == old @size + 1 and @starts_with(old self, 0)
+  claim @sample(old @size) == sample_of(point, reading)
 
   at = 4 * @size
   @values[at + x] = point.x
@@ -73,13 +123,36 @@ pub fn Draft.filler(self) -> Int {
 }
 
 // Makes the column's unit small enough to divide the number, and returns the quotient.
-pub inline fn Draft.in_units(edit self, column: Int, number: Int) -> Int {
+pub inline fn Draft.in_units(edit self, column: Column, number: Int) -> Int {
+  proved require @is_valid()
+  claim @is_valid() and @is_rescaled(old self, column) and result * @units[column] == number
+
   while number % @units[column] != 0 {
+    invariant is_unit(column, @units[column]) and @is_rescaled(old self, column)
+
+    spec before = self
     @units[column] /= 10
-    for place in 0..@size { @values[4 * place + column] *= 10 }
+    for place in 0..@size {
+      invariant every i in 0..@values.size {
+        @values[i] == before.values[i] * if i % 4 == column and i < 4 * place { 10 } else { 1 }
+      }
+
+      @values[4 * place + column] *= 10
+    }
   }
 
   number / @units[column]
+}
+
+// It has the other's fixes, and only the column's unit may differ.
+pub spec fn Draft.is_rescaled(self, other: Draft, column: Column) -> Bool {
+  @size == other.size
+    and @missing == other.missing
+    and (every c in 0..4 { c == column or @units[c] == other.units[c] })
+    and (every place in 0..@size {
+      every c in 0..4 { @number(place, c) == other.number(place, c) }
+    })
+    and (every i in 4 * @size..@values.size { @values[i] == other.values[i] })
 }
 
 // Says whether the next fix is at the same point.
@@ -96,13 +169,18 @@ pub fn Draft.move_count(self) -> Int {
 
 pub fn Draft.drop_first(edit self, count: FixCount) {
   require count <= @size
+  proved require @is_valid()
+  claim @is_valid() and @size == old @size - count and @starts_with(old self, count)
 
   @size -= count
   @values.copy_items(4 * count, 0, 4 * @size)
   @missing = if @size == 0 { 0 } else { @missing >> count }
+  prove every place in 0..most_fixes {
+    has_bit(@missing, place) == (place < @size and has_bit(old @missing, place + count))
+  }
 }
 
-inline fn has_bit(mask: u64, place: Place) -> Bool { (mask >> place) & 1 != 0 }
+inline fn is_set(mask: u64, place: Place) -> Bool { (mask >> place) & 1 != 0 }
 
 // Fix n's column is `(base + n * slope + offset) * unit`. The offsets are in the track's bytes from
 // `at` on, fix by fix. If any depth is missing, the draft's mask comes just before them.
@@ -124,7 +202,7 @@ pub type Leg {
   pub readonly line: u32 = 0,
 }
 
-type Column = Int where 0 <= it < 4
+pub type Column = Int where 0 <= it < 4
 
 inline fn slope_in(slopes: u64, column: Column) -> Int {
   Int.wrap(slopes <<% (48 - 16 * column)) >> 48
@@ -318,7 +396,7 @@ inline fn Leg.missing(self, bytes: [u8]) -> u64 {
 pub fn Leg.reading(self, bytes: [u8], place: Place) -> Reading {
   Reading {
     time: @value(bytes, place, time),
-    depth: if has_bit(@missing(bytes), place) { none } else { @value(bytes, place, depth) },
+    depth: if is_set(@missing(bytes), place) { none } else { @value(bytes, place, depth) },
   }
 }
 

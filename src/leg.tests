@@ -42,7 +42,7 @@ test "packing loses nothing" (seed: u64, size: Count, is_full: Bool, climb: Bits
     == [bounds.left, bounds.right, bounds.bottom, bounds.top]
   for bit, values in [xs, ys, xs.reversed(), ys.reversed()] {
     is_rising = values.is_sorted() and Set.of(values).size == values.size
-    expect has_bit(courses, bit) == is_rising
+    expect is_set(courses, bit) == is_rising
   }
 }
 

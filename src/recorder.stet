@@ -15,6 +15,7 @@ pub type Recorder {
   pub readonly is_after_gap: Bool,
   is_broken: Bool = false,  // There has been a break since the last leg.
 }
+  claim @draft.is_valid()
 
 pub fn Recorder.new(max_gap: Duration) -> Recorder { Recorder { max_gap, is_after_gap: true } }
 
