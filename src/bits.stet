@@ -1,5 +1,6 @@
 // Numbers of any width up to 56 bits, packed one after another into bytes, and masks.
 import masks
+import cursor/low_bits { bit_at, number_at, word_matches }
 
 pub const widest = 56
 pub type Width = Int where 0 <= it <= widest
@@ -9,15 +10,39 @@ pub const slack = 8
 
 // `pending` has the bits of the byte at `at` that have been written.
 pub type Writer { at: Size, pending: u64 = 0, used: Used = 0 }
+  claim @pending >> @used == 0
+
 type Used = Int where 0 <= it < 8
 
 pub inline fn Writer.new(at: Size) -> Writer { Writer { at } }
 
-// The number has to fit in the width.
+// The writer has come this many bits into the bytes.
+pub spec fn Writer.is_at(self, bytes: [u8], position: Int) -> Bool {
+  position == 8 * @at + @used and word_matches(@pending, bytes, 8 * @at, 0, @used)
+}
+
+pub spec fn Writer.position(self) -> Int { 8 * @at + @used }
+
+pub spec fn is_same_before(a: [u8], b: [u8], end: Int) -> Bool {
+  every i in 0..end { bit_at(a, i) == bit_at(b, i) }
+}
+
 pub inline fn Writer.put(edit self, edit bytes: [u8], number: u64, width: Width) {
+  spec start = (old self).position()
+  proved require @is_at(bytes, start), number >> width == 0
+  claim @is_at(bytes, start + width) and word_matches(number, bytes, start, 0, width)
+  claim is_same_before(bytes, old bytes, start)
+
   word = @pending | (number <<% @used)
   bytes.store_le64(@at, word)
   total = @used + width
+  prove every i in 0..@used { has_bit(word, i) == has_bit(@pending, i) }
+  prove every i in 0..width { has_bit(word, @used + i) == has_bit(number, i) }
+  prove (word >> (total & 56)) >> (total & 7) == 0
+  proof low_bits.load_matches(bytes, @at)
+  prove bytes.load_le64(@at) == word
+  proof low_bits.right_shift_matches(word, bytes, 8 * @at, 64, total & 56)
+  prove total & 56 == 8 * (total >> 3)
   @at += total >> 3
   @pending = word >> (total & 56)
   @used = total & 7
@@ -25,13 +50,21 @@ pub inline fn Writer.put(edit self, edit bytes: [u8], number: u64, width: Width)
 
 // Returns at least `widest` bits, of which the lowest is the one at `position`.
 pub inline fn starting_at(bytes: [u8], position: Int) -> u64 {
-  bytes.load_le64(position >> 3) >> (position & 7)
+  claim word_matches(result, bytes, position, 0, widest)
+
+  word = bytes.load_le64(position >> 3) >> (position & 7)
+  proof low_bits.shifted_load_matches(bytes, position)
+  word
 }
 
 pub inline fn lowest(word: u64, width: Width) -> Int { Int(word & ((u64(1) << width) - 1)) }
 
 pub inline fn get(bytes: [u8], position: Int, width: Width) -> Int {
-  lowest(starting_at(bytes, position), width)
+  claim result == number_at(bytes, position, width)
+
+  word = starting_at(bytes, position)
+  proof low_bits.field_is_number(word, bytes, position, 0, width)
+  lowest(word, width)
 }
 
 // Returns a mask of the lowest `count` bits, or of all 64.
@@ -48,4 +81,25 @@ pub inline fn each_set(mask: u64, visit: fn(masks.Lane64)) {
     visit(masks.first_set_bit(rest))
     rest = masks.clear_first_set_bit(rest)
   }
+}
+
+pub proof fn same_bits_are_same_bytes(a: [u8], b: [u8], count: Int) {
+  require 0 <= count <= min(a.size, b.size), is_same_before(a, b, 8 * count)
+  claim a[..count] == b[..count]
+
+  prove every i in 0..count { a[i] == b[i] } by {
+    low_bits.same_bits_give_same_number(a, 8 * i, b, 8 * i, 8)
+    low_bits.byte_is_number(a, i)
+    low_bits.byte_is_number(b, i)
+  }
+}
+
+// Two numbers that are put side by side in a word keep their bits.
+pub proof fn joined_words(low: u64, high: u64, low_width: Width, high_width: Width) {
+  require low >> low_width == 0, high >> high_width == 0, low_width + high_width <= widest
+
+  spec word = low | (high <<% low_width)
+  claim word >> (low_width + high_width) == 0
+  claim every i in 0..low_width { has_bit(word, i) == has_bit(low, i) }
+  claim every i in 0..high_width { has_bit(word, low_width + i) == has_bit(high, i) }
 }
