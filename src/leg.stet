@@ -264,7 +264,24 @@ inline fn start_in(formats: u64, column: Column) -> Int {
 
 // Gives the leg its place in a track, where `shift` more bytes come before its own.
 pub inline fn Leg.placed(self, shift: Size, line: u32, opens: Bool) -> Leg {
+  claim result.samples == @samples
+    and result.size == @size
+    and result.line == line
+    and result.opens == opens
+  claim result.is_moved(self, shift)
+
   Leg { ..self, at: @at + shift, line, opens }
+}
+
+pub spec fn Leg.is_moved(self, from: Leg, shift: Int) -> Bool {
+  @at == from.at + shift
+    and @samples == from.samples
+    and @size == from.size
+    and @bases == from.bases
+    and @slopes == from.slopes
+    and @formats == from.formats
+    and @fix_width == from.fix_width
+    and @has_missing == from.has_missing
 }
 
 // What the search needs to know of a leg without unpacking it. `courses` has a bit for each of
@@ -644,11 +661,18 @@ inline fn Leg.words(self, draft: Draft, line: [Int; 8], climb: [Int; 8]) -> [u64
 
 // Returns a fix's column, without the base.
 inline fn Leg.above_base(self, bytes: [u8], place: Place, column: Column) -> Int {
+  claim @stored(bytes, place, column) == (@bases[column] + result) * unit_in(@formats, column)
+
   position = 8 * @at + place * @fix_width + start_in(@formats, column)
   place * slope_in(@slopes, column) + bits.get(bytes, position, width_in(@formats, column))
 }
 
 pub inline fn Leg.point(self, bytes: [u8], place: Place) -> Point {
+  claim if @is_in(bytes) and place < @size {
+    result.x == @samples[place].x and result.y == @samples[place].y
+  }
+
+  proof sample_is_stored(self, bytes, place)
   Point {
     x: @x_base +% i32.wrap(@above_base(bytes, place, x)),
     y: @y_base +% i32.wrap(@above_base(bytes, place, y)),
@@ -657,6 +681,9 @@ pub inline fn Leg.point(self, bytes: [u8], place: Place) -> Point {
 
 // Returns a fix's x or y, or its time or depth in thousandths.
 inline fn Leg.value(self, bytes: [u8], place: Place, column: Column) -> Int {
+  claim if @is_in(bytes) and place < @size { result == @stored(bytes, place, column) }
+
+  proof sample_is_stored(self, bytes, place)
   if column == x { return @point(bytes, place).x }
   if column == y { return @point(bytes, place).y }
   base = if column == time { @time_base } else { @depth_base }
@@ -665,10 +692,23 @@ inline fn Leg.value(self, bytes: [u8], place: Place, column: Column) -> Int {
 
 // Returns a mask of the fixes that have no depth.
 inline fn Leg.missing(self, bytes: [u8]) -> u64 {
-  if @has_missing { bytes.load_le64(@at - 8) } else { 0 }
+  claim if @is_in(bytes) {
+    every place in 0..Int(@size) { has_bit(result, place) == (@samples[place].depth is none) }
+  }
+
+  proof unfold @is_in(bytes)
+  if not @has_missing { return 0 }
+  mask = bytes.load_le64(@at - 8)
+  proof low_bits.load_matches(bytes, @at - 8)
+  mask
 }
 
 pub fn Leg.reading(self, bytes: [u8], place: Place) -> Reading {
+  claim if @is_in(bytes) and place < @size {
+    result.time == @samples[place].time and result.depth == @samples[place].depth
+  }
+
+  proof sample_is_stored(self, bytes, place)
   Reading {
     time: @value(bytes, place, time),
     depth: if is_set(@missing(bytes), place) { none } else { @value(bytes, place, depth) },

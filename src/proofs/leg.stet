@@ -227,3 +227,75 @@ proof fn mask_keeps_small(number: Int, width: Width) {
   require 0 <= number < 1 << width
   claim u64.wrap(number) & low_bits.low_mask(width) == number
 }
+
+proof fn sample_is_stored(leg: Leg, bytes: [u8], place: Place) {
+  claim if leg.is_in(bytes) and place < leg.size {
+    leg.samples[place] == leg.stored_sample(bytes, place)
+      and every c in 0..4 { fits(c, leg.stored(bytes, place, c)) }
+  }
+
+  unfold leg.is_in(bytes)
+}
+
+// A leg is still there when bytes are added before or after its own.
+pub proof fn moved_leg_is_in(leg: Leg, bytes: [u8], moved: Leg, more: [u8], shift: Int) {
+  require leg.is_in(bytes), moved.is_moved(leg, shift)
+  require 0 <= shift <= more.size - bytes.size, more[shift..shift + bytes.size] == bytes
+  claim moved.is_in(more)
+
+  unfold leg.is_in(bytes)
+  unfold moved.is_in(more)
+  starts_add_up(leg.formats)
+  prove every i in 0..8 * bytes.size { bit_at(more, 8 * shift + i) == bit_at(bytes, i) }
+  prove every place in 0..Int(leg.size) {
+    every c in 0..4 { moved.stored(more, place, c) == leg.stored(bytes, place, c) }
+  } by {
+    (position, width) = (leg.position(place, c), width_in(leg.formats, c))
+    prove 0 <= place * leg.fix_width <= (leg.size - 1) * leg.fix_width
+    prove 0 <= position and position + width <= 8 * bytes.size
+    low_bits.slice_has_same_number(more, shift, shift + bytes.size, position, width)
+  }
+
+  prove every place in 0..Int(leg.size) {
+    moved.stored_sample(more, place) == leg.stored_sample(bytes, place)
+  } by {
+    if leg.has_missing {
+      prove 8 * leg.at <= 8 * bytes.size
+      prove bit_at(more, 8 * moved.at - 64 + place) == bit_at(bytes, 8 * leg.at - 64 + place)
+    }
+  }
+}
+
+proof fn narrow_load_matches(bytes: [u8], at: Int) {
+  require 0 <= at, at + 4 <= bytes.size
+  claim word_matches(bytes.load_le32(at), bytes, 8 * at, 0, 32)
+
+  word = u64(bytes.load_le32(at))
+  prove every k in 0..4 { u8.wrap(word >> (8 * k)) == bytes[at + k] }
+  prove every i in 0..32 { Int(has_bit(word, i)) == bit_at(bytes, 8 * at + i) } by {
+    prove has_bit(word, i) == has_bit(u8.wrap(word >> (8 * (i / 8))), i % 8)
+  }
+}
+
+// A fix's first 32 bits have its point, if it's narrower than that.
+proof fn narrow_fix_has_point(leg: Leg, bytes: [u8], place: Place, offsets: u32) {
+  spec (x_width, y_width) = (width_in(leg.formats, x) & 31, width_in(leg.formats, y) & 31)
+
+  require leg.fix_width < 32,
+    word_matches(offsets, bytes, 8 * leg.at + place * leg.fix_width, 0, 32)
+
+  claim leg.stored(bytes, place, x)
+    == leg.bases[x] + place * slope_in(leg.slopes, x) + (offsets & ((u32(1) <<% x_width) -% 1))
+  claim leg.stored(bytes, place, y)
+    == leg.bases[y]
+      + place * slope_in(leg.slopes, y)
+      + ((offsets >> x_width) & ((u32(1) <<% y_width) -% 1))
+
+  starts_add_up(leg.formats)
+  prove x_width == width_in(leg.formats, x) and y_width == width_in(leg.formats, y)
+  low_bits.field_is_number(offsets, bytes, leg.position(place, x), 0, x_width)
+  low_bits.field_is_number(offsets, bytes, leg.position(place, x), x_width, y_width)
+  prove offsets & ((u32(1) <<% x_width) -% 1) == u64(offsets) & low_bits.low_mask(x_width)
+  prove (offsets >> x_width) & ((u32(1) <<% y_width) -% 1)
+    == (u64(offsets) >> x_width) & low_bits.low_mask(y_width)
+}
