@@ -5,7 +5,7 @@ import ./parser { Batch, Parser, id_of }
 import ./pieces { Stream, piece_bytes }
 import ./recorder { Recorder }
 import ./rows { Problem }
-import ./track { Fix, LineId, Track }
+import ./track { Fix, LineId, Row, Track, renumbered }
 
 const span_bytes = 1 << 21
 
@@ -19,6 +19,10 @@ pub data BadRow { row_number: Int, problem: Problem }
 
 // Reads standard input if there's no path.
 pub fn read(path: Path?, max_gap: Duration) -> Survey {
+  claim if succeeds {
+    result.track.max_gap == max_gap and result.track.is_complete()
+  }
+
   opened: io.File? = if path is some(name) { io.open(name) } else { io.open_stdin() }
   file = take opened else return read_stream(io.stdin(), max_gap, piece_bytes)
   stat = file.stat()
@@ -61,9 +65,33 @@ fn read_stream(take input: io.Reader, max_gap: Duration, size: Size) -> Survey {
 }
 
 type Builder { recorder: Recorder, ids: Map<Text, LineId> = Map(), row_count: Int = 0 }
+  claim parser.is_numbered(@ids)
 
 fn Builder.add(edit self, batch: Batch) {
-  lines = batch.names.map(name => id_of(edit @ids, name))
+  // The batch's rows come next, and a gap that's marked on either side of the seam is kept.
+  spec before = old @recorder
+  spec part = batch.part
+  claim if succeeds {
+    @recorder.track.rows.size == before.track.rows.size + part.track.rows.size
+      and before.track.rows.is_prefix_of(@recorder.track.rows)
+  }
+
+  claim if succeeds {
+    every n, own in part.track.rows {
+      row = @recorder.track.rows[before.track.rows.size + n]
+      row.sample == own.sample
+        and row.is_after_gap == (own.is_after_gap or (n == 0 and before.is_after_gap))
+        and 0 <= row.line < @ids.size
+        and @ids.entry_list()[row.line].key == batch.names[own.line]
+    }
+  }
+
+  claim if succeeds {
+    @recorder.is_after_gap
+      == (part.is_after_gap or (part.track.rows.is_empty() and before.is_after_gap))
+  }
+
+  lines = ids_of(edit @ids, batch.names)
   if batch.first is some(first) {
     if first.is_after_gap { @recorder.add_gap() }
     fix = Fix { ..first.fix, line: lines[first.fix.line] }
@@ -79,6 +107,18 @@ fn Builder.add(edit self, batch: Batch) {
   @recorder.append(batch.part, lines)
 }
 
+fn ids_of(edit ids: Map<Text, LineId>, names: [Text]) -> List<LineId> {
+  proved require parser.is_numbered(ids)
+  claim parser.is_numbered(ids) and result.size == names.size
+  claim every n, line in result { line < ids.size and ids.entry_list()[line].key == names[n] }
+
+  var lines = List<LineId>()
+  for name in names { lines.push(id_of(edit ids, name)) }
+  lines
+}
+
 fn Builder.finish(take self) -> Survey {
+  claim result.track.rows == @recorder.track.rows and result.track.is_complete()
+
   Survey { names: @ids.keys(), track: (take @recorder).finish() }
 }

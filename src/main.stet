@@ -7,7 +7,7 @@ import ./bias
 import ./log
 import ./recorder { TooManyPositions }
 import ./report
-import ./track { Track }
+import ./track { MaxGap, Track }
 
 // Finds where a ship's tracks cross, and prints how the depths disagree there, and then each line's
 // typical bias. LOG is CSV with the columns line,time,x,y,depth. Without it, reads standard input.
@@ -16,8 +16,6 @@ data Options {
   max_gap: MaxGap,    // positions further apart in time than this, such as 5s or 2m, aren't joined
   biases: cli.File?,  // save the biases in FILE, and print only the crossings
 }
-
-type MaxGap = Duration where it >= 0s, "can't be negative"
 
 Options is cli.Cli {
   log as "LOG", max_gap as "-g --max-gap TIME", biases as "-b --biases FILE"

@@ -2,7 +2,7 @@
 import ./recorder { Part, Recorder }
 import ./rows { Problem }
 import ./shape { Shape }
-import ./track { Fix, LineId }
+import ./track { Fix, LineId, Row }
 
 const least_patience = 2
 const most_patience = 64
@@ -10,16 +10,29 @@ const worthwhile_rows = 4
 
 // `row_count` rows were read, and then one may have had a problem. A line's id is the place of its
 // name in `names`.
-pub data Batch {
-  part: Part,
-  names: List<Text>,
-  first: FirstFix?,
-  row_count: Int,
-  problem: Problem?,
+pub type Batch {
+  pub readonly part: Part,
+  pub readonly names: List<Text>,
+  pub readonly first: FirstFix?,
+  pub readonly row_count: Int,
+  pub readonly problem: Problem?,
 }
+  claim is_first(@first, @part.track.rows) and are_named(@part.track.rows, @names.size)
+  claim every j in 0..@names.size {
+    every i in 0..j { @names[i] != @names[j] }
+  }
 
 // Only the part before can tell whether this fix is joined to it, or is out of order.
 pub data FirstFix { fix: Fix, row_number: Int, is_after_gap: Bool }
+
+spec fn is_first(first: FirstFix?, rows: [Row]) -> Bool {
+  row = rows.first() else return first is none
+  first is some(own) and own.fix.row(own.is_after_gap) == row
+}
+
+spec fn are_named(rows: [Row], name_count: Int) -> Bool {
+  every row in rows { 0 <= row.line < name_count }
+}
 
 pub fn parse(piece: [u8], max_gap: Duration) -> Batch {
   var parser = Parser.new(max_gap, piece.size)
@@ -39,6 +52,8 @@ pub type Parser {
   row_count: Int = 0,
   problem: Problem? = none,
 }
+  claim is_first(@first, @recorder.track.rows) and are_named(@recorder.track.rows, @ids.size)
+  claim is_numbered(@ids) and (@name.is_empty() or @line < @ids.size)
 
 // `size` is about how many bytes it will be given.
 pub fn Parser.new(max_gap: Duration, size: Int) -> Parser {
@@ -113,6 +128,15 @@ fn Parser.add_fix(edit self, parsed: rows.NamedFix) {
   @recorder.add(fix)
 }
 
+// Each line's id is its place in the map.
+pub spec fn is_numbered(ids: Map<Text, LineId>) -> Bool {
+  every n, entry in ids.entry_list() { entry.value == n }
+}
+
 pub fn id_of(edit ids: Map<Text, LineId>, name: Str) -> LineId {
+  proved require is_numbered(ids)
+  claim is_numbered(ids) and (old ids).entry_list().is_prefix_of(ids.entry_list())
+  claim result < ids.size and ids.entry_list()[result].key == name
+
   ids.get_or_insert(name, LineId(ids.size))
 }

@@ -1,7 +1,9 @@
 // The ship's track: which of the recorded positions are joined by segments.
+part proofs/track
+
 import ./bits
 import ./geometry { Meeting, Point, Segment }
-import ./leg { Leg, Outline, Path, Place, Steps, most_fixes }
+import ./leg { Draft, Leg, Outline, Path, Place, Sample, Steps, most_fixes }
 import ./rows { Reading }
 
 // A line's place in the order in which the log first names them.
@@ -17,30 +19,267 @@ pub inline fn segment_id(id: LegId, place: Place) -> SegmentId { Int(id) * most_
 pub inline fn leg_of(id: SegmentId) -> LegId { LegId(id / most_fixes) }
 pub inline fn place_of(id: SegmentId) -> Place { id % most_fixes }
 
+// Positions further apart in time than this aren't joined.
+pub type MaxGap = Duration where it >= 0s, "can't be negative"
+
 pub data Fix { line: LineId, point: Point, reading: Reading }
+
+// A position of the log, as claims see it, and whether the log marks a gap just before it.
+pub spec data Row { line: Int, sample: Sample, is_after_gap: Bool }
+
+pub spec fn Fix.row(self, is_after_gap: Bool) -> Row {
+  Row { line: @line, sample: leg.sample_of(@point, @reading), is_after_gap }
+}
+
+// No gap is marked before row n, and the row before it is of the same line and at most `max_gap`
+// earlier.
+pub spec fn is_joined(rows: [Row], n: Int, max_gap: Duration) -> Bool {
+  0 < n < rows.size
+    and not rows[n].is_after_gap
+    and rows[n].line == rows[n - 1].line
+    and 0 <= (rows[n].sample.time - rows[n - 1].sample.time) * 1000 <= max_gap.micros()
+}
+
+// The ship sailed to none of the rows after `from`, up to and including `to`.
+pub spec fn has_no_track(rows: [Row], from: Int, to: Int, max_gap: Duration) -> Bool {
+  every n in from + 1..to + 1 {
+    if is_joined(rows, n, max_gap) {
+      rows[n].sample.x == rows[n - 1].sample.x and rows[n].sample.y == rows[n - 1].sample.y
+    }
+  }
+}
+
+// The leg's fixes are the rows from `first` on, and there's no gap between any two of them.
+pub spec fn is_run(own: Leg, rows: [Row], first: Int, max_gap: Duration) -> Bool {
+  0 <= first <= rows.size - own.size
+    and rows[first].line == own.line
+    and (every n in 0..Int(own.size) { own.samples[n] == rows[first + n].sample })
+    and (every n in first + 1..first + own.size { is_joined(rows, n, max_gap) })
+}
 
 // Each step in a leg is a segment unless the ship stood still, which it didn't in the first. A leg
 // that doesn't open a pass starts at the point where the one before it ended.
-pub data Track {
-  legs: List<Leg> = [],
-  outlines: List<Outline> = [],
+//
+// Only proofs keep the log's `rows`, and the row at which each leg starts.
+pub type Track {
+  pub readonly max_gap: MaxGap,
+  pub readonly legs: List<Leg> = [],
+  pub readonly outlines: List<Outline> = [],
   bytes: List<u8> = [],
-  position_count: Size = 0,
-  segment_count: Size = 0,
-  gap_count: Size = 0,
+  pub readonly position_count: Size = 0,
+  pub readonly segment_count: Size = 0,
+  pub readonly gap_count: Size = 0,
+  pub readonly rows: ProofOnly<List<Row>> = proof_only([]),
+  first_rows: ProofOnly<List<Int>> = proof_only([]),
+}
+  claim @rows.size == @position_count
+    and @outlines.size == @legs.size
+    and @first_rows.size == @legs.size
+  claim every n, own in @legs { own.is_in(@bytes) and @outlines[n].is_true_of(own.samples) }
+  // No step bridges a marked gap or a gap in time, runs backward in time, or joins two lines.
+  claim every n, own in @legs { is_run(own, @rows, @first_rows[n], @max_gap) }
+  // No step is in two legs, and no track is left out before a leg.
+  claim every n in 0..@legs.size {
+    end = end_row(@legs, @first_rows, n)
+    end <= @first_rows[n] and has_no_track(@rows, end, @first_rows[n], @max_gap)
+  }
+
+// The last row of the first `count` legs.
+spec fn end_row(legs: [Leg], first_rows: [Int], count: Int) -> Int {
+  if 0 < count <= min(legs.size, first_rows.size) {
+    first_rows[count - 1] + legs[count - 1].size - 1
+  } else {
+    0
+  }
 }
 
-pub fn Track.unpack(self, id: LegId, edit path: Path) { @legs[id].unpack(@bytes, edit path) }
+// All of the track as far as this row is in the legs, and no more.
+pub spec fn Track.reaches(self, row: Int) -> Bool {
+  end = end_row(@legs, @first_rows, @legs.size)
+  end <= max(row, 0) and has_no_track(@rows, end, row, @max_gap)
+}
+
+pub spec fn Track.is_complete(self) -> Bool { @reaches(@rows.size - 1) }
+
+pub fn Track.new(max_gap: MaxGap) -> Track { Track { max_gap } }
+
+// Makes room for this much of a typical log. That saves the copies that growing would leave behind.
+pub fn Track.reserve(edit self, log_bytes: Int) {
+  claim identical(self, old self)
+
+  leg_count = log_bytes / (most_fixes * 32)
+  @legs.reserve_exact(leg_count)
+  @outlines.reserve_exact(leg_count)
+  @bytes.reserve_exact(log_bytes / 8)
+}
+
+pub inline fn Track.count_gap(edit self) { @gap_count += 1 }
+
+pub inline fn Track.count_positions(edit self, count: Size, rows: ProofOnly<List<Row>>) {
+  proved require rows.size == count
+  claim @rows == old @rows + rows and @max_gap == old @max_gap
+  claim every row in -1..(old @rows).size {
+    if (old self).reaches(row) { @reaches(row) }
+  }
+
+  @position_count += count
+  @rows = proof_only(@rows + rows)
+  prove every n in 0..(old @rows).size {
+    is_joined(@rows, n, @max_gap) == is_joined(old @rows, n, @max_gap)
+  }
+}
+
+// The draft has the latest rows, which are all of this line and have no gap between them.
+pub spec fn Track.ends_with(self, draft: Draft, line: LineId) -> Bool {
+  first = @rows.size - draft.size
+  draft.is_valid()
+    and first >= 0
+    and @reaches(min(first, @rows.size - 1))
+    and (every n in 0..draft.size {
+      draft.sample(n) == @rows[first + n].sample and @rows[first + n].line == line
+    })
+    and (every n in first + 1..@rows.size { is_joined(@rows, n, @max_gap) })
+}
+
+pub fn Track.add_leg(edit self, draft: Draft, line: LineId, opens: Bool) {
+  proved require @ends_with(draft, line)
+  claim @is_complete() and @rows == old @rows and @max_gap == old @max_gap
+
+  (packed, outline) = leg.pack(draft, edit @bytes)
+  own = packed.placed(0, line, opens)
+  proof leg.moved_leg_is_in(packed, @bytes, own, @bytes, 0)
+  proof legs_stay_in(@legs, old @bytes, @bytes)
+  holds_course = not opens and (@outlines.last()?.courses else 0) & outline.courses != 0
+  @legs.push(own)
+  @outlines.push(Outline { ..outline, holds_course })
+  @first_rows = proof_only(@first_rows + [@position_count - draft.size])
+  @segment_count += if outline.courses != 0 { draft.size - 1 } else { draft.move_count() }
+}
+
+// Gives each row the id that its line has in `lines`.
+pub spec fn renumbered(rows: [Row], lines: [LineId]) -> [Row] {
+  rows.map(row => Row { ..row, line: Int(lines.get(row.line) else 0) })
+}
+
+// Each of the rows' lines has an id of its own.
+pub spec fn has_ids(rows: [Row], lines: [LineId]) -> Bool {
+  (every row in rows { 0 <= row.line < lines.size }) and every j in 0..lines.size {
+    every i in 0..j { lines[i] != lines[j] }
+  }
+}
+
+// The part's first row is this track's last.
+pub spec fn Track.leads_to(self, part: Track, lines: [LineId]) -> Bool {
+  has_ids(part.rows, lines)
+    and @rows.last() is some(last)
+    and part.rows.first() is some(first)
+    and last.sample == first.sample
+    and last.line == lines[first.line]
+}
+
+// If `opens` is true, the part's first leg opens a pass.
+pub fn Track.append(edit self, part: Track, lines: [LineId], opens: Bool) {
+  require part.max_gap == @max_gap
+  proved require @is_complete(), part.is_complete(), @leads_to(part, lines)
+  claim @rows == old @rows + renumbered(part.rows, lines)[1..]
+  claim @is_complete() and @max_gap == old @max_gap
+
+  spec shift = @position_count - 1
+  (leg_count, byte_count) = (@legs.size, @bytes.size)
+  @bytes.extend(part.bytes)
+  for n, own in part.legs {
+    invariant @legs.size == leg_count + n and @legs[..leg_count] == old @legs
+    invariant every i in 0..n {
+      @legs[leg_count + i].is_moved(part.legs[i], byte_count)
+        and lines.get(part.legs[i].line) == @legs[leg_count + i].line
+    }
+
+    @legs.push(own.placed(byte_count, lines[own.line], own.opens or (opens and n == 0)))
+  }
+
+  @outlines.extend(part.outlines)
+  @position_count += part.position_count - 1
+  @segment_count += part.segment_count
+  @gap_count += part.gap_count
+  @rows = proof_only(@rows + renumbered(part.rows, lines)[1..])
+  @first_rows = proof_only(@first_rows + part.first_rows.map(first => first + shift))
+
+  proof legs_stay_in(old @legs, old @bytes, @bytes)
+  prove every n in leg_count..@legs.size {
+    @legs[n].is_in(@bytes) and @outlines[n].is_true_of(@legs[n].samples)
+  } by {
+    leg.moved_leg_is_in(part.legs[n - leg_count], part.bytes, @legs[n], @bytes, byte_count)
+  }
+
+  proof rows_are_appended(old @rows, part.rows, lines, @rows, @max_gap)
+  prove every n in 0..@legs.size { is_run(@legs[n], @rows, @first_rows[n], @max_gap) } by {
+    if n < leg_count {
+      run_moves((old @legs)[n], old @rows, (old @first_rows)[n], @legs[n], @rows, 0, @max_gap)
+    } else {
+      run_moves(
+        part.legs[n - leg_count],
+        part.rows,
+        part.first_rows[n - leg_count],
+        @legs[n],
+        @rows,
+        shift,
+        @max_gap,
+      )
+    }
+  }
+
+  prove every n in 0..leg_count + 1 {
+    end_row(@legs, @first_rows, n) == end_row(old @legs, old @first_rows, n)
+  }
+
+  prove every n in leg_count + 1..@legs.size + 1 {
+    end_row(@legs, @first_rows, n) == shift + end_row(part.legs, part.first_rows, n - leg_count)
+  }
+}
+
+// Legs are read a vector at a time, so some bytes have to follow the last.
+pub fn Track.pad(edit self) {
+  claim identical(self, Track { ..old self, bytes: @bytes })
+
+  @bytes.grow_by(leg.slack, 0)
+  proof legs_stay_in(@legs, old @bytes, @bytes)
+}
+
+// There's a fix with this id.
+pub spec fn Track.has(self, id: Int) -> Bool {
+  0 <= id and id / most_fixes < @legs.size and id % most_fixes < @legs[id / most_fixes].size
+}
+
+pub spec fn Track.sample(self, id: Int) -> Sample {
+  require @has(id)
+
+  @legs[id / most_fixes].samples[id % most_fixes]
+}
+
+pub fn Track.unpack(self, id: LegId, edit path: Path) {
+  claim id < @legs.size and path.step_count == @legs[id].size - 1 and path.opens == @legs[id].opens
+  claim path.has_points(@legs[id].samples, @legs[id].size)
+
+  @legs[id].unpack(@bytes, edit path)
+}
 
 pub inline fn Track.prefetch_leg(self, id: LegId) { @legs[id].prefetch(@bytes) }
 
 pub inline fn Track.point(self, id: SegmentId) -> Point {
+  claim if @has(id) { result.x == @sample(id).x and result.y == @sample(id).y }
+
   own = @legs[leg_of(id)]
   own.point(@bytes, place_of(id))
 }
 
 // Returns the fix at which a segment starts.
 pub fn Track.fix(self, id: SegmentId) -> Fix {
+  // It's just what the log gave.
+  claim if @has(id) {
+    row = @rows[@first_rows[leg_of(id)] + place_of(id)]
+    result.row(row.is_after_gap) == row
+  }
+
   own = @legs[leg_of(id)]
   Fix { line: own.line, point: @point(id), reading: own.reading(@bytes, place_of(id)) }
 }

@@ -1,0 +1,54 @@
+// Why a track's claims last as it grows.
+part of track
+
+proof fn legs_stay_in(legs: [Leg], bytes: [u8], more: [u8]) {
+  require bytes.is_prefix_of(more), every own in legs { own.is_in(bytes) }
+  claim every own in legs { own.is_in(more) }
+
+  prove every own in legs { own.is_in(more) } by { leg.moved_leg_is_in(own, bytes, own, more, 0) }
+}
+
+// The longer list has the same samples and joins, `shift` rows further on.
+spec fn has_rows(all: [Row], rows: [Row], shift: Int, max_gap: Duration) -> Bool {
+  0 <= shift <= all.size - rows.size
+    and (every n in shift..shift + rows.size { all[n].sample == rows[n - shift].sample })
+    and (every n in shift + 1..shift + rows.size {
+      is_joined(all, n, max_gap) == is_joined(rows, n - shift, max_gap)
+    })
+}
+
+proof fn rows_are_appended(
+  rows: [Row],
+  part: [Row],
+  lines: [LineId],
+  all: [Row],
+  max_gap: Duration,
+) {
+  require rows.size > 0,
+    part.size > 0,
+    has_ids(part, lines),
+    all == rows + renumbered(part, lines)[1..]
+  require rows[rows.size - 1].sample == part[0].sample,
+    rows[rows.size - 1].line == lines[part[0].line]
+  claim has_rows(all, rows, 0, max_gap), has_rows(all, part, rows.size - 1, max_gap)
+  claim every n in 0..part.size { all[rows.size - 1 + n].line == lines[part[n].line] }
+
+  prove every n in rows.size - 1..all.size {
+    all[n].sample == part[n + 1 - rows.size].sample
+      and all[n].line == lines[part[n + 1 - rows.size].line]
+  }
+}
+
+proof fn run_moves(
+  own: Leg,
+  rows: [Row],
+  first: Int,
+  moved: Leg,
+  all: [Row],
+  shift: Int,
+  max_gap: Duration,
+) {
+  require is_run(own, rows, first, max_gap), has_rows(all, rows, shift, max_gap)
+  require moved.samples == own.samples, moved.line == all[shift + first].line
+  claim is_run(moved, all, shift + first, max_gap)
+}
