@@ -1,9 +1,11 @@
 // Files each segment of a track under the cells that it passes through, a leg at a time.
+part proofs/grid
+
 import parallel
 import ./cell { Cell, Level, Place }
 import ./directory { Directory }
 import ./leg { Path }
-import ./track { LegId, Track }
+import ./track { LegId, Track, entered_cell_is_near }
 
 const legs_per_task = 1 << 12
 const prefetch_distance = 16
@@ -12,6 +14,26 @@ const prefetch_distance = 16
 // numbered as the ship first reaches them, so those that are near in `packed` are near in the
 // track.
 pub type Grid { level: Level, places: List<Place>, starts: List<Int>, packed: List<LegId> }
+  claim @starts.size == @places.size + 1
+    and every n in 0..@places.size { 0 <= @starts[n] <= @starts[n + 1] <= @packed.size }
+
+// The cell with this number lists every leg that enters it, once and in order.
+pub spec fn Grid.files(self, track: Track, number: Int) -> Bool {
+  require 0 <= number < @cell_count()
+
+  lists(track, @cell(number), @legs(number))
+}
+
+pub spec fn lists(track: Track, cell: Cell, ids: [LegId]) -> Bool {
+  (every id in 0..track.legs.size {
+    if track.enters(id, cell) {
+      any own in ids { own == id }
+    }
+  })
+    and every j in 0..ids.size {
+      every i in 0..j { ids[i] < ids[j] }
+    }
+}
 
 // Consecutive legs in one cell. Filing these saves most trips to the directory.
 data Stint { place: Place, first: LegId, count: u32 }
@@ -33,64 +55,192 @@ pub fn fitting_level(track: Track) -> Level {
 }
 
 pub fn Grid.new(track: Track, level: Level) -> Grid {
-  stints = parallel.filled_by(track.legs.size.ceil_div(legs_per_task), task => {
-    first = task * legs_per_task
-    list_stints(track, first, min(first + legs_per_task, track.legs.size), level)
-  })
-
-  // Number the cells, and count the legs in each.
-  var directory = Directory.new(), places = List<Place>(), starts = List<Int>()
-  var numbers = List<Int>()
-  for batch in stints {
-    for i, stint in batch {
-      if batch.get(i + prefetch_distance) is some(later) { directory.prefetch(later.place) }
-
-      number = directory.number(stint.place)
-      if number == places.size {
-        places.push(stint.place)
-        starts.push(0)
+  // Each cell that the track enters is in the grid, with all of its legs.
+  claim every id in 0..track.legs.size {
+    every own: Cell {
+      if own.level == level and track.enters(id, own) {
+        any n in 0..result.cell_count() { result.cell(n) == own }
       }
-
-      starts[number] += stint.count
-      numbers.push(number)
     }
+  }
+
+  claim every n in 0..result.cell_count() { result.files(track, n) }
+
+  stints = all_stints(track, level)
+  (places, numbers) = number_cells(stints)
+  (starts, packed) = pack(stints, numbers, places.size)
+  grid = Grid { level, places, starts, packed }
+  prove every n in 0..grid.places.size { grid.files(track, n) } by {
+    filed_legs_are_listed(stints, numbers, grid.places, n, 0)
+    filed_legs_are_in_order(stints, numbers, grid.places, n, 0)
+    prove grid.legs(n) == filed(stints, numbers, n, 0)
+    prove every id in 0..track.legs.size {
+      if track.enters(id, grid.cell(n)) { filed(stints, numbers, n, 0).has(id) }
+    }
+  }
+
+  prove every id in 0..track.legs.size {
+    every own: Cell {
+      if own.level == level and track.enters(id, own) {
+        any n in 0..grid.cell_count() { grid.cell(n) == own }
+      }
+    }
+  } by {
+    prove is_listed(stints, own.place(), id)
+    prove grid.places.has(own.place())
+    if grid.places.find(own.place()) is some(n) { prove grid.cell(n) == own }
+  }
+
+  grid
+}
+
+// Returns the cells in the order in which the ship first reaches them, and each stint's cell.
+fn number_cells(stints: [Stint]) -> (List<Place>, List<Int>) {
+  claim is_numbering(stints, result.1, result.0)
+
+  var directory = Directory.new(), places = List<Place>(), numbers = List<Int>()
+  for i, stint in stints {
+    invariant directory.places == places and is_numbering(stints[..i], numbers, places)
+
+    if stints.get(i + prefetch_distance) is some(later) { directory.prefetch(later.place) }
+    number = directory.number(stint.place)
+    if number == places.size { places.push(stint.place) }
+    numbers.push(number)
+  }
+
+  (places, numbers)
+}
+
+// Returns where each cell's legs start, and the packed array. This is a counting sort.
+fn pack(stints: [Stint], numbers: [Int], cell_count: Size) -> (List<Int>, List<LegId>) {
+  proved require numbers.size == stints.size, every own in numbers { 0 <= own < cell_count }
+  claim result.0.size == cell_count + 1
+  claim every n in 0..cell_count {
+    0 <= result.0[n] <= result.0[n + 1] <= result.1.size
+      and result.1[result.0[n]..result.0[n + 1]] == filed(stints, numbers, n, 0)
+  }
+
+  var starts = List.filled(cell_count, 0)
+  for i, stint in stints {
+    invariant starts.size == cell_count
+    invariant every n in 0..cell_count {
+      starts[n] + filed(stints, numbers, n, i).size == filed(stints, numbers, n, 0).size
+    }
+
+    starts[numbers[i]] += stint.count
   }
 
   // Turn each count into the cell's end, and fill the cell backward, which leaves its start there.
   var total = 0
-  for edit start in starts {
-    total += start
-    start = total
+  for at in 0..cell_count {
+    invariant starts.size == cell_count and total == filed_before(stints, numbers, at)
+    invariant every n in 0..cell_count {
+      starts[n]
+        == if n < at {
+          filed_before(stints, numbers, n + 1)
+        } else {
+          filed(stints, numbers, n, 0).size
+        }
+    }
+
+    total += starts[at]
+    starts[at] = total
   }
 
   starts.push(total)
   var packed = List.filled(total, LegId(0))
-  for batch in reverse stints {
-    for stint in reverse batch {
-      edit start = starts[numbers.pop() else panic("each stint has a number")]
-      start -= stint.count
-      for i in 0..Int(stint.count) { packed[start + i] = LegId(stint.first + i) }
+  for i, stint in reverse stints {
+    invariant starts.size == cell_count + 1 and starts[cell_count] == total and packed.size == total
+    invariant every n in 0..cell_count { is_filled(stints, numbers, n, i, starts[n], packed) }
+
+    spec (before, old_starts) = (packed, starts)
+    number = numbers[i]
+    starts[number] -= stint.count
+    fill(edit packed, starts[number], stint)
+    prove every n in 0..cell_count { is_filled(stints, numbers, n, i, starts[n], packed) } by {
+      stint_is_filled(stints, numbers, n, i, old_starts[n], old_starts[number], before, packed)
     }
   }
 
-  Grid { level, places, starts, packed }
+  prove every n in 0..cell_count + 1 { starts[n] == filed_before(stints, numbers, n) } by {
+    prove n == cell_count or is_filled(stints, numbers, n, 0, starts[n], packed)
+  }
+
+  (starts, packed)
+}
+
+inline fn fill(edit packed: [LegId], start: Int, stint: Stint) {
+  claim is_stint_at(packed, old packed, start, stint)
+
+  for n in 0..Int(stint.count) {
+    invariant every i in 0..packed.size {
+      packed[i] == if start <= i < start + n { stint.first + i - start } else { (old packed)[i] }
+    }
+
+    packed[start + n] = LegId(stint.first + n)
+  }
+}
+
+fn all_stints(track: Track, level: Level) -> List<Stint> {
+  claim are_stints_of(result, track, level, 0, track.legs.size)
+
+  batches = parallel.filled_by(track.legs.size.ceil_div(legs_per_task), task => {
+    first = task * legs_per_task
+    list_stints(track, first, min(first + legs_per_task, track.legs.size), level)
+  })
+
+  var stints = List<Stint>()
+  stints.reserve_exact(batches.sum(batch => batch.size))
+  for task, batch in batches {
+    invariant are_stints_of(stints, track, level, 0, min(task * legs_per_task, track.legs.size))
+
+    proof stints_join(
+      stints,
+      batch,
+      track,
+      level,
+      task * legs_per_task,
+      min((task + 1) * legs_per_task, track.legs.size),
+    )
+    stints.extend(batch)
+  }
+
+  stints
 }
 
 fn list_stints(track: Track, first: Int, end: Int, level: Level) -> List<Stint> {
+  require first <= end
+  claim are_stints_of(result, track, level, first, end)
+
   var stints = List<Stint>()
   for index in first..end {
+    invariant are_stints_of(stints, track, level, first, index)
+
     id = LegId(index)
+    spec before = stints
     bounds = track.outlines[id].bounds
     (west, east) = (bounds.left >> level, bounds.right >> level)
     (south, north) = (bounds.bottom >> level, bounds.top >> level)
     if Int(east) - west + north - south > 1 {
-      for place in places_passed(track, id, level) { add_stint(edit stints, place, id) }
+      add_stints(edit stints, places_passed(track, id, level), id, proof_only(first))
     } else {
       // A leg passes through both of the cells that its bounds cover, if they're just two.
-      add_stint(edit stints, Place { column: west, row: south }, id)
-      if west != east or south != north {
-        add_stint(edit stints, Place { column: east, row: north }, id)
+      prove every own: Cell {
+        if own.level == level and track.enters(id, own) {
+          west <= own.column <= east and south <= own.row <= north
+        }
+      } by {
+        entered_cell_is_near(track, id, own)
       }
+
+      add_stint(edit stints, Place { column: west, row: south }, id, proof_only(first))
+      if west != east or south != north {
+        add_stint(edit stints, Place { column: east, row: north }, id, proof_only(first))
+      }
+    }
+
+    prove every own: Cell {
+      if own.level == level and track.enters(id, own) { is_listed(stints, own.place(), id) }
     }
   }
 
@@ -98,19 +248,68 @@ fn list_stints(track: Track, first: Int, end: Int, level: Level) -> List<Stint> 
 }
 
 fn places_passed(track: Track, id: LegId, level: Level) -> List<Place> {
+  claim every own: Cell {
+    if own.level == level and track.enters(id, own) { result.has(own.place()) }
+  }
+
+  claim every j in 0..result.size {
+    every i in 0..j { result[i] != result[j] }
+  }
+
   var path = Path {}, places = List<Place>()
   track.unpack(id, edit path)
-  for step in 0..path.step_count { cell.add_passed(path.segment(step), level, edit places) }
+  for step in 0..path.step_count {
+    invariant every own: Cell {
+      every done in 0..step {
+        if own.level == level and cell.passes(track.legs[id].step(done), own) {
+          places.has(own.place())
+        }
+      }
+    }
+
+    cell.add_passed(path.segment(step), level, edit places)
+  }
+
   places.sort_by(place => (place.column, place.row))
   places.dedup()
   places
 }
 
+inline fn add_stints(edit stints: List<Stint>, places: [Place], id: LegId, first: ProofOnly<Int>) {
+  proved require first <= id, are_in_order(stints, first, id)
+  proved require every j in 0..places.size {
+    every i in 0..j { places[i] != places[j] }
+  }
+
+  claim are_in_order(stints, first, id + 1)
+  claim every own: Place, other: Int {
+    is_listed(stints, own, other)
+      == (is_listed(old stints, own, other) or (other == id and places.has(own)))
+  }
+
+  for n, place in places {
+    invariant are_in_order(stints, first, id + 1)
+    invariant every own: Place, other: Int {
+      is_listed(stints, own, other)
+        == (is_listed(old stints, own, other) or (other == id and places[..n].has(own)))
+    }
+
+    add_stint(edit stints, place, id, first)
+  }
+}
+
 // A leg on a border is in two cells, so either of the last two stints may be the one to lengthen.
-inline fn add_stint(edit stints: List<Stint>, place: Place, id: LegId) {
-  for edit stint in reverse stints.last_items(2) {
-    if stint.place == place and stint.first + stint.count == id {
-      stint.count += 1
+inline fn add_stint(edit stints: List<Stint>, place: Place, id: LegId, first: ProofOnly<Int>) {
+  proved require first <= id, are_in_order(stints, first, id + 1), not is_listed(stints, place, id)
+  claim are_in_order(stints, first, id + 1)
+  claim every own: Place, other: Int {
+    is_listed(stints, own, other)
+      == (is_listed(old stints, own, other) or (own == place and other == id))
+  }
+
+  for n in reverse max(stints.size - 2, 0)..stints.size {
+    if stints[n].place == place and stints[n].first + stints[n].count == id {
+      stints[n].count += 1
       return
     }
   }

@@ -214,6 +214,20 @@ pub type Leg {
       and -(1 << 51) < @bases[c] < 1 << 51
   }
 
+// The step that starts at a place. Its ends are the same if the ship stood still.
+pub spec fn Leg.step(self, place: Int) -> Segment {
+  Segment {
+    from: point_in(@samples, place),
+    to: point_in(@samples, place + 1),
+    opens: @opens and place == 0,
+  }
+}
+
+spec fn point_in(samples: [Sample], place: Int) -> Point {
+  own = samples.get(place) else return Point { x: 0, y: 0 }
+  Point { x: i32.wrap(own.x), y: i32.wrap(own.y) }
+}
+
 // The bytes hold the leg's samples.
 pub spec fn Leg.is_in(self, bytes: [u8]) -> Bool {
   opaque

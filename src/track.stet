@@ -2,6 +2,7 @@
 part proofs/track
 
 import ./bits
+import ./cell { Cell, is_near, passes }
 import ./geometry { Meeting, Point, Segment }
 import ./leg { Draft, Leg, Outline, Path, Place, Sample, Steps, most_fixes }
 import ./rows { Reading }
@@ -256,9 +257,14 @@ pub spec fn Track.sample(self, id: Int) -> Sample {
   @legs[id / most_fixes].samples[id % most_fixes]
 }
 
+// Some point of the leg is in the cell.
+pub spec fn Track.enters(self, id: Int, cell: Cell) -> Bool {
+  @legs.get(id) is some(own) and any place in 0..own.size - 1 { passes(own.step(place), cell) }
+}
+
 pub fn Track.unpack(self, id: LegId, edit path: Path) {
   claim id < @legs.size and path.step_count == @legs[id].size - 1 and path.opens == @legs[id].opens
-  claim path.has_points(@legs[id].samples, @legs[id].size)
+  claim every place in 0..path.step_count { path.segment(place) == @legs[id].step(place) }
 
   @legs[id].unpack(@bytes, edit path)
 }

@@ -52,3 +52,33 @@ proof fn run_moves(
   require moved.samples == own.samples, moved.line == all[shift + first].line
   claim is_run(moved, all, shift + first, max_gap)
 }
+
+pub proof fn step_is_in_outline(track: Track, id: Int, place: Int) {
+  require 0 <= id < track.legs.size, 0 <= place < track.legs[id].size - 1
+
+  spec step = track.legs[id].step(place)
+  spec outline = track.outlines[id]
+  claim outline.allows(step.to.x - step.from.x, step.to.y - step.from.y)
+  claim every point in [step.from, step.to] {
+    outline.bounds.left <= point.x <= outline.bounds.right
+      and outline.bounds.bottom <= point.y <= outline.bounds.top
+  }
+
+  samples = track.legs[id].samples
+  prove outline.is_true_of(samples)
+  prove step.from.x == samples[place].x and step.from.y == samples[place].y
+  prove step.to.x == samples[place + 1].x and step.to.y == samples[place + 1].y
+}
+
+pub proof fn entered_cell_is_near(track: Track, id: Int, own: Cell) {
+  claim if track.enters(id, own) { is_near(own, track.outlines[id].bounds) }
+
+  if track.legs.get(id) is some(sailed) {
+    prove every place in 0..sailed.size - 1 {
+      if passes(sailed.step(place), own) { is_near(own, track.outlines[id].bounds) }
+    } by {
+      step_is_in_outline(track, id, place)
+      cell.passing_is_near(sailed.step(place), own)
+    }
+  }
+}
