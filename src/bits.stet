@@ -74,12 +74,24 @@ pub inline fn first_bits(count: Size) -> u64 {
   if count < 64 { (u64(1) << count) - 1 } else { u64.max_value() }
 }
 
-// Visits the position of each bit that's set, from the lowest up.
-pub inline fn each_set(mask: u64, visit: fn(masks.Lane64)) {
-  var rest = mask
-  while rest != 0 {
-    visit(masks.first_set_bit(rest))
-    rest = masks.clear_first_set_bit(rest)
+// The positions of a mask's set bits, from the lowest up. Those below `done` have been given.
+pub type SetBits { rest: u64, pub readonly mask: ProofOnly<u64>, pub readonly done: ProofOnly<Int> }
+  claim 0 <= @done <= 64
+    and every k in 0..64 { has_bit(@rest, k) == (k >= @done and has_bit(@mask, k)) }
+
+pub inline fn set_bits(mask: u64) -> SetBits {
+  SetBits { rest: mask, mask: proof_only(mask), done: proof_only(0) }
+}
+
+pub SetBits is Iterator {
+  inline fn next(edit self) -> masks.Lane64? {
+    claim @mask == old @mask and every k in old @done..(result else 64) { not has_bit(@mask, k) }
+    claim if result is some(k) { k >= old @done and has_bit(@mask, k) and @done == k + 1 }
+
+    if @rest == 0 { return none }
+    position = masks.first_set_bit(@rest)
+    (@rest, @done) = (masks.clear_first_set_bit(@rest), proof_only(position + 1))
+    position
   }
 }
 

@@ -8,3 +8,8 @@ test "numbers read back as they were written" (numbers: List<(u64, Width)>) {
     position += width
   }
 }
+
+test "set bits are given from the lowest up" (mask: u64) {
+  expect set_bits(mask).map(k => Int(k))
+    == List.filled_by(64, k => k).filter(k => (mask >> k) & 1 == 1)
+}

@@ -1,6 +1,6 @@
 // The bounds of sixteen things, side by side, so that they can be tested at once.
 import masks
-import ./bits
+import ./bits { set_bits }
 import ./geometry { Bounds }
 
 pub const box_count = 16
@@ -34,7 +34,7 @@ pub inline fn each_overlapping(all: [Boxes], count: Size, bounds: Bounds, visit:
     first = number * box_count
     lanes = masks.bitmask_x16(lane => bounds.overlaps(boxes.get(lane)))
     if lanes != 0 {
-      bits.each_set(lanes & bits.first_bits(count - first), lane => visit(first + lane))
+      for lane in set_bits(lanes & bits.first_bits(count - first)) { visit(first + lane) }
     }
   }
 }

@@ -1,7 +1,7 @@
 // Divides a crowded cell until its segments are few enough to test in pairs.
 import masks
 import parallel
-import ./bits
+import ./bits { set_bits }
 import ./boxes { Boxes, boxes_of, each_overlapping }
 import ./cell { Cell }
 import ./geometry { Point, Segment }
@@ -119,7 +119,7 @@ simd fn split(cell: Cell, take members: List<Member>) -> List<(Cell, List<Member
     own.reserve_exact(size)
     for first in 0..members.size by 64 {
       chosen = masks.bitmask_x64(k => (choices[first + k] >> n) & 1 != 0)
-      bits.each_set(chosen, k => own.push(members[first + k]))
+      for k in set_bits(chosen) { own.push(members[first + k]) }
     }
 
     (quarters[n], own)
@@ -209,7 +209,7 @@ pub inline fn Leaf.add_candidates(self, n: Size, opens: Bool, edit found: List<I
       probe = shelves[n / block_size].block.probe(n % block_size, opens)
       for number, shelf in shelves[..count.ceil_div(block_size)] {
         lanes = shelf.block.candidates(count - number * block_size, probe)
-        bits.each_set(lanes, lane => found.push(first + shelf.offsets[lane]))
+        for lane in set_bits(lanes) { found.push(first + shelf.offsets[lane]) }
       }
     }
     :long(cell, members, all) => add_long(cell, members[..n], all, members[n].segment, edit found)

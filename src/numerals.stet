@@ -1,7 +1,7 @@
 // Turns a column of numbers into CSV fields with vector instructions.
 import masks
 import cpu/simd512
-import ./bits
+import ./bits { set_bits }
 
 pub const row_count = 64
 pub type Row = Int where 0 <= it < row_count
@@ -53,11 +53,11 @@ pub simd fn Numerals.set(edit self, numbers: [F64; row_count], separator: u8) {
     @marks.store_le64(8 * part, marks)
   }
 
-  bits.each_set(masks.bitmask_x64(n => numbers[n] < 0.0), row => {
+  for row in set_bits(masks.bitmask_x64(n => numbers[n] < 0.0)) {
     start = max(@start(row) - 1, 0)
     @slots[slot_bytes * row + start] = '-'
     @marks.store_le16(2 * row, u16(1) << start)
-  })
+  }
 }
 
 // Returns a word with a quotient in its lowest bits, and the remainder `shift` bits above.

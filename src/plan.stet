@@ -4,7 +4,7 @@
 // divided into quarters, first by legs and then by segments.
 import parallel
 import cpu/simd512
-import ./bits { each_set }
+import ./bits { set_bits }
 import ./boxes { boxes_of, each_overlapping }
 import ./cell { Cell, Level }
 import ./crowd { Leaf, Member }
@@ -164,13 +164,13 @@ simd fn members_of(track: Track, cell: Cell, ids: [LegId]) -> List<Member> {
   members.reserve_exact(ids.size * leg.most_fixes)
   for id in ids {
     track.unpack(id, edit path)
-    each_set(path.steps_near(cell.bounds()), place => {
+    for place in set_bits(path.steps_near(cell.bounds())) {
       segment = path.segment(place)
       if segment.from != segment.to
           and (segment.extent() < cell.side() or cell.is_passed_by(segment)) {
         members.push(Member { id: segment_id(id, place), segment })
       }
-    })
+    }
   }
 
   members

@@ -4,7 +4,7 @@
 // found in several cells, but always in the same task, which passes it on once.
 import cpu/simd512
 import sorted/numbers
-import ./bits { each_set, first_bits }
+import ./bits { first_bits, set_bits }
 import ./cell { Level }
 import ./crowd { Leaf }
 import ./geometry
@@ -75,11 +75,11 @@ pub inline fn Search.run(self, track: Track, task: Task, visit: fn(SegmentId, [I
     (later, count) = (rest[0].later, jobs_of_first_leg(rest).size)
     finder.run(track, @plan, rest, count)
     rest = rest[count..]
-    each_set(replace(edit finder.places, 0), place => {
+    for place in set_bits(replace(edit finder.places, 0)) {
       edit found = finder.found[place]
       visit(segment_id(later, place), found[..sort_distinct(edit found)])
       found.clear()
-    })
+    }
   }
 }
 
@@ -181,7 +181,7 @@ simd fn Finder.test_partner(edit self, track: Track, earlier: LegId, later: LegI
   var own = Block.new(), others = Block.new()
   own.set_path(@later.xs, @later.ys)
   others.set_path(@earlier.xs, @earlier.ys)
-  each_set(places, place => {
+  for place in set_bits(places) {
     // Consecutive segments never cross.
     count = if earlier == later { max(place - 1, 0) } else { @earlier.step_count }
     lanes = if is_short {
@@ -191,18 +191,18 @@ simd fn Finder.test_partner(edit self, track: Track, earlier: LegId, later: LegI
     }
 
     @places |= u64(Int(lanes != 0)) << place
-    each_set(lanes, lane => @found[place].push(segment_id(earlier, lane)))
-  })
+    for lane in set_bits(lanes) { @found[place].push(segment_id(earlier, lane)) }
+  }
 }
 
 // Returns which of the earlier leg's first `count` steps a later one crosses, at any length.
 fn Finder.crossed_steps(self, place: Int, count: Int) -> u64 {
   segment = @later.segment(place)
   var crossed: u64 = 0
-  each_set(@earlier.steps_near(segment.bounds()) & first_bits(count), lane => {
+  for lane in set_bits(@earlier.steps_near(segment.bounds()) & first_bits(count)) {
     is_crossed = geometry.crossing(@earlier.segment(lane), none, segment) is not none
     crossed |= u64(Int(is_crossed)) << lane
-  })
+  }
 
   crossed
 }

@@ -4,7 +4,7 @@
 // pass that, or that has a long name, is left to `Crossing`, which is the plain version.
 import masks
 import cpu/simd512
-import ./bits { each_set, first_bits }
+import ./bits { first_bits, set_bits }
 import ./compare { Crossing }
 import ./geometry { Point, Segment }
 import ./leg { Steps }
@@ -135,17 +135,17 @@ fn Sheet.flush(edit self, track: Track, names: Names) {
   }
 
   unmeasured = @blank_missing_depths(crossing)
-  each_set(crossing & ~plain & ~unmeasured, row => {
+  for row in set_bits(crossing & ~plain & ~unmeasured) {
     number = @values[difference][row].to_int() else panic("it's within the limit")
     @gatherer.add(@earlier.lines[row], @later.lines[row], number)
-  })
+  }
 
   @written += crossing.count_ones()
-  each_set(plain, row => {
+  for row in set_bits(plain) {
     @write_rows(names, crossing & first_bits(row))
     @write_plain_row(track, names, row)
     crossing &= ~first_bits(row + 1)
-  })
+  }
 
   @write_rows(names, crossing)
   @size = 0
@@ -174,9 +174,9 @@ simd fn Sheet.find_crossings(edit self, track: Track) -> u64 {
   }
 
   var crossing = masks.bitmask_x64(n => is_clear[n] != 0) & first_bits(@size)
-  each_set(first_bits(@size) & ~crossing, row => {
+  for row in set_bits(first_bits(@size) & ~crossing) {
     if @crosses_exactly(track, row) { crossing |= u64(1) << row }
-  })
+  }
 
   crossing
 }
@@ -252,7 +252,9 @@ inline fn between(
 simd fn Sheet.blank_missing_depths(edit self, crossing: u64) -> u64 {
   simd512.enable()
   var unmeasured: u64 = 0
-  each_set(crossing & masks.bitmask_x64(n => @earlier.missing[n] | @later.missing[n] != 0), row => {
+  for row in set_bits(
+    crossing & masks.bitmask_x64(n => @earlier.missing[n] | @later.missing[n] != 0)
+  ) {
     lacks_first = lacks_depth(@earlier.missing[row], @on_earlier[row], @wholes[row])
     lacks_second = lacks_depth(@later.missing[row], @on_later[row], @wholes[row])
     if lacks_first { @fields[depth_1].blank(row) }
@@ -261,7 +263,7 @@ simd fn Sheet.blank_missing_depths(edit self, crossing: u64) -> u64 {
       @fields[difference].blank(row)
       unmeasured |= u64(1) << row
     }
-  })
+  }
 
   unmeasured
 }

@@ -1,7 +1,7 @@
 // The ship's track: which of the recorded positions are joined by segments.
 part proofs/track
 
-import ./bits
+import ./bits { set_bits }
 import ./cell { Cell, is_near, passes }
 import ./geometry { Meeting, Point, Segment }
 import ./leg { Draft, Leg, Outline, Path, Place, Sample, Steps, most_fixes }
@@ -312,10 +312,10 @@ pub inline fn Track.look_up(self, ids: [SegmentId], has_repeats: Bool, edit step
   }
 
   steps.unpack()
-  bits.each_set(wide, n => {
+  for n in set_bits(wide) {
     own = @legs[leg_of(ids[n])]
     steps.set_wide(n, own, @bytes, place_of(ids[n]))
-  })
+  }
 }
 
 pub inline fn Track.prefetch_step(self, id: SegmentId) {
