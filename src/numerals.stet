@@ -20,14 +20,14 @@ pub type Numerals {
 
 pub fn Numerals.new() -> Numerals { Numerals {} }
 
-// Takes whole numbers of thousandths. One that's past the limit gets a field that means nothing.
-pub simd fn Numerals.set(edit self, numbers: [F64; row_count], separator: u8) {
+// Takes numbers of thousandths. One that's past the limit gets a field that means nothing.
+pub simd fn Numerals.set(edit self, numbers: [Int; row_count], separator: u8) {
   simd512.enable()
 
   // A slot is split into two numbers of eight digits, with zeros for the point and the separator.
   var groups = [u8(0); 8 * row_count]
   for n in 0..row_count {
-    size = numbers[n].abs()
+    size = F64(numbers[n]).abs()
     (thousands, units) = (quotient(size, 1e6), quotient(size, 1e3))
     tail = thousands.mul_add(-1e3, units).mul_add(1e5, 10.0 * units.mul_add(-1e3, size))
     groups.store_le64(8 * n, eight_digits(thousands) | (eight_digits(tail) << 32))
@@ -53,7 +53,7 @@ pub simd fn Numerals.set(edit self, numbers: [F64; row_count], separator: u8) {
     @marks.store_le64(8 * part, marks)
   }
 
-  for row in set_bits(masks.bitmask_x64(n => numbers[n] < 0.0)) {
+  for row in set_bits(masks.bitmask_x64(n => numbers[n] < 0)) {
     start = max(@start(row) - 1, 0)
     @slots[slot_bytes * row + start] = '-'
     @marks.store_le16(2 * row, u16(1) << start)

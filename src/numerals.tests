@@ -1,8 +1,8 @@
 import ./milli
 
 fn expect_plain_fields(numbers: [Int]) {
-  var column = [0.0; row_count], numerals = Numerals.new()
-  for n, number in numbers { column[n] = F64(number) }
+  var column = [0; row_count], numerals = Numerals.new()
+  for n, number in numbers { column[n] = number }
   numerals.set(column, ',')
   for n, number in numbers {
     var out = [u8(0); 16], expected = List<u8>()

@@ -1,12 +1,12 @@
 // Works out and writes the rows of the table of crossings, 64 at a time and column by column.
 //
-// It computes in floats, which are exact for whole numbers below 2^53. A row whose numbers could
-// pass that, or that has a long name, is left to `Crossing`, which is the plain version.
+// It multiplies 32-bit numbers, which vector instructions can. A row that needs larger ones, or has
+// a long name, is left to `Crossing`, which is the plain version.
 import masks
 import cpu/simd512
 import ./bits { first_bits, set_bits }
 import ./compare { Crossing }
-import ./geometry { Point, Segment }
+import ./geometry { Fraction, Point, Segment }
 import ./leg { Steps }
 import ./numerals { Numerals, Row, row_count }
 import ./search { Pair }
@@ -17,9 +17,11 @@ const text_bytes = 1 << 18
 const label_bytes = 32
 const most_row_bytes = 7 * 16 + 2 * label_bytes
 
-// Products of two numbers below this, and their sums, are exact.
-const most_factor = 33_554_432.0
-const most_product = 1_125_899_906_842_624.0
+// Products of two numbers that are smaller than this, and sums of a few of those, fit in an Int.
+const most_factor = 1 << 30
+
+// A difference of two values that are smaller than this is still within `numerals.limit`.
+const most_value = 5_000_000_000_000
 
 // A line's name and a comma, at the end of `bytes`. The size is 0 if they don't fit.
 data Label { bytes: [u8; label_bytes], size: u8 }
@@ -40,36 +42,43 @@ pub fn Names.new(texts: [Text]) -> Names {
   Names { texts, has_long: labels.any(label => label.size == 0), labels }
 }
 
-type Column = [F64; row_count]
+type Column = [Int; row_count]
+
+// How far along its segment each row's crossing is. A whole is 0 if it's too large.
+data Fractions {
+  parts: [i32; row_count] = [0; row_count],
+  wholes: [i32; row_count] = [0; row_count],
+}
+
+inline fn Fractions.set(edit self, row: Row, at: Fraction) {
+  (@parts[row], @wholes[row]) = if at.whole < most_factor {
+    (i32(at.part), i32(at.whole))
+  } else {
+    (0, 0)
+  }
+}
 
 inline fn segment_in(steps: Steps, row: Row, opens: Bool) -> Segment {
   (x, y) = (steps.starts[leg.x][row], steps.starts[leg.y][row])
   Segment {
-    from: Point { x: coordinate(x), y: coordinate(y) },
-    to: Point {
-      x: coordinate(x + steps.rises[leg.x][row]),
-      y: coordinate(y + steps.rises[leg.y][row]),
-    },
+    from: Point { x: i32(x), y: i32(y) },
+    to: Point { x: i32(x + steps.rises[leg.x][row]), y: i32(y + steps.rises[leg.y][row]) },
     opens,
   }
 }
 
-inline fn coordinate(number: F64) -> i32 { i32(number.to_int() else panic("it's on the grid")) }
-
 // Some rows of the table.
 pub data Section { texts: List<List<u8>>, row_count: Int, tally: Tally }
 
-// A crossing is `on_earlier / wholes` of the way along the earlier segment.
 pub type Sheet {
   size: RowCount = 0,
   earlier_ids: [SegmentId; row_count] = [0; row_count],
   later_ids: [SegmentId; row_count] = [0; row_count],
   earlier: Steps = Steps.new(),
   later: Steps = Steps.new(),
-  wholes: Column = [0.0; row_count],
-  on_earlier: Column = [0.0; row_count],
-  on_later: Column = [0.0; row_count],
-  values: [Column; 7] = [[0.0; row_count]; 7],
+  on_earlier: Fractions = Fractions {},
+  on_later: Fractions = Fractions {},
+  values: [Column; 7] = [[0; row_count]; 7],
   fields: [Numerals; 7] = [Numerals.new(); 7],
   scratch: [u8; row_count * most_row_bytes] = [0; row_count * most_row_bytes],
   plain_row: List<u8> = [],
@@ -136,8 +145,7 @@ fn Sheet.flush(edit self, track: Track, names: Names) {
 
   unmeasured = @blank_missing_depths(crossing)
   for row in set_bits(crossing & ~plain & ~unmeasured) {
-    number = @values[difference][row].to_int() else panic("it's within the limit")
-    @gatherer.add(@earlier.lines[row], @later.lines[row], number)
+    @gatherer.add(@earlier.lines[row], @later.lines[row], @values[difference][row])
   }
 
   @written += crossing.count_ones()
@@ -159,18 +167,24 @@ simd fn Sheet.find_crossings(edit self, track: Track) -> u64 {
   for n in 0..row_count {
     (ax, ay) = (@earlier.rises[leg.x][n], @earlier.rises[leg.y][n])
     (bx, by) = (@later.rises[leg.x][n], @later.rises[leg.y][n])
-    between_x = @later.starts[leg.x][n] - @earlier.starts[leg.x][n]
-    between_y = @later.starts[leg.y][n] - @earlier.starts[leg.y][n]
-    turn = ax * by - ay * bx
-    sign = if turn < 0.0 { -1.0 } else { 1.0 }
-    whole = turn.abs()
-    (first, second) =
-      (sign * (between_x * by - between_y * bx), sign * (between_x * ay - between_y * ax))
-    (@wholes[n], @on_earlier[n], @on_later[n]) = (whole, first, second)
+    between_x = @later.starts[leg.x][n] -% @earlier.starts[leg.x][n]
+    between_y = @later.starts[leg.y][n] -% @earlier.starts[leg.y][n]
+    turn = product(ax, by) -% product(ay, bx)
+    first = signed(product(between_x, by) -% product(between_y, bx), turn)
+    second = signed(product(between_x, ay) -% product(between_y, ax), turn)
+    whole = signed(turn, turn)
+    (@on_earlier.parts[n], @on_earlier.wholes[n]) = (i32.wrap(first), i32.wrap(whole))
+    (@on_later.parts[n], @on_later.wholes[n]) = (i32.wrap(second), i32.wrap(whole))
 
-    size = ax.abs() + ay.abs() + bx.abs() + by.abs() + between_x.abs() + between_y.abs()
-    is_inside = (0.0 < first) & (first < whole) & (0.0 < second) & (second <= whole)
-    is_clear[n] = if is_inside & (size < most_factor) { 1 } else { 0 }
+    is_small = is_factor(ax)
+      & is_factor(ay)
+      & is_factor(bx)
+      & is_factor(by)
+      & is_factor(between_x)
+      & is_factor(between_y)
+      & (whole < most_factor)
+    is_inside = (0 < first) & (first < whole) & (0 < second) & (second <= whole)
+    is_clear[n] = if is_inside & is_small { 1 } else { 0 }
   }
 
   var crossing = masks.bitmask_x64(n => is_clear[n] != 0) & first_bits(@size)
@@ -179,6 +193,15 @@ simd fn Sheet.find_crossings(edit self, track: Track) -> u64 {
   }
 
   crossing
+}
+
+inline fn is_factor(number: Int) -> Bool { u64.wrap(number +% most_factor) < 2 * most_factor }
+
+// It's right if both numbers are factors.
+inline fn product(a: Int, b: Int) -> Int { Int(i32.wrap(a)) * i32.wrap(b) }
+
+inline fn signed(number: Int, sign: Int) -> Int {
+  if sign < 0 { 0 -% number } else { number }
 }
 
 fn Sheet.crosses_exactly(edit self, track: Track, row: Row) -> Bool {
@@ -192,12 +215,8 @@ fn Sheet.crosses_exactly(edit self, track: Track, row: Row) -> Bool {
     return false
   }
 
-  // If both are on one line their fractions may have different wholes, so those are multiplied.
-  (first, second) = (F64(at.on_earlier.whole), F64(at.on_later.whole))
-  is_shared = at.on_earlier.whole == at.on_later.whole
-  @wholes[row] = if is_shared { first } else { first * second }
-  @on_earlier[row] = F64(at.on_earlier.part) * if is_shared { 1.0 } else { second }
-  @on_later[row] = F64(at.on_later.part) * if is_shared { 1.0 } else { first }
+  @on_earlier.set(row, at.on_earlier)
+  @on_later.set(row, at.on_later)
   true
 }
 
@@ -206,46 +225,52 @@ simd fn Sheet.interpolate(edit self) -> u64 {
   simd512.enable()
   var is_large = [0; row_count]
   for (field, column, scale) in [
-    (east, leg.x, 1000.0),
-    (north, leg.y, 1000.0),
-    (time_2, leg.time, 1.0),
-    (depth_2, leg.depth, 1.0),
+    (east, leg.x, 1000),
+    (north, leg.y, 1000),
+    (time_2, leg.time, 1),
+    (depth_2, leg.depth, 1),
   ] {
-    between(@later, column, scale, @on_later, @wholes, edit @values[field], edit is_large)
+    between(@later, column, scale, @on_later, edit @values[field], edit is_large)
   }
 
   for (field, column) in [(time_1, leg.time), (depth_1, leg.depth)] {
-    between(@earlier, column, 1.0, @on_earlier, @wholes, edit @values[field], edit is_large)
+    between(@earlier, column, 1, @on_earlier, edit @values[field], edit is_large)
   }
 
   for n in 0..row_count {
-    @values[difference][n] = @values[depth_2][n] - @values[depth_1][n]
+    @values[difference][n] = @values[depth_2][n] -% @values[depth_1][n]
   }
 
   masks.bitmask_x64(n => is_large[n] != 0)
 }
 
-// A quotient of numbers below 2^51 is a tie only if the exact one is. A tie goes to the even value,
-// so the quotient is measured from an even number.
 inline fn between(
   steps: Steps,
   column: Int,
-  scale: F64,
-  parts: Column,
-  wholes: Column,
+  scale: Int,
+  at: Fractions,
   edit values: Column,
-  edit is_large: [Int; row_count],
+  edit is_large: Column,
 ) {
   for n in 0..row_count {
-    (start, rise) = (steps.starts[column][n] * scale, steps.rises[column][n] * scale)
-    even = 2.0 * (0.5 * start).floor()
-    value =
-      even + (rise.mul_add(parts[n], (start - even) * wholes[n]) / wholes[n]).round_half_even()
+    (start, rise) = (steps.starts[column][n] *% scale, steps.rises[column][n] *% scale)
+    (value, is_exact) = nearest(start, rise, at.parts[n], at.wholes[n])
     values[n] = value
-    is_exact =
-      ((rise.abs() + 1.0) * wholes[n] < most_product) & (value.abs() < numerals.limit / 2.0)
     is_large[n] = if is_exact { is_large[n] } else { 1 }
   }
+}
+
+// Returns the number that's nearest to `start + rise * part / whole`, and whether it surely is.
+// Vectors can only divide floats, so those guess the quotient, and its remainder confirms it. A tie
+// goes to the even number, so the quotient is measured from one.
+inline fn nearest(start: Int, rise: Int, part: i32, whole: i32) -> (Int, Bool) {
+  odd = start & 1
+  estimate = F64(i32.wrap(rise)).mul_add(F64(part), F64(i32.wrap(odd) *% whole)) / F64(whole)
+  quotient = estimate.round_half_even().to_int_clamped(-most_factor, most_factor)
+  remainder = product(rise, part) +% product(odd, whole) -% product(quotient, whole)
+  is_nearest = 2 *% signed(remainder, remainder) +% (quotient & 1) <= whole
+  value = start -% odd +% quotient
+  (value, is_nearest & (whole > 0) & is_factor(rise) & (-most_value < value) & (value < most_value))
 }
 
 // Empties the fields that have no reading, and returns the rows that have no difference.
@@ -255,8 +280,9 @@ simd fn Sheet.blank_missing_depths(edit self, crossing: u64) -> u64 {
   for row in set_bits(
     crossing & masks.bitmask_x64(n => @earlier.missing[n] | @later.missing[n] != 0)
   ) {
-    lacks_first = lacks_depth(@earlier.missing[row], @on_earlier[row], @wholes[row])
-    lacks_second = lacks_depth(@later.missing[row], @on_later[row], @wholes[row])
+    lacks_first =
+      lacks_depth(@earlier.missing[row], @on_earlier.parts[row], @on_earlier.wholes[row])
+    lacks_second = lacks_depth(@later.missing[row], @on_later.parts[row], @on_later.wholes[row])
     if lacks_first { @fields[depth_1].blank(row) }
     if lacks_second { @fields[depth_2].blank(row) }
     if lacks_first or lacks_second {
@@ -269,8 +295,8 @@ simd fn Sheet.blank_missing_depths(edit self, crossing: u64) -> u64 {
 }
 
 // At a recorded position, only its own depth is needed.
-fn lacks_depth(missing: u8, part: F64, whole: F64) -> Bool {
-  (missing & 1 != 0 and part < whole) or (missing & 2 != 0 and part > 0.0)
+fn lacks_depth(missing: u8, part: i32, whole: i32) -> Bool {
+  (missing & 1 != 0 and part < whole) or (missing & 2 != 0 and part > 0)
 }
 
 // Rows are written from the last byte back, since fields and labels are aligned at their ends.

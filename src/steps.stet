@@ -7,8 +7,8 @@ type Row = Int where 0 <= it < step_count
 // Each row is a step: the columns of its first fix, and how much each rises to the next fix. Bit 0
 // of `missing` is set if the first has no depth, and bit 1 if the next has none.
 pub type Steps {
-  pub readonly starts: [[F64; step_count]; 4] = [[0.0; step_count]; 4],
-  pub readonly rises: [[F64; step_count]; 4] = [[0.0; step_count]; 4],
+  pub readonly starts: [[Int; step_count]; 4] = [[0; step_count]; 4],
+  pub readonly rises: [[Int; step_count]; 4] = [[0; step_count]; 4],
   pub readonly lines: [u32; step_count] = [0; step_count],
   pub readonly missing: [u8; step_count] = [0; step_count],
   x_bases: [i32; step_count] = [0; step_count],
@@ -53,11 +53,11 @@ pub inline fn Steps.set(
 pub fn Steps.set_wide(edit self, row: Row, leg: Leg, bytes: [u8], place: Place) {
   for c in 0..4 {
     start = leg.value(bytes, place, c)
-    (@starts[c][row], @rises[c][row]) = (F64(start), F64(leg.value(bytes, place + 1, c) - start))
+    (@starts[c][row], @rises[c][row]) = (start, leg.value(bytes, place + 1, c) - start)
   }
 }
 
-// Each number here is whole and below 2^53, so it's exact as a float.
+// A row that has been set has numbers below 2^51, so only its x and y really wrap.
 pub simd fn Steps.unpack(edit self) {
   simd512.enable()
 
@@ -75,14 +75,14 @@ pub simd fn Steps.unpack(edit self) {
         (offset, next_offset) = (Int.wrap(own[k] & mask), Int.wrap(next[k] & mask))
         (own[k], next[k]) = (own[k] >> width, next[k] >> width)
         above_base = Int(@places[n]) * slope +% offset
-        rise = F64(slope +% next_offset -% offset)
+        rise = slope +% next_offset -% offset
         (@starts[c][n], @rises[c][n]) = if c == x or c == y {
           base = if c == x { @x_bases[n] } else { @y_bases[n] }
-          (F64(base +% i32.wrap(above_base)), rise)
+          (Int(base +% i32.wrap(above_base)), rise)
         } else {
           base = if c == time { @time_bases[n] } else { @depth_bases[n] }
-          unit = F64(unit_in(@formats[n], c))
-          (F64(base +% above_base) * unit, rise * unit)
+          unit = unit_in(@formats[n], c)
+          ((base +% above_base) *% unit, rise *% unit)
         }
       }
     }
