@@ -3,7 +3,7 @@
 // Each column of a ship's log changes at a nearly steady rate. So a leg has a straight line for
 // each column, and a fix keeps only how far above those lines it is, in as few bits as the leg
 // needs. Any fix can be read without the others.
-part path, steps, proofs/leg
+part path, steps, proofs/leg, proofs/steps
 
 import masks
 import cpu/simd512

@@ -5,8 +5,7 @@ import ./geometry { Point }
 import ./recorder { Recorder }
 import ./rows { Reading }
 import ./samples { plain_search, random_voyage }
-import ./search { Pair }
-import ./track { Fix, LineId }
+import ./track { Fix, LineId, Pair }
 
 const survey = "line,time,x,y,depth\nA,0,0,0,10\nA,10,10,10,20\nB,100,0,10,14\nB,110,10,0,17\n"
 

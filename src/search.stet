@@ -12,12 +12,10 @@ import ./grid
 import ./leg { Path, most_fixes }
 import ./plan { Job, Limits, Plan, Visit }
 import ./sieve { Block }
-import ./track { LegId, SegmentId, Track, place_of, segment_id }
+import ./track { LegId, Pair, SegmentId, Track, place_of, segment_id }
 
 // Costs are in pairs for the sieve.
 const task_cost = 100_000
-
-pub data Pair { earlier: SegmentId, later: SegmentId }
 
 pub type Search { plan: Plan, pub readonly tasks: List<Task> }
 

@@ -9,9 +9,8 @@ import ./compare { Crossing }
 import ./geometry { Fraction, Point, Segment }
 import ./leg { Steps }
 import ./numerals { Numerals, Row, row_count }
-import ./search { Pair }
 import ./tally { Gatherer, Tally }
-import ./track { SegmentId, Track }
+import ./track { Pair, SegmentId, Track }
 
 const text_bytes = 1 << 18
 const label_bytes = 32

@@ -3,7 +3,7 @@ part proofs/track
 
 import ./bits { set_bits }
 import ./cell { Cell, is_near, passes }
-import ./geometry { Meeting, Point, Segment }
+import ./geometry { Meeting, Point, Segment, is_crossing }
 import ./leg { Draft, Leg, Outline, Path, Place, Sample, Steps, most_fixes }
 import ./rows { Reading }
 
@@ -19,6 +19,8 @@ pub type SegmentId = Int where 0 <= it < most_fixes << 32
 pub inline fn segment_id(id: LegId, place: Place) -> SegmentId { Int(id) * most_fixes + place }
 pub inline fn leg_of(id: SegmentId) -> LegId { LegId(id / most_fixes) }
 pub inline fn place_of(id: SegmentId) -> Place { id % most_fixes }
+
+pub data Pair { earlier: SegmentId, later: SegmentId }
 
 // Positions further apart in time than this aren't joined.
 pub type MaxGap = Duration where it >= 0s, "can't be negative"
@@ -79,6 +81,7 @@ pub type Track {
   claim every n, own in @legs { own.is_in(@bytes) and @outlines[n].is_true_of(own.samples) }
   // No step bridges a marked gap or a gap in time, runs backward in time, or joins two lines.
   claim every n, own in @legs { is_run(own, @rows, @first_rows[n], @max_gap) }
+  claim every own in @legs { own.step(0).from != own.step(0).to }
   // No step is in two legs, and no track is left out before a leg.
   claim every n in 0..@legs.size {
     end = end_row(@legs, @first_rows, n)
@@ -143,7 +146,7 @@ pub spec fn Track.ends_with(self, draft: Draft, line: LineId) -> Bool {
 }
 
 pub fn Track.add_leg(edit self, draft: Draft, line: LineId, opens: Bool) {
-  proved require @ends_with(draft, line)
+  proved require @ends_with(draft, line), not draft.stands_still(0)
   claim @is_complete() and @rows == old @rows and @max_gap == old @max_gap
 
   (packed, outline) = leg.pack(draft, edit @bytes)
@@ -257,6 +260,31 @@ pub spec fn Track.sample(self, id: Int) -> Sample {
   @legs[id / most_fixes].samples[id % most_fixes]
 }
 
+// There's a step from the fix with this id to the next.
+pub spec fn Track.has_step(self, id: SegmentId) -> Bool {
+  @legs.get(leg_of(id)) is some(own) and place_of(id) + 1 < own.size
+}
+
+pub spec fn Track.step(self, id: SegmentId) -> Segment {
+  require @has_step(id)
+
+  @legs[leg_of(id)].step(place_of(id))
+}
+
+pub spec fn Track.has_steps(self, pair: Pair) -> Bool {
+  @has_step(pair.earlier) and @has_step(pair.later)
+}
+
+pub spec fn Track.crosses_at(self, pair: Pair, at: Meeting) -> Bool {
+  @has_steps(pair)
+    and is_crossing(@step(pair.earlier), @onward(pair.earlier), @step(pair.later), at)
+}
+
+pub spec fn Track.crosses(self, pair: Pair) -> Bool {
+  opaque
+  any at: Meeting { @crosses_at(pair, at) }
+}
+
 // Some point of the leg is in the cell.
 pub spec fn Track.enters(self, id: Int, cell: Cell) -> Bool {
   @legs.get(id) is some(own) and any place in 0..own.size - 1 { passes(own.step(place), cell) }
@@ -291,6 +319,8 @@ pub fn Track.fix(self, id: SegmentId) -> Fix {
 }
 
 pub fn Track.segment(self, id: SegmentId) -> Segment {
+  claim if @has_step(id) { result == @step(id) }
+
   Segment { from: @point(id), to: @point(id + 1), opens: @opens(id) }
 }
 
@@ -298,11 +328,31 @@ pub fn Track.opens(self, id: SegmentId) -> Bool { place_of(id) == 0 and @legs[le
 
 // Unpacks a segment into each row of the steps. `has_repeats` only affects the speed.
 pub inline fn Track.look_up(self, ids: [SegmentId], has_repeats: Bool, edit steps: Steps) {
+  proved require ids.size <= leg.step_count
+  claim every n, id in ids {
+    if @has_step(id) { steps.has_step(n, @legs[leg_of(id)], place_of(id)) }
+  }
+
   var row = 0, wide: u64 = 0
   while row < ids.size {
+    invariant 0 <= row <= ids.size
+    invariant every n in 0..row {
+      leg_of(ids[n]) < @legs.size
+        and steps.is_set(n, @legs[leg_of(ids[n])], @bytes, place_of(ids[n]))
+    }
+
+    invariant every n in 0..64 {
+      has_bit(wide, n) == (n < row and not @legs[leg_of(ids[n])].is_narrow())
+    }
+
     id = ids[row]
     var end = row + 1
-    while has_repeats and end < ids.size and ids[end] == id { end += 1 }
+    while has_repeats and end < ids.size and ids[end] == id {
+      invariant row < end <= ids.size and every n in row..end { ids[n] == id }
+
+      end += 1
+    }
+
     own = @legs[leg_of(id)]
     if not steps.set(row, end, own, @bytes, place_of(id)) {
       wide |= bits.first_bits(end) & ~bits.first_bits(row)
@@ -312,7 +362,21 @@ pub inline fn Track.look_up(self, ids: [SegmentId], has_repeats: Bool, edit step
   }
 
   steps.unpack()
+  prove every n, id in ids {
+    if @has_step(id) and not has_bit(wide, n) { steps.has_step(n, @legs[leg_of(id)], place_of(id)) }
+  } by {
+    leg.narrow_step_is_unpacked(steps, n, @legs[leg_of(id)], @bytes, place_of(id))
+  }
+
   for n in set_bits(wide) {
+    invariant _rest.mask == wide and every k, id in ids {
+      if @has_step(id) {
+        steps.is_labeled(k, @legs[leg_of(id)], place_of(id))
+          and (has_bit(wide, k) and k >= _rest.done
+            or steps.has_step(k, @legs[leg_of(id)], place_of(id)))
+      }
+    }
+
     own = @legs[leg_of(ids[n])]
     steps.set_wide(n, own, @bytes, place_of(ids[n]))
   }
@@ -337,5 +401,11 @@ pub fn Track.onward(self, id: SegmentId) -> Point? {
 
 // Returns where two segments cross, if they do. The earlier one is the first in the log.
 pub fn Track.crossing(self, earlier: SegmentId, later: SegmentId) -> Meeting? {
+  spec pair = Pair { earlier, later }
+  claim if @has_steps(pair) {
+    if result is some(at) { @crosses_at(pair, at) } else { not @crosses(pair) }
+  }
+
+  proof exact_test_decides(self, Pair { earlier, later })
   geometry.crossing(@segment(earlier), @onward(earlier), @segment(later))
 }

@@ -82,3 +82,35 @@ pub proof fn entered_cell_is_near(track: Track, id: Int, own: Cell) {
     }
   }
 }
+
+pub proof fn exact_test_decides(track: Track, pair: Pair) {
+  claim if track.has_steps(pair)
+      and geometry.crossing(
+        track.step(pair.earlier),
+        track.onward(pair.earlier),
+        track.step(pair.later),
+      ) is some(at) {
+    track.crosses_at(pair, at) and track.crosses(pair)
+  }
+
+  claim if track.crosses(pair) {
+    track.has_steps(pair)
+      and geometry.crossing(
+        track.step(pair.earlier),
+        track.onward(pair.earlier),
+        track.step(pair.later),
+      ) is not none
+  }
+
+  unfold track.crosses(pair)
+  if track.has_steps(pair) {
+    (earlier, onward, later) =
+      (track.step(pair.earlier), track.onward(pair.earlier), track.step(pair.later))
+    geometry.only_crossings_are_found(earlier, onward, later)
+    prove every at: Meeting {
+      if track.crosses_at(pair, at) { geometry.crossing(earlier, onward, later) is not none }
+    } by {
+      geometry.every_crossing_is_found(earlier, onward, later, at)
+    }
+  }
+}
