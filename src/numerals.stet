@@ -10,7 +10,7 @@ pub type Row = Int where 0 <= it < row_count
 pub const slot_bytes = 16
 
 // Numbers of thousandths have to be smaller than this, which leaves room for a sign.
-pub const limit = 1e13
+pub const limit = 10_000_000_000_000
 
 // A field is the end of its slot, from the lowest bit that's set in its mark.
 pub type Numerals {

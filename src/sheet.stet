@@ -2,15 +2,17 @@
 //
 // It multiplies 32-bit numbers, which vector instructions can. A row that needs larger ones, or has
 // a long name, is left to `Crossing`, which is the plain version.
+part proofs/sheet
+
 import masks
 import cpu/simd512
 import ./bits { first_bits, set_bits }
-import ./compare { Crossing }
-import ./geometry { Fraction, Point, Segment }
+import ./compare { Crossing, Numbers, is_depth, is_nearest }
+import ./geometry { Fraction, Meeting, Point, Segment }
 import ./leg { Steps }
 import ./numerals { Numerals, Row, row_count }
 import ./tally { Gatherer, Tally }
-import ./track { Pair, SegmentId, Track }
+import ./track { Pair, SegmentId, Track, exact_test_decides, leg_of, place_of }
 
 const text_bytes = 1 << 18
 const label_bytes = 32
@@ -20,7 +22,7 @@ const most_row_bytes = 7 * 16 + 2 * label_bytes
 const most_factor = 1 << 30
 
 // A difference of two values that are smaller than this is still within `numerals.limit`.
-const most_value = 5_000_000_000_000
+const most_value = numerals.limit / 2
 
 // A line's name and a comma, at the end of `bytes`. The size is 0 if they don't fit.
 data Label { bytes: [u8; label_bytes], size: u8 }
@@ -113,24 +115,20 @@ pub inline fn Sheet.add(edit self, track: Track, names: Names, later: SegmentId,
   }
 }
 
-// Earlier segments are all over the track, so they're all asked for before any is read.
-fn Sheet.look_up(edit self, track: Track) {
-  for id in @earlier_ids[..@size] { track.prefetch_step(id) }
-  track.look_up(@later_ids[..@size], true, edit @later)
-  track.look_up(@earlier_ids[..@size], false, edit @earlier)
-}
-
 pub fn Sheet.finish(edit self, track: Track, names: Names) -> Section {
   if @size > 0 { @flush(track, names) }
   Section { texts: @texts.take(), row_count: @written, tally: @gatherer.finish() }
 }
 
-// Each mask here has a bit for each row. This mustn't be a simd function: the compiler then gives
-// up on its vector code, because of the copies in `write_rows`.
+// Each mask has a bit for each row: those that cross, those whose numbers are too large for the
+// sheet, and those that have no first or no second depth.
+data Marks { crossing: u64, large: u64, lacks_first: u64, lacks_second: u64 }
+
+// This mustn't be a simd function: the compiler then gives up on its vector code, because of the
+// copies in `write_rows`.
 fn Sheet.flush(edit self, track: Track, names: Names) {
-  @look_up(track)
-  var crossing = @find_crossings(track)
-  var plain = crossing & @interpolate()
+  marks = @work_out(track)
+  var crossing = marks.crossing, plain = marks.crossing & marks.large
   if names.has_long {
     for row in 0..@size {
       sizes = (names.labels[@earlier.lines[row]].size, names.labels[@later.lines[row]].size)
@@ -142,7 +140,15 @@ fn Sheet.flush(edit self, track: Track, names: Names) {
     @fields[field].set(@values[field], if field == difference { '\n' } else { ',' })
   }
 
-  unmeasured = @blank_missing_depths(crossing)
+  unmeasured = marks.lacks_first | marks.lacks_second
+  for (field, lacking) in [
+    (depth_1, marks.lacks_first),
+    (depth_2, marks.lacks_second),
+    (difference, unmeasured),
+  ] {
+    for row in set_bits(crossing & lacking) { @fields[field].blank(row) }
+  }
+
   for row in set_bits(crossing & ~plain & ~unmeasured) {
     @gatherer.add(@earlier.lines[row], @later.lines[row], @values[difference][row])
   }
@@ -158,100 +164,241 @@ fn Sheet.flush(edit self, track: Track, names: Names) {
   @size = 0
 }
 
+// Sets the values.
+fn Sheet.work_out(edit self, track: Track) -> Marks {
+  // Just the pairs that cross are marked, and any that isn't left to the plain version is right.
+  claim every row in 0..row_count {
+    if row >= @size { not has_bit(result.crossing, row) }
+  }
+
+  claim every row in 0..@size {
+    if track.has_steps(@pair(row)) { has_bit(result.crossing, row) == track.crosses(@pair(row)) }
+  }
+
+  claim every row in 0..@size {
+    if track.has_steps(@pair(row))
+        and has_bit(result.crossing, row)
+        and not has_bit(result.large, row) {
+      @is_right(track, result, row)
+    }
+  }
+
+  claim @size == old @size and @earlier_ids == old @earlier_ids and @later_ids == old @later_ids
+
+  // Earlier segments are all over the track, so they're all asked for before any is read.
+  for id in @earlier_ids[..@size] { track.prefetch_step(id) }
+  track.look_up(@later_ids[..@size], true, edit @later)
+  track.look_up(@earlier_ids[..@size], false, edit @earlier)
+
+  crossing = @find_crossings(track)
+  large = @interpolate()
+  marks = Marks {
+    crossing,
+    large,
+    lacks_first: lacking(@earlier, @on_earlier),
+    lacks_second: lacking(@later, @on_later),
+  }
+
+  prove every row in 0..@size {
+    if track.has_steps(@pair(row)) and has_bit(crossing, row) and not has_bit(large, row) {
+      @is_right(track, marks, row)
+    }
+  } by {
+    row_is_right(self, track, marks, row)
+  }
+
+  marks
+}
+
+spec fn Sheet.pair(self, row: Row) -> Pair {
+  Pair { earlier: @earlier_ids[row], later: @later_ids[row] }
+}
+
+spec fn Sheet.meeting(self, row: Row) -> Meeting {
+  Meeting { on_earlier: @on_earlier.at(row), on_later: @on_later.at(row) }
+}
+
+// The row has its pair's lines and numbers, and the difference of its depths.
+spec fn Sheet.is_right(self, track: Track, marks: Marks, row: Row) -> Bool {
+  pair = @pair(row)
+  numbers = Numbers {
+    x: @values[east][row],
+    y: @values[north][row],
+    time_1: @values[time_1][row],
+    depth_1: if has_bit(marks.lacks_first, row) { none } else { @values[depth_1][row] },
+    time_2: @values[time_2][row],
+    depth_2: if has_bit(marks.lacks_second, row) { none } else { @values[depth_2][row] },
+  }
+
+  numbers.are_right(track, pair, @meeting(row))
+    and @values[difference][row] == @values[depth_2][row] - @values[depth_1][row]
+    and @earlier.lines[row] == track.legs[leg_of(pair.earlier)].line
+    and @later.lines[row] == track.legs[leg_of(pair.later)].line
+    and every column in @values { -numerals.limit < column[row] < numerals.limit }
+}
+
 // Sets the fractions, and returns the rows that cross. Any that only touch, or miss, or are long,
 // are left to the exact test.
 simd fn Sheet.find_crossings(edit self, track: Track) -> u64 {
+  proved require every row in 0..@size { @is_looked_up(track, row) }
+  claim every row in 0..row_count {
+    if row < @size {
+      @is_decided(track, row, has_bit(result, row))
+    } else {
+      not has_bit(result, row)
+    }
+  }
+
   simd512.enable()
   var is_clear = [0; row_count]
   for n in 0..row_count {
+    invariant every row in 0..min(n, @size) { is_clear[row] == 0 or @is_decided(track, row, true) }
+
     (ax, ay) = (@earlier.rises[leg.x][n], @earlier.rises[leg.y][n])
     (bx, by) = (@later.rises[leg.x][n], @later.rises[leg.y][n])
     between_x = @later.starts[leg.x][n] -% @earlier.starts[leg.x][n]
     between_y = @later.starts[leg.y][n] -% @earlier.starts[leg.y][n]
-    turn = product(ax, by) -% product(ay, bx)
-    first = signed(product(between_x, by) -% product(between_y, bx), turn)
-    second = signed(product(between_x, ay) -% product(between_y, ax), turn)
-    whole = signed(turn, turn)
-    (@on_earlier.parts[n], @on_earlier.wholes[n]) = (i32.wrap(first), i32.wrap(whole))
-    (@on_later.parts[n], @on_later.wholes[n]) = (i32.wrap(second), i32.wrap(whole))
-
-    is_small = is_factor(ax)
-      & is_factor(ay)
-      & is_factor(bx)
-      & is_factor(by)
-      & is_factor(between_x)
-      & is_factor(between_y)
-      & (whole < most_factor)
-    is_inside = (0 < first) & (first < whole) & (0 < second) & (second <= whole)
-    is_clear[n] = if is_inside & is_small { 1 } else { 0 }
+    (first, second, whole, is_inside) = clear_crossing(ax, ay, bx, by, between_x, between_y)
+    (@on_earlier.parts[n], @on_earlier.wholes[n]) = (first, whole)
+    (@on_later.parts[n], @on_later.wholes[n]) = (second, whole)
+    is_clear[n] = if is_inside { 1 } else { 0 }
+    proof if n < @size and is_inside { clear_row_crosses(self, track, n) }
   }
 
-  var crossing = masks.bitmask_x64(n => is_clear[n] != 0) & first_bits(@size)
-  for row in set_bits(first_bits(@size) & ~crossing) {
-    if @crosses_exactly(track, row) { crossing |= u64(1) << row }
+  clear = masks.bitmask_x64(n => is_clear[n] != 0) & first_bits(@size)
+  unclear = first_bits(@size) & ~clear
+  prove every row in 0..row_count { has_bit(clear, row) == (row < @size and is_clear[row] != 0) }
+  prove every row in 0..row_count {
+    has_bit(unclear, row) == (row < @size and not has_bit(clear, row))
+  }
+
+  var crossing = clear
+  for row in set_bits(unclear) {
+    invariant _rest.mask == unclear and every n in 0..row_count {
+      if has_bit(clear, n) or (n < @size and n < _rest.done) {
+        @is_decided(track, n, has_bit(crossing, n))
+      } else {
+        not has_bit(crossing, n)
+      }
+    }
+
+    if @exact_crossing(track, row) is some(at) {
+      @on_earlier.set(row, at.on_earlier)
+      @on_later.set(row, at.on_later)
+      crossing |= u64(1) << row
+    }
   }
 
   crossing
 }
 
-inline fn is_factor(number: Int) -> Bool { u64.wrap(number +% most_factor) < 2 * most_factor }
+// Segments with headings a and b, the second starting at (x, y) from the first's start, meet at
+// `first / whole` and `second / whole`. Returns those, and whether they surely cross there.
+inline fn clear_crossing(
+  ax: Int,
+  ay: Int,
+  bx: Int,
+  by: Int,
+  x: Int,
+  y: Int,
+) -> (i32, i32, i32, Bool) {
+  claim if result.3 {
+    meets_inside(ax, ay, bx, by, x, y, result.0, result.1, result.2)
+  }
 
-// It's right if both numbers are factors.
-inline fn product(a: Int, b: Int) -> Int { Int(i32.wrap(a)) * i32.wrap(b) }
+  turn = product(ax, by) -% product(ay, bx)
+  first = signed(product(x, by) -% product(y, bx), turn)
+  second = signed(product(x, ay) -% product(y, ax), turn)
+  whole = signed(turn, turn)
+  is_small =
+    is_factor(ax) & is_factor(ay) & is_factor(bx) & is_factor(by) & is_factor(x) & is_factor(y)
+  is_inside = (0 < first) & (first < whole) & (0 < second) & (second <= whole)
+  (i32.wrap(first), i32.wrap(second), i32.wrap(whole), is_inside & is_small & (whole < most_factor))
+}
+
+inline fn is_factor(number: Int) -> Bool {
+  claim result == (-most_factor <= number < most_factor)
+
+  u64.wrap(number +% most_factor) < 2 * most_factor
+}
+
+inline fn product(a: Int, b: Int) -> Int {
+  claim if -most_factor <= min(a, b) and max(a, b) <= most_factor {
+    result == a * b and -(1 << 60) <= result <= 1 << 60
+  }
+
+  Int(i32.wrap(a)) * i32.wrap(b)
+}
 
 inline fn signed(number: Int, sign: Int) -> Int {
   if sign < 0 { 0 -% number } else { number }
 }
 
-fn Sheet.crosses_exactly(edit self, track: Track, row: Row) -> Bool {
-  earlier = segment_in(@earlier, row, track.opens(@earlier_ids[row]))
-  later = segment_in(@later, row, track.opens(@later_ids[row]))
-  at = geometry.crossing(earlier, none, later) else return false
-
-  // Where the earlier pass went next only matters at its end.
-  if at.on_earlier.part == at.on_earlier.whole
-      and geometry.crossing(earlier, track.onward(@earlier_ids[row]), later) is none {
-    return false
+fn Sheet.exact_crossing(self, track: Track, row: Row) -> Meeting? {
+  proved require @is_looked_up(track, row)
+  claim if track.has_steps(@pair(row)) {
+    if result is some(at) {
+      track.crosses_at(@pair(row), at) and track.crosses(@pair(row))
+    } else {
+      not track.crosses(@pair(row))
+    }
   }
 
-  @on_earlier.set(row, at.on_earlier)
-  @on_later.set(row, at.on_later)
-  true
+  earlier = segment_in(@earlier, row, track.opens(@earlier_ids[row]))
+  later = segment_in(@later, row, track.opens(@later_ids[row]))
+  prove if track.has_steps(@pair(row)) {
+    earlier == track.step(@earlier_ids[row]) and later == track.step(@later_ids[row])
+  }
+
+  proof exact_test_decides(track, @pair(row))
+  proof geometry.onward_only_matters_at_the_end(earlier, track.onward(@earlier_ids[row]), later)
+  at = try geometry.crossing(earlier, none, later)
+  if at.on_earlier.part < at.on_earlier.whole { return at }
+  geometry.crossing(earlier, track.onward(@earlier_ids[row]), later)
 }
 
 // Sets the values, and returns the rows whose numbers are too large for that to be exact.
 simd fn Sheet.interpolate(edit self) -> u64 {
+  claim every row in 0..row_count { has_bit(result, row) or @is_interpolated(row) }
+
   simd512.enable()
   var is_large = [0; row_count]
-  for (field, column, scale) in [
-    (east, leg.x, 1000),
-    (north, leg.y, 1000),
-    (time_2, leg.time, 1),
-    (depth_2, leg.depth, 1),
-  ] {
-    between(@later, column, scale, @on_later, edit @values[field], edit is_large)
-  }
-
-  for (field, column) in [(time_1, leg.time), (depth_1, leg.depth)] {
-    between(@earlier, column, 1, @on_earlier, edit @values[field], edit is_large)
-  }
-
-  for n in 0..row_count {
-    @values[difference][n] = @values[depth_2][n] -% @values[depth_1][n]
-  }
-
+  between(@later, leg.x, 1000, @on_later, edit @values[east], edit is_large)
+  between(@later, leg.y, 1000, @on_later, edit @values[north], edit is_large)
+  between(@later, leg.time, 1, @on_later, edit @values[time_2], edit is_large)
+  between(@later, leg.depth, 1, @on_later, edit @values[depth_2], edit is_large)
+  between(@earlier, leg.time, 1, @on_earlier, edit @values[time_1], edit is_large)
+  between(@earlier, leg.depth, 1, @on_earlier, edit @values[depth_1], edit is_large)
+  subtract(@values[depth_2], @values[depth_1], edit @values[difference])
   masks.bitmask_x64(n => is_large[n] != 0)
+}
+
+inline fn subtract(from: Column, taken: Column, edit left: Column) {
+  claim every n in 0..row_count { left[n] == from[n] -% taken[n] }
+
+  for n in 0..row_count { left[n] = from[n] -% taken[n] }
 }
 
 inline fn between(
   steps: Steps,
-  column: Int,
+  column: leg.Column,
   scale: Int,
   at: Fractions,
   edit values: Column,
   edit is_large: Column,
 ) {
+  claim every row in 0..row_count {
+    is_large[row] != 0
+      or ((old is_large)[row] == 0 and is_between(steps, column, scale, at, values, row))
+  }
+
   for n in 0..row_count {
+    invariant every row in 0..row_count {
+      is_large[row] != 0
+        or ((old is_large)[row] == 0
+          and (row >= n or is_between(steps, column, scale, at, values, row)))
+    }
+
     (start, rise) = (steps.starts[column][n] *% scale, steps.rises[column][n] *% scale)
     (value, is_exact) = nearest(start, rise, at.parts[n], at.wholes[n])
     values[n] = value
@@ -263,39 +410,39 @@ inline fn between(
 // Vectors can only divide floats, so those guess the quotient, and its remainder confirms it. A tie
 // goes to the even number, so the quotient is measured from one.
 inline fn nearest(start: Int, rise: Int, part: i32, whole: i32) -> (Int, Bool) {
+  claim if result.1 {
+    is_confirmed(result.0, start, rise, Fraction { part, whole })
+  }
+
   odd = start & 1
   estimate = F64(i32.wrap(rise)).mul_add(F64(part), F64(i32.wrap(odd) *% whole)) / F64(whole)
   quotient = estimate.round_half_even().to_int_clamped(-most_factor, most_factor)
   remainder = product(rise, part) +% product(odd, whole) -% product(quotient, whole)
-  is_nearest = 2 *% signed(remainder, remainder) +% (quotient & 1) <= whole
+  is_right = 2 *% signed(remainder, remainder) +% (quotient & 1) <= whole
   value = start -% odd +% quotient
-  (value, is_nearest & (whole > 0) & is_factor(rise) & (-most_value < value) & (value < most_value))
-}
-
-// Empties the fields that have no reading, and returns the rows that have no difference.
-simd fn Sheet.blank_missing_depths(edit self, crossing: u64) -> u64 {
-  simd512.enable()
-  var unmeasured: u64 = 0
-  for row in set_bits(
-    crossing & masks.bitmask_x64(n => @earlier.missing[n] | @later.missing[n] != 0)
-  ) {
-    lacks_first =
-      lacks_depth(@earlier.missing[row], @on_earlier.parts[row], @on_earlier.wholes[row])
-    lacks_second = lacks_depth(@later.missing[row], @on_later.parts[row], @on_later.wholes[row])
-    if lacks_first { @fields[depth_1].blank(row) }
-    if lacks_second { @fields[depth_2].blank(row) }
-    if lacks_first or lacks_second {
-      @fields[difference].blank(row)
-      unmeasured |= u64(1) << row
-    }
+  prove if is_factor(rise) and 0 <= part <= whole < most_factor {
+    remainder == rise * part + (odd - quotient) * whole and -(1 << 62) < remainder < 1 << 62
   }
 
-  unmeasured
+  prove if -most_value < value < most_value {
+    value == start - odd + quotient and (value % 2 == 0) == (quotient & 1 == 0)
+  }
+
+  (value, is_right & (whole > 0) & is_factor(rise) & (-most_value < value) & (value < most_value))
 }
 
-// At a recorded position, only its own depth is needed.
-fn lacks_depth(missing: u8, part: i32, whole: i32) -> Bool {
-  (missing & 1 != 0 and part < whole) or (missing & 2 != 0 and part > 0)
+// Returns the rows that have no depth. At a recorded position, only its own is needed.
+simd fn lacking(steps: Steps, at: Fractions) -> u64 {
+  claim every row in 0..row_count {
+    has_bit(result, row) == lacks_depth(steps.missing[row], at.parts[row], at.wholes[row])
+  }
+
+  simd512.enable()
+  masks.bitmask_x64(n => lacks_depth(steps.missing[n], at.parts[n], at.wholes[n]))
+}
+
+inline fn lacks_depth(missing: u8, part: i32, whole: i32) -> Bool {
+  ((missing & 1 != 0) & (part < whole)) | ((missing & 2 != 0) & (part > 0))
 }
 
 // Rows are written from the last byte back, since fields and labels are aligned at their ends.

@@ -80,3 +80,13 @@ test "ties are rounded as the plain version rounds them, at every size" {
   reach = each(1..=31)
   for size in 1..=49 by 4 { expect_plain_rows(star(u64(reach + size), reach, size)) }
 }
+
+// Leaving a row to the plain version is always right, so only this shows that the sheet does work.
+test "ordinary rows are worked out on the sheet, even at a tie" (seed: u64) {
+  track = star(seed, 12, 24)
+  (ids, names) = (segment_ids(track), Names.new(line_names))
+  var sheet = Sheet.new()
+  sheet.add(track, names, ids[ids.size - 1], ids[..ids.size - 1])
+  marks = sheet.work_out(track)
+  expect marks.crossing != 0 and marks.crossing & marks.large == 0
+}

@@ -118,3 +118,11 @@ proof fn same_sign(a: Int, times_a: Int, b: Int, times_b: Int) {
   require times_a > 0, times_b > 0, a * times_a == b * times_b
   claim (a > 0) == (b > 0), (a < 0) == (b < 0)
 }
+
+pub proof fn onward_only_matters_at_the_end(earlier: Segment, onward: Point?, later: Segment) {
+  spec anyway = crossing(earlier, none, later)
+  claim if crossing(earlier, onward, later) is some(at) { anyway == at }
+  claim if anyway is some(at) and at.on_earlier.part < at.on_earlier.whole {
+    crossing(earlier, onward, later) == at
+  }
+}
