@@ -29,7 +29,9 @@ fn random_survey(seed: u64, reach: Reach, size: Bits) -> Track {
 fn differences_in(tally: Tally) -> List<(LineId, LineId, Int)> {
   var found = List<(LineId, LineId, Int)>()
   for run in tally.runs {
-    tally.each_difference(run, number => found.push((run.first, run.second, number)))
+    for n in 0..Int(run.count) {
+      found.push((run.first, run.second, tally.difference(run, n)))
+    }
   }
 
   found.sorted()

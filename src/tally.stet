@@ -8,17 +8,24 @@ const slot_count = 1 << slot_bits
 // How much deeper the second line read than the first, at `count` of their crossings. They're in a
 // tally from `at` on: as offsets from `least` if they're close together, and otherwise whole.
 pub data Run { first: LineId, second: LineId, least: Int, most: Int, at: u32, count: u32 }
+  where first != second
 
 pub data Tally { runs: List<Run> = [], offsets: List<u16> = [], differences: List<Int> = [] }
 
 fn Run.is_narrow(self) -> Bool { @most - @least < 1 << 16 }
 
-pub inline fn Tally.each_difference(self, run: Run, visit: fn(Int)) {
-  (start, end) = (Int(run.at), Int(run.at) + run.count)
-  if run.is_narrow() {
-    for offset in @offsets[start..end] { visit(run.least + offset) }
+// Returns the run's nth difference.
+pub inline fn Tally.difference(self, run: Run, n: Int) -> Int {
+  claim result == @nth_of(run, n)
+
+  if run.is_narrow() { run.least + @offsets[run.at + n] } else { @differences[run.at + n] }
+}
+
+pub spec fn Tally.nth_of(self, run: Run, n: Int) -> Int {
+  if run.most - run.least < 1 << 16 {
+    run.least + (@offsets.get(run.at + n) else 0)
   } else {
-    for difference in @differences[start..end] { visit(difference) }
+    @differences.get(run.at + n) else 0
   }
 }
 

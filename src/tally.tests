@@ -14,10 +14,11 @@ test "a tally has each difference between two lines, once" (seed: u64, lines: u8
   tally = gatherer.finish()
   var found = List<(LineId, LineId, Int)>()
   for run in tally.runs {
-    tally.each_difference(run, difference => {
+    for n in 0..Int(run.count) {
+      difference = tally.difference(run, n)
       expect run.least <= difference <= run.most
       found.push((run.first, run.second, difference))
-    })
+    }
   }
 
   expect found.sorted() == added.sorted()
