@@ -15,6 +15,7 @@ pub type Recorder {
 }
   // Once there has been a fix, the draft ends with the latest one.
   claim @track.ends_with(@draft, @line) and (@draft.size > 0 or @track.rows.is_empty())
+  claim @is_broken == @track.breaks_before(@track.rows.size - @draft.size)
   claim every method { @track.max_gap == old @track.max_gap }
   // A marked gap is remembered until the next fix.
   claim every method except [add, add_gap, append] {
@@ -103,6 +104,7 @@ pub inline fn Recorder.add_alike(edit self, edit shape: Shape, text: [u8]) -> In
   var count = 0
   loop {
     invariant @track.ends_with(@draft, @line) and (@draft.size > 0 or @track.rows.is_empty())
+    invariant @is_broken == @track.breaks_before(@track.rows.size - @draft.size)
     invariant @track.max_gap == old @track.max_gap
       and not @is_after_gap
       and shape.units == (old shape).units
@@ -172,6 +174,7 @@ fn Recorder.end_leg(edit self) {
   while still + 1 < @draft.size and @draft.stands_still(still) {
     invariant 0 <= still <= max(@draft.size - 1, 0)
       and @track.reaches(min(@track.rows.size - @draft.size + still, @track.rows.size - 1))
+    invariant @is_broken == @track.breaks_before(@track.rows.size - @draft.size + still)
 
     still += 1
   }
@@ -191,6 +194,7 @@ pub type Part {
   is_broken: Bool,
 }
   claim @track.is_complete() and is_last(@latest, @track.rows)
+  claim @is_broken == @track.breaks_before(@track.rows.size - 1)
 
 pub fn Recorder.into_part(take self) -> Part {
   claim result.track.rows == @track.rows and result.is_after_gap == @is_after_gap

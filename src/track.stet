@@ -52,6 +52,24 @@ pub spec fn has_no_track(rows: [Row], from: Int, to: Int, max_gap: Duration) -> 
   }
 }
 
+// The ship stayed where it was from row `from` to row `to`, with no gap, though the line may have
+// changed. From row 0, the log doesn't start with a gap either.
+pub spec fn is_one_stop(rows: [Row], from: Int, to: Int, max_gap: Duration) -> Bool {
+  every n in (if from <= 0 { 0 } else { from + 1 })..min(to + 1, rows.size) {
+    is_stopped(rows, n, max_gap)
+  }
+}
+
+spec fn is_stopped(rows: [Row], n: Int, max_gap: Duration) -> Bool {
+  require 0 <= n < rows.size
+
+  (before, own) = (rows[max(n - 1, 0)].sample, rows[n].sample)
+  not rows[n].is_after_gap
+    and before.x == own.x
+    and before.y == own.y
+    and 0 <= (own.time - before.time) * 1000 <= max_gap.micros()
+}
+
 // The leg's fixes are the rows from `first` on, and there's no gap between any two of them.
 pub spec fn is_run(own: Leg, rows: [Row], first: Int, max_gap: Duration) -> Bool {
   0 <= first <= rows.size - own.size
@@ -87,6 +105,15 @@ pub type Track {
     end = end_row(@legs, @first_rows, n)
     end <= @first_rows[n] and has_no_track(@rows, end, @first_rows[n], @max_gap)
   }
+  // A pass carries on over a stop, and never over a gap.
+  claim every n, own in @legs {
+    own.opens != is_one_stop(@rows, end_row(@legs, @first_rows, n), @first_rows[n], @max_gap)
+  }
+  claim every n, outline in @outlines {
+    if outline.holds_course {
+      n > 0 and not @legs[n].opens and @outlines[n - 1].courses & outline.courses != 0
+    }
+  }
 
 // The last row of the first `count` legs.
 spec fn end_row(legs: [Leg], first_rows: [Int], count: Int) -> Int {
@@ -101,6 +128,11 @@ spec fn end_row(legs: [Leg], first_rows: [Int], count: Int) -> Int {
 pub spec fn Track.reaches(self, row: Int) -> Bool {
   end = end_row(@legs, @first_rows, @legs.size)
   end <= max(row, 0) and has_no_track(@rows, end, row, @max_gap)
+}
+
+// A leg that started at this row would open a pass.
+pub spec fn Track.breaks_before(self, row: Int) -> Bool {
+  not is_one_stop(@rows, end_row(@legs, @first_rows, @legs.size), row, @max_gap)
 }
 
 pub spec fn Track.is_complete(self) -> Bool { @reaches(@rows.size - 1) }
@@ -126,6 +158,9 @@ pub inline fn Track.count_positions(edit self, count: Size, rows: ProofOnly<List
     if (old self).reaches(row) { @reaches(row) }
   }
 
+  claim @legs == old @legs and @first_rows == old @first_rows
+  claim every row in -1..(old @rows).size { @breaks_before(row) == (old self).breaks_before(row) }
+
   @position_count += count
   @rows = proof_only(@rows + rows)
   prove every n in 0..(old @rows).size {
@@ -147,6 +182,8 @@ pub spec fn Track.ends_with(self, draft: Draft, line: LineId) -> Bool {
 
 pub fn Track.add_leg(edit self, draft: Draft, line: LineId, opens: Bool) {
   proved require @ends_with(draft, line), not draft.stands_still(0)
+  proved require opens == @breaks_before(@rows.size - draft.size)
+  claim not @breaks_before(@rows.size - 1)
   claim @is_complete() and @rows == old @rows and @max_gap == old @max_gap
 
   (packed, outline) = leg.pack(draft, edit @bytes)
@@ -178,6 +215,7 @@ pub spec fn Track.leads_to(self, part: Track, lines: [LineId]) -> Bool {
     and @rows.last() is some(last)
     and part.rows.first() is some(first)
     and last.sample == first.sample
+    and (last.is_after_gap or not first.is_after_gap)
     and last.line == lines[first.line]
 }
 
@@ -185,6 +223,9 @@ pub spec fn Track.leads_to(self, part: Track, lines: [LineId]) -> Bool {
 pub fn Track.append(edit self, part: Track, lines: [LineId], opens: Bool) {
   require part.max_gap == @max_gap
   proved require @is_complete(), part.is_complete(), @leads_to(part, lines)
+  proved require opens == @breaks_before(@rows.size - 1)
+  claim @breaks_before(@rows.size - 1)
+    == ((opens and part.legs.is_empty()) or part.breaks_before(part.rows.size - 1))
   claim @rows == old @rows + renumbered(part.rows, lines)[1..]
   claim @is_complete() and @max_gap == old @max_gap
 
@@ -195,6 +236,7 @@ pub fn Track.append(edit self, part: Track, lines: [LineId], opens: Bool) {
     invariant @legs.size == leg_count + n and @legs[..leg_count] == old @legs
     invariant every i in 0..n {
       @legs[leg_count + i].is_moved(part.legs[i], byte_count)
+        and @legs[leg_count + i].opens == (part.legs[i].opens or (opens and i == 0))
         and lines.get(part.legs[i].line) == @legs[leg_count + i].line
     }
 
@@ -215,6 +257,7 @@ pub fn Track.append(edit self, part: Track, lines: [LineId], opens: Bool) {
     leg.moved_leg_is_in(part.legs[n - leg_count], part.bytes, @legs[n], @bytes, byte_count)
   }
 
+  proof stops_are_appended(old @rows, part.rows, lines, @rows, @max_gap)
   proof rows_are_appended(old @rows, part.rows, lines, @rows, @max_gap)
   prove every n in 0..@legs.size { is_run(@legs[n], @rows, @first_rows[n], @max_gap) } by {
     if n < leg_count {

@@ -17,6 +17,49 @@ spec fn has_rows(all: [Row], rows: [Row], shift: Int, max_gap: Duration) -> Bool
     })
 }
 
+proof fn stops_are_appended(
+  rows: [Row],
+  part: [Row],
+  lines: [LineId],
+  all: [Row],
+  max_gap: MaxGap,
+) {
+  spec shift = rows.size - 1
+
+  require rows.size > 0, part.size > 0, all == rows + renumbered(part, lines)[1..]
+  require rows[shift].sample == part[0].sample, rows[shift].is_after_gap or not part[0].is_after_gap
+
+  claim every from in 0..rows.size {
+    every to in 0..rows.size {
+      is_one_stop(all, from, to, max_gap) == is_one_stop(rows, from, to, max_gap)
+    }
+  }
+
+  claim every from in 1..part.size {
+    every to in 0..part.size {
+      is_one_stop(all, shift + from, shift + to, max_gap) == is_one_stop(part, from, to, max_gap)
+    }
+  }
+
+  claim every from in 0..rows.size {
+    every to in 0..part.size {
+      if from == 0 or from < shift or not rows[shift].is_after_gap {
+        is_one_stop(all, from, shift + to, max_gap)
+          == (is_one_stop(rows, from, shift, max_gap) and is_one_stop(part, 0, to, max_gap))
+      }
+    }
+  }
+
+  prove every n in 0..rows.size { is_stopped(all, n, max_gap) == is_stopped(rows, n, max_gap) }
+  prove every n in 1..part.size {
+    is_stopped(all, shift + n, max_gap) == is_stopped(part, n, max_gap)
+  }
+
+  prove every n in rows.size..all.size {
+    is_stopped(all, n, max_gap) == is_stopped(part, n - shift, max_gap)
+  }
+}
+
 proof fn rows_are_appended(
   rows: [Row],
   part: [Row],
