@@ -41,6 +41,8 @@ pub fn Cell.quarters(self) -> [Cell; 4] {
     }
   }
 
+  claim are_quarters(result, self)
+
   (column, row, level) = (2 * @column, 2 * @row, @level - 1)
   [
     Cell { column, row, level },
@@ -48,6 +50,14 @@ pub fn Cell.quarters(self) -> [Cell; 4] {
     Cell { column, row: row + 1, level },
     Cell { column: column + 1, row: row + 1, level },
   ]
+}
+
+pub spec fn are_quarters(quarters: [Cell; 4], cell: Cell) -> Bool {
+  every n, own in quarters {
+    own.level == cell.level - 1
+      and own.column == 2 * cell.column + n % 2
+      and own.row == 2 * cell.row + n / 2
+  }
 }
 
 // Some point of the segment is in the cell.

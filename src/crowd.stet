@@ -2,7 +2,7 @@
 import masks
 import parallel
 import ./bits { set_bits }
-import ./boxes { Boxes, boxes_of, each_overlapping }
+import ./boxes { Boxes, boxes_of, overlapping }
 import ./cell { Cell }
 import ./geometry { Point, Segment }
 import ./sieve { Block, block_size, short_extent }
@@ -169,14 +169,13 @@ fn Twins.new(track: Track, cell: Cell, members: [Member]) -> Twins {
     // The groups are in order of their first members.
     (later, last) = (kinds[own].0, groups[own][groups[own].size - 1])
     var found = List<u32>()
-    each_overlapping(
+    for other in overlapping(
       all,
       groups.partition_point(twins => twins[0] < last),
       later.bounds(),
-      other => {
-        if cross_in(cell, kinds[other].0, kinds[other].1, later) { found.push(u32(other)) }
-      },
-    )
+    ) {
+      if cross_in(cell, kinds[other].0, kinds[other].1, later) { found.push(u32(other)) }
+    }
 
     found
   })
@@ -233,9 +232,9 @@ simd fn add_long(
   later: Segment,
   edit found: List<Int>,
 ) {
-  each_overlapping(all, earliers.size, later.bounds(), n => {
+  for n in overlapping(all, earliers.size, later.bounds()) {
     if cross_in(cell, earliers[n].segment, none, later) { found.push(earliers[n].id) }
-  })
+  }
 }
 
 fn Twins.add_crossed(self, group: u32, later: SegmentId, edit found: List<Int>) {

@@ -5,7 +5,7 @@
 import parallel
 import cpu/simd512
 import ./bits { set_bits }
-import ./boxes { boxes_of, each_overlapping }
+import ./boxes { boxes_of, overlapping }
 import ./cell { Cell, Level }
 import ./crowd { Leaf, Member }
 import ./grid { Grid }
@@ -144,9 +144,9 @@ simd fn pair_up(track: Track, ids: [LegId], most: Int, edit partners: List<Job>)
     }
 
     cost: u32 = if outline.courses == 0 { wandering_cost } else { steady_cost }
-    each_overlapping(all, count, outline.bounds, other => {
+    for other in overlapping(all, count, outline.bounds) {
       partners.push(Job { later, cost, work: :partner(ids[other]) })
-    })
+    }
 
     if partners.size - size_before > most * ids.size {
       partners.truncate(size_before)

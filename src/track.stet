@@ -1,11 +1,12 @@
 // The ship's track: which of the recorded positions are joined by segments.
-part proofs/track
+part proofs/track, proofs/pairs
 
 import ./bits { set_bits }
-import ./cell { Cell, is_near, passes }
+import ./cell { Cell, Level, has_point, is_near, passes }
 import ./geometry { Meeting, Point, Segment, is_crossing }
 import ./leg { Draft, Leg, Outline, Path, Place, Sample, Steps, most_fixes }
 import ./rows { Reading }
+import ./sieve
 
 // A line's place in the order in which the log first names them.
 pub type LineId = u32
@@ -326,6 +327,19 @@ pub spec fn Track.crosses_at(self, pair: Pair, at: Meeting) -> Bool {
 pub spec fn Track.crosses(self, pair: Pair) -> Bool {
   opaque
   any at: Meeting { @crosses_at(pair, at) }
+}
+
+// The pair is in the log's order, and crosses at a point in the cell.
+pub spec fn Track.crosses_in(self, pair: Pair, cell: Cell) -> Bool {
+  opaque
+  pair.earlier < pair.later and any at: Meeting {
+    @crosses_at(pair, at) and has_point(cell, @step(pair.later), at.on_later)
+  }
+}
+
+// Each id is that of a step before the later one.
+pub spec fn Track.are_before(self, ids: [Int], later: SegmentId) -> Bool {
+  every id in ids { 0 <= id < later and @has_step(id) }
 }
 
 // Some point of the leg is in the cell.

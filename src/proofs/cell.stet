@@ -180,3 +180,94 @@ proof fn compare_heights(
     prove bottom * run * whole < (height + 1) * run * whole
   }
 }
+
+// A point is in the same cells however it's written.
+pub proof fn same_point_is_in_cell(
+  cell: Cell,
+  a: Segment,
+  on_a: Fraction,
+  b: Segment,
+  on_b: Fraction,
+) {
+  require has_point(cell, a, on_a), 0 <= on_b.part <= on_b.whole, on_b.whole > 0
+  require (a.from.x * on_a.whole + (a.to.x - a.from.x) * on_a.part) * on_b.whole
+    == (b.from.x * on_b.whole + (b.to.x - b.from.x) * on_b.part) * on_a.whole
+  require (a.from.y * on_a.whole + (a.to.y - a.from.y) * on_a.part) * on_b.whole
+    == (b.from.y * on_b.whole + (b.to.y - b.from.y) * on_b.part) * on_a.whole
+  claim has_point(cell, b, on_b), passes(b, cell)
+
+  side = 1 << cell.level
+  same_ratio_is_in_range(
+    a.from.x * on_a.whole + (a.to.x - a.from.x) * on_a.part,
+    on_a.whole,
+    b.from.x * on_b.whole + (b.to.x - b.from.x) * on_b.part,
+    on_b.whole,
+    cell.column * side,
+    (cell.column + 1) * side,
+  )
+  same_ratio_is_in_range(
+    a.from.y * on_a.whole + (a.to.y - a.from.y) * on_a.part,
+    on_a.whole,
+    b.from.y * on_b.whole + (b.to.y - b.from.y) * on_b.part,
+    on_b.whole,
+    cell.row * side,
+    (cell.row + 1) * side,
+  )
+  prove has_point(cell, b, on_b)
+  unfold passes(b, cell)
+}
+
+proof fn same_ratio_is_in_range(a: Int, a_whole: Int, b: Int, b_whole: Int, low: Int, high: Int) {
+  require a_whole > 0, b_whole > 0, a * b_whole == b * a_whole, a_whole * low <= a < a_whole * high
+  claim b_whole * low <= b < b_whole * high
+
+  prove a_whole * low * b_whole <= a * b_whole < a_whole * high * b_whole
+}
+
+pub proof fn point_is_in_a_quarter(
+  cell: Cell,
+  quarters: [Cell; 4],
+  segment: Segment,
+  at: Fraction,
+) {
+  require has_point(cell, segment, at), are_quarters(quarters, cell)
+  claim any quarter in quarters { has_point(quarter, segment, at) }
+
+  prove 1 << cell.level == 2 * (1 << quarters[0].level)
+  prove has_point(quarters[0], segment, at)
+    or has_point(quarters[1], segment, at)
+    or has_point(quarters[2], segment, at)
+    or has_point(quarters[3], segment, at)
+}
+
+// The column or the row of the point that's this far from `from` to `to`.
+spec fn band_of(from: i32, to: i32, at: Fraction, level: Level) -> i32 {
+  require 0 <= at.part <= at.whole, at.whole > 0
+  claim at.whole * result * (1 << level)
+    <= from * at.whole + (to - from) * at.part
+    < at.whole * (result + 1) * (1 << level)
+
+  scaled = from * at.whole + (to - from) * at.part
+  prove at.whole * min(from, to) <= scaled <= at.whole * max(from, to)
+  floor = min(from, to) + (scaled - at.whole * min(from, to)) / at.whole
+  prove at.whole * floor <= scaled < at.whole * (floor + 1)
+  prove min(from, to) <= floor <= max(from, to)
+  band = i32(floor) >> level
+  prove band * (1 << level) <= floor < (band + 1) * (1 << level)
+  prove at.whole * (band * (1 << level)) <= at.whole * floor
+    and at.whole * (floor + 1) <= at.whole * ((band + 1) * (1 << level))
+  band
+}
+
+pub spec fn cell_of(segment: Segment, at: Fraction, level: Level) -> Cell {
+  opaque
+
+  require 0 <= at.part <= at.whole, at.whole > 0
+  claim result.level == level and has_point(result, segment, at)
+
+  Cell {
+    column: band_of(segment.from.x, segment.to.x, at, level),
+    row: band_of(segment.from.y, segment.to.y, at, level),
+    level,
+  }
+}

@@ -126,3 +126,28 @@ pub proof fn onward_only_matters_at_the_end(earlier: Segment, onward: Point?, la
     crossing(earlier, onward, later) == at
   }
 }
+
+pub proof fn crossing_is_in_both_bounds(
+  earlier: Segment,
+  onward: Point?,
+  later: Segment,
+  at: Meeting,
+) {
+  require is_crossing(earlier, onward, later, at)
+  claim earlier.bounds().overlaps(later.bounds())
+
+  ranges_overlap(earlier.from.x, earlier.to.x, at.on_earlier, later.from.x, later.to.x, at.on_later)
+  ranges_overlap(earlier.from.y, earlier.to.y, at.on_earlier, later.from.y, later.to.y, at.on_later)
+}
+
+proof fn ranges_overlap(a: Int, b: Int, on_first: Fraction, c: Int, d: Int, on_second: Fraction) {
+  require is_within(on_first), is_within(on_second), on_first.whole > 0, on_second.whole > 0
+  require scaled(a, b, on_first) * on_second.whole == scaled(c, d, on_second) * on_first.whole
+  claim min(a, b) <= max(c, d), min(c, d) <= max(a, b)
+
+  (whole, point) = (on_first.whole * on_second.whole, scaled(a, b, on_first) * on_second.whole)
+  prove min(a, b) * on_first.whole <= scaled(a, b, on_first) <= max(a, b) * on_first.whole
+  prove min(c, d) * on_second.whole <= scaled(c, d, on_second) <= max(c, d) * on_second.whole
+  prove min(a, b) * whole <= point <= max(a, b) * whole
+  prove min(c, d) * whole <= point <= max(c, d) * whole
+}
