@@ -1,12 +1,14 @@
 // Divides a crowded cell until its segments are few enough to test in pairs.
+part proofs/crowd
+
 import masks
 import parallel
 import ./bits { set_bits }
 import ./boxes { Boxes, boxes_of, overlapping }
-import ./cell { Cell }
-import ./geometry { Point, Segment }
+import ./cell { Cell, passes }
+import ./geometry { Bounds, Point, Segment }
 import ./sieve { Block, block_size, short_extent }
-import ./track { SegmentId, Track }
+import ./track { Pair, SegmentId, Track, crossing_is_found_in, crossing_is_in_a_quarter }
 
 // The quarters of a cell with more segments than this are divided side by side.
 const large_crowd_size = 4096
@@ -19,8 +21,47 @@ const twin_share = 8
 
 pub data Member { id: SegmentId, segment: Segment }
 
+// Each is one of the track's steps, and they're in the order of the log.
+pub spec fn are_steps(members: [Member], track: Track) -> Bool {
+  are_in_order(members) and every member in members {
+    track.has_step(member.id) and member.segment == track.step(member.id)
+  }
+}
+
+pub spec fn has_id(members: [Member], id: Int) -> Bool {
+  any member in members { member.id == id }
+}
+
+pub spec fn has_pair(members: [Member], pair: Pair) -> Bool {
+  has_id(members, pair.earlier) and has_id(members, pair.later)
+}
+
 // A cell that isn't divided further, with its segments in the order of the log.
-pub type Leaf { pub readonly size: Size, contents: Contents }
+pub type Leaf {
+  pub readonly size: Size,
+  contents: Contents,
+  pub readonly cell: ProofOnly<Cell>,
+  pub readonly members: ProofOnly<List<Member>>,
+}
+  claim @members.size == @size
+
+pub spec fn Leaf.is_of(self, track: Track) -> Bool { are_steps(@members, track) }
+
+// The pair crosses in this leaf, which has both segments.
+pub spec fn Leaf.has(self, track: Track, pair: Pair) -> Bool {
+  track.crosses_in(pair, @cell) and has_pair(@members, pair)
+}
+
+pub spec fn have(leaves: [Leaf], track: Track, pair: Pair) -> Bool {
+  any leaf in leaves { leaf.has(track, pair) }
+}
+
+// The leaves are the track's, and have each crossing of these members in the cell.
+pub spec fn divides(leaves: [Leaf], track: Track, cell: Cell, members: [Member]) -> Bool {
+  (every leaf in leaves { leaf.is_of(track) }) and every pair: Pair {
+    if track.crosses_in(pair, cell) and has_pair(members, pair) { have(leaves, track, pair) }
+  }
+}
 
 type Contents =
   | short(first: SegmentId, List<Shelf>)
@@ -43,17 +84,24 @@ pub inline fn Leaf.id(self, n: Size) -> SegmentId {
 // each segment's group, and `crossed` the groups that each group crosses if it comes later.
 data Twins { group_of: List<u32>, groups: List<List<SegmentId>>, crossed: List<List<u32>> }
 
-// Adds the cell's leaves. It's divided if it has more than `limit` short segments, or fewer long
+// Returns the cell's leaves. It's divided if it has more than `limit` short segments, or fewer long
 // ones. The recursion goes down a level each time, so it's at most 32 deep.
-pub fn divide(
-  track: Track,
-  cell: Cell,
-  take members: List<Member>,
-  limit: Int,
-  edit leaves: List<Leaf>,
-) {
+pub fn divide(track: Track, cell: Cell, take members: List<Member>, limit: Int) -> List<Leaf> {
+  proved require are_steps(members, track)
+  claim divides(result, track, cell, members)
+
   size = members.size
-  if size < 2 { return }
+  if size < 2 {
+    prove every pair: Pair {
+      if track.crosses_in(pair, cell) { pair.earlier < pair.later }
+    } by {
+      crossing_is_found_in(track, pair, cell)
+    }
+
+    return []
+  }
+
+  spec all = members
   var longest = 0, small_count = 0
   for member in members {
     longest = max(longest, member.segment.extent())
@@ -71,59 +119,151 @@ pub fn divide(
       :long(cell, members, boxes_of(members, member => member.segment.bounds()))
     }
 
-    leaves.push(Leaf { size, contents })
-    return
+    return [Leaf { size, contents, cell: proof_only(cell), members: proof_only(all) }]
   }
 
   var quarters = split(cell, members)
-  if size <= large_crowd_size {
-    for (quarter, own) in take quarters { divide(track, quarter, own, limit, edit leaves) }
-    return
+  spec shares = quarters
+  prove every n in 0..4 { are_steps(shares[n].1, track) } by {
+    share_fills_quarter(shares[n].1, all, track, shares[n].0)
   }
 
-  results = parallel.map_parts(edit quarters, [0, 1, 2, 3, 4], (_, edit one) => {
-    var found = List<Leaf>()
-    divide(track, one[0].0, one[0].1.take(), limit, edit found)
-    found
-  })
+  results = if size <= large_crowd_size {
+    List.filled_by(4, n => divide(track, quarters[n].0, quarters[n].1.take(), limit))
+  } else {
+    parallel.map_parts(edit quarters, [0, 1, 2, 3, 4], (_, edit one) => {
+      divide(track, one[0].0, one[0].1.take(), limit)
+    })
+  }
 
-  for found in take results { leaves.append(found) }
+  prove results.size == 4
+    and every n in 0..4 { divides(results[n], track, shares[n].0, shares[n].1) }
+  leaves = joined(results, proof_only(track))
+  prove every pair: Pair {
+    if track.crosses_in(pair, cell) and has_pair(all, pair) { have(leaves, track, pair) }
+  } by {
+    crossing_is_in_a_quarter(track, pair, cell, cell.quarters())
+    prove every n in 0..4 {
+      if track.crosses_in(pair, shares[n].0) { has_pair(shares[n].1, pair) }
+    } by {
+      share_fills_quarter(shares[n].1, all, track, shares[n].0)
+    }
+  }
+
+  leaves
+}
+
+fn joined(take parts: List<List<Leaf>>, track: ProofOnly<Track>) -> List<Leaf> {
+  proved require every part in parts {
+    every leaf in part { leaf.is_of(track) }
+  }
+
+  claim every leaf in result { leaf.is_of(track) }
+  claim every pair: Pair {
+    every part in parts {
+      if have(part, track, pair) { have(result, track, pair) }
+    }
+  }
+
+  var leaves = List<Leaf>()
+  for n, part in take parts {
+    invariant every leaf in leaves { leaf.is_of(track) }
+    invariant every pair: Pair {
+      every done in 0..n {
+        if have((old parts)[done], track, pair) { have(leaves, track, pair) }
+      }
+    }
+
+    leaves.append(part)
+  }
+
+  leaves
 }
 
 // Returns each quarter with its members. A segment that's smaller than the cell goes by its bounds.
 simd fn split(cell: Cell, take members: List<Member>) -> List<(Cell, List<Member>)> {
+  proved require are_in_order(members)
+  claim result.size == 4 and every n, (quarter, own) in result {
+    quarter == cell.quarters()[n] and is_share(own, members, quarter)
+  }
+
   quarters = cell.quarters()
   (middle, side) = (quarters[3].bounds(), quarters[3].side())
 
-  // Bit n of a choice is set if the member goes in quarter n.
   var counts = [0; 16]
   var choices = members.map(member => {
-    own = member.segment.bounds()
-    columns = Int(own.left < middle.left) * 0b0101 + Int(own.right >= middle.left) * 0b1010
-    rows = Int(own.bottom < middle.bottom) * 0b0011 + Int(own.top >= middle.bottom) * 0b1100
-    var choice = columns & rows
-    if own.extent() >= 2 * side {
-      for n, quarter in quarters {
-        if not quarter.is_passed_by(member.segment) { choice &= ~(1 << n) }
-      }
-    }
-
+    choice = choose_quarters(member.segment, quarters, middle, side)
     counts[choice] += 1
-    u8(choice)
+    choice
   })
 
   choices.grow_by(64, 0)  // They are read 64 at a time.
   List.filled_by(4, n => {
-    var own = List<Member>(), size = 0
+    var size = 0
     for choice, count in counts { size += ((choice >> n) & 1) * count }
-    own.reserve_exact(size)
-    for first in 0..members.size by 64 {
-      chosen = masks.bitmask_x64(k => (choices[first + k] >> n) & 1 != 0)
-      for k in set_bits(chosen) { own.push(members[first + k]) }
-    }
-
-    (quarters[n], own)
+    (quarters[n], chosen_members(members, choices, n, size))
   })
+}
+
+// Sets bit n if the segment goes in quarter n. `middle` is the last quarter, and `side` its side.
+inline fn choose_quarters(segment: Segment, quarters: [Cell; 4], middle: Bounds, side: Int) -> u8 {
+  proved require middle.left == quarters[3].column * side
+    and middle.bottom == quarters[3].row * side
+    and side == 1 << quarters[3].level
+  proved require every n, quarter in quarters {
+    quarter.level == quarters[3].level
+      and quarter.column == quarters[3].column - 1 + n % 2
+      and quarter.row == quarters[3].row - 1 + n / 2
+  }
+
+  claim every n, quarter in quarters {
+    if passes(segment, quarter) { has_bit(result, n) }
+  }
+
+  own = segment.bounds()
+  columns = Int(own.left < middle.left) * 0b0101 + Int(own.right >= middle.left) * 0b1010
+  rows = Int(own.bottom < middle.bottom) * 0b0011 + Int(own.top >= middle.bottom) * 0b1100
+  var choice = u8(columns & rows)
+  prove every n in 0..4 {
+    if passes(segment, quarters[n]) { has_bit(choice, n) }
+  } by {
+    cell.passing_is_near(segment, quarters[n])
+    cases n
+  }
+
+  if own.extent() >= 2 * side {
+    for n, quarter in quarters {
+      invariant every i in 0..4 {
+        if passes(segment, quarters[i]) { has_bit(choice, i) }
+      }
+
+      if not quarter.is_passed_by(segment) { choice &= ~(u8(1) << n) }
+    }
+  }
+
+  choice
+}
+
+// Returns the members whose choices have this bit set. There are `size` of those.
+inline fn chosen_members(members: [Member], choices: [u8], bit: Int, size: Int) -> List<Member> {
+  proved require are_in_order(members), 0 <= bit < 4
+  claim has_chosen(result, members, choices, bit, members.size)
+
+  var own = List<Member>()
+  own.reserve_exact(size)
+  for group in 0..members.size.ceil_div(64) {
+    invariant has_chosen(own, members, choices, bit, 64 * group)
+
+    first = 64 * group
+    chosen = masks.bitmask_x64(k => (choices[first + k] >> bit) & 1 != 0)
+    for k in set_bits(chosen) {
+      invariant _rest.mask == chosen and has_chosen(own, members, choices, bit, first + _rest.done)
+
+      own.push(members[first + k])
+    }
+  }
+
+  own
 }
 
 fn shelves_of(members: [Member]) -> List<Shelf> {

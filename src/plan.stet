@@ -6,11 +6,11 @@ import parallel
 import cpu/simd512
 import ./bits { set_bits }
 import ./boxes { boxes_of, overlapping }
-import ./cell { Cell, Level }
-import ./crowd { Leaf, Member }
+import ./cell { Cell, Level, passes, passing_is_near }
+import ./crowd { Leaf, Member, are_steps, has_id }
 import ./grid { Grid }
 import ./leg { Path }
-import ./track { LegId, Track, leg_of, segment_id }
+import ./track { LegId, SegmentId, Track, leg_of, segment_id }
 
 const cells_per_task = 64
 
@@ -106,12 +106,13 @@ type Finder { limits: Limits, found: Found = Found {} }
 
 // The recursion goes down a level each time, so it's at most 32 deep.
 fn Finder.search(edit self, track: Track, cell: Cell, ids: [LegId]) {
+  proved require are_rising(ids)
+
   if ids.size <= @limits.legs and pair_up(track, ids, @limits.partners, edit @found.jobs) { return }
 
   small_count = ids.count(id => 2 * track.outlines[id].bounds.extent() < cell.side())
   if not cell.gains_by_dividing(small_count, ids.size) {
-    var leaves = List<Leaf>()
-    crowd.divide(track, cell, members_of(track, cell, ids), @limits.segments, edit leaves)
+    leaves = crowd.divide(track, cell, members_of(track, cell, ids), @limits.segments)
     for leaf in take leaves { @found.add_leaf(leaf) }
     return
   }
@@ -128,6 +129,12 @@ fn Finder.search(edit self, track: Track, cell: Cell, ids: [LegId]) {
   })
 
   for found in take results { @found.append(found) }
+}
+
+spec fn are_rising(ids: [LegId]) -> Bool {
+  every j in 0..ids.size {
+    every i in 0..j { ids[i] < ids[j] }
+  }
 }
 
 // Adds the legs whose bounds overlap as partners, unless there are more than `most` for each leg.
@@ -159,19 +166,69 @@ simd fn pair_up(track: Track, ids: [LegId], most: Int, edit partners: List<Job>)
 
 // A segment that is smaller than the cell is taken if its bounds overlap it.
 simd fn members_of(track: Track, cell: Cell, ids: [LegId]) -> List<Member> {
+  proved require are_rising(ids)
+  claim are_steps(result, track)
+    and every own in ids { has_passing(result, track, cell, own, leg.most_fixes) }
+
   simd512.enable()
   var members = List<Member>(), path = Path {}
   members.reserve_exact(ids.size * leg.most_fixes)
-  for id in ids {
+  for n, id in ids {
+    invariant are_steps(members, track)
+      and every member in members { n > 0 and leg_of(member.id) <= ids[n - 1] }
+    invariant every done in 0..n { has_passing(members, track, cell, ids[done], leg.most_fixes) }
+
     track.unpack(id, edit path)
-    for place in set_bits(path.steps_near(cell.bounds())) {
-      segment = path.segment(place)
-      if segment.from != segment.to
-          and (segment.extent() < cell.side() or cell.is_passed_by(segment)) {
-        members.push(Member { id: segment_id(id, place), segment })
-      }
-    }
+    add_members(path, cell, id, edit members, proof_only(track))
   }
 
   members
+}
+
+// The members have each of the leg's first `count` steps that moves and passes through the cell.
+spec fn has_passing(members: [Member], track: Track, cell: Cell, id: LegId, count: Int) -> Bool {
+  own = track.legs.get(id) else return true
+  every place in 0..min(count, own.size - 1) {
+    if own.step(place).from != own.step(place).to and passes(own.step(place), cell) {
+      has_id(members, segment_id(id, place))
+    }
+  }
+}
+
+inline fn add_members(
+  path: Path,
+  cell: Cell,
+  id: LegId,
+  edit members: List<Member>,
+  track: ProofOnly<Track>,
+) {
+  proved require track.is_unpacked(id, path),
+    are_steps(members, track),
+    every member in members { leg_of(member.id) < id }
+  claim are_steps(members, track) and every member in members { leg_of(member.id) <= id }
+  claim has_passing(members, track, cell, id, leg.most_fixes) and every other: Int {
+    if has_id(old members, other) { has_id(members, other) }
+  }
+
+  near = path.steps_near(cell.bounds())
+  prove every place in 0..path.step_count {
+    if passes(track.legs[id].step(place), cell) { has_bit(near, place) }
+  } by {
+    passing_is_near(path.segment(place), cell)
+  }
+
+  for place in set_bits(near) {
+    invariant _rest.mask == near and has_passing(members, track, cell, id, _rest.done)
+    invariant are_steps(members, track)
+      and every member in members { member.id < segment_id(id, 0) + _rest.done }
+    invariant every other: Int {
+      if has_id(old members, other) { has_id(members, other) }
+    }
+
+    segment = path.segment(place)
+    if segment.from != segment.to
+        and (segment.extent() < cell.side() or cell.is_passed_by(segment)) {
+      members.push(Member { id: segment_id(id, place), segment })
+    }
+  }
 }

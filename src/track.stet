@@ -347,9 +347,16 @@ pub spec fn Track.enters(self, id: Int, cell: Cell) -> Bool {
   @legs.get(id) is some(own) and any place in 0..own.size - 1 { passes(own.step(place), cell) }
 }
 
+// The path has this leg's steps.
+pub spec fn Track.is_unpacked(self, id: LegId, path: Path) -> Bool {
+  @legs.get(id) is some(own)
+    and path.step_count == own.size - 1
+    and path.opens == own.opens
+    and every place in 0..path.step_count { path.segment(place) == own.step(place) }
+}
+
 pub fn Track.unpack(self, id: LegId, edit path: Path) {
-  claim id < @legs.size and path.step_count == @legs[id].size - 1 and path.opens == @legs[id].opens
-  claim every place in 0..path.step_count { path.segment(place) == @legs[id].step(place) }
+  claim @is_unpacked(id, path)
 
   @legs[id].unpack(@bytes, edit path)
 }
