@@ -4,11 +4,14 @@ part proofs/crowd
 import masks
 import parallel
 import ./bits { set_bits }
-import ./boxes { Boxes, boxes_of, overlapping }
-import ./cell { Cell, passes }
+import ./boxes { Boxes, box, boxes_of, overlapping }
+import ./cell { Cell, has_point, passes }
 import ./geometry { Bounds, Point, Segment }
 import ./sieve { Block, block_size, short_extent }
-import ./track { Pair, SegmentId, Track, crossing_is_found_in, crossing_is_in_a_quarter }
+import ./track {
+  Pair, SegmentId, Track, crossing_is_found_in, crossing_is_in_a_quarter,
+  crossing_passes_quick_tests, crossing_passes_sieve,
+}
 
 // The quarters of a cell with more segments than this are divided side by side.
 const large_crowd_size = 4096
@@ -43,9 +46,16 @@ pub type Leaf {
   pub readonly cell: ProofOnly<Cell>,
   pub readonly members: ProofOnly<List<Member>>,
 }
-  claim @members.size == @size
+  claim @members.size == @size and has_ids(@contents, @members)
 
-pub spec fn Leaf.is_of(self, track: Track) -> Bool { are_steps(@members, track) }
+pub spec fn Leaf.is_of(self, track: Track) -> Bool {
+  opaque
+  are_steps(@members, track) and match @contents {
+    :short(_, _) => every member in @members { member.segment.extent() < short_extent }
+    :long(cell, members, all) => cell == @cell and are_boxed(all, members)
+    :twins(_, twins) => twins.are_of(track, @cell, @members)
+  }
+}
 
 // The pair crosses in this leaf, which has both segments.
 pub spec fn Leaf.has(self, track: Track, pair: Pair) -> Bool {
@@ -72,6 +82,8 @@ type Contents =
 data Shelf { block: Block = Block.new(), offsets: [u32; block_size] = [0; block_size] }
 
 pub inline fn Leaf.id(self, n: Size) -> SegmentId {
+  claim if n < @size { result == @members[n].id }
+
   match @contents {
     :short(first, shelves) => first + shelves[n / block_size].offsets[n % block_size]
     :long(_, members, _) => members[n].id
@@ -103,7 +115,9 @@ pub fn divide(track: Track, cell: Cell, take members: List<Member>, limit: Int) 
 
   spec all = members
   var longest = 0, small_count = 0
-  for member in members {
+  for n, member in members {
+    invariant every done in 0..n { members[done].segment.extent() <= longest }
+
     longest = max(longest, member.segment.extent())
     small_count += Int(member.segment.extent() < cell.side())
   }
@@ -111,15 +125,7 @@ pub fn divide(track: Track, cell: Cell, take members: List<Member>, limit: Int) 
   is_short = longest < short_extent
   most = if is_short { limit } else { limit / sieve_gain }
   if size <= most or not cell.gains_by_dividing(small_count, size) {
-    contents: Contents = if size > limit / twin_share and has_many_twins(members) {
-      :twins(members.map(member => member.id), Twins.new(track, cell, members))
-    } else if is_short and u32.of(members[size - 1].id - members[0].id) is not none {
-      :short(members[0].id, shelves_of(members))
-    } else {
-      :long(cell, members, boxes_of(members, member => member.segment.bounds()))
-    }
-
-    return [Leaf { size, contents, cell: proof_only(cell), members: proof_only(all) }]
+    return [Leaf.new(track, cell, members, is_short, size > limit / twin_share)]
   }
 
   var quarters = split(cell, members)
@@ -151,6 +157,30 @@ pub fn divide(track: Track, cell: Cell, take members: List<Member>, limit: Int) 
   }
 
   leaves
+}
+
+fn Leaf.new(
+  track: Track,
+  cell: Cell,
+  take members: List<Member>,
+  is_short: Bool,
+  is_large: Bool,
+) -> Leaf {
+  proved require are_steps(members, track),
+    not is_short or every member in members { member.segment.extent() < short_extent }
+  claim result.is_of(track) and result.cell == cell and result.members == members
+
+  spec all = members
+  size = members.size
+  contents: Contents = if is_large and has_many_twins(members) {
+    :twins(members.map(member => member.id), Twins.new(track, cell, members))
+  } else if is_short and u32.of(members[size - 1].id - members[0].id) is not none {
+    :short(members[0].id, shelves_of(members))
+  } else {
+    :long(cell, members, boxes_of(members, member => member.segment.bounds()))
+  }
+
+  Leaf { size, contents, cell: proof_only(cell), members: proof_only(all) }
 }
 
 fn joined(take parts: List<List<Leaf>>, track: ProofOnly<Track>) -> List<Leaf> {
@@ -267,8 +297,12 @@ inline fn chosen_members(members: [Member], choices: [u8], bit: Int, size: Int) 
 }
 
 fn shelves_of(members: [Member]) -> List<Shelf> {
+  claim every n, member in members { is_shelved(result, members[0].id, n, member) }
+
   var shelves = List.filled(members.size.ceil_div(block_size), Shelf {})
   for n, member in members {
+    invariant every done in 0..n { is_shelved(shelves, members[0].id, done, members[done]) }
+
     edit shelf = shelves[n / block_size]
     shelf.block.set(n % block_size, member.segment)
     shelf.offsets[n % block_size] = u32(member.id - members[0].id)
@@ -295,35 +329,105 @@ fn has_many_twins(members: [Member]) -> Bool {
 }
 
 fn Twins.new(track: Track, cell: Cell, members: [Member]) -> Twins {
-  var numbers = Map<(Segment, Point?), u32>(), groups = List<List<SegmentId>>()
-  group_of = members.map(member => {
-    number = numbers.get_or_insert((member.segment, track.onward(member.id)), u32(numbers.size))
-    if number == groups.size { groups.push([]) }
-    groups[number].push(member.id)
-    number
-  })
+  proved require are_steps(members, track)
+  claim result.are_of(track, cell, members)
 
-  kinds = numbers.keys()
+  (kinds, group_of, groups) = grouped(track, members)
   all = boxes_of(kinds, kind => kind.0.bounds())
-  crossed = parallel.filled_by(groups.size, own => {
-    // The groups are in order of their first members.
-    (later, last) = (kinds[own].0, groups[own][groups[own].size - 1])
-    var found = List<u32>()
-    for other in overlapping(
-      all,
-      groups.partition_point(twins => twins[0] < last),
-      later.bounds(),
-    ) {
-      if cross_in(cell, kinds[other].0, kinds[other].1, later) { found.push(u32(other)) }
+  crossed = parallel.filled_by(groups.size, own => crossed_by(cell, kinds, groups, all, own))
+  prove every j in 0..members.size {
+    every i in 0..j {
+      if track.crosses_in(Pair { earlier: members[i].id, later: members[j].id }, cell) {
+        crossed[group_of[j]].has(group_of[i])
+      }
     }
-
-    found
-  })
+  } by {
+    pair = Pair { earlier: members[i].id, later: members[j].id }
+    crossing_is_found_in(track, pair, cell)
+    crossing_passes_quick_tests(track, pair)
+    (first, second) = (groups[group_of[i]], groups[group_of[j]])
+    prove first[0] <= members[i].id < members[j].id <= second[second.size - 1]
+    prove kinds[group_of[i]] == (members[i].segment, track.onward(members[i].id))
+      and kinds[group_of[j]].0 == members[j].segment
+    prove is_crossed_in(cell, kinds[group_of[i]].0, kinds[group_of[i]].1, kinds[group_of[j]].0)
+  }
 
   Twins { group_of, groups, crossed }
 }
 
+// A segment, and where the ship went after it.
+type Kind = (Segment, Point?)
+
+// Returns each group's kind, each member's group, and the groups in order of their first members.
+fn grouped(track: Track, members: [Member]) -> (List<Kind>, List<u32>, List<List<SegmentId>>) {
+  proved require are_steps(members, track)
+  claim result.0.size == result.2.size and are_grouped(track, members, result.1, result.2)
+  claim every n, member in members {
+    result.0[result.1[n]] == (member.segment, track.onward(member.id))
+  }
+
+  var numbers = Map<Kind, u32>(), group_of = List<u32>(), groups = List<List<SegmentId>>()
+  group_of.reserve_exact(members.size)
+  for n, member in members {
+    invariant numbers.size == groups.size
+      and every at, entry in numbers.entry_list() { entry.value == at }
+    invariant are_grouped(track, members[..n], group_of, groups)
+    invariant every group in groups {
+      every id in group { n > 0 and id <= members[n - 1].id }
+    }
+
+    invariant every done in 0..n {
+      numbers.entry_list()[group_of[done]].key
+        == (members[done].segment, track.onward(members[done].id))
+    }
+
+    number = numbers.get_or_insert((member.segment, track.onward(member.id)), u32(numbers.size))
+    if number == groups.size { groups.push([]) }
+    groups[number].push(member.id)
+    group_of.push(number)
+  }
+
+  (numbers.keys(), group_of, groups)
+}
+
+// Returns the groups that this one crosses, of those that have a member before its last.
+fn crossed_by(
+  cell: Cell,
+  kinds: [Kind],
+  groups: [List<SegmentId>],
+  all: [Boxes],
+  own: Int,
+) -> List<u32> {
+  proved require kinds.size == groups.size,
+    start_in_order(groups),
+    every n, kind in kinds { box(all, n) == kind.0.bounds() }
+  claim 0 <= own < groups.size and every n, kind in kinds {
+    if groups[n][0] < groups[own][groups[own].size - 1]
+        and is_crossed_in(cell, kind.0, kind.1, kinds[own].0) {
+      any other in result { other == n }
+    }
+  }
+
+  (later, last) = (kinds[own].0, groups[own][groups[own].size - 1])
+  count = groups.partition_point(twins => twins[0] < last)
+  var found = List<u32>()
+  for other in overlapping(all, count, later.bounds()) {
+    invariant _rest.is_of(all, count, later.bounds())
+    invariant every n in 0..min(_rest.done, count) {
+      if is_crossed_in(cell, kinds[n].0, kinds[n].1, later) {
+        any done in found { done == n }
+      }
+    }
+
+    if cross_in(cell, kinds[other].0, kinds[other].1, later) { found.push(u32(other)) }
+  }
+
+  found
+}
+
 inline fn cross_in(cell: Cell, earlier: Segment, onward: Point?, later: Segment) -> Bool {
+  claim if is_crossed_in(cell, earlier, onward, later) { result }
+
   geometry.crossing(earlier, onward, later) is some(at) and cell.holds(later, at.on_later)
 }
 

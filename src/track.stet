@@ -342,6 +342,12 @@ pub spec fn Track.are_before(self, ids: [Int], later: SegmentId) -> Bool {
   every id in ids { 0 <= id < later and @has_step(id) }
 }
 
+// The list has kept its ids, and has only gained those of steps before the later one.
+pub spec fn Track.gains_steps(self, ids: [Int], before: [Int], later: SegmentId) -> Bool {
+  before.is_prefix_of(ids)
+    and every n in before.size..ids.size { 0 <= ids[n] < later and @has_step(ids[n]) }
+}
+
 // Some point of the leg is in the cell.
 pub spec fn Track.enters(self, id: Int, cell: Cell) -> Bool {
   @legs.get(id) is some(own) and any place in 0..own.size - 1 { passes(own.step(place), cell) }

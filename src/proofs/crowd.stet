@@ -37,3 +37,78 @@ proof fn share_fills_quarter(own: [Member], members: [Member], track: Track, qua
     crossing_is_found_in(track, pair, quarter)
   }
 }
+
+spec fn has_ids(contents: Contents, members: [Member]) -> Bool {
+  match contents {
+    :short(first, shelves) => every n, member in members { is_shelved(shelves, first, n, member) }
+    :long(_, own, _) => own == members
+    :twins(ids, _) => ids == members.map(member => member.id)
+  }
+}
+
+spec fn is_shelved(shelves: [Shelf], first: Int, n: Int, member: Member) -> Bool {
+  n >= 0
+    and shelves.get(n / block_size) is some(shelf)
+    and first + shelf.offsets[n % block_size] == member.id
+    and shelf.block.lane(n % block_size) == sieve.summary(member.segment.from, member.segment.to)
+}
+
+spec fn are_boxed(all: [Boxes], members: [Member]) -> Bool {
+  every n, member in members { box(all, n) == member.segment.bounds() }
+}
+
+spec fn is_crossed_in(cell: Cell, earlier: Segment, onward: Point?, later: Segment) -> Bool {
+  later.bounds().overlaps(earlier.bounds())
+    and geometry.crossing(earlier, onward, later) is some(at)
+    and has_point(cell, later, at.on_later)
+}
+
+spec fn is_group(ids: [SegmentId], track: Track) -> Bool {
+  (every id in ids { track.has_step(id) }) and every j in 0..ids.size {
+    every i in 0..j { ids[i] < ids[j] }
+  }
+}
+
+spec fn start_in_order(groups: [List<SegmentId>]) -> Bool {
+  (every group in groups { group.size > 0 }) and every j in 0..groups.size {
+    every i in 0..j { groups[i][0] < groups[j][0] }
+  }
+}
+
+spec fn are_grouped(
+  track: Track,
+  members: [Member],
+  group_of: [u32],
+  groups: [List<SegmentId>],
+) -> Bool {
+  group_of.size == members.size
+    and start_in_order(groups)
+    and (every group in groups { is_group(group, track) })
+    and every n, member in members {
+      group_of[n] < groups.size and groups[group_of[n]].has(member.id)
+    }
+}
+
+spec fn Twins.are_of(self, track: Track, cell: Cell, members: [Member]) -> Bool {
+  are_grouped(track, members, @group_of, @groups)
+    and @crossed.size == @groups.size
+    and every j in 0..members.size {
+      every i in 0..j {
+        if track.crosses_in(pair_of(members, i, j), cell) {
+          @crossed[@group_of[j]].has(@group_of[i])
+        }
+      }
+    }
+}
+
+pub proof fn leaf_has_steps(leaf: Leaf, track: Track) {
+  claim if leaf.is_of(track) { are_steps(leaf.members, track) }
+
+  unfold leaf.is_of(track)
+}
+
+pub spec fn pair_of(members: [Member], earlier: Int, later: Int) -> Pair {
+  require 0 <= earlier < members.size, 0 <= later < members.size
+
+  Pair { earlier: members[earlier].id, later: members[later].id }
+}
