@@ -60,6 +60,12 @@ pub spec fn are_quarters(quarters: [Cell; 4], cell: Cell) -> Bool {
   }
 }
 
+pub spec fn is_quarter(own: Cell, cell: Cell) -> Bool {
+  own.level == cell.level - 1
+    and 0 <= own.column - 2 * cell.column <= 1
+    and 0 <= own.row - 2 * cell.row <= 1
+}
+
 // Some point of the segment is in the cell.
 pub spec fn passes(segment: Segment, cell: Cell) -> Bool {
   opaque

@@ -347,7 +347,7 @@ fn Twins.new(track: Track, cell: Cell, members: [Member]) -> Twins {
     crossing_passes_quick_tests(track, pair)
     (first, second) = (groups[group_of[i]], groups[group_of[j]])
     prove first[0] <= members[i].id < members[j].id <= second[second.size - 1]
-    prove kinds[group_of[i]] == (members[i].segment, track.onward(members[i].id))
+    prove kinds[group_of[i]] == (members[i].segment, track.next_point(members[i].id))
       and kinds[group_of[j]].0 == members[j].segment
     prove is_crossed_in(cell, kinds[group_of[i]].0, kinds[group_of[i]].1, kinds[group_of[j]].0)
   }
@@ -363,7 +363,7 @@ fn grouped(track: Track, members: [Member]) -> (List<Kind>, List<u32>, List<List
   proved require are_steps(members, track)
   claim result.0.size == result.2.size and are_grouped(track, members, result.1, result.2)
   claim every n, member in members {
-    result.0[result.1[n]] == (member.segment, track.onward(member.id))
+    result.0[result.1[n]] == (member.segment, track.next_point(member.id))
   }
 
   var numbers = Map<Kind, u32>(), group_of = List<u32>(), groups = List<List<SegmentId>>()
@@ -378,7 +378,7 @@ fn grouped(track: Track, members: [Member]) -> (List<Kind>, List<u32>, List<List
 
     invariant every done in 0..n {
       numbers.entry_list()[group_of[done]].key
-        == (members[done].segment, track.onward(members[done].id))
+        == (members[done].segment, track.next_point(members[done].id))
     }
 
     number = numbers.get_or_insert((member.segment, track.onward(member.id)), u32(numbers.size))

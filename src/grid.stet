@@ -16,23 +16,37 @@ const prefetch_distance = 16
 pub type Grid { level: Level, places: List<Place>, starts: List<Int>, packed: List<LegId> }
   claim @starts.size == @places.size + 1
     and every n in 0..@places.size { 0 <= @starts[n] <= @starts[n + 1] <= @packed.size }
+  claim every n in 0..@places.size { are_rising(@packed[@starts[n]..@starts[n + 1]]) }
 
-// The cell with this number lists every leg that enters it, once and in order.
-pub spec fn Grid.files(self, track: Track, number: Int) -> Bool {
-  require 0 <= number < @cell_count()
+pub spec fn Grid.nth(self, number: Int) -> Cell {
+  require 0 <= number < @places.size
 
-  lists(track, @cell(number), @legs(number))
+  Cell { column: @places[number].column, row: @places[number].row, level: @level }
+}
+
+pub spec fn Grid.is_of(self, track: Track) -> Bool {
+  every n in 0..@places.size { @files(track, n) }
+}
+
+// The cell with this number lists every leg that enters it.
+spec fn Grid.files(self, track: Track, number: Int) -> Bool {
+  require 0 <= number < @places.size
+
+  lists(track, @nth(number), @packed[@starts[number]..@starts[number + 1]])
 }
 
 pub spec fn lists(track: Track, cell: Cell, ids: [LegId]) -> Bool {
-  (every id in 0..track.legs.size {
+  every id in 0..track.legs.size {
     if track.enters(id, cell) {
       any own in ids { own == id }
     }
-  })
-    and every j in 0..ids.size {
-      every i in 0..j { ids[i] < ids[j] }
-    }
+  }
+}
+
+pub spec fn are_rising(ids: [LegId]) -> Bool {
+  every j in 0..ids.size {
+    every i in 0..j { ids[i] < ids[j] }
+  }
 }
 
 // Consecutive legs in one cell. Filing these saves most trips to the directory.
@@ -59,36 +73,39 @@ pub fn Grid.new(track: Track, level: Level) -> Grid {
   claim every id in 0..track.legs.size {
     every own: Cell {
       if own.level == level and track.enters(id, own) {
-        any n in 0..result.cell_count() { result.cell(n) == own }
+        any n in 0..result.cell_count() { result.nth(n) == own }
       }
     }
   }
 
-  claim every n in 0..result.cell_count() { result.files(track, n) }
+  claim result.is_of(track)
 
   stints = all_stints(track, level)
   (places, numbers) = number_cells(stints)
   (starts, packed) = pack(stints, numbers, places.size)
+  prove every n in 0..places.size { are_rising(packed[starts[n]..starts[n + 1]]) } by {
+    filed_legs_are_in_order(stints, numbers, places, n, 0)
+  }
+
   grid = Grid { level, places, starts, packed }
   prove every n in 0..grid.places.size { grid.files(track, n) } by {
     filed_legs_are_listed(stints, numbers, grid.places, n, 0)
-    filed_legs_are_in_order(stints, numbers, grid.places, n, 0)
-    prove grid.legs(n) == filed(stints, numbers, n, 0)
+    prove grid.packed[grid.starts[n]..grid.starts[n + 1]] == filed(stints, numbers, n, 0)
     prove every id in 0..track.legs.size {
-      if track.enters(id, grid.cell(n)) { filed(stints, numbers, n, 0).has(id) }
+      if track.enters(id, grid.nth(n)) { filed(stints, numbers, n, 0).has(id) }
     }
   }
 
   prove every id in 0..track.legs.size {
     every own: Cell {
       if own.level == level and track.enters(id, own) {
-        any n in 0..grid.cell_count() { grid.cell(n) == own }
+        any n in 0..grid.cell_count() { grid.nth(n) == own }
       }
     }
   } by {
     prove is_listed(stints, own.place(), id)
     prove grid.places.has(own.place())
-    if grid.places.find(own.place()) is some(n) { prove grid.cell(n) == own }
+    if grid.places.find(own.place()) is some(n) { prove grid.nth(n) == own }
   }
 
   grid

@@ -223,6 +223,14 @@ pub spec fn Leg.step(self, place: Int) -> Segment {
   }
 }
 
+// The first point that isn't this one, of those that the steps from `place` on lead to.
+pub spec fn Leg.next_point(self, place: Int, point: Point) -> Point? {
+  decreases max(@size - place, 0)
+
+  if place + 1 >= @size { return none }
+  if @step(place).to != point { @step(place).to } else { @next_point(place + 1, point) }
+}
+
 spec fn point_in(samples: [Sample], place: Int) -> Point {
   own = samples.get(place) else return Point { x: 0, y: 0 }
   Point { x: i32.wrap(own.x), y: i32.wrap(own.y) }

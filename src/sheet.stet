@@ -351,7 +351,7 @@ fn Sheet.exact_crossing(self, track: Track, row: Row) -> Meeting? {
   }
 
   proof exact_test_decides(track, @pair(row))
-  proof geometry.onward_only_matters_at_the_end(earlier, track.onward(@earlier_ids[row]), later)
+  proof geometry.onward_only_matters_at_the_end(earlier, track.next_point(@earlier_ids[row]), later)
   at = try geometry.crossing(earlier, none, later)
   if at.on_earlier.part < at.on_earlier.whole { return at }
   geometry.crossing(earlier, track.onward(@earlier_ids[row]), later)

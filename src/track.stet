@@ -1,6 +1,7 @@
 // The ship's track: which of the recorded positions are joined by segments.
 part proofs/track, proofs/pairs
 
+import masks
 import ./bits { set_bits }
 import ./cell { Cell, Level, has_point, is_near, passes }
 import ./geometry { Meeting, Point, Segment, is_crossing }
@@ -315,13 +316,23 @@ pub spec fn Track.step(self, id: SegmentId) -> Segment {
   @legs[leg_of(id)].step(place_of(id))
 }
 
+// The next other point that the pass comes to after this step, if it goes on.
+pub spec fn Track.next_point(self, id: SegmentId) -> Point? {
+  opaque
+  if not @has_step(id) { return none }
+  own = @legs[leg_of(id)]
+  if own.next_point(place_of(id) + 1, @step(id).to) is some(point) { return point }
+  next = try @legs.get(leg_of(id) + 1)
+  if next.opens { none } else { next.step(0).to }
+}
+
 pub spec fn Track.has_steps(self, pair: Pair) -> Bool {
   @has_step(pair.earlier) and @has_step(pair.later)
 }
 
 pub spec fn Track.crosses_at(self, pair: Pair, at: Meeting) -> Bool {
   @has_steps(pair)
-    and is_crossing(@step(pair.earlier), @onward(pair.earlier), @step(pair.later), at)
+    and is_crossing(@step(pair.earlier), @next_point(pair.earlier), @step(pair.later), at)
 }
 
 pub spec fn Track.crosses(self, pair: Pair) -> Bool {
@@ -459,8 +470,14 @@ pub inline fn Track.prefetch_step(self, id: SegmentId) {
 
 // Returns where the ship went after this segment, or none if the track breaks off there.
 pub fn Track.onward(self, id: SegmentId) -> Point? {
+  claim if @has_step(id) { result == @next_point(id) }
+
+  proof unfold @next_point(id)
   (own, end) = (leg_of(id), @point(id + 1))
+  prove if @has_step(id) { end == @step(id).to }
   for place in place_of(id) + 2..Int(@legs[own].size) {
+    invariant @legs[own].next_point(place - 1, end) == @legs[own].next_point(place_of(id) + 1, end)
+
     point = @point(segment_id(own, place))
     if point != end { return point }
   }

@@ -271,3 +271,17 @@ pub spec fn cell_of(segment: Segment, at: Fraction, level: Level) -> Cell {
     level,
   }
 }
+
+pub proof fn passing_a_quarter_passes_the_whole(segment: Segment, quarter: Cell, whole: Cell) {
+  require is_quarter(quarter, whole)
+  claim if passes(segment, quarter) { passes(segment, whole) }
+
+  unfold passes(segment, quarter)
+  unfold passes(segment, whole)
+  prove 1 << whole.level == 2 * (1 << quarter.level)
+  prove every at: Fraction {
+    if has_point(quarter, segment, at) { has_point(whole, segment, at) }
+  } by {
+    cases quarter.column == 2 * whole.column, quarter.row == 2 * whole.row
+  }
+}

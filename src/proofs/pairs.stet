@@ -52,7 +52,7 @@ pub spec fn Track.is_found_in(self, pair: Pair, own: Cell) -> Bool {
     and later.from != later.to
     and passes(earlier, own)
     and passes(later, own)
-    and geometry.crossing(earlier, @onward(pair.earlier), later) is some(at)
+    and geometry.crossing(earlier, @next_point(pair.earlier), later) is some(at)
     and has_point(own, later, at.on_later)
 }
 
@@ -73,7 +73,7 @@ pub proof fn crossing_is_found_in(track: Track, pair: Pair, own: Cell) {
     }
   } by {
     (earlier, onward, later) =
-      (track.step(pair.earlier), track.onward(pair.earlier), track.step(pair.later))
+      (track.step(pair.earlier), track.next_point(pair.earlier), track.step(pair.later))
     geometry.every_crossing_is_found(earlier, onward, later, at)
     geometry.only_crossings_are_found(earlier, onward, later)
     cell.same_point_is_in_cell(own, later, at.on_later, earlier, at.on_earlier)
@@ -98,7 +98,7 @@ pub proof fn crossing_passes_quick_tests(track: Track, pair: Pair) {
   exact_test_decides(track, pair)
   if track.crosses(pair) {
     (earlier, onward, later) =
-      (track.step(pair.earlier), track.onward(pair.earlier), track.step(pair.later))
+      (track.step(pair.earlier), track.next_point(pair.earlier), track.step(pair.later))
     geometry.onward_only_matters_at_the_end(earlier, onward, later)
     if geometry.crossing(earlier, onward, later) is some(at) {
       geometry.crossing_is_in_both_bounds(earlier, onward, later, at)
@@ -128,5 +128,100 @@ pub proof fn crossing_passes_sieve(track: Track, pair: Pair, probe: sieve.Probe)
     }
   } by {
     sieve.crossing_passes_sieve(earlier, later, at, probe)
+  }
+}
+
+// How far a point is along the course that this bit stands for.
+spec fn gain(own: Sample, bit: Int) -> Int {
+  if bit == 0 { own.x } else if bit == 1 { own.y } else if bit == 2 { -own.x } else { -own.y }
+}
+
+proof fn course_gains(track: Track, id: Int, bit: Int, from: Int, to: Int) {
+  require 0 <= id < track.legs.size,
+    has_bit(track.outlines[id].courses, bit),
+    0 <= from <= to < track.legs[id].size
+  decreases to
+  claim gain(track.legs[id].samples[to], bit) - gain(track.legs[id].samples[from], bit) >= to - from
+
+  if from < to {
+    course_gains(track, id, bit, from, to - 1)
+    samples = track.legs[id].samples
+    prove track.outlines[id].allows(
+      samples[to].x - samples[to - 1].x,
+      samples[to].y - samples[to - 1].y,
+    )
+    prove gain(samples[to], bit) > gain(samples[to - 1], bit) by {
+      cases bit == 0, bit == 1, bit == 2
+    }
+  }
+}
+
+proof fn stop_stays_put(rows: [Row], from: Int, to: Int, max_gap: Duration) {
+  require 0 <= from <= to < rows.size, is_one_stop(rows, from, to, max_gap)
+  decreases to
+  claim rows[from].sample.x == rows[to].sample.x and rows[from].sample.y == rows[to].sample.y
+
+  if from < to { stop_stays_put(rows, from, to - 1, max_gap) }
+}
+
+// Two steps of one course don't cross, in one leg or in a leg and the one that carries on from it.
+proof fn course_never_crosses(track: Track, pair: Pair, bit: Int) {
+  spec first = Int(leg_of(pair.earlier))
+  spec second = Int(leg_of(pair.later))
+
+  require pair.earlier < pair.later, track.has_steps(pair)
+  require first == second or (first + 1 == second and not track.legs[second].opens)
+  require has_bit(track.outlines[first].courses, bit), has_bit(track.outlines[second].courses, bit)
+
+  claim not track.may_cross(pair)
+
+  (from, to) = (place_of(pair.earlier), place_of(pair.later))
+  (earlier, later) = (track.legs[first], track.legs[second])
+  step_is_in_outline(track, first, from)
+  step_is_in_outline(track, second, to)
+  course_gains(track, first, bit, from, from + 1)
+  course_gains(track, second, bit, to, to + 1)
+  if first == second {
+    course_gains(track, first, bit, from + 1, to)
+  } else {
+    last = earlier.size - 1
+    course_gains(track, first, bit, from + 1, last)
+    course_gains(track, second, bit, 0, to)
+    (end, start) = (track.first_rows[first] + last, track.first_rows[second])
+    prove end_row(track.legs, track.first_rows, second) == end
+    prove is_run(earlier, track.rows, track.first_rows[first], track.max_gap)
+      and is_run(later, track.rows, start, track.max_gap)
+    stop_stays_put(track.rows, end, start, track.max_gap)
+    prove earlier.samples[last].x == later.samples[0].x
+      and earlier.samples[last].y == later.samples[0].y
+  }
+
+  prove gain(earlier.samples[from + 1], bit) < gain(later.samples[to], bit)
+    or (track.step(pair.earlier).to == track.step(pair.later).from
+      and not track.step(pair.later).opens)
+}
+
+// What two legs' outlines say of them if they cross.
+pub spec fn Track.legs_may_cross(self, earlier: Int, later: Int) -> Bool {
+  0 <= earlier <= later < @legs.size
+    and @outlines[later].bounds.overlaps(@outlines[earlier].bounds)
+    and (earlier != later or @outlines[later].courses == 0)
+    and (earlier + 1 != later or not @outlines[later].holds_course)
+}
+
+pub proof fn crossing_legs_may_cross(track: Track, pair: Pair) {
+  spec first = Int(leg_of(pair.earlier))
+  spec second = Int(leg_of(pair.later))
+  claim if pair.earlier < pair.later and track.crosses(pair) { track.legs_may_cross(first, second) }
+
+  crossing_passes_quick_tests(track, pair)
+  if pair.earlier < pair.later and track.crosses(pair) {
+    step_is_in_outline(track, first, place_of(pair.earlier))
+    step_is_in_outline(track, second, place_of(pair.later))
+    shared = track.outlines[first].courses & track.outlines[second].courses
+    if shared != 0
+        and (first == second or (first + 1 == second and track.outlines[second].holds_course)) {
+      course_never_crosses(track, pair, masks.first_set_bit(shared))
+    }
   }
 }

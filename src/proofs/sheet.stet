@@ -73,7 +73,7 @@ proof fn clear_row_crosses(sheet: Sheet, track: Track, row: Row) {
   if track.has_steps(pair) {
     clear_segments_cross(
       track.step(pair.earlier),
-      track.onward(pair.earlier),
+      track.next_point(pair.earlier),
       track.step(pair.later),
       sheet.meeting(row),
     )

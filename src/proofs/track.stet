@@ -101,13 +101,15 @@ pub proof fn step_is_in_outline(track: Track, id: Int, place: Int) {
 
   spec step = track.legs[id].step(place)
   spec outline = track.outlines[id]
+  spec samples = track.legs[id].samples
+  claim step.from.x == samples[place].x and step.from.y == samples[place].y
+  claim step.to.x == samples[place + 1].x and step.to.y == samples[place + 1].y
   claim outline.allows(step.to.x - step.from.x, step.to.y - step.from.y)
   claim every point in [step.from, step.to] {
     outline.bounds.left <= point.x <= outline.bounds.right
       and outline.bounds.bottom <= point.y <= outline.bounds.top
   }
 
-  samples = track.legs[id].samples
   prove outline.is_true_of(samples)
   prove step.from.x == samples[place].x and step.from.y == samples[place].y
   prove step.to.x == samples[place + 1].x and step.to.y == samples[place + 1].y
@@ -130,7 +132,7 @@ pub proof fn exact_test_decides(track: Track, pair: Pair) {
   claim if track.has_steps(pair)
       and geometry.crossing(
         track.step(pair.earlier),
-        track.onward(pair.earlier),
+        track.next_point(pair.earlier),
         track.step(pair.later),
       ) is some(at) {
     track.crosses_at(pair, at) and track.crosses(pair)
@@ -140,7 +142,7 @@ pub proof fn exact_test_decides(track: Track, pair: Pair) {
     track.has_steps(pair)
       and geometry.crossing(
         track.step(pair.earlier),
-        track.onward(pair.earlier),
+        track.next_point(pair.earlier),
         track.step(pair.later),
       ) is not none
   }
@@ -148,12 +150,25 @@ pub proof fn exact_test_decides(track: Track, pair: Pair) {
   unfold track.crosses(pair)
   if track.has_steps(pair) {
     (earlier, onward, later) =
-      (track.step(pair.earlier), track.onward(pair.earlier), track.step(pair.later))
+      (track.step(pair.earlier), track.next_point(pair.earlier), track.step(pair.later))
     geometry.only_crossings_are_found(earlier, onward, later)
     prove every at: Meeting {
       if track.crosses_at(pair, at) { geometry.crossing(earlier, onward, later) is not none }
     } by {
       geometry.every_crossing_is_found(earlier, onward, later, at)
+    }
+  }
+}
+
+pub proof fn quarter_is_in_whole(track: Track, id: Int, quarter: Cell, whole: Cell) {
+  require cell.is_quarter(quarter, whole)
+  claim if track.enters(id, quarter) { track.enters(id, whole) }
+
+  if track.legs.get(id) is some(own) {
+    prove every place in 0..own.size - 1 {
+      if passes(own.step(place), quarter) { passes(own.step(place), whole) }
+    } by {
+      cell.passing_a_quarter_passes_the_whole(own.step(place), quarter, whole)
     }
   }
 }
