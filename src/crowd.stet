@@ -137,9 +137,13 @@ pub fn divide(track: Track, cell: Cell, take members: List<Member>, limit: Int) 
   results = if size <= large_crowd_size {
     List.filled_by(4, n => divide(track, quarters[n].0, quarters[n].1.take(), limit))
   } else {
-    parallel.map_parts(edit quarters, [0, 1, 2, 3, 4], (_, edit one) => {
-      divide(track, one[0].0, one[0].1.take(), limit)
-    })
+    var crowds =
+      List.filled_by(4, n => Crowd { track, cell: quarters[n].0, members: quarters[n].1.take() })
+    prove every n, crowd in crowds {
+      identical(crowd.track, track) and crowd.cell == shares[n].0 and crowd.members == shares[n].1
+    }
+
+    parallel.map_parts(edit crowds, [0, 1, 2, 3, 4], (_, edit one) => one[0].divide(limit))
   }
 
   prove results.size == 4
@@ -157,6 +161,16 @@ pub fn divide(track: Track, cell: Cell, take members: List<Member>, limit: Int) 
   }
 
   leaves
+}
+
+// A proof can't follow `divide`'s requirement onto another thread, so this type carries it there.
+type Crowd { track: read Track, cell: Cell, members: List<Member> }
+  claim are_steps(@members, @track)
+
+fn Crowd.divide(edit self, limit: Int) -> List<Leaf> {
+  claim divides(result, old @track, old @cell, old @members)
+
+  divide(@track, @cell, @members.take(), limit)
 }
 
 fn Leaf.new(
@@ -444,20 +458,79 @@ pub fn Leaf.cost(self, start: Int, end: Int) -> Int {
 }
 
 // Adds each earlier segment that the leaf's nth crosses in this cell, and perhaps some others.
-pub inline fn Leaf.add_candidates(self, n: Size, opens: Bool, edit found: List<Int>) {
+pub inline fn Leaf.add_candidates(self, track: Track, n: Size, edit found: List<Int>) {
+  proved require @is_of(track), n < @size
+  claim adds_crossed(found, old found, track, @cell, @members, n, n)
+
+  proof unfold @is_of(track)
+  spec own = @members
   match @contents {
     :short(first, shelves) => {
       // Consecutive segments never cross.
-      count = n - Int(n > 0 and @id(n - 1) + 1 == @id(n))
-      probe = shelves[n / block_size].block.probe(n % block_size, opens)
-      for number, shelf in shelves[..count.ceil_div(block_size)] {
+      id = @id(n)
+      count = n - Int(n > 0 and @id(n - 1) + 1 == id)
+      proof if n > 0 { pair_passes_tests(track, @cell, own, n - 1, n) }
+      probe = shelves[n / block_size].block.probe(n % block_size, track.opens(id))
+      for number in 0..count.ceil_div(block_size) {
+        invariant adds_crossed(
+          found,
+          old found,
+          track,
+          @cell,
+          own,
+          n,
+          min(number * block_size, count),
+        )
+
+        shelf = shelves[number]
         lanes = shelf.block.candidates(count - number * block_size, probe)
-        for lane in set_bits(lanes) { found.push(first + shelf.offsets[lane]) }
+        prove every i in number * block_size..min((number + 1) * block_size, count) {
+          if track.crosses_in(pair_of(own, i, n), @cell) { has_bit(lanes, i - number * block_size) }
+        } by {
+          pair_passes_tests(track, @cell, own, i, n)
+          crossing_passes_sieve(track, pair_of(own, i, n), probe)
+        }
+
+        for lane in set_bits(lanes) {
+          invariant _rest.mask == lanes
+            and adds_crossed(
+              found,
+              old found,
+              track,
+              @cell,
+              own,
+              n,
+              min(number * block_size + _rest.done, count),
+            )
+
+          prove first + shelf.offsets[lane] == own[number * block_size + lane].id
+          found.push(first + shelf.offsets[lane])
+        }
       }
     }
-    :long(cell, members, all) => add_long(cell, members[..n], all, members[n].segment, edit found)
-    :twins(ids, twins) => twins.add_crossed(twins.group_of[n], ids[n], edit found)
+    :long(cell, members, all) => add_long(cell, members, all, n, edit found, proof_only(track))
+    :twins(ids, twins) =>
+      twins.add_crossed(twins.group_of[n], ids[n], edit found, proof_only(track))
   }
+}
+
+// The list has only gained steps before the nth member. Among them is each of the first `count`
+// members that it crosses in the cell.
+pub spec fn adds_crossed(
+  found: [Int],
+  before: [Int],
+  track: Track,
+  cell: Cell,
+  members: [Member],
+  n: Int,
+  count: Int,
+) -> Bool {
+  0 <= n < members.size
+    and count <= n
+    and track.gains_steps(found, before, members[n].id)
+    and every i in 0..count {
+      if track.crosses_in(pair_of(members, i, n), cell) { found.has(members[i].id) }
+    }
 }
 
 // Asks for what a search for the nth segment will read first.
@@ -471,19 +544,52 @@ pub inline fn Leaf.prefetch(self, n: Size) {
 
 simd fn add_long(
   cell: Cell,
-  earliers: [Member],
+  members: [Member],
   all: [Boxes],
-  later: Segment,
+  n: Size,
   edit found: List<Int>,
+  track: ProofOnly<Track>,
 ) {
-  for n in overlapping(all, earliers.size, later.bounds()) {
-    if cross_in(cell, earliers[n].segment, none, later) { found.push(earliers[n].id) }
+  proved require are_steps(members, track), are_boxed(all, members)
+  claim adds_crossed(found, old found, track, cell, members, n, n)
+
+  later = members[n].segment
+  prove every i in 0..n {
+    if track.crosses_in(pair_of(members, i, n), cell) {
+      is_crossed_in(cell, members[i].segment, none, later)
+    }
+  } by {
+    pair_passes_tests(track, cell, members, i, n)
+  }
+
+  for other in overlapping(all, n, later.bounds()) {
+    invariant _rest.is_of(all, n, later.bounds())
+      and adds_crossed(found, old found, track, cell, members, n, min(_rest.done, n))
+
+    if cross_in(cell, members[other].segment, none, later) { found.push(members[other].id) }
   }
 }
 
-fn Twins.add_crossed(self, group: u32, later: SegmentId, edit found: List<Int>) {
-  for other in @crossed[group] {
-    for earlier in @groups[other] {
+fn Twins.add_crossed(
+  self,
+  group: u32,
+  later: SegmentId,
+  edit found: List<Int>,
+  track: ProofOnly<Track>,
+) {
+  proved require every own in @groups { is_group(own, track) }
+  claim track.gains_steps(found, old found, later) and group < @crossed.size
+  claim every other in @crossed[group] { @has_all(found, other, later) }
+
+  for n, other in @crossed[group] {
+    invariant track.gains_steps(found, old found, later)
+      and every done in 0..n { @has_all(found, @crossed[group][done], later) }
+
+    for at, earlier in @groups[other] {
+      invariant track.gains_steps(found, old found, later)
+        and every done in 0..n { @has_all(found, @crossed[group][done], later) }
+      invariant every done in 0..at { found.has(@groups[other][done]) }
+
       if earlier >= later { break }
       found.push(earlier)
     }

@@ -114,7 +114,7 @@ pub fn Plan.new(track: Track, level: Level, limits: Limits) -> Plan {
   merged(batches, track)
 }
 
-inline fn search_cells(track: Track, filed: Grid, first: Int, end: Int, limits: Limits) -> Found {
+fn search_cells(track: Track, filed: Grid, first: Int, end: Int, limits: Limits) -> Found {
   claim result.is_sound(track)
   claim if filed.is_of(track) and 0 <= first and end <= filed.cell_count() {
     every n in first..end { result.covers_cell(filed.nth(n), track) }

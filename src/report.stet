@@ -22,7 +22,7 @@ pub fn print_crossings(survey: Survey) -> Totals {
     Totals {},
     task => {
       var sheet = Sheet.new()
-      found.run(track, task, (later, earliers) => sheet.add(track, names, later, earliers))
+      _ = found.run(task, (later, earliers) => sheet.add(track, names, later, earliers))
       sheet.finish(track, names)
     },
     (edit totals, take section) => {

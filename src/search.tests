@@ -9,7 +9,7 @@ fn find_crossings(track: Track) -> List<Pair> { Search.new(track).crossings(trac
 fn Search.crossings(self, track: Track) -> List<Pair> {
   var pairs = List<Pair>()
   for task in @tasks {
-    @run(track, task, (later, earliers) => {
+    _ = @run(task, (later, earliers) => {
       for earlier in earliers { pairs.push(Pair { earlier: SegmentId(earlier), later }) }
     })
   }
