@@ -124,10 +124,6 @@ fn gathered(line: Int, sources: [Source], tallies: [Tally]) -> List<Int> {
 
   var differences = List<Int>()
   for at, source in sources {
-    invariant if are_of(line, sources, tallies) {
-      differences == listed(line, sources[..at], tallies)
-    }
-
     own = tallies[source.tally]
     run = own.runs[source.run]
     for n in 0..Int(run.count) {

@@ -36,13 +36,8 @@ pub inline fn Writer.put(edit self, edit bytes: [u8], number: u64, width: Width)
   word = @pending | (number <<% @used)
   bytes.store_le64(@at, word)
   total = @used + width
-  prove every i in 0..@used { has_bit(word, i) == has_bit(@pending, i) }
-  prove every i in 0..width { has_bit(word, @used + i) == has_bit(number, i) }
   prove (word >> (total & 56)) >> (total & 7) == 0
   proof low_bits.load_matches(bytes, @at)
-  prove bytes.load_le64(@at) == word
-  proof low_bits.right_shift_matches(word, bytes, 8 * @at, 64, total & 56)
-  prove total & 56 == 8 * (total >> 3)
   @at += total >> 3
   @pending = word >> (total & 56)
   @used = total & 7
@@ -101,8 +96,6 @@ pub proof fn same_bits_are_same_bytes(a: [u8], b: [u8], count: Int) {
 
   prove every i in 0..count { a[i] == b[i] } by {
     low_bits.same_bits_give_same_number(a, 8 * i, b, 8 * i, 8)
-    low_bits.byte_is_number(a, i)
-    low_bits.byte_is_number(b, i)
   }
 }
 

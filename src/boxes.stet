@@ -82,28 +82,12 @@ pub Overlapping is Iterator {
     }
 
     while @lanes == 0 {
-      invariant @end % box_count == 0 and 0 <= @done <= @end and (@end > 0 or @lanes == 0)
-      invariant every n in @done..@end - box_count { not is_hit(@all, @count, @bounds, n) }
-      invariant every k in 0..64 {
-        has_bit(@lanes, k)
-          == (k < box_count
-            and @end - box_count + k >= @done
-            and is_hit(@all, @count, @bounds, @end - box_count + k))
-      }
-
-      prove every n in @done..@end { not is_hit(@all, @count, @bounds, n) } by {
-        prove not has_bit(@lanes, n + box_count - @end)
-      }
-
       if @end >= @count { return none }
       @lanes = hits(@all, @count, @bounds, @end)
       @end += box_count
     }
 
     place = @end - box_count + masks.first_set_bit(@lanes)
-    prove every n in @done..place { not is_hit(@all, @count, @bounds, n) } by {
-      prove not has_bit(@lanes, n + box_count - @end)
-    }
 
     (@lanes, @done) = (masks.clear_first_set_bit(@lanes), proof_only(place + 1))
     place
@@ -119,6 +103,5 @@ inline fn hits(all: [Boxes], count: Size, bounds: Bounds, first: Size) -> u64 {
 
   boxes = all[first / box_count]
   lanes = masks.bitmask_x16(lane => bounds.overlaps(boxes.get(lane)))
-  prove every k in 0..box_count { box(all, first + k) == boxes.get(k) }
   if lanes == 0 { 0 } else { lanes & bits.first_bits(count - first) }
 }

@@ -153,12 +153,9 @@ pub inline fn add_passed(segment: Segment, level: Level, edit places: List<Place
   (first_column, last_column) = (Int(left.x >> level), Int(right.x >> level))
   prove every cell: Cell {
     if cell.level == level and passes(segment, cell) { first_column <= cell.column <= last_column }
-  } by {
-    passing_is_near(segment, cell)
   }
 
   for column in first_column..last_column + 1 {
-    invariant every kept in old places { places.has(kept) }
     invariant if column == first_column {
       entry == left.y
     } else {
@@ -202,12 +199,6 @@ inline fn add_rows(column: i32, first: Int, last: Int, edit places: List<Place>)
   claim every kept in old places { places.has(kept) }
 
   for row in first..last + 1 {
-    invariant every own: Place {
-      if own.column == column and first <= own.row < row { places.has(own) }
-    }
-
-    invariant every kept in old places { places.has(kept) }
-
     place = Place { column, row: i32(row) }
     if places.last() != place { places.push(place) }
   }

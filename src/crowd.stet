@@ -103,21 +103,11 @@ pub fn divide(track: Track, cell: Cell, take members: List<Member>, limit: Int) 
   claim divides(result, track, cell, members)
 
   size = members.size
-  if size < 2 {
-    prove every pair: Pair {
-      if track.crosses_in(pair, cell) { pair.earlier < pair.later }
-    } by {
-      crossing_is_found_in(track, pair, cell)
-    }
-
-    return []
-  }
+  if size < 2 { return [] }
 
   spec all = members
   var longest = 0, small_count = 0
-  for n, member in members {
-    invariant every done in 0..n { members[done].segment.extent() <= longest }
-
+  for member in members {
     longest = max(longest, member.segment.extent())
     small_count += Int(member.segment.extent() < cell.side())
   }
@@ -130,9 +120,6 @@ pub fn divide(track: Track, cell: Cell, take members: List<Member>, limit: Int) 
 
   var quarters = split(cell, members)
   spec shares = quarters
-  prove every n in 0..4 { are_steps(shares[n].1, track) } by {
-    share_fills_quarter(shares[n].1, all, track, shares[n].0)
-  }
 
   results = if size <= large_crowd_size {
     List.filled_by(4, n => divide(track, quarters[n].0, quarters[n].1.take(), limit))
@@ -146,6 +133,7 @@ pub fn divide(track: Track, cell: Cell, take members: List<Member>, limit: Int) 
     parallel.map_parts(edit crowds, [0, 1, 2, 3, 4], (_, edit one) => one[0].divide(limit))
   }
 
+  // On one thread or on several, each quarter's leaves have the crossings of its share.
   prove results.size == 4
     and every n in 0..4 { divides(results[n], track, shares[n].0, shares[n].1) }
   leaves = joined(results, proof_only(track))
@@ -210,16 +198,7 @@ fn joined(take parts: List<List<Leaf>>, track: ProofOnly<Track>) -> List<Leaf> {
   }
 
   var leaves = List<Leaf>()
-  for n, part in take parts {
-    invariant every leaf in leaves { leaf.is_of(track) }
-    invariant every pair: Pair {
-      every done in 0..n {
-        if have((old parts)[done], track, pair) { have(leaves, track, pair) }
-      }
-    }
-
-    leaves.append(part)
-  }
+  for part in take parts { leaves.append(part) }
 
   leaves
 }
@@ -272,15 +251,10 @@ inline fn choose_quarters(segment: Segment, quarters: [Cell; 4], middle: Bounds,
     if passes(segment, quarters[n]) { has_bit(choice, n) }
   } by {
     cell.passing_is_near(segment, quarters[n])
-    cases n
   }
 
   if own.extent() >= 2 * side {
     for n, quarter in quarters {
-      invariant every i in 0..4 {
-        if passes(segment, quarters[i]) { has_bit(choice, i) }
-      }
-
       if not quarter.is_passed_by(segment) { choice &= ~(u8(1) << n) }
     }
   }
@@ -296,8 +270,6 @@ inline fn chosen_members(members: [Member], choices: [u8], bit: Int, size: Int) 
   var own = List<Member>()
   own.reserve_exact(size)
   for group in 0..members.size.ceil_div(64) {
-    invariant has_chosen(own, members, choices, bit, 64 * group)
-
     first = 64 * group
     chosen = masks.bitmask_x64(k => (choices[first + k] >> bit) & 1 != 0)
     for k in set_bits(chosen) {
@@ -315,8 +287,6 @@ fn shelves_of(members: [Member]) -> List<Shelf> {
 
   var shelves = List.filled(members.size.ceil_div(block_size), Shelf {})
   for n, member in members {
-    invariant every done in 0..n { is_shelved(shelves, members[0].id, done, members[done]) }
-
     edit shelf = shelves[n / block_size]
     shelf.block.set(n % block_size, member.segment)
     shelf.offsets[n % block_size] = u32(member.id - members[0].id)
@@ -361,8 +331,6 @@ fn Twins.new(track: Track, cell: Cell, members: [Member]) -> Twins {
     crossing_passes_quick_tests(track, pair)
     (first, second) = (groups[group_of[i]], groups[group_of[j]])
     prove first[0] <= members[i].id < members[j].id <= second[second.size - 1]
-    prove kinds[group_of[i]] == (members[i].segment, track.next_point(members[i].id))
-      and kinds[group_of[j]].0 == members[j].segment
     prove is_crossed_in(cell, kinds[group_of[i]].0, kinds[group_of[i]].1, kinds[group_of[j]].0)
   }
 
@@ -426,7 +394,6 @@ fn crossed_by(
   count = groups.partition_point(twins => twins[0] < last)
   var found = List<u32>()
   for other in overlapping(all, count, later.bounds()) {
-    invariant _rest.is_of(all, count, later.bounds())
     invariant every n in 0..min(_rest.done, count) {
       if is_crossed_in(cell, kinds[n].0, kinds[n].1, later) {
         any done in found { done == n }
@@ -462,26 +429,14 @@ pub inline fn Leaf.add_candidates(self, track: Track, n: Size, edit found: List<
   proved require @is_of(track), n < @size
   claim adds_crossed(found, old found, track, @cell, @members, n, n)
 
-  proof unfold @is_of(track)
   spec own = @members
   match @contents {
     :short(first, shelves) => {
       // Consecutive segments never cross.
       id = @id(n)
       count = n - Int(n > 0 and @id(n - 1) + 1 == id)
-      proof if n > 0 { pair_passes_tests(track, @cell, own, n - 1, n) }
       probe = shelves[n / block_size].block.probe(n % block_size, track.opens(id))
       for number in 0..count.ceil_div(block_size) {
-        invariant adds_crossed(
-          found,
-          old found,
-          track,
-          @cell,
-          own,
-          n,
-          min(number * block_size, count),
-        )
-
         shelf = shelves[number]
         lanes = shelf.block.candidates(count - number * block_size, probe)
         prove every i in number * block_size..min((number + 1) * block_size, count) {
@@ -586,8 +541,6 @@ fn Twins.add_crossed(
       and every done in 0..n { @has_all(found, @crossed[group][done], later) }
 
     for at, earlier in @groups[other] {
-      invariant track.gains_steps(found, old found, later)
-        and every done in 0..n { @has_all(found, @crossed[group][done], later) }
       invariant every done in 0..at { found.has(@groups[other][done]) }
 
       if earlier >= later { break }

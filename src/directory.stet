@@ -31,11 +31,6 @@ pub fn Directory.number(edit self, place: Place) -> Int {
 
   key = key_of(place)
   at = find(@slots, key)
-  prove every other: Place {
-    if key_of(other) == key { other == place }
-  } by {
-    keys_differ(other, place)
-  }
 
   if @slots[at].number != 0 { return @slots[at].number - 1 }
 
@@ -57,14 +52,9 @@ fn doubled(slots: [Slot]) -> List<Slot> {
 
   var larger = empty_slots(2 * slots.size)
   for n, slot in slots {
-    invariant is_probed(larger)
-    invariant every i in 0..n { slots[i].number == 0 or larger.has(slots[i]) }
-    invariant every own in larger { own.number == 0 or slots[..n].has(own) }
-
     if slot.number != 0 {
       at = find(larger, slot.key)
       prove every i in 0..n { slots[i].number == 0 or slots[i].key != slot.key }
-      prove larger[at].number == 0
       larger[at] = slot
     }
   }
@@ -76,10 +66,6 @@ fn empty_slots(count: Int) -> List<Slot> { List.filled(count, Slot { key: 0, num
 
 fn key_of(place: Place) -> u64 {
   (u64(u32.wrap(place.column)) << 32) | u64(u32.wrap(place.row))
-}
-
-proof fn keys_differ(a: Place, b: Place) {
-  claim if key_of(a) == key_of(b) { a == b }
 }
 
 // A search for each key finds its slot.
@@ -113,8 +99,6 @@ inline fn find(slots: [Slot], key: u64) -> Int {
 
   var place = home(slots.size, key)
   while slots[place].number != 0 and slots[place].key != key {
-    invariant 0 <= place < slots.size and leads_to(slots, key, place)
-
     place = (place + 1) & (slots.size - 1)
   }
 

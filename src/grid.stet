@@ -90,7 +90,6 @@ pub fn Grid.new(track: Track, level: Level) -> Grid {
   grid = Grid { level, places, starts, packed }
   prove every n in 0..grid.places.size { grid.files(track, n) } by {
     filed_legs_are_listed(stints, numbers, grid.places, n, 0)
-    prove grid.packed[grid.starts[n]..grid.starts[n + 1]] == filed(stints, numbers, n, 0)
     prove every id in 0..track.legs.size {
       if track.enters(id, grid.nth(n)) { filed(stints, numbers, n, 0).has(id) }
     }
@@ -104,8 +103,6 @@ pub fn Grid.new(track: Track, level: Level) -> Grid {
     }
   } by {
     prove is_listed(stints, own.place(), id)
-    prove grid.places.has(own.place())
-    if grid.places.find(own.place()) is some(n) { prove grid.nth(n) == own }
   }
 
   grid
@@ -139,7 +136,6 @@ fn pack(stints: [Stint], numbers: [Int], cell_count: Size) -> (List<Int>, List<L
 
   var starts = List.filled(cell_count, 0)
   for i, stint in stints {
-    invariant starts.size == cell_count
     invariant every n in 0..cell_count {
       starts[n] + filed(stints, numbers, n, i).size == filed(stints, numbers, n, 0).size
     }
@@ -179,23 +175,13 @@ fn pack(stints: [Stint], numbers: [Int], cell_count: Size) -> (List<Int>, List<L
     }
   }
 
-  prove every n in 0..cell_count + 1 { starts[n] == filed_before(stints, numbers, n) } by {
-    prove n == cell_count or is_filled(stints, numbers, n, 0, starts[n], packed)
-  }
-
   (starts, packed)
 }
 
 inline fn fill(edit packed: [LegId], start: Int, stint: Stint) {
   claim is_stint_at(packed, old packed, start, stint)
 
-  for n in 0..Int(stint.count) {
-    invariant every i in 0..packed.size {
-      packed[i] == if start <= i < start + n { stint.first + i - start } else { (old packed)[i] }
-    }
-
-    packed[start + n] = LegId(stint.first + n)
-  }
+  for n in 0..Int(stint.count) { packed[start + n] = LegId(stint.first + n) }
 }
 
 fn all_stints(track: Track, level: Level) -> List<Stint> {
@@ -209,8 +195,6 @@ fn all_stints(track: Track, level: Level) -> List<Stint> {
   var stints = List<Stint>()
   stints.reserve_exact(batches.sum(batch => batch.size))
   for task, batch in batches {
-    invariant are_stints_of(stints, track, level, 0, min(task * legs_per_task, track.legs.size))
-
     proof stints_join(
       stints,
       batch,
@@ -305,7 +289,6 @@ inline fn add_stints(edit stints: List<Stint>, places: [Place], id: LegId, first
   }
 
   for n, place in places {
-    invariant are_in_order(stints, first, id + 1)
     invariant every own: Place, other: Int {
       is_listed(stints, own, other)
         == (is_listed(old stints, own, other) or (other == id and places[..n].has(own)))

@@ -129,8 +129,6 @@ pub inline fn Draft.in_units(edit self, column: Column, number: Int) -> Int {
   claim @is_valid() and @is_rescaled(old self, column) and result * @units[column] == number
 
   while number % @units[column] != 0 {
-    invariant is_unit(column, @units[column]) and @is_rescaled(old self, column)
-
     spec before = self
     @units[column] /= 10
     for place in 0..@size {
@@ -371,7 +369,6 @@ pub simd fn pack(draft: Draft, edit bytes: List<u8>) -> (Leg, Outline) {
   proof bits.same_bits_are_same_bytes(bytes, blank, leg.at)
   spec written = bytes
   bytes.truncate(end)
-  prove leg.is_written(written, draft, 4 * size, leg.position(size, 0))
   proof packed_leg_is_in(leg, draft, written, bytes)
   outline = Outline.new(ranges)
   prove every n in 0..size {
@@ -445,9 +442,6 @@ inline fn Ranges.of(draft: Draft, slopes: [Int; 8], line: [Int; 8], climb: [Int;
     }
 
     ranges.widen(draft, pair, trend)
-    prove every c in 0..4 {
-      ranges.has(draft, slopes, 2 * pair, c) and ranges.has(draft, slopes, 2 * pair + 1, c + 4)
-    }
 
     for k in 0..8 { trend[k] = trend[k] +% climb[k] }
   }
@@ -465,9 +459,6 @@ inline fn Ranges.widen(edit self, draft: Draft, pair: Int, trend: [Int; 8]) {
   }
 
   for k in 0..8 {
-    invariant @is_small() and every j in 0..8 { @includes(j, old self, j) }
-    invariant every j in 0..k { @has_lane(j, draft, 8 * pair + j, trend[j], true) }
-
     value = draft.values[8 * pair + k]
     (offset, step) = (value -% trend[k], draft.values[8 * pair + 4 + k] -% value)
     (@low[k], @high[k]) = (min(@low[k], value), max(@high[k], value))
@@ -523,7 +514,6 @@ fn Leg.new(draft: Draft, ranges: Ranges, slopes: [Int; 8], at: Size) -> Leg {
     }
 
     width = u64.wrap(ranges.above[c] -% bases[c]).bit_width()
-    prove width <= 52 and ranges.above[c] - bases[c] < 1 << width
     proof slope_is_set(all_slopes, c, slopes[c])
     proof format_is_set(formats, c, draft.units[c], width)
     all_slopes |= u64(u16.wrap(slopes[c])) << (16 * c)
@@ -531,7 +521,6 @@ fn Leg.new(draft: Draft, ranges: Ranges, slopes: [Int; 8], at: Size) -> Leg {
     fix_width += width
   }
 
-  proof starts_add_up(formats)
   Leg {
     x_base: i32.wrap(bases[x]),
     y_base: i32.wrap(bases[y]),
@@ -629,15 +618,9 @@ inline fn Leg.words(self, draft: Draft, line: [Int; 8], climb: [Int; 8]) -> [u64
   proved require @has_room_for(draft), @is_trend(line, climb), @fix_width <= bits.widest
   claim every place in 0..draft.size { result[place] == @word_for(draft, place) }
 
-  proof starts_add_up(@formats)
   var trend = copy line, shifts = [0; 8], words = [u64(0); most_fixes]
   for k in 0..8 { shifts[k] = start_in(@formats, k % 4) }
   for group in 0..8 {
-    invariant every k in 0..8 { trend[k] == line[k] + 4 * group * climb[k] }
-    invariant every place in 0..min(8 * group, draft.size) {
-      words[place] == @word_for(draft, place)
-    }
-
     var fields = [u64(0); 32], halves = [u64(0); 16]
     for pair in 0..4 {
       invariant every k in 0..8 { trend[k] == line[k] + (4 * group + pair) * climb[k] }
@@ -662,7 +645,6 @@ inline fn Leg.words(self, draft: Draft, line: [Int; 8], climb: [Int; 8]) -> [u64
         offset = draft.values[32 * group + 8 * pair + k] -% trend[k]
         spec place = 8 * group + 2 * pair + k / 4
         prove trend[k] == @bases[k % 4] + place * slope_in(@slopes, k % 4)
-        prove if place < draft.size { offset == @offset_for(draft, place, k % 4) }
         fields[8 * pair + k] = u64.wrap(offset) <<% (shifts[k] & 63)
         trend[k] = trend[k] +% climb[k]
       }
@@ -705,7 +687,6 @@ pub inline fn Leg.point(self, bytes: [u8], place: Place) -> Point {
 inline fn Leg.value(self, bytes: [u8], place: Place, column: Column) -> Int {
   claim if @is_in(bytes) and place < @size { result == @stored(bytes, place, column) }
 
-  proof sample_is_stored(self, bytes, place)
   if column == x { return @point(bytes, place).x }
   if column == y { return @point(bytes, place).y }
   base = if column == time { @time_base } else { @depth_base }

@@ -25,8 +25,6 @@ pub simd fn Leg.unpack(self, bytes: [u8], edit path: Path) {
   (path.step_count, path.opens) = (@size - 1, @opens)
   if @fix_width >= 32 {
     for place in 0..path.step_count + 1 {
-      invariant if @is_in(bytes) { path.has_points(@samples, place) }
-
       Point { x: east, y: north } = @point(bytes, place)
       (path.xs[place], path.ys[place]) = (east, north)
     }
@@ -76,10 +74,6 @@ inline fn bits_at(words: [u32; 16], position: u32) -> u32 {
   (word, shift) = (position >> 5, Int(position & 31))
   (low, high) = (words[Int(word & 15)], words[Int((word +% 1) & 15)])
   found = (low >> shift) | ((high <<% 1) <<% (31 - shift))
-  prove every i in 0..32 {
-    has_bit(found, i)
-      == if shift + i < 32 { has_bit(low, shift + i) } else { has_bit(high, shift + i - 32) }
-  }
 
   found
 }

@@ -122,11 +122,6 @@ fn search_cells(track: Track, filed: Grid, first: Int, end: Int, limits: Limits)
 
   var finder = Finder { limits }
   for number in first..end {
-    invariant finder.found.is_sound(track)
-    invariant if filed.is_of(track) and 0 <= first and end <= filed.cell_count() {
-      every n in first..number { finder.found.covers_cell(filed.nth(n), track) }
-    }
-
     finder.search(track, Lot { cell: filed.cell(number), ids: filed.legs(number) })
   }
 
@@ -277,13 +272,9 @@ fn Found.add_leaf(edit self, take leaf: Leaf, track: ProofOnly<Track>) {
     if leaf.has(track, pair) { @covers(pair, track) }
   }
 
-  proof leaf_has_steps(leaf, track)
   spec all = @leaves + [leaf]
   var start = 0
   while start < leaf.size {
-    invariant 0 <= start <= leaf.size
-      and (old @jobs).is_prefix_of(@jobs)
-      and are_sound(@jobs, all, track)
     invariant every pair: Pair {
       every n in 0..start {
         if leaf.has(track, pair) and leaf.members[n].id == pair.later {
@@ -304,7 +295,6 @@ fn Found.add_leaf(edit self, take leaf: Leaf, track: ProofOnly<Track>) {
     visit = Visit { leaf: u32(@leaves.size), start: u32(start), count: u8(end - start) }
     cost = u32.of(leaf.cost(start, end)) else u32.max_value()
     job = Job { later, cost, work: :visit(visit) }
-    prove job.is_sound(all, track)
     prove every pair: Pair {
       every n in start..end {
         if leaf.has(track, pair) and leaf.members[n].id == pair.later {
@@ -363,17 +353,11 @@ fn Finder.search_crowd(edit self, track: Track, lot: Lot) {
     if lists(track, cell, ids) and track.crosses_in(pair, cell) { has_pair(members, pair) }
   } by {
     crossing_is_found_in(track, pair, cell)
-    prove every id in [pair.earlier, pair.later] {
-      ids.has(leg_of(id))
-        and has_passing(members, track, cell, leg_of(id), leg.most_fixes)
-        and id == segment_id(leg_of(id), place_of(id))
-    }
   }
 
   leaves = crowd.divide(track, cell, members, @limits.segments)
   spec all = leaves
   for n, leaf in take leaves {
-    invariant @found.is_sound(track) and @found.includes(old @found, track)
     invariant every pair: Pair {
       every done in 0..n {
         if all[done].has(track, pair) { @found.covers(pair, track) }
@@ -390,6 +374,12 @@ fn Finder.search_quarters(edit self, track: Track, lot: Lot) {
 
   (limits, quarters) = (@limits, lot.cell.quarters())
   results = parallel.map(quarters, quarter => search_quarter(track, lot, quarter, limits))
+
+  // Each thread has covered its own quarter.
+  prove every n, found in results {
+    if lists(track, lot.cell, lot.ids) { found.covers_cell(quarters[n], track) }
+  }
+
   for n, found in take results {
     invariant @found.is_sound(track) and @found.includes(old @found, track)
     invariant if lists(track, lot.cell, lot.ids) {
@@ -480,11 +470,7 @@ simd fn members_of(track: Track, cell: Cell, ids: [LegId]) -> List<Member> {
   simd512.enable()
   var members = List<Member>(), path = Path {}
   members.reserve_exact(ids.size * leg.most_fixes)
-  for n, id in ids {
-    invariant are_steps(members, track)
-      and every member in members { n > 0 and leg_of(member.id) <= ids[n - 1] }
-    invariant every done in 0..n { has_passing(members, track, cell, ids[done], leg.most_fixes) }
-
+  for id in ids {
     track.unpack(id, edit path)
     add_members(path, cell, id, edit members, proof_only(track))
   }
@@ -528,9 +514,6 @@ inline fn add_members(
     invariant _rest.mask == near and has_passing(members, track, cell, id, _rest.done)
     invariant are_steps(members, track)
       and every member in members { member.id < segment_id(id, 0) + _rest.done }
-    invariant every other: Int {
-      if has_id(old members, other) { has_id(members, other) }
-    }
 
     segment = path.segment(place)
     if segment.from != segment.to

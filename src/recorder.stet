@@ -105,9 +105,6 @@ pub inline fn Recorder.add_alike(edit self, edit shape: Shape, text: [u8]) -> In
   loop {
     invariant @track.ends_with(@draft, @line) and (@draft.size > 0 or @track.rows.is_empty())
     invariant @is_broken == @track.breaks_before(@track.rows.size - @draft.size)
-    invariant @track.max_gap == old @track.max_gap
-      and not @is_after_gap
-      and shape.units == (old shape).units
     invariant @track.rows.size == (old @track.rows).size + count
       and is_carried_on(@track.rows, old @track.rows)
 
@@ -135,8 +132,6 @@ proof fn steps_are_within(draft: Draft, first: Size, longest_step: Int, max_gap:
   claim every place in first..draft.size {
     0 <= (draft.sample(place).time - draft.sample(place - 1).time) * 1000 <= max_gap.micros()
   }
-
-  prove leg.is_unit(leg.time, draft.units[leg.time])
 }
 
 // The draft's fixes from `first` on, with no gap marked before any.
@@ -174,7 +169,6 @@ fn Recorder.end_leg(edit self) {
   while still + 1 < @draft.size and @draft.stands_still(still) {
     invariant 0 <= still <= max(@draft.size - 1, 0)
       and @track.reaches(min(@track.rows.size - @draft.size + still, @track.rows.size - 1))
-    invariant @is_broken == @track.breaks_before(@track.rows.size - @draft.size + still)
 
     still += 1
   }

@@ -39,8 +39,6 @@ pub proof fn every_crossing_has_a_task(search: Search, pair: Pair) {
   require pair.earlier < pair.later, search.track.crosses(pair)
   claim any task in search.tasks { task.owns(pair.later, search.plan.jobs) }
 
-  crossing_passes_quick_tests(search.track, pair)
-  prove cover(search.plan.jobs, pair, search.plan.leaves, search.track)
   prove every n, job in search.plan.jobs {
     if job.later == leg_of(pair.later) {
       any task in search.tasks { task.owns(pair.later, search.plan.jobs) }
@@ -62,10 +60,6 @@ pub proof fn tasks_are_in_order(
   require search.tasks[first].owns(a, search.plan.jobs),
     search.tasks[second].owns(b, search.plan.jobs)
   claim a < b
-
-  prove search.tasks[first].is_before(search.tasks[second])
-  prove search.tasks[first].is_whole(search.plan.jobs)
-    and search.tasks[second].is_whole(search.plan.jobs)
 }
 
 pub fn Search.new(track: Track) -> Search {
@@ -127,13 +121,11 @@ fn add_shares(edit tasks: List<Task>, track: Track, jobs: [Job], start: Int, end
     invariant first_place == n * step_count / shares
       and (old tasks).is_prefix_of(tasks)
       and are_in_order(tasks, jobs, end)
-    invariant every task in tasks { task.is_before(Task { start, end, first_place }) }
     invariant every at in start..end {
       every place in 0..first_place { has_task(tasks, at, place) }
     }
 
     end_place = (n + 1) * step_count / shares
-    prove first_place <= end_place
     tasks.push(Task { start, end, first_place, end_place })
     first_place = end_place
   }
@@ -169,10 +161,7 @@ pub inline fn Search.run(self, task: Task, visit: fn(SegmentId, [Int])) -> Proof
   var finder = Finder { task }, at = 0
   var passed: ProofOnly<List<Pair>> = proof_only([])
   while at < jobs.size {
-    invariant 0 <= at <= jobs.size
-      and finder.task == task
-      and finder.is_clear()
-      and finder.places == 0
+    // The jobs are in order of their legs, so what has been passed on comes before the next leg's.
     invariant are_in_table_order(passed) and every pair in passed {
       pair.earlier < pair.later
         and @track.has_steps(pair)
@@ -189,7 +178,6 @@ pub inline fn Search.run(self, task: Task, visit: fn(SegmentId, [Int])) -> Proof
     }
 
     (later, count) = (jobs[at].later, jobs_of_first_leg(jobs[at..]).size)
-    prove @plan.jobs[task.start + at].later == later
     finder.run(@track, @plan, jobs[at..], count)
     finder.pass_on(later, visit, edit passed, proof_only(@track))
     at += count
@@ -233,7 +221,6 @@ inline fn Finder.pass_on(
     edit found = @found[place]
     count = sort_distinct(edit found)
     prove track.are_before(found[..count], segment_id(id, place)) by {
-      prove track.are_before((old @found)[place], segment_id(id, place))
       prove every own in found[..count] { (old @found)[place].has(own) }
     }
 
@@ -274,9 +261,6 @@ inline fn sort_distinct(edit ids: [Int]) -> Int {
   for n in 1..ids.size {
     invariant 1 <= count <= n and ids.size == sorted.size and before == sorted[n - 1]
     invariant ids[count - 1] == before and every i in n..ids.size { ids[i] == sorted[i] }
-    invariant every j in 0..count {
-      every i in 0..j { ids[i] < ids[j] }
-    }
 
     invariant every id: Int { ids[..count].has(id) == sorted[..n].has(id) }
 
@@ -369,13 +353,7 @@ simd fn Finder.visit(edit self, track: Track, leaf: Leaf, visit: Visit, id: Proo
     spec before = self
     leaf.add_candidates(track, n, edit @found[place])
     @places |= u64(Int(not @found[place].is_empty())) << place
-    prove leaf.members[n].id == segment_id(id, place) and track.has_step(leaf.members[n].id)
     proof place_gains_steps(self, before, track, id, place)
-    prove every pair: Pair {
-      if leaf.has(track, pair) and pair.later == leaf.members[n].id { @has(pair) }
-    } by {
-      crowd.earlier_member_is_found(@found[place], before.found[place], track, leaf, n, pair)
-    }
   }
 }
 

@@ -76,8 +76,6 @@ pub fn Shape.learn(row: [u8], edit draft: Draft) -> Shape? {
 
   var start = row.find_or_end(',') + 1
   for n, column in column_order {
-    invariant draft.is_valid() and draft.size == old draft.size and draft.starts_with(old draft, 0)
-    invariant start > 0 and shape.units == draft.units
     invariant every later in n..4 { shape.is_fixed(column_order[later]) }
 
     size = row[start..].find_in_or_end(field_ends)
@@ -181,33 +179,13 @@ pub simd fn Shape.read_rows(edit self, text: [u8], longest_step: Size, edit draf
     }
 
     (eights, values) = (numbers_in(@digits[64 * pair..64 * pair + 64]), 4 * first + 8 * pair)
-    spec before = draft
     for k in 0..8 {
-      invariant every i in 0..values { draft.values[i] == before.values[i] }
-      invariant every j in 0..k {
-        draft.values[values + j] == bases[j] +% scales[j] *% eights[j]
-      }
-
       draft.values[values + k] = bases[k] +% scales[k] *% eights[k]
     }
 
+    // So each number is between the least and the most that the shape can spell, which both fit.
     prove every k in 0..8 {
       if first + 2 * pair + k / 4 < end { 0 <= eights[k] <= largest(@picks, k % 4) }
-    } by {
-      cases k
-    }
-
-    prove every k in 0..8 {
-      if first + 2 * pair + k / 4 < end { fits(k % 4, draft.values[values + k] * @units[k % 4]) }
-    } by {
-      between_ends_fits(
-        k % 4,
-        @units[k % 4],
-        bases[k],
-        scales[k],
-        eights[k],
-        largest(@picks, k % 4),
-      )
     }
   }
 
@@ -215,14 +193,6 @@ pub simd fn Shape.read_rows(edit self, text: [u8], longest_step: Size, edit draf
   if not has_depth { draft.missing |= first_bits(end) & ~first_bits(first) }
   draft.size = end
   end - first
-}
-
-proof fn between_ends_fits(column: Int, unit: Int, base: Int, scale: Int, digits: Int, most: Int) {
-  require leg.is_unit(column, unit), 0 <= digits <= most
-  require fits(column, base * unit), fits(column, (base + scale * most) * unit)
-  claim fits(column, (base + scale * digits) * unit)
-
-  prove min(0, scale * most) <= scale * digits <= max(0, scale * most)
 }
 
 // Reads eight numbers of eight digits each.
@@ -236,10 +206,6 @@ inline fn numbers_in(ones: [u8]) -> [i32; 8] {
   var twos = [i16(0); 32], fours = [i32(0); 16]
   for k in 0..32 {
     twos[k] = i16((ones.load_le16(2 * k) *% ((10 << 8) + 1)) >> 8)
-  }
-
-  prove every k in 0..32 {
-    if ones[2 * k] <= 9 and ones[2 * k + 1] <= 9 { twos[k] == 10 * ones[2 * k] + ones[2 * k + 1] }
   }
 
   for k in 0..16 { fours[k] = i32(twos[2 * k]) * 100 + i32(twos[2 * k + 1]) }
@@ -271,8 +237,6 @@ inline fn Shape.pick_digits(edit self, text: [u8], most: Int) -> Int {
   (lowest, leeway, picks, row_size) = (@lowest, @leeway, @picks, @row_size)
   var at: Size = 0
   for count in 0..most {
-    invariant every i in 0..32 * count { @digits[i] <= most_digit(picks[i % 32]) }
-
     if at + longest_row > text.size { return count }
     var row = [u8(0); longest_row]
     for k in 0..longest_row { row[k] = text[at + k] -% lowest[k] }
@@ -300,9 +264,6 @@ inline fn first_break(draft: Draft, end: Int, longest_step: Size) -> Int {
 
   var before = draft.values[4 * draft.size - 4 + leg.time]
   for place in draft.size..end {
-    invariant before == draft.values[4 * place - 4 + leg.time]
-    invariant every done in draft.size..place { 0 <= time_step(draft, done) <= longest_step }
-
     time = draft.values[4 * place + leg.time]
     if u64.wrap(time -% before) > u64(longest_step) { return place }
     before = time

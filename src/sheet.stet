@@ -267,7 +267,6 @@ simd fn Sheet.find_crossings(edit self, track: Track) -> u64 {
 
   clear = masks.bitmask_x64(n => is_clear[n] != 0) & first_bits(@size)
   unclear = first_bits(@size) & ~clear
-  prove every row in 0..row_count { has_bit(clear, row) == (row < @size and is_clear[row] != 0) }
   prove every row in 0..row_count {
     has_bit(unclear, row) == (row < @size and not has_bit(clear, row))
   }
@@ -422,10 +421,6 @@ inline fn nearest(start: Int, rise: Int, part: i32, whole: i32) -> (Int, Bool) {
   value = start -% odd +% quotient
   prove if is_factor(rise) and 0 <= part <= whole < most_factor {
     remainder == rise * part + (odd - quotient) * whole and -(1 << 62) < remainder < 1 << 62
-  }
-
-  prove if -most_value < value < most_value {
-    value == start - odd + quotient and (value % 2 == 0) == (quotient & 1 == 0)
   }
 
   (value, is_right & (whole > 0) & is_factor(rise) & (-most_value < value) & (value < most_value))

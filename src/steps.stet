@@ -98,7 +98,6 @@ pub fn Steps.set_wide(edit self, row: Row, leg: Leg, bytes: [u8], place: Place) 
   proof sample_is_stored(leg, bytes, place)
   proof if place < 63 { sample_is_stored(leg, bytes, place + 1) }
   for c in 0..4 {
-    invariant @has_others_of(old self, row)
     invariant if place + 1 < leg.size {
       every done in 0..c { @has_stored(row, done, leg, bytes, place) }
     }
@@ -117,10 +116,6 @@ pub simd fn Steps.unpack(edit self) {
   simd512.enable()
 
   for group in 0..step_count / 8 {
-    invariant every row in 0..8 * group {
-      every c in 0..4 { @is_unpacked(row, c) }
-    }
-
     first = 8 * group
     var own = [u64(0); 8], next = [u64(0); 8]
     for k in 0..8 {
@@ -128,12 +123,6 @@ pub simd fn Steps.unpack(edit self) {
     }
 
     for c in 0..4 {
-      invariant every row in 0..first + 8 {
-        every done in 0..4 {
-          if row < first or done < c { @is_unpacked(row, done) }
-        }
-      }
-
       invariant every k in 0..8 { @has_left(first + k, c, own[k], next[k]) }
 
       for k in 0..8 {
@@ -142,8 +131,6 @@ pub simd fn Steps.unpack(edit self) {
             if row < first or done < c + Int(row < first + k) { @is_unpacked(row, done) }
           }
         }
-
-        invariant every j in 0..8 { @has_left(first + j, c + Int(j < k), own[j], next[j]) }
 
         n = first + k
         base: Int = if c == x {

@@ -165,9 +165,6 @@ pub inline fn Track.count_positions(edit self, count: Size, rows: ProofOnly<List
 
   @position_count += count
   @rows = proof_only(@rows + rows)
-  prove every n in 0..(old @rows).size {
-    is_joined(@rows, n, @max_gap) == is_joined(old @rows, n, @max_gap)
-  }
 }
 
 // The draft has the latest rows, which are all of this line and have no gap between them.
@@ -416,7 +413,6 @@ pub inline fn Track.look_up(self, ids: [SegmentId], has_repeats: Bool, edit step
 
   var row = 0, wide: u64 = 0
   while row < ids.size {
-    invariant 0 <= row <= ids.size
     invariant every n in 0..row {
       leg_of(ids[n]) < @legs.size
         and steps.is_set(n, @legs[leg_of(ids[n])], @bytes, place_of(ids[n]))
@@ -472,7 +468,6 @@ pub inline fn Track.prefetch_step(self, id: SegmentId) {
 pub fn Track.onward(self, id: SegmentId) -> Point? {
   claim if @has_step(id) { result == @next_point(id) }
 
-  proof unfold @next_point(id)
   (own, end) = (leg_of(id), @point(id + 1))
   prove if @has_step(id) { end == @step(id).to }
   for place in place_of(id) + 2..Int(@legs[own].size) {

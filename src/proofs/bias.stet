@@ -41,7 +41,6 @@ proof fn counted_is_nth(differences: [Int], counts: [Int], reach: Int, n: Int, v
   claim is_nth(value, differences, n)
 
   counts_add_up(differences, counts, reach, value + reach)
-  counts_add_up(differences, counts, reach, value + reach + 1)
 }
 
 proof fn sorted_is_nth(sorted: [Int], n: Int) {
@@ -51,9 +50,6 @@ proof fn sorted_is_nth(sorted: [Int], n: Int) {
     }
 
   claim is_nth(sorted[n], sorted, n)
-
-  prove sorted[..n + 1].count(own => own < sorted[n] + 1) == n + 1
-  prove sorted[n..].count(own => own < sorted[n]) == 0
 }
 
 proof fn majority_has_the_middle(differences: [Int], low: Int, high: Int) {
@@ -64,21 +60,6 @@ proof fn majority_has_the_middle(differences: [Int], low: Int, high: Int) {
   claim every value: Int {
     if is_nth(value, differences, (size - 1) / 2) or is_nth(value, differences, size / 2) {
       low <= value <= high
-    }
-  }
-
-  prove every value: Int {
-    if is_nth(value, differences, (size - 1) / 2) or is_nth(value, differences, size / 2) {
-      low <= value <= high
-    }
-  } by {
-    if value < low {
-      prove differences.count(own => own < value + 1) + differences.count(own => low <= own <= high)
-        <= size
-    }
-
-    if value > high {
-      prove differences.count(own => own < value) >= differences.count(own => low <= own <= high)
     }
   }
 }

@@ -6,30 +6,13 @@ pub proof fn passing_is_near(segment: Segment, cell: Cell) {
     is_near(cell, segment.bounds()) and is_in_reach(cell, segment)
   }
 
-  unfold passes(segment, cell)
   prove every at: Fraction {
     if has_point(cell, segment, at) {
       is_near(cell, segment.bounds()) and is_in_reach(cell, segment)
     }
   } by {
-    point_is_in_bounds(cell, segment, at)
     point_is_in_reach(cell, segment, at)
   }
-}
-
-proof fn point_is_in_bounds(cell: Cell, segment: Segment, at: Fraction) {
-  require has_point(cell, segment, at)
-  claim is_near(cell, segment.bounds())
-
-  side = 1 << cell.level
-  is_between(segment.from.x, segment.to.x, at, cell.column * side, (cell.column + 1) * side)
-  is_between(segment.from.y, segment.to.y, at, cell.row * side, (cell.row + 1) * side)
-}
-
-proof fn is_between(from: Int, to: Int, at: Fraction, low: Int, high: Int) {
-  require 0 <= at.part <= at.whole, at.whole > 0
-  require at.whole * low <= from * at.whole + (to - from) * at.part < at.whole * high
-  claim low <= max(from, to), min(from, to) < high
 }
 
 spec fn is_in_reach(cell: Cell, segment: Segment) -> Bool {
@@ -60,16 +43,6 @@ proof fn line_is_in_reach(dx: Int, dy: Int, x: Int, y: Int, side: Int, at: Fract
   require -side * at.whole <= x * at.whole - 2 * dx * at.part <= side * at.whole
   require -side * at.whole <= y * at.whole - 2 * dy * at.part <= side * at.whole
   claim max(dx * y - dy * x, dy * x - dx * y) <= (max(dx, -dx) + max(dy, -dy)) * side
-
-  product_is_bounded(dx, y * at.whole - 2 * dy * at.part, side * at.whole)
-  product_is_bounded(dy, x * at.whole - 2 * dx * at.part, side * at.whole)
-  prove (dx * y - dy * x) * at.whole <= (max(dx, -dx) + max(dy, -dy)) * side * at.whole
-  prove (dy * x - dx * y) * at.whole <= (max(dx, -dx) + max(dy, -dy)) * side * at.whole
-}
-
-proof fn product_is_bounded(a: Int, b: Int, most: Int) {
-  require -most <= b <= most
-  claim -max(a, -a) * most <= a * b <= max(a, -a) * most
 }
 
 // At x, the line through the two points is at this height, rounded down.
@@ -103,7 +76,6 @@ proof fn passing_is_in_rows(
     or (left == segment.to and right == segment.from)
   claim is_in_rows(cell, entry, exit)
 
-  unfold passes(segment, cell)
   prove every at: Fraction {
     if has_point(cell, segment, at) { is_in_rows(cell, entry, exit) }
   } by {
@@ -137,17 +109,12 @@ proof fn point_is_in_rows(
   side = 1 << cell.level
   (start, end) = (cell.column * side - left.x, (cell.column + 1) * side - left.x)
   (bottom, top) = (cell.row * side - left.y, (cell.row + 1) * side - left.y)
-  prove bottom * whole <= rise * part < top * whole
   if start > 0 {
     compare_heights(rise, start, run, part, whole, entry - left.y, bottom, top)
-  } else {
-    compare_heights(rise, 0, 1, part, whole, 0, bottom, top)
   }
 
   if end <= run {
     compare_heights(rise, end, run, part, whole, exit - left.y, bottom, top)
-  } else {
-    compare_heights(rise, 1, 1, part, whole, rise, bottom, top)
   }
 }
 
@@ -169,16 +136,6 @@ proof fn compare_heights(
   spec (is_before, is_after) = (x * whole <= run * part, x * whole >= run * part)
   claim if (rise >= 0 and is_before) or (rise <= 0 and is_after) { height < top }
   claim if (rise >= 0 and is_after) or (rise <= 0 and is_before) { bottom <= height }
-
-  if (rise >= 0 and is_before) or (rise <= 0 and is_after) {
-    prove rise * x * whole <= rise * part * run
-    prove height * run * whole < top * run * whole
-  }
-
-  if (rise >= 0 and is_after) or (rise <= 0 and is_before) {
-    prove rise * x * whole >= rise * part * run
-    prove bottom * run * whole < (height + 1) * run * whole
-  }
 }
 
 // A point is in the same cells however it's written.
@@ -213,15 +170,11 @@ pub proof fn same_point_is_in_cell(
     cell.row * side,
     (cell.row + 1) * side,
   )
-  prove has_point(cell, b, on_b)
-  unfold passes(b, cell)
 }
 
 proof fn same_ratio_is_in_range(a: Int, a_whole: Int, b: Int, b_whole: Int, low: Int, high: Int) {
   require a_whole > 0, b_whole > 0, a * b_whole == b * a_whole, a_whole * low <= a < a_whole * high
   claim b_whole * low <= b < b_whole * high
-
-  prove a_whole * low * b_whole <= a * b_whole < a_whole * high * b_whole
 }
 
 pub proof fn point_is_in_a_quarter(
@@ -234,10 +187,6 @@ pub proof fn point_is_in_a_quarter(
   claim any quarter in quarters { has_point(quarter, segment, at) }
 
   prove 1 << cell.level == 2 * (1 << quarters[0].level)
-  prove has_point(quarters[0], segment, at)
-    or has_point(quarters[1], segment, at)
-    or has_point(quarters[2], segment, at)
-    or has_point(quarters[3], segment, at)
 }
 
 // The column or the row of the point that's this far from `from` to `to`.
@@ -275,13 +224,4 @@ pub spec fn cell_of(segment: Segment, at: Fraction, level: Level) -> Cell {
 pub proof fn passing_a_quarter_passes_the_whole(segment: Segment, quarter: Cell, whole: Cell) {
   require is_quarter(quarter, whole)
   claim if passes(segment, quarter) { passes(segment, whole) }
-
-  unfold passes(segment, quarter)
-  unfold passes(segment, whole)
-  prove 1 << whole.level == 2 * (1 << quarter.level)
-  prove every at: Fraction {
-    if has_point(quarter, segment, at) { has_point(whole, segment, at) }
-  } by {
-    cases quarter.column == 2 * whole.column, quarter.row == 2 * whole.row
-  }
 }

@@ -103,8 +103,6 @@ spec fn Twins.are_of(self, track: Track, cell: Cell, members: [Member]) -> Bool 
 
 pub proof fn leaf_has_steps(leaf: Leaf, track: Track) {
   claim if leaf.is_of(track) { are_steps(leaf.members, track) }
-
-  unfold leaf.is_of(track)
 }
 
 pub spec fn pair_of(members: [Member], earlier: Int, later: Int) -> Pair {
@@ -125,35 +123,9 @@ proof fn pair_passes_tests(track: Track, cell: Cell, members: [Member], earlier:
 
   crossing_is_found_in(track, pair, cell)
   crossing_passes_quick_tests(track, pair)
-  geometry.onward_only_matters_at_the_end(
-    members[earlier].segment,
-    track.next_point(pair.earlier),
-    members[later].segment,
-  )
 }
 
 // The list has each of a group's members that comes before the later one.
 spec fn Twins.has_all(self, found: [Int], group: u32, later: Int) -> Bool {
   group < @groups.size and every id in @groups[group] { id >= later or found.has(id) }
-}
-
-pub proof fn earlier_member_is_found(
-  found: [Int],
-  before: [Int],
-  track: Track,
-  leaf: Leaf,
-  n: Int,
-  pair: Pair,
-) {
-  require leaf.is_of(track),
-    leaf.has(track, pair),
-    adds_crossed(found, before, track, leaf.cell, leaf.members, n, n)
-  require pair.later == leaf.members[n].id
-  claim found.has(pair.earlier)
-
-  leaf_has_steps(leaf, track)
-  crossing_is_found_in(track, pair, leaf.cell)
-  prove every i, member in leaf.members {
-    if member.id == pair.earlier { i < n and pair_of(leaf.members, i, n) == pair }
-  }
 }

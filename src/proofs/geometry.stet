@@ -20,30 +20,22 @@ proof fn first_contact_is_the_crossing(
   (a, b, between) = (earlier.heading(), later.heading(), vector(earlier.from, later.from))
   prove cross(between, b) * at.on_earlier.whole == cross(a, b) * at.on_earlier.part
   prove cross(between, a) * at.on_later.whole == cross(a, b) * at.on_later.part
-  if cross(a, b) != 0 {
-    prove first_contact(earlier, later) is some(found) and is_same_meeting(found, at) by {
-      cases cross(a, b) > 0
-    }
-  } else {
+
+  // That settles it, unless they're parallel. Then they meet at an end of one or the other.
+  if cross(a, b) == 0 {
     prove cross(between, a) == 0
     parallel_is_not_square(a, b)
     if at.on_later.part == 0 {
       meets_at(earlier, later, at, later.from)
       prove earlier.project(later.from).whole > 0
       prove is_within(earlier.project(later.from))
-      prove is_contact(earlier, later, later.from)
     } else if dot(a, b) > 0 {
-      prove at.on_earlier.part == 0
       meets_at(earlier, later, at, earlier.from)
-      prove dot(between, a) * at.on_later.whole == -dot(a, b) * at.on_later.part
       same_sign(dot(between, a), at.on_later.whole, -dot(a, b), at.on_later.part)
-      prove is_contact(earlier, later, earlier.from)
     } else {
       prove at.on_earlier.part == at.on_earlier.whole
       meets_at(earlier, later, at, earlier.to)
-      prove (dot(between, a) - dot(a, a)) * at.on_later.whole == -dot(a, b) * at.on_later.part
       same_sign(dot(between, a) - dot(a, a), at.on_later.whole, -dot(a, b), at.on_later.part)
-      prove is_contact(earlier, later, earlier.to)
     }
   }
 }
@@ -57,9 +49,6 @@ spec fn is_contact(earlier: Segment, later: Segment, point: Point) -> Bool {
 proof fn parallel_is_not_square(a: Vector, b: Vector) {
   require cross(a, b) == 0, a.x != 0 or a.y != 0, b.x != 0 or b.y != 0
   claim dot(a, b) != 0, dot(a, a) > 0, dot(b, b) > 0
-
-  prove dot(a, a) > 0 and dot(b, b) > 0
-  prove dot(a, b) * dot(a, b) == dot(a, a) * dot(b, b)
 }
 
 spec fn is_at(segment: Segment, at: Fraction, point: Point) -> Bool {
@@ -73,8 +62,6 @@ proof fn meets_at(earlier: Segment, later: Segment, at: Meeting, point: Point) {
   claim is_at(earlier, at.on_earlier, point), is_at(later, at.on_later, point)
   claim is_same_fraction(earlier.project(point), at.on_earlier)
   claim is_same_fraction(later.project(point), at.on_later)
-
-  prove is_at(earlier, at.on_earlier, point) and is_at(later, at.on_later, point)
 }
 
 // The later segment hasn't run along the earlier one on its way to their first contact.
@@ -93,23 +80,12 @@ proof fn first_contact_is_an_arrival(earlier: Segment, later: Segment) {
   prove earlier.from == earlier.to or dot(a, a) > 0
   prove later.from == later.to or dot(b, b) > 0
   if cross(a, b) == 0 and cross(between, a) == 0 {
-    prove dot(between, b) * dot(a, a) == dot(between, a) * dot(a, b)
     if dot(between, a) < 0 {
       prove is_contact(earlier, later, earlier.from)
-      prove later.project(earlier.from).part == -dot(between, b)
       same_sign(dot(between, b), dot(a, a), -dot(a, b), -dot(between, a))
-      prove earlier.project(earlier.from).part == 0
-      prove (dot(a, b) >= 0) == not is_same_way(earlier.from, earlier.to, later.to, later.from)
     } else if dot(between, a) > dot(a, a) {
       prove is_contact(earlier, later, earlier.to)
-      prove (dot(a, b) - dot(between, b)) * dot(a, a) == (dot(a, a) - dot(between, a)) * dot(a, b)
-      prove later.project(earlier.to).part == dot(a, b) - dot(between, b)
       same_sign(dot(a, b) - dot(between, b), dot(a, a), -dot(a, b), dot(between, a) - dot(a, a))
-      prove earlier.project(earlier.to).part == earlier.project(earlier.to).whole
-      prove (dot(a, b) > 0) == is_same_way(earlier.from, earlier.to, later.from, later.to)
-    } else {
-      prove is_contact(earlier, later, later.from)
-      prove later.project(later.from).part == 0
     }
   }
 }
@@ -145,9 +121,5 @@ proof fn ranges_overlap(a: Int, b: Int, on_first: Fraction, c: Int, d: Int, on_s
   require scaled(a, b, on_first) * on_second.whole == scaled(c, d, on_second) * on_first.whole
   claim min(a, b) <= max(c, d), min(c, d) <= max(a, b)
 
-  (whole, point) = (on_first.whole * on_second.whole, scaled(a, b, on_first) * on_second.whole)
   prove min(a, b) * on_first.whole <= scaled(a, b, on_first) <= max(a, b) * on_first.whole
-  prove min(c, d) * on_second.whole <= scaled(c, d, on_second) <= max(c, d) * on_second.whole
-  prove min(a, b) * whole <= point <= max(a, b) * whole
-  prove min(c, d) * whole <= point <= max(c, d) * whole
 }

@@ -63,11 +63,6 @@ spec fn filed_before(stints: [Stint], numbers: [Int], number: Int) -> Int {
   filed_before(stints, numbers, number - 1) + filed(stints, numbers, number - 1, 0).size
 }
 
-proof fn cells_are_apart(stints: [Stint], numbers: [Int], low: Int, high: Int) {
-  require 0 <= low <= high
-  claim filed_before(stints, numbers, low) <= filed_before(stints, numbers, high)
-}
-
 proof fn fewer_are_left(stints: [Stint], numbers: [Int], number: Int, from: Int) {
   require 0 <= from
   claim filed(stints, numbers, number, from).size <= filed(stints, numbers, number, 0).size
@@ -118,11 +113,7 @@ proof fn stint_is_filled(
     packed,
   )
 
-  fewer_are_left(stints, numbers, number, at)
   fewer_are_left(stints, numbers, numbers[at], at)
-  if number != numbers[at] {
-    cells_are_apart(stints, numbers, min(number, numbers[at]) + 1, max(number, numbers[at]))
-  }
 }
 
 proof fn filed_legs_are_listed(

@@ -165,9 +165,6 @@ proof fn word_has_room(leg: Leg, draft: Draft, place: Place) {
   )
   (second, third, fourth) =
     (start_in(leg.formats, 1), start_in(leg.formats, 2), start_in(leg.formats, 3))
-  prove every n in 0..4 {
-    leg.bits_for(draft, place, n) >> width_in(leg.formats, n) == 0
-  }
 
   bits.joined_words(a, b, second, width_in(leg.formats, 1))
   bits.joined_words(a | (b <<% second), c, third, width_in(leg.formats, 2))
@@ -205,7 +202,6 @@ proof fn packed_leg_is_in(leg: Leg, draft: Draft, written: [u8], bytes: [u8]) {
 
   claim leg.is_in(bytes)
 
-  starts_add_up(leg.formats)
   if leg.has_missing { low_bits.load_matches(bytes, leg.at - 8) }
   prove every place in 0..draft.size {
     every c in 0..4 { leg.stored(bytes, place, c) == draft.number(place, c) }
@@ -213,14 +209,9 @@ proof fn packed_leg_is_in(leg: Leg, draft: Draft, written: [u8], bytes: [u8]) {
     (position, width, word) =
       (leg.position(place, c), width_in(leg.formats, c), leg.bits_for(draft, place, c))
     prove word_matches(word, written, position, 0, width) and position + width <= 8 * bytes.size
-    prove every i in 0..8 * bytes.size { bit_at(bytes, i) == bit_at(written, i) }
-    prove word_matches(word, bytes, position, 0, width)
     low_bits.field_is_number(word, bytes, position, 0, width)
     mask_keeps_small(leg.offset_for(draft, place, c), width)
-    prove number_at(bytes, position, width) == leg.offset_for(draft, place, c)
   }
-
-  unfold leg.is_in(bytes)
 }
 
 proof fn mask_keeps_small(number: Int, width: Width) {
@@ -233,8 +224,6 @@ proof fn sample_is_stored(leg: Leg, bytes: [u8], place: Place) {
     leg.samples[place] == leg.stored_sample(bytes, place)
       and every c in 0..4 { fits(c, leg.stored(bytes, place, c)) }
   }
-
-  unfold leg.is_in(bytes)
 }
 
 // A leg is still there when bytes are added before or after its own.
@@ -243,8 +232,6 @@ pub proof fn moved_leg_is_in(leg: Leg, bytes: [u8], moved: Leg, more: [u8], shif
   require 0 <= shift <= more.size - bytes.size, more[shift..shift + bytes.size] == bytes
   claim moved.is_in(more)
 
-  unfold leg.is_in(bytes)
-  unfold moved.is_in(more)
   starts_add_up(leg.formats)
   prove every i in 0..8 * bytes.size { bit_at(more, 8 * shift + i) == bit_at(bytes, i) }
   prove every place in 0..Int(leg.size) {
@@ -255,26 +242,11 @@ pub proof fn moved_leg_is_in(leg: Leg, bytes: [u8], moved: Leg, more: [u8], shif
     prove 0 <= position and position + width <= 8 * bytes.size
     low_bits.slice_has_same_number(more, shift, shift + bytes.size, position, width)
   }
-
-  prove every place in 0..Int(leg.size) {
-    moved.stored_sample(more, place) == leg.stored_sample(bytes, place)
-  } by {
-    if leg.has_missing {
-      prove 8 * leg.at <= 8 * bytes.size
-      prove bit_at(more, 8 * moved.at - 64 + place) == bit_at(bytes, 8 * leg.at - 64 + place)
-    }
-  }
 }
 
 proof fn narrow_load_matches(bytes: [u8], at: Int) {
   require 0 <= at, at + 4 <= bytes.size
   claim word_matches(bytes.load_le32(at), bytes, 8 * at, 0, 32)
-
-  word = u64(bytes.load_le32(at))
-  prove every k in 0..4 { u8.wrap(word >> (8 * k)) == bytes[at + k] }
-  prove every i in 0..32 { Int(has_bit(word, i)) == bit_at(bytes, 8 * at + i) } by {
-    prove has_bit(word, i) == has_bit(u8.wrap(word >> (8 * (i / 8))), i % 8)
-  }
 }
 
 // A fix's first 32 bits have its point, if it's narrower than that.
@@ -296,6 +268,4 @@ proof fn narrow_fix_has_point(leg: Leg, bytes: [u8], place: Place, offsets: u32)
   low_bits.field_is_number(offsets, bytes, leg.position(place, x), 0, x_width)
   low_bits.field_is_number(offsets, bytes, leg.position(place, x), x_width, y_width)
   prove offsets & ((u32(1) <<% x_width) -% 1) == u64(offsets) & low_bits.low_mask(x_width)
-  prove (offsets >> x_width) & ((u32(1) <<% y_width) -% 1)
-    == (u64(offsets) >> x_width) & low_bits.low_mask(y_width)
 }

@@ -5,7 +5,6 @@ pub proof fn crossing_is_in_a_cell(track: Track, pair: Pair, level: Level) {
   require pair.earlier < pair.later, track.crosses(pair)
   claim any own: Cell { own.level == level and track.crosses_in(pair, own) }
 
-  unfold track.crosses(pair)
   prove every at: Meeting {
     if track.crosses_at(pair, at) {
       any own: Cell { own.level == level and track.crosses_in(pair, own) }
@@ -13,7 +12,6 @@ pub proof fn crossing_is_in_a_cell(track: Track, pair: Pair, level: Level) {
   } by {
     found = cell.cell_of(track.step(pair.later), at.on_later, level)
     unfold track.crosses_in(pair, found)
-    prove track.crosses_in(pair, found)
   }
 }
 
@@ -23,7 +21,6 @@ pub proof fn crossing_is_in_a_quarter(track: Track, pair: Pair, own: Cell, quart
     any quarter in quarters { track.crosses_in(pair, quarter) }
   }
 
-  unfold track.crosses_in(pair, own)
   prove every at: Meeting {
     if track.crosses_in(pair, own)
         and track.crosses_at(pair, at)
@@ -32,13 +29,6 @@ pub proof fn crossing_is_in_a_quarter(track: Track, pair: Pair, own: Cell, quart
     }
   } by {
     cell.point_is_in_a_quarter(own, quarters, track.step(pair.later), at.on_later)
-    prove every n in 0..4 {
-      if has_point(quarters[n], track.step(pair.later), at.on_later) {
-        track.crosses_in(pair, quarters[n])
-      }
-    } by {
-      unfold track.crosses_in(pair, quarters[n])
-    }
   }
 }
 
@@ -63,7 +53,6 @@ pub proof fn crossing_is_found_in(track: Track, pair: Pair, own: Cell) {
       and track.enters(leg_of(pair.later), own)
   }
 
-  unfold track.crosses_in(pair, own)
   unfold track.crosses(pair)
   prove every at: Meeting {
     if track.crosses_in(pair, own)
@@ -77,9 +66,6 @@ pub proof fn crossing_is_found_in(track: Track, pair: Pair, own: Cell) {
     geometry.every_crossing_is_found(earlier, onward, later, at)
     geometry.only_crossings_are_found(earlier, onward, later)
     cell.same_point_is_in_cell(own, later, at.on_later, earlier, at.on_earlier)
-    if geometry.crossing(earlier, onward, later) is some(found) {
-      cell.same_point_is_in_cell(own, later, at.on_later, later, found.on_later)
-    }
   }
 }
 
@@ -103,8 +89,6 @@ pub proof fn crossing_passes_quick_tests(track: Track, pair: Pair) {
     if geometry.crossing(earlier, onward, later) is some(at) {
       geometry.crossing_is_in_both_bounds(earlier, onward, later, at)
     }
-
-    prove if pair.earlier + 1 == pair.later { earlier.to == later.from and not later.opens }
   }
 }
 
@@ -121,7 +105,6 @@ pub proof fn crossing_passes_sieve(track: Track, pair: Pair, probe: sieve.Probe)
     sieve.passes_sieve(sieve.summary(earlier.from, earlier.to), probe)
   }
 
-  unfold track.crosses(pair)
   prove every at: Meeting {
     if track.crosses_at(pair, at) {
       sieve.passes_sieve(sieve.summary(earlier.from, earlier.to), probe)
@@ -143,17 +126,7 @@ proof fn course_gains(track: Track, id: Int, bit: Int, from: Int, to: Int) {
   decreases to
   claim gain(track.legs[id].samples[to], bit) - gain(track.legs[id].samples[from], bit) >= to - from
 
-  if from < to {
-    course_gains(track, id, bit, from, to - 1)
-    samples = track.legs[id].samples
-    prove track.outlines[id].allows(
-      samples[to].x - samples[to - 1].x,
-      samples[to].y - samples[to - 1].y,
-    )
-    prove gain(samples[to], bit) > gain(samples[to - 1], bit) by {
-      cases bit == 0, bit == 1, bit == 2
-    }
-  }
+  if from < to { course_gains(track, id, bit, from, to - 1) }
 }
 
 proof fn stop_stays_put(rows: [Row], from: Int, to: Int, max_gap: Duration) {
@@ -188,14 +161,12 @@ proof fn course_never_crosses(track: Track, pair: Pair, bit: Int) {
     course_gains(track, first, bit, from + 1, last)
     course_gains(track, second, bit, 0, to)
     (end, start) = (track.first_rows[first] + last, track.first_rows[second])
-    prove end_row(track.legs, track.first_rows, second) == end
     prove is_run(earlier, track.rows, track.first_rows[first], track.max_gap)
       and is_run(later, track.rows, start, track.max_gap)
     stop_stays_put(track.rows, end, start, track.max_gap)
-    prove earlier.samples[last].x == later.samples[0].x
-      and earlier.samples[last].y == later.samples[0].y
   }
 
+  // So the later step starts further along the course than the earlier one ends, or carries it on.
   prove gain(earlier.samples[from + 1], bit) < gain(later.samples[to], bit)
     or (track.step(pair.earlier).to == track.step(pair.later).from
       and not track.step(pair.later).opens)

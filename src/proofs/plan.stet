@@ -80,25 +80,6 @@ proof fn joined_jobs_cover(
       cover(all, pair, both, track)
     }
   }
-
-  prove every n, job in all { job.is_sound(both, track) } by {
-    if n >= jobs.size {
-      prove job.is_shifted(other_jobs[n - jobs.size], leaves.size)
-        and other_jobs[n - jobs.size].is_sound(other_leaves, track)
-    }
-  }
-
-  prove every pair: Pair {
-    every n, job in jobs {
-      if job.covers(pair, leaves, track) { all[n].covers(pair, both, track) }
-    }
-  }
-
-  prove every pair: Pair {
-    every n, job in other_jobs {
-      if job.covers(pair, other_leaves, track) { all[jobs.size + n].covers(pair, both, track) }
-    }
-  }
 }
 
 spec fn laters_of(batches: [Found]) -> [Int] {
@@ -127,11 +108,8 @@ proof fn leg_has_room(placed: [Job], laters: [Int], id: Int) {
   spec end = count_before(laters, id) + placed.filter(job => job.later == id).size
   claim end + laters[placed.size..].count(later => later == id) == count_before(laters, id + 1)
 
-  prove placed.map(job => Int(job.later)) == laters[..placed.size]
   prove placed.filter(job => job.later == id).size
     == laters[..placed.size].count(later => later == id)
-  prove count_before(laters, id + 1)
-    == count_before(laters, id) + laters.count(later => later == id)
 }
 
 proof fn job_is_placed(
@@ -159,15 +137,6 @@ proof fn job_is_placed(
 
   leg_has_room(placed, laters, id)
   leg_has_room(placed, laters, next.later)
-  unfold is_placed(jobs, placed, laters, id, end)
-  unfold is_placed(jobs, placed, laters, next.later, at)
-  unfold is_placed(
-    jobs.with_item_at(at, next),
-    placed + [next],
-    laters,
-    id,
-    end + Int(id == next.later),
-  )
   prove laters[placed.size..].count(later => later == next.later) > 0
   if id < next.later {
     prove count_before(laters, id + 1) <= count_before(laters, next.later)
@@ -191,8 +160,5 @@ proof fn jobs_are_sorted(sorter: Sorter, leg_count: Int) {
     jobs_are_sorted(sorter, id)
     leg_has_room(sorter.placed, sorter.laters, id)
     unfold is_placed(sorter.jobs, sorter.placed, sorter.laters, id, sorter.starts[id])
-    prove jobs
-      == sorter.jobs[..count_before(sorter.laters, id)]
-        + sorter.placed.filter(job => job.later == id)
   }
 }

@@ -199,10 +199,6 @@ proof fn place_is_passed(
 
   claim finder.has_passed(passed, first, track, id, place + 1)
 
-  prove every n, own in ids {
-    passed[before.size + n].earlier == own and passed[before.size + n].later == later
-  }
-
   prove every n in before.size..passed.size {
     passed[n].earlier == ids[n - before.size] and passed[n].later == later
   }

@@ -77,8 +77,6 @@ proof fn clear_row_crosses(sheet: Sheet, track: Track, row: Row) {
       track.step(pair.later),
       sheet.meeting(row),
     )
-    prove track.crosses_at(pair, sheet.meeting(row))
-    unfold track.crosses(pair)
   }
 }
 
@@ -148,8 +146,6 @@ proof fn depth_is_right(
   require (from else start) == start, (to else end) == end
   require lacks == ((from is none and at.part < at.whole) or (to is none and at.part > 0))
   claim is_depth(if lacks { none } else { value }, from, to, at)
-
-  compare.nearest_is_between(value, start, end, at)
 }
 
 proof fn row_is_right(sheet: Sheet, track: Track, marks: Marks, row: Row) {

@@ -89,8 +89,6 @@ proof fn unwrapped_tests_pass(earlier: Segment, later: Segment, at: Meeting) {
   whole = at.on_earlier.whole * at.on_later.whole
   s = (at.on_earlier.whole - 2 * at.on_earlier.part) * at.on_later.whole
   t = (at.on_later.whole - 2 * at.on_later.part) * at.on_earlier.whole
-  prove whole > 0 and size(s) <= whole and size(t) <= whole
-  prove x * whole == s * ax - t * bx and y * whole == s * ay - t * by
   is_within_reach(x, ax, bx, s, t, whole)
   is_within_reach(y, ay, by, s, t, whole)
   is_within_reach(x * by - y * bx, ax * by - ay * bx, 0, s, 0, whole)
@@ -98,15 +96,12 @@ proof fn unwrapped_tests_pass(earlier: Segment, later: Segment, at: Meeting) {
   if ay * bx == ax * by {
     (along, shared, own) = (x * bx + y * by, ax * bx + ay * by, bx * bx + by * by)
     prove own > 0
-    prove along * whole == s * shared - t * own
     is_within_reach(along, shared, own, s, t, whole)
     if not later.opens {
       prove t < whole
       prove if shared > 0 { s == whole }
       prove if shared < 0 { s == -whole }
       prove (along - size(shared) + own) * whole == (whole - t) * own
-      prove (whole - t) * own > 0
-      prove along - size(shared) + own > 0
     }
   }
 }
@@ -116,5 +111,4 @@ proof fn is_within_reach(x: Int, a: Int, b: Int, s: Int, t: Int, whole: Int) {
   claim size(x) <= size(a) + size(b)
 
   prove size(s * a) <= whole * size(a)
-  prove size(t * b) <= whole * size(b)
 }

@@ -118,7 +118,6 @@ pub proof fn narrow_step_is_unpacked(steps: Steps, row: Row, leg: Leg, bytes: [u
   sample_is_stored(leg, bytes, place + 1)
   prove every c in 0..4 { steps.has_stored(row, c, leg, bytes, place) } by {
     column_is_lowest(steps.own_bits[row], leg, bytes, place, c)
-    column_is_lowest(steps.next_bits[row], leg, bytes, place + 1, c)
     own = after_columns(steps.own_bits[row], leg.formats, c)
     next = after_columns(steps.next_bits[row], leg.formats, c)
     nothing_wraps(leg, bytes, place, c, own, next)
@@ -135,11 +134,9 @@ proof fn column_is_lowest(word: u64, leg: Leg, bytes: [u8], place: Int, column: 
   require leg.is_narrow(), is_fix(word, leg, bytes, place)
   claim has_offset(after_columns(word, leg.formats, column), leg, bytes, place, column)
 
-  starts_add_up(leg.formats)
   (start, width) = (start_in(leg.formats, column), width_in(leg.formats, column))
   prove start + width <= bits.widest
   columns_are_skipped(word, leg, column)
-  unfold is_fix(word, leg, bytes, place)
   low_bits.field_is_number(word, bytes, 8 * leg.at + place * leg.fix_width, start, width)
   prove (word >> start) & low_bits.low_mask(width) == (word >> start) & ((u64(1) <<% width) -% 1)
   prove (word >> start) & ((u64(1) <<% width) -% 1) < 1 << 52
@@ -174,8 +171,4 @@ proof fn nothing_wraps(leg: Leg, bytes: [u8], place: Place, column: Column, own:
   require fits(column, start), fits(column, end)
 
   claim found.0 == start, found.1 == end - start
-
-  prove -32_768 <= slope_in(leg.slopes, column) < 32_768
-    and is_unit(column, unit_in(leg.formats, column))
-  prove -(1 << 22) < place * slope_in(leg.slopes, column) < 1 << 22
 }

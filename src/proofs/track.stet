@@ -49,15 +49,6 @@ proof fn stops_are_appended(
       }
     }
   }
-
-  prove every n in 0..rows.size { is_stopped(all, n, max_gap) == is_stopped(rows, n, max_gap) }
-  prove every n in 1..part.size {
-    is_stopped(all, shift + n, max_gap) == is_stopped(part, n, max_gap)
-  }
-
-  prove every n in rows.size..all.size {
-    is_stopped(all, n, max_gap) == is_stopped(part, n - shift, max_gap)
-  }
 }
 
 proof fn rows_are_appended(
@@ -75,11 +66,6 @@ proof fn rows_are_appended(
     rows[rows.size - 1].line == lines[part[0].line]
   claim has_rows(all, rows, 0, max_gap), has_rows(all, part, rows.size - 1, max_gap)
   claim every n in 0..part.size { all[rows.size - 1 + n].line == lines[part[n].line] }
-
-  prove every n in rows.size - 1..all.size {
-    all[n].sample == part[n + 1 - rows.size].sample
-      and all[n].line == lines[part[n + 1 - rows.size].line]
-  }
 }
 
 proof fn run_moves(
@@ -109,10 +95,6 @@ pub proof fn step_is_in_outline(track: Track, id: Int, place: Int) {
     outline.bounds.left <= point.x <= outline.bounds.right
       and outline.bounds.bottom <= point.y <= outline.bounds.top
   }
-
-  prove outline.is_true_of(samples)
-  prove step.from.x == samples[place].x and step.from.y == samples[place].y
-  prove step.to.x == samples[place + 1].x and step.to.y == samples[place + 1].y
 }
 
 pub proof fn entered_cell_is_near(track: Track, id: Int, own: Cell) {
@@ -123,7 +105,6 @@ pub proof fn entered_cell_is_near(track: Track, id: Int, own: Cell) {
       if passes(sailed.step(place), own) { is_near(own, track.outlines[id].bounds) }
     } by {
       step_is_in_outline(track, id, place)
-      cell.passing_is_near(sailed.step(place), own)
     }
   }
 }
@@ -147,7 +128,6 @@ pub proof fn exact_test_decides(track: Track, pair: Pair) {
       ) is not none
   }
 
-  unfold track.crosses(pair)
   if track.has_steps(pair) {
     (earlier, onward, later) =
       (track.step(pair.earlier), track.next_point(pair.earlier), track.step(pair.later))
