@@ -9,7 +9,7 @@ const line_names: List<Text> = ["A", "Rån 2", "N".repeat(31), "N".repeat(32)]
 type Reach = Int where 1 <= it <= 31
 type Bits = Int where 0 <= it <= 49
 
-// A small reach makes touches and ties, and a large one makes numbers that floats can't hold.
+// A small reach makes touches and ties, and a large one makes numbers too large for the sheet.
 fn random_survey(seed: u64, reach: Reach, size: Bits) -> Track {
   var rng = random.new(seed), ship = Recorder.new(Duration.from_ms(1 << 60))
   var line = 0, time = rng.below(1 << size) - (1 << size), unit = 1 << rng.below(reach)
