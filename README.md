@@ -57,11 +57,11 @@ time. A blank row, or one whose x and y are both empty or `NaN`, also marks a ga
    bounds overlap (src/plan.stet), and crowded cells are divided into quarters (src/crowd.stet).
    src/sieve.stet rules out most pairs, 64 at a time.
 5. **Printing.** src/search.stet works in the order of the table, so rows are printed as they're
-   found. src/sheet.stet works them out in floats where those are exact. It leaves touches to
-   src/geometry.stet, and very large numbers to src/compare.stet, which use exact integers.
+   found. src/sheet.stet works them out 64 at a time, with products of 32-bit integers. It leaves
+   touches to src/geometry.stet, and very large numbers to src/compare.stet.
 
-On four cores, 20 million positions (890 MB, with 2.6 million crossings) take 0.12 s and 120 MB of
-memory, or 0.15 s without AVX-512. `python3 bench/cruises.py > tmp/log` makes that log. Rows of
+On four cores, 20 million positions (890 MB, with 2.6 million crossings) take 0.13 s and 120 MB of
+memory, or 0.16 s without AVX-512. `python3 bench/cruises.py > tmp/log` makes that log. Rows of
 over 64 bytes, or with more than three decimals, are read several times more slowly.
 
 Each crossing between two lines keeps 2 to 50 bytes for the biases: 2 in port, where the same lines
@@ -70,27 +70,59 @@ positions make 11 million. Cells can't separate segments that are far longer tha
 them, so 100,000 segments a billion units long and one apart take about half a minute.
 
 ## What's proved
-No table is written until the whole log has been read and accepted.
+These are claims about the code that runs, fast paths included. They start from the rows as they
+were parsed, and end with the numbers before they're turned into text. The lemmas are in src/proofs.
 
-The rest is proved of the plain functions. Most rows and crossings go through faster code instead,
-and that it gives the same answers is only tested.
-- The rule for joining two rows never accepts a move that takes more time than `--max-gap`, runs
-  backward in time, or goes from one line to another.
-- When the exact test finds that two segments cross, it's at one point that lies on both. It never
-  finds that a segment crosses the one that it carries on from.
-- Each point of a cell is in exactly one of its quarters.
-- An interpolated value lies between the two readings, within half a thousandth of the exact value.
-  At a recorded position the depth is the recorded one, and a missing depth is never made up.
-- Of the sorted differences that the median is given, at least half are on each side of it or equal
-  to it. Where a line has many close together, it's given just the middle two.
+**No gap is bridged** (src/track.stet, src/recorder.stet).
+- Each segment of the track joins two neighboring rows of one line, with no marked gap between
+  them, the second no earlier than the first and at most `--max-gap` later. That includes rows that
+  are read with vector instructions, and the seam between two parts of the log.
+- Each such move is in the track, once. A pass carries on over a stop, and never over a gap.
+
+**Packing loses nothing** (src/leg.stet, src/path.stet, src/steps.stet). Each way of unpacking a leg
+gives the positions, times and depths that were packed, and a missing depth stays missing.
+
+**Every crossing is found, once.** `is_crossing` in src/geometry.stet says what a crossing is: a
+point that two segments share, unless the later pass came there along the earlier one. A position
+between two segments belongs to the first.
+- The exact test finds each crossing, at its point, and nothing else. It never finds that a segment
+  crosses the one that it carries on from.
+- Each crossing belongs to just one of the search's tasks, and that task passes it on. So the cells,
+  the directory, the packed array, dividing a crowd and the 16-bit sieve never lose a pair. The
+  tasks and their pairs are in the table's order, with no pair twice (src/search.stet).
+- Of the pairs on a sheet, just those that cross are marked as rows (src/sheet.stet).
+
+**A row's numbers are right** (src/sheet.stet, src/compare.stet). Its position, times and depths are
+the nearest thousandths to the exact values, with a tie going to the even one. So a depth lies
+between the two readings, and at a recorded position it's the recorded one. There's a depth just if
+the readings that it needs are there.
+
+**A bias is the median** of the line's differences in the tallies, whether they're counted or sorted
+(src/bias.stet). However wild fewer than half of them are, it lies within the range of the others.
+
+**No table is written** until the whole log has been read and accepted (src/main.stet).
+
+## What's checked at run time
+- The sheet guesses each quotient with floats, and checks the guess by its remainder in integers.
+  What's proved is that a guess that passes is right. A row that fails goes to src/compare.stet.
+- Overflow and indexes are checked where they aren't proved, apart from vector code that uses
+  wrapping arithmetic. A failed check stops the program. The claims are about calls that return,
+  so it isn't proved that no check fails, or that the program ends.
 
 ## What's only tested
+The proofs stop at these jobs:
+- **Reading text.** That's cutting the log into parts and adding each in its turn, recognizing a
+  blank row or a change of line, turning digits into numbers, and refusing a damaged row by its
+  number. The vector parser's numbers are proved to be in range, but not to be those in the text.
+- **The definition itself.** That `is_crossing` gives one crossing, and not two or none, at a
+  recorded position or along a shared stretch is tested against a model.
+- **From the search to the page.** That's running each task in its turn, copying its pairs onto the
+  sheet, and writing each marked row once, as text, with its lines' names. A row's `difference` is
+  only proved where the sheet works it out.
+- **Tallying** each difference between two lines once, and writing the table of biases.
+- **The summary's counts,** the options and the exit codes.
+
 Each fast part is compared with a plain version on generated input: reading and packing with a
 track that takes one row at a time, the search with one that tries every pair, the table's rows
 with exact integers, and the biases with sorting. The whole output is compared with a model in
 exact fractions.
-
-So it's tested, and not proved, that no gap is bridged in the track that's built, that every
-crossing is found and found only once, and that the printed numbers are right. Overflow and indexes
-are checked at run time where they aren't proved, apart from vector code that uses wrapping
-arithmetic.
