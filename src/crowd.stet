@@ -221,18 +221,14 @@ simd fn split(cell: Cell, take members: List<Member>) -> List<(Cell, List<Member
   })
 
   choices.grow_by(64, 0)  // They are read 64 at a time.
-
-  // A member is chosen for each quarter that it passes through.
-  prove every at, member in members {
-    every n in 0..4 {
-      if passes(member.segment, quarters[n]) { has_bit(choices[at], n) }
-    }
-  }
-
   List.filled_by(4, n => {
     var size = 0
     for choice, count in counts { size += ((choice >> n) & 1) * count }
-    (quarters[n], chosen_members(members, choices, n, size))
+    own = chosen_members(members, choices, n, size)
+
+    // A member was chosen for each quarter that it passes through.
+    proof chosen_are_a_share(own, members, choices, n, quarters[n])
+    (quarters[n], own)
   })
 }
 

@@ -24,6 +24,15 @@ spec fn has_chosen(own: [Member], members: [Member], choices: [u8], bit: Int, co
     }
 }
 
+proof fn chosen_are_a_share(own: [Member], members: [Member], choices: [u8], bit: Int, cell: Cell) {
+  require has_chosen(own, members, choices, bit, members.size), choices.size >= members.size
+  require every n, member in members {
+    if passes(member.segment, cell) { has_bit(choices[n], bit) }
+  }
+
+  claim is_share(own, members, cell)
+}
+
 proof fn share_fills_quarter(own: [Member], members: [Member], track: Track, quarter: Cell) {
   require is_share(own, members, quarter), are_steps(members, track)
   claim are_steps(own, track)
