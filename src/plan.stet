@@ -135,13 +135,8 @@ fn Found.append(edit self, take other: Found, track: ProofOnly<Track>) {
   proved require @is_sound(track), other.is_sound(track)
   claim @is_sound(track) and @includes(old self, track) and @includes(other, track)
 
-  for n, job in other.jobs {
-    invariant are_joined(@jobs, old @jobs, other.jobs[..n], @leaves.size)
+  for job in other.jobs { @jobs.push(job.after_leaves(@leaves.size)) }
 
-    @jobs.push(job.after_leaves(@leaves.size))
-  }
-
-  proof joined_jobs_cover(@jobs, old @jobs, @leaves, other.jobs, other.leaves, track)
   @leaves.append(take other.leaves)
 }
 
@@ -295,13 +290,6 @@ fn Found.add_leaf(edit self, take leaf: Leaf, track: ProofOnly<Track>) {
     visit = Visit { leaf: u32(@leaves.size), start: u32(start), count: u8(end - start) }
     cost = u32.of(leaf.cost(start, end)) else u32.max_value()
     job = Job { later, cost, work: :visit(visit) }
-    prove every pair: Pair {
-      every n in start..end {
-        if leaf.has(track, pair) and leaf.members[n].id == pair.later {
-          job.covers(pair, all, track)
-        }
-      }
-    }
 
     @jobs.push(job)
     start = end
@@ -381,7 +369,6 @@ fn Finder.search_quarters(edit self, track: Track, lot: Lot) {
   }
 
   for n, found in take results {
-    invariant @found.is_sound(track) and @found.includes(old @found, track)
     invariant if lists(track, lot.cell, lot.ids) {
       every done in 0..n { @found.covers_cell(quarters[done], track) }
     }

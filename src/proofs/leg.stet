@@ -208,7 +208,6 @@ proof fn packed_leg_is_in(leg: Leg, draft: Draft, written: [u8], bytes: [u8]) {
   } by {
     (position, width, word) =
       (leg.position(place, c), width_in(leg.formats, c), leg.bits_for(draft, place, c))
-    prove word_matches(word, written, position, 0, width) and position + width <= 8 * bytes.size
     low_bits.field_is_number(word, bytes, position, 0, width)
     mask_keeps_small(leg.offset_for(draft, place, c), width)
   }

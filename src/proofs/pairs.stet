@@ -53,7 +53,6 @@ pub proof fn crossing_is_found_in(track: Track, pair: Pair, own: Cell) {
       and track.enters(leg_of(pair.later), own)
   }
 
-  unfold track.crosses(pair)
   prove every at: Meeting {
     if track.crosses_in(pair, own)
         and track.crosses_at(pair, at)

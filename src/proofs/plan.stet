@@ -107,9 +107,6 @@ proof fn leg_has_room(placed: [Job], laters: [Int], id: Int) {
 
   spec end = count_before(laters, id) + placed.filter(job => job.later == id).size
   claim end + laters[placed.size..].count(later => later == id) == count_before(laters, id + 1)
-
-  prove placed.filter(job => job.later == id).size
-    == laters[..placed.size].count(later => later == id)
 }
 
 proof fn job_is_placed(
@@ -138,9 +135,6 @@ proof fn job_is_placed(
   leg_has_room(placed, laters, id)
   leg_has_room(placed, laters, next.later)
   prove laters[placed.size..].count(later => later == next.later) > 0
-  if id < next.later {
-    prove count_before(laters, id + 1) <= count_before(laters, next.later)
-  }
 
   if id > next.later {
     prove count_before(laters, next.later + 1) <= count_before(laters, id)
