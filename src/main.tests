@@ -144,6 +144,14 @@ test "the biases can go to a file, but not over the log" with scenarios {
   })
 }
 
+test "the biases aren't saved over a log that came by standard input" with scenarios {
+  with_tool(() => {
+    result = run_command("-g 10s --biases log", input: survey)
+    expect read_file("log") == survey
+    expect result.exit_code == 2 and result.stdout == ""
+  })
+}
+
 test "whatever fails, the file of biases is whole or absent" with scenarios {
   with_tool(() => check_all_or_nothing("-g 10s --biases out log"))
 }

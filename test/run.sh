@@ -35,6 +35,9 @@ cat log | expect_exit 0 --max-gap 15s --biases saved
 diff crossings out
 diff biases saved
 
+expect_exit 2 --max-gap 15s --biases log < log
+cmp log "$(dirname "$0")/../examples/survey.csv"
+
 echo 'North2,420,250' >> log
 expect_exit 1 --max-gap 15s log
 grep -q 'row 15' err
