@@ -1,5 +1,5 @@
 // These tests run the real main on a simulated machine.
-import server/scenarios { CommandResult, check_all_or_nothing, read_file, run_command }
+import server/scenarios { CommandResult, check_all_or_nothing, read_file, run_command, write_file }
 import ./compare { Crossing }
 import ./geometry { Point }
 import ./recorder { Recorder }
@@ -149,6 +149,51 @@ test "the biases aren't saved over a log that came by standard input" with scena
     result = run_command("-g 10s --biases log", input: survey)
     expect read_file("log") == survey
     expect result.exit_code == 2 and result.stdout == ""
+  })
+}
+
+type OtherRow = heading | blank | note | no_position
+
+fn OtherRow.text(self) -> Str {
+  match self {
+    :heading => "line,time,x,y,depth"
+    :blank => ""
+    :note => "# Cruise 12"
+    :no_position => "A,0,,,"
+  }
+}
+
+type Source = operand | pipe | other_log | nothing
+
+test "no run changes a file that has a position, whichever log it reads" (
+  before: List<OtherRow>,
+  after: List<OtherRow>,
+  has_mark: Bool,
+  has_cr: Bool,
+  source: Source,
+) with scenarios {
+  text_rows = before.map(row => row.text()) + ["A,1,2,3,4"] + after.map(row => row.text())
+  kept =
+    (if has_mark { "\u{feff}" } else { "" }) + text_rows.join(if has_cr { "\r\n" } else { "\n" })
+  with_tool(() => {
+    write_file("kept", kept)
+    result = match source {
+      :operand => run_command("-g 10s -b kept ./kept")
+      :pipe => run_command("-g 10s -b kept", input: kept)
+      :other_log => run_command("-g 10s -b kept log")
+      :nothing => run_command("-g 10s -b kept")
+    }
+
+    expect read_file("kept") == kept
+    expect result.exit_code != 0 and result.stdout == ""
+  })
+}
+
+test "the biases replace a file that isn't a log" with scenarios {
+  with_tool(() => {
+    write_file("out", each("", "notes\n", biases_header + "Old,3,1.000\n", crossings))
+    expect run_command("-g 10s -b out log").exit_code == 0
+    expect read_file("out") == biases
   })
 }
 
