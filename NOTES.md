@@ -22,6 +22,7 @@
    distance, and is the reading itself at a recorded position.
 6. A line's bias is typical of it: a few wild readings can't drag it away.
 7. A damaged log is refused with its row number. I never get a partial answer that looks whole.
+8. The biases are never saved over a log, whether or not it's the one being read.
 
 ## Other rules that a user would notice
 - A ship that stands still makes one pass. Its reading is from the row on which it arrived, or from
@@ -36,6 +37,8 @@
   of line or after a marked gap.
 - The header may be repeated, so logs can be joined with `cat`. CR LF and a byte order mark at the
   start are accepted. Spaces around a number aren't.
+- `--biases` takes a file for a log if any of its rows has a position. It replaces any other file,
+  and that includes a compressed log.
 - The summary counts the gaps inside lines, and not the breaks between them.
 - Results round a tie to the even thousandth. The log's numbers round one away from zero.
 - A log may have up to about 2.1 billion positions.

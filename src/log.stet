@@ -33,6 +33,19 @@ pub fn read(path: Path?, max_gap: Duration) -> Survey {
   }
 }
 
+// Says whether the path is a file with a position in any of its rows, even among damaged ones.
+pub fn has_position(path: Path) -> Bool {
+  stat = io.stat(path) else return false
+  if stat.kind != :file or stat.size == 0 { return false }
+  var input = io.reader(path)
+  while input.read_line() is some(row) {
+    parsed = rows.parse(row) catch Problem(_) { continue }
+    if parsed is :fix(_) { return true }
+  }
+
+  false
+}
+
 fn read_file(file: io.File, size: Int, max_gap: Duration) -> Survey {
   var whole = Recorder.new(max_gap)
   whole.reserve(min(size, most_reserved_for))

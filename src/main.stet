@@ -21,7 +21,7 @@ Options is cli.Cli {
   log as "LOG", max_gap as "-g --max-gap TIME", biases as "-b --biases FILE"
 }
 
-type Failure = would_replace_log | output_lost(Text)
+type Failure = would_replace_log | would_replace_positions | output_lost(Text)
 
 fn run(options: Options) {
   // Nothing is written unless the whole log has been read and accepted.
@@ -33,6 +33,13 @@ fn run(options: Options) {
   }
 
   survey = log.read(log_path, options.max_gap)
+
+  // A pipe doesn't say which file it came from, so go by what's in the file. That has to wait until
+  // now, since `tee` may have been filling it.
+  if biases_path is some(output) and log.has_position(output) {
+    fail Failure.would_replace_positions
+  }
+
   crossing_count = write_tables(survey, biases_path) catch e { fail Failure.output_lost("{e}") }
   io.print_error(summary(survey.track, crossing_count))
 }
@@ -68,6 +75,7 @@ fn main() -> u8 {
       TooManyPositions(_) => report_error(1, "the log has more than two billion positions")
       io.Error(reason) => report_error(2, "{reason}")
       Failure(:would_replace_log) => report_error(2, "--biases names the log itself")
+      Failure(:would_replace_positions) => report_error(2, "--biases would replace a survey log")
       Failure(:output_lost(reason)) => report_error(3, "the output is incomplete: {reason}")
     }
   }
