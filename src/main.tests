@@ -36,6 +36,14 @@ test "the log is a file or standard input" with scenarios {
   })
 }
 
+test "joined logs may each start with a byte order mark" with scenarios {
+  with_tool(() => {
+    start = each("\u{feff}", "\u{feff}line,time,x,y,depth\n")
+    input = "{start}A,0,0,0,10\nA,10,10,10,20\n{start}B,100,0,10,14\nB,110,10,0,17\n"
+    expect run_command("-g 10s", input: input).stdout == "{crossings}\n{biases}"
+  })
+}
+
 test "a damaged or missing log is refused" with scenarios {
   with_tool(() => {
     expect run_command("-g 10s", input: survey + "B,120\n") == CommandResult {
