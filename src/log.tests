@@ -170,6 +170,35 @@ test "a byte order mark, CR LF and a missing last newline are accepted" {
   expect survey.names == ["A"] and survey.track.segment_count == 2
 }
 
+// How one of several joined logs was saved. It may have no rows.
+data Saved { row_count: u8, has_mark: Bool, has_header: Bool, has_cr: Bool }
+
+// Returns the rows as `cat` gives them, after they've been shared among logs.
+fn joined(text_rows: [Text], logs: [Saved]) -> Text {
+  var text = "", rest = text_rows
+  for saved in logs {
+    (own, ending) = (rest.first_items(saved.row_count), if saved.has_cr { "\r\n" } else { "\n" })
+    if saved.has_mark { text.add("\u{feff}") }
+    if saved.has_header { text.add("line,time,x,y,depth{ending}") }
+    for row in own { text.add("{row}{ending}") }
+    rest = rest[own.size..]
+  }
+
+  for row in rest { text.add("{row}\n") }
+  text
+}
+
+test "joined logs make the track of their rows, however each was saved" (
+  seed: u64,
+  logs: List<Saved>,
+  size: u8,
+) {
+  text_rows = random_rows(seed, 40)
+  (plain, names) = plain_read(text_rows, 1s)
+  survey = read_text(joined(text_rows, logs), Int(size) + 1)
+  expect is_same_track(survey.track, plain) and survey.names == names
+}
+
 test "a long log that's parsed on several cores keeps its order" {
   text = List.filled_by(20_000, n => "L{n / 5000},{n},{n},0,1\n").join("")
   survey = read_text(text, 100)

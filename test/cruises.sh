@@ -9,6 +9,10 @@ python3 "$(dirname "$0")/../bench/cruises.py" 6 2 > log
 cat log | "$PROGRAM" --max-gap 5s 2>&1 | cmp - from_file
 STET_CORES=1 "$PROGRAM" --max-gap 5s < log 2>&1 | cmp - from_file
 
+# So does the log if it's saved in parts, each with a byte order mark, and they're joined again.
+awk 'NR % 1000 == 1 { printf "\357\273\277" } { print }' log > joined
+"$PROGRAM" --max-gap 5s joined 2>&1 | cmp - from_file
+
 # A bad row deep in the file is named, and nothing is printed.
 sed '300000s/,/;/' log > damaged
 code=0
