@@ -35,8 +35,8 @@
   itself are listed, but don't count toward its bias.
 - Two rows of a line may have the same time. Time that runs backward is refused, except at a change
   of line or after a marked gap.
-- The header may be repeated, so logs can be joined with `cat`. CR LF and a byte order mark at the
-  start are accepted. Spaces around a number aren't.
+- The header may be repeated, so logs can be joined with `cat`. CR LF is accepted, and so is a byte
+  order mark at the start of any row. Spaces around a number aren't.
 - `--biases` takes a file for a log if any of its rows has a position. It replaces any other file,
   and that includes a compressed log.
 - The summary counts the gaps inside lines, and not the breaks between them.

@@ -6,10 +6,9 @@ import system
 // A piece is small enough to stay in a core's cache while it's parsed.
 pub const piece_bytes = 1 << 17
 const probe_bytes = 512
-const byte_order_mark: [u8] = [0xef, 0xbb, 0xbf]
 
 // Input that can only be read in order, such as a pipe.
-pub type Stream { input: io.Reader, lines: streams.LineReader, is_first: Bool = true }
+pub type Stream { input: io.Reader, lines: streams.LineReader }
 
 pub fn Stream.new(take input: io.Reader, size: Size) -> Stream {
   Stream { input, lines: streams.LineReader.new_batching(system.no_limit, size) }
@@ -22,10 +21,7 @@ pub fn Stream.next(edit self) -> List<u8>? {
   }
 
   if not has_more { return none }
-  var piece = @lines.take_line_with_ending()
-  if @is_first and piece.starts_with(byte_order_mark) { piece.remove_range(0, 3) }
-  @is_first = false
-  piece
+  @lines.take_line_with_ending()
 }
 
 // The rows that start from one offset of a file up to another. Spans can be read side by side. If
@@ -50,8 +46,7 @@ pub inline fn Span.each_piece(self, file: io.File, size: Int, handle: fn([u8])) 
     read_fully(file, at, edit buffer[..count])
     text = buffer[..count]
     if (if at + count == end { count - 1 } else { text.find_last('\n') }) is some(last) {
-      piece = text[..last + 1]
-      handle(if at == 0 { piece.strip_prefix(byte_order_mark) else piece } else { piece })
+      handle(text[..last + 1])
       at += last + 1
     } else {
       buffer.grow_by(buffer.size, 0)

@@ -21,9 +21,9 @@ test "a file's pieces hold each row once, and whole" (
   piece_size: Small,
 ) {
   text = List.filled_by(line_ends.size, n => if line_ends[n] { u8('\n') } else { 'a' + u8(n % 26) })
-  pieces = pieces_of(concat([byte_order_mark, text]), text.size + 3, span_size, piece_size)
+  pieces = pieces_of(text, text.size, span_size, piece_size)
   expect pieces.flatten() == text
-  expect pieces[..pieces.size - 1].all(piece => piece.ends_with("\n"))
+  expect pieces[..max(pieces.size - 1, 0)].all(piece => piece.ends_with("\n"))
 }
 
 test "a row may be longer than many spans" {

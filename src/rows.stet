@@ -3,6 +3,7 @@ import ./geometry { Point }
 import ./milli { Milli }
 
 const header = "line,time,x,y,depth"
+const byte_order_mark = "\u{feff}"
 
 // What was recorded at a position. There's no depth if the sounder had lost the bottom.
 pub data Reading { time: Milli, depth: Milli? }
@@ -21,7 +22,8 @@ pub table Problem    | message: Str {
 }
 
 // Reads a row that has no line ending. Its name is left for `parse_name`, as most rows repeat it.
-pub fn parse(row: [u8]) -> Row {
+pub fn parse(text: [u8]) -> Row {
+  row = without_marks(text)
   if row.is_empty() { return :gap }
   if row == header.bytes { return :heading }
 
@@ -37,6 +39,13 @@ pub fn parse(row: [u8]) -> Row {
   depth = milli.parse(depth_field)
   if depth is none and not is_missing(depth_field) { fail Problem.bad_depth }
   :fix(NamedFix { line, point, reading: Reading { time, depth } })
+}
+
+// Logs may be joined, so any row may be the start of one, or of several if some have no rows.
+fn without_marks(text: [u8]) -> [u8] {
+  var row = text
+  while row.strip_prefix(byte_order_mark) is some(rest) { row = rest }
+  row
 }
 
 // A name that passes can be written to a CSV file or a terminal as it is.
