@@ -35,6 +35,10 @@ cat log | expect_exit 0 --max-gap 15s --biases saved
 diff crossings out
 diff biases saved
 
+# The biases may be sent to the file that the crossings are going to.
+expect_exit 0 --max-gap 15s --biases out log
+{ cat crossings; echo; cat biases; } | diff - out
+
 expect_exit 2 --max-gap 15s --biases log < log
 cmp log "$(dirname "$0")/../examples/survey.csv"
 
