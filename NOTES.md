@@ -39,6 +39,8 @@
   order mark at the start of any row. Spaces around a number aren't.
 - `--biases` takes a file for a log if any of its rows has a position. It replaces any other file,
   and that includes a compressed log.
+- If `--biases` names the place that standard output goes to, both tables are printed there, as they
+  are without it.
 - The summary counts the gaps inside lines, and not the breaks between them.
 - Results round a tie to the even thousandth. The log's numbers round one away from zero.
 - A log may have up to about 2.1 billion positions.

@@ -45,7 +45,11 @@ fn run(options: Options) {
 }
 
 // Returns the number of crossings.
-fn write_tables(survey: log.Survey, biases_path: Path?) -> Int {
+fn write_tables(survey: log.Survey, named: Path?) -> Int {
+  // Saving to the file that standard output goes to would replace the crossings.
+  is_stdout = named is some(path) and io.is_same_file(path, "/dev/stdout")
+  biases_path = if is_stdout { none } else { named }
+
   totals = report.print_crossings(survey)
   if biases_path is none { report.print("\n") }
   biases = bias.of_lines(survey.names.size, totals.tallies)

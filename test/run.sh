@@ -35,9 +35,12 @@ cat log | expect_exit 0 --max-gap 15s --biases saved
 diff crossings out
 diff biases saved
 
-# The biases may be sent to the file that the crossings are going to.
-expect_exit 0 --max-gap 15s --biases out log
-{ cat crossings; echo; cat biases; } | diff - out
+# The biases may be sent to the file that the crossings are going to, by any of its names.
+ln -s out link
+for name in out link /dev/stdout; do
+  expect_exit 0 --max-gap 15s --biases "$name" log
+  { cat crossings; echo; cat biases; } | diff - out
+done
 
 expect_exit 2 --max-gap 15s --biases log < log
 cmp log "$(dirname "$0")/../examples/survey.csv"
