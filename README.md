@@ -22,7 +22,7 @@ minute just there. To get the two tables as two files:
     $ tmp/main --max-gap 15s --biases tmp/biases.csv examples/survey.csv > tmp/crossings.csv
 
 The exit code is 1 for a damaged log, 2 for a wrong option or an unreadable file, and 3 if output
-was lost.
+was lost. `--biases` replaces its file, but refuses to replace a survey log.
 
 ## The log
 It's a file or standard input, in CSV without quotes. The header `line,time,x,y,depth` is optional.
@@ -70,56 +70,50 @@ positions make 11 million. Cells can't separate segments that are far longer tha
 them, so 100,000 segments a billion units long and one apart take about half a minute.
 
 ## What's proved
-These are claims about the code that runs, fast paths included. They start from the rows as they
-were parsed, and end with the numbers before they're turned into text. The lemmas are in src/proofs.
+Each stage below is proved by itself, fast paths included. Reading the log's text, writing the
+tables and some of the steps between stages are only tested, and are listed further down. The lemmas
+are in src/proofs.
 
-**No gap is bridged** (src/track.stet, src/recorder.stet).
-- Each segment of the track joins two neighboring rows of one line, with no marked gap between
-  them, the second no earlier than the first and at most `--max-gap` later. That includes rows that
-  are read with vector instructions, and the seam between two parts of the log.
-- Each such move is in the track, once. A pass carries on over a stop, and never over a gap.
+**No gap is bridged** (src/track.stet, src/recorder.stet). A segment only joins two neighboring rows
+of one line, with no marked gap between them, and with the second from 0 to `--max-gap` later. Each
+such move is in the track, once. A pass carries on over a stop, and never over a gap.
 
-**Packing loses nothing** (src/leg.stet, src/path.stet, src/steps.stet). Each way of unpacking a leg
-gives the positions, times and depths that were packed, and a missing depth stays missing.
+**Packing loses nothing** (src/leg.stet). Positions, times and depths come out as they went in, and
+a missing depth stays missing.
 
-**Every crossing is found, once.** `is_crossing` in src/geometry.stet says what a crossing is: a
-point that two segments share, unless the later pass came there along the earlier one. A position
-between two segments belongs to the first.
-- The exact test finds each crossing, at its point, and nothing else. It never finds that a segment
-  crosses the one that it carries on from.
-- Each crossing belongs to just one of the search's tasks, and that task passes it on. So the cells,
-  the directory, the packed array, dividing a crowd and the 16-bit sieve never lose a pair. The
-  tasks and their pairs are in the table's order, with no pair twice (src/search.stet).
-- Of the pairs on a sheet, just those that cross are marked as rows (src/sheet.stet).
+**The search finds every crossing** (src/search.stet). A crossing is a point that two segments
+share, unless the later pass came there along the earlier one (`is_crossing` in src/geometry.stet).
+- No pair of segments that cross is missed, whatever cells they're in, and no pair is found twice.
+- A pair is only accepted if it really crosses (src/sheet.stet).
+- Consecutive segments never cross.
 
-**A row's numbers are right** (src/sheet.stet, src/compare.stet). Its position, times and depths are
-the nearest thousandths to the exact values, with a tie going to the even one. So a depth lies
-between the two readings, and at a recorded position it's the recorded one. There's a depth just if
-the readings that it needs are there.
+**A crossing's position, times and depths are worked out right** (src/sheet.stet, src/compare.stet).
+Each is the nearest thousandth to the exact value, with a tie going to the even one. So a depth lies
+between the two readings, and at a recorded position it's the recorded one. It's missing just when
+a reading that it needs is.
 
-**A bias is the median** of the line's differences in the tallies, whether they're counted or sorted
-(src/bias.stet). However wild fewer than half of them are, it lies within the range of the others.
+**A bias is the median** of the differences that were collected for its line (src/bias.stet). If
+more than half of them are in some range, so is the bias, however wild the rest are.
 
-**No table is written** until the whole log has been read and accepted (src/main.stet).
+**No table is written if reading the log fails** (src/main.stet).
 
 ## What's checked at run time
-- The sheet guesses each quotient with floats, and checks the guess by its remainder in integers.
-  What's proved is that a guess that passes is right. A row that fails goes to src/compare.stet.
+- src/sheet.stet divides with floats, and checks each answer in integers. What's proved is that an
+  answer that passes is right. The others are worked out again by src/compare.stet.
 - Overflow and indexes are checked where they aren't proved, apart from vector code that uses
-  wrapping arithmetic. A failed check stops the program. The claims are about calls that return,
-  so it isn't proved that no check fails, or that the program ends.
+  wrapping arithmetic. A failed check stops the program. It isn't proved that no check fails, or
+  that the program ends.
 
 ## What's only tested
-The proofs stop at these jobs:
-- **Reading text.** That's cutting the log into parts and adding each in its turn, recognizing a
-  blank row or a change of line, turning digits into numbers, and refusing a damaged row by its
-  number. The vector parser's numbers are proved to be in range, but not to be those in the text.
-- **The definition itself.** That `is_crossing` gives one crossing, and not two or none, at a
-  recorded position or along a shared stretch is tested against a model.
-- **From the search to the page.** That's running each task in its turn, copying its pairs onto the
-  sheet, and writing each marked row once, as text, with its lines' names. A row's `difference` is
-  only proved where the sheet works it out.
-- **Tallying** each difference between two lines once, and writing the table of biases.
+- **Reading the log.** That's turning digits into numbers, recognizing a blank row or a change of
+  line, adding every row to the track in its turn, and refusing a damaged row by its number.
+- **Counting a crossing once** where more than one pair of segments meets: at a recorded position,
+  or along a shared stretch. The proofs are about one pair at a time.
+- **Printing the crossings.** That's running every part of the search in order, and writing each
+  pair that's accepted as one row, with the right names, numbers, empty fields and `difference`.
+  It includes handing the rows that src/sheet.stet can't do to src/compare.stet.
+- **Collecting each line's differences,** and writing the table of biases.
+- **Not saving the biases over a log,** or over the crossings.
 - **The summary's counts,** the options and the exit codes.
 
 Each fast part is compared with a plain version on generated input: reading and packing with a
