@@ -12,6 +12,10 @@
   with other lines. It's relative to the lines crossed, and not an adjustment of the whole network.
 - **Should a moored ship's jitter count?** The spec asks for every crossing, so it does, and n
   positions that wander around one spot can cross about n² / 8 times.
+- **Is a log with no last newline damaged?** We say no, since some tools leave it out. So a log
+  that's cut short inside its last depth is read with that depth wrong, as an exception to rule 7.
+- **Does a gap during a stop make a crossing?** We say yes: the track on either side is two passes,
+  and they touch.
 
 ## Rules that must always hold
 1. I get every crossing, however long the segments or crowded the port, and none that isn't one.

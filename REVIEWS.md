@@ -8,7 +8,7 @@ long names, changing layouts and numbers at each limit. None differed, and none 
 links, named pipes, a full disk, closed streams, joined logs, a 200 MB row, 2.5 million lines and
 stray positions at (0, 0).
 
-### Bugs
+### Bugs, all fixed since
 1. **The biases can be saved over the log.** `crossings -g 15s -b log < log` replaced the log with
    the table of biases, and exited with 0. So did `cat log | crossings -g 15s -b log`, and
    `crossings -g 15s -b log` with empty input, as when `-b` is taken for a flag. It should refuse,
