@@ -1,21 +1,8 @@
 # Notes
 
 ## Open questions about the spec
-- **What is a gap?** Only the science party knows how often its logger writes, so `--max-gap` has
-  no default. A longer step in time is a gap, and so is a blank row or a row with no position.
-- **Is there track between two survey lines?** We say no, since turns are often cut out of a log.
-  A crossing inside the one step from a line's last row to the next line's first isn't reported.
-- **What if the ship runs along its earlier track?** The shared stretch is one crossing, at the
-  point where the later pass joins it. Turning straight back is no crossing. Touching a track
-  without going over it is one, since the two readings still ought to agree.
-- **What is a typical bias?** The median of a line's depth minus the other line's, at its crossings
-  with other lines. It's relative to the lines crossed, and not an adjustment of the whole network.
-- **Should a moored ship's jitter count?** The spec asks for every crossing, so it does, and n
-  positions that wander around one spot can cross about n² / 8 times.
 - **Is a log with no last newline damaged?** We say no, since some tools leave it out. So a log
   that's cut short inside its last depth is read with that depth wrong, as an exception to rule 7.
-- **Does a gap during a stop make a crossing?** We say yes: the track on either side is two passes,
-  and they touch.
 
 ## Rules that must always hold
 1. I get every crossing, however long the segments or crowded the port, and none that isn't one.
@@ -29,6 +16,19 @@
 8. The biases are never saved over a log, whether or not it's the one being read.
 
 ## Other rules that a user would notice
+- `--max-gap` is required, since only the science party knows how often its logger writes.
+- No track joins two lines, since turns are often cut out of a log. A crossing inside the one step
+  from a line's last row to the next line's first isn't reported.
+- A row of five fields with no position marks a gap. Its other fields aren't used, so they aren't
+  checked.
+- A stretch that two passes share is one crossing, at the point where the later pass joins it.
+  Turning straight back is no crossing. Touching a track without going over it is one.
+- A line's typical bias is the median of its depth minus the other line's, at its crossings with
+  other lines. It's relative to the lines crossed, and not an adjustment of the whole network.
+- A moored ship's jitter counts, so n positions that wander around one spot can cross about n² / 8
+  times.
+- A gap during a stop makes a crossing: the track on either side is two passes, and they touch.
+- The search may be slow for long segments that lie close together, and for exactly retraced track.
 - A ship that stands still makes one pass. Its reading is from the row on which it arrived, or from
   the row on which it left if the track starts there.
 - A position with no segment on either side isn't track, and crosses nothing.

@@ -66,8 +66,13 @@ over 64 bytes, or with more than three decimals, are read several times more slo
 
 Each crossing between two lines keeps 2 to 50 bytes for the biases: 2 in port, where the same lines
 cross again and again. A ship that wanders at its mooring makes many crossings, and 10,000 such
-positions make 11 million. Cells can't separate segments that are far longer than the space between
-them, so 100,000 segments a billion units long and one apart take about half a minute.
+positions make 11 million.
+
+Two kinds of track are slow to search, because cells can't separate them:
+- **Long segments that lie close together.** 100,000 segments a billion units long and one apart
+  take about half a minute.
+- **Track that's retraced exactly.** 1,000 passes along one straight line, with 2 million positions
+  in all, take about 25 s, and that grows with the square of the passes.
 
 ## What's proved
 Each stage below is proved by itself, fast paths included. Reading the log's text, writing the

@@ -100,6 +100,17 @@ test "nothing crosses a gap" with scenarios {
   })
 }
 
+test "a row with no position is a gap whatever else it holds, and a stop touches itself across it"
+    with scenarios {
+  with_tool(() => {
+    input = "A,0,0,0,10\nA,1,10,0,11\nA,noon,,,deep\nA,3,10,0,11.5\nA,4,10,10,12\n"
+    expect run_command("--max-gap 5s", input: input) == CommandResult {
+      stdout: tables("10.000,0.000,A,1.000,11.000,A,3.000,11.500,0.500\n", "A,0,\n"),
+      stderr: "4 positions, 2 segments, 1 gap, 1 crossing\n",
+    }
+  })
+}
+
 test "nothing crosses a gap among rows of one width" with scenarios {
   with_tool(() => {
     line = List.filled_by(40, n => "A,{100 + n + Int(n >= 20)},{100 + 10 * n},0,1\n").join("")
