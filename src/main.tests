@@ -56,6 +56,55 @@ test "a damaged or missing log is refused" with scenarios {
   })
 }
 
+const agreeing = "A,0,0,0,4000\nA,1,10,0,4000\nB,5,5,-5,4000\nB,6,5,5,4000\n"
+
+fn refused_as_cut(row_number: Int) -> CommandResult {
+  message = "the last row has no newline, so the log may be cut short"
+  CommandResult { exit_code: 1, stderr: "crossings: row {row_number}: {message}\n" }
+}
+
+test "a log that's cut short in its last row is refused" with scenarios {
+  with_tool(() => {
+    last = each("B,6,5,5,40", "B,6,5,5,", "B,6,5")
+    input = "A,0,0,0,4000\nA,1,10,0,4000\nB,5,5,-5,4000\n{last}"
+    expect run_command("--max-gap 5s", input: input) == refused_as_cut(4)
+  })
+}
+
+test "a header needs a newline too, and a CR alone isn't one" with scenarios {
+  with_tool(() => {
+    expect run_command("--max-gap 5s", input: "line,time,x,y,depth") == refused_as_cut(1)
+    write_file("log", "line,time,x,y,depth\n{agreeing}".replace("\n", "\r\n").trim_suffix("\n"))
+    expect run_command("--max-gap 5s log") == refused_as_cut(5)
+  })
+}
+
+test "a damaged row is reported ahead of a last row that's cut short" with scenarios {
+  with_tool(() => {
+    input = "A,0,0,0,4000\nA,1,ten,0,4000\nB,5,5,-5,4000\nB,6,5,5,"
+    expect run_command("--max-gap 5s", input: input) == CommandResult {
+      exit_code: 1,
+      stderr: "crossings: row 2: x and y must be whole numbers from -2147483648 to 2147483647\n",
+    }
+  })
+}
+
+test "byte order marks are an empty log, alone or after a whole one" with scenarios {
+  with_tool(() => {
+    marks = "\u{feff}".repeat(each(0..3))
+    expect run_command("--max-gap 5s", input: marks) == CommandResult {
+      stdout: tables("", ""),
+      stderr: "0 positions, 0 segments, 0 gaps, 0 crossings\n",
+    }
+
+    crossing = "5.000,0.000,A,0.500,4000.000,B,5.500,4000.000,0.000\n"
+    expect run_command("--max-gap 5s", input: agreeing + marks) == CommandResult {
+      stdout: tables(crossing, "A,1,0.000\nB,1,0.000\n"),
+      stderr: "4 positions, 2 segments, 0 gaps, 1 crossing\n",
+    }
+  })
+}
+
 test "rows that are out of order are refused" with scenarios {
   with_tool(() => {
     expect run_command("-g 10s", input: survey + "B,105,5,5,1\n") == CommandResult {
