@@ -1,6 +1,7 @@
 import random
 import system { FakeStdin }
 import ./plain_track { PlainTrack }
+import ./recorder { TooManyPositions }
 import ./samples { is_same_track, steps }
 
 fn read_text(text: [u8], size: Size) -> Survey {
@@ -43,8 +44,15 @@ fn plain_read(text_rows: [Text], max_gap: Duration) -> (PlainTrack, List<Text>) 
 }
 
 fn expect_plain_result(text_rows: [Text], size: Int, max_gap: Duration = 1s) {
-  (plain, names) = plain_read(text_rows, max_gap) catch expected {
-    _ = build(text_rows, size, max_gap) catch BadRow(bad) {
+  expect_same_result(() => build(text_rows, size, max_gap), () => plain_read(text_rows, max_gap))
+}
+
+fn expect_same_result(
+  fast: fn() -> Survey fails BadRow | TooManyPositions | io.Error,
+  slow: fn() -> (PlainTrack, List<Text>) fails BadRow,
+) {
+  (plain, names) = slow() catch expected {
+    _ = fast() catch BadRow(bad) {
       expect bad == expected
       return
     }
@@ -52,7 +60,7 @@ fn expect_plain_result(text_rows: [Text], size: Int, max_gap: Duration = 1s) {
     panic("a damaged log was accepted")
   }
 
-  survey = build(text_rows, size, max_gap)
+  survey = fast()
   expect is_same_track(survey.track, plain) and survey.names == names
 }
 
@@ -197,6 +205,34 @@ test "joined logs make the track of their rows, however each was saved" (
   (plain, names) = plain_read(text_rows, 1s)
   survey = read_text(joined(text_rows, logs), Int(size) + 1)
   expect is_same_track(survey.track, plain) and survey.names == names
+}
+
+// The plain version for bytes. After the last newline, there may only be byte order marks.
+fn plain_read_bytes(text: [u8]) -> (PlainTrack, List<Text>) {
+  var text_rows = text.split('\n').map(row => row.utf8_lossy())
+  rest = text_rows.pop() else panic("a split has a last part")
+  result = plain_read(text_rows, 1s)
+  if rest.replace("\u{feff}", "") != "" {
+    fail BadRow { row_number: text_rows.size + 1, problem: :no_newline }
+  }
+
+  result
+}
+
+test "a log that's cut at any byte is its whole rows, or is refused at its first bad one" (
+  seed: u64,
+  logs: List<Saved>,
+  damaged_row: u8?,
+  size: u8,
+) {
+  var text_rows = random_rows(seed, 40)
+  text_rows.truncate(70)
+  if damaged_row is some(n) and n < text_rows.size { text_rows[n] = "?" }
+  text = joined(text_rows, logs)
+  for end in max(text.size - 40, 0)..=text.size {
+    cut = text.bytes[..end]
+    expect_same_result(() => read_text(cut, Int(size) + 1), () => plain_read_bytes(cut))
+  }
 }
 
 test "a long log that's parsed on several cores keeps its order" {

@@ -71,6 +71,23 @@ test "a log that's cut short in its last row is refused" with scenarios {
   })
 }
 
+test "wherever in a row a log stops, nothing is printed or saved" with scenarios {
+  with_tool(() => {
+    row = each("B,120,-5,5,17.25\r", "\u{feff}line,time,x,y,depth", "Å,noon,,,deep", "\r")
+    write_file("old", biases)
+    for end in 1..=row.size {
+      // A mark by itself is an empty log.
+      if row.bytes[..end] == "\u{feff}".bytes { continue }
+      cut = concat([survey, row.bytes[..end]])
+      write_file("cut", cut)
+      expect run_command("-g 10s", input: cut) == refused_as_cut(6)
+      expect run_command("-g 10s -b old cut") == refused_as_cut(6)
+      expect run_command("-g 10s -b new -", input: cut) == refused_as_cut(6)
+      expect read_file("old") == biases and read_file("new") is none
+    }
+  })
+}
+
 test "a header needs a newline too, and a CR alone isn't one" with scenarios {
   with_tool(() => {
     expect run_command("--max-gap 5s", input: "line,time,x,y,depth") == refused_as_cut(1)

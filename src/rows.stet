@@ -19,6 +19,7 @@ pub table Problem    | message: Str {
   bad_position       | "x and y must be whole numbers from -2147483648 to 2147483647"
   bad_depth          | "depth must be empty, or a number with at most 12 digits before the point"
   time_runs_backward | "time runs backward within a line"
+  no_newline         | "the last row has no newline, so the log may be cut short"
 }
 
 // Reads a row that has no line ending. Its name is left for `parse_name`, as most rows repeat it.
