@@ -1,8 +1,7 @@
 # Notes
 
 ## Open questions about the spec
-- **Is a log with no last newline damaged?** We say no, since some tools leave it out. So a log
-  that's cut short inside its last depth is read with that depth wrong, as an exception to rule 7.
+None.
 
 ## Rules that must always hold
 1. I get every crossing, however long the segments or crowded the port, and none that isn't one.
@@ -14,6 +13,7 @@
 6. A line's bias is typical of it: a few wild readings can't drag it away.
 7. A damaged log is refused with its row number. I never get a partial answer that looks whole.
 8. The biases are never saved over a log, whether or not it's the one being read.
+9. A log that stops partway through a row never gives me a table, wherever in the row it stops.
 
 ## Other rules that a user would notice
 - `--max-gap` is required, since only the science party knows how often its logger writes.
@@ -41,6 +41,10 @@
   of line or after a marked gap.
 - The header may be repeated, so logs can be joined with `cat`. CR LF is accepted, and so is a byte
   order mark at the start of any row. Spaces around a number aren't.
+- A last row with no newline is refused for that, whatever it holds. If an earlier row is damaged,
+  that's the one reported.
+- An empty log is accepted. Byte order marks with nothing after them are an empty log, alone or
+  joined after a whole one.
 - `--biases` takes a file for a log if any of its rows has a position. It replaces any other file,
   and that includes a compressed log.
 - If `--biases` names the place that standard output goes to, both tables are printed there, as they

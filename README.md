@@ -38,6 +38,16 @@ Times and depths have up to 12 digits before the point, and are rounded to three
 Neighboring rows of one line are joined by a segment, unless they're more than `--max-gap` apart in
 time. A blank row, or one whose x and y are both empty or `NaN`, also marks a gap.
 
+Every row ends with a newline, LF or CR LF. If the last one doesn't, the log may have been cut
+short, so it's refused: no table is printed, and the `--biases` file is left alone. To mend it, copy
+it again or wait for the logger to finish. Failing that:
+
+    $ echo >> log                # If you know that the last row is whole, add the newline.
+    $ sed '$d' log > mended      # If you don't, drop that row.
+
+A log that's cut exactly at the end of a row can't be told from a whole one. And only the end of the
+input is checked, so mend each log before you join it to another.
+
 ## The results
 - **Crossings.** Pass 1 is the one that comes first in the log. Times and depths are interpolated
   along each segment, and `difference` is `depth_2` minus `depth_1`. If a reading is missing, the
@@ -111,7 +121,8 @@ more than half of them are in some range, so is the bias, however wild the rest 
 
 ## What's only tested
 - **Reading the log.** That's turning digits into numbers, recognizing a blank row or a change of
-  line, adding every row to the track in its turn, and refusing a damaged row by its number.
+  line, adding every row to the track in its turn, and refusing a damaged row by its number. That
+  includes refusing a last row with no newline.
 - **Counting a crossing once** where more than one pair of segments meets: at a recorded position,
   or along a shared stretch. The proofs are about one pair at a time.
 - **Printing the crossings.** That's running every part of the search in order, and writing each

@@ -22,7 +22,7 @@ stray positions at (0, 0).
    biases in `out`, reported 3 crossings, and exited with 0. README.md says that lost output exits
    with 3.
 
-### For the owner to decide
+### For the owner to decide, all settled since in NOTES.md
 - **A log that's cut short inside its last depth is accepted,** since the last newline is optional.
   With `B,6,5,5,4000` cut to `B,6,5,5,40`, a crossing that should agree differed by 1,980, with no
   warning. A log that's still being written can be read that way too. Requiring the newline would

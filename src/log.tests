@@ -172,9 +172,9 @@ test "the first bad row is the one that's named, whichever piece it's in" {
   }
 }
 
-test "a byte order mark, CR LF and a missing last newline are accepted" {
+test "a byte order mark and CR LF are accepted" {
   survey =
-    read_text("\u{feff}line,time,x,y,depth\r\nA,0,0,0,1\r\nA,1,1,0,\r\nA,2,2,0,3", each(1, 99))
+    read_text("\u{feff}line,time,x,y,depth\r\nA,0,0,0,1\r\nA,1,1,0,\r\nA,2,2,0,3\n", each(1, 99))
   expect survey.names == ["A"] and survey.track.segment_count == 2
 }
 

@@ -212,7 +212,7 @@ test "a bias is the median against other lines, and a line may be resumed" with 
       Tie,9,4,1,0
       Lone,10,5,0,1
       """
-    result = run_command("-g 1s", input: input)
+    result = run_command("-g 1s", input: input + "\n")
     expect result.stderr == "11 positions, 5 segments, 0 gaps, 4 crossings\n"
     expect result.stdout.ends_with("A,1,-0.500\nTie,3,0.700\nB,1,-0.700\nC,1,-90.000\nLone,0,\n")
   })
@@ -255,11 +255,12 @@ test "no run changes a file that has a position, whichever log it reads" (
   after: List<OtherRow>,
   has_mark: Bool,
   has_cr: Bool,
+  has_last_newline: Bool,
   source: Source,
 ) with scenarios {
   text_rows = before.map(row => row.text()) + ["A,1,2,3,4"] + after.map(row => row.text())
-  kept =
-    (if has_mark { "\u{feff}" } else { "" }) + text_rows.join(if has_cr { "\r\n" } else { "\n" })
+  (mark, ending) = (if has_mark { "\u{feff}" } else { "" }, if has_cr { "\r\n" } else { "\n" })
+  kept = mark + text_rows.join(ending) + (if has_last_newline { ending } else { "" })
   with_tool(() => {
     write_file("kept", kept)
     result = match source {

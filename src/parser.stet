@@ -62,7 +62,7 @@ pub fn Parser.new(max_gap: Duration, size: Int) -> Parser {
   parser
 }
 
-// A piece is some whole rows.
+// A piece is some whole rows, so only the log's last piece can end without a newline.
 pub fn Parser.add_piece(edit self, piece: [u8]) {
   if @problem is none {
     @add_rows(piece) catch problem { @problem = problem }
@@ -85,9 +85,13 @@ fn Parser.add_rows(edit self, piece: [u8]) {
       if count >= worthwhile_rows { @patience = least_patience }
     }
 
-    if rest.is_empty() { return }
-    end = rest.find_or_end('\n')
-    (row, whole_row) = (rest[..end], rest.first_items(end + 1))
+    end = rest.find('\n') else {
+      // Byte order marks with nothing after them are an empty log, and not a row.
+      if rows.without_marks(rest).is_empty() { return }
+      fail Problem.no_newline
+    }
+
+    (row, whole_row) = (rest[..end], rest[..end + 1])
     match rows.parse(row.strip_suffix("\r") else row) {
       :heading => {}
       :gap => @recorder.add_gap()

@@ -43,7 +43,7 @@ pub fn parse(text: [u8]) -> Row {
 }
 
 // Logs may be joined, so any row may be the start of one, or of several if some have no rows.
-fn without_marks(text: [u8]) -> [u8] {
+pub fn without_marks(text: [u8]) -> [u8] {
   var row = text
   while row.strip_prefix(byte_order_mark) is some(rest) { row = rest }
   row
