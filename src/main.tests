@@ -237,6 +237,16 @@ test "the biases aren't saved over a log that came by standard input" with scena
   })
 }
 
+test "the biases aren't saved over a log whose only position has no newline" with scenarios {
+  with_tool(() => {
+    cut = each("C,0,1,1,40", "C,0,1,1,40\r")
+    write_file("cut.csv", cut)
+    expect run_command("--max-gap 5s --biases cut.csv", input: agreeing)
+      == CommandResult { exit_code: 2, stderr: "crossings: --biases would replace a survey log\n" }
+    expect read_file("cut.csv") == cut
+  })
+}
+
 type OtherRow = heading | blank | note | no_position
 
 fn OtherRow.text(self) -> Str {
