@@ -260,17 +260,21 @@ fn OtherRow.text(self) -> Str {
 
 type Source = operand | pipe | other_log | nothing
 
+// A file may have lost part of its last line ending, or all of it and then some of the row.
+type LostBytes = Int where 0 <= it <= 3
+
 test "no run changes a file that has a position, whichever log it reads" (
   before: List<OtherRow>,
   after: List<OtherRow>,
   has_mark: Bool,
   has_cr: Bool,
-  has_last_newline: Bool,
+  lost_bytes: LostBytes,
   source: Source,
 ) with scenarios {
-  text_rows = before.map(row => row.text()) + ["A,1,2,3,4"] + after.map(row => row.text())
+  text_rows = before.map(row => row.text()) + ["A,1,2,3,40"] + after.map(row => row.text())
   (mark, ending) = (if has_mark { "\u{feff}" } else { "" }, if has_cr { "\r\n" } else { "\n" })
-  kept = mark + text_rows.join(ending) + (if has_last_newline { ending } else { "" })
+  whole = mark + text_rows.join(ending) + ending
+  kept = whole[..whole.size - lost_bytes]
   with_tool(() => {
     write_file("kept", kept)
     result = match source {
