@@ -45,8 +45,8 @@ None.
   that's the one reported.
 - An empty log is accepted. Byte order marks with nothing after them are an empty log, alone or
   joined after a whole one.
-- `--biases` takes a file for a log if any of its rows has a position. It replaces any other file,
-  and that includes a compressed log.
+- `--biases` takes a file for a log if any of its rows has a position in five valid fields, with or
+  without a newline. It replaces any other file, and that includes a compressed log.
 - If `--biases` names the place that standard output goes to, both tables are printed there, as they
   are without it.
 - The summary counts the gaps inside lines, and not the breaks between them.

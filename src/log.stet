@@ -38,8 +38,10 @@ pub fn has_position(path: Path) -> Bool {
   stat = io.stat(path) else return false
   if stat.kind != :file or stat.size == 0 { return false }
   var input = io.reader(path)
-  while input.read_line() is some(row) {
-    parsed = rows.parse(row) catch Problem(_) { continue }
+
+  // `read_line` would leave the CR on a row that was cut short just before its LF.
+  while input.read_until('\n') is some(row) {
+    parsed = rows.parse(row.strip_suffix("\r") else row) catch Problem(_) { continue }
     if parsed is :fix(_) { return true }
   }
 
