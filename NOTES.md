@@ -12,8 +12,13 @@ None.
    distance, and is the reading itself at a recorded position.
 6. A line's bias is typical of it: a few wild readings can't drag it away.
 7. A damaged log is refused with its row number. I never get a partial answer that looks whole.
-8. The biases are never saved over a log, whether or not it's the one being read.
+8. No log is ever saved over, by the biases or by a corrected log, whether or not it's the one being
+   read.
 9. A log that stops partway through a row never gives me a table, wherever in the row it stops.
+10. Every printed correction is less than 0.001 from the best fit. A rejected link's value, or
+    another network, has no effect on that fit.
+11. The corrected log differs from mine only in its depths, each moved by just its line's printed
+    correction. It's saved whole or not at all.
 
 ## Other rules that a user would notice
 - `--max-gap` is required, since only the science party knows how often its logger writes.
@@ -24,7 +29,7 @@ None.
 - A stretch that two passes share is one crossing, at the point where the later pass joins it.
   Turning straight back is no crossing. Touching a track without going over it is one.
 - A line's typical bias is the median of its depth minus the other line's, at its crossings with
-  other lines. It's relative to the lines crossed, and not an adjustment of the whole network.
+  other lines. It's relative to the lines crossed, and `--level` doesn't change it.
 - A moored ship's jitter counts, so n positions that wander around one spot can cross about n² / 8
   times.
 - A gap during a stop makes a crossing: the track on either side is two passes, and they touch.
@@ -45,10 +50,19 @@ None.
   that's the one reported.
 - An empty log is accepted. Byte order marks with nothing after them are an empty log, alone or
   joined after a whole one.
-- `--biases` takes a file for a log if any of its rows has a position in five valid fields, with or
-  without a newline. It replaces any other file, and that includes a compressed log.
+- `--biases` and `--corrected` take a file for a log if any of its rows has a position in five valid
+  fields, with or without a newline. They replace any other file, and that includes a compressed log.
 - If `--biases` names the place that standard output goes to, both tables are printed there, as they
   are without it.
 - The summary counts the gaps inside lines, and not the breaks between them.
 - Results round a tie to the even thousandth. The log's numbers round one away from zero.
 - A log may have up to about 2.1 billion positions.
+- LIMIT is rounded as a depth is, and so is compared with a link in whole thousandths.
+- The exact corrections of a network with no held line sum to zero. The printed ones may miss that
+  by their rounding.
+- `--hold` may be repeated, and holds all the lines that it names.
+- The crossings are printed before the survey is leveled, so they're there even if that fails.
+- The corrected log is saved last. If that fails, both tables have already been written.
+- `--corrected` can't save to a pipe or a terminal, which might get only a part. That exits with 3.
+- If the log grows during a run, the corrected log has just the rows that were leveled. If those
+  rows change, it isn't saved.
