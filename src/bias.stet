@@ -3,9 +3,13 @@ part proofs/bias
 
 import parallel
 import ./tally { Run, Tally }
+import ./track { LineId }
 
 // `typical` is in thousandths, and is none if the line couldn't be compared with any other.
 pub data Bias { comparisons: Int, typical: Int? }
+
+// A line's bias against just one other line, in thousandths.
+pub data Link { other: LineId, value: Int }
 
 // Where one of a line's runs is.
 data Source { tally: u32, run: u32 }
@@ -55,6 +59,40 @@ pub fn of_lines(line_count: Size, tallies: [Tally]) -> List<Bias> {
   claim result.size == line_count
     and every line, bias in result { bias.is_median_of(differences_of(line, tallies)) }
 
+  sources = sources_of_lines(line_count, tallies)
+  parallel.filled_by(line_count, line => of_line(line, sources[line], tallies))
+}
+
+// Returns each line's links, in the order of the other lines' ids. So a link is there twice, with
+// opposite values.
+pub fn links_of_lines(line_count: Size, tallies: [Tally]) -> List<List<Link>> {
+  sources = sources_of_lines(line_count, tallies)
+  parallel.filled_by(line_count, line => links_of_line(line, sources[line], tallies))
+}
+
+fn links_of_line(line: Int, sources: [Source], tallies: [Tally]) -> List<Link> {
+  var by_other = Map<LineId, List<Source>>()
+  for source in sources {
+    run = tallies[source.tally].runs[source.run]
+    by_other.get_or_insert(if run.first == line { run.second } else { run.first }, []).push(source)
+  }
+
+  var links = by_other.map((other, own) => {
+    Link { other, value: of_line(line, own, tallies).typical else panic("no run is empty") }
+  })
+
+  links.sort_by_int(link => link.other)
+  links
+}
+
+fn sources_of_lines(line_count: Size, tallies: [Tally]) -> List<List<Source>> {
+  claim result.size == line_count
+  claim every line in 0..line_count {
+    listed(line, result[line], tallies) == differences_of(line, tallies)
+  }
+
+  claim every line in 0..line_count { are_of(line, result[line], tallies) }
+
   var sources = List.filled(line_count, List<Source>())
   for number, own in tallies {
     invariant sources.size == line_count
@@ -80,7 +118,7 @@ pub fn of_lines(line_count: Size, tallies: [Tally]) -> List<Bias> {
     }
   }
 
-  parallel.filled_by(line_count, line => of_line(line, sources[line], tallies))
+  sources
 }
 
 fn of_line(line: Int, sources: [Source], tallies: [Tally]) -> Bias {

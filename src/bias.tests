@@ -35,3 +35,28 @@ test "a bias is the median of the line's sorted differences" (
   expect of_lines(3, tallies)
     == differences.map(own => Bias { comparisons: own.size, typical: median(own.sorted()) })
 }
+
+test "a link is the median for one pair of lines, whichever of them came first" (
+  parts: List<List<(Line, Line, i16)>>,
+  shrink: u8,
+) {
+  var differences = Map<(LineId, LineId), List<Int>>()
+  tallies = parts.map(part => {
+    var gatherer = Gatherer.new()
+    for (first, second, number) in part {
+      difference = (4 * Int(number)) >> (shrink % 18)
+      gatherer.add(first, second, difference)
+      if first == second { continue }
+      differences.get_or_insert((first, second), []).push(-difference)
+      differences.get_or_insert((second, first), []).push(difference)
+    }
+
+    gatherer.finish()
+  })
+
+  lines: List<LineId> = [0, 1, 2]
+  expect links_of_lines(3, tallies) == lines.map(line => lines.filter_map(other => {
+    own = try differences.get((line, other))
+    Link { other, value: try median(own.sorted()) }
+  }))
+}
