@@ -1,10 +1,13 @@
-// crossings --max-gap TIME [--biases FILE] [LOG]
+// crossings --max-gap TIME [--biases FILE] [--level LIMIT [--hold A,B]] [LOG]
 import cli
 import cores
 import io
 import system
 import ./bias
+import ./fit
+import ./level
 import ./log
+import ./milli { Milli }
 import ./recorder { TooManyPositions }
 import ./report
 import ./track { MaxGap, Track }
@@ -13,19 +16,40 @@ import ./track { MaxGap, Track }
 // typical bias. LOG is CSV with the columns line,time,x,y,depth. Without it, reads standard input.
 data Options {
   log: cli.FileOrDash?,
-  max_gap: MaxGap,    // positions further apart in time than this, such as 5s or 2m, aren't joined
+  max_gap: MaxGap,  // positions further apart in time than this, such as 5s or 2m, aren't joined
   biases: cli.File?,  // save the biases in FILE, and print only the crossings
-}
+  level: Limit?,  // work out each line's correction, without the links that are larger than LIMIT
+  hold: List<Text>,  // give these lines a correction of 0
+} where level is not none or hold.is_empty(), "--hold needs --level"
 
 Options is cli.Cli {
-  log as "LOG", max_gap as "-g --max-gap TIME", biases as "-b --biases FILE"
+  log as "LOG",
+  max_gap as "-g --max-gap TIME",
+  biases as "-b --biases FILE",
+  level as "--level LIMIT",
+  hold as "--hold A,B"
 }
 
-type Failure = would_replace_log | would_replace_positions | output_lost(Text)
+data Limit { thousandths: Milli }
+
+Limit is Shown {
+  fn text(self) -> Text { "{@thousandths / 1000}.{(@thousandths % 1000).zero_pad(3)}" }
+}
+
+Limit is FromText {
+  misfit = "must be written as a depth is, and can't be negative"
+
+  fn read(text: Str) -> Limit? {
+    thousandths = try milli.parse(text)
+    if thousandths >= 0 { Limit { thousandths } } else { none }
+  }
+}
+
+type Failure = would_replace_log | would_replace_positions | unknown_line(Text) | output_lost(Text)
 
 fn run(options: Options) {
   // Nothing is written unless the whole log has been read and accepted.
-  claim before write_tables(_, _) { log.read returned _ }
+  claim before write_tables(_, _, _, _) { log.read returned _ }
 
   (log_path, biases_path) = (options.log?.path(), options.biases?.path())
   if log_path is some(input) and biases_path is some(output) and io.is_same_file(input, output) {
@@ -40,20 +64,43 @@ fn run(options: Options) {
     fail Failure.would_replace_positions
   }
 
-  crossing_count = write_tables(survey, biases_path) catch e { fail Failure.output_lost("{e}") }
+  is_held = held_lines(survey.names, options.hold)
+  crossing_count = write_tables(survey, biases_path, options.level, is_held) catch io.Error(e) {
+    fail Failure.output_lost("{e}")
+  }
+
   io.print_error(summary(survey.track, crossing_count))
 }
 
+// Says whether each line is named in one of the lists.
+fn held_lines(names: [Text], lists: [Text]) -> List<Bool> {
+  var is_held = List.filled(names.size, false)
+  for list in lists {
+    for name in list.split(',') {
+      line = names.find_where(own => own == name) else fail Failure.unknown_line(name)
+      is_held[line] = true
+    }
+  }
+
+  is_held
+}
+
 // Returns the number of crossings.
-fn write_tables(survey: log.Survey, named: Path?) -> Int {
+fn write_tables(survey: log.Survey, named: Path?, limit: Limit?, is_held: [Bool]) -> Int {
   // Saving to the file that standard output goes to would replace the crossings.
   is_stdout = named is some(path) and io.is_same_file(path, "/dev/stdout")
   biases_path = if is_stdout { none } else { named }
 
   totals = report.print_crossings(survey)
+  levels = if limit is some(own) {
+    level.of_lines(bias.links_of_lines(survey.names.size, totals.tallies), own.thousandths, is_held)
+  } else {
+    none
+  }
+
   if biases_path is none { report.print("\n") }
   biases = bias.of_lines(survey.names.size, totals.tallies)
-  io.save_or_print(biases_path, add => report.write_biases(survey.names, biases, add))
+  io.save_or_print(biases_path, add => report.write_biases(survey.names, biases, levels, add))
   totals.crossing_count
 }
 
@@ -80,6 +127,8 @@ fn main() -> u8 {
       io.Error(reason) => report_error(2, "{reason}")
       Failure(:would_replace_log) => report_error(2, "--biases names the log itself")
       Failure(:would_replace_positions) => report_error(2, "--biases would replace a survey log")
+      Failure(:unknown_line(name)) => report_error(2, "--hold: no line \"{name}\" has a position")
+      fit.Unsure(reason) => report_error(3, "the survey wasn't leveled: {reason.message}")
       Failure(:output_lost(reason)) => report_error(3, "the output is incomplete: {reason}")
     }
   }

@@ -2,6 +2,7 @@
 import cores
 import io
 import ./bias { Bias }
+import ./level { Level }
 import ./log { Survey }
 import ./milli { write_field }
 import ./search { Search }
@@ -35,12 +36,26 @@ pub fn print_crossings(survey: Survey) -> Totals {
 
 pub fn print(text: [u8]) { io.with_stdout(add => add(text)) }
 
-pub fn write_biases(names: [Text], biases: [Bias], add: fn([u8]) fails io.Error) {
-  var out = copy "line,comparisons,bias\n".bytes
+pub fn write_biases(
+  names: [Text],
+  biases: [Bias],
+  levels: List<Level>?,
+  add: fn([u8]) fails io.Error,
+) {
+  var out = copy "line,comparisons,bias".bytes
+  out.extend(if levels is none { "\n" } else { ",network,links,rejected,correction,residual\n" })
   for line, found in biases {
     out.extend("{names[line]},{found.comparisons},")
-    write_field(edit out, found.typical, '\n')
+    write_field(edit out, found.typical, if levels is none { '\n' } else { ',' })
+    if levels is some(all) { write_level(edit out, all[line]) }
   }
 
   add(out)
+}
+
+fn write_level(edit out: List<u8>, own: Level) {
+  if own.fitted is some(fitted) { out.extend("{fitted.network}") }
+  out.extend(",{own.kept_count},{own.rejected_count},")
+  write_field(edit out, own.fitted?.correction, ',')
+  write_field(edit out, own.fitted?.residual, '\n')
 }
