@@ -1,13 +1,12 @@
 // Reads a whole survey log into a track. Parts of it are parsed on all cores, and added in order.
 import cores
 import io
+import ./original { Original }
 import ./parser { Batch, Parser, id_of }
-import ./pieces { Stream, piece_bytes }
+import ./pieces { Stream, piece_bytes, span_bytes }
 import ./recorder { Recorder }
 import ./rows { Problem }
 import ./track { Fix, LineId, Row, Track, renumbered }
-
-const span_bytes = 1 << 21
 
 // A larger file's track grows as it's read, so that a size alone can't use up the memory.
 const most_reserved_for = 1 << 32
@@ -31,6 +30,27 @@ pub fn read(path: Path?, max_gap: Duration) -> Survey {
   } else {
     read_stream(file.into_reader(), max_gap, piece_bytes)
   }
+}
+
+// Like `read`, for a log that's going to be copied.
+pub fn read_original(original: Original, max_gap: Duration) -> Survey {
+  claim if succeeds {
+    result.track.max_gap == max_gap and result.track.is_complete()
+  }
+
+  builder = cores.fold(
+    original.parts,
+    :in_order,
+    Builder { recorder: Recorder.new(max_gap) },
+    part => {
+      var reader = Parser.new(max_gap, piece_bytes)
+      original.each_piece(part, piece => reader.add_piece(piece))
+      reader.finish()
+    },
+    (edit builder, take batch) => builder.add(batch),
+  )
+
+  builder.finish()
 }
 
 // Says whether the path is a file with a position in any of its rows, even among damaged ones.

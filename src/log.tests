@@ -235,6 +235,17 @@ test "a log that's cut at any byte is its whole rows, or is refused at its first
   }
 }
 
+test "a log that's going to be copied is read or refused as any other is" (
+  seed: u64,
+  logs: List<Saved>,
+  lost_bytes: u8?,
+) {
+  whole = joined(random_rows(seed, 40), logs)
+  text = whole.bytes[..max(whole.size - (lost_bytes else 0), 0)]
+  original = with Stdin = FakeStdin.new(text) { Original.open(none) }
+  expect_same_result(() => read_original(original, 1s), () => plain_read_bytes(text))
+}
+
 test "a long log that's parsed on several cores keeps its order" {
   text = List.filled_by(20_000, n => "L{n / 5000},{n},{n},0,1\n").join("")
   survey = read_text(text, 100)

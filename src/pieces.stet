@@ -5,6 +5,7 @@ import system
 
 // A piece is small enough to stay in a core's cache while it's parsed.
 pub const piece_bytes = 1 << 17
+pub const span_bytes = 1 << 21
 const probe_bytes = 512
 
 // Input that can only be read in order, such as a pipe.

@@ -3,7 +3,7 @@
 import os
 import subprocess
 
-PIECE, SPAN = 1 << 17, 1 << 21  # These are the sizes in src/pieces.stet and src/log.stet.
+PIECE, SPAN = 1 << 17, 1 << 21  # These are the sizes in src/pieces.stet.
 COMMAND = [os.environ["PROGRAM"], "--max-gap", "1s"]
 
 

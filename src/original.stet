@@ -1,0 +1,55 @@
+// A log that can be gone through twice, to level it and then to copy it, with the same bytes each
+// time. A file is read again, and anything else is kept in memory.
+import cores
+import io
+import xxh
+import ./pieces { Span, Stream, piece_bytes, span_bytes }
+
+// Some whole rows. The hash tells whether a file's have changed.
+pub type Part = in_memory(List<u8>) | in_file(Span, u64)
+
+pub type Original { file: io.File?, pub readonly parts: List<Part> }
+
+// Reads standard input if there's no path.
+pub fn Original.open(path: Path?) -> Original {
+  opened: io.File? = if path is some(name) { io.open(name) } else { io.open_stdin() }
+  file = take opened else return of_stream(io.stdin(), piece_bytes)
+  stat = file.stat()
+  if stat.kind == :file and stat.size > span_bytes {
+    of_file(file, pieces.spans(stat.size, span_bytes))
+  } else {
+    of_stream(file.into_reader(), piece_bytes)
+  }
+}
+
+fn of_stream(take input: io.Reader, size: Size) -> Original {
+  var stream = Stream.new(input, size), parts = List<Part>()
+  while stream.next() is some(piece) { parts.push(:in_memory(piece)) }
+  Original { file: none, parts }
+}
+
+fn of_file(take file: io.File, spans: [Span]) -> Original {
+  parts = cores.map(spans, span => Part.in_file(span, hash_of(file, span, _ => {})))
+  Original { file, parts }
+}
+
+// Passes on a part's rows in pieces. If they've changed, it fails after the last.
+pub fn Original.each_piece(self, part: Part, handle: fn([u8])) {
+  match part {
+    :in_memory(piece) => handle(piece)
+    :in_file(span, hash) => {
+      file = @file else panic("a span is of a file")
+      if hash_of(file, span, handle) != hash { fail file.error(:changed) }
+    }
+  }
+}
+
+fn hash_of(file: io.File, span: Span, handle: fn([u8])) -> u64 {
+  var hash = xxh.Xxh64.new()
+  span.each_piece(file, piece_bytes, piece => {
+    hash.add(piece)
+    handle(piece)
+  })
+
+  hash.digest()
+}
