@@ -34,7 +34,7 @@ fn of_file(take file: io.File, spans: [Span]) -> Original {
 }
 
 // Passes on a part's rows in pieces. If they've changed, it fails after the last.
-pub fn Original.each_piece(self, part: Part, handle: fn([u8])) {
+pub fn Original.each_piece<E>(self, part: Part, handle: fn([u8]) fails E) {
   match part {
     :in_memory(piece) => handle(piece)
     :in_file(span, hash) => {
@@ -44,7 +44,7 @@ pub fn Original.each_piece(self, part: Part, handle: fn([u8])) {
   }
 }
 
-fn hash_of(file: io.File, span: Span, handle: fn([u8])) -> u64 {
+fn hash_of<E>(file: io.File, span: Span, handle: fn([u8]) fails E) -> u64 {
   var hash = xxh.Xxh64.new()
   span.each_piece(file, piece_bytes, piece => {
     hash.add(piece)

@@ -36,7 +36,7 @@ pub fn spans(file_size: Int, size: Int) -> List<Span> {
 }
 
 // Passes on the span's rows in pieces of up to `size` bytes, or more if one row needs it.
-pub inline fn Span.each_piece(self, file: io.File, size: Int, handle: fn([u8])) {
+pub inline fn Span.each_piece<E>(self, file: io.File, size: Int, handle: fn([u8]) fails E) {
   var at = row_start(file, @start, @end)
   if at == @end { return }
   end = row_start(file, @end, @file_size)
