@@ -1,8 +1,10 @@
-// Copies a log, with each line's correction added to its depths.
+// Saves a copy of a log, with each line's correction added to its depths.
 import cores
+import file_details
 import io
 import ./fit { Correction }
 import ./level { Level }
+import ./log
 import ./milli { Milli }
 import ./original { Original }
 import ./rows { Problem }
@@ -10,13 +12,66 @@ import ./rows { Problem }
 // The parts that are corrected side by side, and then written.
 const parts_at_once = 16
 
+// Where the copy goes, and the run's other files.
+pub data Target { path: Path, log_path: Path?, biases_path: Path? }
+
+pub table Forbidden | message: Str {
+  input             | "--corrected names the log itself"
+  survey_log        | "--corrected would replace a survey log"
+  biases            | "--corrected and --biases name the same file"
+  standard_output   | "--corrected names the place that standard output goes to"
+}
+
+pub data NotSaved { reason: Text }
+
 // A corrected depth on this line would have over 12 digits before the point.
-pub data TooDeep { line: Text }
+data TooDeep { line: Text }
 
 // By the lines' names. A line with no correction isn't there.
 type Corrections = Map<List<u8>, Correction>
 
-pub fn write(original: Original, names: [Text], levels: [Level], add: fn([u8]) fails io.Error) {
+// Call this once the input has ended, since `tee` may have been filling the file.
+pub fn Target.check(self) {
+  reason = @forbidden() catch e { fail NotSaved { reason: "{e}" } }
+  if reason is some(forbidden) { fail forbidden }
+}
+
+fn Target.forbidden(self) -> Forbidden? {
+  if @log_path is some(input) and io.is_same_file(@path, input) { return :input }
+  if io.is_same_file(@path, "/dev/stdout") { return :standard_output }
+  if @biases_path is some(other) and is_same_output(@path, other) { return :biases }
+  if log.has_position(@path) { :survey_log } else { none }
+}
+
+// Says whether saving to each would write one file, which may not exist yet.
+fn is_same_output(first: Path, second: Path) -> Bool {
+  if io.stat(first) is not none or io.stat(second) is not none {
+    return io.is_same_file(first, second)
+  }
+
+  (one, other) = (file_details.resolve_link(first), file_details.resolve_link(second))
+  io.is_within(one, other) and io.is_within(other, one)
+}
+
+pub fn save(target: Target, original: Original, names: [Text], levels: [Level]) {
+  io.save_with(target.path, add => {
+    write(original, names, levels, add)
+
+    // A run can be long, and a log may have been put there meanwhile.
+    if target.forbidden() is some(forbidden) { fail forbidden }
+  }) catch e {
+    fail NotSaved {
+      reason: match e {
+        TooDeep(deep) =>
+          "a depth on line \"{deep.line}\" would have over 12 digits before the point"
+        Forbidden(file) => "{file.message}"
+        io.Error(reason) => "{reason}"
+      },
+    }
+  }
+}
+
+fn write(original: Original, names: [Text], levels: [Level], add: fn([u8]) fails io.Error) {
   var corrections: Corrections = Map()
   for line, own in levels {
     if own.fitted is some(fitted) { corrections.put(copy names[line].bytes, fitted.correction) }

@@ -1,13 +1,15 @@
-// crossings --max-gap TIME [--biases FILE] [--level LIMIT [--hold A,B]] [LOG]
+// crossings --max-gap TIME [--biases FILE] [--level LIMIT [--hold A,B] [--corrected FILE]] [LOG]
 import cli
 import cores
 import io
 import system
 import ./bias
+import ./corrected { Target }
 import ./fit
-import ./level
+import ./level { Level }
 import ./log
 import ./milli { Milli }
+import ./original { Original }
 import ./recorder { TooManyPositions }
 import ./report
 import ./track { MaxGap, Track }
@@ -20,14 +22,18 @@ data Options {
   biases: cli.File?,  // save the biases in FILE, and print only the crossings
   level: Limit?,  // work out each line's correction, without the links that are larger than LIMIT
   hold: List<Text>,  // give these lines a correction of 0
-} where level is not none or hold.is_empty(), "--hold needs --level"
+  corrected: cli.File?,  // save a copy of the log in FILE, with the corrections added to its depths
+}
+  where level is not none or hold.is_empty(), "--hold needs --level",
+    level is not none or corrected is none, "--corrected needs --level"
 
 Options is cli.Cli {
   log as "LOG",
   max_gap as "-g --max-gap TIME",
   biases as "-b --biases FILE",
   level as "--level LIMIT",
-  hold as "--hold A,B"
+  hold as "--hold A,B",
+  corrected as "--corrected FILE"
 }
 
 data Limit { thousandths: Milli }
@@ -47,16 +53,26 @@ Limit is FromText {
 
 type Failure = would_replace_log | would_replace_positions | unknown_line(Text) | output_lost(Text)
 
+// What's kept of the tables once they've been written.
+data Written { crossing_count: Int, levels: List<Level>? }
+
 fn run(options: Options) {
   // Nothing is written unless the whole log has been read and accepted.
-  claim before write_tables(_, _, _, _) { log.read returned _ }
+  claim before write_tables(_, _, _, _) { log.read returned _ or log.read_original returned _ }
+  claim before corrected.save(_, _, _, _) { write_tables returned _ }
 
   (log_path, biases_path) = (options.log?.path(), options.biases?.path())
   if log_path is some(input) and biases_path is some(output) and io.is_same_file(input, output) {
     fail Failure.would_replace_log
   }
 
-  survey = log.read(log_path, options.max_gap)
+  target = options.corrected.map(file => Target { path: file.path(), log_path, biases_path })
+  original = if target is none { none } else { Original.open(log_path) }
+  if target is some(own) { own.check() }
+  survey = match original {
+    some(kept) => log.read_original(kept, options.max_gap)
+    none => log.read(log_path, options.max_gap)
+  }
 
   // A pipe doesn't say which file it came from, so go by what's in the file. That has to wait until
   // now, since `tee` may have been filling it.
@@ -65,28 +81,30 @@ fn run(options: Options) {
   }
 
   is_held = held_lines(survey.names, options.hold)
-  crossing_count = write_tables(survey, biases_path, options.level, is_held) catch io.Error(e) {
+  written = write_tables(survey, biases_path, options.level, is_held) catch io.Error(e) {
     fail Failure.output_lost("{e}")
   }
 
-  io.print_error(summary(survey.track, crossing_count))
+  // This comes last, since a run that failed after it couldn't be repeated: its file is a log.
+  if (target, original, written.levels) is (some(own), some(kept), some(levels)) {
+    corrected.save(own, kept, survey.names, levels)
+  }
+
+  io.print_error(summary(survey.track, written.crossing_count))
 }
 
 // Says whether each line is named in one of the lists.
 fn held_lines(names: [Text], lists: [Text]) -> List<Bool> {
-  var is_held = List.filled(names.size, false)
-  for list in lists {
-    for name in list.split(',') {
-      line = names.find_where(own => own == name) else fail Failure.unknown_line(name)
-      is_held[line] = true
-    }
+  held = Set.of(lists.flat_map(list => list.split(',').map(name => "{name}")))
+  found = Set.of(names.filter(name => held.has(name)))
+  for name in held {
+    if not found.has(name) { fail Failure.unknown_line(name) }
   }
 
-  is_held
+  names.map(name => held.has(name))
 }
 
-// Returns the number of crossings.
-fn write_tables(survey: log.Survey, named: Path?, limit: Limit?, is_held: [Bool]) -> Int {
+fn write_tables(survey: log.Survey, named: Path?, limit: Limit?, is_held: [Bool]) -> Written {
   // Saving to the file that standard output goes to would replace the crossings.
   is_stdout = named is some(path) and io.is_same_file(path, "/dev/stdout")
   biases_path = if is_stdout { none } else { named }
@@ -101,7 +119,7 @@ fn write_tables(survey: log.Survey, named: Path?, limit: Limit?, is_held: [Bool]
   if biases_path is none { report.print("\n") }
   biases = bias.of_lines(survey.names.size, totals.tallies)
   io.save_or_print(biases_path, add => report.write_biases(survey.names, biases, levels, add))
-  totals.crossing_count
+  Written { crossing_count: totals.crossing_count, levels }
 }
 
 fn summary(track: Track, crossing_count: Int) -> Text {
@@ -127,9 +145,11 @@ fn main() -> u8 {
       io.Error(reason) => report_error(2, "{reason}")
       Failure(:would_replace_log) => report_error(2, "--biases names the log itself")
       Failure(:would_replace_positions) => report_error(2, "--biases would replace a survey log")
+      corrected.Forbidden(file) => report_error(2, file.message)
       Failure(:unknown_line(name)) => report_error(2, "--hold: no line \"{name}\" has a position")
       fit.Unsure(reason) => report_error(3, "the survey wasn't leveled: {reason.message}")
       Failure(:output_lost(reason)) => report_error(3, "the output is incomplete: {reason}")
+      corrected.NotSaved(why) => report_error(3, "the corrected log wasn't saved: {why.reason}")
     }
   }
 

@@ -539,9 +539,146 @@ fn staircase(line_count: Int) -> Text {
 
 test "a survey that can't be leveled exits with 3, and saves nothing" with scenarios {
   with_tool(() => {
-    result = run_command("-g 1s -b out --level 999999999999 --hold L0", input: staircase(1002))
-    expect result.exit_code == 3 and read_file("out") is none
+    result = run_command(
+      "-g 1s -b out --level 999999999999 --hold L0 --corrected new",
+      input: staircase(1002),
+    )
+    expect result.exit_code == 3 and read_file("out") is none and read_file("new") is none
     expect result.stderr
       == "crossings: the survey wasn't leveled: a correction would have over 15 digits before the point\n"
   })
+}
+
+test "the lines of a corrected log agree where they cross" with scenarios {
+  input = """
+    line,time,x,y,depth
+    E1,0,0,10,50
+    E1,10,40,10,50
+    E2,100,0,30,50.4
+    E2,110,40,30,50.4
+    N1,200,10,0,51
+    N1,210,10,40,51
+    N2,300,30,0,49.8
+    N2,310,30,40,49.8
+    E1,400,100,10,60
+    E1,410,140,10,
+    N1,500,100,0,61
+    N1,510,100,20,61
+    N1,520,120,20,61
+    N1,530,120,0,61
+
+    """
+  crossing_rows = """
+    10.000,10.000,E1,2.500,50.000,N1,202.500,51.000,1.000
+    10.000,30.000,E2,102.500,50.400,N1,207.500,51.000,0.600
+    30.000,10.000,E1,7.500,50.000,N2,302.500,49.800,-0.200
+    30.000,30.000,E2,107.500,50.400,N2,307.500,49.800,-0.600
+    100.000,10.000,E1,400.000,60.000,N1,505.000,61.000,1.000
+    120.000,10.000,E1,405.000,,N1,525.000,61.000,
+
+    """
+  line_rows = """
+    E1,3,-1.000,1,2,0,0.300,0.000
+    E2,2,0.000,1,2,0,-0.100,0.000
+    N1,3,1.000,1,2,0,-0.700,0.000
+    N2,2,-0.400,1,2,0,0.500,0.000
+
+    """
+  corrected_crossing_rows = """
+    10.000,10.000,E1,2.500,50.300,N1,202.500,50.300,0.000
+    10.000,30.000,E2,102.500,50.300,N1,207.500,50.300,0.000
+    30.000,10.000,E1,7.500,50.300,N2,302.500,50.300,0.000
+    30.000,30.000,E2,107.500,50.300,N2,307.500,50.300,0.000
+    100.000,10.000,E1,400.000,60.300,N1,505.000,60.300,0.000
+    120.000,10.000,E1,405.000,,N1,525.000,60.300,
+
+    """
+  with_tool(() => {
+    result = run_command("-g 10s --level 2 --corrected level.csv", input: input)
+    expect result.exit_code == 0 and result.stdout == leveled_tables(crossing_rows, line_rows)
+    again = run_command("-g 10s level.csv")
+    expect again.exit_code == 0
+    expect again.stdout
+      == tables(corrected_crossing_rows, "E1,3,0.000\nE2,2,0.000\nN1,3,0.000\nN2,2,0.000\n")
+  })
+}
+
+const corrected_survey =
+  "line,time,x,y,depth\nA,0,0,0,10.250\nA,10,10,10,20.250\nB,100,0,10,13.750\nB,110,10,0,16.750\n"
+
+test "stops and lone positions are corrected too, from a file or standard input" with scenarios {
+  with_tool(() => {
+    input = survey + "B,111,10,0,18\r\n\nA,500,7,7,1\nC,600,9,9,1\n"
+    write_file("log", input)
+    write_file("out", each("", "notes\n", biases))
+    expect run_command(
+      "-g 10s --level 1 --corrected out {each("log", "-")}",
+      input: input,
+    ).exit_code == 0
+    expect read_file("out")
+      == corrected_survey + "B,111,10,0,17.750\r\n\nA,500,7,7,1.250\nC,600,9,9,1\n"
+  })
+}
+
+test "the corrected log isn't saved over a log, even an earlier corrected one" with scenarios {
+  with_tool(() => {
+    write_file("log.csv", three_lines)
+    other = each("Old,0,0,0,12.5\n", "notes\nOld,0,0,0,12.5\r", corrected_survey)
+    write_file("other.csv", other)
+    expect run_command("-g 10s --level 2 --corrected other.csv log.csv") == CommandResult {
+      exit_code: 2,
+      stderr: "crossings: --corrected would replace a survey log\n",
+    }
+
+    expect read_file("other.csv") == other
+  })
+}
+
+test "a run with a forbidden file or a wrong option prints and changes nothing" with scenarios {
+  with_tool(() => {
+    write_file("old", biases)
+    write_file("empty", "")
+    options = each(
+      "--level 1 -b new --corrected log",
+      "--level 1 -b new --corrected ./log log",
+      "--level 1 -b new --corrected empty empty",
+      "--level 1 -b new --corrected ./new log",
+      "--level 1 -b ./old --corrected old log",
+      "--level 1 -b log --corrected new",
+      "--level 1 -b old --corrected new --hold C log",
+      "--level -1 -b old --corrected new log",
+      "-b old --corrected new log",
+    )
+
+    result = run_command("-g 10s {options}", input: survey)
+    expect result.exit_code == 2 and result.stdout == ""
+    expect read_file("log") == survey and read_file("empty") == ""
+    expect read_file("old") == biases and read_file("new") is none
+  })
+}
+
+test "a refused log leaves the corrected one's file alone" with scenarios {
+  with_tool(() => {
+    write_file("old", "notes\n")
+    input = survey + each("B,120\n", "B,120,5,5,1")
+    result = run_command("-g 10s --level 1 --corrected {each("old", "new")}", input: input)
+    expect result.exit_code == 1 and result.stdout == ""
+    expect read_file("old") == "notes\n" and read_file("new") is none
+  })
+}
+
+test "a corrected log that can't be saved whole exits with 3" with scenarios {
+  with_tool(() => {
+    expect run_command("-g 10s --level 1 --corrected no/out log").exit_code == 3
+    write_file("old", "notes\n")
+    result =
+      run_command("-g 10s --level 1 --corrected old", input: survey + "A,500,7,7,999999999999.75\n")
+    expect result.exit_code == 3 and read_file("old") == "notes\n"
+    expect result.stderr
+      == "crossings: the corrected log wasn't saved: a depth on line \"A\" would have over 12 digits before the point\n"
+  })
+}
+
+test "whatever fails, the corrected log is whole or absent" with scenarios {
+  with_tool(() => check_all_or_nothing("-g 10s --level 1 --corrected out log"))
 }

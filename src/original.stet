@@ -24,7 +24,9 @@ pub fn Original.open(path: Path?) -> Original {
 
 fn of_stream(take input: io.Reader, size: Size) -> Original {
   var stream = Stream.new(input, size), parts = List<Part>()
-  while stream.next() is some(piece) { parts.push(:in_memory(piece)) }
+
+  // A piece has room to spare, which would double the memory, and its copy doesn't.
+  while stream.next() is some(piece) { parts.push(:in_memory(copy piece[..])) }
   Original { file: none, parts }
 }
 

@@ -1,0 +1,63 @@
+#!/bin/sh
+# Tests --corrected on real files, links and pipes.
+set -eu
+
+# Runs the program, saves what it prints in the files out and err, and checks its exit code.
+expect_exit() {
+  expected=$1
+  shift
+  code=0
+  "$PROGRAM" --max-gap 15s --level 1 "$@" > out 2> err || code=$?
+  [ "$code" = "$expected" ] || { echo "$*: exit code $code, not $expected: $(cat err)"; exit 1; }
+}
+
+# It may not be the log, the biases or standard output, by any name, even if it doesn't exist yet.
+cp "$(dirname "$0")/../examples/survey.csv" log
+ln log hard
+ln -s log soft
+ln -s out to_out
+ln -s new to_new
+ln -s . here
+for name in hard soft out to_out /dev/stdout new to_new here/new; do
+  expect_exit 2 --biases new --corrected "$name" < log
+  [ ! -s out ]
+  [ ! -e new ]
+done
+expect_exit 2 --biases to_new --corrected new log
+cmp log "$(dirname "$0")/../examples/survey.csv"
+
+# A pipe can't be saved whole or not at all. And nothing is saved if a table was lost.
+mkfifo pipe
+expect_exit 3 --corrected pipe log
+expect_exit 3 --biases new --corrected log/new log
+expect_exit 3 --biases no/folder --corrected new log
+[ ! -e new ]
+
+# A large log is copied alike from a file, standard input and a pipe, and only its depths change.
+python3 "$(dirname "$0")/../bench/cruises.py" 6 2 > log
+expect_exit 0 --biases biases --corrected from_file log
+expect_exit 0 --corrected from_input < log
+cat log | STET_CORES=1 expect_exit 0 --corrected from_pipe
+cmp from_file from_input
+cmp from_file from_pipe
+awk -F, -v OFS=, 'NR == FNR { correction[$1] = $7; next }
+FNR > 1 && $5 != "" && correction[$1] != "" { $5 = sprintf("%.3f", $5 + correction[$1]) }
+{ print }' biases log | cmp - from_file
+
+# Runs a command while the program is waiting to print its crossings, and checks the exit code.
+meanwhile() {
+  { "$PROGRAM" --max-gap 15s --level 1 --corrected new log 2> err && echo 0 > code || echo $? > code; } |
+    { read -r _; sh -c "$2"; cat > /dev/null; }
+  [ "$(cat code)" = "$1" ] || { echo "$2: exit code $(cat code), not $1: $(cat err)"; exit 1; }
+}
+
+meanwhile 0 'echo Late,0,0,0,1 >> log'
+cmp new from_file
+rm new
+
+meanwhile 3 'echo Other,0,0,0,1 > new'
+echo Other,0,0,0,1 | cmp - new
+rm new
+
+meanwhile 3 'printf D | dd of=log bs=1 seek=20 conv=notrunc 2> /dev/null'
+[ ! -e new ]
