@@ -5,7 +5,7 @@
 // move, if some of them are fixed. It uses conjugate gradients, which alone would take a step for
 // each line of a long chain. So they're preconditioned by an approximate Gaussian elimination, as
 // in Gao, Kyng and Spielman's "Robust and Practical Solution of Laplacian Equations by Approximate
-// Elimination", and then take a few dozen steps for a network of any shape.
+// Elimination", and then take few steps whatever the network's shape.
 import math
 import random
 import ./bias { Link }
