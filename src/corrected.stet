@@ -32,6 +32,8 @@ type Corrections = Map<List<u8>, Correction>
 
 // Call this once the input has ended, since `tee` may have been filling the file.
 pub fn Target.check(self) {
+  claim if succeeds { log.has_position(@path) returned false }
+
   reason = @forbidden() catch e { fail NotSaved { reason: "{e}" } }
   if reason is some(forbidden) { fail forbidden }
 }

@@ -1,6 +1,8 @@
 // The corrections that level one network. At the best fit, each line that isn't held has corrected
 // links that sum to zero: that's where the sum of their squares stops falling. Floats propose an
 // answer, and it's only accepted once integers show that it's close to that fit.
+part proofs/fit
+
 import ./bias { Link }
 import ./solver { Solver }
 
@@ -24,22 +26,84 @@ type Margin = Int where 0 <= it <= widest_margin
 
 const most_rounds = 20
 
+// Exact corrections, in thousandths. A best fit is always made of fractions.
+pub spec data Fractions { numerators: List<Int>, denominator: Int }
+
+spec fn Fractions.of(self, line: Int) -> Int { @numerators.get(line) else 0 }
+
+spec fn Fractions.imbalance(self, line: Int, own: [Link]) -> Int {
+  own.sum(link => link.value * @denominator + @of(line) - @of(link.other))
+}
+
+spec fn Fractions.is_best_fit(self, links: [List<Link>], is_held: [Bool]) -> Bool {
+  @denominator > 0
+    and @numerators.size == links.size
+    and is_held.size == links.size
+    and (is_held.has(true) or @numerators.sum() == 0)
+    and every line, own in links {
+      if is_held[line] { @of(line) == 0 } else { @imbalance(line, own) == 0 }
+    }
+}
+
+// The correction is less than a thousandth from the line's exact one.
+spec fn Fractions.is_close(self, line: Int, correction: Int) -> Bool {
+  -@denominator < correction * @denominator - @of(line) < @denominator
+}
+
+spec fn are_inside(links: [List<Link>]) -> Bool {
+  every own in links {
+    every link in own { link.other < links.size }
+  }
+}
+
 // `links` has each line's kept links, and they have to join all the lines.
 pub fn corrections(links: [List<Link>], is_held: [Bool]) -> List<Correction> {
   require links.size > 0, is_held.size == links.size
-
-  if is_held.has(true) {
-    return estimated(links, is_held).map(estimate => rounded(estimate))
+  require links.all(own => own.all(link => link.other < links.size))
+  claim if succeeds {
+    result.size == links.size and every best: Fractions {
+      if best.is_best_fit(links, is_held) {
+        every line, own in result { best.is_close(line, own) }
+      }
+    }
   }
 
-  // Moving all the lines together changes no link. So hold the first, and then take off the mean.
-  estimates = estimated(links, List.filled_by(links.size, line => line == 0))
-  shift = mean(estimates)
-  estimates.map(estimate => rounded(estimate - shift))
+  // With no line held, moving them all together changes no link. So the first is fixed, and then
+  // the mean is taken off.
+  has_held = is_held.has(true)
+  is_fixed = List.filled_by(links.size, line => if has_held { is_held[line] } else { line == 0 })
+  estimates = estimated(links, is_fixed)
+  shift = if has_held { 0 } else { mean(estimates) }
+  found = estimates.map(estimate => rounded(estimate - shift))
+  prove are_rounded(found, estimates, shift)
+  prove every best: Fractions {
+    if best.is_best_fit(links, is_held) {
+      every line, own in found { best.is_close(line, own) }
+    }
+  } by {
+    base = if has_held { 0 } else { best.of(0) }
+    prove best.is_balanced(links, is_fixed, base)
+    prove every margins: List<Margin> {
+      if passes(margins, links, is_fixed, estimates) { are_near(estimates, best, base) }
+    } by {
+      passing_is_near(margins, links, is_fixed, estimates, best, base)
+    }
+
+    if not has_held { mean_undoes_base(shift, estimates, best, base) }
+    rounded_is_close(found, estimates, shift, best, base)
+  }
+
+  found
 }
 
 // Each round works out exactly what's still wrong, and has the solver mend that.
 fn estimated(links: [List<Link>], is_fixed: [Bool]) -> List<Estimate> {
+  proved require is_fixed.size == links.size, are_inside(links)
+  claim if succeeds {
+    result.size == links.size
+      and any margins: List<Margin> { passes(margins, links, is_fixed, result) }
+  }
+
   solver = Solver.new(links, is_fixed)
   margins = margins_for(solver, links)
   var estimates: List<Estimate> = List.filled(links.size, 0)
@@ -60,6 +124,14 @@ fn is_within(
   is_fixed: [Bool],
   estimates: [Estimate],
 ) -> Bool {
+  require is_fixed.size == links.size
+  claim if result
+      and are_inside(links)
+      and margins.size == links.size
+      and estimates.size == links.size {
+    passes(margins, links, is_fixed, estimates)
+  }
+
   for line, own in links {
     if is_fixed[line] {
       if estimates[line] != 0 { return false }
@@ -98,12 +170,15 @@ fn moved(estimate: Estimate, move: F64) -> Estimate {
 // Their sum may not fit, so this drops their last bits first.
 fn mean(estimates: [Estimate]) -> i128 {
   require estimates.size > 0
+  claim is_mean(result, estimates)
 
   estimates.sum(estimate => estimate / (1 << 24)) / estimates.size * (1 << 24)
 }
 
 // The first rounding drops what error is left, so that a tie is seen as one.
 fn rounded(estimate: i128) -> Correction {
+  claim if succeeds { is_rounded(result, estimate) }
+
   steps = estimate.div_round(unit >> 16, :half_even) else never
   Correction.of(steps.div_round(1 << 16, :half_even) else never) else fail Unsure.too_large
 }

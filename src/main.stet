@@ -61,6 +61,9 @@ fn run(options: Options) {
   claim before write_tables(_, _, _, _) { log.read returned _ or log.read_original returned _ }
   claim before corrected.save(_, _, _, _) { write_tables returned _ }
 
+  // A file that's forbidden for the corrected log is refused before anything is written.
+  claim before write_tables(_, _, _, _) { options.corrected is none or Target.check returned _ }
+
   (log_path, biases_path) = (options.log?.path(), options.biases?.path())
   if log_path is some(input) and biases_path is some(output) and io.is_same_file(input, output) {
     fail Failure.would_replace_log
