@@ -75,14 +75,12 @@ pub fn corrections(links: [List<Link>], is_held: [Bool]) -> List<Correction> {
   estimates = estimated(links, is_fixed)
   shift = if has_held { 0 } else { mean(estimates) }
   found = estimates.map(estimate => rounded(estimate - shift))
-  prove are_rounded(found, estimates, shift)
   prove every best: Fractions {
     if best.is_best_fit(links, is_held) {
       every line, own in found { best.is_close(line, own) }
     }
   } by {
     base = if has_held { 0 } else { best.of(0) }
-    prove best.is_balanced(links, is_fixed, base)
     prove every margins: List<Margin> {
       if passes(margins, links, is_fixed, estimates) { are_near(estimates, best, base) }
     } by {
@@ -90,7 +88,6 @@ pub fn corrections(links: [List<Link>], is_held: [Bool]) -> List<Correction> {
     }
 
     if not has_held { mean_undoes_base(shift, estimates, best, base) }
-    rounded_is_close(found, estimates, shift, best, base)
   }
 
   found

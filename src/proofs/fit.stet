@@ -116,6 +116,7 @@ proof fn none_is_past(
   }
 
   if links.size > 0 and not is_fixed[worst] {
+    // No neighbor is farther past its margin, and that contradicts the check that was passed.
     own = links[worst]
     prove every link in own {
       excess(link.other, sign, margins, estimates, best, base)
@@ -185,15 +186,7 @@ proof fn total_is_near(estimates: [Estimate], best: Fractions, base: Int, count:
     <= total
     <= count * widest_margin * best.denominator
 
-  if count > 0 {
-    total_is_near(estimates, best, base, count - 1)
-    prove total_of(estimates[..count])
-      == total_of(estimates[..count - 1]) + estimate_of(count - 1, estimates)
-    prove best.numerators[..count].sum() == best.numerators[..count - 1].sum() + best.of(count - 1)
-    prove -widest_margin * best.denominator
-      <= error(count - 1, estimates, best, base)
-      <= widest_margin * best.denominator
-  }
+  if count > 0 { total_is_near(estimates, best, base, count - 1) }
 }
 
 spec fn is_mean(shift: Int, estimates: [Estimate]) -> Bool {
@@ -218,25 +211,6 @@ proof fn mean_undoes_base(shift: Int, estimates: [Estimate], best: Fractions, ba
 
 spec fn is_rounded(correction: Int, estimate: Int) -> Bool {
   -(unit / 2 + (unit >> 17)) <= correction * unit - estimate <= unit / 2 + (unit >> 17)
-}
-
-spec fn are_rounded(found: [Correction], estimates: [Estimate], shift: Int) -> Bool {
-  found.size == estimates.size
-    and every line, own in found { is_rounded(own, estimate_of(line, estimates) - shift) }
-}
-
-proof fn rounded_is_close(
-  found: [Correction],
-  estimates: [Estimate],
-  shift: Int,
-  best: Fractions,
-  base: Int,
-) {
-  require are_near(estimates, best, base), undoes(shift, best, base), best.denominator > 0
-  require are_rounded(found, estimates, shift)
-  claim every line, own in found { best.is_close(line, own) } by {
-    prove is_rounded(own, estimate_of(line, estimates) - shift)
-  }
 }
 
 // The claims aren't empty: a loop whose links add up to 1 has a best fit, in thirds.
