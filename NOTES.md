@@ -59,7 +59,7 @@ None.
 - A log may have up to about 2.1 billion positions.
 - LIMIT is rounded as a depth is, and so is compared with a link in whole thousandths.
 - The exact corrections of a network with no held line sum to zero. The printed ones may miss that
-  by their rounding.
+  by their rounding. One that's close to halfway between two thousandths may be rounded either way.
 - `--hold` may be repeated, and holds all the lines that it names.
 - The crossings are printed before the survey is leveled, so they're there even if that fails.
 - The corrected log is saved last. If that fails, both tables have already been written.

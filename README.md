@@ -1,7 +1,8 @@
 # crossings
 
 Finds where a research ship's tracks cross, compares the depths that it measured on each pass, and
-gives each survey line's typical bias. Build it with `stet build`, which writes tmp/main.
+gives each survey line's typical bias. It can also level the survey, and save a corrected log. Build
+it with `stet build`, which writes tmp/main.
 
     $ tmp/main --max-gap 15s examples/survey.csv
     x,y,line_1,time_1,depth_1,line_2,time_2,depth_2,difference
@@ -22,7 +23,76 @@ minute just there. To get the two tables as two files:
     $ tmp/main --max-gap 15s --biases tmp/biases.csv examples/survey.csv > tmp/crossings.csv
 
 The exit code is 1 for a damaged log, 2 for a wrong option or an unreadable file, and 3 if output
-was lost. `--biases` replaces its file, but refuses to replace a survey log.
+was lost, the survey couldn't be leveled or the corrected log couldn't be saved. `--biases` replaces
+its file, but refuses to replace a survey log.
+
+## Leveling the survey
+A bias is only relative to the lines crossed, so it can't be applied. `--level LIMIT` fits all the
+lines together, and gives each a correction to add to its depths. This is the whole job, if East1 is
+a line that you trust:
+
+    $ tmp/main --max-gap 15s --level 1 --hold East1 --biases tmp/lines.csv \
+        --corrected tmp/level.csv examples/survey.csv > tmp/crossings.csv
+    $ cat tmp/lines.csv
+    line,comparisons,bias,network,links,rejected,correction,residual
+    East1,2,-0.300,1,2,0,0.000,0.000
+    East2,1,-0.200,1,1,0,0.000,0.000
+    North1,1,0.400,1,1,0,-0.400,0.000
+    North2,2,0.200,1,2,0,-0.200,0.000
+
+The crossings and the biases are still those of your log. To see how the corrected one agrees, run
+it in its turn:
+
+    $ tmp/main --max-gap 15s --biases tmp/after.csv tmp/level.csv
+    x,y,line_1,time_1,depth_1,line_2,time_2,depth_2,difference
+    100.000,100.000,East1,10.000,51.000,North1,306.667,51.000,0.000
+    250.000,100.000,East1,25.000,52.500,North2,406.667,52.500,0.000
+    250.000,200.000,East2,105.000,54.500,North2,403.333,54.500,0.000
+
+Two lines that were compared have one *link*, however often they cross. Its value is the median of
+one's depth minus the other's. A link whose size is more than LIMIT is rejected as wild, and the
+others are kept. Lines that kept links join, directly or through others, are a *network*.
+
+| Column | What it holds |
+|-|-|
+| network | Its number, from 1, in the order of the networks' first lines in the table |
+| links, rejected | How many of the line's links were kept, and how many weren't |
+| correction | What to add to its depths. The corrections make the sum of the squares of the kept links' corrected values as small as possible. |
+| residual | The largest size of its kept links, once the printed corrections are applied |
+
+A line with no kept link has no network, correction or residual. The lines that `--hold A,B` names
+get a correction of exactly 0, and in a network with none of those the corrections sum to zero. So
+two networks aren't leveled with each other, unless each has a held line.
+
+### Choosing LIMIT
+LIMIT is in the depths' unit. It should be more than two sound lines could differ by, from tide,
+draft and noise together, and less than a blunder such as a lost bottom.
+1. Run without `--level`, and find the largest bias that you believe. Two such lines may be off in
+   opposite directions, so start at two or three times that.
+2. Run with `--level`, and without `--corrected`. If sound lines have `rejected` links, or the survey
+   falls into more networks than it should, raise LIMIT.
+3. A `residual` far above the others is a wild link that was kept, and it pulls its neighbors off
+   too. Find it among those lines' crossings, and lower LIMIT below it. A line with just one link
+   always fits it, so look at the size of its `correction` instead.
+
+### The corrected log
+`--corrected FILE` saves a copy of the log. Each position's depth has its line's printed correction
+added, and is written with three decimals. Every other byte stays, and so do the depths of a line
+with no correction.
+
+FILE is saved whole or not at all, so it can't be a pipe. It may not be the `--biases` file, the
+place that standard output goes to, or a survey log. That includes one that you corrected earlier,
+so remove that first to level again.
+
+### Limits
+Each printed correction is less than 0.001 from the exact one. If the program can't be sure of that,
+it exits with 3 and saves nothing. That happens in two cases:
+- A correction would have over 15 digits before the point.
+- A network is so long and thin that the fit doesn't settle. A chain of 4 million lines, each of
+  which meets only the next, is leveled, and one of 8 million isn't.
+
+If a corrected depth would have over 12 digits before the point, the tables are written, but FILE
+isn't saved and the exit code is 3.
 
 ## The log
 It's a file or standard input, in CSV without quotes. The header `line,time,x,y,depth` is optional.
@@ -69,10 +139,17 @@ input is checked, so mend each log before you join it to another.
 5. **Printing.** src/search.stet works in the order of the table, so rows are printed as they're
    found. src/sheet.stet works them out 64 at a time, with products of 32-bit integers. It leaves
    touches to src/geometry.stet, and very large numbers to src/compare.stet.
+6. **Leveling.** src/level.stet finds the networks. For each, src/solver.stet proposes corrections in
+   floats, and src/fit.stet refines them until a check in integers shows that they're close enough.
 
 On four cores, 20 million positions (890 MB, with 2.6 million crossings) take 0.13 s and 120 MB of
 memory, or 0.16 s without AVX-512. `python3 bench/cruises.py > tmp/log` makes that log. Rows of
 over 64 bytes, or with more than three decimals, are read several times more slowly.
+
+Leveling that log's 3,800 lines adds about 0.1 s, and saving the corrected log about 2 s. If 4,000
+lines all cross each other, their 8 million links take 8 s and 1.2 GB. A network of a million lines
+can take two minutes. For `--corrected`, a file is read again, but a log that comes by a pipe is
+kept in memory, so give a very large one by its name.
 
 Each crossing between two lines keeps 2 to 50 bytes for the biases: 2 in port, where the same lines
 cross again and again. A ship that wanders at its mooring makes many crossings, and 10,000 such
@@ -110,11 +187,20 @@ a reading that it needs is.
 **A bias is the median** of the differences that were collected for its line (src/bias.stet). If
 more than half of them are in some range, so is the bias, however wild the rest are.
 
-**No table is written if reading the log fails** (src/main.stet).
+**Corrections that pass the check are less than 0.001 from the best fit** to the links that were
+collected for their network (src/fit.stet). The claim describes the best fit by its equations: a held
+line has 0, every other line's corrected links sum to zero, and if none is held, so do the
+corrections. The check runs on every fit, and it isn't proved that one ever passes.
+
+**No table is written if reading the log fails** (src/main.stet). With `--corrected`, nothing is
+written until its file has been searched for a position and none was found, and it's saved after the
+tables.
 
 ## What's checked at run time
 - src/sheet.stet divides with floats, and checks each answer in integers. What's proved is that an
   answer that passes is right. The others are worked out again by src/compare.stet.
+- src/solver.stet isn't proved. Its answers are only used once they pass src/fit.stet's check.
+- When a file is read again for `--corrected`, a hash checks that its rows haven't changed.
 - Overflow and indexes are checked where they aren't proved, apart from vector code that uses
   wrapping arithmetic. A failed check stops the program. It isn't proved that no check fails, or
   that the program ends.
@@ -129,10 +215,13 @@ more than half of them are in some range, so is the bias, however wild the rest 
   pair that's accepted as one row, with the right names, numbers, empty fields and `difference`.
   It includes handing the rows that src/sheet.stet can't do to src/compare.stet.
 - **Collecting each line's differences,** and writing the table of biases.
-- **Not saving the biases over a log,** or over the crossings.
+- **Making the links and the networks.** That's each pair's median, rejecting a wild link, giving the
+  fit just one network's kept links and held lines, and the counts and residuals.
+- **Writing the corrected log,** with only its depths changed, and whole or not at all.
+- **Not saving the biases or the corrected log over a log,** over the crossings or over each other.
 - **The summary's counts,** the options and the exit codes.
 
 Each fast part is compared with a plain version on generated input: reading and packing with a
 track that takes one row at a time, the search with one that tries every pair, the table's rows
 with exact integers, and the biases with sorting. The whole output is compared with a model in
-exact fractions.
+exact fractions, and so are the corrections and the corrected log.

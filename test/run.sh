@@ -35,6 +35,24 @@ cat log | expect_exit 0 --max-gap 15s --biases saved
 diff crossings out
 diff biases saved
 
+# This is its example of leveling.
+expect_exit 0 --max-gap 15s --level 1 --hold East1 --biases lines --corrected level log
+diff crossings out
+diff - lines <<'END'
+line,comparisons,bias,network,links,rejected,correction,residual
+East1,2,-0.300,1,2,0,0.000,0.000
+East2,1,-0.200,1,1,0,0.000,0.000
+North1,1,0.400,1,1,0,-0.400,0.000
+North2,2,0.200,1,2,0,-0.200,0.000
+END
+expect_exit 0 --max-gap 15s --biases after level
+diff - out <<'END'
+x,y,line_1,time_1,depth_1,line_2,time_2,depth_2,difference
+100.000,100.000,East1,10.000,51.000,North1,306.667,51.000,0.000
+250.000,100.000,East1,25.000,52.500,North2,406.667,52.500,0.000
+250.000,200.000,East2,105.000,54.500,North2,403.333,54.500,0.000
+END
+
 # The biases may be sent to the file that the crossings are going to, by any of its names.
 ln -s out link
 for name in out link /dev/stdout; do
