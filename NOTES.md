@@ -4,7 +4,8 @@
 None.
 
 ## Rules that must always hold
-1. I get every crossing, however long the segments or crowded the port, and none that isn't one.
+1. I get every crossing of the lines that I didn't skip, however long the segments or crowded the
+   port, and none that isn't one.
 2. I get each crossing once, even on a cell border or exactly at a recorded position.
 3. Consecutive segments don't cross at their shared end, even if the ship stood still there.
 4. A gap in the recording is never bridged, and a missing depth is never made up.
@@ -19,6 +20,7 @@ None.
     another network, has no effect on that fit.
 11. The corrected log differs from mine only in its depths, each moved by just its line's printed
     correction. It's saved whole or not at all.
+12. A skipped line is in neither table, and its depths have no effect on any number in them.
 
 ## Other rules that a user would notice
 - `--max-gap` is required, since only the science party knows how often its logger writes.
@@ -56,7 +58,7 @@ None.
   are without it.
 - The summary counts the gaps inside lines, and not the breaks between them.
 - Results round a tie to the even thousandth. The log's numbers round one away from zero.
-- A log may have up to about 2.1 billion positions.
+- A log may have up to about 2.1 billion positions, apart from those of skipped lines.
 - LIMIT is rounded as a depth is, and so is compared with a link in whole thousandths.
 - The exact corrections of a network with no held line sum to zero. The printed ones may miss that
   by their rounding. One that's close to halfway between two thousandths may be rounded either way.
@@ -66,3 +68,10 @@ None.
 - `--corrected` can't save to a pipe or a terminal, which might get only a part. That exits with 3.
 - If the log grows during a run, the corrected log has just the rows that were leveled. If those
   rows change, it isn't saved.
+- A skipped line's rows are checked like any others, so a damaged one still refuses the log.
+- No track joins the rows on either side of a skipped line's, even if they're of one line. That's a
+  break between lines, and isn't counted as a gap.
+- A pass carries on through a skipped line only if the ship stood still all through it, with no gap.
+  If it sailed off and came back to the same point, that's two passes, and they touch.
+- A row with no position marks a gap even if it has a skipped line's name.
+- An empty name in `--skip` matches no line, and nor does `*` in an empty log, so both are errors.
