@@ -1,5 +1,7 @@
 // Joins fixes into legs, never across a gap. Parts of a log can be recorded side by side, and then
 // appended in order.
+//
+// A skipped line's fixes make no legs and aren't counted, but still show where a pass breaks off.
 import ./leg { Draft, most_fixes }
 import ./shape { Shape }
 import ./track { Fix, LineId, Row, Track, is_joined, renumbered }
@@ -10,11 +12,12 @@ pub type Recorder {
   pub readonly track: Track,
   draft: Draft = Draft {},
   line: LineId = 0,
+  is_skipped: Bool = false,
   pub readonly is_after_gap: Bool,
   is_broken: Bool = false,  // There has been a break since the last leg.
 }
   // Once there has been a fix, the draft ends with the latest one.
-  claim @track.ends_with(@draft, @line) and (@draft.size > 0 or @track.rows.is_empty())
+  claim @track.ends_with(@draft, @line, @is_skipped) and (@draft.size > 0 or @track.rows.is_empty())
   claim @is_broken == @track.breaks_before(@track.rows.size - @draft.size)
   claim every method { @track.max_gap == old @track.max_gap }
   // A marked gap is remembered until the next fix.
@@ -57,6 +60,7 @@ inline fn Recorder.latest(self) -> Fix? {
     line: @line,
     point: @draft.point(@draft.size - 1),
     reading: @draft.reading(@draft.size - 1),
+    is_skipped: @is_skipped,
   }
 }
 
@@ -72,18 +76,24 @@ pub fn Recorder.can_add(self, fix: Fix) -> Bool {
 }
 
 pub fn Recorder.add(edit self, fix: Fix) {
+  // A line is skipped in all of its rows or in none.
+  require @draft.size == 0 or fix.line != @line or fix.is_skipped == @is_skipped
   claim @track.rows == old @track.rows + [fix.row(old @is_after_gap)] and not @is_after_gap
 
   before = @latest() else fix
   is_break = @is_after_gap or not is_unbroken(before, fix, @track.max_gap)
-  if is_break and @draft.size > 0 and before.line == fix.line { @track.count_gap() }
+  if is_break and @draft.size > 0 and before.line == fix.line and not fix.is_skipped {
+    @track.count_gap()
+  }
+
   is_apart = is_break or before.line != fix.line
   if is_apart or @draft.size == most_fixes { @end_leg() }
   if is_apart { @draft.drop_first(@draft.size) }
 
-  @track.count_positions(1, proof_only([fix.row(@is_after_gap)]))
+  @track.count_positions(Int(not fix.is_skipped), proof_only([fix.row(@is_after_gap)]))
   @draft.push(fix.point, fix.reading)
-  (@line, @is_after_gap, @is_broken) = (fix.line, false, @is_broken or is_break)
+  (@line, @is_skipped) = (fix.line, fix.is_skipped)
+  (@is_after_gap, @is_broken) = (false, @is_broken or is_break)
 }
 
 // Returns the shape of the row that was just added, if it has one.
@@ -103,7 +113,8 @@ pub inline fn Recorder.add_alike(edit self, edit shape: Shape, text: [u8]) -> In
   longest_step = @track.max_gap.ms() / shape.units[leg.time]
   var count = 0
   loop {
-    invariant @track.ends_with(@draft, @line) and (@draft.size > 0 or @track.rows.is_empty())
+    invariant @track.ends_with(@draft, @line, @is_skipped)
+      and (@draft.size > 0 or @track.rows.is_empty())
     invariant @is_broken == @track.breaks_before(@track.rows.size - @draft.size)
     invariant @track.rows.size == (old @track.rows).size + count
       and is_carried_on(@track.rows, old @track.rows)
@@ -111,7 +122,8 @@ pub inline fn Recorder.add_alike(edit self, edit shape: Shape, text: [u8]) -> In
     spec (first, before) = (@draft.size, @track.rows)
     added = shape.read_rows(text[count * shape.row_size..], longest_step, edit @draft)
     proof steps_are_within(@draft, first, longest_step, @track.max_gap)
-    @track.count_positions(added, proof_only(rows_of(@draft, first, @line)))
+    counted = if @is_skipped { 0 } else { added }
+    @track.count_positions(counted, proof_only(rows_of(@draft, first, @line, @is_skipped)))
     prove every n in 0..@draft.size {
       @draft.sample(n) == @track.rows[before.size - first + n].sample
         and @track.rows[before.size - first + n].line == @line
@@ -135,15 +147,17 @@ proof fn steps_are_within(draft: Draft, first: Size, longest_step: Int, max_gap:
 }
 
 // The draft's fixes from `first` on, with no gap marked before any.
-spec fn rows_of(draft: Draft, first: Size, line: LineId) -> [Row] {
+spec fn rows_of(draft: Draft, first: Size, line: LineId, is_skipped: Bool) -> [Row] {
   range_list(first, draft.size)
-    .map(place => Row { line, sample: draft.sample(place), is_after_gap: false })
+    .map(place => Row { line, sample: draft.sample(place), is_after_gap: false, is_skipped })
 }
 
-// Any new rows are of the latest line.
+// Any new rows are of the latest line, and are skipped if it is.
 pub spec fn is_carried_on(rows: [Row], before: [Row]) -> Bool {
   before.is_prefix_of(rows) and every n in before.size..rows.size {
-    before.size > 0 and rows[n].line == before[before.size - 1].line
+    before.size > 0
+      and rows[n].line == before[before.size - 1].line
+      and rows[n].is_skipped == before[before.size - 1].is_skipped
   }
 }
 
@@ -160,10 +174,13 @@ spec fn is_sailed(from: Fix, to: Fix, max_gap: Duration) -> Bool {
   from.line == to.line and 0 <= (to.reading.time - from.reading.time) * 1000 <= max_gap.micros()
 }
 
-// Makes a leg of the draft if the ship moved, and leaves only its last fix.
+// Makes a leg of the draft if the ship moved, and leaves only its last fix. A move on a skipped
+// line makes no leg, and ends the pass.
 fn Recorder.end_leg(edit self) {
   claim @track.rows == old @track.rows and @track.is_complete()
-  claim @draft.size == min(old @draft.size, 1) and @line == old @line
+  claim @draft.size == min(old @draft.size, 1)
+    and @line == old @line
+    and @is_skipped == old @is_skipped
 
   var still = 0
   while still + 1 < @draft.size and @draft.stands_still(still) {
@@ -175,8 +192,8 @@ fn Recorder.end_leg(edit self) {
 
   if still > 0 { @draft.drop_first(still) }
   if @draft.size < 2 { return }
-  @track.add_leg(@draft, @line, @is_broken)
-  @is_broken = false
+  if not @is_skipped { @track.add_leg(@draft, @line, @is_broken) }
+  @is_broken = @is_skipped
   @draft.drop_first(@draft.size - 1)
 }
 
@@ -215,8 +232,8 @@ pub fn Recorder.append(edit self, part: Part, lines: [LineId]) {
   }
 
   @end_leg()
-  @track.append(part.track, lines, @is_broken)
-  (@line, @is_after_gap) = (lines[latest.line], part.is_after_gap)
+  @track.append(part.track, lines, @is_broken, @is_skipped)
+  (@line, @is_skipped, @is_after_gap) = (lines[latest.line], latest.is_skipped, part.is_after_gap)
   @is_broken = (@is_broken and part.track.legs.is_empty()) or part.is_broken
   @draft.drop_first(@draft.size)
   @draft.push(latest.point, latest.reading)

@@ -27,13 +27,19 @@ pub data Pair { earlier: SegmentId, later: SegmentId }
 // Positions further apart in time than this aren't joined.
 pub type MaxGap = Duration where it >= 0s, "can't be negative"
 
-pub data Fix { line: LineId, point: Point, reading: Reading }
+// A fix is skipped if its line isn't part of the survey.
+pub data Fix { line: LineId, point: Point, reading: Reading, is_skipped: Bool = false }
 
 // A position of the log, as claims see it, and whether the log marks a gap just before it.
-pub spec data Row { line: Int, sample: Sample, is_after_gap: Bool }
+pub spec data Row { line: Int, sample: Sample, is_after_gap: Bool, is_skipped: Bool }
 
 pub spec fn Fix.row(self, is_after_gap: Bool) -> Row {
-  Row { line: @line, sample: leg.sample_of(@point, @reading), is_after_gap }
+  Row {
+    line: @line,
+    sample: leg.sample_of(@point, @reading),
+    is_after_gap,
+    is_skipped: @is_skipped,
+  }
 }
 
 // No gap is marked before row n, and the row before it is of the same line and at most `max_gap`
@@ -45,10 +51,10 @@ pub spec fn is_joined(rows: [Row], n: Int, max_gap: Duration) -> Bool {
     and 0 <= (rows[n].sample.time - rows[n - 1].sample.time) * 1000 <= max_gap.micros()
 }
 
-// The ship sailed to none of the rows after `from`, up to and including `to`.
+// The ship sailed to none of the rows after `from`, up to and including `to`, but for skipped ones.
 pub spec fn has_no_track(rows: [Row], from: Int, to: Int, max_gap: Duration) -> Bool {
   every n in from + 1..to + 1 {
-    if is_joined(rows, n, max_gap) {
+    if is_joined(rows, n, max_gap) and not rows[n].is_skipped {
       rows[n].sample.x == rows[n - 1].sample.x and rows[n].sample.y == rows[n - 1].sample.y
     }
   }
@@ -72,11 +78,13 @@ spec fn is_stopped(rows: [Row], n: Int, max_gap: Duration) -> Bool {
     and 0 <= (own.time - before.time) * 1000 <= max_gap.micros()
 }
 
-// The leg's fixes are the rows from `first` on, and there's no gap between any two of them.
+// The leg's fixes are the rows from `first` on. None is skipped, and there's no gap between any
+// two.
 pub spec fn is_run(own: Leg, rows: [Row], first: Int, max_gap: Duration) -> Bool {
   0 <= first <= rows.size - own.size
     and rows[first].line == own.line
     and (every n in 0..Int(own.size) { own.samples[n] == rows[first + n].sample })
+    and (every n in first..first + own.size { not rows[n].is_skipped })
     and (every n in first + 1..first + own.size { is_joined(rows, n, max_gap) })
 }
 
@@ -95,11 +103,12 @@ pub type Track {
   pub readonly rows: ProofOnly<List<Row>> = proof_only([]),
   first_rows: ProofOnly<List<Int>> = proof_only([]),
 }
-  claim @rows.size == @position_count
+  claim @position_count == @rows.count(row => not row.is_skipped)
     and @outlines.size == @legs.size
     and @first_rows.size == @legs.size
   claim every n, own in @legs { own.is_in(@bytes) and @outlines[n].is_true_of(own.samples) }
-  // No step bridges a marked gap or a gap in time, runs backward in time, or joins two lines.
+  // No step bridges a marked gap or a gap in time, runs backward in time, joins two lines or has a
+  // skipped row at either end.
   claim every n, own in @legs { is_run(own, @rows, @first_rows[n], @max_gap) }
   claim every own in @legs { own.step(0).from != own.step(0).to }
   // No step is in two legs, and no track is left out before a leg.
@@ -154,7 +163,7 @@ pub fn Track.reserve(edit self, log_bytes: Int) {
 pub inline fn Track.count_gap(edit self) { @gap_count += 1 }
 
 pub inline fn Track.count_positions(edit self, count: Size, rows: ProofOnly<List<Row>>) {
-  proved require rows.size == count
+  proved require count == rows.count(row => not row.is_skipped)
   claim @rows == old @rows + rows and @max_gap == old @max_gap
   claim every row in -1..(old @rows).size {
     if (old self).reaches(row) { @reaches(row) }
@@ -168,19 +177,21 @@ pub inline fn Track.count_positions(edit self, count: Size, rows: ProofOnly<List
 }
 
 // The draft has the latest rows, which are all of this line and have no gap between them.
-pub spec fn Track.ends_with(self, draft: Draft, line: LineId) -> Bool {
+pub spec fn Track.ends_with(self, draft: Draft, line: LineId, is_skipped: Bool) -> Bool {
   first = @rows.size - draft.size
   draft.is_valid()
     and first >= 0
     and @reaches(min(first, @rows.size - 1))
     and (every n in 0..draft.size {
-      draft.sample(n) == @rows[first + n].sample and @rows[first + n].line == line
+      draft.sample(n) == @rows[first + n].sample
+        and @rows[first + n].line == line
+        and @rows[first + n].is_skipped == is_skipped
     })
     and (every n in first + 1..@rows.size { is_joined(@rows, n, @max_gap) })
 }
 
 pub fn Track.add_leg(edit self, draft: Draft, line: LineId, opens: Bool) {
-  proved require @ends_with(draft, line), not draft.stands_still(0)
+  proved require @ends_with(draft, line, false), not draft.stands_still(0)
   proved require opens == @breaks_before(@rows.size - draft.size)
   claim not @breaks_before(@rows.size - 1)
   claim @is_complete() and @rows == old @rows and @max_gap == old @max_gap
@@ -192,7 +203,7 @@ pub fn Track.add_leg(edit self, draft: Draft, line: LineId, opens: Bool) {
   holds_course = not opens and (@outlines.last()?.courses else 0) & outline.courses != 0
   @legs.push(own)
   @outlines.push(Outline { ..outline, holds_course })
-  @first_rows = proof_only(@first_rows + [@position_count - draft.size])
+  @first_rows = proof_only(@first_rows + [@rows.size - draft.size])
   @segment_count += if outline.courses != 0 { draft.size - 1 } else { draft.move_count() }
 }
 
@@ -216,19 +227,21 @@ pub spec fn Track.leads_to(self, part: Track, lines: [LineId]) -> Bool {
     and last.sample == first.sample
     and (last.is_after_gap or not first.is_after_gap)
     and last.line == lines[first.line]
+    and last.is_skipped == first.is_skipped
 }
 
-// If `opens` is true, the part's first leg opens a pass.
-pub fn Track.append(edit self, part: Track, lines: [LineId], opens: Bool) {
+// If `opens` is true, the part's first leg opens a pass. `is_skipped` is about the row that's in
+// both.
+pub fn Track.append(edit self, part: Track, lines: [LineId], opens: Bool, is_skipped: Bool) {
   require part.max_gap == @max_gap
   proved require @is_complete(), part.is_complete(), @leads_to(part, lines)
-  proved require opens == @breaks_before(@rows.size - 1)
+  proved require opens == @breaks_before(@rows.size - 1), is_skipped == part.rows[0].is_skipped
   claim @breaks_before(@rows.size - 1)
     == ((opens and part.legs.is_empty()) or part.breaks_before(part.rows.size - 1))
   claim @rows == old @rows + renumbered(part.rows, lines)[1..]
   claim @is_complete() and @max_gap == old @max_gap
 
-  spec shift = @position_count - 1
+  spec shift = @rows.size - 1
   (leg_count, byte_count) = (@legs.size, @bytes.size)
   @bytes.extend(part.bytes)
   for n, own in part.legs {
@@ -243,7 +256,7 @@ pub fn Track.append(edit self, part: Track, lines: [LineId], opens: Bool) {
   }
 
   @outlines.extend(part.outlines)
-  @position_count += part.position_count - 1
+  @position_count += part.position_count - Int(not is_skipped)
   @segment_count += part.segment_count
   @gap_count += part.gap_count
   @rows = proof_only(@rows + renumbered(part.rows, lines)[1..])
