@@ -6,34 +6,35 @@ import ./parser { Batch, Parser, id_of }
 import ./pieces { Stream, piece_bytes, span_bytes }
 import ./recorder { Recorder }
 import ./rows { Problem }
+import ./skip { Skip }
 import ./track { Fix, LineId, Row, Track, renumbered }
 
 // A larger file's track grows as it's read, so that a size alone can't use up the memory.
 const most_reserved_for = 1 << 32
 
-// A line's id is the place of its name in `names`.
+// A line's id is the place of its name in `names`, which has the skipped lines too.
 pub data Survey { track: Track, names: List<Text> }
 
 pub data BadRow { row_number: Int, problem: Problem }
 
 // Reads standard input if there's no path.
-pub fn read(path: Path?, max_gap: Duration) -> Survey {
+pub fn read(path: Path?, max_gap: Duration, skip: Skip) -> Survey {
   claim if succeeds {
     result.track.max_gap == max_gap and result.track.is_complete()
   }
 
   opened: io.File? = if path is some(name) { io.open(name) } else { io.open_stdin() }
-  file = take opened else return read_stream(io.stdin(), max_gap, piece_bytes)
+  file = take opened else return read_stream(io.stdin(), max_gap, skip, piece_bytes)
   stat = file.stat()
   if stat.kind == :file and stat.size > span_bytes {
-    read_file(file, stat.size, max_gap)
+    read_file(file, stat.size, max_gap, skip)
   } else {
-    read_stream(file.into_reader(), max_gap, piece_bytes)
+    read_stream(file.into_reader(), max_gap, skip, piece_bytes)
   }
 }
 
 // Like `read`, for a log that's going to be copied.
-pub fn read_original(original: Original, max_gap: Duration) -> Survey {
+pub fn read_original(original: Original, max_gap: Duration, skip: Skip) -> Survey {
   claim if succeeds {
     result.track.max_gap == max_gap and result.track.is_complete()
   }
@@ -43,7 +44,7 @@ pub fn read_original(original: Original, max_gap: Duration) -> Survey {
     :in_order,
     Builder { recorder: Recorder.new(max_gap) },
     part => {
-      var reader = Parser.new(max_gap, piece_bytes)
+      var reader = Parser.new(max_gap, skip, piece_bytes)
       original.each_piece(part, piece => reader.add_piece(piece))
       reader.finish()
     },
@@ -68,7 +69,7 @@ pub fn has_position(path: Path) -> Bool {
   false
 }
 
-fn read_file(file: io.File, size: Int, max_gap: Duration) -> Survey {
+fn read_file(file: io.File, size: Int, max_gap: Duration, skip: Skip) -> Survey {
   var whole = Recorder.new(max_gap)
   whole.reserve(min(size, most_reserved_for))
   builder = cores.fold(
@@ -76,7 +77,7 @@ fn read_file(file: io.File, size: Int, max_gap: Duration) -> Survey {
     :in_order,
     Builder { recorder: whole },
     span => {
-      var reader = Parser.new(max_gap, span_bytes)
+      var reader = Parser.new(max_gap, skip, span_bytes)
       span.each_piece(file, piece_bytes, piece => reader.add_piece(piece))
       reader.finish()
     },
@@ -86,13 +87,13 @@ fn read_file(file: io.File, size: Int, max_gap: Duration) -> Survey {
   builder.finish()
 }
 
-fn read_stream(take input: io.Reader, max_gap: Duration, size: Size) -> Survey {
+fn read_stream(take input: io.Reader, max_gap: Duration, skip: Skip, size: Size) -> Survey {
   (builder, _) = cores.fold_stream(
     Stream.new(input, size),
     Stream.next,
     :in_order,
     Builder { recorder: Recorder.new(max_gap) },
-    piece => parser.parse(piece, max_gap),
+    piece => parser.parse(piece, max_gap, skip),
     (edit builder, take batch) => builder.add(batch),
   )
 
@@ -115,6 +116,7 @@ fn Builder.add(edit self, batch: Batch) {
     every n, own in part.track.rows {
       row = @recorder.track.rows[before.track.rows.size + n]
       row.sample == own.sample
+        and row.is_skipped == own.is_skipped
         and row.is_after_gap == (own.is_after_gap or (n == 0 and before.is_after_gap))
         and 0 <= row.line < @ids.size
         and @ids.entry_list()[row.line].key == batch.names[own.line]

@@ -5,21 +5,25 @@ import ./recorder { TooManyPositions }
 import ./samples { is_same_track, steps }
 
 fn read_text(text: [u8], size: Size) -> Survey {
-  with Stdin = FakeStdin.new(text) { read_stream(io.stdin(), 1s, size) }
+  with Stdin = FakeStdin.new(text) { read_stream(io.stdin(), 1s, Skip.new([]), size) }
 }
 
 // One builder takes the rows in pieces of `size`, as if they'd come from different cores.
-fn build(text_rows: [Text], size: Int, max_gap: Duration = 1s) -> Survey {
+fn build(text_rows: [Text], size: Int, max_gap: Duration = 1s, skipped: [Text] = []) -> Survey {
   var builder = Builder { recorder: Recorder.new(max_gap) }
   for piece in text_rows.chunks(size) {
-    builder.add(parser.parse(piece.join("\n") + "\n", max_gap))
+    builder.add(parser.parse(piece.join("\n") + "\n", max_gap, Skip.new(skipped)))
   }
 
   builder.finish()
 }
 
 // The plain version, which takes one row at a time.
-fn plain_read(text_rows: [Text], max_gap: Duration) -> (PlainTrack, List<Text>) {
+fn plain_read(
+  text_rows: [Text],
+  max_gap: Duration,
+  skipped: [Text] = [],
+) -> (PlainTrack, List<Text>) {
   var plain = PlainTrack.new(max_gap), names = List<Text>()
   for n, row in text_rows {
     {
@@ -30,7 +34,8 @@ fn plain_read(text_rows: [Text], max_gap: Duration) -> (PlainTrack, List<Text>) 
           name: Text = rows.parse_name(parsed.line)
           names.push_unique(name)
           line = LineId(names.find(name) else panic("it was added"))
-          fix = Fix { line, point: parsed.point, reading: parsed.reading }
+          is_skipped = skipped.has(name)
+          fix = Fix { line, point: parsed.point, reading: parsed.reading, is_skipped }
           if not plain.can_add(fix) { fail Problem.time_runs_backward }
           plain.add(fix)
         }
@@ -43,8 +48,11 @@ fn plain_read(text_rows: [Text], max_gap: Duration) -> (PlainTrack, List<Text>) 
   (plain, names)
 }
 
-fn expect_plain_result(text_rows: [Text], size: Int, max_gap: Duration = 1s) {
-  expect_same_result(() => build(text_rows, size, max_gap), () => plain_read(text_rows, max_gap))
+fn expect_plain_result(text_rows: [Text], size: Int, max_gap: Duration = 1s, skipped: [Text] = []) {
+  expect_same_result(
+    () => build(text_rows, size, max_gap, skipped),
+    () => plain_read(text_rows, max_gap, skipped),
+  )
 }
 
 fn expect_same_result(
@@ -68,7 +76,11 @@ type Name = a | b | c
 type Sample = heading | blank | fix(Name, Bool, Bool)
 type PieceSize = Int where 1 <= it <= 4
 
-test "where the pieces end makes no difference" (samples: List<Sample>, size: PieceSize) {
+test "where the pieces end makes no difference" (
+  samples: List<Sample>,
+  size: PieceSize,
+  skipped: List<Name>,
+) {
   var time = 0
   text_rows = samples.map(sample => match sample {
     :heading => "line,time,x,y,depth"
@@ -80,6 +92,7 @@ test "where the pieces end makes no difference" (samples: List<Sample>, size: Pi
   })
 
   expect_plain_result(text_rows, size)
+  expect_plain_result(text_rows, size, skipped: skipped.map(name => "{name.name}"))
 }
 
 // Long runs of steady rows. About once in `calm` rows, each thing that can happen in a log does.
@@ -98,6 +111,16 @@ fn random_rows(seed: u64, calm: Int) -> List<Text> {
 
 test "long runs of rows make the plain version's track" (seed: u64, calm: u8, size: u8) {
   expect_plain_result(random_rows(seed, Int(calm) + 2), Int(size) + 1)
+}
+
+test "long runs of skipped rows are left out as the plain version leaves them out" (
+  seed: u64,
+  calm: u8,
+  size: u8,
+) {
+  text_rows = random_rows(seed, Int(calm) + 2)
+  expect_plain_result(text_rows, Int(size) + 1, skipped: ["L0"])
+  expect_plain_result(text_rows, Int(size) + 1, skipped: ["L1", "L2"])
 }
 
 // Rows that keep one layout, with numbers that are often near a limit or gain a digit.
@@ -172,6 +195,11 @@ test "the first bad row is the one that's named, whichever piece it's in" {
   }
 }
 
+test "a skipped line's rows are checked like any others" {
+  row = each("S,1,0,0,", "S,3,0,0,deep", "S,3,x,0,", "S,3", "S\",3,0,0,")
+  expect build(["S,2,0,0,", row], each(1, 2), skipped: ["S*"]) fails BadRow { row_number: 2, .. }
+}
+
 test "a byte order mark and CR LF are accepted" {
   survey =
     read_text("\u{feff}line,time,x,y,depth\r\nA,0,0,0,1\r\nA,1,1,0,\r\nA,2,2,0,3\n", each(1, 99))
@@ -243,7 +271,7 @@ test "a log that's going to be copied is read or refused as any other is" (
   whole = joined(random_rows(seed, 40), logs)
   text = whole.bytes[..max(whole.size - (lost_bytes else 0), 0)]
   original = with Stdin = FakeStdin.new(text) { Original.open(none) }
-  expect_same_result(() => read_original(original, 1s), () => plain_read_bytes(text))
+  expect_same_result(() => read_original(original, 1s, Skip.new([])), () => plain_read_bytes(text))
 }
 
 test "a long log that's parsed on several cores keeps its order" {

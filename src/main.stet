@@ -12,6 +12,7 @@ import ./milli { Milli }
 import ./original { Original }
 import ./recorder { TooManyPositions }
 import ./report
+import ./skip { Skip }
 import ./track { MaxGap, Track }
 
 // Finds where a ship's tracks cross, and prints how the depths disagree there, and then each line's
@@ -72,9 +73,10 @@ fn run(options: Options) {
   target = options.corrected.map(file => Target { path: file.path(), log_path, biases_path })
   original = if target is none { none } else { Original.open(log_path) }
   if target is some(own) { own.check() }
+  skip = Skip.new([])
   survey = match original {
-    some(kept) => log.read_original(kept, options.max_gap)
-    none => log.read(log_path, options.max_gap)
+    some(kept) => log.read_original(kept, options.max_gap, skip)
+    none => log.read(log_path, options.max_gap, skip)
   }
 
   // A pipe doesn't say which file it came from, so go by what's in the file. That has to wait until

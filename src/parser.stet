@@ -2,6 +2,7 @@
 import ./recorder { Part, Recorder }
 import ./rows { Problem }
 import ./shape { Shape }
+import ./skip { Skip }
 import ./track { Fix, LineId, Row }
 
 const least_patience = 2
@@ -34,17 +35,19 @@ spec fn are_named(rows: [Row], name_count: Int) -> Bool {
   every row in rows { 0 <= row.line < name_count }
 }
 
-pub fn parse(piece: [u8], max_gap: Duration) -> Batch {
-  var parser = Parser.new(max_gap, piece.size)
+pub fn parse(piece: [u8], max_gap: Duration, skip: Skip) -> Batch {
+  var parser = Parser.new(max_gap, skip, piece.size)
   parser.add_piece(piece)
   parser.finish()
 }
 
 pub type Parser {
   recorder: Recorder,
+  skip: read Skip,
   ids: Map<Text, LineId> = Map(),
   name: List<u8> = [],
   line: LineId = 0,
+  is_skipped: Bool = false,
   shape: Shape? = none,
   misfits: Int = 0,  // Fixes in a row that the shape didn't read.
   patience: Int = least_patience,
@@ -56,8 +59,8 @@ pub type Parser {
   claim is_numbered(@ids) and (@name.is_empty() or @line < @ids.size)
 
 // `size` is about how many bytes it will be given.
-pub fn Parser.new(max_gap: Duration, size: Int) -> Parser {
-  var parser = Parser { recorder: Recorder.new_part(max_gap) }
+pub fn Parser.new(max_gap: Duration, skip: Skip, size: Int) -> Parser {
+  var parser = Parser { recorder: Recorder.new_part(max_gap), skip }
   parser.recorder.reserve(size)
   parser
 }
@@ -118,12 +121,13 @@ fn Parser.note_misfit(edit self, row: [u8]) {
 fn Parser.add_fix(edit self, parsed: rows.NamedFix) {
   if @name.is_empty() or parsed.line != @name {
     @line = id_of(edit @ids, rows.parse_name(parsed.line))
+    @is_skipped = @skip.has(parsed.line)
     @shape = none
     @name.clear()
     @name.extend(parsed.line)
   }
 
-  fix = Fix { line: @line, point: parsed.point, reading: parsed.reading }
+  fix = Fix { line: @line, point: parsed.point, reading: parsed.reading, is_skipped: @is_skipped }
   if not @recorder.can_add(fix) { fail Problem.time_runs_backward }
   if @first is none {
     @first = FirstFix { fix, row_number: @row_count + 1, is_after_gap: @recorder.is_after_gap }

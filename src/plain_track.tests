@@ -34,13 +34,15 @@ pub fn PlainTrack.can_add(self, fix: Fix) -> Bool {
 }
 
 pub fn PlainTrack.add(edit self, fix: Fix) {
-  @position_count += 1
+  if not fix.is_skipped { @position_count += 1 }
   before = @latest else fix
   if @state == :after_gap or not is_unbroken(before, fix, @max_gap) {
-    if @latest is not none and before.line == fix.line { @gap_count += 1 }
+    if @latest is not none and before.line == fix.line and not fix.is_skipped { @gap_count += 1 }
     @state = :waiting
   } else if before.point == fix.point {
     if @state == :moving { @state = :stopped }
+  } else if fix.is_skipped {
+    @state = :waiting
   } else {
     if @state != :moving {
       @fixes.push(before)
