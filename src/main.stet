@@ -1,4 +1,5 @@
-// crossings --max-gap TIME [--biases FILE] [--level LIMIT [--hold A,B] [--corrected FILE]] [LOG]
+// crossings --max-gap TIME [--skip A,B] [--biases FILE]
+//   [--level LIMIT [--hold A,B] [--corrected FILE]] [LOG]
 import cli
 import cores
 import io
@@ -20,6 +21,7 @@ import ./track { MaxGap, Track }
 data Options {
   log: cli.FileOrDash?,
   max_gap: MaxGap,  // positions further apart in time than this, such as 5s or 2m, aren't joined
+  skip: List<Text>,  // leave these lines out. Turn* names every line that starts with Turn
   biases: cli.File?,  // save the biases in FILE, and print only the crossings
   level: Limit?,  // work out each line's correction, without the links that are larger than LIMIT
   hold: List<Text>,  // give these lines a correction of 0
@@ -31,6 +33,7 @@ data Options {
 Options is cli.Cli {
   log as "LOG",
   max_gap as "-g --max-gap TIME",
+  skip as "--skip A,B",
   biases as "-b --biases FILE",
   level as "--level LIMIT",
   hold as "--hold A,B",
@@ -52,18 +55,24 @@ Limit is FromText {
   }
 }
 
-type Failure = would_replace_log | would_replace_positions | unknown_line(Text) | output_lost(Text)
+type Failure =
+  | would_replace_log
+  | would_replace_positions
+  | nothing_to_skip(Text)
+  | unknown_line(Text)
+  | held_and_skipped(Text)
+  | output_lost(Text)
 
 // What's kept of the tables once they've been written.
 data Written { crossing_count: Int, levels: List<Level>? }
 
 fn run(options: Options) {
   // Nothing is written unless the whole log has been read and accepted.
-  claim before write_tables(_, _, _, _) { log.read returned _ or log.read_original returned _ }
+  claim before write_tables(_, _, _, _, _) { log.read returned _ or log.read_original returned _ }
   claim before corrected.save(_, _, _, _) { write_tables returned _ }
 
   // A file that's forbidden for the corrected log is refused before anything is written.
-  claim before write_tables(_, _, _, _) { options.corrected is none or Target.check returned _ }
+  claim before write_tables(_, _, _, _, _) { options.corrected is none or Target.check returned _ }
 
   (log_path, biases_path) = (options.log?.path(), options.biases?.path())
   if log_path is some(input) and biases_path is some(output) and io.is_same_file(input, output) {
@@ -73,7 +82,7 @@ fn run(options: Options) {
   target = options.corrected.map(file => Target { path: file.path(), log_path, biases_path })
   original = if target is none { none } else { Original.open(log_path) }
   if target is some(own) { own.check() }
-  skip = Skip.new([])
+  skip = Skip.new(names_in(options.skip))
   survey = match original {
     some(kept) => log.read_original(kept, options.max_gap, skip)
     none => log.read(log_path, options.max_gap, skip)
@@ -85,8 +94,9 @@ fn run(options: Options) {
     fail Failure.would_replace_positions
   }
 
-  is_held = held_lines(survey.names, options.hold)
-  written = write_tables(survey, biases_path, options.level, is_held) catch io.Error(e) {
+  if skip.first_unmatched(survey.names) is some(name) { fail Failure.nothing_to_skip(name) }
+  is_held = held_lines(survey.names, options.hold, skip)
+  written = write_tables(survey, skip, biases_path, options.level, is_held) catch io.Error(e) {
     fail Failure.output_lost("{e}")
   }
 
@@ -98,18 +108,29 @@ fn run(options: Options) {
   io.print_error(summary(survey.track, written.crossing_count))
 }
 
+fn names_in(lists: [Text]) -> List<Text> {
+  lists.flat_map(list => list.split(',').map(name => "{name}"))
+}
+
 // Says whether each line is named in one of the lists.
-fn held_lines(names: [Text], lists: [Text]) -> List<Bool> {
-  held = Set.of(lists.flat_map(list => list.split(',').map(name => "{name}")))
+fn held_lines(names: [Text], lists: [Text], skip: Skip) -> List<Bool> {
+  held = Set.of(names_in(lists))
   found = Set.of(names.filter(name => held.has(name)))
   for name in held {
     if not found.has(name) { fail Failure.unknown_line(name) }
+    if skip.has(name) { fail Failure.held_and_skipped(name) }
   }
 
   names.map(name => held.has(name))
 }
 
-fn write_tables(survey: log.Survey, named: Path?, limit: Limit?, is_held: [Bool]) -> Written {
+fn write_tables(
+  survey: log.Survey,
+  skip: Skip,
+  named: Path?,
+  limit: Limit?,
+  is_held: [Bool],
+) -> Written {
   // Saving to the file that standard output goes to would replace the crossings.
   is_stdout = named is some(path) and io.is_same_file(path, "/dev/stdout")
   biases_path = if is_stdout { none } else { named }
@@ -123,7 +144,7 @@ fn write_tables(survey: log.Survey, named: Path?, limit: Limit?, is_held: [Bool]
 
   if biases_path is none { report.print("\n") }
   biases = bias.of_lines(survey.names.size, totals.tallies)
-  io.save_or_print(biases_path, add => report.write_biases(survey.names, biases, levels, add))
+  io.save_or_print(biases_path, add => report.write_biases(survey.names, skip, biases, levels, add))
   Written { crossing_count: totals.crossing_count, levels }
 }
 
@@ -151,7 +172,10 @@ fn main() -> u8 {
       Failure(:would_replace_log) => report_error(2, "--biases names the log itself")
       Failure(:would_replace_positions) => report_error(2, "--biases would replace a survey log")
       corrected.Forbidden(file) => report_error(2, file.message)
+      Failure(:nothing_to_skip(name)) =>
+        report_error(2, "--skip: \"{name}\" matches no line with a position")
       Failure(:unknown_line(name)) => report_error(2, "--hold: no line \"{name}\" has a position")
+      Failure(:held_and_skipped(name)) => report_error(2, "--hold: line \"{name}\" is skipped")
       fit.Unsure(reason) => report_error(3, "the survey wasn't leveled: {reason.message}")
       Failure(:output_lost(reason)) => report_error(3, "the output is incomplete: {reason}")
       corrected.NotSaved(why) => report_error(3, "the corrected log wasn't saved: {why.reason}")

@@ -7,6 +7,7 @@ import ./log { Survey }
 import ./milli { write_field }
 import ./search { Search }
 import ./sheet { Names, Sheet }
+import ./skip { Skip }
 import ./tally { Tally }
 
 // All that's kept of the crossings once they've been printed.
@@ -38,6 +39,7 @@ pub fn print(text: [u8]) { io.with_stdout(add => add(text)) }
 
 pub fn write_biases(
   names: [Text],
+  skip: Skip,
   biases: [Bias],
   levels: List<Level>?,
   add: fn([u8]) fails io.Error,
@@ -45,6 +47,7 @@ pub fn write_biases(
   var out = copy "line,comparisons,bias".bytes
   out.extend(if levels is none { "\n" } else { ",network,links,rejected,correction,residual\n" })
   for line, found in biases {
+    if skip.has(names[line]) { continue }
     out.extend("{names[line]},{found.comparisons},")
     write_field(edit out, found.typical, if levels is none { '\n' } else { ',' })
     if levels is some(all) { write_level(edit out, all[line]) }
