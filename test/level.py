@@ -57,7 +57,7 @@ def best_fit(network, kept, held):
     return {line: row[-1] for line, row in zip(network, rows)}
 
 
-def check(rng):
+def check(rng, has_skipped):
     reach, area = rng.choice([3, 2000, 10**13]), rng.choice([5, 40, 80])
     fixes = []
     for _ in range(rng.choice([4, 15, 40])):
@@ -67,12 +67,26 @@ def check(rng):
             fixes.append((line, f"{line},{len(fixes)},{x},{y},", None if rng.random() < 0.1 else rng.randrange(-reach, reach)))
     log = "".join(f"{start}{'' if depth is None else text(depth) + '4'}\n" for _, start, depth in fixes)
 
-    crossings, biases, summary = run([], log)
+    names = list(dict.fromkeys(line for line, _, _ in fixes))
+    skipped = rng.sample(names, (len(names) + 3) // 4) if has_skipped else []
+    skip = ["--skip", ",".join(skipped)] if skipped else []
+    crossings, biases, summary = run(skip, log)
     lines = [row[0] for row in biases]
+    assert lines == [line for line in names if line not in skipped]
+    assert not any(row[2] in skipped or row[5] in skipped for row in crossings)
+
     limit, held = rng.randrange(2 * reach), set(rng.sample(lines, min(len(lines), rng.choice([0, 0, 1, 3]))))
     hold = ["--hold", ",".join(sorted(held))] if held else []
-    same_crossings, table, same_summary = run(["--level", text(limit), "--corrected", "out"] + hold, log)
+    same_crossings, table, same_summary = run(["--level", text(limit), "--corrected", "out"] + hold + skip, log)
     assert (same_crossings, [row[:3] for row in table], same_summary) == (crossings, biases, summary)
+
+    if skipped:
+        # Other depths on the skipped lines change nothing.
+        other_log = "".join(
+            f"{start}{text(rng.randrange(-(10**14), 10**14))}\n" if line in skipped else row
+            for (line, start, _), row in zip(fixes, log.splitlines(keepends=True))
+        )
+        assert run(["--level", text(limit)] + hold + skip, other_log) == [crossings, table, summary]
 
     links = links_of(crossings, lines)
     kept = {line: {other: value for other, value in links[line].items() if abs(value) <= limit} for line in lines}
@@ -96,7 +110,8 @@ def check(rng):
 
 for seed in range(300):
     try:
-        check(random.Random(seed))
+        check(random.Random(seed), has_skipped=False)
+        check(random.Random(seed), has_skipped=True)
     except AssertionError:
         print(f"seed {seed} differs")
         raise

@@ -36,11 +36,13 @@ def random_log(rng):
     return log
 
 
-def unbroken_runs(log):
+def unbroken_runs(log, skipped):
     """Returns lists of segments, each a pair of fixes."""
     runs = []
     for a, b in zip([None] + log, log):
         if not a or not b or b.time - a.time > MAX_GAP or (a.line != b.line and a.point != b.point):
+            runs.append([])
+        elif a.point != b.point and a.line in skipped:
             runs.append([])
         elif a.point != b.point:
             runs[-1].append((a, b))
@@ -91,9 +93,9 @@ def visits(runs, point):
             yield Visit((run_number, i), back, ahead, a.line, between(a.time, b.time, k), between(a.depth, b.depth, k))
 
 
-def expected_output(log):
-    runs, rows = unbroken_runs(log), []
-    differences = {fix.line: [] for fix in log if fix}
+def expected_output(log, skipped):
+    runs, rows = unbroken_runs(log, skipped), []
+    differences = {fix.line: [] for fix in log if fix and fix.line not in skipped}
     for point in meeting_points(sum(runs, [])):
         passes = list(visits(runs, point))
         for i, second in enumerate(passes):
@@ -116,9 +118,16 @@ def expected_output(log):
     return "\n".join(lines) + "\n"
 
 
-for seed in range(200):
-    log = random_log(random.Random(seed))
+def check(log, skipped):
     rows = [f"{f.line},{text(f.time)},{f.point[0]},{f.point[1]},{text(f.depth)}\n" if f else "\n" for f in log]
-    command = [os.environ["PROGRAM"], "--max-gap", f"{MAX_GAP}ms"]
+    command = [os.environ["PROGRAM"], "--max-gap", f"{MAX_GAP}ms"] + [f"--skip={line}" for line in skipped]
     result = subprocess.run(command, input="".join(rows), text=True, capture_output=True, check=True)
-    assert result.stdout == expected_output(log), f"seed {seed} differs, on this log:\n{''.join(rows)}"
+    assert result.stdout == expected_output(log, skipped), f"{command[1:]} differs, on this log:\n{''.join(rows)}"
+
+
+for seed in range(200):
+    rng = random.Random(seed)
+    log = random_log(rng)
+    check(log, [])
+    lines = sorted({fix.line for fix in log if fix})
+    check(log, rng.sample(lines, min(len(lines), rng.choice([1, 1, 2]))))
