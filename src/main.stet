@@ -74,6 +74,11 @@ fn run(options: Options) {
   // A file that's forbidden for the corrected log is refused before anything is written.
   claim before write_tables(_, _, _, _, _) { options.corrected is none or Target.check returned _ }
 
+  // So is a name in --skip or --hold that's wrong for this log.
+  claim before write_tables(_, _, _, _, _) {
+    Skip.first_unmatched returned none and held_lines returned _
+  }
+
   (log_path, biases_path) = (options.log?.path(), options.biases?.path())
   if log_path is some(input) and biases_path is some(output) and io.is_same_file(input, output) {
     fail Failure.would_replace_log

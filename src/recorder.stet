@@ -90,7 +90,7 @@ pub fn Recorder.add(edit self, fix: Fix) {
   if is_apart or @draft.size == most_fixes { @end_leg() }
   if is_apart { @draft.drop_first(@draft.size) }
 
-  @track.count_positions(Int(not fix.is_skipped), proof_only([fix.row(@is_after_gap)]))
+  @track.count_positions(1, fix.is_skipped, proof_only([fix.row(@is_after_gap)]))
   @draft.push(fix.point, fix.reading)
   (@line, @is_skipped) = (fix.line, fix.is_skipped)
   (@is_after_gap, @is_broken) = (false, @is_broken or is_break)
@@ -122,8 +122,11 @@ pub inline fn Recorder.add_alike(edit self, edit shape: Shape, text: [u8]) -> In
     spec (first, before) = (@draft.size, @track.rows)
     added = shape.read_rows(text[count * shape.row_size..], longest_step, edit @draft)
     proof steps_are_within(@draft, first, longest_step, @track.max_gap)
-    counted = if @is_skipped { 0 } else { added }
-    @track.count_positions(counted, proof_only(rows_of(@draft, first, @line, @is_skipped)))
+    @track.count_positions(
+      added,
+      @is_skipped,
+      proof_only(rows_of(@draft, first, @line, @is_skipped)),
+    )
     prove every n in 0..@draft.size {
       @draft.sample(n) == @track.rows[before.size - first + n].sample
         and @track.rows[before.size - first + n].line == @line

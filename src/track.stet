@@ -97,15 +97,15 @@ pub type Track {
   pub readonly legs: List<Leg> = [],
   pub readonly outlines: List<Outline> = [],
   bytes: List<u8> = [],
+  row_count: Size = 0,
   pub readonly position_count: Size = 0,
   pub readonly segment_count: Size = 0,
   pub readonly gap_count: Size = 0,
   pub readonly rows: ProofOnly<List<Row>> = proof_only([]),
   first_rows: ProofOnly<List<Int>> = proof_only([]),
 }
+  claim @rows.size == @row_count and @outlines.size == @legs.size and @first_rows.size == @legs.size
   claim @position_count == @rows.count(row => not row.is_skipped)
-    and @outlines.size == @legs.size
-    and @first_rows.size == @legs.size
   claim every n, own in @legs { own.is_in(@bytes) and @outlines[n].is_true_of(own.samples) }
   // No step bridges a marked gap or a gap in time, runs backward in time, joins two lines or has a
   // skipped row at either end.
@@ -162,8 +162,13 @@ pub fn Track.reserve(edit self, log_bytes: Int) {
 
 pub inline fn Track.count_gap(edit self) { @gap_count += 1 }
 
-pub inline fn Track.count_positions(edit self, count: Size, rows: ProofOnly<List<Row>>) {
-  proved require count == rows.count(row => not row.is_skipped)
+pub inline fn Track.count_positions(
+  edit self,
+  count: Size,
+  is_skipped: Bool,
+  rows: ProofOnly<List<Row>>,
+) {
+  proved require rows.size == count, every row in rows { row.is_skipped == is_skipped }
   claim @rows == old @rows + rows and @max_gap == old @max_gap
   claim every row in -1..(old @rows).size {
     if (old self).reaches(row) { @reaches(row) }
@@ -172,7 +177,8 @@ pub inline fn Track.count_positions(edit self, count: Size, rows: ProofOnly<List
   claim @legs == old @legs and @first_rows == old @first_rows
   claim every row in -1..(old @rows).size { @breaks_before(row) == (old self).breaks_before(row) }
 
-  @position_count += count
+  @row_count += count
+  if not is_skipped { @position_count += count }
   @rows = proof_only(@rows + rows)
 }
 
@@ -203,7 +209,7 @@ pub fn Track.add_leg(edit self, draft: Draft, line: LineId, opens: Bool) {
   holds_course = not opens and (@outlines.last()?.courses else 0) & outline.courses != 0
   @legs.push(own)
   @outlines.push(Outline { ..outline, holds_course })
-  @first_rows = proof_only(@first_rows + [@rows.size - draft.size])
+  @first_rows = proof_only(@first_rows + [@row_count - draft.size])
   @segment_count += if outline.courses != 0 { draft.size - 1 } else { draft.move_count() }
 }
 
@@ -241,7 +247,7 @@ pub fn Track.append(edit self, part: Track, lines: [LineId], opens: Bool, is_ski
   claim @rows == old @rows + renumbered(part.rows, lines)[1..]
   claim @is_complete() and @max_gap == old @max_gap
 
-  spec shift = @rows.size - 1
+  spec shift = @row_count - 1
   (leg_count, byte_count) = (@legs.size, @bytes.size)
   @bytes.extend(part.bytes)
   for n, own in part.legs {
@@ -256,6 +262,7 @@ pub fn Track.append(edit self, part: Track, lines: [LineId], opens: Bool, is_ski
   }
 
   @outlines.extend(part.outlines)
+  @row_count += part.row_count - 1
   @position_count += part.position_count - Int(not is_skipped)
   @segment_count += part.segment_count
   @gap_count += part.gap_count

@@ -8,10 +8,12 @@ proof fn legs_stay_in(legs: [Leg], bytes: [u8], more: [u8]) {
   prove every own in legs { own.is_in(more) } by { leg.moved_leg_is_in(own, bytes, own, more, 0) }
 }
 
-// The longer list has the same samples and joins, `shift` rows further on.
+// The longer list has the same samples, skipped rows and joins, `shift` rows further on.
 spec fn has_rows(all: [Row], rows: [Row], shift: Int, max_gap: Duration) -> Bool {
   0 <= shift <= all.size - rows.size
-    and (every n in shift..shift + rows.size { all[n].sample == rows[n - shift].sample })
+    and (every n in shift..shift + rows.size {
+      all[n].sample == rows[n - shift].sample and all[n].is_skipped == rows[n - shift].is_skipped
+    })
     and (every n in shift + 1..shift + rows.size {
       is_joined(all, n, max_gap) == is_joined(rows, n - shift, max_gap)
     })
@@ -63,7 +65,8 @@ proof fn rows_are_appended(
     has_ids(part, lines),
     all == rows + renumbered(part, lines)[1..]
   require rows[rows.size - 1].sample == part[0].sample,
-    rows[rows.size - 1].line == lines[part[0].line]
+    rows[rows.size - 1].line == lines[part[0].line],
+    rows[rows.size - 1].is_skipped == part[0].is_skipped
   claim has_rows(all, rows, 0, max_gap), has_rows(all, part, rows.size - 1, max_gap)
   claim every n in 0..part.size { all[rows.size - 1 + n].line == lines[part[n].line] }
 }
