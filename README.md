@@ -26,6 +26,33 @@ The exit code is 1 for a damaged log, 2 for a wrong option or an unreadable file
 was lost, the survey couldn't be leveled or the corrected log couldn't be saved. `--biases` replaces
 its file, but refuses to replace a survey log.
 
+## Skipping the berth, the turns and the transits
+A ship that drifts at its berth crosses its own track millions of times. If the log gives such
+stretches their own line names, `--skip A,B` leaves them out:
+
+    $ tmp/main --max-gap 15s --skip 'Port,Turn*' examples/season.csv
+    x,y,line_1,time_1,depth_1,line_2,time_2,depth_2,difference
+    100.000,100.000,East1,105.000,51.000,North1,155.000,51.400,0.400
+
+    line,comparisons,bias
+    East1,1,-0.400
+    North1,1,0.400
+    4 positions, 2 segments, 0 gaps, 1 crossing
+
+Without it, that log has five crossings, and four of them are with Port, Turn1 or Turn2.
+
+A name has to match exactly, including its case, but one that ends in `*` matches every line that
+starts with what comes before it. Put that in quotes, so that the shell leaves it alone. Anywhere
+else, and in `--hold`, `*` is an ordinary character. `--skip` may be repeated.
+
+A skipped line has no track. It's in neither table, the summary doesn't count it, the others are
+compared and leveled without it, and `--corrected` copies its rows as they are. Those rows are still
+checked for damage, but take no longer than that: a week at the berth, with a position a second,
+adds about 0.02 s.
+
+A name that matches no line with a position is an error, and so is holding a skipped line. Each
+exits with 2, prints no table and changes no file.
+
 ## Leveling the survey
 A bias is only relative to the lines crossed, so it can't be applied. `--level LIMIT` fits all the
 lines together, and gives each a correction to add to its depths. This is the whole job, if East1 is
@@ -130,7 +157,8 @@ input is checked, so mend each log before you join it to another.
    are checked and converted with vector instructions (src/shape.stet), and any other goes to the
    plain parser (src/rows.stet).
 2. **Packing.** Up to 63 consecutive segments make a leg, which is packed without loss into about
-   three bytes for each position (src/leg.stet).
+   three bytes for each position (src/leg.stet). A skipped line makes no legs, so the later steps
+   never see its track.
 3. **Filing.** src/grid.stet files each segment under the cells that it passes through, a leg at a
    time, using a hashed directory and one packed array.
 4. **Searching.** Only segments that share a cell are tested. In open water that means legs whose
@@ -153,7 +181,7 @@ kept in memory, so give a very large one by its name.
 
 Each crossing between two lines keeps 2 to 50 bytes for the biases: 2 in port, where the same lines
 cross again and again. A ship that wanders at its mooring makes many crossings, and 10,000 such
-positions make 11 million.
+positions make 11 million, unless their line is skipped.
 
 Two kinds of track are slow to search, because cells can't separate them:
 - **Long segments that lie close together.** 100,000 segments a billion units long and one apart
@@ -168,7 +196,12 @@ are in src/proofs.
 
 **No gap is bridged** (src/track.stet, src/recorder.stet). A segment only joins two neighboring rows
 of one line, with no marked gap between them, and with the second from 0 to `--max-gap` later. Each
-such move is in the track, once. A pass carries on over a stop, and never over a gap.
+such move is in the track, once, unless it's skipped. A pass carries on over a stop, and never over
+a gap.
+
+**Rows that are marked as skipped make no track** (the same files). No segment starts or ends at one,
+so no crossing takes a position, time or depth from one, and they aren't counted as positions. A
+pass never carries on over a skipped move. Marking the right rows is only tested.
 
 **Packing loses nothing** (src/leg.stet). Positions, times and depths come out as they went in, and
 a missing depth stays missing.
@@ -209,6 +242,8 @@ tables.
 - **Reading the log.** That's turning digits into numbers, recognizing a blank row or a change of
   line, adding every row to the track in its turn, and refusing a damaged row by its number. That
   includes refusing a last row with no newline.
+- **Choosing the skipped lines.** That's matching their names, marking their rows, leaving them out
+  of the table of biases, and refusing a name that matches none or is held.
 - **Counting a crossing once** where more than one pair of segments meets: at a recorded position,
   or along a shared stretch. The proofs are about one pair at a time.
 - **Printing the crossings.** That's running every part of the search in order, and writing each
@@ -224,4 +259,4 @@ tables.
 Each fast part is compared with a plain version on generated input: reading and packing with a
 track that takes one row at a time, the search with one that tries every pair, the table's rows
 with exact integers, and the biases with sorting. The whole output is compared with a model in
-exact fractions, and so are the corrections and the corrected log.
+exact fractions, and so are the corrections and the corrected log, with and without skipped lines.

@@ -35,6 +35,18 @@ cat log | expect_exit 0 --max-gap 15s --biases saved
 diff crossings out
 diff biases saved
 
+# This is its example of skipping.
+expect_exit 0 --max-gap 15s --skip 'Port,Turn*' "$(dirname "$0")/../examples/season.csv"
+diff - out <<'END'
+x,y,line_1,time_1,depth_1,line_2,time_2,depth_2,difference
+100.000,100.000,East1,105.000,51.000,North1,155.000,51.400,0.400
+
+line,comparisons,bias
+East1,1,-0.400
+North1,1,0.400
+END
+echo '4 positions, 2 segments, 0 gaps, 1 crossing' | diff - err
+
 # This is its example of leveling.
 expect_exit 0 --max-gap 15s --level 1 --hold East1 --biases lines --corrected level log
 diff crossings out
