@@ -23,7 +23,9 @@ pub fn Skip.new(patterns: [Text]) -> Skip {
   skip
 }
 
-pub fn Skip.has(self, name: [u8]) -> Bool {
+pub inline fn Skip.has(self, name: [u8]) -> Bool {
+  // Without --skip, no name is hashed.
+  if @patterns.is_empty() { return false }
   @names.has(name) or @prefix_sizes.any(size => size <= name.size and @prefixes.has(name[..size]))
 }
 
