@@ -38,3 +38,54 @@ stray positions at (0, 0).
   gap, those are two passes, and they're listed as crossing there. The alternative is to call the
   segments on either side consecutive.
 - **A row with no position isn't checked,** so `B,noon,,,deep` is a gap and not a damaged row.
+
+## 2027-01-09, of commit 3f12506
+This review was mostly of `--skip`, `--level` and `--corrected`. I compared both tables, the summary
+and the corrected log with the models in exact fractions on 8,400 new logs, from a file and from a
+pipe. They had odd names and patterns, stops across changes of line, held lines, byte order marks,
+CR LF, and padding that split them among the cores. I leveled chains, stars, trees, grids and
+cliques of up to 200,000 lines from known offsets, a chain of 4 million, and corrections at the limit
+of 15 digits. No answer was wrong, and nothing panicked. I also tried links, descriptors, closed and
+full streams, signals, files that change during a run, and seven awkward kinds of track, of which
+the slowest took 4 s.
+
+### Bugs
+Both need a file to change during a run. To hold a run open, as a pager would, they use this log,
+whose crossings fill a pipe:
+
+    awk 'BEGIN { for (t = 0; t < 500; t++) printf "A,%d,%d,%d,10\n", t, rand() * 999, rand() * 999
+      print "B,0,0,500,11\nB,1,999,500,11" }' > log
+
+1. **The biases are saved over a log that arrives during the run.** With no file named `out`:
+
+       crossings -g 5s -b out log | { read -r _; mv log out; cat > /dev/null; }
+
+   It should refuse and leave `out` alone, by rule 8 of NOTES.md: no log is ever saved over. It does
+   with `--level 2 --corrected out` in place of `-b out`. But it replaced the only copy of the log
+   with the table of biases, and exited with 0. It also replaced another log that was copied there.
+2. **A corrected log is saved although the log's rows have changed.** This one is minor.
+
+       crossings -g 5s --level 2 --corrected out log |
+         { read -r _; sed -i 's/,11$/,12/' log; cat > /dev/null; }
+
+   NOTES.md says "If those rows change, it isn't saved", so it should exit with 3 and save nothing.
+   It exited with 0, and `out` was a corrected copy of the old rows, without the edit. That happened
+   with this log when it was overwritten in place, and with one of 22 MB under `sed -i`. Only the
+   large one, overwritten in place, was refused.
+
+### For the owner to decide
+- **A log in any other form can be saved over.** `zcat log.gz | crossings -g 15s -b log.gz` replaced
+  the compressed log, as NOTES.md says it will. So did `cut -d, -f1-5 raw | crossings -g 15s --level
+  1 --corrected raw`, which lost the sixth column. Both exited with 0. The alternative is to replace
+  only an empty file or a table of biases.
+- **A skipped line can still decide whether two others are compared.** Take `A,0,0,0,10` `A,5,5,0,10`
+  `Port,10,5,0,1` `B,15,5,0,11` `B,20,5,5,11`, with `-g 5s`. With `--skip Port` it's one pass, and A
+  and B have no bias. With Port's row deleted they touch, and differ by 1. NOTES.md chose this, but
+  the ticket says that the other lines are worked out without the skipped one.
+- **A damaged row on a skipped line refuses the whole log,** as when the clock is set back by a
+  second at the berth. The alternative is not to check the order of a skipped line's times.
+- **Holding a line whose links are all rejected holds nothing, with no warning.** On
+  examples/survey.csv, `--level 0.3 --hold North1` levels the other three to sum to zero, and exits
+  with 0. The ticket for leveling allows that, and only North1's empty fields show it.
+- **Ctrl-C during `--corrected` leaves a hidden part of the copy.** FILE isn't made, but a file named
+  `.FILE.….saving~` stays beside it, and had 377 MB in my run. README.md doesn't mention it.
