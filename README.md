@@ -195,21 +195,23 @@ tables and some of the steps between stages are only tested, and are listed furt
 are in src/proofs.
 
 **No gap is bridged** (src/track.stet, src/recorder.stet). A segment only joins two neighboring rows
-of one line, with no marked gap between them, and with the second from 0 to `--max-gap` later. Each
-such move is in the track, once, unless it's skipped. A pass carries on over a stop, and never over
-a gap.
+of one line, with no marked gap between them, and with the second from 0 to `--max-gap` later.
+Wherever the ship moved between two such rows, there's just one segment, unless they're skipped. The
+track on either side of a stop is one pass, and on either side of a gap it's two.
 
 **Rows that are marked as skipped make no track** (the same files). No segment starts or ends at one,
-so no crossing takes a position, time or depth from one, and they aren't counted as positions. A
-pass never carries on over a skipped move. Marking the right rows is only tested.
+so no crossing takes a position, time or depth from one, and they aren't counted as positions. If
+the ship moved during them, the track on either side is two passes. Marking the right rows is only
+tested.
 
 **Packing loses nothing** (src/leg.stet). Positions, times and depths come out as they went in, and
 a missing depth stays missing.
 
 **The search finds every crossing** (src/search.stet). A crossing is a point that two segments
 share, unless the later pass came there along the earlier one (`is_crossing` in src/geometry.stet).
+The point where one segment of a pass leads to the next counts only as part of the first.
 - No pair of segments that cross is missed, whatever cells they're in, and no pair is found twice.
-- A pair is only accepted if it really crosses (src/sheet.stet).
+- A pair is accepted for the table just when it really crosses (src/sheet.stet).
 - Consecutive segments never cross.
 
 **A crossing's position, times and depths are worked out right** (src/sheet.stet, src/compare.stet).
@@ -221,19 +223,25 @@ a reading that it needs is.
 more than half of them are in some range, so is the bias, however wild the rest are.
 
 **Corrections that pass the check are less than 0.001 from the best fit** to the links that were
-collected for their network (src/fit.stet). The claim describes the best fit by its equations: a held
-line has 0, every other line's corrected links sum to zero, and if none is held, so do the
-corrections. The check runs on every fit, and it isn't proved that one ever passes.
+collected for their network (src/fit.stet). Every fit is checked, and one that fails isn't used. It
+isn't proved that any passes. Here the best fit is the one in which:
+- each held line's correction is 0, or if no line is held, the corrections sum to zero, and
+- each line that isn't held has corrected links that sum to zero.
 
-**No table is written if reading the log fails** (src/main.stet). With `--corrected`, nothing is
-written until its file has been searched for a position and none was found, and it's saved after the
-tables.
+Those are the usual equations for least squares. It isn't proved that they have a solution, or that
+it makes the sum of the squares smallest.
+
+**No table is written if reading the log fails** (src/main.stet). With `--corrected`, no table is
+written until FILE has been checked and not taken for a survey log, and the corrected log is saved
+after the tables. Recognizing a damaged row or a survey log is only tested.
 
 ## What's checked at run time
 - src/sheet.stet divides with floats, and checks each answer in integers. What's proved is that an
   answer that passes is right. The others are worked out again by src/compare.stet.
 - src/solver.stet isn't proved. Its answers are only used once they pass src/fit.stet's check.
-- When a file is read again for `--corrected`, a hash checks that its rows haven't changed.
+- When a file is read again for `--corrected`, a hash checks that it gives the rows that were
+  leveled. That doesn't notice an edit to a log of up to 2 MB, which is only read once, or a log
+  that's been replaced by a new file. The copy is then of the old rows.
 - Overflow and indexes are checked where they aren't proved, apart from vector code that uses
   wrapping arithmetic. A failed check stops the program. It isn't proved that no check fails, or
   that the program ends.
@@ -252,6 +260,7 @@ tables.
 - **Collecting each line's differences,** and writing the table of biases.
 - **Making the links and the networks.** That's each pair's median, rejecting a wild link, giving the
   fit just one network's kept links and held lines, and the counts and residuals.
+- **Giving each line its own correction** from the fit, and printing it.
 - **Writing the corrected log,** with only its depths changed, and whole or not at all.
 - **Not saving the biases or the corrected log over a log,** over the crossings or over each other.
 - **The summary's counts,** the options and the exit codes.
