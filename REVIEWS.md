@@ -89,3 +89,51 @@ whose crossings fill a pipe:
   with 0. The ticket for leveling allows that, and only North1's empty fields show it.
 - **Ctrl-C during `--corrected` leaves a hidden part of the copy.** FILE isn't made, but a file named
   `.FILE.….saving~` stays beside it, and had 377 MB in my run. README.md doesn't mention it.
+
+## 2027-01-09, of commit 2df5cdb
+The code hasn't changed since the last review, so its two bugs stand. This one looked at memory, at
+two runs at once, and at the program's surroundings. I measured 23 logs of a day to a week at the
+berth, with different kinds of jitter, and a run whose reader had stalled. I took 1,770 crowded logs,
+with 24 million crossings, and turned, mirrored, sheared, scaled and moved them out to the grid's
+edge, on one to four cores. No name, time, depth, bias or correction changed. I also tried sockets, a
+terminal, deleted files, non-blocking pipes fed three bytes at a time, 15 odd file names, and odd
+spellings of line names, numbers and `--max-gap`. No table was wrong, and nothing panicked.
+
+### Bugs
+1. **Two runs at once save one corrected log over the other.** With no file named `out`:
+
+       for log in examples/survey.csv examples/season.csv; do
+         { crossings -g 15s --level 1 --corrected out $log > /dev/null; echo $?; } &
+       done; wait
+
+   One should refuse, as it does when they're run in turn. No log is ever saved over, by rule 8 of
+   NOTES.md, and that includes a corrected one. But both exited with 0 in 19 tries of 20, and `out`
+   had just one of the logs. With two logs of 200 MB, that happened in 1 try of 5. The lost log can
+   be made again, but nothing says that it's missing.
+2. **A ship that jitters among a few points takes gigabytes before any row is printed.** This is a
+   day at the berth, within a square of 10 units, as on a grid in meters:
+
+       awk 'BEGIN { for (t = 0; t < 86400; t++)
+         printf "Port,%d,%d,%d,10\n", t, rand() * 10, rand() * 10 }' > log
+       crossings -g 5s log > /dev/null
+
+   It should take about what a square of 20 does, which has as many crossings, about 850 million.
+   That one printed its first row at once, and took 34 s and 58 MB. README.md says that rows are
+   printed as they're found, and only gives a cost in memory for crossings between two lines. But
+   this log of under 2 MB printed nothing for 40 s, and took 78 s and 4.8 GB. Two days in a square of
+   12 had printed nothing after 130 s, when I stopped it at 16 GB. A week of smoother drift, with a
+   standard deviation of 3 units, took 3 GB. `--skip Port` avoids it, if the berth has its own name.
+
+### For the owner to decide
+- **Joined logs whose clocks each start afresh can be refused.** If one ends on a line named
+  `Transit` and the next starts on one, "time runs backward", even with a header between them. A
+  blank row between the logs mends it. The alternative is for a header to mark a gap.
+- **A log that's joined twice is accepted.** With examples/survey.csv twice over, each bias is the
+  same, but claims four times the comparisons. The alternative is to warn when a line's times repeat.
+- **Two lines whose rows alternate have no track,** as when two boats' logs are merged by time.
+  `A,0,0,0,10` `B,0,5,-5,11` `A,1,10,0,10` `B,1,5,5,11` gives no crossing, no gap and exit code 0.
+  README.md says to keep a line's rows together, but only the count of segments shows that they
+  weren't. The alternative is to count the positions that have no segment in the summary.
+- **A number that stands for "no reading" is corrected like any depth.** `--corrected` turned -9999
+  into -9999.500, and 0 into -0.500, which the next tool would take for readings. README.md allows
+  only an empty field or `NaN`. The alternative is an option that names such a number.
