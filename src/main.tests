@@ -1,5 +1,8 @@
 // These tests run the real main on a simulated machine.
-import server/scenarios { CommandResult, check_all_or_nothing, read_file, run_command, write_file }
+import sim
+import server/scenarios {
+  CommandResult, check_all_or_nothing, read_file, remove_file, run_command, write_file,
+}
 import ./compare { Crossing }
 import ./geometry { Point }
 import ./recorder { Recorder }
@@ -681,6 +684,58 @@ test "a corrected log that can't be saved whole exits with 3" with scenarios {
 
 test "whatever fails, the corrected log is whole or absent" with scenarios {
   with_tool(() => check_all_or_nothing("-g 10s --level 1 --corrected out log"))
+}
+
+// Runs a command once for each of its file operations, and makes a change just before that one.
+// Returns what `look` makes of each run's result, in order.
+fn at_each_operation<T: Owned>(
+  arguments: Str,
+  prepare: fn(),
+  change: concurrent fn(),
+  look: fn(CommandResult) -> T,
+) -> List<T> {
+  var outcomes = List<T>()
+  loop {
+    for name in ["out", "new"] { remove_file(name) }
+    prepare()
+    (result, changed) = sim.pause_at_file_operation(
+      outcomes.size + 1,
+      1m,
+      () => run_command(arguments),
+      _ => change(),
+    )
+    if changed is none { return outcomes }
+    outcomes.push(look(result))
+  }
+}
+
+// A refused run exits with 2 if it has printed no table.
+fn is_refused(result: CommandResult) -> Bool {
+  result.exit_code == if result.stdout == "" { 2 } else { 3 }
+}
+
+test "a log that arrives is kept, unless it comes between the last look and the rename"
+    with scenarios {
+  options = each("-b out", "--level 1 -b out --corrected new", "--level 1 --corrected out")
+  before: Text? = each(none, "", biases)
+  with_tool(() => {
+    are_kept = at_each_operation(
+      "-g 10s {options} log",
+      () => if before is some(text) { write_file("out", text) },
+      () => write_file("out", agreeing),
+      result => {
+        is_kept = read_file("out") == agreeing
+        if result.exit_code != 0 {
+          expect is_kept and is_refused(result) and read_file("new") is none
+          expect result.stderr.ends_with("would replace a survey log\n")
+        }
+
+        is_kept
+      },
+    )
+
+    expect are_kept.size > 10 and are_kept.count(is_kept => not is_kept) <= 1
+  })
 }
 
 const with_port = """
