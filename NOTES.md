@@ -54,6 +54,8 @@ None.
   joined after a whole one.
 - `--biases` and `--corrected` take a file for a log if any of its rows has a position in five valid
   fields, with or without a newline. They replace any other file, and that includes a compressed log.
+- If the `--biases` file becomes a log during the run, it's left alone, no corrected log is saved,
+  and the exit code is 3.
 - If `--biases` names the place that standard output goes to, both tables are printed there, as they
   are without it.
 - The summary counts the gaps inside lines, and not the breaks between them.

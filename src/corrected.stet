@@ -7,6 +7,7 @@ import ./level { Level }
 import ./log
 import ./milli { Milli }
 import ./original { Original }
+import ./output
 import ./rows { Problem }
 
 // The parts that are corrected side by side, and then written.
@@ -39,10 +40,15 @@ pub fn Target.check(self) {
 }
 
 fn Target.forbidden(self) -> Forbidden? {
+  if @clash() is some(other) { return other }
+  if log.has_position(@path) { :survey_log } else { none }
+}
+
+// Says which of the run's other files this is, if any.
+fn Target.clash(self) -> Forbidden? {
   if @log_path is some(input) and io.is_same_file(@path, input) { return :input }
   if io.is_same_file(@path, "/dev/stdout") { return :standard_output }
-  if @biases_path is some(other) and is_same_output(@path, other) { return :biases }
-  if log.has_position(@path) { :survey_log } else { none }
+  if @biases_path is some(other) and is_same_output(@path, other) { :biases } else { none }
 }
 
 // Says whether saving to each would write one file, which may not exist yet.
@@ -56,17 +62,20 @@ fn is_same_output(first: Path, second: Path) -> Bool {
 }
 
 pub fn save(target: Target, original: Original, names: [Text], levels: [Level]) {
-  io.save_with(target.path, add => {
-    write(original, names, levels, add)
-
-    // A run can be long, and a log may have been put there meanwhile.
-    if target.forbidden() is some(forbidden) { fail forbidden }
-  }) catch e {
+  output.save(
+    target.path,
+    add => write(original, names, levels, add),
+    () => {
+      // A run can be long, and its files may have been moved meanwhile.
+      if target.clash() is some(forbidden) { fail forbidden }
+    },
+  ) catch e {
     fail NotSaved {
       reason: match e {
         TooDeep(deep) =>
           "a depth on line \"{deep.line}\" would have over 12 digits before the point"
         Forbidden(file) => "{file.message}"
+        output.IsLog(_) => "{Forbidden.survey_log.message}"
         io.Error(reason) => "{reason}"
       },
     }

@@ -11,6 +11,7 @@ import ./level { Level }
 import ./log
 import ./milli { Milli }
 import ./original { Original }
+import ./output
 import ./recorder { TooManyPositions }
 import ./report
 import ./skip { Skip }
@@ -80,7 +81,7 @@ fn run(options: Options) {
   }
 
   (log_path, biases_path) = (options.log?.path(), options.biases?.path())
-  if log_path is some(input) and biases_path is some(output) and io.is_same_file(input, output) {
+  if log_path is some(input) and biases_path is some(path) and io.is_same_file(input, path) {
     fail Failure.would_replace_log
   }
 
@@ -95,9 +96,7 @@ fn run(options: Options) {
 
   // A pipe doesn't say which file it came from, so go by what's in the file. That has to wait until
   // now, since `tee` may have been filling it.
-  if biases_path is some(output) and log.has_position(output) {
-    fail Failure.would_replace_positions
-  }
+  if biases_path is some(path) and log.has_position(path) { fail Failure.would_replace_positions }
 
   if skip.first_unmatched(survey.names) is some(name) { fail Failure.nothing_to_skip(name) }
   is_held = held_lines(survey.names, options.hold, skip)
@@ -149,7 +148,10 @@ fn write_tables(
 
   if biases_path is none { report.print("\n") }
   biases = bias.of_lines(survey.names.size, totals.tallies)
-  io.save_or_print(biases_path, add => report.write_biases(survey.names, skip, biases, levels, add))
+  output.save_or_print(
+    biases_path,
+    add => report.write_biases(survey.names, skip, biases, levels, add),
+  )
   Written { crossing_count: totals.crossing_count, levels }
 }
 
@@ -176,6 +178,7 @@ fn main() -> u8 {
       io.Error(reason) => report_error(2, "{reason}")
       Failure(:would_replace_log) => report_error(2, "--biases names the log itself")
       Failure(:would_replace_positions) => report_error(2, "--biases would replace a survey log")
+      output.IsLog(_) => report_error(3, "--biases would replace a survey log")
       corrected.Forbidden(file) => report_error(2, file.message)
       Failure(:nothing_to_skip(name)) =>
         report_error(2, "--skip: \"{name}\" matches no line with a position")

@@ -72,7 +72,15 @@ for name in out link /dev/stdout; do
   { cat crossings; echo; cat biases; } | diff - out
 done
 
+# They may be sent to standard error too.
+ln -s /dev/stderr to_err
+for name in /dev/stderr to_err; do
+  expect_exit 0 --max-gap 15s --biases "$name" log
+  sed '$d' err | diff biases -
+done
+
 expect_exit 2 --max-gap 15s --biases log < log
+expect_exit 3 --max-gap 15s --biases log/ < log
 cmp log "$(dirname "$0")/../examples/survey.csv"
 
 echo 'North2,420,250' >> log
