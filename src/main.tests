@@ -738,6 +738,37 @@ test "a log that arrives is kept, unless it comes between the last look and the 
   })
 }
 
+test "however two runs' saves interleave, one corrected log is saved and stays" with scenarios {
+  (first, second) =
+    each(("--corrected", "--corrected"), ("--corrected", "-b"), ("-b", "--corrected"))
+  before: Text? = each(none, "", biases)
+  with_tool(() => {
+    write_file("other", agreeing)
+    var operation = 1
+    loop {
+      if before is some(text) { write_file("out", text) } else { remove_file("out") }
+      (one, some(other)) = sim.pause_at_file_operation(
+        operation,
+        1s,
+        () => run_command("-g 10s --level 1 {first} out log"),
+        _ => run_command("-g 10s --level 1 {second} out other"),
+      ) else break
+
+      var saved = List<Text>()
+      if first == "--corrected" and one.exit_code == 0 { saved.push(corrected_survey) }
+      if second == "--corrected" and other.exit_code == 0 {
+        saved.push(agreeing.replace("4000", "4000.000"))
+      }
+
+      expect saved == [read_file("out") else "nothing"]
+      expect [one, other].all(result => result.exit_code == 0 or is_refused(result))
+      operation += 1
+    }
+
+    expect operation > 10
+  })
+}
+
 const with_port = """
   line,time,x,y,depth
   Port,0,0,0,8
