@@ -14,7 +14,7 @@ None.
 6. A line's bias is typical of it: a few wild readings can't drag it away.
 7. A damaged log is refused with its row number. I never get a partial answer that looks whole.
 8. No log is ever saved over, by the biases or by a corrected log, whether or not it's the one being
-   read.
+   read, and even if another run saves it at the same time.
 9. A log that stops partway through a row never gives me a table, wherever in the row it stops.
 10. Every printed correction is less than 0.001 from the best fit. A rejected link's value, or
     another network, has no effect on that fit.
@@ -56,6 +56,8 @@ None.
   fields, with or without a newline. They replace any other file, and that includes a compressed log.
 - If the `--biases` file becomes a log during the run, it's left alone, no corrected log is saved,
   and the exit code is 3.
+- Runs that save one file take turns, and one waits for as long as another is saving it. One that
+  finds a log there exits with 2 if it has printed no table, and otherwise with 3.
 - If `--biases` names the place that standard output goes to, both tables are printed there, as they
   are without it.
 - The summary counts the gaps inside lines, and not the breaks between them.

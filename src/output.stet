@@ -1,7 +1,9 @@
-// Saves a file whole or not at all, and never over a survey log.
+// Saves a file whole or not at all, and never over a survey log, even one that another run is
+// saving.
 import file_details
 import io
-import system { Disk }
+import system { Disk, OpenFile }
+import tasks
 import ./log
 
 // The file has become a survey log.
@@ -45,27 +47,24 @@ fn is_replaceable(path: Path) -> Bool {
   stat.kind == :file
 }
 
-// These are the steps of `io.save_with`, which has no way to look at the old file after the sync.
-// That can take seconds.
+// `io.save_with` doesn't take turns, and can't look at the old file after its sync, which may take
+// seconds. `io.update` would need both files in memory. So this takes their steps itself.
 fn replace_file<E>(
   path: Path,
   fill: fn(fn([u8]) fails io.Error) fails E | io.Error,
   confirm: fn() fails E | io.Error,
 ) {
+  // The file is looked at in this run's turn, which lasts until the draft has taken its place.
+  claim before log.has_position(_) { take_turn returned _ }
   claim before Disk.publish(_, _, _) { last log.has_position(path) returned false }
 
   real = file_details.resolve_link(path)
-  name = real.name() else fail io.error(path, :invalid)
   folder = match Disk.open_to_change(:path(real)) {
     :ok(opened) => opened
     :failed(reason) => fail io.error(path, reason)
   }
 
-  draft = match Disk.draft(folder, name.bytes, :writable, none) {
-    :ok(opened) => io.File.of(opened, path.display())
-    :failed(reason) => fail io.error(path, reason)
-  }
-
+  draft = take_turn(folder, real)
   {
     fill(bytes => draft.add(bytes))
     draft.sync()
@@ -82,4 +81,17 @@ fn replace_file<E>(
   }
 
   io.sync_parent(real)
+}
+
+// Returns a hidden file to write beside the path. A name has one such draft at a time, so this
+// waits for any other run's. One that an interrupted run left is removed.
+fn take_turn(folder: OpenFile, path: Path) -> io.File {
+  name = path.name() else fail io.error(path, :invalid)
+  loop {
+    match Disk.draft_in_turn(folder, name.bytes, :writable, none) {
+      :ok(opened) => return io.File.of(opened, path.display())
+      :failed(:busy) => if tasks.sleep(10ms) is not :woke { fail io.error(path, :canceled) }
+      :failed(reason) => fail io.error(path, reason)
+    }
+  }
 }

@@ -62,5 +62,16 @@ for try in $(seq 40); do
   [ "$(cat log3.code)" = 0 ] || was_refused log3
 done
 
-# No refused run has left a part of its file behind.
-[ -z "$(ls -A | grep '^\.out')" ]
+# A run that's killed as it saves doesn't keep its turn.
+awk 'BEGIN { for (t = 0; t < 2000000; t++) printf "A,%d,%d,0,10\n", t, t }' > long
+rm err
+"$PROGRAM" --max-gap 5s --level 1 --corrected new long > /dev/null 2> err &
+until [ -e .new.* ] || [ -s err ]; do :; done
+kill -KILL $! 2> /dev/null || true
+wait
+rm -f new
+timeout 20 "$PROGRAM" --max-gap 5s --level 1 --corrected new log1 > /dev/null 2>&1
+cmp log1.corrected new
+
+# No part of a file has been left behind.
+[ -z "$(ls -A | grep '^\.\(out\|new\)')" ]
