@@ -22,6 +22,9 @@ const sieve_gain = 16
 // A leaf is checked for twins if it has more segments than the limit divided by this.
 const twin_share = 8
 
+// The most crossed groups that a leaf remembers for each of its segments.
+const most_remembered = 4
+
 pub data Member { id: SegmentId, segment: Segment }
 
 // Each is one of the track's steps, and they're in the order of the log.
@@ -94,7 +97,10 @@ pub inline fn Leaf.id(self, n: Size) -> SegmentId {
 // A crowd that can't be divided, such as a moored ship's position flickering between two points for
 // days. Twins have the same ends and lead the same way, so one is tested for all. `group_of` has
 // each segment's group, and `crossed` the groups that each group crosses if it comes later.
-data Twins { group_of: List<u32>, groups: List<List<SegmentId>>, crossed: List<List<u32>> }
+type Twins { group_of: List<u32>, groups: List<List<SegmentId>>, crossed: List<List<u32>> }
+  // Its memory grows with the segments, and not with their pairs.
+  claim @crossed.size == @groups.size
+    and every n, own in @crossed { own.size <= most_remembered * @groups[n].size }
 
 // Returns the cell's leaves. It's divided if it has more than `limit` short segments, or fewer long
 // ones. The recursion goes down a level each time, so it's at most 32 deep.

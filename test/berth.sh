@@ -11,3 +11,17 @@ starts_promptly() {
 }
 
 starts_promptly 1 'rand() * 10' 'rand() * 10'
+
+# So it is among any number of points, in a square, along a row, or close to one spot.
+for side in 2 3 4 5 6 7 8 10 14 20 28 40; do
+  starts_promptly 4 "rand() * $side" "rand() * $side"
+done
+for size in 3 10 30 50 100; do starts_promptly 4 "rand() * $size" 0; done
+for reach in 1 2 4; do
+  near="500 + (rand() + rand() + rand()) * $reach"
+  starts_promptly 4 "$near" "$near"
+done
+
+# And if the points are far apart, or it flickers between two for a week before it jitters.
+starts_promptly 4 'int(rand() * 6) * 100000' 'int(rand() * 6) * 100000'
+starts_promptly 7 '(t < 590000 ? t % 2 : rand() * 10)' '(t < 590000 ? 0 : rand() * 10)'
