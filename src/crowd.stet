@@ -24,6 +24,7 @@ const twin_share = 8
 
 // The most crossed groups that a leaf remembers for each of its segments.
 const most_remembered = 4
+const groups_at_once = 64
 
 pub data Member { id: SegmentId, segment: Segment }
 
@@ -96,11 +97,20 @@ pub inline fn Leaf.id(self, n: Size) -> SegmentId {
 
 // A crowd that can't be divided, such as a moored ship's position flickering between two points for
 // days. Twins have the same ends and lead the same way, so one is tested for all. `group_of` has
-// each segment's group, and `crossed` the groups that each group crosses if it comes later.
-type Twins { group_of: List<u32>, groups: List<List<SegmentId>>, crossed: List<List<u32>> }
+// each segment's group, and `crossed` the groups that each group crosses if it comes later. Where
+// those aren't remembered, they're found again for each of its segments.
+type Twins { group_of: List<u32>, kinds: Kinds, crossed: List<List<u32>?> }
   // Its memory grows with the segments, and not with their pairs.
-  claim @crossed.size == @groups.size
-    and every n, own in @crossed { own.size <= most_remembered * @groups[n].size }
+  claim @kinds.are_few(@crossed)
+
+// The groups of twins in a cell, with each one's kind and bounds.
+data Kinds { cell: Cell, groups: List<List<SegmentId>>, list: List<Kind>, boxes: List<Boxes> }
+
+spec fn Kinds.are_few(self, crossed: [List<u32>?]) -> Bool {
+  crossed.size == @groups.size and every n, remembered in crossed {
+    if remembered is some(own) { own.size <= most_remembered * @groups[n].size }
+  }
+}
 
 // Returns the cell's leaves. It's divided if it has more than `limit` short segments, or fewer long
 // ones. The recursion goes down a level each time, so it's at most 32 deep.
@@ -305,15 +315,17 @@ fn shelves_of(members: [Member]) -> List<Shelf> {
   shelves
 }
 
-// Guesses whether most segments have several twins, by counting their hashes.
+// Guesses whether most segments have several twins, by counting their hashes. The next member's
+// end stands in for where the ship went next.
 fn has_many_twins(members: [Member]) -> Bool {
   width = members.size.bit_width()
   var is_seen = List.filled(1 << width, false)
-  for member in members {
-    Segment { from, to, .. } = member.segment
+  for n in 1..members.size {
+    Segment { from, to, .. } = members[n - 1].segment
     var hash: u64 = 0
-    for number in [from.x, from.y, to.x, to.y] {
-      hash = (hash.rotate_left(32) ^ u64.wrap(number)) *% 0xbf58_476d_1ce4_e5b9
+    for point in [from, to, members[n].segment.to] {
+      both = (u64(u32.wrap(point.x)) << 32) | u32.wrap(point.y)
+      hash = (hash.rotate_left(29) ^ both) *% 0xbf58_476d_1ce4_e5b9
     }
 
     is_seen[Int(hash >> (64 - width))] = true
@@ -326,25 +338,22 @@ fn Twins.new(track: Track, cell: Cell, members: [Member]) -> Twins {
   proved require are_steps(members, track)
   claim result.are_of(track, cell, members)
 
-  (kinds, group_of, groups) = grouped(track, members)
-  all = boxes_of(kinds, kind => kind.0.bounds())
-  crossed = parallel.filled_by(groups.size, own => crossed_by(cell, kinds, groups, all, own))
+  (list, group_of, groups) = grouped(track, members)
+  kinds = Kinds { cell, groups, boxes: boxes_of(list, kind => kind.0.bounds()), list }
+  crossed = kinds.to_remember(members.size)
   prove every j in 0..members.size {
     every i in 0..j {
       if track.crosses_in(Pair { earlier: members[i].id, later: members[j].id }, cell) {
-        crossed[group_of[j]].has(group_of[i])
+        kinds.cross(group_of[i], group_of[j])
       }
     }
   } by {
     pair = Pair { earlier: members[i].id, later: members[j].id }
     crossing_is_found_in(track, pair, cell)
     crossing_passes_quick_tests(track, pair)
-    (first, second) = (groups[group_of[i]], groups[group_of[j]])
-    prove first[0] <= members[i].id < members[j].id <= second[second.size - 1]
-    prove is_crossed_in(cell, kinds[group_of[i]].0, kinds[group_of[i]].1, kinds[group_of[j]].0)
   }
 
-  Twins { group_of, groups, crossed }
+  Twins { group_of, kinds, crossed }
 }
 
 // A segment, and where the ship went after it.
@@ -382,35 +391,46 @@ fn grouped(track: Track, members: [Member]) -> (List<Kind>, List<u32>, List<List
   (numbers.keys(), group_of, groups)
 }
 
-// Returns the groups that this one crosses, of those that have a member before its last.
-fn crossed_by(
-  cell: Cell,
-  kinds: [Kind],
-  groups: [List<SegmentId>],
-  all: [Boxes],
-  own: Int,
-) -> List<u32> {
-  proved require kinds.size == groups.size,
-    start_in_order(groups),
-    every n, kind in kinds { box(all, n) == kind.0.bounds() }
-  claim 0 <= own < groups.size and every n, kind in kinds {
-    if groups[n][0] < groups[own][groups[own].size - 1]
-        and is_crossed_in(cell, kind.0, kind.1, kinds[own].0) {
-      any other in result { other == n }
+// Returns what each group crosses, if that's worth remembering. It pays where crossings are rare,
+// and most of all for large groups. Where they're common, printing them takes longer than finding
+// them again, so this stops early and lets that begin.
+fn Kinds.to_remember(self, segment_count: Size) -> List<List<u32>?> {
+  proved require @are_whole()
+  claim @are_remembered(result) and @are_few(result)
+
+  var crossed: List<List<u32>?> = List.filled(@groups.size, none), total = 0
+  largest_first = List.filled_by(@groups.size, own => own).sorted_by(own => -@groups[own].size)
+  for batch in largest_first.chunks(groups_at_once) {
+    invariant @are_remembered(crossed) and @are_few(crossed)
+
+    if total > most_remembered * segment_count { break }
+    lists = parallel.map(batch, own => @crossed_by(own, @groups[own][@groups[own].size - 1]))
+    for n, own in batch {
+      invariant @are_remembered(crossed) and @are_few(crossed)
+
+      total += lists[n].size
+      if lists[n].size <= most_remembered * @groups[own].size { crossed[own] = lists[n] }
     }
   }
 
-  (later, last) = (kinds[own].0, groups[own][groups[own].size - 1])
-  count = groups.partition_point(twins => twins[0] < last)
+  crossed
+}
+
+// Returns the groups that this one crosses, of those that have a member before `end`.
+fn Kinds.crossed_by(self, own: Int, end: SegmentId) -> List<u32> {
+  claim if @are_whole() { @are_crossed(result, own, end) }
+
+  later = @list[own].0
+  count = @groups.partition_point(twins => twins[0] < end)
   var found = List<u32>()
-  for other in overlapping(all, count, later.bounds()) {
+  for other in overlapping(@boxes, count, later.bounds()) {
     invariant every n in 0..min(_rest.done, count) {
-      if is_crossed_in(cell, kinds[n].0, kinds[n].1, later) {
+      if @are_whole() and @cross(n, own) {
         any done in found { done == n }
       }
     }
 
-    if cross_in(cell, kinds[other].0, kinds[other].1, later) { found.push(u32(other)) }
+    if cross_in(@cell, @list[other].0, @list[other].1, later) { found.push(u32(other)) }
   }
 
   found
@@ -429,7 +449,8 @@ pub fn Leaf.cost(self, start: Int, end: Int) -> Int {
     :short(_, _) => (end - start) * end
     :long(_, _, _) => (end - start) * end * sieve_gain
     :twins(_, twins) => twins.group_of[start..end].sum(own => {
-      sieve_gain * twins.crossed[own].sum(other => twins.groups[other].size)
+      some(crossed) = twins.crossed[own] else return end * sieve_gain
+      sieve_gain * crossed.sum(other => twins.kinds.groups[other].size)
     })
   }
 }
@@ -474,8 +495,14 @@ pub inline fn Leaf.add_candidates(self, track: Track, n: Size, edit found: List<
       }
     }
     :long(cell, members, all) => add_long(cell, members, all, n, edit found, proof_only(track))
-    :twins(ids, twins) =>
+    :twins(ids, twins) => {
       twins.add_crossed(twins.group_of[n], ids[n], edit found, proof_only(track))
+      prove every i in 0..n {
+        if track.crosses_in(pair_of(own, i, n), @cell) { found.has(own[i].id) }
+      } by {
+        prove twins.kinds.has_all(found, twins.group_of[i], own[n].id)
+      }
+    }
   }
 }
 
@@ -535,6 +562,7 @@ simd fn add_long(
   }
 }
 
+// Adds the earlier twins of each group that the later segment's crosses.
 fn Twins.add_crossed(
   self,
   group: u32,
@@ -542,13 +570,34 @@ fn Twins.add_crossed(
   edit found: List<Int>,
   track: ProofOnly<Track>,
 ) {
-  proved require every own in @groups { is_group(own, track) }
-  claim track.gains_steps(found, old found, later) and group < @crossed.size
-  claim every other in @crossed[group] { @has_all(found, other, later) }
+  proved require @kinds.are_remembered(@crossed),
+    every own in @kinds.groups { is_group(own, track) }
+  proved require group < @kinds.groups.size, @kinds.groups[group].has(later)
+  claim track.gains_steps(found, old found, later)
+  claim every other in 0..@kinds.groups.size {
+    if @kinds.cross(other, group) { @kinds.has_all(found, other, later) }
+  }
 
-  for n, other in @crossed[group] {
+  match @crossed[group] {
+    some(crossed) => @kinds.add_earlier(crossed, later, edit found, track)
+    none => @kinds.add_earlier(@kinds.crossed_by(group, later), later, edit found, track)
+  }
+}
+
+fn Kinds.add_earlier(
+  self,
+  crossed: [u32],
+  later: SegmentId,
+  edit found: List<Int>,
+  track: ProofOnly<Track>,
+) {
+  proved require every own in @groups { is_group(own, track) }
+  claim track.gains_steps(found, old found, later)
+  claim every other in crossed { @has_all(found, other, later) }
+
+  for n, other in crossed {
     invariant track.gains_steps(found, old found, later)
-      and every done in 0..n { @has_all(found, @crossed[group][done], later) }
+      and every done in 0..n { @has_all(found, crossed[done], later) }
 
     for at, earlier in @groups[other] {
       invariant every done in 0..at { found.has(@groups[other][done]) }

@@ -1,3 +1,4 @@
+import random
 import ./samples { plain_search, random_track, random_voyage, segment_ids, track_of }
 
 fn plain_pairs(track: Track) -> List<Pair> {
@@ -89,6 +90,24 @@ test "a crowded port in one huge cell is divided, and loses nothing" {
 
 test "twins cross what they would have crossed one by one" (seed: u64, level: SmallLevel) {
   track = random_track(seed, 80, 1, 1 + Int(seed % 2))
+  expect search(track, level, 0) == plain_pairs(track)
+}
+
+test "twins' crossings are the same whether they're remembered or found again" (
+  seed: u64,
+  level: SmallLevel,
+) {
+  // A ship repeats a round of a few points, with slips. So it has large groups, which remember what
+  // they cross, and small ones, which mostly can't.
+  var rng = random.new(seed), runs: List<List<(Int, Int)>> = [[]]
+  round = List.filled_by(2 + rng.below(8), _ => (rng.below(5), rng.below(5)))
+  for n in 0..240 {
+    if rng.below(100) == 0 { runs.push([]) }
+    point = if rng.below(25) == 0 { (rng.below(5), rng.below(5)) } else { round[n % round.size] }
+    runs[runs.size - 1].push(point)
+  }
+
+  track = track_of(runs)
   expect search(track, level, 0) == plain_pairs(track)
 }
 
