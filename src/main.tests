@@ -494,6 +494,116 @@ test "several lines may be held, even if they disagree" with scenarios {
   })
 }
 
+fn idle_hold_warning(line: Str) -> Text {
+  "crossings: warning: --hold: line \"{line}\" has no kept link, so nothing is leveled to it\n"
+}
+
+test "holding a line whose only link is rejected gets a warning, and the same results"
+    with scenarios {
+  input = """
+    line,time,x,y,depth
+    East1,0,0,100,50.0
+    East1,10,100,100,51.0
+    East1,20,200,100,52.0
+    East1,30,300,100,53.0
+    East2,100,300,200,55.0
+    East2,110,200,200,54.0
+    East2,170,100,200,53.0
+    East2,180,0,200,52.0
+    North1,300,100,0,49.4
+    North1,310,100,150,52.4
+    North1,320,175,300,55.6
+    North2,400,250,300,56.7
+    North2,410,250,0,50.7
+
+    """
+  crossing_rows = """
+    100.000,100.000,East1,10.000,51.000,North1,306.667,51.400,0.400
+    250.000,100.000,East1,25.000,52.500,North2,406.667,52.700,0.200
+    250.000,200.000,East2,105.000,54.500,North2,403.333,54.700,0.200
+
+    """
+  line_rows = """
+    East1,2,-0.300,1,1,1,0.067,0.000
+    East2,1,-0.200,1,1,0,0.067,0.000
+    North1,1,0.400,,0,1,,
+    North2,2,0.200,1,2,0,-0.133,0.000
+
+    """
+  corrected_crossing_rows = """
+    100.000,100.000,East1,10.000,51.067,North1,306.667,51.400,0.333
+    250.000,100.000,East1,25.000,52.567,North2,406.667,52.567,0.000
+    250.000,200.000,East2,105.000,54.567,North2,403.333,54.567,0.000
+
+    """
+  corrected_bias_rows = "East1,2,-0.166\nEast2,1,0.000\nNorth1,1,0.333\nNorth2,2,0.000\n"
+  with_tool(() => {
+    write_file("log.csv", input)
+    expect run_command("-g 15s --level 0.3 --hold North1 --corrected level.csv log.csv")
+      == CommandResult {
+        stdout: leveled_tables(crossing_rows, line_rows),
+        stderr: idle_hold_warning("North1") + "13 positions, 8 segments, 1 gap, 3 crossings\n",
+      }
+
+    for options in ["--level 1 --corrected", "--biases"] {
+      result = run_command("-g 15s {options} level.csv log.csv")
+      expect result.exit_code == 2 and result.stdout == ""
+      expect result.stderr.contains("would replace a survey log")
+    }
+
+    again = run_command("-g 15s level.csv")
+    expect again.exit_code == 0
+    expect again.stdout == tables(corrected_crossing_rows, corrected_bias_rows)
+  })
+}
+
+test "holding a line that crosses nothing gets one warning, however often it's named"
+    with scenarios {
+  input = """
+    Lone,0,500,500,70
+    Lone,10,540,500,70
+    E1,100,0,10,50
+    E1,110,40,10,50
+    N1,200,10,0,50.4
+    N1,210,10,20,50.4
+
+    """
+  crossing = "10.000,10.000,E1,102.500,50.000,N1,205.000,50.400,0.400\n"
+  line_rows = "Lone,0,,,0,0,,\nE1,1,-0.400,1,1,0,0.000,0.000\nN1,1,0.400,1,1,0,-0.400,0.000\n"
+  with_tool(() => {
+    expect run_command("-g 10s --level 1 --hold E1,Lone --hold Lone", input: input)
+      == CommandResult {
+        stdout: leveled_tables(crossing, line_rows),
+        stderr: idle_hold_warning("Lone") + "6 positions, 3 segments, 0 gaps, 1 crossing\n",
+      }
+  })
+}
+
+test "holding a line with no depths gets a warning, and one at the limit doesn't" with scenarios {
+  input = """
+    E1,0,0,10,50
+    E1,10,40,10,50
+    N1,100,10,0,50.4
+    N1,110,10,20,50.4
+    Blank,200,30,0,NaN
+    Blank,210,30,20,NaN
+
+    """
+  crossing_rows = """
+    10.000,10.000,E1,2.500,50.000,N1,105.000,50.400,0.400
+    30.000,10.000,E1,7.500,50.000,Blank,205.000,,
+
+    """
+  with_tool(() => {
+    write_file("lines.csv", biases_header + "Old,3,1.000\n")
+    expect run_command("-g 10s --level 0.4 --hold Blank,N1 --biases lines.csv", input: input)
+      == CommandResult {
+        stdout: crossings_header + crossing_rows,
+        stderr: idle_hold_warning("Blank") + "6 positions, 3 segments, 0 gaps, 2 crossings\n",
+      }
+  })
+}
+
 test "a held name has to have a position" with scenarios {
   with_tool(() => {
     name = each("E3", "e2", "line", "")
