@@ -662,6 +662,18 @@ test "a survey that can't be leveled exits with 3, and saves nothing" with scena
   })
 }
 
+test "a held line with no kept link is mentioned, even if the run then fails" with scenarios {
+  (options, rows) =
+    each(("", staircase(1002)), ("-b no/out", staircase(2)), ("--corrected no/out", staircase(2)))
+
+  with_tool(() => {
+    input = "{rows}Lone,0,-5,-5,1\n"
+    result = run_command("-g 1s --level 999999999999 --hold Lone,L0 {options}".trim(), input: input)
+    expect result.exit_code == 3 and result.stderr.starts_with(idle_hold_warning("Lone"))
+    expect result.stderr.lines().size == 2
+  })
+}
+
 test "the lines of a corrected log agree where they cross" with scenarios {
   input = """
     line,time,x,y,depth

@@ -16,7 +16,7 @@ def number(field):
 
 
 def run(options, log):
-    """Returns the rows of both tables, and the summary."""
+    """Returns the rows of both tables, and standard error."""
     command = [os.environ["PROGRAM"], "--max-gap", "1s"] + options
     result = subprocess.run(command, input=log, text=True, capture_output=True, check=True)
     return [[row.split(",") for row in table.splitlines()[1:]] for table in result.stdout.split("\n\n")] + [result.stderr]
@@ -77,8 +77,8 @@ def check(rng, has_skipped):
 
     limit, held = rng.randrange(2 * reach), set(rng.sample(lines, min(len(lines), rng.choice([0, 0, 1, 3]))))
     hold = ["--hold", ",".join(sorted(held))] if held else []
-    same_crossings, table, same_summary = run(["--level", text(limit), "--corrected", "out"] + hold + skip, log)
-    assert (same_crossings, [row[:3] for row in table], same_summary) == (crossings, biases, summary)
+    same_crossings, table, messages = run(["--level", text(limit), "--corrected", "out"] + hold + skip, log)
+    assert (same_crossings, [row[:3] for row in table]) == (crossings, biases)
 
     if skipped:
         # Other depths on the skipped lines change nothing.
@@ -86,10 +86,13 @@ def check(rng, has_skipped):
             f"{start}{text(rng.randrange(-(10**14), 10**14))}\n" if line in skipped else row
             for (line, start, _), row in zip(fixes, log.splitlines(keepends=True))
         )
-        assert run(["--level", text(limit)] + hold + skip, other_log) == [crossings, table, summary]
+        assert run(["--level", text(limit)] + hold + skip, other_log) == [crossings, table, messages]
 
     links = links_of(crossings, lines)
     kept = {line: {other: value for other, value in links[line].items() if abs(value) <= limit} for line in lines}
+    warning = 'crossings: warning: --hold: line "%s" has no kept link, so nothing is leveled to it\n'
+    assert messages == "".join(warning % line for line in lines if line in held and not kept[line]) + summary
+
     printed = {row[0]: number(row[6]) for row in table if row[6]}
     expected = {line: ["", "0", str(len(links[line])), "", ""] for line in lines}
     for n, network in enumerate(networks_of(kept)):
