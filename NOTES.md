@@ -21,6 +21,7 @@ None.
 11. The corrected log differs from mine only in its depths, each moved by just its line's printed
     correction. It's saved whole or not at all.
 12. A skipped line is in neither table, and its depths have no effect on any number in them.
+13. A held line with no kept link never goes unmentioned.
 
 ## Other rules that a user would notice
 - `--max-gap` is required, since only the science party knows how often its logger writes.
@@ -67,6 +68,8 @@ None.
 - The exact corrections of a network with no held line sum to zero. The printed ones may miss that
   by their rounding. One that's close to halfway between two thousandths may be rounded either way.
 - `--hold` may be repeated, and holds all the lines that it names.
+- The warnings for held lines with no kept link come as soon as the crossings have been printed,
+  so they're there even if the fit or a save then fails.
 - The crossings are printed before the survey is leveled, so they're there even if that fails.
 - The corrected log is saved last. If that fails, both tables have already been written.
 - `--corrected` can't save to a pipe or a terminal, which might get only a part. That exits with 3.

@@ -13,9 +13,18 @@ pub data Level { kept_count: Int, rejected_count: Int, fitted: Fitted? }
 // `places` says where each line comes in its network's list.
 data Networks { members: List<List<LineId>>, places: List<LineId?> }
 
+fn is_kept(link: Link, limit: Int) -> Bool { -limit <= link.value <= limit }
+
+// Returns the held lines that have no kept link, in order. Nothing is leveled to those.
+pub fn idle_holds(links: [List<Link>], limit: Int, is_held: [Bool]) -> List<Int> {
+  List
+    .filled_by(links.size, line => line)
+    .filter(line => is_held[line] and not links[line].any(link => is_kept(link, limit)))
+}
+
 // Returns a level for each line, in the order of their ids.
 pub fn of_lines(links: [List<Link>], limit: Int, is_held: [Bool]) -> List<Level> {
-  kept = links.map(own => own.filter(link => -limit <= link.value <= limit))
+  kept = links.map(own => own.filter(link => is_kept(link, limit)))
   networks = Networks.new(kept)
   fits = parallel.filled_by(networks.members.size, number => networks.fit(number, kept, is_held))
 

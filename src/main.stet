@@ -141,7 +141,7 @@ fn write_tables(
 
   totals = report.print_crossings(survey)
   levels = if limit is some(own) {
-    level.of_lines(bias.links_of_lines(survey.names.size, totals.tallies), own.thousandths, is_held)
+    level_survey(survey.names, totals, own.thousandths, is_held)
   } else {
     none
   }
@@ -153,6 +153,19 @@ fn write_tables(
     add => report.write_biases(survey.names, skip, biases, levels, add),
   )
   Written { crossing_count: totals.crossing_count, levels }
+}
+
+fn level_survey(names: [Text], totals: report.Totals, limit: Int, is_held: [Bool]) -> List<Level> {
+  links = bias.links_of_lines(names.size, totals.tallies)
+
+  // These come first, so that they're there even if the fit or a save fails.
+  for line in level.idle_holds(links, limit, is_held) {
+    io.print_error(
+      "crossings: warning: --hold: line \"{names[line]}\" has no kept link, so nothing is leveled to it"
+    )
+  }
+
+  level.of_lines(links, limit, is_held)
 }
 
 fn summary(track: Track, crossing_count: Int) -> Text {
