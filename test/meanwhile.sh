@@ -28,6 +28,12 @@ for options in '' '--level 2 --corrected new'; do
   [ ! -e new ]
 done
 
+# A corrected log isn't saved if the log has been edited.
+meanwhile 3 "sed -i 's/,11\$/,12/' log" --level 2 --corrected out log
+[ ! -e out ]
+meanwhile 3 "sed 's/,11\$/,12/' survey > log" --level 2 --corrected out log
+[ ! -e out ]
+
 # Starts a run that saves a corrected copy of a log in out, or with -b its biases.
 start() {
   { "$PROGRAM" --max-gap 5s --level 1 "$1" out "$2" > "$2.tables" 2> "$2.err" && echo 0 || echo $?; } \
