@@ -860,6 +860,33 @@ test "a log that arrives is kept, unless it comes between the last look and the 
   })
 }
 
+test "an edit of the log is corrected too or stops the save, unless it comes in the last instant"
+    with scenarios {
+  (edited, expected) = each(
+    (survey.replace("A,0,", "A,1,"), corrected_survey.replace("A,0,", "A,1,")),
+    (
+      survey.replace("line,time,x,y,depth\n", ""),
+      corrected_survey.replace("line,time,x,y,depth\n", ""),
+    ),
+    ("", ""),
+  )
+
+  with_tool(() => {
+    are_missed = at_each_operation(
+      "-g 10s --level 1 --corrected out log",
+      () => write_file("log", survey),
+      () => write_file("log", edited),
+      result => {
+        if result.exit_code != 0 { expect is_refused(result) and read_file("out") is none }
+        result.exit_code == 0 and read_file("out") != expected
+      },
+    )
+
+    // What's left after the log's last read is the look at FILE, the rename and its sync.
+    expect are_missed.size > 10 and not are_missed[..are_missed.size - 6].has(true)
+  })
+}
+
 test "however two runs' saves interleave, one corrected log is saved and stays" with scenarios {
   (first, second) =
     each(("--corrected", "--corrected"), ("--corrected", "-b"), ("-b", "--corrected"))

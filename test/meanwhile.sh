@@ -34,6 +34,50 @@ meanwhile 3 "sed -i 's/,11\$/,12/' log" --level 2 --corrected out log
 meanwhile 3 "sed 's/,11\$/,12/' survey > log" --level 2 --corrected out log
 [ ! -e out ]
 
+# Whatever its size, and however it's changed, it has to start with the rows that were leveled.
+refuses() {
+  meanwhile 3 "$1" --level 2 --corrected out log
+  echo "crossings: the corrected log wasn't saved: the log no longer starts with the rows that were leveled" |
+    diff - err
+  [ ! -e out ]
+}
+
+saves() {
+  meanwhile 0 "$1" --level 2 --corrected out "${2:-log}"
+  cmp expected out
+}
+
+cp survey short
+for row_count in 0 300000; do
+  { cat short; awk "BEGIN { for (t = 0; t < $row_count; t++) print \"C,\" t \",\" t \",-9,10\" }"; } > survey
+  rm -f expected
+  "$PROGRAM" --max-gap 5s --level 2 --corrected expected survey > /dev/null 2>&1
+  for edit in '1s/10$/19/' '$s/1.$/19/' '1s/^/\n/' 400d '$d' '$s/$/0/' d; do
+    refuses "sed -i '$edit' log"
+    refuses "sed '$edit' survey > log"
+  done
+  refuses 'truncate -s -1 log'
+  refuses 'rm log; mkdir log'
+  refuses 'rm log; mkfifo log'
+
+  saves 'printf Late,0,0 >> log'
+  saves 'sed -i "\$a Late,0,0,0,1" log'
+  saves 'cp survey log'
+  saves 'rm log'
+  saves 'mv log new'
+
+  # A link's name counts as the log's.
+  rm -f link
+  ln -s log link
+  meanwhile 3 "sed -i 400d log" --level 2 --corrected out link
+  saves 'rm log' link
+
+  # Standard input has no name, so it doesn't matter what takes its file's.
+  cp survey input
+  saves 'sed -i 400d input' - < input
+  cat survey | saves 'sed -i 400d log' /dev/stdin
+done
+
 # Starts a run that saves a corrected copy of a log in out, or with -b its biases.
 start() {
   { "$PROGRAM" --max-gap 5s --level 1 "$1" out "$2" > "$2.tables" 2> "$2.err" && echo 0 || echo $?; } \
