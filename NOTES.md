@@ -19,7 +19,8 @@ None.
 10. Every printed correction is less than 0.001 from the best fit. A rejected link's value, or
     another network, has no effect on that fit.
 11. The corrected log differs from mine only in its depths, each moved by just its line's printed
-    correction. It's saved whole or not at all.
+    correction. It's saved whole or not at all, and not if the file that I named no longer starts
+    with the rows that were leveled.
 12. A skipped line is in neither table, and its depths have no effect on any number in them.
 13. A held line with no kept link never goes unmentioned.
 
@@ -73,8 +74,10 @@ None.
 - The crossings are printed before the survey is leveled, so they're there even if that fails.
 - The corrected log is saved last. If that fails, both tables have already been written.
 - `--corrected` can't save to a pipe or a terminal, which might get only a part. That exits with 3.
-- If the log grows during a run, the corrected log has just the rows that were leveled. If those
-  rows change, it isn't saved.
+- A log of over 2 MB that's in a file isn't kept in memory. So if its rows are overwritten during a
+  run, no corrected log is saved, even if it's on standard input or has been moved to another name.
+- If the log's name comes to lead to a folder, a pipe or a file that can't be read, no corrected log
+  is saved.
 - A skipped line's rows are checked like any others, so a damaged one still refuses the log.
 - No track joins the rows on either side of a skipped line's, even if they're of one line. That's a
   break between lines, and isn't counted as a gap.

@@ -2,6 +2,7 @@
 import cores
 import file_details
 import io
+import system { Disk }
 import ./fit { Correction }
 import ./level { Level }
 import ./log
@@ -27,6 +28,9 @@ pub data NotSaved { reason: Text }
 
 // A corrected depth on this line would have over 12 digits before the point.
 data TooDeep { line: Text }
+
+// The log has been edited since it was read.
+data Outdated {}
 
 // By the lines' names. A line with no correction isn't there.
 type Corrections = Map<List<u8>, Correction>
@@ -62,12 +66,19 @@ fn is_same_output(first: Path, second: Path) -> Bool {
 }
 
 pub fn save(target: Target, original: Original, names: [Text], levels: [Level]) {
+  claim before Disk.publish(_, _, _) { last Original.is_outdated returned false }
+
   output.save(
     target.path,
-    add => write(original, names, levels, add),
+    add => write(original, names, levels, add) catch e {
+      // An edit can make the copy fail in any way, and then it's the reason to give.
+      if original.is_outdated() { fail Outdated {} }
+      fail e
+    },
     () => {
-      // A run can be long, and its files may have been moved meanwhile.
+      // A run can be long, and its files may have been moved or edited meanwhile.
       if target.clash() is some(forbidden) { fail forbidden }
+      if original.is_outdated() { fail Outdated {} }
     },
   ) catch e {
     fail NotSaved {
@@ -75,6 +86,7 @@ pub fn save(target: Target, original: Original, names: [Text], levels: [Level]) 
         TooDeep(deep) =>
           "a depth on line \"{deep.line}\" would have over 12 digits before the point"
         Forbidden(file) => "{file.message}"
+        Outdated(_) => "the log no longer starts with the rows that were leveled"
         output.IsLog(_) => "{Forbidden.survey_log.message}"
         io.Error(reason) => "{reason}"
       },

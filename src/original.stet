@@ -8,18 +8,22 @@ import ./pieces { Span, Stream, piece_bytes, span_bytes }
 // Some whole rows. The hash tells whether a file's have changed.
 pub type Part = in_memory(List<u8>) | in_file(Span, u64)
 
-pub type Original { file: io.File?, pub readonly parts: List<Part> }
+// It has a path if it's a file that was given by name.
+pub type Original { file: io.File?, path: Path? = none, pub readonly parts: List<Part> }
 
 // Reads standard input if there's no path.
 pub fn Original.open(path: Path?) -> Original {
   opened: io.File? = if path is some(name) { io.open(name) } else { io.open_stdin() }
   file = take opened else return of_stream(io.stdin(), piece_bytes)
   stat = file.stat()
-  if stat.kind == :file and stat.size > span_bytes {
+  var original = if stat.kind == :file and stat.size > span_bytes {
     of_file(file, pieces.spans(stat.size, span_bytes))
   } else {
     of_stream(file.into_reader(), piece_bytes)
   }
+
+  if stat.kind == :file { original.path = path }
+  original
 }
 
 fn of_stream(take input: io.Reader, size: Size) -> Original {
@@ -44,6 +48,31 @@ pub fn Original.each_piece<E>(self, part: Part, handle: fn([u8]) fails E) {
       if hash_of(file, span, handle) != hash { fail file.error(:changed) }
     }
   }
+}
+
+// Says whether the log's name now leads to something that doesn't start with these rows. That may
+// be another file, as after `sed -i`.
+pub fn Original.is_outdated(self) -> Bool {
+  path = @path else return false
+  stat = io.stat(path) else return false
+  if stat.kind != :file { return true }
+  file = io.open(path) catch io.Error { reason: :missing, .. } { return false }
+
+  var at = 0, spans = List<(Span, u64)>()
+  for part in @parts {
+    match part {
+      :in_memory(piece) => {
+        if file.read_exact(at, piece.size) != piece { return true }
+        at += piece.size
+      }
+      :in_file(span, hash) => {
+        if stat.size < span.file_size { return true }
+        spans.push((span, hash))
+      }
+    }
+  }
+
+  cores.map(spans, ((span, hash)) => hash_of(file, span, _ => {}) != hash).has(true)
 }
 
 fn hash_of<E>(file: io.File, span: Span, handle: fn([u8]) fails E) -> u64 {

@@ -16,8 +16,12 @@ fn saved(text: [u8], span_size: Int) -> Original {
 type Token = mark | cr | lf | letter
 type Small = Int where 1 <= it <= 9
 
+fn text_of(tokens: [Token]) -> Text {
+  tokens.map(token => ["\u{feff}", "\r", "\n", "a"][Int(token)]).join("")
+}
+
 test "every byte comes back each time, from a file or a pipe" (tokens: List<Token>, size: Small) {
-  text = tokens.map(token => ["\u{feff}", "\r", "\n", "a"][Int(token)]).join("")
+  text = text_of(tokens)
   piped = with Stdin = FakeStdin.new(text) { of_stream(io.stdin(), size) }
   file = saved(text, size)
   for _ in 0..2 {
@@ -35,4 +39,22 @@ test "a file whose rows have changed is refused" {
   original = saved("a\nb\nc\n", each(1, 3, 9))
   io.open_to_write("log").write_at(each(0..6), "x")
   expect original.text() fails io.Error { reason: :changed, .. }
+}
+
+test "a named file is outdated just when it no longer starts with its bytes" (
+  tokens: List<Token>,
+  kept_count: u8,
+  added: List<Token>,
+  size: Small,
+) {
+  text = text_of(tokens)
+  edited = text_of(tokens.first_items(kept_count % (tokens.size + 1))) + text_of(added)
+  in_spans = Original { ..saved(text, size), path: "log" }
+  in_memory = Original.open("log")
+  io.save("log", edited)
+  expect in_spans.is_outdated() == not edited.starts_with(text)
+  expect in_memory.is_outdated() == not edited.starts_with(text)
+
+  io.remove("log")
+  expect not in_spans.is_outdated() and not in_memory.is_outdated()
 }
