@@ -80,6 +80,9 @@ fn run(options: Options) {
     Skip.first_unmatched returned none and held_lines returned _
   }
 
+  // Only src/output.stet changes a file.
+  claim never uses files except [files.read, output.save, output.save_or_print]
+
   (log_path, biases_path) = (options.log?.path(), options.biases?.path())
   if log_path is some(input) and biases_path is some(path) and io.is_same_file(input, path) {
     fail Failure.would_replace_log
