@@ -23,8 +23,16 @@ minute just there. To get the two tables as two files:
     $ tmp/main --max-gap 15s --biases tmp/biases.csv examples/survey.csv > tmp/crossings.csv
 
 The exit code is 1 for a damaged log, 2 for a wrong option or an unreadable file, and 3 if output
-was lost, the survey couldn't be leveled or the corrected log couldn't be saved. `--biases` replaces
-its file, but refuses to replace a survey log.
+was lost, the survey couldn't be leveled or the corrected log couldn't be saved.
+
+`--biases` and `--corrected` refuse to replace a survey log, which is a file that has a position in
+any of its rows. **Any other file is replaced, even a compressed log.** If a log is put there during
+the run, it's left alone, no corrected log is saved, and the exit code is 3.
+
+Runs that save the same file take turns, so none replaces a log that another has saved. Other
+programs don't take turns. The file is looked at just before it's replaced, and a log that one of
+them puts there in the instant between is lost. On a network disk, runs on different machines can
+only take turns if the disk shares its locks between them.
 
 ## Skipping the berth, the turns and the transits
 A ship that drifts at its berth crosses its own track millions of times. If the log gives such
@@ -89,7 +97,10 @@ others are kept. Lines that kept links join, directly or through others, are a *
 
 A line with no kept link has no network, correction or residual. The lines that `--hold A,B` names
 get a correction of exactly 0, and in a network with none of those the corrections sum to zero. So
-two networks aren't leveled with each other, unless each has a held line.
+two networks aren't leveled with each other, unless each has a held line. A held line with no kept
+link holds nothing, and standard error says so:
+
+    crossings: warning: --hold: line "North1" has no kept link, so nothing is leveled to it
 
 ### Choosing LIMIT
 LIMIT is in the depths' unit. It should be more than two sound lines could differ by, from tide,
@@ -110,6 +121,14 @@ with no correction.
 FILE is saved whole or not at all, so it can't be a pipe. It may not be the `--biases` file, the
 place that standard output goes to, or a survey log. That includes one that you corrected earlier,
 so remove that first to level again.
+
+If you gave the log by name, it's read again just before FILE is put in place. If it no longer
+starts with the rows that were leveled, FILE isn't saved and the exit code is 3. An edit that comes
+during or after that last read may be missed. A log that has only grown, or whose name is gone,
+gives the rows that were leveled.
+
+Interrupting `--corrected` can leave a hidden partial copy beside FILE, named `.FILE.….saving~`. You
+can remove it, and the next run that saves FILE does.
 
 ### Limits
 Each printed correction is less than 0.001 from the exact one. If the program can't be sure of that,
@@ -181,7 +200,9 @@ kept in memory, so give a very large one by its name.
 
 Each crossing between two lines keeps 2 to 50 bytes for the biases: 2 in port, where the same lines
 cross again and again. A ship that wanders at its mooring makes many crossings, and 10,000 such
-positions make 11 million, unless their line is skipped.
+positions make 11 million, unless their line is skipped. A line's crossings with itself aren't kept.
+However few points the ship jitters among, a week's start printing within about a second. A day's
+850 million take about 60 MB, and three days' 7.7 billion about 120 MB.
 
 Two kinds of track are slow to search, because cells can't separate them:
 - **Long segments that lie close together.** 100,000 segments a billion units long and one apart
@@ -235,13 +256,21 @@ it makes the sum of the squares smallest.
 written until FILE has been checked and not taken for a survey log, and the corrected log is saved
 after the tables. Recognizing a damaged row or a survey log is only tested.
 
+**A new file takes FILE's place only if the last look at FILE found no log** (src/output.stet). That
+look comes after the run has got its turn, and no other module changes a file. For a corrected log,
+the last check of the named log also found no edit (src/corrected.stet). It's only tested that turns
+keep runs apart, that the check notices an edit, and that just pipes, devices and standard streams
+are written without a turn.
+
+**The search's list of what a repeated segment crosses has at most four entries for each repeat**
+(src/crowd.stet). The rest of its memory is only measured.
+
 ## What's checked at run time
 - src/sheet.stet divides with floats, and checks each answer in integers. What's proved is that an
   answer that passes is right. The others are worked out again by src/compare.stet.
 - src/solver.stet isn't proved. Its answers are only used once they pass src/fit.stet's check.
-- When a file is read again for `--corrected`, a hash checks that it gives the rows that were
-  leveled. That doesn't notice an edit to a log of up to 2 MB, which is only read once, or a log
-  that's been replaced by a new file. The copy is then of the old rows.
+- When a file is read again for `--corrected`, it's checked for the rows that were leveled: byte by
+  byte if it has up to 2 MB, and otherwise by a hash of each 2 MB.
 - Overflow and indexes are checked where they aren't proved, apart from vector code that uses
   wrapping arithmetic. A failed check stops the program. It isn't proved that no check fails, or
   that the program ends.
@@ -262,7 +291,10 @@ after the tables. Recognizing a damaged row or a survey log is only tested.
   fit just one network's kept links and held lines, and the counts and residuals.
 - **Giving each line its own correction** from the fit, and printing it.
 - **Writing the corrected log,** with only its depths changed, and whole or not at all.
-- **Not saving the biases or the corrected log over a log,** over the crossings or over each other.
+- **Warning of each held line that has no kept link.**
+- **Not saving the biases or the corrected log over a log,** over the crossings or over each other,
+  apart from the order of the steps that's proved above.
+- **Starting to print promptly** for a ship at its berth.
 - **The summary's counts,** the options and the exit codes.
 
 Each fast part is compared with a plain version on generated input: reading and packing with a

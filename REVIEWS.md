@@ -49,7 +49,7 @@ of 15 digits. No answer was wrong, and nothing panicked. I also tried links, des
 full streams, signals, files that change during a run, and seven awkward kinds of track, of which
 the slowest took 4 s.
 
-### Bugs
+### Bugs, both fixed since
 Both need a file to change during a run. To hold a run open, as a pager would, they use this log,
 whose crossings fill a pipe:
 
@@ -86,9 +86,11 @@ whose crossings fill a pipe:
   second at the berth. The alternative is not to check the order of a skipped line's times.
 - **Holding a line whose links are all rejected holds nothing, with no warning.** On
   examples/survey.csv, `--level 0.3 --hold North1` levels the other three to sum to zero, and exits
-  with 0. The ticket for leveling allows that, and only North1's empty fields show it.
+  with 0. The ticket for leveling allows that, and only North1's empty fields show it. There's a
+  warning now.
 - **Ctrl-C during `--corrected` leaves a hidden part of the copy.** FILE isn't made, but a file named
   `.FILE.….saving~` stays beside it, and had 377 MB in my run. README.md doesn't mention it.
+  It does now.
 
 ## 2027-01-09, of commit 2df5cdb
 The code hasn't changed since the last review, so its two bugs stand. This one looked at memory, at
@@ -99,7 +101,7 @@ edge, on one to four cores. No name, time, depth, bias or correction changed. I 
 terminal, deleted files, non-blocking pipes fed three bytes at a time, 15 odd file names, and odd
 spellings of line names, numbers and `--max-gap`. No table was wrong, and nothing panicked.
 
-### Bugs
+### Bugs, both fixed since
 1. **Two runs at once save one corrected log over the other.** With no file named `out`:
 
        for log in examples/survey.csv examples/season.csv; do
