@@ -1,28 +1,16 @@
 // Saves a copy of a log, with each line's correction added to its depths.
 import cores
-import file_details
 import io
 import system { Disk }
 import ./fit { Correction }
 import ./level { Level }
-import ./log
 import ./milli { Milli }
 import ./original { Original }
-import ./output
+import ./output { Forbidden, Target }
 import ./rows { Problem }
 
 // The parts that are corrected side by side, and then written.
 const parts_at_once = 16
-
-// Where the copy goes, and the run's other files.
-pub data Target { path: Path, log_path: Path?, biases_path: Path? }
-
-pub table Forbidden | message: Str {
-  input             | "--corrected names the log itself"
-  survey_log        | "--corrected would replace a survey log"
-  biases            | "--corrected and --biases name the same file"
-  standard_output   | "--corrected names the place that standard output goes to"
-}
 
 pub data NotSaved { reason: Text }
 
@@ -35,41 +23,11 @@ data Outdated {}
 // By the lines' names. A line with no correction isn't there.
 type Corrections = Map<List<u8>, Correction>
 
-// Call this once the input has ended, since `tee` may have been filling the file.
-pub fn Target.check(self) {
-  claim if succeeds { log.has_position(@path) returned false }
-
-  reason = @forbidden() catch e { fail NotSaved { reason: "{e}" } }
-  if reason is some(forbidden) { fail forbidden }
-}
-
-fn Target.forbidden(self) -> Forbidden? {
-  if @clash() is some(other) { return other }
-  if log.has_position(@path) { :survey_log } else { none }
-}
-
-// Says which of the run's other files this is, if any.
-fn Target.clash(self) -> Forbidden? {
-  if @log_path is some(input) and io.is_same_file(@path, input) { return :input }
-  if io.is_same_file(@path, "/dev/stdout") { return :standard_output }
-  if @biases_path is some(other) and is_same_output(@path, other) { :biases } else { none }
-}
-
-// Says whether saving to each would write one file, which may not exist yet.
-fn is_same_output(first: Path, second: Path) -> Bool {
-  if io.stat(first) is not none or io.stat(second) is not none {
-    return io.is_same_file(first, second)
-  }
-
-  (one, other) = (file_details.resolve_link(first), file_details.resolve_link(second))
-  io.is_within(one, other) and io.is_within(other, one)
-}
-
 pub fn save(target: Target, original: Original, names: [Text], levels: [Level]) {
   claim before Disk.publish(_, _, _) { last Original.is_outdated returned false }
 
   output.save(
-    target.path,
+    target,
     add => write(original, names, levels, add) catch e {
       // An edit can make the copy fail in any way, and then it's the reason to give.
       if original.is_outdated() { fail Outdated {} }
@@ -77,7 +35,7 @@ pub fn save(target: Target, original: Original, names: [Text], levels: [Level]) 
     },
     () => {
       // A run can be long, and its files may have been moved or edited meanwhile.
-      if target.clash() is some(forbidden) { fail forbidden }
+      target.check_name()
       if original.is_outdated() { fail Outdated {} }
     },
   ) catch e {
@@ -85,9 +43,8 @@ pub fn save(target: Target, original: Original, names: [Text], levels: [Level]) 
       reason: match e {
         TooDeep(deep) =>
           "a depth on line \"{deep.line}\" would have over 12 digits before the point"
-        Forbidden(file) => "{file.message}"
+        Forbidden(file) => file.message()
         Outdated(_) => "the log no longer starts with the rows that were leveled"
-        output.IsLog(_) => "{Forbidden.survey_log.message}"
         io.Error(reason) => "{reason}"
       },
     }

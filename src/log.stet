@@ -54,28 +54,6 @@ pub fn read_original(original: Original, max_gap: Duration, skip: Skip) -> Surve
   builder.finish()
 }
 
-// Says whether the path is a file with a position in any of its rows, even among damaged ones.
-pub fn has_position(path: Path) -> Bool {
-  // Reading can take a while, and a log may arrive meanwhile.
-  loop {
-    stat = io.stat(path) else return false
-    if stat.kind != :file or stat.size == 0 { return false }
-    input = io.reader(path) catch io.Error { reason: :missing, .. } { continue }
-    if reads_position(input) { return true }
-    if io.stat(path) == stat { return false }
-  }
-}
-
-fn reads_position(take input: io.Reader) -> Bool {
-  // `read_line` would leave the CR on a row that was cut short just before its LF.
-  while input.read_until('\n') is some(row) {
-    parsed = rows.parse(row.strip_suffix("\r") else row) catch Problem(_) { continue }
-    if parsed is :fix(_) { return true }
-  }
-
-  false
-}
-
 fn read_file(file: io.File, size: Int, max_gap: Duration, skip: Skip) -> Survey {
   var whole = Recorder.new(max_gap)
   whole.reserve(min(size, most_reserved_for))

@@ -5,13 +5,13 @@ import cores
 import io
 import system
 import ./bias
-import ./corrected { Target }
+import ./corrected
 import ./fit
 import ./level { Level }
 import ./log
 import ./milli { Milli }
 import ./original { Original }
-import ./output
+import ./output { Forbidden, Output, Target }
 import ./recorder { TooManyPositions }
 import ./report
 import ./skip { Skip }
@@ -41,6 +41,15 @@ Options is cli.Cli {
   corrected as "--corrected FILE"
 }
 
+fn Options.target(self, kind: Output) -> Target? {
+  file = try match kind {
+    :biases => @biases
+    :corrected => @corrected
+  }
+
+  Target { output: kind, path: file.path(), log_path: @log?.path(), biases_path: @biases?.path() }
+}
+
 data Limit { thousandths: Milli }
 
 Limit is Shown {
@@ -57,15 +66,19 @@ Limit is FromText {
 }
 
 type Failure =
-  | would_replace_log
-  | would_replace_positions
   | nothing_to_skip(Text)
   | unknown_line(Text)
   | held_and_skipped(Text)
   | output_lost(Text)
+  | forbidden_late(Forbidden)  // The crossings have already been printed.
 
 // What's kept of the tables once they've been written.
 data Written { crossing_count: Int, levels: List<Level>? }
+
+spec fn is_checked(kind: Output) -> Bool {
+  (any Target.check_name(target) returned _ { target.output == kind })
+    and any Target.check_contents(target) returned _ { target.output == kind }
+}
 
 fn run(options: Options) {
   // Nothing is written unless the whole log has been read and accepted.
@@ -73,7 +86,7 @@ fn run(options: Options) {
   claim before corrected.save(_, _, _, _) { write_tables returned _ }
 
   // A file that's forbidden for the corrected log is refused before anything is written.
-  claim before write_tables(_, _, _, _, _) { options.corrected is none or Target.check returned _ }
+  claim before write_tables(_, _, _, _, _) { options.corrected is none or is_checked(:corrected) }
 
   // So is a name in --skip or --hold that's wrong for this log.
   claim before write_tables(_, _, _, _, _) {
@@ -83,32 +96,38 @@ fn run(options: Options) {
   // Only src/output.stet changes a file.
   claim never uses files except [files.read, output.save, output.save_or_print]
 
-  (log_path, biases_path) = (options.log?.path(), options.biases?.path())
-  if log_path is some(input) and biases_path is some(path) and io.is_same_file(input, path) {
-    fail Failure.would_replace_log
+  (biases_target, corrected_target) = (options.target(:biases), options.target(:corrected))
+  if biases_target is some(target) { target.check_name() }
+  log_path = options.log?.path()
+  original = if corrected_target is none { none } else { Original.open(log_path) }
+  if corrected_target is some(target) {
+    {
+      target.check_name()
+      target.check_contents()
+    } catch io.Error(e) {
+      fail corrected.NotSaved { reason: "{e}" }
+    }
   }
 
-  target = options.corrected.map(file => Target { path: file.path(), log_path, biases_path })
-  original = if target is none { none } else { Original.open(log_path) }
-  if target is some(own) { own.check() }
   skip = Skip.new(names_in(options.skip))
   survey = match original {
     some(kept) => log.read_original(kept, options.max_gap, skip)
     none => log.read(log_path, options.max_gap, skip)
   }
 
-  // A pipe doesn't say which file it came from, so go by what's in the file. That has to wait until
-  // now, since `tee` may have been filling it.
-  if biases_path is some(path) and log.has_position(path) { fail Failure.would_replace_positions }
-
+  if biases_target is some(target) { target.check_contents() }
   if skip.first_unmatched(survey.names) is some(name) { fail Failure.nothing_to_skip(name) }
   is_held = held_lines(survey.names, options.hold, skip)
-  written = write_tables(survey, skip, biases_path, options.level, is_held) catch io.Error(e) {
-    fail Failure.output_lost("{e}")
+  written = write_tables(survey, skip, biases_target, options.level, is_held) catch e {
+    match e {
+      io.Error(reason) => fail Failure.output_lost("{reason}")
+      Forbidden(file) => fail Failure.forbidden_late(file)
+      fit.Unsure(reason) => fail reason
+    }
   }
 
   // This comes last, since a run that failed after it couldn't be repeated: its file is a log.
-  if (target, original, written.levels) is (some(own), some(kept), some(levels)) {
+  if (corrected_target, original, written.levels) is (some(own), some(kept), some(levels)) {
     corrected.save(own, kept, survey.names, levels)
   }
 
@@ -134,13 +153,12 @@ fn held_lines(names: [Text], lists: [Text], skip: Skip) -> List<Bool> {
 fn write_tables(
   survey: log.Survey,
   skip: Skip,
-  named: Path?,
+  named: Target?,
   limit: Limit?,
   is_held: [Bool],
 ) -> Written {
   // Saving to the file that standard output goes to would replace the crossings.
-  is_stdout = named is some(path) and io.is_same_file(path, "/dev/stdout")
-  biases_path = if is_stdout { none } else { named }
+  target = if named is some(own) and own.is_stdout() { none } else { named }
 
   totals = report.print_crossings(survey)
   levels = if limit is some(own) {
@@ -149,12 +167,9 @@ fn write_tables(
     none
   }
 
-  if biases_path is none { report.print("\n") }
+  if target is none { report.print("\n") }
   biases = bias.of_lines(survey.names.size, totals.tallies)
-  output.save_or_print(
-    biases_path,
-    add => report.write_biases(survey.names, skip, biases, levels, add),
-  )
+  output.save_or_print(target, add => report.write_biases(survey.names, skip, biases, levels, add))
   Written { crossing_count: totals.crossing_count, levels }
 }
 
@@ -192,10 +207,8 @@ fn main() -> u8 {
       log.BadRow(bad) => report_error(1, "row {bad.row_number}: {bad.problem.message}")
       TooManyPositions(_) => report_error(1, "the log has more than two billion positions")
       io.Error(reason) => report_error(2, "{reason}")
-      Failure(:would_replace_log) => report_error(2, "--biases names the log itself")
-      Failure(:would_replace_positions) => report_error(2, "--biases would replace a survey log")
-      output.IsLog(_) => report_error(3, "--biases would replace a survey log")
-      corrected.Forbidden(file) => report_error(2, file.message)
+      Forbidden(file) => report_error(2, file.message())
+      Failure(:forbidden_late(file)) => report_error(3, file.message())
       Failure(:nothing_to_skip(name)) =>
         report_error(2, "--skip: \"{name}\" matches no line with a position")
       Failure(:unknown_line(name)) => report_error(2, "--hold: no line \"{name}\" has a position")
