@@ -23,6 +23,16 @@ data Outdated {}
 // By the lines' names. A line with no correction isn't there.
 type Corrections = Map<List<u8>, Correction>
 
+// Refuses a forbidden file. One that can't even be looked at counts as a save that failed.
+pub fn check(target: Target) {
+  {
+    target.check_name()
+    target.check_contents()
+  } catch io.Error(e) {
+    fail NotSaved { reason: "{e}" }
+  }
+}
+
 pub fn save(target: Target, original: Original, names: [Text], levels: [Level]) {
   claim before Disk.publish(_, _, _) { last Original.is_outdated returned false }
 

@@ -8,12 +8,12 @@ import ./bias
 import ./corrected
 import ./fit
 import ./level { Level }
-import ./log
+import ./log { Survey }
 import ./milli { Milli }
 import ./original { Original }
 import ./output { Forbidden, Output, Target }
 import ./recorder { TooManyPositions }
-import ./report
+import ./report { Totals }
 import ./skip { Skip }
 import ./track { MaxGap, Track }
 
@@ -69,69 +69,65 @@ type Failure =
   | nothing_to_skip(Text)
   | unknown_line(Text)
   | held_and_skipped(Text)
-  | output_lost(Text)
+  | output_lost(io.Error)
   | forbidden_late(Forbidden)  // The crossings have already been printed.
 
-// What's kept of the tables once they've been written.
-data Written { crossing_count: Int, levels: List<Level>? }
+fn run(options: Options) {
+  // Nothing is written unless the log, the files to save and the lines' names have been accepted.
+  claim before report.print_crossings(_) { is_accepted(options) }
+  claim before level_survey(_, _, _, _) { report.print_crossings returned _ }
+  claim before save_or_print_biases(_, _, _, _, _) { report.print_crossings returned _ }
+  claim before corrected.save(_, _, _, _) { save_or_print_biases returned _ }
+
+  // Only src/output.stet changes a file.
+  claim never uses files except [files.read, output.save, output.save_or_print]
+
+  skip = Skip.new(names_in(options.skip))
+  (survey, original) = read_survey(options, skip)
+  if skip.first_unmatched(survey.names) is some(name) { fail Failure.nothing_to_skip(name) }
+  is_held = held_lines(survey.names, options.hold, skip)
+
+  biases_target = biases_file(options)
+  totals = report.print_crossings(survey) catch io.Error(e) { fail Failure.output_lost(e) }
+  levels = options.level.map(limit => level_survey(survey.names, totals, limit, is_held))
+  save_or_print_biases(biases_target, survey.names, skip, totals, levels)
+
+  // This comes last, since a run that failed after it couldn't be repeated: its file is a log.
+  if (options.target(:corrected), original, levels) is (some(target), some(kept), some(all)) {
+    corrected.save(target, kept, survey.names, all)
+  }
+
+  io.print_error(summary(survey.track, totals.crossing_count))
+}
+
+spec fn is_accepted(options: Options) -> Bool {
+  (log.read returned _ or log.read_original returned _)
+    and (options.corrected is none or is_checked(:corrected))
+    and Skip.first_unmatched returned none
+    and held_lines returned _
+}
 
 spec fn is_checked(kind: Output) -> Bool {
   (any Target.check_name(target) returned _ { target.output == kind })
     and any Target.check_contents(target) returned _ { target.output == kind }
 }
 
-fn run(options: Options) {
-  // Nothing is written unless the whole log has been read and accepted.
-  claim before write_tables(_, _, _, _, _) { log.read returned _ or log.read_original returned _ }
-  claim before corrected.save(_, _, _, _) { write_tables returned _ }
-
-  // A file that's forbidden for the corrected log is refused before anything is written.
-  claim before write_tables(_, _, _, _, _) { options.corrected is none or is_checked(:corrected) }
-
-  // So is a name in --skip or --hold that's wrong for this log.
-  claim before write_tables(_, _, _, _, _) {
-    Skip.first_unmatched returned none and held_lines returned _
-  }
-
-  // Only src/output.stet changes a file.
-  claim never uses files except [files.read, output.save, output.save_or_print]
-
-  (biases_target, corrected_target) = (options.target(:biases), options.target(:corrected))
+// Reads the log, and refuses each file to save as soon as that can be done. For --corrected, it
+// also returns the log's bytes, which have all arrived before they're parsed.
+fn read_survey(options: Options, skip: Skip) -> (Survey, Original?) {
+  (path, biases_target) = (options.log?.path(), options.target(:biases))
   if biases_target is some(target) { target.check_name() }
-  log_path = options.log?.path()
-  original = if corrected_target is none { none } else { Original.open(log_path) }
-  if corrected_target is some(target) {
-    {
-      target.check_name()
-      target.check_contents()
-    } catch io.Error(e) {
-      fail corrected.NotSaved { reason: "{e}" }
-    }
-  }
 
-  skip = Skip.new(names_in(options.skip))
-  survey = match original {
-    some(kept) => log.read_original(kept, options.max_gap, skip)
-    none => log.read(log_path, options.max_gap, skip)
+  (survey, original): (Survey, Original?) = if options.target(:corrected) is some(target) {
+    kept = Original.open(path)
+    corrected.check(target)
+    (log.read_original(kept, options.max_gap, skip), kept)
+  } else {
+    (log.read(path, options.max_gap, skip), none)
   }
 
   if biases_target is some(target) { target.check_contents() }
-  if skip.first_unmatched(survey.names) is some(name) { fail Failure.nothing_to_skip(name) }
-  is_held = held_lines(survey.names, options.hold, skip)
-  written = write_tables(survey, skip, biases_target, options.level, is_held) catch e {
-    match e {
-      io.Error(reason) => fail Failure.output_lost("{reason}")
-      Forbidden(file) => fail Failure.forbidden_late(file)
-      fit.Unsure(reason) => fail reason
-    }
-  }
-
-  // This comes last, since a run that failed after it couldn't be repeated: its file is a log.
-  if (corrected_target, original, written.levels) is (some(own), some(kept), some(levels)) {
-    corrected.save(own, kept, survey.names, levels)
-  }
-
-  io.print_error(summary(survey.track, written.crossing_count))
+  (survey, original)
 }
 
 fn names_in(lists: [Text]) -> List<Text> {
@@ -150,40 +146,44 @@ fn held_lines(names: [Text], lists: [Text], skip: Skip) -> List<Bool> {
   names.map(name => held.has(name))
 }
 
-fn write_tables(
-  survey: log.Survey,
-  skip: Skip,
-  named: Target?,
-  limit: Limit?,
-  is_held: [Bool],
-) -> Written {
-  // Saving to the file that standard output goes to would replace the crossings.
-  target = if named is some(own) and own.is_stdout() { none } else { named }
-
-  totals = report.print_crossings(survey)
-  levels = if limit is some(own) {
-    level_survey(survey.names, totals, own.thousandths, is_held)
-  } else {
-    none
-  }
-
-  if target is none { report.print("\n") }
-  biases = bias.of_lines(survey.names.size, totals.tallies)
-  output.save_or_print(target, add => report.write_biases(survey.names, skip, biases, levels, add))
-  Written { crossing_count: totals.crossing_count, levels }
+// Returns none if the biases are to be printed. That includes a file that standard output goes to,
+// since saving them there would replace the crossings.
+fn biases_file(options: Options) -> Target? {
+  target = try options.target(:biases)
+  is_stdout = target.is_stdout() catch e { fail Failure.output_lost(e) }
+  if is_stdout { none } else { target }
 }
 
-fn level_survey(names: [Text], totals: report.Totals, limit: Int, is_held: [Bool]) -> List<Level> {
+fn level_survey(names: [Text], totals: Totals, limit: Limit, is_held: [Bool]) -> List<Level> {
   links = bias.links_of_lines(names.size, totals.tallies)
 
   // These come first, so that they're there even if the fit or a save fails.
-  for line in level.idle_holds(links, limit, is_held) {
+  for line in level.idle_holds(links, limit.thousandths, is_held) {
     io.print_error(
       "crossings: warning: --hold: line \"{names[line]}\" has no kept link, so nothing is leveled to it"
     )
   }
 
-  level.of_lines(links, limit, is_held)
+  level.of_lines(links, limit.thousandths, is_held)
+}
+
+fn save_or_print_biases(
+  target: Target?,
+  names: [Text],
+  skip: Skip,
+  totals: Totals,
+  levels: List<Level>?,
+) {
+  {
+    if target is none { report.print("\n") }
+    biases = bias.of_lines(names.size, totals.tallies)
+    output.save_or_print(target, add => report.write_biases(names, skip, biases, levels, add))
+  } catch e {
+    fail match e {
+      io.Error(reason) => Failure.output_lost(reason)
+      Forbidden(file) => Failure.forbidden_late(file)
+    }
+  }
 }
 
 fn summary(track: Track, crossing_count: Int) -> Text {
