@@ -80,8 +80,8 @@ fn write(original: Original, names: [Text], levels: [Level], add: fn([u8]) fails
 
 fn add_rows(edit out: List<u8>, piece: [u8], corrections: Corrections) {
   var rest = piece
-  while rest.find('\n') is some(end) {
-    row = rest[..end].strip_suffix("\r") else rest[..end]
+  while rows.first_whole(rest) is some(whole_row) {
+    row = rows.without_ending(whole_row)
     if corrected_depth(row, corrections) is some(depth) {
       out.extend(row[..(row.find_last(',') else panic("a position has five fields")) + 1])
       milli.write(edit out, depth)
@@ -89,8 +89,8 @@ fn add_rows(edit out: List<u8>, piece: [u8], corrections: Corrections) {
       out.extend(row)
     }
 
-    out.extend(rest[row.size..end + 1])
-    rest = rest[end + 1..]
+    out.extend(whole_row[row.size..])
+    rest = rest[whole_row.size..]
   }
 
   // Byte order marks may follow the last row.

@@ -77,7 +77,7 @@ fn is_log(path: Path) -> Bool {
 fn has_position(take input: io.Reader) -> Bool {
   // `read_line` would leave the CR on a row that was cut short just before its LF.
   while input.read_until('\n') is some(row) {
-    parsed = rows.parse(row.strip_suffix("\r") else row) catch Problem(_) { continue }
+    parsed = rows.parse(rows.without_ending(row)) catch Problem(_) { continue }
     if parsed is :fix(_) { return true }
   }
 

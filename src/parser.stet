@@ -88,14 +88,13 @@ fn Parser.add_rows(edit self, piece: [u8]) {
       if count >= worthwhile_rows { @patience = least_patience }
     }
 
-    end = rest.find('\n') else {
+    whole_row = rows.first_whole(rest) else {
       // Byte order marks with nothing after them are an empty log, and not a row.
       if rows.without_marks(rest).is_empty() { return }
       fail Problem.no_newline
     }
 
-    (row, whole_row) = (rest[..end], rest[..end + 1])
-    match rows.parse(row.strip_suffix("\r") else row) {
+    match rows.parse(rows.without_ending(whole_row)) {
       :heading => {}
       :gap => @recorder.add_gap()
       :fix(parsed) => {

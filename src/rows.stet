@@ -22,6 +22,15 @@ pub table Problem    | message: Str {
   no_newline         | "the last row has no newline, so the log may be cut short"
 }
 
+// Returns the text's first row with its line ending, or none if the text has no newline.
+pub inline fn first_whole(text: [u8]) -> [u8]? { text[..(try text.find('\n')) + 1] }
+
+// Drops a row's LF or CR LF, or the CR of a row that was cut short just before its LF.
+pub inline fn without_ending(row: [u8]) -> [u8] {
+  text = row.strip_suffix("\n") else row
+  text.strip_suffix("\r") else text
+}
+
 // Reads a row that has no line ending. Its name is left for `parse_name`, as most rows repeat it.
 pub fn parse(text: [u8]) -> Row {
   row = without_marks(text)

@@ -22,6 +22,12 @@ test "a damaged row is refused" {
   expect parse(each("A,1,2,3,deep", "A,1,2,3,4 ")) fails :bad_depth
 }
 
+test "a row ends at its first LF, and just one CR before that is part of the ending" {
+  expect first_whole("a\r\nb\n") == "a\r\n".bytes and first_whole("a\r") is none
+  expect without_ending(each("a", "a\n", "a\r\n", "a\r")) == "a".bytes
+  expect without_ending("a\r\r\n") == "a\r".bytes
+}
+
 test "a name has to be safe to print in CSV" {
   expect parse_name("Rån 2") == "Rån 2"
   expect parse_name(each("", "\"A\"", "A\rB", "\u{1b}[2J")) fails :bad_name
