@@ -1,15 +1,15 @@
 // Reads a whole survey log into a track. Parts of it are parsed on all cores, and added in order.
 import cores
 import io
-import ./original { Original }
+import ./original { Original, Part }
 import ./parser { Batch, Parser, id_of }
-import ./pieces { Stream, piece_bytes, span_bytes }
+import ./pieces { Span, Stream, piece_bytes }
 import ./recorder { Recorder }
 import ./rows { Problem }
 import ./skip { Skip }
 import ./track { Fix, LineId, Row, Track, renumbered }
 
-// A larger file's track grows as it's read, so that a size alone can't use up the memory.
+// A larger log's track grows as it's read, so that a size alone can't use up the memory.
 const most_reserved_for = 1 << 32
 
 // A line's id is the place of its name in `names`, which has the skipped lines too.
@@ -23,13 +23,12 @@ pub fn read(path: Path?, max_gap: Duration, skip: Skip) -> Survey {
     result.track.max_gap == max_gap and result.track.is_complete()
   }
 
-  opened: io.File? = if path is some(name) { io.open(name) } else { io.open_stdin() }
-  file = take opened else return read_stream(io.stdin(), max_gap, skip, piece_bytes)
-  stat = file.stat()
-  if stat.kind == :file and stat.size > span_bytes {
-    read_file(file, stat.size, max_gap, skip)
-  } else {
-    read_stream(file.into_reader(), max_gap, skip, piece_bytes)
+  (input, _) = pieces.open(path)
+  match take input {
+    :large_file(file, spans) => read_parts(spans, max_gap, skip, Span.size, (span, edit reader) => {
+      span.each_piece(file, piece_bytes, piece => reader.add_piece(piece))
+    })
+    :stream(stream) => read_stream(stream, max_gap, skip)
   }
 }
 
@@ -39,31 +38,28 @@ pub fn read_original(original: Original, max_gap: Duration, skip: Skip) -> Surve
     result.track.max_gap == max_gap and result.track.is_complete()
   }
 
-  builder = cores.fold(
-    original.parts,
-    :in_order,
-    Builder { recorder: Recorder.new(max_gap) },
-    part => {
-      var reader = Parser.new(max_gap, skip, piece_bytes)
-      original.each_piece(part, piece => reader.add_piece(piece))
-      reader.finish()
-    },
-    (edit builder, take batch) => builder.add(batch),
-  )
-
-  builder.finish()
+  read_parts(original.parts, max_gap, skip, Part.size, (part, edit reader) => {
+    original.each_piece(part, piece => reader.add_piece(piece))
+  })
 }
 
-fn read_file(file: io.File, size: Int, max_gap: Duration, skip: Skip) -> Survey {
+// Reads a log whose parts are all known. So is its size, and the track's room can be reserved.
+fn read_parts<P>(
+  parts: [P],
+  max_gap: Duration,
+  skip: Skip,
+  size_of: concurrent fn(P) -> Int,
+  add_pieces: concurrent fn(P, edit Parser) fails io.Error,
+) -> Survey {
   var whole = Recorder.new(max_gap)
-  whole.reserve(min(size, most_reserved_for))
+  whole.reserve(min(parts.sum(part => size_of(part)), most_reserved_for))
   builder = cores.fold(
-    pieces.spans(size, span_bytes),
+    parts,
     :in_order,
     Builder { recorder: whole },
-    span => {
-      var reader = Parser.new(max_gap, skip, span_bytes)
-      span.each_piece(file, piece_bytes, piece => reader.add_piece(piece))
+    part => {
+      var reader = Parser.new(max_gap, skip, size_of(part))
+      add_pieces(part, edit reader)
       reader.finish()
     },
     (edit builder, take batch) => builder.add(batch),
@@ -72,9 +68,10 @@ fn read_file(file: io.File, size: Int, max_gap: Duration, skip: Skip) -> Survey 
   builder.finish()
 }
 
-fn read_stream(take input: io.Reader, max_gap: Duration, skip: Skip, size: Size) -> Survey {
+// A stream's pieces are parsed as they arrive. Its size isn't known, so no room is reserved.
+fn read_stream(take stream: Stream, max_gap: Duration, skip: Skip) -> Survey {
   (builder, _) = cores.fold_stream(
-    Stream.new(input, size),
+    stream,
     Stream.next,
     :in_order,
     Builder { recorder: Recorder.new(max_gap) },

@@ -5,7 +5,7 @@ import ./recorder { TooManyPositions }
 import ./samples { is_same_track, steps }
 
 fn read_text(text: [u8], size: Size) -> Survey {
-  with Stdin = FakeStdin.new(text) { read_stream(io.stdin(), 1s, Skip.new([]), size) }
+  with Stdin = FakeStdin.new(text) { read_stream(Stream.new(io.stdin(), size), 1s, Skip.new([])) }
 }
 
 // One builder takes the rows in pieces of `size`, as if they'd come from different cores.

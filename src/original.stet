@@ -3,31 +3,35 @@
 import cores
 import io
 import xxh
-import ./pieces { Span, Stream, piece_bytes, span_bytes }
+import ./pieces { Span, Stream, piece_bytes }
 
 // Some whole rows. The hash tells whether a file's have changed.
 pub type Part = in_memory(List<u8>) | in_file(Span, u64)
+
+pub fn Part.size(self) -> Int {
+  match self {
+    :in_memory(piece) => piece.size
+    :in_file(span, _) => span.size()
+  }
+}
 
 // It has a path if it's a file that was given by name.
 pub type Original { file: io.File?, path: Path? = none, pub readonly parts: List<Part> }
 
 // Reads standard input if there's no path.
 pub fn Original.open(path: Path?) -> Original {
-  opened: io.File? = if path is some(name) { io.open(name) } else { io.open_stdin() }
-  file = take opened else return of_stream(io.stdin(), piece_bytes)
-  stat = file.stat()
-  var original = if stat.kind == :file and stat.size > span_bytes {
-    of_file(file, pieces.spans(stat.size, span_bytes))
-  } else {
-    of_stream(file.into_reader(), piece_bytes)
+  (input, is_file) = pieces.open(path)
+  var original = match take input {
+    :large_file(file, spans) => of_file(file, spans)
+    :stream(stream) => of_stream(stream)
   }
 
-  if stat.kind == :file { original.path = path }
+  if is_file { original.path = path }
   original
 }
 
-fn of_stream(take input: io.Reader, size: Size) -> Original {
-  var stream = Stream.new(input, size), parts = List<Part>()
+fn of_stream(take stream: Stream) -> Original {
+  var parts = List<Part>()
 
   // A piece has room to spare, which would double the memory, and its copy doesn't.
   while stream.next() is some(piece) { parts.push(:in_memory(copy piece[..])) }

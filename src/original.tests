@@ -22,7 +22,7 @@ fn text_of(tokens: [Token]) -> Text {
 
 test "every byte comes back each time, from a file or a pipe" (tokens: List<Token>, size: Small) {
   text = text_of(tokens)
-  piped = with Stdin = FakeStdin.new(text) { of_stream(io.stdin(), size) }
+  piped = with Stdin = FakeStdin.new(text) { of_stream(Stream.new(io.stdin(), size)) }
   file = saved(text, size)
   for _ in 0..2 {
     expect piped.text() == text.bytes and file.text() == text.bytes

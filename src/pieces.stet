@@ -1,12 +1,27 @@
-// Cuts a log into pieces that hold whole rows.
+// Opens a log, and cuts it into pieces that hold whole rows.
 import io
 import streams
 import system
 
 // A piece is small enough to stay in a core's cache while it's parsed.
 pub const piece_bytes = 1 << 17
-pub const span_bytes = 1 << 21
+const span_bytes = 1 << 21
 const probe_bytes = 512
+
+// A large file is read in spans, side by side. Anything else is read in order, as a stream.
+pub type Input = large_file(io.File, List<Span>) | stream(Stream)
+
+// Opens standard input if there's no path. Also says whether it's a regular file, of any size.
+pub fn open(path: Path?) -> (Input, Bool) {
+  opened: io.File? = if path is some(name) { io.open(name) } else { io.open_stdin() }
+  file = take opened else return (:stream(Stream.new(io.stdin(), piece_bytes)), false)
+  stat = file.stat()
+  if stat.kind == :file and stat.size > span_bytes {
+    (:large_file(file, spans(stat.size, span_bytes)), true)
+  } else {
+    (:stream(Stream.new(file.into_reader(), piece_bytes)), stat.kind == :file)
+  }
+}
 
 // Input that can only be read in order, such as a pipe.
 pub type Stream { input: io.Reader, lines: streams.LineReader }
@@ -34,6 +49,8 @@ pub fn spans(file_size: Int, size: Int) -> List<Span> {
     Span { start: n * size, end: min((n + 1) * size, file_size), file_size }
   })
 }
+
+pub fn Span.size(self) -> Int { @end - @start }
 
 // Passes on the span's rows in pieces of up to `size` bytes, or more if one row needs it.
 pub inline fn Span.each_piece<E>(self, file: io.File, size: Int, handle: fn([u8]) fails E) {
