@@ -263,7 +263,7 @@ keep runs apart, that the check notices an edit, and that just pipes, devices an
 are written without a turn.
 
 **The search's list of what a repeated segment crosses has at most four entries for each repeat**
-(src/crowd.stet). The rest of its memory is only measured.
+(src/twins.stet). The rest of its memory is only measured.
 
 ## What's checked at run time
 - src/sheet.stet divides with floats, and checks each answer in integers. What's proved is that an

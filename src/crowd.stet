@@ -8,7 +8,8 @@ import ./boxes { Boxes, box, boxes_of, overlapping }
 import ./cell { Cell, passes }
 import ./geometry { Bounds, Segment }
 import ./member {
-  Member, adds_crossed, are_in_order, are_steps, cross_in, has_pair, is_crossed_in, pair_of,
+  Member, adds_crossed, are_in_order, are_steps, passes_exact_test, has_pair, is_crossed_in,
+  pair_of,
 }
 import ./sieve { Block, block_size, short_extent }
 import ./track {
@@ -369,6 +370,8 @@ simd fn add_long(
     invariant _rest.is_of(all, n, later.bounds())
       and adds_crossed(found, old found, track, cell, members, n, min(_rest.done, n))
 
-    if cross_in(cell, members[other].segment, none, later) { found.push(members[other].id) }
+    if passes_exact_test(cell, members[other].segment, none, later) {
+      found.push(members[other].id)
+    }
   }
 }

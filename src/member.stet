@@ -38,7 +38,12 @@ pub spec fn is_crossed_in(cell: Cell, earlier: Segment, onward: Point?, later: S
     and has_point(cell, later, at.on_later)
 }
 
-pub inline fn cross_in(cell: Cell, earlier: Segment, onward: Point?, later: Segment) -> Bool {
+pub inline fn passes_exact_test(
+  cell: Cell,
+  earlier: Segment,
+  onward: Point?,
+  later: Segment,
+) -> Bool {
   claim if is_crossed_in(cell, earlier, onward, later) { result }
 
   geometry.crossing(earlier, onward, later) is some(at) and cell.holds(later, at.on_later)

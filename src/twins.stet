@@ -1,31 +1,45 @@
-// Searches a crowd whose segments repeat, by testing one of each kind for all.
+// Searches a crowd that can't be divided, such as a moored ship's position flickering between two
+// points for days. Twins are segments that make the same move. They cross the same things, so they
+// are put in a group, and one is tested for all.
 part proofs/twins
 
 import parallel
 import ./boxes { Boxes, box, boxes_of, overlapping }
 import ./cell { Cell }
 import ./geometry { Point, Segment }
-import ./member { Member, adds_crossed, are_steps, cross_in, is_crossed_in, pair_of }
+import ./member { Member, adds_crossed, are_steps, is_crossed_in, pair_of, passes_exact_test }
 import ./track { Pair, SegmentId, Track, crossing_is_found_in, crossing_passes_quick_tests }
 
 // The most crossed groups that a leaf remembers for each of its segments.
 const most_remembered = 4
+
+// This many groups are searched side by side, which is enough to keep the cores busy. Their lists
+// are held until all are done, and only then can the search stop, so more would waste memory and
+// time.
 const groups_at_once = 64
 
-// A crowd that can't be divided, such as a moored ship's position flickering between two points for
-// days. Twins have the same ends and lead the same way, so one is tested for all. `group_of` has
-// each segment's group, and `crossed` the groups that each group crosses if it comes later. Where
-// those aren't remembered, they're found again for each of its segments.
-pub type Twins { group_of: List<u32>, kinds: Kinds, crossed: List<List<u32>?> }
+// A segment, and where the ship went after it.
+data Move { segment: Segment, onward: Point? }
+
+// The groups of twins in a cell, numbered in the order of their first members. For each, it has
+// their move, their ids and their bounds. `group_of` has each member's group.
+data Groups {
+  cell: Cell,
+  moves: List<Move>,
+  ids: List<List<SegmentId>>,
+  boxes: List<Boxes>,
+  group_of: List<u32>,
+}
+
+// `remembered` has the result of each group's search. Where that's none, the search is made again
+// for each of the group's segments.
+pub type Twins { groups: Groups, remembered: List<List<u32>?> }
   // Its memory grows with the segments, and not with their pairs.
-  claim @kinds.are_few(@crossed)
+  claim @groups.are_few(@remembered)
 
-// The groups of twins in a cell, with each one's kind and bounds.
-data Kinds { cell: Cell, groups: List<List<SegmentId>>, list: List<Kind>, boxes: List<Boxes> }
-
-spec fn Kinds.are_few(self, crossed: [List<u32>?]) -> Bool {
-  crossed.size == @groups.size and every n, remembered in crossed {
-    if remembered is some(own) { own.size <= most_remembered * @groups[n].size }
+spec fn Groups.are_few(self, remembered: [List<u32>?]) -> Bool {
+  remembered.size == @ids.size and every n, found in remembered {
+    if found is some(own) { own.size <= most_remembered * @ids[n].size }
   }
 }
 
@@ -52,13 +66,12 @@ pub fn Twins.new(track: Track, cell: Cell, members: [Member]) -> Twins {
   proved require are_steps(members, track)
   claim result.are_of(track, cell, members)
 
-  (list, group_of, groups) = grouped(track, members)
-  kinds = Kinds { cell, groups, boxes: boxes_of(list, kind => kind.0.bounds()), list }
-  crossed = kinds.to_remember(members.size)
+  groups = Groups.new(track, cell, members)
+  remembered = groups.to_remember(members.size)
   prove every j in 0..members.size {
     every i in 0..j {
       if track.crosses_in(Pair { earlier: members[i].id, later: members[j].id }, cell) {
-        kinds.cross(group_of[i], group_of[j])
+        groups.cross(groups.group_of[i], groups.group_of[j])
       }
     }
   } by {
@@ -67,84 +80,81 @@ pub fn Twins.new(track: Track, cell: Cell, members: [Member]) -> Twins {
     crossing_passes_quick_tests(track, pair)
   }
 
-  Twins { group_of, kinds, crossed }
+  Twins { groups, remembered }
 }
 
-// A segment, and where the ship went after it.
-type Kind = (Segment, Point?)
-
-// Returns each group's kind, each member's group, and the groups in order of their first members.
-fn grouped(track: Track, members: [Member]) -> (List<Kind>, List<u32>, List<List<SegmentId>>) {
+fn Groups.new(track: Track, cell: Cell, members: [Member]) -> Groups {
   proved require are_steps(members, track)
-  claim result.0.size == result.2.size and are_grouped(track, members, result.1, result.2)
-  claim every n, member in members {
-    result.0[result.1[n]] == (member.segment, track.next_point(member.id))
-  }
+  claim result.cell == cell and result.are_whole()
+  claim are_grouped(track, members, result.group_of, result.ids)
+  claim every n, member in members { result.moves[result.group_of[n]] == move_of(track, member) }
 
-  var numbers = Map<Kind, u32>(), group_of = List<u32>(), groups = List<List<SegmentId>>()
+  var numbers = Map<Move, u32>(), group_of = List<u32>(), ids = List<List<SegmentId>>()
   group_of.reserve_exact(members.size)
   for n, member in members {
-    invariant numbers.size == groups.size
+    invariant numbers.size == ids.size
       and every at, entry in numbers.entry_list() { entry.value == at }
-    invariant are_grouped(track, members[..n], group_of, groups)
-    invariant every group in groups {
+    invariant are_grouped(track, members[..n], group_of, ids)
+    invariant every group in ids {
       every id in group { n > 0 and id <= members[n - 1].id }
     }
 
     invariant every done in 0..n {
-      numbers.entry_list()[group_of[done]].key
-        == (members[done].segment, track.next_point(members[done].id))
+      numbers.entry_list()[group_of[done]].key == move_of(track, members[done])
     }
 
-    number = numbers.get_or_insert((member.segment, track.onward(member.id)), u32(numbers.size))
-    if number == groups.size { groups.push([]) }
-    groups[number].push(member.id)
+    move = Move { segment: member.segment, onward: track.onward(member.id) }
+    number = numbers.get_or_insert(move, u32(numbers.size))
+    if number == ids.size { ids.push([]) }
+    ids[number].push(member.id)
     group_of.push(number)
   }
 
-  (numbers.keys(), group_of, groups)
+  moves = numbers.keys()
+  Groups { cell, boxes: boxes_of(moves, move => move.segment.bounds()), moves, ids, group_of }
 }
 
 // Returns what each group crosses, if that's worth remembering. It pays where crossings are rare,
 // and most of all for large groups. Where they're common, printing them takes longer than finding
 // them again, so this stops early and lets that begin.
-fn Kinds.to_remember(self, segment_count: Size) -> List<List<u32>?> {
+fn Groups.to_remember(self, segment_count: Size) -> List<List<u32>?> {
   proved require @are_whole()
   claim @are_remembered(result) and @are_few(result)
 
-  var crossed: List<List<u32>?> = List.filled(@groups.size, none), total = 0
-  largest_first = List.filled_by(@groups.size, own => own).sorted_by(own => -@groups[own].size)
+  var remembered: List<List<u32>?> = List.filled(@ids.size, none), total = 0
+  largest_first = List.filled_by(@ids.size, group => group).sorted_by(group => -@ids[group].size)
   for batch in largest_first.chunks(groups_at_once) {
-    invariant @are_remembered(crossed) and @are_few(crossed)
+    invariant @are_remembered(remembered) and @are_few(remembered)
 
     if total > most_remembered * segment_count { break }
-    lists = parallel.map(batch, own => @crossed_by(own, @groups[own][@groups[own].size - 1]))
-    for n, own in batch {
-      invariant @are_remembered(crossed) and @are_few(crossed)
+    lists = parallel.map(batch, group => @search(group, @ids[group][@ids[group].size - 1]))
+    for n, group in batch {
+      invariant @are_remembered(remembered) and @are_few(remembered)
 
       total += lists[n].size
-      if lists[n].size <= most_remembered * @groups[own].size { crossed[own] = lists[n] }
+      if lists[n].size <= most_remembered * @ids[group].size { remembered[group] = lists[n] }
     }
   }
 
-  crossed
+  remembered
 }
 
 // Returns the groups that this one crosses, of those that have a member before `end`.
-fn Kinds.crossed_by(self, own: Int, end: SegmentId) -> List<u32> {
-  claim if @are_whole() { @are_crossed(result, own, end) }
+fn Groups.search(self, group: Int, end: SegmentId) -> List<u32> {
+  claim if @are_whole() { @misses_none(result, group, end) }
 
-  later = @list[own].0
-  count = @groups.partition_point(twins => twins[0] < end)
+  later = @moves[group].segment
+  count = @ids.partition_point(twins => twins[0] < end)
   var found = List<u32>()
   for other in overlapping(@boxes, count, later.bounds()) {
     invariant every n in 0..min(_rest.done, count) {
-      if @are_whole() and @cross(n, own) {
+      if @are_whole() and @cross(n, group) {
         any done in found { done == n }
       }
     }
 
-    if cross_in(@cell, @list[other].0, @list[other].1, later) { found.push(u32(other)) }
+    earlier = @moves[other]
+    if passes_exact_test(@cell, earlier.segment, earlier.onward, later) { found.push(u32(other)) }
   }
 
   found
@@ -152,9 +162,9 @@ fn Kinds.crossed_by(self, own: Int, end: SegmentId) -> List<u32> {
 
 // Returns a bound on the candidates of the members from `start` up to `end`, all together.
 pub fn Twins.most_candidates(self, start: Int, end: Int) -> Int {
-  @group_of[start..end].sum(own => {
-    some(crossed) = @crossed[own] else return end
-    crossed.sum(other => @kinds.groups[other].size)
+  @groups.group_of[start..end].sum(group => {
+    some(others) = @remembered[group] else return end
+    others.sum(other => @groups.ids[other].size)
   })
 }
 
@@ -172,53 +182,54 @@ pub inline fn Twins.add_candidates(
   proved require @are_of(track, cell, members), n < members.size, id == members[n].id
   claim adds_crossed(found, old found, track, cell, members, n, n)
 
-  @add_crossed(@group_of[n], id, edit found, track)
+  @add_for_group(@groups.group_of[n], id, edit found, track)
   prove every i in 0..n {
     if track.crosses_in(pair_of(members, i, n), cell) { found.has(members[i].id) }
   } by {
-    prove @kinds.has_all(found, @group_of[i], id)
+    prove @groups.has_earlier(found, @groups.group_of[i], id)
   }
 }
 
-// Adds the earlier twins of each group that the later segment's crosses.
-fn Twins.add_crossed(
+// Adds the candidates for one segment of the group, from what's remembered or by a new search.
+fn Twins.add_for_group(
   self,
   group: u32,
   later: SegmentId,
   edit found: List<Int>,
   track: ProofOnly<Track>,
 ) {
-  proved require @kinds.are_remembered(@crossed),
-    every own in @kinds.groups { is_group(own, track) }
-  proved require group < @kinds.groups.size, @kinds.groups[group].has(later)
+  proved require @groups.are_remembered(@remembered),
+    every own in @groups.ids { is_group(own, track) }
+  proved require group < @groups.ids.size, @groups.ids[group].has(later)
   claim track.gains_steps(found, old found, later)
-  claim every other in 0..@kinds.groups.size {
-    if @kinds.cross(other, group) { @kinds.has_all(found, other, later) }
+  claim every other in 0..@groups.ids.size {
+    if @groups.cross(other, group) { @groups.has_earlier(found, other, later) }
   }
 
-  match @crossed[group] {
-    some(crossed) => @kinds.add_earlier(crossed, later, edit found, track)
-    none => @kinds.add_earlier(@kinds.crossed_by(group, later), later, edit found, track)
+  match @remembered[group] {
+    some(others) => @groups.add_earlier(others, later, edit found, track)
+    none => @groups.add_earlier(@groups.search(group, later), later, edit found, track)
   }
 }
 
-fn Kinds.add_earlier(
+// Adds each of these groups' segments that comes before the later one.
+fn Groups.add_earlier(
   self,
-  crossed: [u32],
+  others: [u32],
   later: SegmentId,
   edit found: List<Int>,
   track: ProofOnly<Track>,
 ) {
-  proved require every own in @groups { is_group(own, track) }
+  proved require every own in @ids { is_group(own, track) }
   claim track.gains_steps(found, old found, later)
-  claim every other in crossed { @has_all(found, other, later) }
+  claim every other in others { @has_earlier(found, other, later) }
 
-  for n, other in crossed {
+  for n, other in others {
     invariant track.gains_steps(found, old found, later)
-      and every done in 0..n { @has_all(found, crossed[done], later) }
+      and every done in 0..n { @has_earlier(found, others[done], later) }
 
-    for at, earlier in @groups[other] {
-      invariant every done in 0..at { found.has(@groups[other][done]) }
+    for at, earlier in @ids[other] {
+      invariant every done in 0..at { found.has(@ids[other][done]) }
 
       if earlier >= later { break }
       found.push(earlier)

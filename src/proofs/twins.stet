@@ -1,6 +1,10 @@
 // Why testing one twin for its group loses no crossing.
 part of twins
 
+spec fn move_of(track: Track, member: Member) -> Move {
+  Move { segment: member.segment, onward: track.next_point(member.id) }
+}
+
 spec fn is_group(ids: [SegmentId], track: Track) -> Bool {
   (every id in ids { track.has_step(id) }) and every j in 0..ids.size {
     every i in 0..j { ids[i] < ids[j] }
@@ -27,22 +31,22 @@ spec fn are_grouped(
     }
 }
 
-spec fn Kinds.are_whole(self) -> Bool {
-  @list.size == @groups.size
-    and start_in_order(@groups)
-    and every n, kind in @list { box(@boxes, n) == kind.0.bounds() }
+spec fn Groups.are_whole(self) -> Bool {
+  @moves.size == @ids.size
+    and start_in_order(@ids)
+    and every n, move in @moves { box(@boxes, n) == move.segment.bounds() }
 }
 
 // A segment of the later group crosses any of the other's that comes before it.
-spec fn Kinds.cross(self, earlier: Int, later: Int) -> Bool {
-  0 <= earlier < @list.size
-    and 0 <= later < @list.size
-    and is_crossed_in(@cell, @list[earlier].0, @list[earlier].1, @list[later].0)
+spec fn Groups.cross(self, earlier: Int, later: Int) -> Bool {
+  0 <= earlier < @moves.size
+    and 0 <= later < @moves.size
+    and is_crossed_in(@cell, @moves[earlier].segment, @moves[earlier].onward, @moves[later].segment)
 }
 
 // The list has each group that this one crosses, of those that have a member before `end`.
-spec fn Kinds.are_crossed(self, found: [u32], own: Int, end: Int) -> Bool {
-  every n, group in @groups {
+spec fn Groups.misses_none(self, found: [u32], own: Int, end: Int) -> Bool {
+  every n, group in @ids {
     if group.size > 0 and group[0] < end and @cross(n, own) {
       any other in found { other == n }
     }
@@ -50,25 +54,25 @@ spec fn Kinds.are_crossed(self, found: [u32], own: Int, end: Int) -> Bool {
 }
 
 // What's remembered is right.
-spec fn Kinds.are_remembered(self, crossed: [List<u32>?]) -> Bool {
-  @are_whole() and crossed.size == @groups.size and every n, group in @groups {
-    if crossed[n] is some(found) { @are_crossed(found, n, group[group.size - 1]) }
+spec fn Groups.are_remembered(self, remembered: [List<u32>?]) -> Bool {
+  @are_whole() and remembered.size == @ids.size and every n, group in @ids {
+    if remembered[n] is some(found) { @misses_none(found, n, group[group.size - 1]) }
   }
 }
 
 pub spec fn Twins.are_of(self, track: Track, cell: Cell, members: [Member]) -> Bool {
-  are_grouped(track, members, @group_of, @kinds.groups)
-    and @kinds.are_remembered(@crossed)
+  are_grouped(track, members, @groups.group_of, @groups.ids)
+    and @groups.are_remembered(@remembered)
     and every j in 0..members.size {
       every i in 0..j {
         if track.crosses_in(pair_of(members, i, j), cell) {
-          @kinds.cross(@group_of[i], @group_of[j])
+          @groups.cross(@groups.group_of[i], @groups.group_of[j])
         }
       }
     }
 }
 
 // The list has each of a group's members that comes before the later one.
-spec fn Kinds.has_all(self, found: [Int], group: Int, later: Int) -> Bool {
-  0 <= group < @groups.size and every id in @groups[group] { id >= later or found.has(id) }
+spec fn Groups.has_earlier(self, found: [Int], group: Int, later: Int) -> Bool {
+  0 <= group < @ids.size and every id in @ids[group] { id >= later or found.has(id) }
 }
