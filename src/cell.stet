@@ -128,19 +128,19 @@ pub fn Cell.side(self) -> Int { 1 << @level }
 fn Cell.left(self) -> Int { @column * @side() }
 fn Cell.bottom(self) -> Int { @row * @side() }
 
-// A cell whose level is known.
-pub data Place { column: i32, row: i32 }
+// Where a cell is, among the cells of a level that is known.
+pub data Address { column: i32, row: i32 }
 
-pub spec fn Cell.place(self) -> Place { Place { column: @column, row: @row } }
+pub spec fn Cell.address(self) -> Address { Address { column: @column, row: @row } }
 
 // Adds each cell that holds a point of the segment, unless it's the list's last already. It may
 // also add a cell that the segment only touches at a corner.
-pub inline fn add_passed(segment: Segment, level: Level, edit places: List<Place>) {
+pub inline fn add_passed(segment: Segment, level: Level, edit addresses: List<Address>) {
   claim every cell: Cell {
-    if cell.level == level and passes(segment, cell) { places.has(cell.place()) }
+    if cell.level == level and passes(segment, cell) { addresses.has(cell.address()) }
   }
 
-  claim every kept in old places { places.has(kept) }
+  claim every kept in old addresses { addresses.has(kept) }
 
   (left, right) = if segment.from.x <= segment.to.x {
     (segment.from, segment.to)
@@ -164,7 +164,7 @@ pub inline fn add_passed(segment: Segment, level: Level, edit places: List<Place
 
     invariant every cell: Cell {
       if cell.level == level and passes(segment, cell) and cell.column < column {
-        places.has(cell.place())
+        addresses.has(cell.address())
       }
     }
 
@@ -186,20 +186,20 @@ pub inline fn add_passed(segment: Segment, level: Level, edit places: List<Place
       passing_is_in_rows(segment, left, right, cell, entry, exit)
     }
 
-    add_rows(i32(column), first_row, last_row, edit places)
+    add_rows(i32(column), first_row, last_row, edit addresses)
     entry = exit
   }
 }
 
-inline fn add_rows(column: i32, first: Int, last: Int, edit places: List<Place>) {
-  claim every own: Place {
-    if own.column == column and first <= own.row <= last { places.has(own) }
+inline fn add_rows(column: i32, first: Int, last: Int, edit addresses: List<Address>) {
+  claim every own: Address {
+    if own.column == column and first <= own.row <= last { addresses.has(own) }
   }
 
-  claim every kept in old places { places.has(kept) }
+  claim every kept in old addresses { addresses.has(kept) }
 
   for row in first..last + 1 {
-    place = Place { column, row: i32(row) }
-    if places.last() != place { places.push(place) }
+    address = Address { column, row: i32(row) }
+    if addresses.last() != address { addresses.push(address) }
   }
 }

@@ -1,48 +1,52 @@
 // A hash table that numbers the cells in use, in the order in which they're first named. The grid
 // may have 2^64 cells, and a survey visits few of them.
-import ./cell { Place }
+import ./cell { Address }
 
 // Slots are probed in a line. A slot with the number 0 is empty, so it stores a cell's number + 1.
 data Slot { key: u64, number: Int }
 
-// At least half of the slots are empty. `places` has the cells in the order of their numbers.
+// At least half of the slots are empty. `addresses` has the cells in the order of their numbers.
 pub type Directory {
   slots: List<Slot>,
   pub readonly size: Size,
-  pub readonly places: ProofOnly<List<Place>>,
+  pub readonly addresses: ProofOnly<List<Address>>,
 } where slots.size > 0
-  claim @places.size == @size and is_probed(@slots)
-  claim every n, place in @places { @slots.has(Slot { key: key_of(place), number: n + 1 }) }
+  claim @addresses.size == @size and is_probed(@slots)
+  claim every n, address in @addresses { @slots.has(Slot { key: key_of(address), number: n + 1 }) }
   claim every slot in @slots {
-    slot.number == 0 or (0 < slot.number <= @size and slot.key == key_of(@places[slot.number - 1]))
+    slot.number == 0
+      or (0 < slot.number <= @size and slot.key == key_of(@addresses[slot.number - 1]))
   }
 
 pub fn Directory.new() -> Directory {
-  claim result.places.is_empty()
+  claim result.addresses.is_empty()
 
-  Directory { slots: empty_slots(16), size: 0, places: proof_only([]) }
+  Directory { slots: empty_slots(16), size: 0, addresses: proof_only([]) }
 }
 
 // Returns the cell's number. A new cell gets the next one, which is the old `size`.
-pub fn Directory.number(edit self, place: Place) -> Int {
+pub fn Directory.number(edit self, address: Address) -> Int {
   // A cell keeps its number, and no other cell has it.
-  claim @places == if (old @places).has(place) { old @places } else { old @places + [place] }
-  claim 0 <= result < @places.size and @places[result] == place
+  claim @addresses
+    == if (old @addresses).has(address) { old @addresses } else { old @addresses + [address] }
+  claim 0 <= result < @addresses.size and @addresses[result] == address
 
-  key = key_of(place)
+  key = key_of(address)
   at = find(@slots, key)
 
   if @slots[at].number != 0 { return @slots[at].number - 1 }
 
   @size += 1
   @slots[at] = Slot { key, number: @size }
-  @places = proof_only(@places + [place])
+  @addresses = proof_only(@addresses + [address])
   if @size > @slots.size / 2 { @slots = doubled(@slots) }
   @size - 1
 }
 
 // Starts to load a cell's slot, for a call of `number` that will come soon.
-pub fn Directory.prefetch(self, place: Place) { @slots.prefetch(home(@slots.size, key_of(place))) }
+pub fn Directory.prefetch(self, address: Address) {
+  @slots.prefetch(home(@slots.size, key_of(address)))
+}
 
 fn doubled(slots: [Slot]) -> List<Slot> {
   proved require is_probed(slots)
@@ -64,8 +68,8 @@ fn doubled(slots: [Slot]) -> List<Slot> {
 
 fn empty_slots(count: Int) -> List<Slot> { List.filled(count, Slot { key: 0, number: 0 }) }
 
-fn key_of(place: Place) -> u64 {
-  (u64(u32.wrap(place.column)) << 32) | u64(u32.wrap(place.row))
+fn key_of(address: Address) -> u64 {
+  (u64(u32.wrap(address.column)) << 32) | u64(u32.wrap(address.row))
 }
 
 // A search for each key finds its slot.
@@ -97,12 +101,10 @@ inline fn find(slots: [Slot], key: u64) -> Int {
     if slots[at].number != 0 and slots[at].key == key { at == result }
   }
 
-  var place = home(slots.size, key)
-  while slots[place].number != 0 and slots[place].key != key {
-    place = (place + 1) & (slots.size - 1)
-  }
+  var at = home(slots.size, key)
+  while slots[at].number != 0 and slots[at].key != key { at = (at + 1) & (slots.size - 1) }
 
-  place
+  at
 }
 
 // Survey lines make keys in even steps, so they're mixed twice to keep them from bunching up.

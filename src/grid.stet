@@ -2,7 +2,7 @@
 part proofs/grid
 
 import parallel
-import ./cell { Cell, Level, Place }
+import ./cell { Cell, Level, Address }
 import ./directory { Directory }
 import ./leg { Path }
 import ./track { LegId, Track, entered_cell_is_near }
@@ -13,24 +13,24 @@ const prefetch_distance = 16
 // Cell n's legs are packed[starts[n]..starts[n + 1]], in the order of the log. Cells are
 // numbered as the ship first reaches them, so those that are near in `packed` are near in the
 // track.
-pub type Grid { level: Level, places: List<Place>, starts: List<Int>, packed: List<LegId> }
-  claim @starts.size == @places.size + 1
-    and every n in 0..@places.size { 0 <= @starts[n] <= @starts[n + 1] <= @packed.size }
-  claim every n in 0..@places.size { are_rising(@packed[@starts[n]..@starts[n + 1]]) }
+pub type Grid { level: Level, addresses: List<Address>, starts: List<Int>, packed: List<LegId> }
+  claim @starts.size == @addresses.size + 1
+    and every n in 0..@addresses.size { 0 <= @starts[n] <= @starts[n + 1] <= @packed.size }
+  claim every n in 0..@addresses.size { are_rising(@packed[@starts[n]..@starts[n + 1]]) }
 
 pub spec fn Grid.nth(self, number: Int) -> Cell {
-  require 0 <= number < @places.size
+  require 0 <= number < @addresses.size
 
-  Cell { column: @places[number].column, row: @places[number].row, level: @level }
+  Cell { column: @addresses[number].column, row: @addresses[number].row, level: @level }
 }
 
 pub spec fn Grid.is_of(self, track: Track) -> Bool {
-  every n in 0..@places.size { @files(track, n) }
+  every n in 0..@addresses.size { @files(track, n) }
 }
 
 // The cell with this number lists every leg that enters it.
 spec fn Grid.files(self, track: Track, number: Int) -> Bool {
-  require 0 <= number < @places.size
+  require 0 <= number < @addresses.size
 
   lists(track, @nth(number), @packed[@starts[number]..@starts[number + 1]])
 }
@@ -50,12 +50,12 @@ pub spec fn are_rising(ids: [LegId]) -> Bool {
 }
 
 // Consecutive legs in one cell. Filing these saves most trips to the directory.
-data Stint { place: Place, first: LegId, count: u32 }
+data Stint { address: Address, first: LegId, count: u32 }
 
-pub fn Grid.cell_count(self) -> Int { @places.size }
+pub fn Grid.cell_count(self) -> Int { @addresses.size }
 
 pub fn Grid.cell(self, number: Int) -> Cell {
-  Cell { column: @places[number].column, row: @places[number].row, level: @level }
+  Cell { column: @addresses[number].column, row: @addresses[number].row, level: @level }
 }
 
 pub fn Grid.legs(self, number: Int) -> [LegId] { @packed[@starts[number]..@starts[number + 1]] }
@@ -81,15 +81,15 @@ pub fn Grid.new(track: Track, level: Level) -> Grid {
   claim result.is_of(track)
 
   stints = all_stints(track, level)
-  (places, numbers) = number_cells(stints)
-  (starts, packed) = pack(stints, numbers, places.size)
-  prove every n in 0..places.size { are_rising(packed[starts[n]..starts[n + 1]]) } by {
-    filed_legs_are_in_order(stints, numbers, places, n, 0)
+  (addresses, numbers) = number_cells(stints)
+  (starts, packed) = pack(stints, numbers, addresses.size)
+  prove every n in 0..addresses.size { are_rising(packed[starts[n]..starts[n + 1]]) } by {
+    filed_legs_are_in_order(stints, numbers, addresses, n, 0)
   }
 
-  grid = Grid { level, places, starts, packed }
-  prove every n in 0..grid.places.size { grid.files(track, n) } by {
-    filed_legs_are_listed(stints, numbers, grid.places, n, 0)
+  grid = Grid { level, addresses, starts, packed }
+  prove every n in 0..grid.addresses.size { grid.files(track, n) } by {
+    filed_legs_are_listed(stints, numbers, grid.addresses, n, 0)
     prove every id in 0..track.legs.size {
       if track.enters(id, grid.nth(n)) { filed(stints, numbers, n, 0).has(id) }
     }
@@ -102,27 +102,27 @@ pub fn Grid.new(track: Track, level: Level) -> Grid {
       }
     }
   } by {
-    prove is_listed(stints, own.place(), id)
+    prove is_listed(stints, own.address(), id)
   }
 
   grid
 }
 
 // Returns the cells in the order in which the ship first reaches them, and each stint's cell.
-fn number_cells(stints: [Stint]) -> (List<Place>, List<Int>) {
+fn number_cells(stints: [Stint]) -> (List<Address>, List<Int>) {
   claim is_numbering(stints, result.1, result.0)
 
-  var directory = Directory.new(), places = List<Place>(), numbers = List<Int>()
+  var directory = Directory.new(), addresses = List<Address>(), numbers = List<Int>()
   for i, stint in stints {
-    invariant directory.places == places and is_numbering(stints[..i], numbers, places)
+    invariant directory.addresses == addresses and is_numbering(stints[..i], numbers, addresses)
 
-    if stints.get(i + prefetch_distance) is some(later) { directory.prefetch(later.place) }
-    number = directory.number(stint.place)
-    if number == places.size { places.push(stint.place) }
+    if stints.get(i + prefetch_distance) is some(later) { directory.prefetch(later.address) }
+    number = directory.number(stint.address)
+    if number == addresses.size { addresses.push(stint.address) }
     numbers.push(number)
   }
 
-  (places, numbers)
+  (addresses, numbers)
 }
 
 // Returns where each cell's legs start, and the packed array. This is a counting sort.
@@ -223,7 +223,7 @@ fn list_stints(track: Track, first: Int, end: Int, level: Level) -> List<Stint> 
     (west, east) = (bounds.left >> level, bounds.right >> level)
     (south, north) = (bounds.bottom >> level, bounds.top >> level)
     if Int(east) - west + north - south > 1 {
-      add_stints(edit stints, places_passed(track, id, level), id, proof_only(first))
+      add_stints(edit stints, addresses_passed(track, id, level), id, proof_only(first))
     } else {
       // A leg passes through both of the cells that its bounds cover, if they're just two.
       prove every own: Cell {
@@ -234,85 +234,92 @@ fn list_stints(track: Track, first: Int, end: Int, level: Level) -> List<Stint> 
         entered_cell_is_near(track, id, own)
       }
 
-      add_stint(edit stints, Place { column: west, row: south }, id, proof_only(first))
+      add_stint(edit stints, Address { column: west, row: south }, id, proof_only(first))
       if west != east or south != north {
-        add_stint(edit stints, Place { column: east, row: north }, id, proof_only(first))
+        add_stint(edit stints, Address { column: east, row: north }, id, proof_only(first))
       }
     }
 
     prove every own: Cell {
-      if own.level == level and track.enters(id, own) { is_listed(stints, own.place(), id) }
+      if own.level == level and track.enters(id, own) { is_listed(stints, own.address(), id) }
     }
   }
 
   stints
 }
 
-fn places_passed(track: Track, id: LegId, level: Level) -> List<Place> {
+fn addresses_passed(track: Track, id: LegId, level: Level) -> List<Address> {
   claim every own: Cell {
-    if own.level == level and track.enters(id, own) { result.has(own.place()) }
+    if own.level == level and track.enters(id, own) { result.has(own.address()) }
   }
 
   claim every j in 0..result.size {
     every i in 0..j { result[i] != result[j] }
   }
 
-  var path = Path {}, places = List<Place>()
+  var path = Path {}, addresses = List<Address>()
   track.unpack(id, edit path)
   for step in 0..path.step_count {
     invariant every own: Cell {
       every done in 0..step {
         if own.level == level and cell.passes(track.legs[id].step(done), own) {
-          places.has(own.place())
+          addresses.has(own.address())
         }
       }
     }
 
-    cell.add_passed(path.segment(step), level, edit places)
+    cell.add_passed(path.segment(step), level, edit addresses)
   }
 
-  places.sort_by(place => (place.column, place.row))
-  places.dedup()
-  places
+  addresses.sort_by(address => (address.column, address.row))
+  addresses.dedup()
+  addresses
 }
 
-inline fn add_stints(edit stints: List<Stint>, places: [Place], id: LegId, first: ProofOnly<Int>) {
+inline fn add_stints(
+  edit stints: List<Stint>,
+  addresses: [Address],
+  id: LegId,
+  first: ProofOnly<Int>,
+) {
   proved require first <= id, are_in_order(stints, first, id)
-  proved require every j in 0..places.size {
-    every i in 0..j { places[i] != places[j] }
+  proved require every j in 0..addresses.size {
+    every i in 0..j { addresses[i] != addresses[j] }
   }
 
   claim are_in_order(stints, first, id + 1)
-  claim every own: Place, other: Int {
+  claim every own: Address, other: Int {
     is_listed(stints, own, other)
-      == (is_listed(old stints, own, other) or (other == id and places.has(own)))
+      == (is_listed(old stints, own, other) or (other == id and addresses.has(own)))
   }
 
-  for n, place in places {
-    invariant every own: Place, other: Int {
+  for n, address in addresses {
+    invariant every own: Address, other: Int {
       is_listed(stints, own, other)
-        == (is_listed(old stints, own, other) or (other == id and places[..n].has(own)))
+        == (is_listed(old stints, own, other) or (other == id and addresses[..n].has(own)))
     }
 
-    add_stint(edit stints, place, id, first)
+    add_stint(edit stints, address, id, first)
   }
 }
 
 // A leg on a border is in two cells, so either of the last two stints may be the one to lengthen.
-inline fn add_stint(edit stints: List<Stint>, place: Place, id: LegId, first: ProofOnly<Int>) {
-  proved require first <= id, are_in_order(stints, first, id + 1), not is_listed(stints, place, id)
+inline fn add_stint(edit stints: List<Stint>, address: Address, id: LegId, first: ProofOnly<Int>) {
+  proved require first <= id,
+    are_in_order(stints, first, id + 1),
+    not is_listed(stints, address, id)
   claim are_in_order(stints, first, id + 1)
-  claim every own: Place, other: Int {
+  claim every own: Address, other: Int {
     is_listed(stints, own, other)
-      == (is_listed(old stints, own, other) or (own == place and other == id))
+      == (is_listed(old stints, own, other) or (own == address and other == id))
   }
 
   for n in reverse max(stints.size - 2, 0)..stints.size {
-    if stints[n].place == place and stints[n].first + stints[n].count == id {
+    if stints[n].address == address and stints[n].first + stints[n].count == id {
       stints[n].count += 1
       return
     }
   }
 
-  stints.push(Stint { place, first: id, count: 1 })
+  stints.push(Stint { address, first: id, count: 1 })
 }

@@ -2,21 +2,21 @@ import ./geometry { Fraction }
 import ./samples { random_track, segment_ids, track_of }
 import ./track { leg_of }
 
-fn Grid.places_of(self, id: LegId) -> List<(i32, i32)> {
+fn Grid.addresses_of(self, id: LegId) -> List<(i32, i32)> {
   numbers = List.filled_by(@cell_count(), n => n).filter(n => @legs(n).has(id))
   numbers.map(n => (@cell(n).column, @cell(n).row)).sorted()
 }
 
 test "a slanting segment is filed along its way, and not under its whole box" {
   grid = Grid.new(track_of([[(-3, 1), (11, 6)]]), 2)
-  expect grid.places_of(0) == [(-1, 0), (0, 0), (1, 0), (1, 1), (2, 1)]
+  expect grid.addresses_of(0) == [(-1, 0), (0, 0), (1, 0), (1, 1), (2, 1)]
 }
 
 test "a point on a border belongs to the cell above or to the right" {
   grid = Grid.new(track_of([[(1, 1), (4, 1)], [(4, 4), (4, 7)], [(1, 7), (7, 1)]]), 2)
-  expect grid.places_of(0) == [(0, 0), (1, 0)]
-  expect grid.places_of(1) == [(1, 1)]
-  expect grid.places_of(2) == [(0, 1), (1, 0), (1, 1)]
+  expect grid.addresses_of(0) == [(0, 0), (1, 0)]
+  expect grid.addresses_of(1) == [(1, 1)]
+  expect grid.addresses_of(2) == [(0, 1), (1, 0), (1, 1)]
 }
 
 type SmallLevel = Level where it <= 3

@@ -1,9 +1,9 @@
 // Why the packed array has each cell's legs.
 part of grid
 
-spec fn is_listed(stints: [Stint], place: Place, id: Int) -> Bool {
+spec fn is_listed(stints: [Stint], address: Address, id: Int) -> Bool {
   any stint in stints {
-    stint.place == place and stint.first <= id < stint.first + stint.count
+    stint.address == address and stint.first <= id < stint.first + stint.count
   }
 }
 
@@ -12,7 +12,8 @@ spec fn are_in_order(stints: [Stint], first: Int, end: Int) -> Bool {
   (every stint in stints { first <= stint.first < stint.first + stint.count <= end })
     and every j in 0..stints.size {
       every i in 0..j {
-        stints[i].place != stints[j].place or stints[i].first + stints[i].count <= stints[j].first
+        stints[i].address != stints[j].address
+          or stints[i].first + stints[i].count <= stints[j].first
       }
     }
 }
@@ -20,7 +21,7 @@ spec fn are_in_order(stints: [Stint], first: Int, end: Int) -> Bool {
 spec fn are_stints_of(stints: [Stint], track: Track, level: Level, first: Int, end: Int) -> Bool {
   are_in_order(stints, first, end) and every id in first..end {
     every own: Cell {
-      if own.level == level and track.enters(id, own) { is_listed(stints, own.place(), id) }
+      if own.level == level and track.enters(id, own) { is_listed(stints, own.address(), id) }
     }
   }
 }
@@ -32,13 +33,13 @@ proof fn stints_join(a: [Stint], b: [Stint], track: Track, level: Level, middle:
   claim are_stints_of(a + b, track, level, 0, end)
 }
 
-spec fn is_numbering(stints: [Stint], numbers: [Int], places: [Place]) -> Bool {
+spec fn is_numbering(stints: [Stint], numbers: [Int], addresses: [Address]) -> Bool {
   numbers.size == stints.size
     and (every i, number in numbers {
-      0 <= number < places.size and places[number] == stints[i].place
+      0 <= number < addresses.size and addresses[number] == stints[i].address
     })
-    and every j in 0..places.size {
-      every i in 0..j { places[i] != places[j] }
+    and every j in 0..addresses.size {
+      every i in 0..j { addresses[i] != addresses[j] }
     }
 }
 
@@ -119,20 +120,22 @@ proof fn stint_is_filled(
 proof fn filed_legs_are_listed(
   stints: [Stint],
   numbers: [Int],
-  places: [Place],
+  addresses: [Address],
   number: Int,
   from: Int,
 ) {
-  require is_numbering(stints, numbers, places), 0 <= number < places.size, 0 <= from <= stints.size
+  require is_numbering(stints, numbers, addresses),
+    0 <= number < addresses.size,
+    0 <= from <= stints.size
   decreases stints.size - from
   claim every i in from..stints.size {
     every id in Int(stints[i].first)..stints[i].first + stints[i].count {
-      if stints[i].place == places[number] { filed(stints, numbers, number, from).has(id) }
+      if stints[i].address == addresses[number] { filed(stints, numbers, number, from).has(id) }
     }
   }
 
   if from < stints.size {
-    filed_legs_are_listed(stints, numbers, places, number, from + 1)
+    filed_legs_are_listed(stints, numbers, addresses, number, from + 1)
     stint = stints[from]
     prove every id in Int(stint.first)..stint.first + stint.count {
       if numbers[from] == number { filed(stints, numbers, number, from)[id - stint.first] == id }
@@ -143,13 +146,15 @@ proof fn filed_legs_are_listed(
 proof fn filed_legs_are_in_order(
   stints: [Stint],
   numbers: [Int],
-  places: [Place],
+  addresses: [Address],
   number: Int,
   from: Int,
 ) {
   spec ids = filed(stints, numbers, number, from)
 
-  require is_numbering(stints, numbers, places), 0 <= number < places.size, 0 <= from <= stints.size
+  require is_numbering(stints, numbers, addresses),
+    0 <= number < addresses.size,
+    0 <= from <= stints.size
   require are_in_order(stints, 0, 1 << 48)
   decreases stints.size - from
 
@@ -164,6 +169,6 @@ proof fn filed_legs_are_in_order(
   }
 
   if from < stints.size {
-    filed_legs_are_in_order(stints, numbers, places, number, from + 1)
+    filed_legs_are_in_order(stints, numbers, addresses, number, from + 1)
   }
 }
