@@ -4,7 +4,7 @@ import cpu/simd512
 import ./bits { set_bits }
 
 pub const row_count = 64
-pub type Row = Int where 0 <= it < row_count
+pub type RowIndex = Int where 0 <= it < row_count
 
 // Each field has a slot of 11 digits, the point, three decimals and the separator.
 pub const slot_bytes = 16
@@ -73,16 +73,16 @@ inline fn quotient(number: F64, divisor: F64) -> F64 {
 
 inline fn eight_digits(number: F64) -> u64 { u64(number.to_int_clamped(0, 99_999_999)) }
 
-inline fn Numerals.start(self, row: Row) -> Int {
+inline fn Numerals.start(self, row: RowIndex) -> Int {
   masks.first_set_bit(u64(@marks.load_le16(2 * row)))
 }
 
 // Leaves only the separator.
-pub fn Numerals.blank(edit self, row: Row) { @marks.store_le16(2 * row, 1 << 15) }
+pub fn Numerals.blank(edit self, row: RowIndex) { @marks.store_le16(2 * row, 1 << 15) }
 
 // Writes the field so that it ends at `end`, and returns where it starts. It may change all of the
 // 16 bytes before `end`.
-pub inline fn Numerals.write_before(self, row: Row, edit out: [u8], end: Int) -> Int {
+pub inline fn Numerals.write_before(self, row: RowIndex, edit out: [u8], end: Int) -> Int {
   out[end - slot_bytes..end].copy_from(@slots.chunk(row, slot_bytes))
   end - slot_bytes + @start(row)
 }

@@ -3,7 +3,7 @@ import ./recorder { Part, Recorder }
 import ./rows { Problem }
 import ./shape { Shape }
 import ./skip { Skip }
-import ./track { Fix, LineId, Row }
+import ./track { Fix, LineId, FixRow }
 
 const least_patience = 2
 const most_patience = 64
@@ -26,12 +26,12 @@ pub type Batch {
 // Only the part before can tell whether this fix is joined to it, or is out of order.
 pub data FirstFix { fix: Fix, row_number: Int, is_after_gap: Bool }
 
-spec fn is_first(first: FirstFix?, rows: [Row]) -> Bool {
+spec fn is_first(first: FirstFix?, rows: [FixRow]) -> Bool {
   row = rows.first() else return first is none
   first is some(own) and own.fix.row(own.is_after_gap) == row
 }
 
-spec fn are_named(rows: [Row], name_count: Int) -> Bool {
+spec fn are_named(rows: [FixRow], name_count: Int) -> Bool {
   every row in rows { 0 <= row.line < name_count }
 }
 

@@ -121,12 +121,12 @@ fn search_cells(track: Track, filed: Grid, first: Int, end: Int, limits: Limits)
     every n in first..end { result.covers_cell(filed.nth(n), track) }
   }
 
-  var finder = Finder { limits }
+  var planner = Planner { limits }
   for number in first..end {
-    finder.search(track, Lot { cell: filed.cell(number), ids: filed.legs(number) })
+    planner.search(track, Lot { cell: filed.cell(number), ids: filed.legs(number) })
   }
 
-  take finder.found
+  take planner.found
 }
 
 // Some cells' share of a plan. Its jobs are in no order, and its leaves are numbered from 0.
@@ -299,14 +299,15 @@ fn Found.add_leaf(edit self, take leaf: Leaf, track: ProofOnly<Track>) {
   @leaves.push(leaf)
 }
 
-type Finder { limits: Limits, found: Found = Found {} }
+// Goes through some of the cells, and collects their share of the plan.
+type Planner { limits: Limits, found: Found = Found {} }
 
 // A cell, and legs that may enter it.
 type Lot { cell: Cell, ids: [LegId] }
   claim are_rising(@ids)
 
 // The recursion goes down a level each time, so it's at most 32 deep.
-fn Finder.search(edit self, track: Track, lot: Lot) {
+fn Planner.search(edit self, track: Track, lot: Lot) {
   proved require @found.is_sound(track)
   claim @found.adds_lot(old @found, lot, track)
 
@@ -332,7 +333,7 @@ fn Finder.search(edit self, track: Track, lot: Lot) {
   }
 }
 
-fn Finder.search_crowd(edit self, track: Track, lot: Lot) {
+fn Planner.search_crowd(edit self, track: Track, lot: Lot) {
   proved require @found.is_sound(track)
   claim @found.adds_lot(old @found, lot, track)
 
@@ -357,7 +358,7 @@ fn Finder.search_crowd(edit self, track: Track, lot: Lot) {
   }
 }
 
-fn Finder.search_quarters(edit self, track: Track, lot: Lot) {
+fn Planner.search_quarters(edit self, track: Track, lot: Lot) {
   proved require @found.is_sound(track)
   claim @found.adds_lot(old @found, lot, track)
 
@@ -403,9 +404,9 @@ fn search_quarter(track: Track, whole: Lot, quarter: Cell, limits: Limits) -> Fo
     quarter_is_in_whole(track, id, quarter, whole.cell)
   }
 
-  var finder = Finder { limits }
-  finder.search(track, Lot { cell: quarter, ids })
-  take finder.found
+  var planner = Planner { limits }
+  planner.search(track, Lot { cell: quarter, ids })
+  take planner.found
 }
 
 // Adds the legs whose bounds overlap as partners, unless there are more than `most` for each leg.

@@ -4,7 +4,7 @@
 // A skipped line's fixes make no legs and aren't counted, but still show where a pass breaks off.
 import ./leg { Draft, most_fixes }
 import ./shape { Shape }
-import ./track { Fix, LineId, Row, Track, is_joined, renumbered }
+import ./track { Fix, LineId, FixRow, Track, is_joined, renumbered }
 
 pub type TooManyPositions {}
 
@@ -64,7 +64,7 @@ inline fn Recorder.latest(self) -> Fix? {
   }
 }
 
-spec fn is_last(latest: Fix?, rows: [Row]) -> Bool {
+spec fn is_last(latest: Fix?, rows: [FixRow]) -> Bool {
   row = rows.last() else return latest is none
   latest is some(fix) and fix.row(row.is_after_gap) == row
 }
@@ -90,7 +90,7 @@ pub fn Recorder.add(edit self, fix: Fix) {
   if is_apart or @draft.size == most_fixes { @end_leg() }
   if is_apart { @draft.drop_first(@draft.size) }
 
-  @track.count_positions(1, fix.is_skipped, proof_only([fix.row(@is_after_gap)]))
+  @track.add_fix_rows(1, fix.is_skipped, proof_only([fix.row(@is_after_gap)]))
   @draft.push(fix.point, fix.reading)
   (@line, @is_skipped) = (fix.line, fix.is_skipped)
   (@is_after_gap, @is_broken) = (false, @is_broken or is_break)
@@ -122,11 +122,7 @@ pub inline fn Recorder.add_alike(edit self, edit shape: Shape, text: [u8]) -> In
     spec (first, before) = (@draft.size, @track.rows)
     added = shape.read_rows(text[count * shape.row_size..], longest_step, edit @draft)
     proof steps_are_within(@draft, first, longest_step, @track.max_gap)
-    @track.count_positions(
-      added,
-      @is_skipped,
-      proof_only(rows_of(@draft, first, @line, @is_skipped)),
-    )
+    @track.add_fix_rows(added, @is_skipped, proof_only(rows_of(@draft, first, @line, @is_skipped)))
     prove every n in 0..@draft.size {
       @draft.sample(n) == @track.rows[before.size - first + n].sample
         and @track.rows[before.size - first + n].line == @line
@@ -150,13 +146,13 @@ proof fn steps_are_within(draft: Draft, first: Size, longest_step: Int, max_gap:
 }
 
 // The draft's fixes from `first` on, with no gap marked before any.
-spec fn rows_of(draft: Draft, first: Size, line: LineId, is_skipped: Bool) -> [Row] {
+spec fn rows_of(draft: Draft, first: Size, line: LineId, is_skipped: Bool) -> [FixRow] {
   range_list(first, draft.size)
-    .map(place => Row { line, sample: draft.sample(place), is_after_gap: false, is_skipped })
+    .map(place => FixRow { line, sample: draft.sample(place), is_after_gap: false, is_skipped })
 }
 
 // Any new rows are of the latest line, and are skipped if it is.
-pub spec fn is_carried_on(rows: [Row], before: [Row]) -> Bool {
+pub spec fn is_carried_on(rows: [FixRow], before: [FixRow]) -> Bool {
   before.is_prefix_of(rows) and every n in before.size..rows.size {
     before.size > 0
       and rows[n].line == before[before.size - 1].line

@@ -10,7 +10,7 @@ import ./bits { first_bits, set_bits }
 import ./compare { Crossing, Numbers, is_depth, is_nearest }
 import ./geometry { Fraction, Meeting, Point, Segment }
 import ./leg { Steps }
-import ./numerals { Numerals, Row, row_count }
+import ./numerals { Numerals, RowIndex, row_count }
 import ./tally { Gatherer, Tally }
 import ./track { Pair, SegmentId, Track, exact_test_decides, leg_of, place_of }
 
@@ -51,7 +51,7 @@ data Fractions {
   wholes: [i32; row_count] = [0; row_count],
 }
 
-inline fn Fractions.set(edit self, row: Row, at: Fraction) {
+inline fn Fractions.set(edit self, row: RowIndex, at: Fraction) {
   (@parts[row], @wholes[row]) = if at.whole < most_factor {
     (i32(at.part), i32(at.whole))
   } else {
@@ -59,7 +59,7 @@ inline fn Fractions.set(edit self, row: Row, at: Fraction) {
   }
 }
 
-inline fn segment_in(steps: Steps, row: Row, opens: Bool) -> Segment {
+inline fn segment_in(steps: Steps, row: RowIndex, opens: Bool) -> Segment {
   (x, y) = (steps.starts[leg.x][row], steps.starts[leg.y][row])
   Segment {
     from: Point { x: i32(x), y: i32(y) },
@@ -210,16 +210,16 @@ fn Sheet.work_out(edit self, track: Track) -> Marks {
   marks
 }
 
-spec fn Sheet.pair(self, row: Row) -> Pair {
+spec fn Sheet.pair(self, row: RowIndex) -> Pair {
   Pair { earlier: @earlier_ids[row], later: @later_ids[row] }
 }
 
-spec fn Sheet.meeting(self, row: Row) -> Meeting {
+spec fn Sheet.meeting(self, row: RowIndex) -> Meeting {
   Meeting { on_earlier: @on_earlier.at(row), on_later: @on_later.at(row) }
 }
 
 // The row has its pair's lines and numbers, and the difference of its depths.
-spec fn Sheet.is_right(self, track: Track, marks: Marks, row: Row) -> Bool {
+spec fn Sheet.is_right(self, track: Track, marks: Marks, row: RowIndex) -> Bool {
   pair = @pair(row)
   numbers = Numbers {
     x: @values[east][row],
@@ -333,7 +333,7 @@ inline fn signed(number: Int, sign: Int) -> Int {
   if sign < 0 { 0 -% number } else { number }
 }
 
-fn Sheet.exact_crossing(self, track: Track, row: Row) -> Meeting? {
+fn Sheet.exact_crossing(self, track: Track, row: RowIndex) -> Meeting? {
   proved require @is_looked_up(track, row)
   claim if track.has_steps(@pair(row)) {
     if result is some(at) {
@@ -476,7 +476,7 @@ inline fn Label.write_before(self, edit out: [u8], end: Int) -> Int {
   end - @size
 }
 
-fn Sheet.write_plain_row(edit self, track: Track, names: Names, row: Row) {
+fn Sheet.write_plain_row(edit self, track: Track, names: Names, row: RowIndex) {
   pair = Pair { earlier: @earlier_ids[row], later: @later_ids[row] }
   crossing = Crossing.of(track, pair) else panic("the row's segments cross")
   @plain_row.clear()

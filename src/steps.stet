@@ -2,7 +2,7 @@
 part of leg
 
 pub const step_count = 64
-type Row = Int where 0 <= it < step_count
+type StepIndex = Int where 0 <= it < step_count
 
 // Each row is a step: the columns of its first fix, and how much each rises to the next fix. Bit 0
 // of `missing` is set if the first has no depth, and bit 1 if the next has none.
@@ -23,7 +23,7 @@ pub type Steps {
 }
 
 // The row has the leg's step from this place.
-pub spec fn Steps.has_step(self, row: Row, leg: Leg, place: Place) -> Bool {
+pub spec fn Steps.has_step(self, row: StepIndex, leg: Leg, place: Place) -> Bool {
   require place + 1 < leg.size
 
   (from, to) = (leg.samples[place], leg.samples[place + 1])
@@ -34,12 +34,12 @@ pub spec fn Steps.has_step(self, row: Row, leg: Leg, place: Place) -> Bool {
     and @runs(row, depth, from.depth, to.depth)
 }
 
-pub spec fn Steps.runs(self, row: Row, column: Column, from: Int?, to: Int?) -> Bool {
+pub spec fn Steps.runs(self, row: StepIndex, column: Column, from: Int?, to: Int?) -> Bool {
   (start, end) = (@starts[column][row], @starts[column][row] + @rises[column][row])
   fits(column, start) and fits(column, end) and (from else start) == start and (to else end) == end
 }
 
-pub spec fn Steps.is_labeled(self, row: Row, leg: Leg, place: Place) -> Bool {
+pub spec fn Steps.is_labeled(self, row: StepIndex, leg: Leg, place: Place) -> Bool {
   require place + 1 < leg.size
 
   @lines[row] == leg.line
@@ -56,7 +56,7 @@ pub fn Steps.new() -> Steps { Steps {} }
 // fix is wider than a word. Those rows have to be set again after that, by `set_wide`.
 pub inline fn Steps.set(
   edit self,
-  first: Row,
+  first: StepIndex,
   end: Int,
   leg: Leg,
   bytes: [u8],
@@ -87,7 +87,7 @@ pub inline fn Steps.set(
   leg.fix_width <= bits.widest
 }
 
-pub fn Steps.set_wide(edit self, row: Row, leg: Leg, bytes: [u8], place: Place) {
+pub fn Steps.set_wide(edit self, row: StepIndex, leg: Leg, bytes: [u8], place: Place) {
   proved require leg.is_in(bytes)
   claim if place + 1 < leg.size and (old self).is_labeled(row, leg, place) {
     @has_step(row, leg, place)

@@ -30,11 +30,11 @@ pub type MaxGap = Duration where it >= 0s, "can't be negative"
 // A fix is skipped if its line isn't part of the survey.
 pub data Fix { line: LineId, point: Point, reading: Reading, is_skipped: Bool = false }
 
-// A position of the log, as claims see it, and whether the log marks a gap just before it.
-pub spec data Row { line: Int, sample: Sample, is_after_gap: Bool, is_skipped: Bool }
+// A row of the log that has a position, as claims see it, and whether a gap is marked before it.
+pub spec data FixRow { line: Int, sample: Sample, is_after_gap: Bool, is_skipped: Bool }
 
-pub spec fn Fix.row(self, is_after_gap: Bool) -> Row {
-  Row {
+pub spec fn Fix.row(self, is_after_gap: Bool) -> FixRow {
+  FixRow {
     line: @line,
     sample: leg.sample_of(@point, @reading),
     is_after_gap,
@@ -44,7 +44,7 @@ pub spec fn Fix.row(self, is_after_gap: Bool) -> Row {
 
 // No gap is marked before row n, and the row before it is of the same line and at most `max_gap`
 // earlier.
-pub spec fn is_joined(rows: [Row], n: Int, max_gap: Duration) -> Bool {
+pub spec fn is_joined(rows: [FixRow], n: Int, max_gap: Duration) -> Bool {
   0 < n < rows.size
     and not rows[n].is_after_gap
     and rows[n].line == rows[n - 1].line
@@ -52,7 +52,7 @@ pub spec fn is_joined(rows: [Row], n: Int, max_gap: Duration) -> Bool {
 }
 
 // The ship sailed to none of the rows after `from`, up to and including `to`, but for skipped ones.
-pub spec fn has_no_track(rows: [Row], from: Int, to: Int, max_gap: Duration) -> Bool {
+pub spec fn has_no_track(rows: [FixRow], from: Int, to: Int, max_gap: Duration) -> Bool {
   every n in from + 1..to + 1 {
     if is_joined(rows, n, max_gap) and not rows[n].is_skipped {
       rows[n].sample.x == rows[n - 1].sample.x and rows[n].sample.y == rows[n - 1].sample.y
@@ -62,13 +62,13 @@ pub spec fn has_no_track(rows: [Row], from: Int, to: Int, max_gap: Duration) -> 
 
 // The ship stayed where it was from row `from` to row `to`, with no gap, though the line may have
 // changed. From row 0, the log doesn't start with a gap either.
-pub spec fn is_one_stop(rows: [Row], from: Int, to: Int, max_gap: Duration) -> Bool {
+pub spec fn is_one_stop(rows: [FixRow], from: Int, to: Int, max_gap: Duration) -> Bool {
   every n in (if from <= 0 { 0 } else { from + 1 })..min(to + 1, rows.size) {
     is_stopped(rows, n, max_gap)
   }
 }
 
-spec fn is_stopped(rows: [Row], n: Int, max_gap: Duration) -> Bool {
+spec fn is_stopped(rows: [FixRow], n: Int, max_gap: Duration) -> Bool {
   require 0 <= n < rows.size
 
   (before, own) = (rows[max(n - 1, 0)].sample, rows[n].sample)
@@ -80,7 +80,7 @@ spec fn is_stopped(rows: [Row], n: Int, max_gap: Duration) -> Bool {
 
 // The leg's fixes are the rows from `first` on. None is skipped, and there's no gap between any
 // two.
-pub spec fn is_run(own: Leg, rows: [Row], first: Int, max_gap: Duration) -> Bool {
+pub spec fn is_run(own: Leg, rows: [FixRow], first: Int, max_gap: Duration) -> Bool {
   0 <= first <= rows.size - own.size
     and rows[first].line == own.line
     and (every n in 0..Int(own.size) { own.samples[n] == rows[first + n].sample })
@@ -101,7 +101,7 @@ pub type Track {
   pub readonly position_count: Size = 0,
   pub readonly segment_count: Size = 0,
   pub readonly gap_count: Size = 0,
-  pub readonly rows: ProofOnly<List<Row>> = proof_only([]),
+  pub readonly rows: ProofOnly<List<FixRow>> = proof_only([]),
   first_rows: ProofOnly<List<Int>> = proof_only([]),
 }
   claim @rows.size == @row_count and @outlines.size == @legs.size and @first_rows.size == @legs.size
@@ -162,11 +162,12 @@ pub fn Track.reserve(edit self, log_bytes: Int) {
 
 pub inline fn Track.count_gap(edit self) { @gap_count += 1 }
 
-pub inline fn Track.count_positions(
+// Adds the rows that the proofs rest on, and counts them as positions unless they're skipped.
+pub inline fn Track.add_fix_rows(
   edit self,
   count: Size,
   is_skipped: Bool,
-  rows: ProofOnly<List<Row>>,
+  rows: ProofOnly<List<FixRow>>,
 ) {
   proved require rows.size == count, every row in rows { row.is_skipped == is_skipped }
   claim @rows == old @rows + rows and @max_gap == old @max_gap
@@ -214,12 +215,12 @@ pub fn Track.add_leg(edit self, draft: Draft, line: LineId, opens: Bool) {
 }
 
 // Gives each row the id that its line has in `lines`.
-pub spec fn renumbered(rows: [Row], lines: [LineId]) -> [Row] {
-  rows.map(row => Row { ..row, line: Int(lines.get(row.line) else 0) })
+pub spec fn renumbered(rows: [FixRow], lines: [LineId]) -> [FixRow] {
+  rows.map(row => FixRow { ..row, line: Int(lines.get(row.line) else 0) })
 }
 
 // Each of the rows' lines has an id of its own.
-pub spec fn has_ids(rows: [Row], lines: [LineId]) -> Bool {
+pub spec fn has_ids(rows: [FixRow], lines: [LineId]) -> Bool {
   (every row in rows { 0 <= row.line < lines.size }) and every j in 0..lines.size {
     every i in 0..j { lines[i] != lines[j] }
   }

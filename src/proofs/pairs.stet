@@ -128,7 +128,7 @@ proof fn course_gains(track: Track, id: Int, bit: Int, from: Int, to: Int) {
   if from < to { course_gains(track, id, bit, from, to - 1) }
 }
 
-proof fn stop_stays_put(rows: [Row], from: Int, to: Int, max_gap: Duration) {
+proof fn stop_stays_put(rows: [FixRow], from: Int, to: Int, max_gap: Duration) {
   require 0 <= from <= to < rows.size, is_one_stop(rows, from, to, max_gap)
   decreases to
   claim rows[from].sample.x == rows[to].sample.x and rows[from].sample.y == rows[to].sample.y

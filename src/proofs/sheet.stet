@@ -1,11 +1,11 @@
 // What each stage of a sheet establishes, and why they add up to a right row.
 part of sheet
 
-spec fn Fractions.at(self, row: Row) -> Fraction {
+spec fn Fractions.at(self, row: RowIndex) -> Fraction {
   Fraction { part: @parts[row], whole: @wholes[row] }
 }
 
-spec fn Sheet.is_looked_up(self, track: Track, row: Row) -> Bool {
+spec fn Sheet.is_looked_up(self, track: Track, row: RowIndex) -> Bool {
   Pair { earlier, later } = @pair(row)
   not track.has_steps(@pair(row))
     or (@earlier.has_step(row, track.legs[leg_of(earlier)], place_of(earlier))
@@ -13,7 +13,7 @@ spec fn Sheet.is_looked_up(self, track: Track, row: Row) -> Bool {
 }
 
 // The row is known to cross or not. If it does, its fractions say where, unless they're too large.
-spec fn Sheet.is_decided(self, track: Track, row: Row, crosses: Bool) -> Bool {
+spec fn Sheet.is_decided(self, track: Track, row: RowIndex, crosses: Bool) -> Bool {
   (first, second) = (@on_earlier.wholes[row], @on_later.wholes[row])
   is_placed = first == 0
     or second == 0
@@ -61,7 +61,7 @@ proof fn clear_segments_cross(earlier: Segment, onward: Point?, later: Segment, 
   claim geometry.is_crossing(earlier, onward, later, at)
 }
 
-proof fn clear_row_crosses(sheet: Sheet, track: Track, row: Row) {
+proof fn clear_row_crosses(sheet: Sheet, track: Track, row: RowIndex) {
   spec pair = sheet.pair(row)
 
   require if track.has_steps(pair) {
@@ -92,7 +92,7 @@ spec fn is_between(
   scale: Int,
   at: Fractions,
   values: Column,
-  row: Row,
+  row: RowIndex,
 ) -> Bool {
   opaque
   is_confirmed(
@@ -103,7 +103,7 @@ spec fn is_between(
   )
 }
 
-spec fn Sheet.is_interpolated(self, row: Row) -> Bool {
+spec fn Sheet.is_interpolated(self, row: RowIndex) -> Bool {
   is_between(@later, leg.x, 1000, @on_later, @values[east], row)
     and is_between(@later, leg.y, 1000, @on_later, @values[north], row)
     and is_between(@later, leg.time, 1, @on_later, @values[time_2], row)
@@ -119,7 +119,7 @@ proof fn value_is_nearest(
   scale: Int,
   at: Fractions,
   values: Column,
-  row: Row,
+  row: RowIndex,
 ) {
   spec start = steps.starts[column][row]
   spec end = start + steps.rises[column][row]
@@ -148,7 +148,7 @@ proof fn depth_is_right(
   claim is_depth(if lacks { none } else { value }, from, to, at)
 }
 
-proof fn row_is_right(sheet: Sheet, track: Track, marks: Marks, row: Row) {
+proof fn row_is_right(sheet: Sheet, track: Track, marks: Marks, row: RowIndex) {
   spec pair = sheet.pair(row)
 
   require track.has_steps(pair),

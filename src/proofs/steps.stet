@@ -16,7 +16,7 @@ pub spec data PackedStep {
   missing: u8,
 }
 
-pub spec fn Steps.packed(self, row: Row) -> PackedStep {
+pub spec fn Steps.packed(self, row: StepIndex) -> PackedStep {
   PackedStep {
     x_base: @x_bases[row],
     y_base: @y_bases[row],
@@ -32,7 +32,7 @@ pub spec fn Steps.packed(self, row: Row) -> PackedStep {
   }
 }
 
-pub spec fn Steps.is_set(self, row: Row, leg: Leg, bytes: [u8], place: Place) -> Bool {
+pub spec fn Steps.is_set(self, row: StepIndex, leg: Leg, bytes: [u8], place: Place) -> Bool {
   @x_bases[row] == leg.x_base
     and @y_bases[row] == leg.y_base
     and @time_bases[row] == leg.time_base
@@ -63,12 +63,12 @@ spec fn after_columns(word: u64, formats: u64, count: Int) -> u64 {
   }
 }
 
-spec fn Steps.has_left(self, row: Row, count: Int, own: u64, next: u64) -> Bool {
+spec fn Steps.has_left(self, row: StepIndex, count: Int, own: u64, next: u64) -> Bool {
   own == after_columns(@own_bits[row], @formats[row], count)
     and next == after_columns(@next_bits[row], @formats[row], count)
 }
 
-pub spec fn Steps.is_unpacked(self, row: Row, column: Column) -> Bool {
+pub spec fn Steps.is_unpacked(self, row: StepIndex, column: Column) -> Bool {
   base = if column == x {
     Int(@x_bases[row])
   } else if column == y {
@@ -87,7 +87,7 @@ pub spec fn Steps.is_unpacked(self, row: Row, column: Column) -> Bool {
 
 spec fn Steps.has_stored(
   self,
-  row: Row,
+  row: StepIndex,
   column: Column,
   leg: Leg,
   bytes: [u8],
@@ -98,7 +98,7 @@ spec fn Steps.has_stored(
     and @rises[column][row] == leg.stored(bytes, place + 1, column) - start
 }
 
-pub spec fn Steps.has_others_of(self, before: Steps, row: Row) -> Bool {
+pub spec fn Steps.has_others_of(self, before: Steps, row: StepIndex) -> Bool {
   every c in 0..4 {
     every n in 0..step_count {
       n == row or (@starts[c][n] == before.starts[c][n] and @rises[c][n] == before.rises[c][n])
@@ -106,7 +106,13 @@ pub spec fn Steps.has_others_of(self, before: Steps, row: Row) -> Bool {
   }
 }
 
-pub proof fn narrow_step_is_unpacked(steps: Steps, row: Row, leg: Leg, bytes: [u8], place: Place) {
+pub proof fn narrow_step_is_unpacked(
+  steps: Steps,
+  row: StepIndex,
+  leg: Leg,
+  bytes: [u8],
+  place: Place,
+) {
   require leg.is_in(bytes),
     leg.is_narrow(),
     place + 1 < leg.size,

@@ -9,7 +9,7 @@ proof fn legs_stay_in(legs: [Leg], bytes: [u8], more: [u8]) {
 }
 
 // The longer list has the same samples, skipped rows and joins, `shift` rows further on.
-spec fn has_rows(all: [Row], rows: [Row], shift: Int, max_gap: Duration) -> Bool {
+spec fn has_rows(all: [FixRow], rows: [FixRow], shift: Int, max_gap: Duration) -> Bool {
   0 <= shift <= all.size - rows.size
     and (every n in shift..shift + rows.size {
       all[n].sample == rows[n - shift].sample and all[n].is_skipped == rows[n - shift].is_skipped
@@ -20,10 +20,10 @@ spec fn has_rows(all: [Row], rows: [Row], shift: Int, max_gap: Duration) -> Bool
 }
 
 proof fn stops_are_appended(
-  rows: [Row],
-  part: [Row],
+  rows: [FixRow],
+  part: [FixRow],
   lines: [LineId],
-  all: [Row],
+  all: [FixRow],
   max_gap: MaxGap,
 ) {
   spec shift = rows.size - 1
@@ -54,10 +54,10 @@ proof fn stops_are_appended(
 }
 
 proof fn rows_are_appended(
-  rows: [Row],
-  part: [Row],
+  rows: [FixRow],
+  part: [FixRow],
   lines: [LineId],
-  all: [Row],
+  all: [FixRow],
   max_gap: Duration,
 ) {
   require rows.size > 0,
@@ -73,10 +73,10 @@ proof fn rows_are_appended(
 
 proof fn run_moves(
   own: Leg,
-  rows: [Row],
+  rows: [FixRow],
   first: Int,
   moved: Leg,
-  all: [Row],
+  all: [FixRow],
   shift: Int,
   max_gap: Duration,
 ) {
