@@ -108,16 +108,8 @@ fn pass_at(from: Fix, to: Fix, at: Fraction) -> Pass {
 
 fn depth_between(from: Milli?, to: Milli?, at: Fraction) -> Milli? {
   require 0 <= at.part <= at.whole, at.whole > 0
-
-  // At a recorded position, the depth is the recorded one.
-  claim if at.part == 0 { result == from }
-  claim if at.part == at.whole { result == to }
-
-  // Between two positions there's a depth just if both have one, and it's between theirs.
-  claim if 0 < at.part < at.whole { (result is none) == (from is none or to is none) }
-  claim if (from, to, result) is (some(a), some(b), some(depth)) { min(a, b) <= depth <= max(a, b) }
-
   claim is_depth(result, from, to, at)
+  claim if (from, to, result) is (some(a), some(b), some(depth)) { min(a, b) <= depth <= max(a, b) }
 
   if at.part == 0 { return from }
   if at.part == at.whole { return to }
@@ -128,11 +120,6 @@ fn depth_between(from: Milli?, to: Milli?, at: Fraction) -> Milli? {
 fn interpolate(from: Milli, to: Milli, at: Fraction) -> Milli {
   require 0 <= at.part <= at.whole, at.whole > 0
   claim min(from, to) <= result <= max(from, to)
-
-  // It's within half a thousandth of the exact mean of the two, weighted by distance.
-  claim -at.whole
-    <= 2 * (result * at.whole - from * (at.whole - at.part) - to * at.part)
-    <= at.whole
   claim is_nearest(result, from, to, at)
 
   Milli(at.scaled_between(from, to).div_round(at.whole, :half_even) else never)
