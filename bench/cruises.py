@@ -1,4 +1,9 @@
-"""Prints a log like the one in TICKET.md: python3 bench/cruises.py [CRUISES [LINES]] > tmp/log"""
+"""Prints the log of many cruises from one port, each with a stay at the berth, transits and a survey.
+
+    python3 bench/cruises.py [CRUISES [LINES]] > tmp/log
+
+By default it has 20 million positions, and is the log that README.md's timings are for.
+"""
 import math
 import random
 import sys

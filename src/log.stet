@@ -7,7 +7,7 @@ import ./pieces { Span, Stream, piece_bytes }
 import ./recorder { Recorder }
 import ./rows { Problem }
 import ./skip { Skip }
-import ./track { Fix, LineId, FixRow, Track, renumbered }
+import ./track { Fix, LineId, Track }
 
 // A larger log's track grows as it's read, so that a size alone can't use up the memory.
 const most_reserved_for = 1 << 32

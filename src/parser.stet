@@ -3,7 +3,7 @@ import ./recorder { Part, Recorder }
 import ./rows { Problem }
 import ./shape { Shape }
 import ./skip { Skip }
-import ./track { Fix, LineId, FixRow }
+import ./track { Fix, FixRow, LineId }
 
 const least_patience = 2
 const most_patience = 64

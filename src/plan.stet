@@ -7,15 +7,15 @@ part proofs/plan
 import parallel
 import cpu/simd512
 import ./bits { set_bits }
-import ./boxes { box, boxes_of, overlapping }
+import ./boxes { boxes_of, overlapping }
 import ./cell { Cell, Level, is_quarter, passes, passing_is_near }
-import ./crowd { Leaf, leaf_has_steps }
+import ./crowd { Leaf }
 import ./grid { Grid, are_rising, lists }
 import ./leg { Path }
 import ./member { Member, are_steps, has_id, has_pair }
 import ./track {
   LegId, Pair, Track, crossing_is_found_in, crossing_is_in_a_cell, crossing_is_in_a_quarter,
-  crossing_legs_may_cross, entered_cell_is_near, leg_of, place_of, quarter_is_in_whole, segment_id,
+  crossing_legs_may_cross, entered_cell_is_near, leg_of, quarter_is_in_whole, segment_id,
 }
 
 const cells_per_task = 64

@@ -4,7 +4,7 @@
 // A skipped line's fixes make no legs and aren't counted, but still show where a pass breaks off.
 import ./leg { Draft, most_fixes }
 import ./shape { Shape }
-import ./track { Fix, LineId, FixRow, Track, is_joined, renumbered }
+import ./track { Fix, FixRow, LineId, Track, renumbered }
 
 pub type TooManyPositions {}
 

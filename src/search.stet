@@ -12,7 +12,7 @@ import ./crowd { Leaf, leaf_has_steps }
 import ./geometry
 import ./grid
 import ./leg { Path, most_fixes }
-import ./plan { Job, Limits, Plan, Visit, are_by_leg, cover }
+import ./plan { Job, Limits, Plan, Visit }
 import ./sieve { Block }
 import ./track {
   LegId, Pair, SegmentId, Track, crossing_passes_quick_tests, crossing_passes_sieve, leg_of,

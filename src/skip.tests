@@ -24,7 +24,7 @@ type Word = List<Symbol> where it.size <= 3
 
 fn spell(word: Word) -> Text { word.map(symbol => symbol.text).join("") }
 
-// The plain version, in the ticket's words.
+// The plain version, which tries one pattern on one line.
 fn plain_matches(pattern: Str, line: Str) -> Bool {
   if pattern.ends_with("*") {
     line.starts_with(pattern[..pattern.size - 1])
