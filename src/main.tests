@@ -15,11 +15,12 @@ const survey = "line,time,x,y,depth\nA,0,0,0,10\nA,10,10,10,20\nB,100,0,10,14\nB
 const crossings_header = "x,y,line_1,time_1,depth_1,line_2,time_2,depth_2,difference\n"
 const crossings = crossings_header + "5.000,5.000,A,5.000,15.000,B,105.000,15.500,0.500\n"
 const biases_header = "line,comparisons,bias\n"
+const levels_header = "line,comparisons,bias,network,links,rejected,correction,residual\n"
 const biases = biases_header + "A,1,-0.500\nB,1,0.500\n"
 
-// The whole output, given the rows of each table.
-fn tables(crossing_rows: Str, bias_rows: Str) -> Text {
-  "{crossings_header}{crossing_rows}\n{biases_header}{bias_rows}"
+// The whole output, given the rows of each table. With --level, the second has another header.
+fn tables(crossing_rows: Str, line_rows: Str, header: Str = biases_header) -> Text {
+  "{crossings_header}{crossing_rows}\n{header}{line_rows}"
 }
 
 fn with_tool(scene: fn()) {
@@ -341,12 +342,6 @@ test "a voyage's crossings are printed as the plain versions would" (seed: u64) 
   })
 }
 
-const levels_header = "line,comparisons,bias,network,links,rejected,correction,residual\n"
-
-fn leveled_tables(crossing_rows: Str, line_rows: Str) -> Text {
-  "{crossings_header}{crossing_rows}\n{levels_header}{line_rows}"
-}
-
 test "two lines have one link, however often they cross" with scenarios {
   input = """
     line,time,x,y,depth
@@ -379,7 +374,8 @@ test "two lines have one link, however often they cross" with scenarios {
     """
   with_tool(() => {
     result = run_command("-g 10s --level 5", input: input)
-    expect result.exit_code == 0 and result.stdout == leveled_tables(crossing_rows, line_rows)
+    expect result.exit_code == 0
+      and result.stdout == tables(crossing_rows, line_rows, levels_header)
   })
 }
 
@@ -412,7 +408,8 @@ test "a held line gets 0, and the others share the misfit" with scenarios {
     """
   with_tool(() => {
     result = run_command("-g 10s --level 1 --hold E1", input: input)
-    expect result.exit_code == 0 and result.stdout == leveled_tables(crossing_rows, line_rows)
+    expect result.exit_code == 0
+      and result.stdout == tables(crossing_rows, line_rows, levels_header)
   })
 }
 
@@ -460,7 +457,8 @@ test "a wild link is rejected, and each network is leveled by itself" with scena
     """
   with_tool(() => {
     result = run_command("-g 10s --level 1 --hold Cut,Bad", input: input)
-    expect result.exit_code == 0 and result.stdout == leveled_tables(crossing_rows, line_rows)
+    expect result.exit_code == 0
+      and result.stdout == tables(crossing_rows, line_rows, levels_header)
   })
 }
 
@@ -490,7 +488,8 @@ test "several lines may be held, even if they disagree" with scenarios {
   with_tool(() => {
     hold = each("E2,E1", "E1 --hold E2", "E1,E2,E1")
     result = run_command("-g 10s --level 2 --hold {hold}", input: three_lines)
-    expect result.exit_code == 0 and result.stdout == leveled_tables(crossing_rows, line_rows)
+    expect result.exit_code == 0
+      and result.stdout == tables(crossing_rows, line_rows, levels_header)
   })
 }
 
@@ -498,25 +497,27 @@ fn idle_hold_warning(line: Str) -> Text {
   "crossings: warning: --hold: line \"{line}\" has no kept link, so nothing is leveled to it\n"
 }
 
+// These are the rows of examples/survey.csv.
+const four_lines = """
+  line,time,x,y,depth
+  East1,0,0,100,50.0
+  East1,10,100,100,51.0
+  East1,20,200,100,52.0
+  East1,30,300,100,53.0
+  East2,100,300,200,55.0
+  East2,110,200,200,54.0
+  East2,170,100,200,53.0
+  East2,180,0,200,52.0
+  North1,300,100,0,49.4
+  North1,310,100,150,52.4
+  North1,320,175,300,55.6
+  North2,400,250,300,56.7
+  North2,410,250,0,50.7
+
+  """
+
 test "holding a line whose only link is rejected gets a warning, and the same results"
     with scenarios {
-  input = """
-    line,time,x,y,depth
-    East1,0,0,100,50.0
-    East1,10,100,100,51.0
-    East1,20,200,100,52.0
-    East1,30,300,100,53.0
-    East2,100,300,200,55.0
-    East2,110,200,200,54.0
-    East2,170,100,200,53.0
-    East2,180,0,200,52.0
-    North1,300,100,0,49.4
-    North1,310,100,150,52.4
-    North1,320,175,300,55.6
-    North2,400,250,300,56.7
-    North2,410,250,0,50.7
-
-    """
   crossing_rows = """
     100.000,100.000,East1,10.000,51.000,North1,306.667,51.400,0.400
     250.000,100.000,East1,25.000,52.500,North2,406.667,52.700,0.200
@@ -538,22 +539,30 @@ test "holding a line whose only link is rejected gets a warning, and the same re
     """
   corrected_bias_rows = "East1,2,-0.166\nEast2,1,0.000\nNorth1,1,0.333\nNorth2,2,0.000\n"
   with_tool(() => {
-    write_file("log.csv", input)
+    write_file("log.csv", four_lines)
     expect run_command("-g 15s --level 0.3 --hold North1 --corrected level.csv log.csv")
       == CommandResult {
-        stdout: leveled_tables(crossing_rows, line_rows),
+        stdout: tables(crossing_rows, line_rows, levels_header),
         stderr: idle_hold_warning("North1") + "13 positions, 8 segments, 1 gap, 3 crossings\n",
       }
-
-    for options in ["--level 1 --corrected", "--biases"] {
-      result = run_command("-g 15s {options} level.csv log.csv")
-      expect result.exit_code == 2 and result.stdout == ""
-      expect result.stderr.contains("would replace a survey log")
-    }
 
     again = run_command("-g 15s level.csv")
     expect again.exit_code == 0
     expect again.stdout == tables(corrected_crossing_rows, corrected_bias_rows)
+  })
+}
+
+test "neither output replaces a corrected log that an earlier run saved" with scenarios {
+  with_tool(() => {
+    write_file("log.csv", four_lines)
+    first = run_command("-g 15s --level 0.3 --hold North1 --corrected level.csv log.csv")
+    saved = read_file("level.csv")
+    expect first.exit_code == 0 and saved is not none
+    for options in ["--level 1 --corrected", "--biases"] {
+      result = run_command("-g 15s {options} level.csv log.csv")
+      expect result.exit_code == 2 and result.stdout == "" and read_file("level.csv") == saved
+      expect result.stderr.contains("would replace a survey log")
+    }
   })
 }
 
@@ -573,7 +582,7 @@ test "holding a line that crosses nothing gets one warning, however often it's n
   with_tool(() => {
     expect run_command("-g 10s --level 1 --hold E1,Lone --hold Lone", input: input)
       == CommandResult {
-        stdout: leveled_tables(crossing, line_rows),
+        stdout: tables(crossing, line_rows, levels_header),
         stderr: idle_hold_warning("Lone") + "6 positions, 3 segments, 0 gaps, 1 crossing\n",
       }
   })
@@ -633,7 +642,7 @@ test "a bad limit is refused, and so is --hold without one" with scenarios {
   })
 }
 
-test "the new columns go to the file of biases, and the limit is rounded as a depth is"
+test "the columns of --level go to the file of biases, and the limit is rounded as a depth is"
     with scenarios {
   with_tool(() => {
     expect run_command("-g 10s -b out --level 0.4995 log") == run_command("-g 10s -b plain log")
@@ -641,7 +650,7 @@ test "the new columns go to the file of biases, and the limit is rounded as a de
       == "{levels_header}A,1,-0.500,1,1,0,0.250,0.000\nB,1,0.500,1,1,0,-0.250,0.000\n"
     expect run_command("-g 10s -b out --level {each("0.4994", "0")} log").exit_code == 0
     expect read_file("out") == "{levels_header}A,1,-0.500,,0,1,,\nB,1,0.500,,0,1,,\n"
-    expect run_command("-g 10s --level 1").stdout == leveled_tables("", "")
+    expect run_command("-g 10s --level 1").stdout == tables("", "", levels_header)
   })
 }
 
@@ -720,7 +729,8 @@ test "the lines of a corrected log agree where they cross" with scenarios {
     """
   with_tool(() => {
     result = run_command("-g 10s --level 2 --corrected level.csv", input: input)
-    expect result.exit_code == 0 and result.stdout == leveled_tables(crossing_rows, line_rows)
+    expect result.exit_code == 0
+      and result.stdout == tables(crossing_rows, line_rows, levels_header)
     again = run_command("-g 10s level.csv")
     expect again.exit_code == 0
     expect again.stdout
@@ -953,7 +963,7 @@ test "if every line is skipped, each table is just its header" with scenarios {
     }
 
     result = run_command("-g 10s --skip * --level 1 --corrected out", input: with_port)
-    expect result.exit_code == 0 and result.stdout == leveled_tables("", "")
+    expect result.exit_code == 0 and result.stdout == tables("", "", levels_header)
     expect read_file("out") == with_port
   })
 }
@@ -1066,7 +1076,8 @@ test "a skipped line joins no networks, and its rows are copied as they are" wit
   with_tool(() => {
     result =
       run_command("-g 10s --skip Transit --level 2 --corrected level.csv", input: with_transit)
-    expect result.exit_code == 0 and result.stdout == leveled_tables(crossing_rows, line_rows)
+    expect result.exit_code == 0
+      and result.stdout == tables(crossing_rows, line_rows, levels_header)
     copied = read_file("level.csv") else panic("it was saved")
     expect copied.contains("\nTransit,200,30,0,51.5\nTransit,210,30,120,51.5\n")
     again = run_command("-g 10s level.csv")
@@ -1100,10 +1111,14 @@ test "skipping a stop doesn't make the segments on either side of it cross" with
   })
 }
 
-test "a log is still refused, or kept from being saved over, if its lines are skipped"
-    with scenarios {
+test "a log that's cut short on a skipped line is refused" with scenarios {
   with_tool(() => {
     expect run_command("-g 10s --skip B", input: survey + "B,120,5,5,1") == refused_as_cut(6)
+  })
+}
+
+test "a log isn't saved over even if all of its lines are skipped" with scenarios {
+  with_tool(() => {
     output = each("-b", "--level 1 --corrected")
     expect run_command("-g 10s --skip * {output} log", input: survey).exit_code == 2
     expect read_file("log") == survey
