@@ -1,29 +1,66 @@
-// These tests run the real main on a simulated machine.
+// These tests run the real main on a simulated machine. Most are in command/, with a file for each
+// subject, and this file has what they share.
 import sim
 import server/scenarios {
   CommandResult, check_all_or_nothing, read_file, remove_file, run_command, write_file,
 }
-import ./compare { Crossing }
-import ./geometry { Point }
-import ./recorder { Recorder }
-import ./rows { Reading }
-import ./samples { plain_search, random_voyage }
-import ./track { Fix, LineId, Pair }
 
-const survey = "line,time,x,y,depth\nA,0,0,0,10\nA,10,10,10,20\nB,100,0,10,14\nB,110,10,0,17\n"
+// Two lines that cross once. `crossings` and `biases` are its tables.
+pub const survey = "line,time,x,y,depth\nA,0,0,0,10\nA,10,10,10,20\nB,100,0,10,14\nB,110,10,0,17\n"
 
-const crossings_header = "x,y,line_1,time_1,depth_1,line_2,time_2,depth_2,difference\n"
-const crossings = crossings_header + "5.000,5.000,A,5.000,15.000,B,105.000,15.500,0.500\n"
-const biases_header = "line,comparisons,bias\n"
-const levels_header = "line,comparisons,bias,network,links,rejected,correction,residual\n"
-const biases = biases_header + "A,1,-0.500\nB,1,0.500\n"
+pub const corrected_survey =
+  "line,time,x,y,depth\nA,0,0,0,10.250\nA,10,10,10,20.250\nB,100,0,10,13.750\nB,110,10,0,16.750\n"
+
+// Two lines that read the same where they cross.
+pub const agreeing = "A,0,0,0,4000\nA,1,10,0,4000\nB,5,5,-5,4000\nB,6,5,5,4000\n"
+
+pub const three_lines = """
+  line,time,x,y,depth
+  E1,0,0,10,50
+  E1,10,40,10,50
+  E2,100,0,30,50.4
+  E2,110,40,30,50.4
+  N1,200,10,0,51
+  N1,210,10,40,51
+
+  """
+
+// These are the rows of examples/survey.csv.
+pub const four_lines = """
+  line,time,x,y,depth
+  East1,0,0,100,50.0
+  East1,10,100,100,51.0
+  East1,20,200,100,52.0
+  East1,30,300,100,53.0
+  East2,100,300,200,55.0
+  East2,110,200,200,54.0
+  East2,170,100,200,53.0
+  East2,180,0,200,52.0
+  North1,300,100,0,49.4
+  North1,310,100,150,52.4
+  North1,320,175,300,55.6
+  North2,400,250,300,56.7
+  North2,410,250,0,50.7
+
+  """
+
+pub const crossings_header = "x,y,line_1,time_1,depth_1,line_2,time_2,depth_2,difference\n"
+pub const crossings = crossings_header + "5.000,5.000,A,5.000,15.000,B,105.000,15.500,0.500\n"
+pub const biases_header = "line,comparisons,bias\n"
+pub const levels_header = "line,comparisons,bias,network,links,rejected,correction,residual\n"
+pub const biases = biases_header + "A,1,-0.500\nB,1,0.500\n"
 
 // The whole output, given the rows of each table. With --level, the second has another header.
-fn tables(crossing_rows: Str, line_rows: Str, header: Str = biases_header) -> Text {
+pub fn tables(crossing_rows: Str, line_rows: Str, header: Str = biases_header) -> Text {
   "{crossings_header}{crossing_rows}\n{header}{line_rows}"
 }
 
-fn with_tool(scene: fn()) {
+pub fn refused_as_cut(row_number: Int) -> CommandResult {
+  message = "the last row has no newline, so the log may be cut short"
+  CommandResult { exit_code: 1, stderr: "crossings: row {row_number}: {message}\n" }
+}
+
+pub fn with_tool(scene: fn()) {
   scenarios.run(main, autostart: false, files: [("log", survey)], scene)
 }
 
@@ -40,185 +77,11 @@ test "the log is a file or standard input" with scenarios {
   })
 }
 
-test "joined logs may each start with a byte order mark" with scenarios {
-  with_tool(() => {
-    start = each("\u{feff}", "\u{feff}line,time,x,y,depth\n")
-    input = "{start}A,0,0,0,10\nA,10,10,10,20\n{start}B,100,0,10,14\nB,110,10,0,17\n"
-    expect run_command("-g 10s", input: input).stdout == "{crossings}\n{biases}"
-  })
-}
-
-test "a damaged or missing log is refused" with scenarios {
-  with_tool(() => {
-    expect run_command("-g 10s", input: survey + "B,120\n") == CommandResult {
-      exit_code: 1,
-      stderr: "crossings: row 6: expected five fields: line,time,x,y,depth\n",
-    }
-
-    expect run_command("-g 10s x")
-      == CommandResult { exit_code: 2, stderr: "crossings: \"x\": no such file or folder\n" }
-  })
-}
-
-const agreeing = "A,0,0,0,4000\nA,1,10,0,4000\nB,5,5,-5,4000\nB,6,5,5,4000\n"
-
-fn refused_as_cut(row_number: Int) -> CommandResult {
-  message = "the last row has no newline, so the log may be cut short"
-  CommandResult { exit_code: 1, stderr: "crossings: row {row_number}: {message}\n" }
-}
-
-test "a log that's cut short in its last row is refused" with scenarios {
-  with_tool(() => {
-    last = each("B,6,5,5,40", "B,6,5,5,", "B,6,5")
-    input = "A,0,0,0,4000\nA,1,10,0,4000\nB,5,5,-5,4000\n{last}"
-    expect run_command("--max-gap 5s", input: input) == refused_as_cut(4)
-  })
-}
-
-test "wherever in a row a log stops, nothing is printed or saved" with scenarios {
-  with_tool(() => {
-    row = each("B,120,-5,5,17.25\r", "\u{feff}line,time,x,y,depth", "Å,noon,,,deep", "\r")
-    write_file("old", biases)
-    for end in 1..=row.size {
-      // A mark by itself is an empty log.
-      if row.bytes[..end] == "\u{feff}".bytes { continue }
-      cut = concat([survey, row.bytes[..end]])
-      write_file("cut", cut)
-      expect run_command("-g 10s", input: cut) == refused_as_cut(6)
-      expect run_command("-g 10s -b old cut") == refused_as_cut(6)
-      expect run_command("-g 10s -b new -", input: cut) == refused_as_cut(6)
-      expect read_file("old") == biases and read_file("new") is none
-    }
-  })
-}
-
-test "a header needs a newline too, and a CR alone isn't one" with scenarios {
-  with_tool(() => {
-    expect run_command("--max-gap 5s", input: "line,time,x,y,depth") == refused_as_cut(1)
-    write_file("log", "line,time,x,y,depth\n{agreeing}".replace("\n", "\r\n").trim_suffix("\n"))
-    expect run_command("--max-gap 5s log") == refused_as_cut(5)
-  })
-}
-
-test "a damaged row is reported ahead of a last row that's cut short" with scenarios {
-  with_tool(() => {
-    input = "A,0,0,0,4000\nA,1,ten,0,4000\nB,5,5,-5,4000\nB,6,5,5,"
-    expect run_command("--max-gap 5s", input: input) == CommandResult {
-      exit_code: 1,
-      stderr: "crossings: row 2: x and y must be whole numbers from -2147483648 to 2147483647\n",
-    }
-  })
-}
-
-test "byte order marks are an empty log, alone or after a whole one" with scenarios {
-  with_tool(() => {
-    marks = "\u{feff}".repeat(each(0..3))
-    expect run_command("--max-gap 5s", input: marks) == CommandResult {
-      stdout: tables("", ""),
-      stderr: "0 positions, 0 segments, 0 gaps, 0 crossings\n",
-    }
-
-    crossing = "5.000,0.000,A,0.500,4000.000,B,5.500,4000.000,0.000\n"
-    expect run_command("--max-gap 5s", input: agreeing + marks) == CommandResult {
-      stdout: tables(crossing, "A,1,0.000\nB,1,0.000\n"),
-      stderr: "4 positions, 2 segments, 0 gaps, 1 crossing\n",
-    }
-  })
-}
-
-test "rows that are out of order are refused" with scenarios {
-  with_tool(() => {
-    expect run_command("-g 10s", input: survey + "B,105,5,5,1\n") == CommandResult {
-      exit_code: 1,
-      stderr: "crossings: row 6: time runs backward within a line\n",
-    }
-  })
-}
-
 test "the user has to say what a gap is" with scenarios {
   with_tool(() => {
     expect run_command(each("log", "--max-gap=-1s log", "--max-gap soon log")).exit_code == 2
     expect run_command("--max-gap 9.999s log").stderr
       == "4 positions, 0 segments, 2 gaps, 0 crossings\n"
-  })
-}
-
-test "a crossing with a missing depth is reported, with no difference" with scenarios {
-  with_tool(() => {
-    expect run_command("-g 10s", input: "A,0,0,0,\nA,3,3,0,9\nB,9,1,-1,4\nB,12,1,2,7\n").stdout
-      == tables("1.000,0.000,A,1.000,,B,10.000,5.000,\n", "A,0,\nB,0,\n")
-  })
-}
-
-test "a ship that stands on a crossing makes one pass, with the reading that it came with"
-    with scenarios {
-  with_tool(() => {
-    input = "A,0,0,0,1\nA,1,2,0,2\nA,2,2,0,3\nA,3,4,0,4\nB,7,2,2,5\nB,8,2,0,6\nB,9,2,-2,7\n"
-    expect run_command("-g 1s", input: input).stdout
-      == tables("2.000,0.000,A,1.000,2.000,B,8.000,6.000,4.000\n", "A,1,-4.000\nB,1,4.000\n")
-  })
-}
-
-test "nothing crosses a gap" with scenarios {
-  with_tool(() => {
-    gap = each("\nA,1", "A,1,,,\nA,1", "A,10.001")
-    input = "A,0,0,0,1\n{gap},4,4,1\nB,20,0,4,1\nB,21,4,0,1\n"
-    expect run_command("-g 10s", input: input) == CommandResult {
-      stdout: tables("", "A,0,\nB,0,\n"),
-      stderr: "4 positions, 1 segment, 1 gap, 0 crossings\n",
-    }
-  })
-}
-
-test "a row with no position is a gap whatever else it holds, and a stop touches itself across it"
-    with scenarios {
-  with_tool(() => {
-    input = "A,0,0,0,10\nA,1,10,0,11\nA,noon,,,deep\nA,3,10,0,11.5\nA,4,10,10,12\n"
-    expect run_command("--max-gap 5s", input: input) == CommandResult {
-      stdout: tables("10.000,0.000,A,1.000,11.000,A,3.000,11.500,0.500\n", "A,0,\n"),
-      stderr: "4 positions, 2 segments, 1 gap, 1 crossing\n",
-    }
-  })
-}
-
-test "nothing crosses a gap among rows of one width" with scenarios {
-  with_tool(() => {
-    line = List.filled_by(40, n => "A,{100 + n + Int(n >= 20)},{100 + 10 * n},0,1\n").join("")
-    input = "{line}B,200,295,-5,1\nB,201,295,5,1\n"
-    expect run_command("-g 1500ms", input: input).stderr
-      == "42 positions, 39 segments, 1 gap, 0 crossings\n"
-    expect run_command("-g 2s", input: input).stderr
-      == "42 positions, 40 segments, 0 gaps, 1 crossing\n"
-  })
-}
-
-test "a tie between large numbers is rounded to the even thousandth" with scenarios {
-  with_tool(() => {
-    input = "A,0,-21774,-9199,0\nA,1,21774,9199,39526.153\nB,2,21496,-23574,0\nB,3,-21496,23574,61029.021\n"
-    expect run_command("-g 1s -b out", input: input).stdout
-      == "{crossings_header}0.000,0.000,A,0.500,19763.076,B,2.500,30514.510,10751.434\n"
-  })
-}
-
-test "a bias is the median against other lines, and a line may be resumed" with scenarios {
-  with_tool(() => {
-    // Tie reads 0.5, 0.7 and 90 deeper than A, B and C. It comes back to cross only itself.
-    input = """
-      A,0,1,-1,10
-      A,1,1,1,10
-      Tie,2,0,0,10.5
-      Tie,3,9,0,10.5
-      B,4,2,-1,9.8
-      B,5,2,1,9.8
-      C,6,3,-1,-79.5
-      C,7,3,1,-79.5
-      Tie,8,4,-1,0
-      Tie,9,4,1,0
-      Lone,10,5,0,1
-      """
-    result = run_command("-g 1s", input: input + "\n")
-    expect result.stderr == "11 positions, 5 segments, 0 gaps, 4 crossings\n"
-    expect result.stdout.ends_with("A,1,-0.500\nTie,3,0.700\nB,1,-0.700\nC,1,-90.000\nLone,0,\n")
   })
 }
 
@@ -303,43 +166,6 @@ test "the biases replace a file that isn't a log" with scenarios {
 
 test "whatever fails, the file of biases is whole or absent" with scenarios {
   with_tool(() => check_all_or_nothing("-g 10s --biases out log"))
-}
-
-// Returns a log in the layout of a real one, and its table of crossings by the plain versions.
-fn voyage_log(seed: u64) -> (Text, Text) {
-  var input = "", ship = Recorder.new(1s), names = List<Text>(), time = 1_700_000_000
-  for line, points in random_voyage(seed, 260, 37).filter(points => not points.is_empty()) {
-    names.push("C07L{line}")
-    time += 60
-    for (x, y) in points {
-      time += 1
-      point = Point { x: i32(52_000_000 + x), y: i32(610_000_000 + y) }
-      depth: Int? = if time % 50 == 0 { none } else { 999_900 + time % 23 * 10 }
-      field = if depth is some(known) {
-        "{known / 1000}.{(known % 1000 / 10).zero_pad(2)}"
-      } else {
-        ""
-      }
-
-      input.add("{names[line]},{time},{point.x},{point.y},{field}\n")
-      ship.add(Fix { line: LineId(line), point, reading: Reading { time: time * 1000, depth } })
-    }
-  }
-
-  sailed = ship.finish()
-  var rows = copy crossings_header.bytes
-  for (earlier, later) in plain_search(sailed) {
-    (Crossing.of(sailed, Pair { earlier, later }) else panic("they cross")).write(names, edit rows)
-  }
-
-  (input, rows.utf8_lossy())
-}
-
-test "a voyage's crossings are printed as the plain versions would" (seed: u64) with scenarios {
-  (input, expected) = voyage_log(seed)
-  with_tool(() => {
-    expect run_command("-g 1s -b out", input: input).stdout == expected
-  })
 }
 
 test "two lines have one link, however often they cross" with scenarios {
@@ -462,17 +288,6 @@ test "a wild link is rejected, and each network is leveled by itself" with scena
   })
 }
 
-const three_lines = """
-  line,time,x,y,depth
-  E1,0,0,10,50
-  E1,10,40,10,50
-  E2,100,0,30,50.4
-  E2,110,40,30,50.4
-  N1,200,10,0,51
-  N1,210,10,40,51
-
-  """
-
 test "several lines may be held, even if they disagree" with scenarios {
   crossing_rows = """
     10.000,10.000,E1,2.500,50.000,N1,202.500,51.000,1.000
@@ -496,25 +311,6 @@ test "several lines may be held, even if they disagree" with scenarios {
 fn idle_hold_warning(line: Str) -> Text {
   "crossings: warning: --hold: line \"{line}\" has no kept link, so nothing is leveled to it\n"
 }
-
-// These are the rows of examples/survey.csv.
-const four_lines = """
-  line,time,x,y,depth
-  East1,0,0,100,50.0
-  East1,10,100,100,51.0
-  East1,20,200,100,52.0
-  East1,30,300,100,53.0
-  East2,100,300,200,55.0
-  East2,110,200,200,54.0
-  East2,170,100,200,53.0
-  East2,180,0,200,52.0
-  North1,300,100,0,49.4
-  North1,310,100,150,52.4
-  North1,320,175,300,55.6
-  North2,400,250,300,56.7
-  North2,410,250,0,50.7
-
-  """
 
 test "holding a line whose only link is rejected gets a warning, and the same results"
     with scenarios {
@@ -737,9 +533,6 @@ test "the lines of a corrected log agree where they cross" with scenarios {
       == tables(corrected_crossing_rows, "E1,3,0.000\nE2,2,0.000\nN1,3,0.000\nN2,2,0.000\n")
   })
 }
-
-const corrected_survey =
-  "line,time,x,y,depth\nA,0,0,0,10.250\nA,10,10,10,20.250\nB,100,0,10,13.750\nB,110,10,0,16.750\n"
 
 test "stops and lone positions are corrected too, from a file or standard input" with scenarios {
   with_tool(() => {
