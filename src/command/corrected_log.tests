@@ -71,6 +71,45 @@ test "stops and lone positions are corrected too, from a file or standard input"
   })
 }
 
+test "a number such as -9999 is compared and corrected like any other depth" with scenarios {
+  input = """
+    A,0,0,10,50
+    A,10,40,10,50
+    B,100,10,0,50.5
+    B,110,10,20,50.5
+    B,120,30,20,-9999
+    B,130,50,20,-9999
+    Port,200,40,15,8
+    Port,210,40,25,8
+
+    """
+  crossing_rows = """
+    10.000,10.000,A,2.500,50.000,B,105.000,50.500,0.500
+    40.000,20.000,B,125.000,-9999.000,Port,205.000,8.000,10007.000
+
+    """
+  line_rows = """
+    A,1,-0.500,1,1,0,0.000,0.000
+    B,2,-5003.250,1,1,1,-0.500,0.000
+    Port,1,10007.000,,0,1,,
+
+    """
+  corrected_crossing_rows = """
+    10.000,10.000,A,2.500,50.000,B,105.000,50.000,0.000
+    40.000,20.000,B,125.000,-9999.500,Port,205.000,8.000,10007.500
+
+    """
+  with_tool(() => {
+    result = run_command("-g 10s --level 1 --hold A --corrected level.csv", input: input)
+    expect result.exit_code == 0
+      and result.stdout == tables(crossing_rows, line_rows, levels_header)
+    again = run_command("-g 10s level.csv")
+    expect again.exit_code == 0
+    expect again.stdout
+      == tables(corrected_crossing_rows, "A,1,0.000\nB,2,-5003.750\nPort,1,10007.500\n")
+  })
+}
+
 test "a refused log leaves the corrected one's file alone" with scenarios {
   with_tool(() => {
     write_file("old", "notes\n")

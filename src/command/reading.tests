@@ -89,3 +89,66 @@ test "a damaged row is reported ahead of a last row that's cut short" with scena
     }
   })
 }
+
+test "a header doesn't mark a gap" with scenarios {
+  input = """
+    line,time,x,y,depth
+    A,0,0,10,50
+    line,time,x,y,depth
+    A,10,40,10,54
+    B,100,10,0,51.5
+    B,110,10,20,51.5
+
+    """
+  crossing = "10.000,10.000,A,2.500,51.000,B,105.000,51.500,0.500\n"
+  with_tool(() => {
+    expect run_command("-g 10s", input: input) == CommandResult {
+      stdout: tables(crossing, "A,1,-0.500\nB,1,0.500\n"),
+      stderr: "4 positions, 2 segments, 0 gaps, 1 crossing\n",
+    }
+  })
+}
+
+test "joined logs whose clocks start afresh on one line need a blank row between them"
+    with scenarios {
+  first = "line,time,x,y,depth\nTransit,500,0,0,20\nTransit,510,40,0,20\n"
+  second = "line,time,x,y,depth\nTransit,0,10,-10,21\nTransit,10,10,10,21\n"
+  with_tool(() => {
+    expect run_command("-g 10s", input: first + second) == CommandResult {
+      exit_code: 1,
+      stderr: "crossings: row 5: time runs backward within a line\n",
+    }
+
+    expect run_command("-g 10s", input: "{first}\n{second}").stderr
+      == "4 positions, 2 segments, 1 gap, 1 crossing\n"
+  })
+}
+
+test "two lines whose rows alternate have no track" with scenarios {
+  input = "A,0,0,0,10\nB,0,5,-5,11\nA,1,10,0,10\nB,1,5,5,11\n"
+  with_tool(() => {
+    expect run_command("-g 10s", input: input) == CommandResult {
+      stdout: tables("", "A,0,\nB,0,\n"),
+      stderr: "4 positions, 0 segments, 0 gaps, 0 crossings\n",
+    }
+  })
+}
+
+test "a log that's joined twice is accepted, and its comparisons are counted again" with scenarios {
+  once = "line,time,x,y,depth\nA,0,0,10,50\nA,10,40,10,50\nB,100,10,0,50.4\nB,110,10,20,50.4\n"
+  crossing_rows = """
+    10.000,10.000,A,2.500,50.000,B,105.000,50.400,0.400
+    0.000,10.000,A,0.000,50.000,A,0.000,50.000,0.000
+    10.000,10.000,B,105.000,50.400,A,2.500,50.000,-0.400
+    10.000,10.000,A,2.500,50.000,B,105.000,50.400,0.400
+    10.000,0.000,B,100.000,50.400,B,100.000,50.400,0.000
+    10.000,10.000,A,2.500,50.000,B,105.000,50.400,0.400
+
+    """
+  with_tool(() => {
+    expect run_command("-g 10s", input: once + once) == CommandResult {
+      stdout: tables(crossing_rows, "A,4,-0.400\nB,4,0.400\n"),
+      stderr: "8 positions, 4 segments, 0 gaps, 6 crossings\n",
+    }
+  })
+}

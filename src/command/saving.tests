@@ -124,6 +124,25 @@ test "a log isn't saved over even if all of its lines are skipped" with scenario
   })
 }
 
+test "a file that's one of the run's others is refused, and the message says which" with scenarios {
+  input = "A,0,0,10,50\nA,10,40,10,50\nB,100,10,0,50.4\nB,110,10,20,50.4\n"
+  (options, message) = each(
+    ("--biases ./log.csv log.csv", "--biases names the log itself"),
+    ("--level 1 --corrected ./log.csv log.csv", "--corrected names the log itself"),
+    (
+      "--level 1 --biases new.csv --corrected ./new.csv",
+      "--corrected and --biases name the same file",
+    ),
+  )
+
+  with_tool(() => {
+    write_file("log.csv", input)
+    expect run_command("-g 10s {options}", input: input)
+      == CommandResult { exit_code: 2, stderr: "crossings: {message}\n" }
+    expect read_file("log.csv") == input and read_file("new.csv") is none
+  })
+}
+
 test "a run with a forbidden file or a wrong option prints and changes nothing" with scenarios {
   with_tool(() => {
     write_file("old", biases)
