@@ -1,43 +1,37 @@
 #!/bin/sh
 # Tests --corrected on real files, links and pipes.
 set -eu
+. "$(dirname "$0")/helpers.sh"
 
-# Runs the program, saves what it prints in the files out and err, and checks its exit code.
-expect_exit() {
-  expected=$1
-  shift
-  code=0
-  "$PROGRAM" --max-gap 15s --level 1 "$@" > out 2> err || code=$?
-  [ "$code" = "$expected" ] || { echo "$*: exit code $code, not $expected: $(cat err)"; exit 1; }
-}
+level='--max-gap 15s --level 1'
 
 # It may not be the log, the biases or standard output, by any name, even if it doesn't exist yet.
-cp "$(dirname "$0")/../examples/survey.csv" log
+cp "$project/examples/survey.csv" log
 ln log hard
 ln -s log soft
 ln -s out to_out
 ln -s new to_new
 ln -s . here
 for name in hard soft out to_out /dev/stdout new to_new here/new; do
-  expect_exit 2 --biases new --corrected "$name" < log
+  expect_exit 2 $level --biases new --corrected "$name" < log
   [ ! -s out ]
   [ ! -e new ]
 done
-expect_exit 2 --biases to_new --corrected new log
-cmp log "$(dirname "$0")/../examples/survey.csv"
+expect_exit 2 $level --biases to_new --corrected new log
+cmp log "$project/examples/survey.csv"
 
 # A pipe can't be saved whole or not at all. And nothing is saved if a table was lost.
 mkfifo pipe
-expect_exit 3 --corrected pipe log
-expect_exit 3 --biases new --corrected log/new log
-expect_exit 3 --biases no/folder --corrected new log
+expect_exit 3 $level --corrected pipe log
+expect_exit 3 $level --biases new --corrected log/new log
+expect_exit 3 $level --biases no/folder --corrected new log
 [ ! -e new ]
 
 # A large log is copied alike from a file, standard input and a pipe, and only its depths change.
-python3 "$(dirname "$0")/../bench/cruises.py" 6 2 > log
-expect_exit 0 --biases biases --corrected from_file log
-expect_exit 0 --corrected from_input < log
-cat log | STET_CORES=1 expect_exit 0 --corrected from_pipe
+cruises 6 2 > log
+expect_exit 0 $level --biases biases --corrected from_file log
+expect_exit 0 $level --corrected from_input < log
+cat log | STET_CORES=1 expect_exit 0 $level --corrected from_pipe
 cmp from_file from_input
 cmp from_file from_pipe
 awk -F, -v OFS=, 'NR == FNR { correction[$1] = $7; next }

@@ -1,8 +1,9 @@
 #!/bin/sh
 # A file is read in spans and a pipe in pieces, on any number of cores. All give the same tables.
 set -eu
+. "$(dirname "$0")/helpers.sh"
 
-python3 "$(dirname "$0")/../bench/cruises.py" 6 2 > log
+cruises 6 2 > log
 "$PROGRAM" --max-gap 5s log > from_file 2>&1
 [ "$(wc -l < from_file)" -gt 10000 ]
 
@@ -15,8 +16,6 @@ awk 'NR % 1000 == 1 { printf "\357\273\277" } { print }' log > joined
 
 # A bad row deep in the file is named, and nothing is printed.
 sed '300000s/,/;/' log > damaged
-code=0
-"$PROGRAM" --max-gap 5s damaged > out 2> err || code=$?
-[ "$code" = 1 ]
+expect_exit 1 --max-gap 5s damaged
 [ ! -s out ]
 grep -q 'row 300000:' err

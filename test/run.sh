@@ -1,18 +1,10 @@
 #!/bin/sh
-# Tests the output and exit codes of the built program, $PROGRAM. It runs in an empty folder.
+# Tests the output and exit codes of the built program, $PROGRAM.
 set -eu
-
-# Runs the program, saves what it prints in the files out and err, and checks its exit code.
-expect_exit() {
-  expected=$1
-  shift
-  code=0
-  "$PROGRAM" "$@" > out 2> err || code=$?
-  [ "$code" = "$expected" ] || { echo "$*: exit code $code, not $expected: $(cat err)"; exit 1; }
-}
+. "$(dirname "$0")/helpers.sh"
 
 # This is README.md's example.
-cp "$(dirname "$0")/../examples/survey.csv" log
+cp "$project/examples/survey.csv" log
 cat > crossings <<'END'
 x,y,line_1,time_1,depth_1,line_2,time_2,depth_2,difference
 100.000,100.000,East1,10.000,51.000,North1,306.667,51.400,0.400
@@ -36,7 +28,7 @@ diff crossings out
 diff biases saved
 
 # This is its example of skipping.
-expect_exit 0 --max-gap 15s --skip 'Port,Turn*' "$(dirname "$0")/../examples/season.csv"
+expect_exit 0 --max-gap 15s --skip 'Port,Turn*' "$project/examples/season.csv"
 diff - out <<'END'
 x,y,line_1,time_1,depth_1,line_2,time_2,depth_2,difference
 100.000,100.000,East1,105.000,51.000,North1,155.000,51.400,0.400
@@ -81,7 +73,7 @@ done
 
 expect_exit 2 --max-gap 15s --biases log < log
 expect_exit 3 --max-gap 15s --biases log/ < log
-cmp log "$(dirname "$0")/../examples/survey.csv"
+cmp log "$project/examples/survey.csv"
 
 echo 'North2,420,250' >> log
 expect_exit 1 --max-gap 15s log

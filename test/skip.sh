@@ -1,9 +1,10 @@
 #!/bin/sh
 # Runs a season with a week at the berth in it through $PROGRAM, and skips all but the survey lines.
 set -eu
+. "$(dirname "$0")/helpers.sh"
 
 # The week's positions would cross each other tens of billions of times.
-python3 "$(dirname "$0")/../bench/cruises.py" 4 6 > season
+cruises 4 6 > season
 awk '/^C02B/ {
   while (t < 604800) printf "Berth,%d,%d,%d,12\n", t++, 52000000 + rand() * 200, 610000000 + rand() * 200
 }
