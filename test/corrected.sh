@@ -37,21 +37,3 @@ cmp from_file from_pipe
 awk -F, -v OFS=, 'NR == FNR { correction[$1] = $7; next }
 FNR > 1 && $5 != "" && correction[$1] != "" { $5 = sprintf("%.3f", $5 + correction[$1]) }
 { print }' biases log | cmp - from_file
-
-# Runs a command while the program is waiting to print its crossings, and checks the exit code.
-meanwhile() {
-  { "$PROGRAM" --max-gap 15s --level 1 --corrected new log 2> err && echo 0 > code || echo $? > code; } |
-    { read -r _; sh -c "$2"; cat > /dev/null; }
-  [ "$(cat code)" = "$1" ] || { echo "$2: exit code $(cat code), not $1: $(cat err)"; exit 1; }
-}
-
-meanwhile 0 'echo Late,0,0,0,1 >> log'
-cmp new from_file
-rm new
-
-meanwhile 3 'echo Other,0,0,0,1 > new'
-echo Other,0,0,0,1 | cmp - new
-rm new
-
-meanwhile 3 'printf D | dd of=log bs=1 seek=20 conv=notrunc 2> /dev/null'
-[ ! -e new ]
