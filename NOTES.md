@@ -28,8 +28,6 @@ None.
 These are the ones that neither SPEC.md nor README.md gives.
 
 ### Reading the log
-- `--max-gap` is required, since only the science party knows how often its logger writes.
-- The header may be repeated, so logs can be joined with `cat`.
 - A byte order mark is accepted at the start of any row. Spaces around a number aren't.
 - An empty log is accepted. Byte order marks with nothing after them are an empty log, alone or
   joined after a whole one.

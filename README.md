@@ -1,8 +1,26 @@
 # crossings
 
-Finds where a research ship's tracks cross, compares the depths that it measured on each pass, and
-gives each survey line's typical bias. It can also level the survey, and save a corrected log. Build
-it with `stet build`, which writes tmp/main.
+When a research ship crosses its own earlier track, the two depth readings ought to agree. This
+command reads the ship's log, lists every crossing with its disagreement, and gives each survey
+line's typical bias. It can also *level* the survey, which works out a correction for each line, and
+save a corrected log.
+
+## From a log to a corrected one
+Run these commands in the project's folder. The first builds the program, as tmp/main.
+
+    $ stet build
+
+A log is a CSV file with a row for each position. This one has four survey lines:
+
+    $ head -n 4 examples/survey.csv
+    line,time,x,y,depth
+    East1,0,0,100,50.0
+    East1,10,100,100,51.0
+    East1,20,200,100,52.0
+
+Every run needs `--max-gap`, since only you know how often your logger writes. Positions that are
+further apart in time than that aren't joined. The program prints the crossings and then the biases,
+and the last line is a summary, which goes to standard error.
 
     $ tmp/main --max-gap 15s examples/survey.csv
     x,y,line_1,time_1,depth_1,line_2,time_2,depth_2,difference
@@ -17,57 +35,15 @@ it with `stet build`, which writes tmp/main.
     North2,2,0.200
     13 positions, 8 segments, 1 gap, 3 crossings
 
-The last line goes to standard error. North1 doesn't cross East2, which stopped recording for a
-minute just there. To get the two tables as two files:
+North1 doesn't cross East2, which stopped recording for a minute just there.
 
-    $ tmp/main --max-gap 15s --biases tmp/biases.csv examples/survey.csv > tmp/crossings.csv
-
-The exit code is 1 for a damaged log, 2 for a wrong option or an unreadable file, and 3 if output
-was lost, the survey couldn't be leveled or the corrected log couldn't be saved.
-
-`--biases` and `--corrected` refuse to replace a survey log, which is a file that has a position in
-any of its rows. **Any other file is replaced, even a compressed log.** If a log is put there during
-the run, it's left alone, no corrected log is saved, and the exit code is 3.
-
-Runs that save the same file take turns, so none replaces a log that another has saved. Other
-programs don't take turns. The file is looked at just before it's replaced, and a log that one of
-them puts there in the instant between is lost. On a network disk, runs on different machines can
-only take turns if the disk shares its locks between them.
-
-## Skipping the berth, the turns and the transits
-A ship that drifts at its berth crosses its own track millions of times. If the log gives such
-stretches their own line names, `--skip A,B` leaves them out:
-
-    $ tmp/main --max-gap 15s --skip 'Port,Turn*' examples/season.csv
-    x,y,line_1,time_1,depth_1,line_2,time_2,depth_2,difference
-    100.000,100.000,East1,105.000,51.000,North1,155.000,51.400,0.400
-
-    line,comparisons,bias
-    East1,1,-0.400
-    North1,1,0.400
-    4 positions, 2 segments, 0 gaps, 1 crossing
-
-Without it, that log has five crossings, and four of them are with Port, Turn1 or Turn2.
-
-A name has to match exactly, including its case, but one that ends in `*` matches every line that
-starts with what comes before it. Put that in quotes, so that the shell leaves it alone. Anywhere
-else, and in `--hold`, `*` is an ordinary character. `--skip` may be repeated.
-
-A skipped line has no track. It's in neither table, the summary doesn't count it, the others are
-compared and leveled without it, and `--corrected` copies its rows as they are. Those rows are still
-checked for damage, but take no longer than that: a week at the berth, with a position a second,
-adds about 0.02 s.
-
-A name that matches no line with a position is an error, and so is holding a skipped line. Each
-exits with 2, prints no table and changes no file.
-
-## Leveling the survey
-A bias is only relative to the lines crossed, so it can't be applied. `--level LIMIT` fits all the
-lines together, and gives each a correction to add to its depths. This is the whole job, if East1 is
-a line that you trust:
+The next command levels the survey. `--level 1` ignores a pair of lines that disagree by more than
+1, and `--hold East1` says that you trust East1 as it is. `--biases` saves the second table in a
+file, and `--corrected` saves the corrected log.
 
     $ tmp/main --max-gap 15s --level 1 --hold East1 --biases tmp/lines.csv \
         --corrected tmp/level.csv examples/survey.csv > tmp/crossings.csv
+    13 positions, 8 segments, 1 gap, 3 crossings
     $ cat tmp/lines.csv
     line,comparisons,bias,network,links,rejected,correction,residual
     East1,2,-0.300,1,2,0,0.000,0.000
@@ -75,14 +51,73 @@ a line that you trust:
     North1,1,0.400,1,1,0,-0.400,0.000
     North2,2,0.200,1,2,0,-0.200,0.000
 
-The crossings and the biases are still those of your log. To see how the corrected one agrees, run
-it in its turn:
+The crossings and the biases are still those of your log. To see how well the corrected one agrees,
+run it in its turn:
 
     $ tmp/main --max-gap 15s --biases tmp/after.csv tmp/level.csv
     x,y,line_1,time_1,depth_1,line_2,time_2,depth_2,difference
     100.000,100.000,East1,10.000,51.000,North1,306.667,51.000,0.000
     250.000,100.000,East1,25.000,52.500,North2,406.667,52.500,0.000
     250.000,200.000,East2,105.000,54.500,North2,403.333,54.500,0.000
+    13 positions, 8 segments, 1 gap, 3 crossings
+
+The program won't save over a log, even one that it corrected, so remove tmp/level.csv before you
+level again.
+
+## The log
+The log is a file or standard input, in CSV without quotes. Its header is optional.
+
+| Column | What it holds |
+|-|-|
+| line | The survey line's name |
+| time | Seconds from any origin |
+| x, y | Whole numbers from -2147483648 to 2147483647 |
+| depth | A number in any unit, or empty or `NaN` if there was no reading |
+
+Times and depths have up to 12 digits before the point, and are rounded to three decimals. No number
+stands for a missing reading, so one such as -9999 is compared and corrected like any other depth.
+
+Neighboring rows of one line are joined by a *segment*, unless there's a *gap* between them. That's
+a step of more than `--max-gap`, a blank row, or a row whose x and y are both empty or `NaN`. So
+keep a line's rows together and in order of time, though you may resume it later. Two lines whose
+rows alternate have no track, as when two boats' logs are merged by time.
+
+### Joining logs
+You can join logs with `cat`, since the header may be repeated. A header doesn't mark a gap. So if
+one log ends on the line that the next starts on, and their clocks start afresh, put a blank row
+between them. A log that's joined twice is accepted, and its comparisons are counted again.
+
+### A log that's cut short
+Every row ends with a newline, LF or CR LF. If the last one doesn't, the log may have been cut
+short, so it's refused as damaged. To mend it, copy it again or wait for the logger to finish. If
+you can't, use one of these commands:
+
+    $ echo >> log                # If you know that the last row is whole, add the newline.
+    $ sed '$d' log > mended      # If you don't, drop that row.
+
+A log that's cut exactly at the end of a row can't be told from a whole one. And only the end of the
+input is checked, so mend each log before you join it to another.
+
+## The results
+In the table of **crossings**, pass 1 is the one that comes first in the log. Times and depths are
+interpolated along each segment, and `difference` is `depth_2` minus `depth_1`. If a reading is
+missing, the crossing is still listed, with empty fields. A stretch that two passes share counts
+once.
+
+A line's **bias** is the median of how much deeper it read than the other lines that it crossed, and
+`comparisons` says how many crossings that rests on. A line's crossings with itself are listed, but
+don't count toward its bias.
+
+| Exit code | What it means |
+|-|-|
+| 0 | The run succeeded. |
+| 1 | The log is too long, or is damaged at the row that the message gives. No table is printed, and no file is changed. |
+| 2 | An option is wrong, or a file can't be read. No table is printed, and no file is changed. |
+| 3 | Output was lost, the survey couldn't be leveled, or a file couldn't be saved. |
+
+## Leveling the survey
+A bias is only relative to the lines crossed, so it can't be applied. `--level LIMIT` fits all the
+lines together, and adds five columns to the table of biases.
 
 Two lines that were compared have one *link*, however often they cross. Its value is the median of
 one's depth minus the other's. A link whose size is more than LIMIT is rejected as wild, and the
@@ -113,82 +148,66 @@ draft and noise together, and less than a blunder such as a lost bottom.
    too. Find it among those lines' crossings, and lower LIMIT below it. A line with just one link
    always fits it, so look at the size of its `correction` instead.
 
-### The corrected log
-`--corrected FILE` saves a copy of the log. Each position's depth has its line's printed correction
-added, and is written with three decimals. Every other byte stays, and so do the depths of a line
-with no correction.
-
-FILE is saved whole or not at all, so it can't be a pipe. It may not be the `--biases` file, the
-place that standard output goes to, or a survey log. That includes one that you corrected earlier,
-so remove that first to level again.
-
-If you gave the log by name, it's read again just before FILE is put in place. If it no longer
-starts with the rows that were leveled, FILE isn't saved and the exit code is 3. An edit that comes
-during or after that last read may be missed. A log that has only grown, or whose name is gone,
-gives the rows that were leveled.
-
-Interrupting `--corrected` can leave a hidden partial copy beside FILE, named `.FILE.….saving~`. You
-can remove it, and the next run that saves FILE does.
-
-### Limits
+### How exact the corrections are
 Each printed correction is less than 0.001 from the exact one. If the program can't be sure of that,
 it exits with 3 and saves nothing. That happens in two cases:
 - A correction would have over 15 digits before the point.
 - A network is so long and thin that the fit doesn't settle. A chain of 4 million lines, each of
   which meets only the next, is leveled, and one of 8 million isn't.
 
-If a corrected depth would have over 12 digits before the point, the tables are written, but FILE
-isn't saved and the exit code is 3.
+### The corrected log
+`--corrected FILE` saves a copy of the log. Each position's depth has its line's printed correction
+added, and is written with three decimals. Every other byte stays, and so do the depths of a line
+with no correction.
 
-## The log
-It's a file or standard input, in CSV without quotes. The header `line,time,x,y,depth` is optional.
+If either of these happens, the tables are written, but FILE isn't saved and the exit code is 3:
+- A corrected depth would have over 12 digits before the point.
+- You gave the log by name, and it no longer starts with the rows that were leveled. It's read again
+  just before FILE is put in place, so an edit that comes during or after that read may be missed. A
+  log that has only grown, or whose name is gone, gives the rows that were leveled.
 
-| Column | What it holds |
-|-|-|
-| line | The survey line's name. Keep a line's rows together and in order of time. It may be resumed later. |
-| time | Seconds from any origin |
-| x, y | Whole numbers from -2147483648 to 2147483647 |
-| depth | A number in any unit, or empty or `NaN` if there was no reading |
+## Skipping the berth, the turns and the transits
+A ship that drifts at its berth crosses its own track millions of times. If the log gives such
+stretches their own line names, `--skip A,B` leaves them out:
 
-Times and depths have up to 12 digits before the point, and are rounded to three decimals.
-Neighboring rows of one line are joined by a segment, unless they're more than `--max-gap` apart in
-time. A blank row, or one whose x and y are both empty or `NaN`, also marks a gap.
+    $ tmp/main --max-gap 15s --skip 'Port,Turn*' examples/season.csv
+    x,y,line_1,time_1,depth_1,line_2,time_2,depth_2,difference
+    100.000,100.000,East1,105.000,51.000,North1,155.000,51.400,0.400
 
-Every row ends with a newline, LF or CR LF. If the last one doesn't, the log may have been cut
-short, so it's refused: no table is printed, and the `--biases` file is left alone. To mend it, copy
-it again or wait for the logger to finish. Failing that:
+    line,comparisons,bias
+    East1,1,-0.400
+    North1,1,0.400
+    4 positions, 2 segments, 0 gaps, 1 crossing
 
-    $ echo >> log                # If you know that the last row is whole, add the newline.
-    $ sed '$d' log > mended      # If you don't, drop that row.
+Without it, that log has five crossings, and four of them are with Port, Turn1 or Turn2.
 
-A log that's cut exactly at the end of a row can't be told from a whole one. And only the end of the
-input is checked, so mend each log before you join it to another.
+A name has to match exactly, including its case, but one that ends in `*` matches every line that
+starts with what comes before it. Put that in quotes, so that the shell leaves it alone. Anywhere
+else, and in `--hold`, `*` is an ordinary character. `--skip` may be repeated.
 
-## The results
-- **Crossings.** Pass 1 is the one that comes first in the log. Times and depths are interpolated
-  along each segment, and `difference` is `depth_2` minus `depth_1`. If a reading is missing, the
-  crossing is still listed, with empty fields. A stretch that two passes share counts once.
-- **Biases.** A bias is the median of how much deeper a line read than the other lines that it
-  crossed, and `comparisons` says how many crossings that rests on.
+A skipped line has no track. It's in neither table, the summary doesn't count it, the others are
+compared and leveled without it, and `--corrected` copies its rows as they are. Those rows are still
+checked for damage, but take no longer than that: a week at the berth, with a position a second,
+adds about 0.02 s.
 
-## How it works
-1. **Reading.** Each core parses its own part of the log. Rows that are laid out like an earlier one
-   are checked and converted with vector instructions (src/shape.stet), and any other goes to the
-   plain parser (src/rows.stet).
-2. **Packing.** Up to 63 consecutive segments make a leg, which is packed without loss into about
-   three bytes for each position (src/leg.stet). A skipped line makes no legs, so the later steps
-   never see its track.
-3. **Filing.** src/grid.stet files each segment under the cells that it passes through, a leg at a
-   time, using a hashed directory and one packed array.
-4. **Searching.** Only segments that share a cell are tested. In open water that means legs whose
-   bounds overlap (src/plan.stet), and crowded cells are divided into quarters (src/crowd.stet).
-   src/sieve.stet rules out most pairs, 64 at a time.
-5. **Printing.** src/search.stet works in the order of the table, so rows are printed as they're
-   found. src/sheet.stet works them out 64 at a time, with products of 32-bit integers. It leaves
-   touches to src/geometry.stet, and very large numbers to src/compare.stet.
-6. **Leveling.** src/level.stet finds the networks. For each, src/solver.stet proposes corrections in
-   floats, and src/fit.stet refines them until a check in integers shows that they're close enough.
+A name that matches no line with a position is a wrong option, and so is holding a skipped line.
 
+## Which files are replaced
+`--biases` and `--corrected` refuse to replace a survey log, which is a file that has a position in
+any of its rows. **Any other file is replaced, even a compressed log.** If a log is put there during
+the run, it's left alone, no corrected log is saved, and the exit code is 3.
+
+The corrected log is saved whole or not at all, so its FILE can't be a pipe. Nor may it be the
+`--biases` file, or the place that standard output goes to. Interrupting the save can leave a hidden
+partial copy beside FILE, named `.FILE.….saving~`. You can remove it, and the next run that saves
+FILE does.
+
+Runs that save the same file take turns, so none replaces a log that another has saved. Other
+programs don't take turns. The file is looked at just before it's replaced, and a log that one of
+them puts there in the instant between is lost. On a network disk, runs on different machines can
+only take turns if the disk shares its locks between them.
+
+## Speed and memory
 On four cores, 20 million positions (890 MB, with 2.6 million crossings) take 0.13 s and 120 MB of
 memory, or 0.16 s without AVX-512. `python3 bench/cruises.py > tmp/log` makes that log. Rows of
 over 64 bytes, or with more than three decimals, are read several times more slowly.
@@ -199,10 +218,11 @@ can take two minutes. For `--corrected`, a file is read again, but a log that co
 kept in memory, so give a very large one by its name.
 
 Each crossing between two lines keeps 2 to 50 bytes for the biases: 2 in port, where the same lines
-cross again and again. A ship that wanders at its mooring makes many crossings, and 10,000 such
-positions make 11 million, unless their line is skipped. A line's crossings with itself aren't kept.
-However few points the ship jitters among, a week's start printing within about a second. A day's
-850 million take about 60 MB, and three days' 7.7 billion about 120 MB.
+cross again and again. A line's crossings with itself take no lasting memory.
+
+If a ship wanders at its mooring and that line isn't skipped, n positions can cross about n² / 8
+times. However few points it jitters among, a week's crossings start printing within about a second.
+A day's 850 million take about 60 MB, and three days' 7.7 billion take about 120 MB.
 
 Two kinds of track are slow to search, because cells can't separate them:
 - **Long segments that lie close together.** 100,000 segments a billion units long and one apart
@@ -222,8 +242,7 @@ track on either side of a stop is one pass, and on either side of a gap it's two
 
 **Rows that are marked as skipped make no track** (the same files). No segment starts or ends at one,
 so no crossing takes a position, time or depth from one, and they aren't counted as positions. If
-the ship moved during them, the track on either side is two passes. Marking the right rows is only
-tested.
+the ship moved during them, the track on either side is two passes.
 
 **Packing loses nothing** (src/leg.stet). Positions, times and depths come out as they went in, and
 a missing depth stays missing.
@@ -254,13 +273,11 @@ it makes the sum of the squares smallest.
 
 **No table is written if reading the log fails** (src/main.stet). With `--corrected`, no table is
 written until FILE has been checked and not taken for a survey log, and the corrected log is saved
-after the tables. Recognizing a damaged row or a survey log is only tested.
+after the tables.
 
 **A new file takes FILE's place only if the last look at FILE found no log** (src/output.stet). That
 look comes after the run has got its turn, and no other module changes a file. For a corrected log,
-the last check of the named log also found no edit (src/corrected.stet). It's only tested that turns
-keep runs apart, that the check notices an edit, and that just pipes, devices and standard streams
-are written without a turn.
+the last check of the named log also found no edit (src/corrected.stet).
 
 **The search's list of what a repeated segment crosses has at most four entries for each repeat**
 (src/twins.stet). The rest of its memory is only measured.
@@ -276,28 +293,58 @@ are written without a turn.
   that the program ends.
 
 ## What's only tested
-- **Reading the log.** That's turning digits into numbers, recognizing a blank row or a change of
+- **Reading the log** covers turning digits into numbers, recognizing a blank row or a change of
   line, adding every row to the track in its turn, and refusing a damaged row by its number. That
   includes refusing a last row with no newline.
-- **Choosing the skipped lines.** That's matching their names, marking their rows, leaving them out
+- **Choosing the skipped lines** covers matching their names, marking their rows, leaving them out
   of the table of biases, and refusing a name that matches none or is held.
-- **Counting a crossing once** where more than one pair of segments meets: at a recorded position,
-  or along a shared stretch. The proofs are about one pair at a time.
-- **Printing the crossings.** That's running every part of the search in order, and writing each
-  pair that's accepted as one row, with the right names, numbers, empty fields and `difference`.
-  It includes handing the rows that src/sheet.stet can't do to src/compare.stet.
-- **Collecting each line's differences,** and writing the table of biases.
-- **Making the links and the networks.** That's each pair's median, rejecting a wild link, giving the
+- **Counting a crossing once** is only tested where more than one pair of segments meets, at a
+  recorded position or along a shared stretch. The proofs are about one pair at a time.
+- **Printing the crossings** covers running every part of the search in order, and writing each pair
+  that's accepted as one row, with the right names, numbers, empty fields and `difference`. It
+  includes handing the rows that src/sheet.stet can't do to src/compare.stet, and starting promptly
+  for a ship at its berth.
+- **Listing the biases** covers collecting each line's differences, and writing the table.
+- **Making the links and the networks** covers each pair's median, rejecting a wild link, giving the
   fit just one network's kept links and held lines, and the counts and residuals.
-- **Giving each line its own correction** from the fit, and printing it.
-- **Writing the corrected log,** with only its depths changed, and whole or not at all.
-- **Warning of each held line that has no kept link.**
-- **Not saving the biases or the corrected log over a log,** over the crossings or over each other,
-  apart from the order of the steps that's proved above.
-- **Starting to print promptly** for a ship at its berth.
-- **The summary's counts,** the options and the exit codes.
+- **Using the fit** covers giving each line its own correction, printing it, and warning of each
+  held line that has no kept link.
+- **Writing the corrected log** covers changing only its depths, saving it whole or not at all, and
+  noticing that the named log was edited.
+- **Guarding the saved files** covers recognizing a survey log, and not saving the biases or the
+  corrected log over one, over the crossings or over each other. It includes that turns keep runs
+  apart, and that just pipes, devices and standard streams are written without a turn. Only the
+  order of the steps is proved.
+- **The summary's counts, the options and the exit codes** are only tested too.
 
 Each fast part is compared with a plain version on generated input: reading and packing with a
 track that takes one row at a time, the search with one that tries every pair, the table's rows
 with exact integers, and the biases with sorting. The whole output is compared with a model in
 exact fractions, and so are the corrections and the corrected log, with and without skipped lines.
+
+## Finding your way in the code
+src/main.stet takes a run through these steps.
+
+1. **Reading.** Each core parses its own part of the log (src/log.stet). Rows that are laid out like
+   an earlier one are checked and converted with vector instructions (src/shape.stet), and any other
+   goes to the plain parser (src/rows.stet).
+2. **Packing.** Up to 63 consecutive segments make a leg, which is packed without loss into about
+   three bytes for each position (src/leg.stet). A skipped line makes no legs, so the later steps
+   never see its track.
+3. **Filing.** src/grid.stet files each segment under the cells that it passes through, a leg at a
+   time, using a hashed directory and one packed array.
+4. **Searching.** Only segments that share a cell are tested. In open water that means legs whose
+   bounds overlap (src/plan.stet), and crowded cells are divided into quarters (src/crowd.stet).
+   src/sieve.stet rules out most pairs, 64 at a time, and src/twins.stet tests one segment for
+   all of its repeats.
+5. **Printing.** src/search.stet works in the order of the table, so rows are printed as they're
+   found. src/sheet.stet works them out 64 at a time, with products of 32-bit integers. It leaves
+   touches to src/geometry.stet, and very large numbers to src/compare.stet.
+6. **Leveling.** src/level.stet finds the networks. For each, src/solver.stet proposes corrections in
+   floats, and src/fit.stet refines them until a check in integers shows that they're close enough.
+7. **Saving.** src/corrected.stet makes the corrected log. src/output.stet saves both files, and has
+   all of the checks on what they may replace.
+
+A module's tests are beside it. Those of the whole command are in src/command, with a file for each
+subject, and the scripts in test/ run the built program. `stet prove --thorough` checks the proofs,
+and `stet test --thorough --scripts` runs all of the tests.
