@@ -44,10 +44,13 @@ pub fn Target.check_contents(self) {
 pub fn Target.is_stdout(self) -> Bool { io.is_same_file(@path, "/dev/stdout") }
 
 fn Target.clash(self) -> Reason? {
-  if @log_path is some(input) and io.is_same_file(@path, input) { return :input }
+  // The biases may go to standard output, where they follow the crossings. Their check comes before
+  // the log is opened, so it looks at the log first, and a fault there is the one that's reported.
+  if @output == :biases {
+    return if @log_path is some(input) and io.is_same_file(input, @path) { :input } else { none }
+  }
 
-  // The biases may go to standard output, where they follow the crossings.
-  if @output == :biases { return none }
+  if @log_path is some(input) and io.is_same_file(@path, input) { return :input }
   if @is_stdout() { return :standard_output }
   if @biases_path is some(other) and is_same_output(@path, other) { :biases } else { none }
 }

@@ -82,3 +82,8 @@ grep -q 'row 15' err
 
 expect_exit 2 --max-gap 15s missing
 expect_exit 2 log
+
+# A missing log is what's reported, even if the file for the biases can't be looked at either.
+ln -s loop loop
+expect_exit 2 --max-gap 15s --biases loop missing
+echo 'crossings: "missing": no such file or folder' | diff - err
