@@ -215,6 +215,7 @@ fn list_stints(track: Track, first: Int, end: Int, level: Level) -> List<Stint> 
 
   var stints = List<Stint>()
   for index in first..end {
+    // The stints so far are those of the legs before this one.
     invariant are_stints_of(stints, track, level, first, index)
 
     id = LegId(index)
@@ -240,6 +241,7 @@ fn list_stints(track: Track, first: Int, end: Int, level: Level) -> List<Stint> 
       }
     }
 
+    // Whichever way it was filed, the leg is listed under each cell that it enters.
     prove every own: Cell {
       if own.level == level and track.enters(id, own) { is_listed(stints, own.address(), id) }
     }

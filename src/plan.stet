@@ -162,6 +162,8 @@ fn merged(take batches: List<Found>, track: Track) -> Plan {
   var sorter = Sorter.new(batches, track.legs.size), leaves = List<Leaf>()
   for at, batch in take batches {
     invariant sorter.laters == laters_of(all) and sorter.placed.size == laters_of(all[..at]).size
+
+    // The jobs so far are sound, and cover all that their batches did.
     invariant are_sound(sorter.placed, leaves, track)
     invariant every pair: Pair {
       every done in 0..at {

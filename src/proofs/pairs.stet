@@ -160,6 +160,8 @@ proof fn course_never_crosses(track: Track, pair: Pair, bit: Int) {
     course_gains(track, first, bit, from + 1, last)
     course_gains(track, second, bit, 0, to)
     (end, start) = (track.first_rows[first] + last, track.first_rows[second])
+
+    // Each leg's fixes are rows of the log, and the ship stood still between the two.
     prove is_run(earlier, track.rows, track.first_rows[first], track.max_gap)
       and is_run(later, track.rows, start, track.max_gap)
     stop_stays_put(track.rows, end, start, track.max_gap)
