@@ -89,6 +89,7 @@ fn run(options: Options) {
 
   biases_target = biases_file(options)
   totals = report.print_crossings(survey) catch io.Error(e) { fail Failure.output_lost(e) }
+  crossing_count = totals.crossing_count
   levels = options.level.map(limit => level_survey(survey.names, totals, limit, is_held))
   save_or_print_biases(biases_target, survey.names, skip, totals, levels)
 
@@ -97,7 +98,7 @@ fn run(options: Options) {
     corrected.save(target, kept, survey.names, all)
   }
 
-  io.print_error(summary(survey.track, totals.crossing_count))
+  io.print_error(summary(survey.track, crossing_count))
 }
 
 spec fn is_accepted(options: Options) -> Bool {
@@ -167,11 +168,12 @@ fn level_survey(names: [Text], totals: Totals, limit: Limit, is_held: [Bool]) ->
   level.of_lines(links, limit.thousandths, is_held)
 }
 
+// This takes the totals, so that their memory is free before the corrected log is made.
 fn save_or_print_biases(
   target: Target?,
   names: [Text],
   skip: Skip,
-  totals: Totals,
+  take totals: Totals,
   levels: List<Level>?,
 ) {
   {
